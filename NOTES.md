@@ -1,0 +1,26 @@
+# Notes
+
+## Open questions about the spec
+
+1. **What does it mean to "separate" kinds that the same buyers follow?** A buyer can't bid in two
+   sales at once, so it's read as separating them *in time*. They may share a sale. Balance comes
+   first: the sales are never made less even to keep two kinds apart.
+2. **What is an early place, and who is behind?** In a flower group with g growers, the first g/4
+   places (rounded up) are early. Each grower in the group is due an equal share of them, however
+   many lots they bring. A grower is behind by all that they were due, less all that they got, in
+   the catalogs published so far. It's counted for each kind by itself, and a newcomer starts level.
+3. **Who accepts a lot?** The service does, when it saves a lot from a grower whom the auctioneer
+   has admitted. There's no approval of each lot, but the auctioneer can withdraw any.
+4. **Does a late lot go first if its grower is furthest behind?** No. It goes at the end of its
+   flower group, so that being late never takes a place that's been published.
+5. **How late is too late?** Additions and withdrawals stop when the sales begin. The service isn't
+   told how the sales are going, so it couldn't tell which lots are already sold.
+
+## Rules that must always hold
+
+1. Every lot that was accepted, and not withdrawn as a draft, is in the catalog exactly once.
+2. A published lot number means the same lot all day, even after that lot is withdrawn.
+3. Within a flower group, the grower furthest behind on early places goes first.
+4. A supplement never changes the order of the lots that are already published.
+5. Nothing in a published catalog changes without a supplement that says so.
+6. Only I can change my lots, and only I or the auctioneer can withdraw them or see my drafts.
