@@ -1,0 +1,61 @@
+// These tests run the real server on a simulated network, disk and clock, which starts on
+// 2027-03-01 just after 09:00 UTC.
+import json
+import server/access_test { Customer }
+import server/request_search
+import server/scenarios { Reply, TestClient, anonymous, as_user, kill, start }
+
+fn with_server(scene: fn()) {
+  settings = ["AUCTIONEER_NAME=auctioneer", "AUCTIONEER_PASSWORD=auctioneer password"]
+  scenarios.run(main, settings: settings, scene)
+}
+
+fn sign_up(name: Str) -> TestClient {
+  as_user(name).with_login(anonymous().post("/join", "name={name}&password={name}+password", :form))
+}
+
+fn log_in(name: Str) -> TestClient {
+  as_user(name)
+    .with_login(anonymous().post("/login", "name={name}&password={name}+password", :form))
+}
+
+fn put_kind(client: TestClient, kind: Str, seconds: Int) -> Reply {
+  client.put(
+    "/kinds/{kind}",
+    json.object().put("name", kind).put("seconds_per_lot", seconds).finish(),
+  )
+}
+
+test "the auctioneer keeps the list of kinds, which anyone can read" with scenarios {
+  with_server(() => {
+    auctioneer = log_in("auctioneer")
+    expect put_kind(auctioneer, "rose", 10).status() == 200
+    expect put_kind(auctioneer, "rose", 12).status() == 200
+    expect put_kind(auctioneer, "Rose", 10).status() == 404
+    expect put_kind(auctioneer, "tulip", 0).status() == 400
+    expect put_kind(sign_up("ann"), "tulip", 10).status() == 403
+
+    kill()
+    start([])
+    expect anonymous().get("/kinds").body
+      == `{"kinds":[{"kind":"rose","name":"rose","seconds_per_lot":12}]}`
+  })
+}
+
+// One customer is one member. The two tests below find each route by themselves.
+fn set_up_customer(name: Str) -> Customer {
+  (member, auctioneer) = (sign_up(name), log_in("auctioneer"))
+  _ = put_kind(auctioneer, "rose", 10)
+  Customer { people: [member], staff: [auctioneer], staff_only: ["PUT /kinds/:kind"] }
+}
+
+test "each route keeps members apart" with scenarios {
+  set_time_limit(5m)
+  access_test.run(with_server, set_up_customer, [:shared("GET /kinds")])
+}
+
+// This sends thousands of generated requests, and fails if one breaks a rule in state.stet, causes
+// a panic or gets a 500.
+test "no sequence of requests breaks a rule" (seed: request_search.Seed) with scenarios {
+  request_search.run(with_server, seed, set_up_customer)
+}
