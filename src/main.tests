@@ -42,16 +42,49 @@ test "the auctioneer keeps the list of kinds, which anyone can read" with scenar
   })
 }
 
+const tuesday = "/days/2027-03-02"
+
+fn put_day(client: TestClient, day: Str, starts_at: Str, sales: Int) -> Reply {
+  client.put(day, json.object().put("starts_at", starts_at).put("sales", sales).finish())
+}
+
+test "the auctioneer sets up a day, whose start is on its date and still to come" with scenarios {
+  with_server(() => {
+    auctioneer = log_in("auctioneer")
+    expect anonymous().get(tuesday).status() == 404
+    expect put_day(auctioneer, tuesday, "2027-03-02T06:00:00+09:00", 2).status() == 200
+    expect anonymous().get(tuesday).text_at("starts_at") == "2027-03-01T21:00:00.000Z"
+
+    expect put_day(auctioneer, tuesday, "2027-03-04T06:00:00Z", 2).text_at("error") == "bad_start"
+    expect put_day(auctioneer, tuesday, "2027-03-02T06:00:00Z", each(0, 21)).status() == 400
+    expect put_day(auctioneer, "/days/2027-03-01", "2027-03-01T06:00:00Z", 2).status() == 400
+    expect put_day(auctioneer, "/days/2027-02-30", "2027-03-02T06:00:00Z", 2).status() == 404
+
+    expect put_day(auctioneer, "/days/2027-03-03", "2027-03-03T06:00:00Z", 2).status() == 200
+    days = anonymous().get("/days")
+    expect days.int_at("days.size") == 2 and days.text_at("days.0.date") == "2027-03-03"
+  })
+}
+
 // One customer is one member. The two tests below find each route by themselves.
 fn set_up_customer(name: Str) -> Customer {
   (member, auctioneer) = (sign_up(name), log_in("auctioneer"))
   _ = put_kind(auctioneer, "rose", 10)
-  Customer { people: [member], staff: [auctioneer], staff_only: ["PUT /kinds/:kind"] }
+  _ = put_day(auctioneer, tuesday, "2027-03-02T06:00:00Z", 2)
+  Customer {
+    people: [member],
+    staff: [auctioneer],
+    staff_only: ["PUT /kinds/:kind", "PUT /days/:date"],
+  }
 }
 
 test "each route keeps members apart" with scenarios {
   set_time_limit(5m)
-  access_test.run(with_server, set_up_customer, [:shared("GET /kinds")])
+  access_test.run(with_server, set_up_customer, [
+    :shared("GET /kinds"),
+    :shared("GET /days"),
+    :shared("GET /days/:date"),
+  ])
 }
 
 // This sends thousands of generated requests, and fails if one breaks a rule in state.stet, causes

@@ -1,10 +1,15 @@
 // The stored data, and the rules that every change to it has to pass.
+import time { Date }
 import server/saved_state { Tx }
 import server/store
 import ./access
-import ./auction { Kind }
+import ./auction { Day, Kind }
 
-pub type State { pub kinds: store.Table<Text, Kind> = store.Table() }
+pub type State {
+  pub kinds: store.Table<Text, Kind> = store.Table(),
+  pub days: store.Table<Date, Day> = store.Table(),
+}
+
 pub State is store.Tables
 
 pub const database = saved_state.Database<State>.new()
@@ -14,7 +19,7 @@ pub State is saved_state.Stored {
 
   fn rules(before: State, after: State, edit tx: Tx) {
     // A new table won't compile until it's listed here.
-    State { kinds } = after
+    State { kinds, days } = after
     by_auctioneer = tx.role >= access.auctioneer_role
 
     kinds_are_kept =
@@ -25,5 +30,8 @@ pub State is saved_state.Stored {
       kinds.size() <= auction.max_kinds,
       message: "There are too many kinds of flower.",
     )
+
+    days_are_kept = days.all_changes(before.days, (_, _, day) => by_auctioneer and day is not none)
+    tx.guard_rule("only the auctioneer changes a day, and nobody removes one", days_are_kept)
   }
 }

@@ -2,6 +2,8 @@
 // would notice if a rule were weakened or removed.
 
 const rose = Kind { name: "Rose", seconds_per_lot: 10 }
+const date = Date { year: 2027, month: 3, day: 2 }
+const day = Day { starts_at: date.start_of_day() + 6h, sale_count: 2 }
 
 // Returns the name or message of the first rule that `who` breaks by this edit, or "" for none.
 fn broken_rule(before: State, who: Str, make_edit: fn(edit State)) -> Text {
@@ -15,6 +17,7 @@ fn broken_rule(before: State, who: Str, make_edit: fn(edit State)) -> Text {
 fn with_roses() -> State {
   var state = State {}
   state.kinds.put("rose", rose)
+  state.days.put(date, day)
   state
 }
 
@@ -32,4 +35,12 @@ test "there are at most 200 kinds" {
   })
 
   expect broken == if count == 200 { "" } else { "There are too many kinds of flower." }
+}
+
+test "only the auctioneer changes a day, and nobody removes one" {
+  rule = "only the auctioneer changes a day, and nobody removes one"
+  wider = Day { ..day, sale_count: 3 }
+  expect broken_rule(with_roses(), "auctioneer", state => state.days.put(date, wider)) == ""
+  expect broken_rule(with_roses(), "ann", state => state.days.put(date, wider)) == rule
+  expect broken_rule(with_roses(), "auctioneer", state => state.days.remove(date)) == rule
 }
