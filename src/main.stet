@@ -12,11 +12,13 @@ import server/saved_state
 import ./access
 import ./accounts
 import ./days
+import ./growers
 import ./kinds
 import ./state { database }
 
 fn add_routes(edit router: http.Router<Text>) {
   accounts.add_routes(edit router)
+  growers.add_routes(edit router)
   kinds.add_routes(edit router)
   days.add_routes(edit router)
   router.health("/healthz", () => true)

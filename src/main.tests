@@ -66,15 +66,36 @@ test "the auctioneer sets up a day, whose start is on its date and still to come
   })
 }
 
+fn admit_grower(auctioneer: TestClient, name: Str) -> TestClient {
+  grower = sign_up(name)
+  expect auctioneer.put("/growers/{name}", "").status() == 204
+  grower
+}
+
+test "the auctioneer admits and dismisses growers" with scenarios {
+  with_server(() => {
+    auctioneer = log_in("auctioneer")
+    (ann, _, cy) = (admit_grower(auctioneer, "ann"), admit_grower(auctioneer, "bo"), sign_up("cy"))
+    expect cy.put("/growers/cy", "").status() == 403 and ann.put("/growers/cy", "").status() == 403
+    expect auctioneer.put("/growers/nobody", "").status() == 404
+    expect auctioneer.put("/growers/auctioneer", "").status() == 403
+    expect auctioneer.get("/growers").body == `{"growers":["ann","bo"]}`
+
+    expect auctioneer.delete("/growers/ann").status() == 204
+    expect auctioneer.get("/growers").body == `{"growers":["bo"]}`
+  })
+}
+
 // One customer is one member. The two tests below find each route by themselves.
 fn set_up_customer(name: Str) -> Customer {
-  (member, auctioneer) = (sign_up(name), log_in("auctioneer"))
+  auctioneer = log_in("auctioneer")
+  grower = admit_grower(auctioneer, name)
   _ = put_kind(auctioneer, "rose", 10)
   _ = put_day(auctioneer, tuesday, "2027-03-02T06:00:00Z", 2)
   Customer {
-    people: [member],
+    people: [grower],
     staff: [auctioneer],
-    staff_only: ["PUT /kinds/:kind", "PUT /days/:date"],
+    staff_only: ["PUT /kinds/:kind", "PUT /days/:date", "/growers/*"],
   }
 }
 
