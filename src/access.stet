@@ -1,8 +1,29 @@
 // Who may do what. Anyone may join, which makes them a buyer. The auctioneer admits the growers,
 // so that nobody gets more turns at the early places by making more accounts.
 
+import error
+import server/saved_state { Tx }
+import ./auction { Lot }
+
 pub const buyer_role = 0
 pub const grower_role = 1
 
 // Routes that take `http.Staff` are the auctioneer's, whose account comes from the settings.
 pub const auctioneer_role = 2
+
+// The auctioneer isn't a grower, despite the higher role.
+pub fn check_grower(tx: Tx) {
+  if tx.role != grower_role {
+    fail error.forbidden(
+      "Only growers whom the auctioneer has admitted enter lots.",
+      code: "not_a_grower",
+    )
+  }
+}
+
+pub fn sees_every_lot(role: Int) -> Bool { role >= auctioneer_role }
+
+// Another grower's lot gets 404, as if it didn't exist.
+pub fn check_visible(tx: Tx, lot: Lot) {
+  if lot.grower_id != tx.user_id and not sees_every_lot(tx.role) { fail error.not_found() }
+}

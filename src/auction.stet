@@ -1,8 +1,11 @@
 // The things that an auction is about, and their limits.
 
+import error
 import time { Date }
 
 pub const max_kinds = 200
+pub const max_lots_per_day = 10_000
+pub const max_lots_per_grower = 500
 
 // A kind's id has only one spelling, so that "Rose" and "rose" can't become two flower groups.
 pub type KindId = Text
@@ -22,8 +25,27 @@ pub data Day { starts_at: Moment, sale_count: SaleCount }
 
 pub fn Day.has_begun(self, now: Moment) -> Bool { now >= @starts_at }
 
+pub fn Day.check_open(self, now: Moment) {
+  if @has_begun(now) {
+    fail error.conflict("That day's sales have begun.", code: "sales_begun")
+  }
+}
+
 // A day is named by its local date, and the service has no time zone. So this accepts a moment that
 // is on the date anywhere from UTC+14 to UTC-12.
 pub fn falls_on(moment: Moment, date: Date) -> Bool {
   date.start_of_day() - 14h <= moment < date.start_of_day() + 36h
+}
+
+pub type Description = Text where 1 <= it.char_count() <= 200
+pub type Stems = Int where 1 <= it <= 1_000_000
+
+// Flowers that a grower offers for sale. Ids sort in the order that the lots were entered.
+pub data Lot {
+  id: Text,
+  grower_id: Text,
+  grower_name: Text,
+  kind: Text,
+  description: Description,
+  stems: Stems,
 }

@@ -14,6 +14,7 @@ import ./accounts
 import ./days
 import ./growers
 import ./kinds
+import ./lots
 import ./state { database }
 
 fn add_routes(edit router: http.Router<Text>) {
@@ -21,6 +22,7 @@ fn add_routes(edit router: http.Router<Text>) {
   growers.add_routes(edit router)
   kinds.add_routes(edit router)
   days.add_routes(edit router)
+  lots.add_routes(edit router)
   router.health("/healthz", () => true)
 }
 

@@ -3,7 +3,7 @@
 import json
 import server/access_test { Customer }
 import server/request_search
-import server/scenarios { Reply, TestClient, anonymous, as_user, kill, start }
+import server/scenarios { Reply, TestClient, anonymous, as_user, kill, start, wait }
 
 fn with_server(scene: fn()) {
   settings = ["AUCTIONEER_NAME=auctioneer", "AUCTIONEER_PASSWORD=auctioneer password"]
@@ -86,16 +86,75 @@ test "the auctioneer admits and dismisses growers" with scenarios {
   })
 }
 
+// Sets up Tuesday, with two sales from 06:00 and three kinds. Returns the auctioneer.
+fn open_tuesday() -> TestClient {
+  auctioneer = log_in("auctioneer")
+  for (kind, seconds) in [("rose", 60), ("tulip", 30), ("iris", 20)] {
+    expect put_kind(auctioneer, kind, seconds).status() == 200
+  }
+
+  expect put_day(auctioneer, tuesday, "2027-03-02T06:00:00Z", 2).status() == 200
+  auctioneer
+}
+
+fn lot_body(grower: TestClient, kind: Str, stems: Int = 50) -> Text {
+  json.object()
+    .put("kind", kind)
+    .put("description", "{grower.name}'s best")
+    .put("stems", stems)
+    .finish()
+}
+
+// Enters a lot, and returns its path.
+fn enter(grower: TestClient, kind: Str, day: Str = tuesday) -> Text {
+  reply = grower.post("{day}/lots", lot_body(grower, kind))
+  expect reply.status() == 201
+  "{day}/lots/{reply.text_at("id")}"
+}
+
+test "a grower drafts lots, which only they and the auctioneer can see or withdraw" with scenarios {
+  with_server(() => {
+    auctioneer = open_tuesday()
+    (ann, bo) = (admit_grower(auctioneer, "ann"), admit_grower(auctioneer, "bo"))
+    (roses, tulips) = (enter(ann, "rose"), enter(ann, "tulip"))
+    expect ann.put(roses, lot_body(ann, "rose", 80)).status() == 200
+    expect ann.get("{tuesday}/lots").int_at("lots.0.stems") == 80
+    expect auctioneer.get("{tuesday}/lots").int_at("lots.size") == 2
+
+    expect bo.get("{tuesday}/lots").int_at("lots.size") == 0
+    expect bo.put(roses, lot_body(bo, "rose")).status() == 404 and bo.delete(roses).status() == 404
+
+    expect ann.delete(roses).status() == 204 and auctioneer.delete(tulips).status() == 204
+    expect ann.get("{tuesday}/lots").int_at("lots.size") == 0
+  })
+}
+
+test "a lot needs an admitted grower, a known kind and a day that hasn't begun" with scenarios {
+  with_server(() => {
+    auctioneer = open_tuesday()
+    (ann, lots) = (admit_grower(auctioneer, "ann"), "{tuesday}/lots")
+    for other in [sign_up("buyer"), auctioneer] {
+      expect other.post(lots, lot_body(other, "rose")).text_at("error") == "not_a_grower"
+    }
+
+    expect ann.post(lots, lot_body(ann, "orchid")).text_at("error") == "unknown_kind"
+    expect ann.post(lots, lot_body(ann, "rose", 0)).status() == 400
+    expect ann.post("/days/2027-03-09/lots", lot_body(ann, "rose")).status() == 404
+    wait(21h)
+    expect ann.post(lots, lot_body(ann, "rose")).text_at("error") == "sales_begun"
+  })
+}
+
 // One customer is one member. The two tests below find each route by themselves.
 fn set_up_customer(name: Str) -> Customer {
-  auctioneer = log_in("auctioneer")
-  grower = admit_grower(auctioneer, name)
-  _ = put_kind(auctioneer, "rose", 10)
-  _ = put_day(auctioneer, tuesday, "2027-03-02T06:00:00Z", 2)
+  auctioneer = open_tuesday()
+  (grower, spare) = (admit_grower(auctioneer, name), log_in(name))
+  _ = enter(grower, "rose")
   Customer {
     people: [grower],
     staff: [auctioneer],
     staff_only: ["PUT /kinds/:kind", "PUT /days/:date", "/growers/*"],
+    leavers: [(spare, spare.new_request("POST", "/logout", ""))],
   }
 }
 

@@ -44,3 +44,48 @@ test "only the auctioneer changes a day, and nobody removes one" {
   expect broken_rule(with_roses(), "ann", state => state.days.put(date, wider)) == rule
   expect broken_rule(with_roses(), "auctioneer", state => state.days.remove(date)) == rule
 }
+
+fn roses_of(grower: Str, id: Str) -> Lot {
+  Lot { id, grower_id: grower, grower_name: grower, kind: "rose", description: "Red", stems: 50 }
+}
+
+// Adds drafts whose ids are the grower's name and a number from 0 on.
+fn add_drafts(edit state: State, grower: Str, count: Int) {
+  for i in 0..count {
+    state.drafts.put((date, "{grower}{i}"), roses_of(grower, "{grower}{i}"))
+  }
+}
+
+fn with_anns_draft() -> State {
+  var state = with_roses()
+  add_drafts(edit state, "ann", 1)
+  state
+}
+
+test "only its grower changes a draft, and the auctioneer may remove it" {
+  rule = "only its grower changes a draft, and the auctioneer may remove it"
+  before = with_anns_draft()
+  key: (Date, Text) = (date, "ann0")
+  smaller = Lot { ..roses_of("ann", "ann0"), stems: 1 }
+  expect broken_rule(before, "ann", state => state.drafts.put(key, smaller)) == ""
+  expect broken_rule(before, each("bo", "auctioneer"), state => state.drafts.put(key, smaller))
+    == rule
+  expect broken_rule(before, "bo", state => state.drafts.put(key, roses_of("bo", "ann0"))) == rule
+  expect broken_rule(before, "bo", state => add_drafts(edit state, "ann", 2)) == rule
+  expect broken_rule(before, "bo", state => state.drafts.remove(key)) == rule
+  expect broken_rule(before, each("ann", "auctioneer"), state => state.drafts.remove(key)) == ""
+}
+
+test "a grower has at most 500 lots in a day" {
+  expect broken_rule(with_roses(), "ann", state => add_drafts(edit state, "ann", 500)) == ""
+  expect broken_rule(with_roses(), "ann", state => add_drafts(edit state, "ann", 501))
+    == "You have too many lots on that day."
+}
+
+test "a day has at most 10,000 lots" {
+  var before = with_roses()
+  add_drafts(edit before, "bo", 9_999)
+  expect broken_rule(before, "ann", state => add_drafts(edit state, "ann", 1)) == ""
+  expect broken_rule(before, "ann", state => add_drafts(edit state, "ann", 2))
+    == "That day is full."
+}
