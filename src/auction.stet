@@ -21,13 +21,25 @@ pub data Kind { name: KindName, seconds_per_lot: LotSeconds }
 pub type SaleCount = Int where 1 <= it <= 20
 
 // One morning's auction. All of its sales begin together.
-pub data Day { starts_at: Moment, sale_count: SaleCount }
+pub data Day { starts_at: Moment, sale_count: SaleCount, published_at: Moment? = none }
+
+pub fn Day.is_published(self) -> Bool { @published_at is not none }
+
+pub fn Day.time_at(self, offset_seconds: Int) -> Moment {
+  @starts_at + Duration.from_seconds(offset_seconds)
+}
 
 pub fn Day.has_begun(self, now: Moment) -> Bool { now >= @starts_at }
 
 pub fn Day.check_open(self, now: Moment) {
   if @has_begun(now) {
     fail error.conflict("That day's sales have begun.", code: "sales_begun")
+  }
+}
+
+pub fn Day.check_unpublished(self) {
+  if @is_published() {
+    fail error.conflict("That day's catalog is published.", code: "published")
   }
 }
 

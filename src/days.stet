@@ -13,10 +13,10 @@ pub fn add_routes(edit router: http.Router<Text>) {
   router.write("PUT /days/:date", put)
 }
 
-data DayReply is Json { date: Date, starts_at: Moment, sales: Int }
+data DayReply is Json { date: Date, starts_at: Moment, sales: Int, published_at: Moment? }
 
 fn day_reply(date: Date, day: Day) -> DayReply {
-  DayReply { date, starts_at: day.starts_at, sales: day.sale_count }
+  DayReply { date, starts_at: day.starts_at, sales: day.sale_count, published_at: day.published_at }
 }
 
 data DaysReply is Json { days: List<DayReply>, next: Text? }
@@ -37,6 +37,7 @@ data DayBody is Json { starts_at: Moment, sales: SaleCount }
 
 fn put(caller: Staff<Text>, request: Request, date: Date, body: DayBody) -> Response {
   database.write(request, caller, (state, tx) => {
+    if state.days.get(date) is some(current) { current.check_unpublished() }
     day = Day { starts_at: body.starts_at, sale_count: body.sales }
     error.check(
       auction.falls_on(day.starts_at, date),

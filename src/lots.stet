@@ -47,7 +47,9 @@ data LotBody is Json { kind: KindId, description: Description, stems: Stems }
 // Returns the caller's lot, or fails if the day can't take it.
 fn checked_lot(state: State, tx: Tx, date: Date, id: Str, body: LotBody) -> Lot {
   access.check_grower(tx)
-  error.found(state.days.get(date)).check_open(tx.now)
+  day = error.found(state.days.get(date))
+  day.check_open(tx.now)
+  day.check_unpublished()
   error.check(state.kinds.has(body.kind), "There's no such kind of flower.", code: "unknown_kind")
   grower = tx.members.get(tx.user_id) else panic("the caller is a member")
   Lot {

@@ -9,12 +9,14 @@ import server/config
 import server/http
 import server/members
 import server/saved_state
+import server/saved_state_disk
 import ./access
 import ./accounts
 import ./days
 import ./growers
 import ./kinds
 import ./lots
+import ./publishing
 import ./state { database }
 
 fn add_routes(edit router: http.Router<Text>) {
@@ -23,6 +25,7 @@ fn add_routes(edit router: http.Router<Text>) {
   kinds.add_routes(edit router)
   days.add_routes(edit router)
   lots.add_routes(edit router)
+  publishing.add_routes(edit router)
   router.health("/healthz", () => true)
 }
 
@@ -38,7 +41,7 @@ fn main() {
 
   // Check the settings first, since opening the data may upgrade it, and that can't be undone.
   http_config.validate(host)
-  with saved_state.Store = database.open() {
+  with saved_state.Store = saved_state_disk.open(database) {
     members.add_admin_from_env(
       "AUCTIONEER_NAME",
       "AUCTIONEER_PASSWORD",

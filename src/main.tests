@@ -3,7 +3,7 @@
 import json
 import server/access_test { Customer }
 import server/request_search
-import server/scenarios { Reply, TestClient, anonymous, as_user, kill, start, wait }
+import server/scenarios { Reply, TestClient, anonymous, as_user, kill, power_loss, start, wait }
 
 fn with_server(scene: fn()) {
   settings = ["AUCTIONEER_NAME=auctioneer", "AUCTIONEER_PASSWORD=auctioneer password"]
@@ -145,15 +145,109 @@ test "a lot needs an admitted grower, a known kind and a day that hasn't begun" 
   })
 }
 
+fn publish(auctioneer: TestClient, day: Str = tuesday) -> Reply {
+  auctioneer.post("{day}/publish", "")
+}
+
+// Returns a catalog's lots, each as its sale, number, kind, grower and estimated time of day.
+fn lines_of(catalog: Reply) -> List<Text> {
+  var lines = List<Text>()
+  for sale in json.parse(catalog.body).at("sales").items() {
+    for lot in sale.at("lots").items() {
+      clock_time = lot.at("estimated_at").text()[11..19]
+      seller = "{lot.at("kind").text()} {lot.at("grower").text()}"
+      lines.push("{sale.at("sale").int()} #{lot.at("number").int()} {seller} {clock_time}")
+    }
+  }
+
+  lines
+}
+
+fn catalog_lines(day: Str = tuesday) -> List<Text> { lines_of(anonymous().get("{day}/catalog")) }
+
+// Ann and Bo draft five lots for Tuesday. Returns them and the paths of the lots.
+fn draft_five_lots(auctioneer: TestClient) -> (TestClient, TestClient, List<Text>) {
+  (ann, bo) = (admit_grower(auctioneer, "ann"), admit_grower(auctioneer, "bo"))
+  var paths = ["rose", "rose", "tulip"].map(kind => enter(ann, kind))
+  paths += ["rose", "iris"].map(kind => enter(bo, kind))
+  (ann, bo, paths)
+}
+
+const five_lines: List<Text> = [
+  "1 #1 rose ann 06:00:00",
+  "1 #2 rose bo 06:01:00",
+  "1 #3 rose ann 06:02:00",
+  "2 #4 tulip ann 06:00:00",
+  "2 #5 iris bo 06:00:30",
+]
+
+test "the auctioneer publishes once, and the catalog then stays as it is" with scenarios {
+  with_server(() => {
+    auctioneer = open_tuesday()
+    (ann, _, paths) = draft_five_lots(auctioneer)
+    expect anonymous().get("{tuesday}/catalog").text_at("error") == "not_published"
+    expect publish(ann).status() == 403
+    expect publish(auctioneer).int_at("lots") == 5
+    expect catalog_lines() == five_lines
+    expect anonymous().get("{tuesday}/catalog").text_at("sales.1.ends_at")
+      == "2027-03-02T06:00:50.000Z"
+
+    expect publish(auctioneer).text_at("error") == "published"
+    expect put_day(auctioneer, tuesday, "2027-03-02T07:00:00Z", 3).text_at("error") == "published"
+    expect ann.put(paths[0], lot_body(ann, "iris")).text_at("error") == "published"
+    expect put_kind(auctioneer, "rose", 5).status() == 200
+    power_loss()
+    start([])
+    expect catalog_lines() == five_lines
+  })
+}
+
+test "an auctioneer who misses the start has to move it before publishing" with scenarios {
+  with_server(() => {
+    auctioneer = open_tuesday()
+    _ = draft_five_lots(auctioneer)
+    wait(21h)
+    expect publish(auctioneer).text_at("error") == "sales_begun"
+    expect put_day(auctioneer, tuesday, "2027-03-02T07:00:00Z", 2).status() == 200
+    expect publish(auctioneer).status() == 201 and catalog_lines()[0] == "1 #1 rose ann 07:00:00"
+  })
+}
+
+// Sets up a day in March, with two sales from 06:00, and returns its path.
+fn open_day(auctioneer: TestClient, day_of_month: Int) -> Text {
+  date = "2027-03-{day_of_month.zero_pad(2)}"
+  expect put_day(auctioneer, "/days/{date}", "{date}T06:00:00Z", 2).status() == 200
+  "/days/{date}"
+}
+
+test "earlier catalogs decide who goes first" with scenarios {
+  with_server(() => {
+    auctioneer = open_tuesday()
+    entrants = ["ann", "bo", "cy"].map(name => admit_grower(auctioneer, name))
+    for i, leader in ["ann", "bo", "cy", "ann"] {
+      day = open_day(auctioneer, i + 2)
+      for grower in entrants { _ = enter(grower, "rose", day) }
+      expect publish(auctioneer, day).status() == 201
+      expect catalog_lines(day)[0] == "1 #1 rose {leader} 06:00:00"
+    }
+  })
+}
+
 // One customer is one member. The two tests below find each route by themselves.
 fn set_up_customer(name: Str) -> Customer {
   auctioneer = open_tuesday()
   (grower, spare) = (admit_grower(auctioneer, name), log_in(name))
   _ = enter(grower, "rose")
+
+  // Tuesday stays in draft, and each customer publishes a later day.
+  day = open_day(auctioneer, anonymous().get("/days").int_at("days.size") + 2)
+  _ = enter(grower, "rose", day)
+  _ = publish(auctioneer, day)
+  _ = grower.get("{day}/catalog")
   Customer {
     people: [grower],
     staff: [auctioneer],
-    staff_only: ["PUT /kinds/:kind", "PUT /days/:date", "/growers/*"],
+    staff_only: ["PUT /kinds/:kind", "PUT /days/:date", "/growers/*", "POST /days/:date/publish"],
     leavers: [(spare, spare.new_request("POST", "/logout", ""))],
   }
 }
@@ -164,6 +258,7 @@ test "each route keeps members apart" with scenarios {
     :shared("GET /kinds"),
     :shared("GET /days"),
     :shared("GET /days/:date"),
+    :shared("GET /days/:date/catalog"),
   ])
 }
 

@@ -1,14 +1,26 @@
 // The stored data, and the rules that every change to it has to pass.
+import error
 import time { Date }
 import server/saved_state { Tx }
 import server/store
 import ./access
 import ./auction { Day, Kind, Lot }
+import ./catalog { Entry }
+import ./rotation { Standing, Standings }
 
 pub data DraftIndexes { grower: store.Index<(Date, Text)> }
 
 pub DraftIndexes is store.Indexes<(Date, Text), Lot> {
   fn add_keys(edit self, key: (Date, Text), lot: Lot) { @grower.add((key.0, lot.grower_id)) }
+}
+
+pub data EntryIndexes { lot: store.Index<(Date, Text)>, grower: store.Index<(Date, Text)> }
+
+pub EntryIndexes is store.Indexes<(Date, Int), Entry> {
+  fn add_keys(edit self, key: (Date, Int), entry: Entry) {
+    @lot.add_unique((key.0, entry.lot.id))  // So no lot is in a catalog twice.
+    @grower.add((key.0, entry.lot.grower_id))
+  }
 }
 
 pub type State {
@@ -17,18 +29,73 @@ pub type State {
 
   // The lots that wait for their day's catalog, by date and id.
   pub drafts: store.Table<(Date, Text), Lot, store.InMemory, DraftIndexes> = store.Table(),
+
+  // Every catalog's lots, by date and number. They're kept for good, so they're on disk.
+  pub entries: store.Table<(Date, Int), Entry, store.OnDisk, EntryIndexes> = store.Table(),
+
+  // By kind and grower's id.
+  pub standings: store.Table<(Text, Text), Standing> = store.Table(),
 }
 
 pub State is store.Tables
 
 pub const database = saved_state.Database<State>.new()
 
+pub fn State.published_day(self, date: Date) -> Day {
+  day = error.found(@days.get(date))
+  if not day.is_published() {
+    fail error.new(404, "There's no catalog yet.", code: "not_published")
+  }
+
+  day
+}
+
+pub fn State.entries_on(self, date: Date) -> List<Entry> { @entries.all().under(date).values() }
+
+// Returns the standings of these lots' growers, in these lots' kinds.
+fn State.standings_for(self, lots: [Lot]) -> Standings {
+  var found = Standings()
+  for lot in lots {
+    if @standings.get((lot.kind, lot.grower_id)) is some(standing) {
+      found[(lot.kind, lot.grower_id)] = standing
+    }
+  }
+
+  found
+}
+
+// Returns the catalog that the day's drafts would make now.
+pub fn State.compile(self, date: Date, day: Day) -> List<Entry> {
+  lots = @drafts.all().under(date).values()
+  catalog.compile(lots, @kinds.all().to_map(), day.sale_count, @standings_for(lots))
+}
+
+// Turns the day's drafts into its catalog, and counts that catalog's early places.
+pub fn State.publish(edit self, date: Date, now: Moment) {
+  day = error.found(@days.get(date))
+  day.check_unpublished()
+  day.check_open(now)
+
+  entries = @compile(date, day)
+  for entry in entries {
+    @drafts.remove((date, entry.lot.id))
+    @entries.insert((date, entry.number), entry)
+  }
+
+  ordered = entries.map(entry => entry.lot)
+  for key, standing in rotation.settle(@standings_for(ordered), date, ordered) {
+    @standings.put(key, standing)
+  }
+
+  @days.put(date, Day { ..day, published_at: now })
+}
+
 pub State is saved_state.Stored {
   keeps_members = true
 
   fn rules(before: State, after: State, edit tx: Tx) {
     // A new table won't compile until it's listed here.
-    State { kinds, days, drafts } = after
+    State { kinds, days, drafts, entries, standings: _ } = after
     by_auctioneer = tx.role >= access.auctioneer_role
 
     kinds_are_kept =
@@ -52,6 +119,25 @@ pub State is saved_state.Stored {
       "only its grower changes a draft, and the auctioneer may remove it",
       drafts_are_own,
     )
+
+    days_are_final = days.all_old_rows(before.days, day => not day.is_published())
+    tx.guard_rule("a published day never changes", days_are_final)
+
+    entries_are_final = entries.all_old_rows(before.entries, _ => false)
+    tx.guard_rule("a published lot keeps its number and its place", entries_are_final)
+
+    no_draft_is_lost = drafts.all_changes(before.drafts, ((date, id), was, now) => {
+      days.get(date)?.is_published() != true
+        or (now is none
+          and entries.find(it => it.lot, (date, id)) is some((_, entry))
+          and was == entry.lot)
+    })
+
+    no_draft_is_left = days.all_changes(before.days, (date, _, day) => {
+      day?.is_published() != true or drafts.count_under(date) == 0
+    })
+
+    tx.guard_rule("publishing lists every draft", no_draft_is_lost and no_draft_is_left)
 
     day_has_room = drafts.all_changes(before.drafts, ((date, _), _, _) => {
       drafts.count_under(date) <= auction.max_lots_per_day

@@ -89,3 +89,43 @@ test "a day has at most 10,000 lots" {
   expect broken_rule(before, "ann", state => add_drafts(edit state, "ann", 2))
     == "That day is full."
 }
+
+// Ann's two lots are published as numbers 1 and 2.
+fn with_catalog() -> State {
+  var state = with_roses()
+  add_drafts(edit state, "ann", 2)
+  state.publish(date, Moment.epoch())
+  state
+}
+
+test "a published day never changes" {
+  expect broken_rule(with_catalog(), "auctioneer", state => state.days.put(date, day))
+    == "a published day never changes"
+}
+
+test "a published lot keeps its number and its place" {
+  rule = "a published lot keeps its number and its place"
+  before = with_catalog()
+  first = before.entries_on(date)[0]
+  changed = each(
+    Entry { ..first, lot: roses_of("ann", "other") },
+    Entry { ..first, number: 3 },
+    Entry { ..first, sale: 2 },
+    Entry { ..first, group: 1 },
+  )
+
+  expect broken_rule(before, "auctioneer", state => state.entries.put((date, 1), changed)) == rule
+  expect broken_rule(before, "auctioneer", state => state.entries.remove((date, 2))) == rule
+}
+
+test "publishing lists every draft" {
+  rule = "publishing lists every draft"
+  published = Day { ..day, published_at: Moment.epoch() }
+  expect broken_rule(with_anns_draft(), "auctioneer", state => state.days.put(date, published))
+    == rule
+  expect broken_rule(with_catalog(), "bo", state => add_drafts(edit state, "bo", 1)) == rule
+  expect rule == broken_rule(with_anns_draft(), "auctioneer", state => {
+    state.days.put(date, published)
+    state.drafts.remove((date, "ann0"))
+  })
+}
