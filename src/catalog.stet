@@ -5,7 +5,17 @@ import ./sales
 
 // A published lot. The running order is by `sale`, then `group` and then `number`, so it isn't
 // stored anywhere, and one entry can't affect the order of two others.
-pub data Entry { number: Int, lot: Lot, sale: Int, group: Int, seconds: LotSeconds }
+//
+// The catalog as first published is edition 0, and supplement n makes edition n.
+pub data Entry {
+  number: Int,
+  lot: Lot,
+  sale: Int,
+  group: Int,
+  seconds: LotSeconds,
+  added_in: Int = 0,
+  withdrawn_in: Int? = none,
+}
 
 pub spec fn runs_before(a: Entry, b: Entry) -> Bool {
   (a.sale, a.group, a.number) < (b.sale, b.group, b.number)
@@ -20,6 +30,7 @@ pub fn compile(
 ) -> List<Entry> {
   claim is_permutation(result.map(entry => entry.lot), lots)
   claim every i, entry in result { entry.number == i + 1 }
+  claim every entry in result { entry.added_in == 0 and entry.withdrawn_in is none }
   claim rotation.furthest_behind_go_first(result.map(entry => entry.lot), standings)
   claim kinds_are_grouped(result)
 
@@ -69,34 +80,49 @@ fn plan(lots: [Lot], kinds: Map<Text, Kind>, sale_count: SaleCount) -> Plan {
   planned
 }
 
-fn seconds_per_lot(kinds: Map<Text, Kind>, kind: Str) -> LotSeconds {
+pub fn seconds_per_lot(kinds: Map<Text, Kind>, kind: Str) -> LotSeconds {
   kinds.get(kind)?.seconds_per_lot else panic("kinds are never removed")
 }
 
-// `offset` is the estimated number of seconds from the start of the sales to this lot.
-pub data Line { entry: Entry, offset: Int }
+// `offset` is the estimated number of seconds from the start of the sales to this lot. A withdrawn
+// lot keeps its line, and takes no time.
+pub data Line { entry: Entry, is_withdrawn: Bool, offset: Int }
 
-// Returns the running order, sale by sale.
-pub fn timetable(entries: [Entry]) -> List<Line> {
-  claim is_permutation(result.map(line => line.entry), entries)
+pub fn Line.end(self) -> Int {
+  if @is_withdrawn { @offset } else { @offset + @entry.seconds }
+}
+
+// Returns one edition's running order, sale by sale.
+pub fn timetable(entries: [Entry], edition: Int) -> List<Line> {
+  claim is_permutation(
+    result.map(line => line.entry),
+    entries.filter(entry => entry.added_in <= edition),
+  )
   claim every i in 0..result.size {
     every j in 0..i { not runs_before(result[i].entry, result[j].entry) }
   }
 
+  claim every line in result {
+    line.is_withdrawn == (line.entry.withdrawn_in is some(since) and since <= edition)
+  }
+
   claim is_back_to_back(result)
 
-  ordered = entries.sorted_by(entry => (entry.sale, entry.group, entry.number))
+  ordered = entries
+    .filter(entry => entry.added_in <= edition)
+    .sorted_by(entry => (entry.sale, entry.group, entry.number))
   var lines = List<Line>()
   for at, entry in ordered {
     invariant lines.map(line => line.entry) == ordered[..at]
 
+    is_withdrawn = entry.withdrawn_in is some(since) and since <= edition
     offset = if lines.last() is some(last) and last.entry.sale == entry.sale {
-      last.offset + last.entry.seconds
+      last.end()
     } else {
       0
     }
 
-    lines.push(Line { entry, offset })
+    lines.push(Line { entry, is_withdrawn, offset })
   }
 
   lines
@@ -105,10 +131,79 @@ pub fn timetable(entries: [Entry]) -> List<Line> {
 // Each sale begins at the start, and each of its lots begins as the one before it ends.
 spec fn is_back_to_back(lines: [Line]) -> Bool {
   every i, line in lines {
-    if i > 0 and lines[i - 1].entry.sale == line.entry.sale {
-      line.offset == lines[i - 1].offset + lines[i - 1].entry.seconds
-    } else {
+    if i == 0 or lines[i - 1].entry.sale != line.entry.sale {
       line.offset == 0
+    } else if lines[i - 1].is_withdrawn {
+      line.offset == lines[i - 1].offset
+    } else {
+      line.offset == lines[i - 1].offset + lines[i - 1].entry.seconds
     }
   }
+}
+
+// Returns the entry that supplement `edition` adds for a late lot. It goes at the end of its kind's
+// group. A kind that's new to the day goes at the end of the sale that ends first.
+pub fn late_entry(
+  entries: [Entry],
+  lot: Lot,
+  seconds: LotSeconds,
+  sale_count: SaleCount,
+  edition: Int,
+) -> Entry {
+  claim result.lot == lot and result.added_in == edition and result.withdrawn_in is none
+  claim every entry in entries { entry.number < result.number }
+  claim if kinds_are_grouped(entries) {
+    every entry in entries {
+      if entry.lot.kind == lot.kind { entry.sale == result.sale and entry.group == result.group }
+    }
+  }
+
+  number = (entries.map(entry => entry.number).max() else 0) + 1
+  (sale, group) = if entries.first_where(entry => entry.lot.kind == lot.kind) is some(same) {
+    (same.sale, same.group)
+  } else {
+    (shortest_sale(entries, sale_count), (entries.map(entry => entry.group).max() else 0) + 1)
+  }
+
+  Entry { number, lot, sale, group, seconds, added_in: edition }
+}
+
+fn shortest_sale(entries: [Entry], sale_count: SaleCount) -> Int {
+  var lengths = List.filled(sale_count, 0)
+  for entry in entries {
+    if entry.withdrawn_in is none { lengths[entry.sale - 1] += entry.seconds }
+  }
+
+  (lengths.find_min_by(length => length) else panic("a day has a sale")) + 1
+}
+
+// Returns the lines to which supplement `edition` gives a new time, including any that it adds.
+pub fn retimed(entries: [Entry], edition: Int) -> List<Line> {
+  earlier = Map.of(timetable(entries, edition - 1), line => (line.entry.number, line.offset))
+  timetable(entries, edition)
+    .filter(line => not line.is_withdrawn and earlier.get(line.entry.number) != line.offset)
+}
+
+// If one lot runs before another, it still does in any edition, whatever else has come or gone.
+// `State.rules` sees to it that a stored entry keeps its place.
+pub proof fn order_is_kept(before: [Entry], after: [Entry], first: Int, second: Int) {
+  spec was = timetable(before, first)
+  spec now = timetable(after, second)
+  claim every i in 0..was.size {
+    every j in i + 1..was.size {
+      every k in 0..now.size {
+        every l in 0..now.size {
+          if was[i].entry.number != was[j].entry.number
+              and has_same_place(was[i].entry, now[k].entry)
+              and has_same_place(was[j].entry, now[l].entry) {
+            k < l
+          }
+        }
+      }
+    }
+  }
+}
+
+spec fn has_same_place(a: Entry, b: Entry) -> Bool {
+  a.sale == b.sale and a.group == b.group and a.number == b.number
 }

@@ -28,7 +28,7 @@ fn first_edition(offers: [(Grower, Flower)], sale_count: SaleCount) -> List<Entr
 
 // Each line is its number, sale, kind, grower and offset.
 fn printed(lines: [Line]) -> List<Text> {
-  lines.map(Line { entry, offset } => {
+  lines.map(Line { entry, offset, .. } => {
     "#{entry.number} {entry.sale} {entry.lot.kind} {entry.lot.grower_id} {offset}s"
   })
 }
@@ -42,10 +42,10 @@ const six_lots: List<(Grower, Flower)> = [
   (:bo, :tulip),
 ]
 
-expect timetable(first_edition([], 2)).is_empty()
+expect timetable(first_edition([], 2), 0).is_empty()
 
 test "a catalog is grouped by kind, numbered through and timed in each sale" {
-  expect printed(timetable(first_edition(six_lots, 2))) == [
+  expect printed(timetable(first_edition(six_lots, 2), 0)) == [
     "#1 1 rose ann 0s",
     "#2 1 rose bo 60s",
     "#3 2 tulip ann 0s",
@@ -60,10 +60,86 @@ test "a first edition runs in the order of its numbers, with each kind in one st
   sale_count: SaleCount,
 ) {
   entries = first_edition(drawn, sale_count)
-  expect timetable(entries.reversed()).map(line => line.entry) == entries
+  expect timetable(entries.reversed(), 0).map(line => line.entry) == entries
   expect entries.all(entry => 1 <= entry.sale <= sale_count)
 
   var stretches = entries.map(entry => entry.lot.kind)
   stretches.dedup()
   expect Set.of(stretches).size == stretches.size
+}
+
+fn add_late(edit entries: List<Entry>, flower: Flower, sale_count: SaleCount, edition: Int) {
+  seconds = seconds_per_lot(kinds(), flower.name)
+  entries.push(late_entry(entries, lot(entries.size, :cy, flower), seconds, sale_count, edition))
+}
+
+test "a late lot ends its group, and a late kind ends the shortest sale" {
+  var entries = first_edition(six_lots, 2)
+  add_late(edit entries, :tulip, 2, 1)
+  add_late(edit entries, :lily, 2, 2)
+  expect printed(retimed(entries, 1)) == ["#7 2 tulip cy 90s", "#6 2 iris cy 120s"]
+  expect printed(retimed(entries, 2)) == ["#8 1 lily cy 120s"]
+}
+
+test "a withdrawal brings the rest of its sale forward, and frees no number" {
+  var entries = first_edition(six_lots, 2)
+  entries[5].withdrawn_in = 1
+  entries[3].withdrawn_in = 2
+  add_late(edit entries, :iris, 2, 3)
+  expect retimed(entries, 1).is_empty()
+  expect printed(retimed(entries, 2)) == ["#5 2 tulip ann 30s"]
+  expect printed(retimed(entries, 3)) == ["#7 2 iris cy 60s"]
+}
+
+type Step = add(Flower) | withdraw(u8)
+type FewSales = Int where 1 <= it <= 3
+
+// The buyer has a paper catalog, with each sale's numbers in order and a time for each, and marks
+// it up by hand from each supplement.
+test "a buyer who applies each supplement has the current catalog" (
+  drawn: List<(Grower, Flower)>,
+  steps: List<Step>,
+  sale_count: FewSales,
+) {
+  var entries = first_edition(drawn, sale_count)
+  var paper = List.filled_by(sale_count, i => entries.filter(entry => entry.sale == i + 1))
+  var times = Map.of(timetable(entries, 0), line => (line.entry.number, line.offset))
+  var editions = List.filled(1, printed(timetable(entries, 0)))
+  for step in steps {
+    edition = editions.size
+    match step {
+      :add(flower) => {
+        add_late(edit entries, flower, sale_count, edition)
+        added = entries[entries.size - 1]
+        edit sale = paper[added.sale - 1]
+        sale.insert(
+          sale.find_last_where(entry => entry.lot.kind == flower.name).map(at => at + 1)
+            else sale.size,
+          added,
+        )
+      }
+      :withdraw(at) => {
+        if entries.is_empty() or entries[Int(at) % entries.size].withdrawn_in is not none {
+          continue
+        }
+
+        edit withdrawn = entries[Int(at) % entries.size]
+        withdrawn.withdrawn_in = edition
+        _ = times.swap_remove(withdrawn.number)
+      }
+    }
+
+    for line in retimed(entries, edition) { times[line.entry.number] = line.offset }
+
+    lines = timetable(entries, edition)
+    expect lines.map(line => line.entry.number)
+      == paper.flat_map(sale => sale.map(entry => entry.number))
+    expect times == Map.of(
+      lines.filter(line => not line.is_withdrawn),
+      line => (line.entry.number, line.offset),
+    )
+    editions.push(printed(lines))
+  }
+
+  for edition, lines in editions { expect printed(timetable(entries, edition)) == lines }
 }

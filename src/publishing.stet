@@ -51,10 +51,10 @@ fn catalog_reply(date: Date, day: Day, entries: [Entry]) -> CatalogReply {
     SaleReply { sale: i + 1, ends_at: day.starts_at, lots: [] }
   })
 
-  for line in catalog.timetable(entries) {
+  for line in catalog.timetable(entries, 0) {
     edit sale = sales[line.entry.sale - 1]
     sale.lots.push(line_reply(day, line))
-    sale.ends_at = day.time_at(line.offset + line.entry.seconds)
+    sale.ends_at = day.time_at(line.end())
   }
 
   CatalogReply { date, starts_at: day.starts_at, sales }
