@@ -17,6 +17,11 @@ pub data Entry {
   withdrawn_in: Int? = none,
 }
 
+pub type Change = addition | withdrawal
+
+// One change to a published catalog.
+pub data Supplement { change: Change, lot_number: Int, issued_at: Moment }
+
 pub spec fn runs_before(a: Entry, b: Entry) -> Bool {
   (a.sale, a.group, a.number) < (b.sale, b.group, b.number)
 }
@@ -80,7 +85,7 @@ fn plan(lots: [Lot], kinds: Map<Text, Kind>, sale_count: SaleCount) -> Plan {
   planned
 }
 
-pub fn seconds_per_lot(kinds: Map<Text, Kind>, kind: Str) -> LotSeconds {
+fn seconds_per_lot(kinds: Map<Text, Kind>, kind: Str) -> LotSeconds {
   kinds.get(kind)?.seconds_per_lot else panic("kinds are never removed")
 }
 

@@ -7,6 +7,7 @@ import server/saved_state { Tx }
 import server/verbs { Verbs }
 import ./access
 import ./auction { Description, KindId, Lot, Stems }
+import ./catalog { Entry }
 import ./state { database, State }
 
 pub fn add_routes(edit router: http.Router<Text>) {
@@ -16,12 +17,25 @@ pub fn add_routes(edit router: http.Router<Text>) {
   router.write("DELETE /days/:date/lots/:id", withdraw)
 }
 
-data LotReply is Json { id: Text, grower: Text, kind: Text, description: Text, stems: Int }
+type Status = draft | listed | withdrawn
+
+data LotReply is Json {
+  id: Text,
+  status: Status,
+  number: Int?,
+  grower: Text,
+  kind: Text,
+  description: Text,
+  stems: Int,
+}
+
 data LotsReply is Json { lots: List<LotReply> }
 
 fn draft_reply(lot: Lot) -> LotReply {
   LotReply {
     id: lot.id,
+    status: :draft,
+    number: none,
     grower: lot.grower_name,
     kind: lot.kind,
     description: lot.description,
@@ -29,27 +43,34 @@ fn draft_reply(lot: Lot) -> LotReply {
   }
 }
 
+fn entry_reply(entry: Entry) -> LotReply {
+  status: Status = if entry.withdrawn_in is none { :listed } else { :withdrawn }
+  LotReply { ..draft_reply(entry.lot), status, number: entry.number }
+}
+
 fn list(caller: SignedIn<Text>, request: Request, date: Date) -> LotsReply {
   database.read(request, state => {
     _ = error.found(state.days.get(date))
-    drafts = if access.sees_every_lot(caller.role) {
-      state.drafts.all().under(date).values()
+    (drafts, entries) = if access.sees_every_lot(caller.role) {
+      (state.drafts.all().under(date).values(), state.entries_on(date))
     } else {
-      state.drafts.all_with_key(it => it.grower, (date, caller.id)).values()
+      (
+        state.drafts.all_with_key(it => it.grower, (date, caller.id)).values(),
+        state.entries.all_with_key(it => it.grower, (date, caller.id)).values(),
+      )
     }
 
-    LotsReply { lots: drafts.map(lot => draft_reply(lot)) }
+    LotsReply {
+      lots: drafts.map(lot => draft_reply(lot)) + entries.map(entry => entry_reply(entry)),
+    }
   })
 }
 
 data LotBody is Json { kind: KindId, description: Description, stems: Stems }
 
-// Returns the caller's lot, or fails if the day can't take it.
-fn checked_lot(state: State, tx: Tx, date: Date, id: Str, body: LotBody) -> Lot {
+// Returns the caller's lot, or fails if they may not offer it.
+fn checked_lot(state: State, tx: Tx, id: Str, body: LotBody) -> Lot {
   access.check_grower(tx)
-  day = error.found(state.days.get(date))
-  day.check_open(tx.now)
-  day.check_unpublished()
   error.check(state.kinds.has(body.kind), "There's no such kind of flower.", code: "unknown_kind")
   grower = tx.members.get(tx.user_id) else panic("the caller is a member")
   Lot {
@@ -65,9 +86,9 @@ fn checked_lot(state: State, tx: Tx, date: Date, id: Str, body: LotBody) -> Lot 
 fn enter(caller: SignedIn<Text>, request: Request, date: Date, body: LotBody) -> Response {
   database.write(request, caller, (state, tx) => {
     id = tx.new_id()
-    lot = checked_lot(state, tx, date, id, body)
-    state.drafts.insert((date, id), lot)
-    http.json_of(201, draft_reply(lot))
+    lot = checked_lot(state, tx, id, body)
+    listed = state.accept(date, lot, tx.now)
+    http.json_of(201, if listed is some(entry) { entry_reply(entry) } else { draft_reply(lot) })
   })
 }
 
@@ -79,7 +100,10 @@ fn edit_draft(
   body: LotBody,
 ) -> Response {
   database.write(request, caller, (state, tx) => {
-    lot = checked_lot(state, tx, date, id, body)
+    lot = checked_lot(state, tx, id, body)
+    day = error.found(state.days.get(date))
+    day.check_unpublished()
+    day.check_open(tx.now)
     access.check_visible(tx, error.found(state.drafts.get((date, id))))
     state.drafts.put((date, id), lot)
     http.json_of(200, draft_reply(lot))
@@ -88,8 +112,15 @@ fn edit_draft(
 
 fn withdraw(caller: SignedIn<Text>, request: Request, date: Date, id: Str) -> Response {
   database.write(request, caller, (state, tx) => {
-    access.check_visible(tx, error.found(state.drafts.get((date, id))))
-    state.drafts.remove((date, id))
+    if state.drafts.get((date, id)) is some(draft) {
+      access.check_visible(tx, draft)
+      state.drafts.remove((date, id))
+    } else {
+      entry = error.found(state.entry_for(date, id))
+      access.check_visible(tx, entry.lot)
+      state.withdraw(date, entry.number, tx.now)
+    }
+
     http.empty(204)
   })
 }

@@ -154,7 +154,12 @@ fn lines_of(catalog: Reply) -> List<Text> {
   var lines = List<Text>()
   for sale in json.parse(catalog.body).at("sales").items() {
     for lot in sale.at("lots").items() {
-      clock_time = lot.at("estimated_at").text()[11..19]
+      clock_time = if lot.at("withdrawn").bool() {
+        "withdrawn"
+      } else {
+        lot.at("estimated_at").text()[11..19]
+      }
+
       seller = "{lot.at("kind").text()} {lot.at("grower").text()}"
       lines.push("{sale.at("sale").int()} #{lot.at("number").int()} {seller} {clock_time}")
     }
@@ -233,17 +238,80 @@ test "earlier catalogs decide who goes first" with scenarios {
   })
 }
 
+test "late lots and withdrawals appear as supplements, with new times" with scenarios {
+  with_server(() => {
+    auctioneer = open_tuesday()
+    (ann, bo, paths) = draft_five_lots(auctioneer)
+    _ = publish(auctioneer)
+    expect bo.post("{tuesday}/lots", lot_body(bo, "tulip")).int_at("number") == 6
+    expect bo.delete(paths[0]).status() == 404
+    expect ann.delete(paths[0]).status() == 204
+    expect ann.delete(paths[0]).text_at("error") == "withdrawn"
+    expect catalog_lines() == [
+      "1 #1 rose ann withdrawn",
+      "1 #2 rose bo 06:00:00",
+      "1 #3 rose ann 06:01:00",
+      "2 #4 tulip ann 06:00:00",
+      "2 #6 tulip bo 06:00:30",
+      "2 #5 iris bo 06:01:00",
+    ]
+
+    addition = anonymous().get("{tuesday}/supplements/1")
+    expect addition.text_at("change") == "addition" and addition.int_at("lot.number") == 6
+    expect addition.int_at("sale") == 2 and addition.int_at("follows") == 4
+    expect addition.json_at("new_times.1")
+      == `{"number":5,"estimated_at":"2027-03-02T06:01:00.000Z"}`
+
+    withdrawal = anonymous().get("{tuesday}/supplements/2")
+    expect withdrawal.text_at("change") == "withdrawal" and withdrawal.int_at("new_times.size") == 2
+    expect anonymous().get("{tuesday}/supplements").int_at("supplements.size") == 2
+    expect anonymous().get("{tuesday}/supplements?after=1").int_at("supplements.0.number") == 1
+    expect anonymous().get("{tuesday}/supplements/3").status() == 404
+    expect lines_of(anonymous().get("{tuesday}/catalog?edition=0")) == five_lines
+    expect anonymous().get("{tuesday}/catalog?edition=3").status() == 404
+
+    own = ann.get("{tuesday}/lots")
+    expect own.int_at("lots.size") == 3 and own.text_at("lots.0.status") == "withdrawn"
+  })
+}
+
+test "the last number isn't reused after its lot is withdrawn, or after a restart" with scenarios {
+  with_server(() => {
+    auctioneer = open_tuesday()
+    (_, bo, paths) = draft_five_lots(auctioneer)
+    _ = publish(auctioneer)
+    expect auctioneer.delete(paths[4]).status() == 204
+    kill()
+    start([])
+    expect bo.post("{tuesday}/lots", lot_body(bo, "iris")).int_at("number") == 6
+  })
+}
+
+test "there are no supplements once the sales have begun" with scenarios {
+  with_server(() => {
+    auctioneer = open_tuesday()
+    (ann, _, paths) = draft_five_lots(auctioneer)
+    _ = publish(auctioneer)
+    wait(21h)
+    expect ann.delete(paths[0]).text_at("error") == "sales_begun"
+    expect ann.post("{tuesday}/lots", lot_body(ann, "rose")).text_at("error") == "sales_begun"
+    expect catalog_lines() == five_lines
+  })
+}
+
 // One customer is one member. The two tests below find each route by themselves.
 fn set_up_customer(name: Str) -> Customer {
   auctioneer = open_tuesday()
   (grower, spare) = (admit_grower(auctioneer, name), log_in(name))
-  _ = enter(grower, "rose")
+  _ = grower.put(enter(grower, "rose"), lot_body(grower, "rose", 80))
 
   // Tuesday stays in draft, and each customer publishes a later day.
   day = open_day(auctioneer, anonymous().get("/days").int_at("days.size") + 2)
   _ = enter(grower, "rose", day)
   _ = publish(auctioneer, day)
+  _ = grower.delete(enter(grower, "tulip", day))
   _ = grower.get("{day}/catalog")
+  _ = grower.get("{day}/supplements/1")
   Customer {
     people: [grower],
     staff: [auctioneer],
@@ -259,6 +327,7 @@ test "each route keeps members apart" with scenarios {
     :shared("GET /days"),
     :shared("GET /days/:date"),
     :shared("GET /days/:date/catalog"),
+    :shared("GET /days/:date/supplements/*"),
   ])
 }
 

@@ -1,15 +1,18 @@
-// The routes that publish a day's catalog and show it.
+// The routes that publish a day's catalog and show it, with its supplements.
+import error
 import json { Json }
 import time { Date }
 import server/http { Anyone, Request, Response, Staff }
 import server/verbs { Verbs }
 import ./auction { Day }
-import ./catalog { Entry, Line }
+import ./catalog { Change, Entry, Line, Supplement }
 import ./state { database }
 
 pub fn add_routes(edit router: http.Router<Text>) {
   router.write("POST /days/:date/publish", publish)
   router.read("GET /days/:date/catalog", show)
+  router.read("GET /days/:date/supplements", list_supplements)
+  router.read("GET /days/:date/supplements/:edition", show_supplement)
 }
 
 data Published is Json { date: Date, published_at: Moment, lots: Int }
@@ -22,9 +25,11 @@ fn publish(caller: Staff<Text>, request: Request, date: Date) -> Response {
   })
 }
 
+// A withdrawn lot has no time.
 data LineReply is Json {
   number: Int,
-  estimated_at: Moment,
+  estimated_at: Moment?,
+  withdrawn: Bool,
   kind: Text,
   grower: Text,
   description: Text,
@@ -32,13 +37,14 @@ data LineReply is Json {
 }
 
 data SaleReply is Json { sale: Int, ends_at: Moment, lots: List<LineReply> }
-data CatalogReply is Json { date: Date, starts_at: Moment, sales: List<SaleReply> }
+data CatalogReply is Json { date: Date, edition: Int, starts_at: Moment, sales: List<SaleReply> }
 
 fn line_reply(day: Day, line: Line) -> LineReply {
   lot = line.entry.lot
   LineReply {
     number: line.entry.number,
-    estimated_at: day.time_at(line.offset),
+    estimated_at: if line.is_withdrawn { none } else { day.time_at(line.offset) },
+    withdrawn: line.is_withdrawn,
     kind: lot.kind,
     grower: lot.grower_name,
     description: lot.description,
@@ -46,22 +52,80 @@ fn line_reply(day: Day, line: Line) -> LineReply {
   }
 }
 
-fn catalog_reply(date: Date, day: Day, entries: [Entry]) -> CatalogReply {
+fn catalog_reply(date: Date, day: Day, entries: [Entry], edition: Int) -> CatalogReply {
   var sales = List.filled_by(day.sale_count, i => {
     SaleReply { sale: i + 1, ends_at: day.starts_at, lots: [] }
   })
 
-  for line in catalog.timetable(entries, 0) {
+  for line in catalog.timetable(entries, edition) {
     edit sale = sales[line.entry.sale - 1]
     sale.lots.push(line_reply(day, line))
     sale.ends_at = day.time_at(line.end())
   }
 
-  CatalogReply { date, starts_at: day.starts_at, sales }
+  CatalogReply { date, edition, starts_at: day.starts_at, sales }
 }
 
-fn show(_: Anyone, request: Request, date: Date) -> Response {
+data Wanted is http.Query { edition: Size? }
+
+fn show(_: Anyone, request: Request, date: Date, wanted: Wanted) -> Response {
   database.read(request, state => {
-    http.json_of(200, catalog_reply(date, state.published_day(date), state.entries_on(date)))
+    (day, latest) = (state.published_day(date), state.latest_edition(date))
+    edition = wanted.edition else latest
+    if edition > latest { fail error.not_found("There's no such edition yet.") }
+    http.json_of(200, catalog_reply(date, day, state.entries_on(date), edition))
+  })
+}
+
+data Summary is Json { edition: Int, issued_at: Moment, change: Change, number: Int }
+data SummariesReply is Json { supplements: List<Summary> }
+data Since is http.Query { after: Size = 0 }
+
+fn list_supplements(_: Anyone, request: Request, date: Date, since: Since) -> SummariesReply {
+  database.read(request, state => {
+    _ = state.published_day(date)
+    supplements = state.supplements.all().under(date).after((date, since.after)).map(row => {
+      Supplement { change, lot_number, issued_at } = row.value()
+      Summary { edition: row.key().1, issued_at, change, number: lot_number }
+    })
+
+    SummariesReply { supplements }
+  })
+}
+
+data NewTime is Json { number: Int, estimated_at: Moment }
+
+// `follows` is the number of the line above the lot's own in its sale, if there is one.
+data SupplementReply is Json {
+  edition: Int,
+  issued_at: Moment,
+  change: Change,
+  sale: Int,
+  follows: Int?,
+  lot: LineReply,
+  new_times: List<NewTime>,
+}
+
+fn show_supplement(_: Anyone, request: Request, date: Date, edition: Int) -> SupplementReply {
+  database.read(request, state => {
+    day = state.published_day(date)
+    Supplement { change, lot_number, issued_at } =
+      error.found(state.supplements.get((date, edition)))
+    sale = state.entries.get((date, lot_number))?.sale else panic("a supplement names an entry")
+    entries = state.entries_on(date).filter(entry => entry.sale == sale)
+    lines = catalog.timetable(entries, edition)
+    at = lines.find_where(line => line.entry.number == lot_number)
+      else panic("its edition has the lot")
+    SupplementReply {
+      edition,
+      issued_at,
+      change,
+      sale,
+      follows: lines[..at].last()?.entry.number,
+      lot: line_reply(day, lines[at]),
+      new_times: catalog.retimed(entries, edition).map(line => {
+        NewTime { number: line.entry.number, estimated_at: day.time_at(line.offset) }
+      }),
+    }
   })
 }

@@ -5,7 +5,7 @@ import server/saved_state { Tx }
 import server/store
 import ./access
 import ./auction { Day, Kind, Lot }
-import ./catalog { Entry }
+import ./catalog { Entry, Supplement }
 import ./rotation { Standing, Standings }
 
 pub data DraftIndexes { grower: store.Index<(Date, Text)> }
@@ -33,6 +33,9 @@ pub type State {
   // Every catalog's lots, by date and number. They're kept for good, so they're on disk.
   pub entries: store.Table<(Date, Int), Entry, store.OnDisk, EntryIndexes> = store.Table(),
 
+  // By date and the edition that each one makes, counting from 1.
+  pub supplements: store.Table<(Date, Int), Supplement, store.OnDisk> = store.Table(),
+
   // By kind and grower's id.
   pub standings: store.Table<(Text, Text), Standing> = store.Table(),
 }
@@ -51,6 +54,13 @@ pub fn State.published_day(self, date: Date) -> Day {
 }
 
 pub fn State.entries_on(self, date: Date) -> List<Entry> { @entries.all().under(date).values() }
+
+pub fn State.entry_for(self, date: Date, lot_id: Str) -> Entry? {
+  (_, entry) = try @entries.find(it => it.lot, (date, lot_id))
+  entry
+}
+
+pub fn State.latest_edition(self, date: Date) -> Int { @supplements.count_under(date) }
 
 // Returns the standings of these lots' growers, in these lots' kinds.
 fn State.standings_for(self, lots: [Lot]) -> Standings {
@@ -90,12 +100,66 @@ pub fn State.publish(edit self, date: Date, now: Moment) {
   @days.put(date, Day { ..day, published_at: now })
 }
 
+// Takes a lot as a draft, or by a supplement once the catalog is out. Returns its entry, if any.
+pub fn State.accept(edit self, date: Date, lot: Lot, now: Moment) -> Entry? {
+  day = error.found(@days.get(date))
+  day.check_open(now)
+  @check_room(date, lot.grower_id)
+  if day.is_published() { return @add_late(date, day, lot, now) }
+  @drafts.insert((date, lot.id), lot)
+  none
+}
+
+// A lot that's withdrawn from a catalog still counts, since it keeps its line there.
+fn State.check_room(self, date: Date, grower_id: Str) {
+  if @drafts.count_under(date) + @entries.count_under(date) >= auction.max_lots_per_day {
+    fail error.conflict("That day is full.", code: "day_full")
+  }
+
+  own_lots = @drafts.count_by(it => it.grower, (date, grower_id))
+    + @entries.count_by(it => it.grower, (date, grower_id))
+  if own_lots >= auction.max_lots_per_grower {
+    fail error.conflict("You have too many lots on that day.", code: "too_many_lots")
+  }
+}
+
+fn State.add_late(edit self, date: Date, day: Day, lot: Lot, now: Moment) -> Entry {
+  kind = @kinds.get(lot.kind) else panic("the lot's kind has been checked")
+  edition = @latest_edition(date) + 1
+  entry = catalog.late_entry(@entries_on(date), lot, kind.seconds_per_lot, day.sale_count, edition)
+  @entries.insert((date, entry.number), entry)
+  @supplements.insert((date, edition), Supplement {
+    change: :addition,
+    lot_number: entry.number,
+    issued_at: now,
+  })
+
+  entry
+}
+
+// Withdraws a lot from a published catalog, by a supplement.
+pub fn State.withdraw(edit self, date: Date, lot_number: Int, now: Moment) {
+  @published_day(date).check_open(now)
+  entry = error.found(@entries.get((date, lot_number)))
+  if entry.withdrawn_in is not none {
+    fail error.conflict("That lot is already withdrawn.", code: "withdrawn")
+  }
+
+  edition = @latest_edition(date) + 1
+  @entries.put((date, lot_number), Entry { ..entry, withdrawn_in: edition })
+  @supplements.insert((date, edition), Supplement {
+    change: :withdrawal,
+    lot_number,
+    issued_at: now,
+  })
+}
+
 pub State is saved_state.Stored {
   keeps_members = true
 
   fn rules(before: State, after: State, edit tx: Tx) {
     // A new table won't compile until it's listed here.
-    State { kinds, days, drafts, entries, standings: _ } = after
+    State { kinds, days, drafts, entries, supplements, standings: _ } = after
     by_auctioneer = tx.role >= access.auctioneer_role
 
     kinds_are_kept =
@@ -123,14 +187,40 @@ pub State is saved_state.Stored {
     days_are_final = days.all_old_rows(before.days, day => not day.is_published())
     tx.guard_rule("a published day never changes", days_are_final)
 
-    entries_are_final = entries.all_old_rows(before.entries, _ => false)
+    entries_are_final = entries.all_changes(before.entries, ((_, number), was, now) => {
+      match (was, now) {
+        (_, none) => false
+        (none, some(added)) => added.number == number
+        (some(listed), some(edited)) => listed == Entry { ..edited, withdrawn_in: none }
+      }
+    })
+
     tx.guard_rule("a published lot keeps its number and its place", entries_are_final)
+
+    supplements_are_final = supplements.all_old_rows(before.supplements, _ => false)
+    tx.guard_rule("a supplement never changes", supplements_are_final)
+
+    is_announced = entries.all_changes(before.entries, ((date, number), was, now) => {
+      if before.days.get(date)?.is_published() != true { return true }
+      entry = now else return false
+      edition = entry.withdrawn_in else entry.added_in
+      supplement = supplements.get((date, edition)) else return false
+      edition > before.latest_edition(date)
+        and supplement.lot_number == number
+        and (supplement.change is :addition) == (was is none)
+    })
+
+    tx.guard_rule("each change to a catalog has a new supplement", is_announced)
+
+    entries_are_own = entries.all_changes(before.entries, (_, _, entry) => {
+      by_auctioneer or entry?.lot.grower_id == tx.user_id
+    })
+
+    tx.guard_rule("only its grower or the auctioneer lists or withdraws a lot", entries_are_own)
 
     no_draft_is_lost = drafts.all_changes(before.drafts, ((date, id), was, now) => {
       days.get(date)?.is_published() != true
-        or (now is none
-          and entries.find(it => it.lot, (date, id)) is some((_, entry))
-          and was == entry.lot)
+        or (now is none and after.entry_for(date, id)?.lot == was)
     })
 
     no_draft_is_left = days.all_changes(before.days, (date, _, day) => {
@@ -138,21 +228,5 @@ pub State is saved_state.Stored {
     })
 
     tx.guard_rule("publishing lists every draft", no_draft_is_lost and no_draft_is_left)
-
-    day_has_room = drafts.all_changes(before.drafts, ((date, _), _, _) => {
-      drafts.count_under(date) <= auction.max_lots_per_day
-    })
-
-    tx.guard_rule("a day has at most 10,000 lots", day_has_room, message: "That day is full.")
-
-    grower_has_room = drafts.all_changes(before.drafts, ((date, _), _, _) => {
-      drafts.count_by(it => it.grower, (date, tx.user_id)) <= auction.max_lots_per_grower
-    })
-
-    tx.guard_rule(
-      "a grower has at most 500 lots in a day",
-      grower_has_room,
-      message: "You have too many lots on that day.",
-    )
   }
 }

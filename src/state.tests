@@ -6,7 +6,7 @@ const date = Date { year: 2027, month: 3, day: 2 }
 const day = Day { starts_at: date.start_of_day() + 6h, sale_count: 2 }
 
 // Returns the name or message of the first rule that `who` breaks by this edit, or "" for none.
-fn broken_rule(before: State, who: Str, make_edit: fn(edit State)) -> Text {
+fn broken_rule(before: State, who: Str, make_edit: fn(edit State) fails error.Error) -> Text {
   role = if who == "auctioneer" { access.auctioneer_role } else { 0 }
   var after = copy before, tx = saved_state.fake_tx(who, Moment.epoch(), role)
   make_edit(edit after)
@@ -76,18 +76,20 @@ test "only its grower changes a draft, and the auctioneer may remove it" {
   expect broken_rule(before, each("ann", "auctioneer"), state => state.drafts.remove(key)) == ""
 }
 
-test "a grower has at most 500 lots in a day" {
-  expect broken_rule(with_roses(), "ann", state => add_drafts(edit state, "ann", 500)) == ""
-  expect broken_rule(with_roses(), "ann", state => add_drafts(edit state, "ann", 501))
-    == "You have too many lots on that day."
-}
+test "a grower has at most 500 lots in a day, and a day at most 10,000, published or not" {
+  (others, own, code) = each((0, 499, "too_many_lots"), (9_999, 0, "day_full"))
+  var state = with_roses()
+  add_drafts(edit state, "bo", others)
+  add_drafts(edit state, "ann", own)
+  if each(false, true) { state.publish(date, Moment.epoch()) }
+  _ = state.accept(date, roses_of("ann", "last"), Moment.epoch())
 
-test "a day has at most 10,000 lots" {
-  var before = with_roses()
-  add_drafts(edit before, "bo", 9_999)
-  expect broken_rule(before, "ann", state => add_drafts(edit state, "ann", 1)) == ""
-  expect broken_rule(before, "ann", state => add_drafts(edit state, "ann", 2))
-    == "That day is full."
+  _ = state.accept(date, roses_of("ann", "extra"), Moment.epoch()) catch e {
+    expect e.client_code() == code
+    return
+  }
+
+  panic("the extra lot was accepted")
 }
 
 // Ann's two lots are published as numbers 1 and 2.
@@ -128,4 +130,52 @@ test "publishing lists every draft" {
     state.days.put(date, published)
     state.drafts.remove((date, "ann0"))
   })
+}
+
+// Ann's lot number 1 is withdrawn by supplement 1.
+fn with_withdrawal() -> State {
+  var state = with_catalog()
+  state.withdraw(date, 1, Moment.epoch())
+  state
+}
+
+test "a withdrawn lot's number isn't freed, and the lot doesn't come back" {
+  rule = "a published lot keeps its number and its place"
+  listed = with_catalog().entries_on(date)[0]
+  expect broken_rule(with_withdrawal(), "ann", state => state.entries.remove((date, 1))) == rule
+  expect broken_rule(with_withdrawal(), "ann", state => state.entries.put((date, 1), listed))
+    == rule
+
+  same_number = Entry { ..listed, lot: roses_of("ann", "other") }
+  expect broken_rule(with_withdrawal(), "ann", state => state.entries.put((date, 3), same_number))
+    == rule
+}
+
+test "a supplement never changes" {
+  expect broken_rule(with_withdrawal(), "auctioneer", state => state.supplements.remove((date, 1)))
+    == "a supplement never changes"
+}
+
+test "each change to a catalog has a new supplement" {
+  second = with_catalog().entries_on(date)[1]
+  edition = each(0, 1, 2)
+  changed = each(
+    Entry { ..second, withdrawn_in: edition },
+    Entry { ..second, number: 3, lot: roses_of("ann", "late"), added_in: edition },
+  )
+
+  expect broken_rule(
+    with_withdrawal(),
+    "ann",
+    state => state.entries.put((date, changed.number), changed),
+  ) == "each change to a catalog has a new supplement"
+}
+
+test "only its grower or the auctioneer lists or withdraws a lot" {
+  rule = "only its grower or the auctioneer lists or withdraws a lot"
+  (before, now) = (with_catalog(), Moment.epoch())
+  expect broken_rule(before, each("ann", "auctioneer"), state => state.withdraw(date, 1, now)) == ""
+  expect broken_rule(before, "bo", state => state.withdraw(date, 1, now)) == rule
+  expect broken_rule(before, "bo", state => _ = state.accept(date, roses_of("ann", "late"), now))
+    == rule
 }
