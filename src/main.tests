@@ -1,6 +1,7 @@
 // These tests run the real server on a simulated network, disk and clock, which starts on
 // 2027-03-01 just after 09:00 UTC.
 import json
+import tasks
 import server/access_test { Customer }
 import server/request_search
 import server/scenarios { Reply, TestClient, anonymous, as_user, kill, power_loss, start, wait }
@@ -296,6 +297,63 @@ test "there are no supplements once the sales have begun" with scenarios {
     expect ann.delete(paths[0]).text_at("error") == "sales_begun"
     expect ann.post("{tuesday}/lots", lot_body(ann, "rose")).text_at("error") == "sales_begun"
     expect catalog_lines() == five_lines
+  })
+}
+
+// With `only: []` there are no faults, and just the order of the server's tasks changes.
+test "lots that race the publishing are each listed once" with scenarios {
+  with_server(() => {
+    auctioneer = open_tuesday()
+    (ann, bo, paths) = draft_five_lots(auctioneer)
+    statuses = simulate(only: [], () => tasks.map_index(6, i => match i {
+      0 | 1 => publish(auctioneer).status()
+      2 => ann.post("{tuesday}/lots", lot_body(ann, "iris")).status()
+      3 => bo.post("{tuesday}/lots", lot_body(bo, "tulip")).status()
+      4 => ann.delete(paths[2]).status()
+      else => auctioneer.delete(paths[2]).status()
+    }))
+
+    expect statuses[..2].sorted() == [201, 409] and statuses[2..4] == [201, 201]
+    expect statuses[4..].count(status => status == 204) == 1
+
+    lines = catalog_lines().map(line => line.words().map(word => Text(word)))
+    expect Set.of(lines.map(words => words[1])).size == lines.size
+    listed = lines.filter(words => words[4] != "withdrawn").map(words => "{words[2]} {words[3]}")
+    expect listed.sorted() == ["iris ann", "iris bo", "rose ann", "rose ann", "rose bo", "tulip bo"]
+  })
+}
+
+fn with_key(client: TestClient, key: Str) -> TestClient {
+  client.with_header("idempotency-key", key)
+}
+
+fn publish_and_amend(auctioneer: TestClient, ann: TestClient, withdrawn: Str) -> List<Reply> {
+  [
+    publish(with_key(auctioneer, "publish")),
+    with_key(ann, "enter").post("{tuesday}/lots", lot_body(ann, "iris")),
+    with_key(ann, "withdraw").delete(withdrawn),
+  ]
+}
+
+// This runs many times, with a crash, a power loss, a full disk or a failed sync at each write.
+test "whatever fails, a number that was given out is kept and a retry adds nothing" with scenarios {
+  set_time_limit(5m)
+  with_server(() => {
+    auctioneer = open_tuesday()
+    (ann, _, paths) = draft_five_lots(auctioneer)
+    replies = simulate(() => publish_and_amend(auctioneer, ann, paths[0]))
+    if replies[0].end is :status(201) {
+      expect anonymous().get("{tuesday}/catalog").status() == 200
+    }
+
+    if replies[1].end is :status(201) and replies[1].text_at("status") == "listed" {
+      expect catalog_lines().has("2 #{replies[1].int_at("number")} iris ann 06:00:50")
+    }
+
+    retries = publish_and_amend(auctioneer, ann, paths[0])
+    expect retries.map(reply => reply.status()) == [201, 201, 204]
+    listed = catalog_lines().filter(line => not line.ends_with("withdrawn"))
+    expect listed.size == 5 and listed.count(line => line.contains("iris ann")) == 1
   })
 }
 
