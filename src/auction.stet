@@ -18,6 +18,9 @@ pub type LotSeconds = Int where 1 <= it <= 600
 // A kind of flower. `seconds_per_lot` is how long one of its lots takes to sell.
 pub data Kind { name: KindName, seconds_per_lot: LotSeconds }
 
+// The kinds that one buyer follows.
+pub type Followed = List<Text> where it.size <= 50
+
 pub type SaleCount = Int where 1 <= it <= 20
 
 // One morning's auction. All of its sales begin together.

@@ -71,7 +71,7 @@ data LotBody is Json { kind: KindId, description: Description, stems: Stems }
 // Returns the caller's lot, or fails if they may not offer it.
 fn checked_lot(state: State, tx: Tx, id: Str, body: LotBody) -> Lot {
   access.check_grower(tx)
-  error.check(state.kinds.has(body.kind), "There's no such kind of flower.", code: "unknown_kind")
+  state.check_kind(body.kind)
   grower = tx.members.get(tx.user_id) else panic("the caller is a member")
   Lot {
     id,

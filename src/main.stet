@@ -13,6 +13,7 @@ import server/saved_state_disk
 import ./access
 import ./accounts
 import ./days
+import ./follows
 import ./growers
 import ./kinds
 import ./lots
@@ -23,6 +24,7 @@ fn add_routes(edit router: http.Router<Text>) {
   accounts.add_routes(edit router)
   growers.add_routes(edit router)
   kinds.add_routes(edit router)
+  follows.add_routes(edit router)
   days.add_routes(edit router)
   lots.add_routes(edit router)
   publishing.add_routes(edit router)

@@ -357,10 +357,25 @@ test "whatever fails, a number that was given out is kept and a retry adds nothi
   })
 }
 
+test "each buyer keeps their own list of the kinds that they follow" with scenarios {
+  with_server(() => {
+    _ = open_tuesday()
+    (dee, eli) = (sign_up("dee"), sign_up("eli"))
+    expect dee.put("/follows", `{"kinds":["rose","iris","rose"]}`).status() == 200
+    expect dee.put("/follows", `{"kinds":["orchid"]}`).text_at("error") == "unknown_kind"
+    expect dee.put("/follows", json.object().put("kinds", List.filled(51, Text("rose"))).finish())
+        .status()
+      == 400
+    expect dee.get("/follows").body == `{"kinds":["rose","iris"]}`
+    expect eli.get("/follows").body == `{"kinds":[]}`
+  })
+}
+
 // One customer is one member. The two tests below find each route by themselves.
 fn set_up_customer(name: Str) -> Customer {
   auctioneer = open_tuesday()
   (grower, spare) = (admit_grower(auctioneer, name), log_in(name))
+  _ = grower.put("/follows", `{"kinds":["rose","tulip"]}`)
   _ = grower.put(enter(grower, "rose"), lot_body(grower, "rose", 80))
 
   // Tuesday stays in draft, and each customer publishes a later day.

@@ -4,7 +4,7 @@ import time { Date }
 import server/saved_state { Tx }
 import server/store
 import ./access
-import ./auction { Day, Kind, Lot }
+import ./auction { Day, Followed, Kind, Lot }
 import ./catalog { Entry, Supplement }
 import ./rotation { Standing, Standings }
 
@@ -38,11 +38,18 @@ pub type State {
 
   // By kind and grower's id.
   pub standings: store.Table<(Text, Text), Standing> = store.Table(),
+
+  // By member's id.
+  pub follows: store.Table<Text, Followed> = store.Table(),
 }
 
 pub State is store.Tables
 
 pub const database = saved_state.Database<State>.new()
+
+pub fn State.check_kind(self, kind: Str) {
+  error.check(@kinds.has(kind), "There's no such kind of flower.", code: "unknown_kind")
+}
 
 pub fn State.published_day(self, date: Date) -> Day {
   day = error.found(@days.get(date))
@@ -159,7 +166,7 @@ pub State is saved_state.Stored {
 
   fn rules(before: State, after: State, edit tx: Tx) {
     // A new table won't compile until it's listed here.
-    State { kinds, days, drafts, entries, supplements, standings: _ } = after
+    State { kinds, days, drafts, entries, supplements, standings: _, follows } = after
     by_auctioneer = tx.role >= access.auctioneer_role
 
     kinds_are_kept =
@@ -170,6 +177,9 @@ pub State is saved_state.Stored {
       kinds.size() <= auction.max_kinds,
       message: "There are too many kinds of flower.",
     )
+
+    follows_are_own = follows.all_changes(before.follows, (member, _, _) => member == tx.user_id)
+    tx.guard_rule("only a buyer changes what they follow", follows_are_own)
 
     days_are_kept = days.all_changes(before.days, (_, _, day) => by_auctioneer and day is not none)
     tx.guard_rule("only the auctioneer changes a day, and nobody removes one", days_are_kept)

@@ -179,3 +179,9 @@ test "only its grower or the auctioneer lists or withdraws a lot" {
   expect broken_rule(before, "bo", state => _ = state.accept(date, roses_of("ann", "late"), now))
     == rule
 }
+
+test "only a buyer changes what they follow" {
+  expect broken_rule(with_roses(), "ann", state => state.follows.put("ann", ["rose"])) == ""
+  expect broken_rule(with_roses(), "bo", state => state.follows.put("ann", ["rose"]))
+    == "only a buyer changes what they follow"
+}
