@@ -1,5 +1,6 @@
 // Turns a day's lots into a catalog, and a catalog into a running order with times.
 import ./auction { Kind, Lot, LotSeconds, SaleCount }
+import ./interest { Interest }
 import ./rotation { Standings }
 import ./sales
 
@@ -32,6 +33,7 @@ pub fn compile(
   kinds: Map<Text, Kind>,
   sale_count: SaleCount,
   standings: Standings,
+  demand: Interest,
 ) -> List<Entry> {
   claim is_permutation(result.map(entry => entry.lot), lots)
   claim every i, entry in result { entry.number == i + 1 }
@@ -39,7 +41,7 @@ pub fn compile(
   claim rotation.furthest_behind_go_first(result.map(entry => entry.lot), standings)
   claim kinds_are_grouped(result)
 
-  Plan { sale_of, group_of } = plan(lots, kinds, sale_count)
+  Plan { sale_of, group_of } = plan(lots, kinds, sale_count, demand)
   ordered = rotation.order(lots, standings, group_of)
   var entries = List<Entry>()
   for i, lot in ordered {
@@ -67,15 +69,16 @@ pub spec fn kinds_are_grouped(entries: [Entry]) -> Bool {
 // Each kind's sale, counting from 1, and its group's rank among all of the day's.
 data Plan { sale_of: Map<Text, Int> = Map(), group_of: Map<Text, Int> = Map() }
 
-fn plan(lots: [Lot], kinds: Map<Text, Kind>, sale_count: SaleCount) -> Plan {
+fn plan(lots: [Lot], kinds: Map<Text, Kind>, sale_count: SaleCount, demand: Interest) -> Plan {
   var seconds = Map<Text, Int>()
   for lot in lots {
     seconds.get_or_insert(lot.kind, 0) += seconds_per_lot(kinds, lot.kind)
   }
 
   offered = seconds.keys()
+  shared_buyers = offered.map(a => offered.map(b => demand.shared_buyers(a, b)))
   var planned = Plan {}
-  for sale, groups in sales.arrange(seconds.values(), sale_count) {
+  for sale, groups in sales.arrange(seconds.values(), shared_buyers, sale_count) {
     for group in groups {
       planned.sale_of[offered[group]] = sale + 1
       planned.group_of[offered[group]] = planned.group_of.size

@@ -23,7 +23,7 @@ fn lot(id: Int, grower: Grower, flower: Flower) -> Lot {
 
 fn first_edition(offers: [(Grower, Flower)], sale_count: SaleCount) -> List<Entry> {
   lots = List.filled_by(offers.size, i => lot(i, offers[i].0, offers[i].1))
-  compile(lots, kinds(), sale_count, Standings())
+  compile(lots, kinds(), sale_count, Standings(), Interest())
 }
 
 // Each line is its number, sale, kind, grower and offset.

@@ -371,6 +371,24 @@ test "each buyer keeps their own list of the kinds that they follow" with scenar
   })
 }
 
+test "kinds that one buyer follows aren't sold at the same time" with scenarios {
+  with_server(() => {
+    auctioneer = open_tuesday()
+    ann = admit_grower(auctioneer, "ann")
+    for kind in ["rose", "tulip", "iris", "lily"] {
+      _ = put_kind(auctioneer, kind, 60)
+      _ = enter(ann, kind)
+    }
+
+    other = each("tulip", "iris", "lily")
+    expect sign_up("dee").put("/follows", `{"kinds":["rose",` + json.quote(other) + "]}").status()
+      == 200
+    _ = publish(auctioneer)
+    followed = catalog_lines().filter(line => line.contains("rose") or line.contains(other))
+    expect followed.map(line => Text(line.last_bytes(8))).sorted() == ["06:00:00", "06:01:00"]
+  })
+}
+
 // One customer is one member. The two tests below find each route by themselves.
 fn set_up_customer(name: Str) -> Customer {
   auctioneer = open_tuesday()

@@ -18,8 +18,11 @@ pub fn add_routes(edit router: http.Router<Text>) {
 data Published is Json { date: Date, published_at: Moment, lots: Int }
 
 fn publish(caller: Staff<Text>, request: Request, date: Date) -> Response {
+  // This reads every buyer, so it's kept out of the change. It only guides the layout, and no rule
+  // needs it to be up to date.
+  demand = database.read(request, state => state.demand())
   database.write(request, caller, (state, tx) => {
-    state.publish(date, tx.now)
+    state.publish(date, demand, tx.now)
     lots = state.entries.count_under(date)
     http.json_of(201, Published { date, published_at: tx.now, lots })
   })

@@ -6,6 +6,7 @@ import server/store
 import ./access
 import ./auction { Day, Followed, Kind, Lot }
 import ./catalog { Entry, Supplement }
+import ./interest { Interest }
 import ./rotation { Standing, Standings }
 
 pub data DraftIndexes { grower: store.Index<(Date, Text)> }
@@ -81,19 +82,25 @@ fn State.standings_for(self, lots: [Lot]) -> Standings {
   found
 }
 
+pub fn State.demand(self) -> Interest {
+  var counted = Interest()
+  for row in @follows.all() { counted.add_buyer(row.value()) }
+  counted
+}
+
 // Returns the catalog that the day's drafts would make now.
-pub fn State.compile(self, date: Date, day: Day) -> List<Entry> {
+pub fn State.compile(self, date: Date, day: Day, demand: Interest) -> List<Entry> {
   lots = @drafts.all().under(date).values()
-  catalog.compile(lots, @kinds.all().to_map(), day.sale_count, @standings_for(lots))
+  catalog.compile(lots, @kinds.all().to_map(), day.sale_count, @standings_for(lots), demand)
 }
 
 // Turns the day's drafts into its catalog, and counts that catalog's early places.
-pub fn State.publish(edit self, date: Date, now: Moment) {
+pub fn State.publish(edit self, date: Date, demand: Interest, now: Moment) {
   day = error.found(@days.get(date))
   day.check_unpublished()
   day.check_open(now)
 
-  entries = @compile(date, day)
+  entries = @compile(date, day, demand)
   for entry in entries {
     @drafts.remove((date, entry.lot.id))
     @entries.insert((date, entry.number), entry)

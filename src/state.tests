@@ -81,7 +81,7 @@ test "a grower has at most 500 lots in a day, and a day at most 10,000, publishe
   var state = with_roses()
   add_drafts(edit state, "bo", others)
   add_drafts(edit state, "ann", own)
-  if each(false, true) { state.publish(date, Moment.epoch()) }
+  if each(false, true) { state.publish(date, Interest(), Moment.epoch()) }
   _ = state.accept(date, roses_of("ann", "last"), Moment.epoch())
 
   _ = state.accept(date, roses_of("ann", "extra"), Moment.epoch()) catch e {
@@ -96,7 +96,7 @@ test "a grower has at most 500 lots in a day, and a day at most 10,000, publishe
 fn with_catalog() -> State {
   var state = with_roses()
   add_drafts(edit state, "ann", 2)
-  state.publish(date, Moment.epoch())
+  state.publish(date, Interest(), Moment.epoch())
   state
 }
 
