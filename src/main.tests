@@ -389,6 +389,26 @@ test "kinds that one buyer follows aren't sold at the same time" with scenarios 
   })
 }
 
+test "a preview shows the catalog to come, and only publishing moves the standings" with scenarios {
+  with_server(() => {
+    auctioneer = open_tuesday()
+    (ann, _, paths) = draft_five_lots(auctioneer)
+    preview = auctioneer.get("{tuesday}/preview")
+    expect ann.get("{tuesday}/preview").status() == 403
+    expect anonymous().get("/kinds/rose/standings").int_at("standings.size") == 0
+
+    _ = publish(auctioneer)
+    expect anonymous().get("{tuesday}/catalog").body == preview.body
+    expect auctioneer.get("{tuesday}/preview").text_at("error") == "published"
+
+    // Withdrawing doesn't give the early place back.
+    expect ann.delete(paths[0]).status() == 204
+    expect anonymous().get("/kinds/rose/standings").body
+      == `{"standings":[{"grower":"bo","behind":0.500000},`
+        + `{"grower":"ann","behind":-0.500000,"last_led":"2027-03-02"}]}`
+  })
+}
+
 // One customer is one member. The two tests below find each route by themselves.
 fn set_up_customer(name: Str) -> Customer {
   auctioneer = open_tuesday()
@@ -399,6 +419,7 @@ fn set_up_customer(name: Str) -> Customer {
   // Tuesday stays in draft, and each customer publishes a later day.
   day = open_day(auctioneer, anonymous().get("/days").int_at("days.size") + 2)
   _ = enter(grower, "rose", day)
+  _ = auctioneer.get("{day}/preview")
   _ = publish(auctioneer, day)
   _ = grower.delete(enter(grower, "tulip", day))
   _ = grower.get("{day}/catalog")
@@ -406,7 +427,13 @@ fn set_up_customer(name: Str) -> Customer {
   Customer {
     people: [grower],
     staff: [auctioneer],
-    staff_only: ["PUT /kinds/:kind", "PUT /days/:date", "/growers/*", "POST /days/:date/publish"],
+    staff_only: [
+      "PUT /kinds/:kind",
+      "PUT /days/:date",
+      "/growers/*",
+      "POST /days/:date/publish",
+      "GET /days/:date/preview",
+    ],
     leavers: [(spare, spare.new_request("POST", "/logout", ""))],
   }
 }
@@ -414,7 +441,7 @@ fn set_up_customer(name: Str) -> Customer {
 test "each route keeps members apart" with scenarios {
   set_time_limit(5m)
   access_test.run(with_server, set_up_customer, [
-    :shared("GET /kinds"),
+    :shared("GET /kinds/*"),
     :shared("GET /days"),
     :shared("GET /days/:date"),
     :shared("GET /days/:date/catalog"),

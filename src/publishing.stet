@@ -9,6 +9,7 @@ import ./catalog { Change, Entry, Line, Supplement }
 import ./state { database }
 
 pub fn add_routes(edit router: http.Router<Text>) {
+  router.read("GET /days/:date/preview", preview)
   router.write("POST /days/:date/publish", publish)
   router.read("GET /days/:date/catalog", show)
   router.read("GET /days/:date/supplements", list_supplements)
@@ -67,6 +68,15 @@ fn catalog_reply(date: Date, day: Day, entries: [Entry], edition: Int) -> Catalo
   }
 
   CatalogReply { date, edition, starts_at: day.starts_at, sales }
+}
+
+// Shows what publishing now would give, and saves nothing.
+fn preview(_: Staff<Text>, request: Request, date: Date) -> Response {
+  database.read(request, state => {
+    day = error.found(state.days.get(date))
+    day.check_unpublished()
+    http.json_of(200, catalog_reply(date, day, state.compile(date, day, state.demand()), 0))
+  })
 }
 
 data Wanted is http.Query { edition: Size? }
