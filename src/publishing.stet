@@ -9,8 +9,12 @@ import ./catalog { Change, Entry, Line, Supplement }
 import ./state { database }
 
 pub fn add_routes(edit router: http.Router<Text>) {
-  router.read("GET /days/:date/preview", preview)
-  router.write("POST /days/:date/publish", publish)
+  // Publishing a full day takes about half a second, which is too near the usual limit of one.
+  router.with(http.Options { cpu: 10s }, group => {
+    group.read("GET /days/:date/preview", preview)
+    group.write("POST /days/:date/publish", publish)
+  })
+
   router.read("GET /days/:date/catalog", show)
   router.read("GET /days/:date/supplements", list_supplements)
   router.read("GET /days/:date/supplements/:edition", show_supplement)

@@ -1,14 +1,24 @@
-// Runs the built server, for what a simulation can't show: real sockets and files, and speed.
+// Runs the largest day that the limits allow through the built server, on real sockets and files.
 // It starts in an empty folder, with the program's path in PROGRAM and its address in URL.
 import exec
 import json { Json }
 import settings
+import tasks
+import time
 import web
 
 data Login is Json { name: Text, password: Text }
 data Session is Json { token: Text }
+data Offer is Json { kind: Text, description: Text, stems: Int }
+data Accepted is Json { id: Text, number: Int? }
+data Listed is Json { number: Int, stems: Int, withdrawn: Bool }
+data Sale is Json { lots: List<Listed> }
+data Catalog is Json { edition: Int, sales: List<Sale> }
 
 const password = "a long password"
+const kind_count = 200
+const grower_count = 20
+const lot_count = 10_000
 
 // Starts the server, and waits until it says that it's ready.
 fn start() -> exec.Child {
@@ -40,19 +50,70 @@ fn put(api: web.Client, path: Url, body: json.Whole) {
   _ = api.request(path, web.Request { method: "PUT", body: :json(body) })
 }
 
+// Each grower is also a buyer, who follows as many kinds as they may.
+fn set_up(url: Url, auctioneer: web.Client) -> List<web.Client> {
+  for i in 0..kind_count {
+    kind = json.object().put("name", "Kind {i}").put("seconds_per_lot", 5 + i % 3).finish()
+    put(auctioneer, "/kinds/kind-{i}", kind)
+  }
+
+  tasks.map_index(grower_count, max_tasks: 2, i => {
+    grower = signed_in(url, "/join", "grower{i}")
+    put(auctioneer, "/growers/grower{i}", json.object().finish())
+    followed = List.filled_by(50, k => "kind-{(i * 31 + k * 7) % kind_count}")
+    put(grower, "/follows", json.object().put("kinds", followed).finish())
+    grower
+  })
+}
+
+// A lot's stems tell it from the others in the catalog.
+fn enter(growers: [web.Client], date: time.Date, i: Int) -> Accepted {
+  offer = Offer { kind: "kind-{i % kind_count}", description: "🌹".repeat(200), stems: i + 1 }
+  growers[i * grower_count / lot_count].post_json<Accepted>("/days/{date}/lots", json.encode(offer))
+}
+
+fn lots_of(catalog: Catalog) -> List<Listed> { catalog.sales.flat_map(sale => sale.lots) }
+
 fn main() {
   url = settings.url("URL") else panic("URL isn't set")
   var server = start()
   auctioneer = signed_in(url, "/login", "auctioneer")
+  growers = set_up(url, auctioneer)
+  starts_at = Clock.now() + 24h
+  date = time.date(starts_at)
   put(
     auctioneer,
-    "/kinds/rose",
-    json.object().put("name", "Rose").put("seconds_per_lot", 10).finish(),
+    "/days/{date}",
+    json.object().put("starts_at", "{starts_at}").put("sales", 20).finish(),
   )
-  saved = auctioneer.get("/kinds").body
+
+  drafts = tasks.map_index(lot_count - 1, max_tasks: 16, i => enter(growers, date, i))
+  preview = auctioneer.get_json<Catalog>("/days/{date}/preview")
+  _ = auctioneer.request("/days/{date}/publish", web.Request { method: "POST" })
+  if enter(growers, date, lot_count - 1).number != lot_count {
+    panic("the late lot's number is wrong")
+  }
+
+  _ = auctioneer.request("/days/{date}/lots/{drafts[0].id}", web.Request { method: "DELETE" })
 
   _ = exec.stop(server, :kill, 0s)
   server = start()
-  if auctioneer.get("/kinds").body != saved { panic("the kinds are lost") }
+  if auctioneer.get_json<Catalog>("/days/{date}/catalog?edition=0") != preview {
+    panic("the first edition isn't the preview")
+  }
+
+  lots = lots_of(auctioneer.get_json<Catalog>("/days/{date}/catalog"))
+  one_to_last = List.filled_by(lot_count, i => Int(i + 1))
+  if lots.map(lot => lot.stems).sorted() != one_to_last { panic("a lot isn't listed once") }
+  if lots.map(lot => lot.number).sorted() != one_to_last { panic("a number isn't used once") }
+  if lots.filter(lot => lot.withdrawn).map(lot => lot.stems) != [1] {
+    panic("the withdrawal is wrong")
+  }
+
+  numbers = lots.map(lot => lot.number).filter(number => number != lot_count)
+  if numbers != lots_of(preview).map(lot => lot.number) { panic("a supplement changed the order") }
+
+  _ = auctioneer.get("/days/{date}/supplements/2")
+  _ = auctioneer.get("/days/{date}/lots")
   if exec.stop(server, :term, 10s) is not :exited(0) { panic("the server didn't stop cleanly") }
 }
