@@ -24,6 +24,8 @@ pub EntryIndexes is store.Indexes<(Date, Int), Entry> {
   }
 }
 
+pub type EntryTable = store.Table<(Date, Int), Entry, store.OnDisk, EntryIndexes>
+
 pub type State {
   pub kinds: store.Table<Text, Kind> = store.Table(),
   pub days: store.Table<Date, Day> = store.Table(),
@@ -32,7 +34,7 @@ pub type State {
   pub drafts: store.Table<(Date, Text), Lot, store.InMemory, DraftIndexes> = store.Table(),
 
   // Every catalog's lots, by date and number. They're kept for good, so they're on disk.
-  pub entries: store.Table<(Date, Int), Entry, store.OnDisk, EntryIndexes> = store.Table(),
+  pub entries: EntryTable = store.Table(),
 
   // By date and the edition that each one makes, counting from 1.
   pub supplements: store.Table<(Date, Int), Supplement, store.OnDisk> = store.Table(),
@@ -101,10 +103,8 @@ pub fn State.publish(edit self, date: Date, demand: Interest, now: Moment) {
   day.check_open(now)
 
   entries = @compile(date, day, demand)
-  for entry in entries {
-    @drafts.remove((date, entry.lot.id))
-    @entries.insert((date, entry.number), entry)
-  }
+  for entry in entries { @drafts.remove((date, entry.lot.id)) }
+  add_entries(edit @entries, date, entries)
 
   ordered = entries.map(entry => entry.lot)
   for key, standing in rotation.settle(@standings_for(ordered), date, ordered) {
@@ -112,6 +112,26 @@ pub fn State.publish(edit self, date: Date, demand: Interest, now: Moment) {
   }
 
   @days.put(date, Day { ..day, published_at: now })
+}
+
+fn add_entries(edit stored: EntryTable, date: Date, entries: [Entry]) {
+  claim only_gains_entries(old stored, stored)
+
+  for entry in entries {
+    invariant only_gains_entries(old stored, stored)
+
+    stored.insert((date, entry.number), entry)
+  }
+}
+
+spec fn only_gains_entries(before: EntryTable, after: EntryTable) -> Bool {
+  every key: (Date, Int) {
+    if before.row(key) is none and after.row(key) is some(added) {
+      added.number == key.1
+    } else {
+      identical(after.row(key), before.row(key))
+    }
+  }
 }
 
 // Takes a lot as a draft, or by a supplement once the catalog is out. Returns its entry, if any.
@@ -202,20 +222,25 @@ pub State is saved_state.Stored {
     )
 
     days_are_final = days.all_old_rows(before.days, day => not day.is_published())
-    tx.guard_rule("a published day never changes", days_are_final)
+    kept_days_are_final = tx.keeps_rule("a published day never changes", days_are_final)
+    proved require kept_days_are_final
 
     entries_are_final = entries.all_changes(before.entries, ((_, number), was, now) => {
-      match (was, now) {
-        (_, none) => false
-        (none, some(added)) => added.number == number
-        (some(listed), some(edited)) => listed == Entry { ..edited, withdrawn_in: none }
+      entry = now else return false
+      if was is some(listed) {
+        listed == Entry { ..entry, withdrawn_in: none }
+      } else {
+        entry.number == number
       }
     })
 
-    tx.guard_rule("a published lot keeps its number and its place", entries_are_final)
+    kept_entries_are_final =
+      tx.keeps_rule("a published lot keeps its number and its place", entries_are_final)
+    proved require kept_entries_are_final
 
     supplements_are_final = supplements.all_old_rows(before.supplements, _ => false)
-    tx.guard_rule("a supplement never changes", supplements_are_final)
+    kept_supplements_are_final = tx.keeps_rule("a supplement never changes", supplements_are_final)
+    proved require kept_supplements_are_final
 
     is_announced = entries.all_changes(before.entries, ((date, number), was, now) => {
       if before.days.get(date)?.is_published() != true { return true }
