@@ -73,3 +73,20 @@ test "whoever turns up, nobody has a second lot before a rival's first" (days: L
     expect Set.of(day.char_list()[..grower_count]).size == grower_count
   }
 }
+
+// The model counts exactly, in sixtieths of a place, which up to six growers can share evenly.
+test "whoever turns up, each day's order follows what the earlier days owe" (
+  days: List<List<Name>>,
+) {
+  var owed = Map.of(Name.all, name => (name.name[0], 0))
+  for day in run_days(days.map(names => names.map(name => name.name).join(""))) {
+    growers = Set.of(day.bytes).keys()
+    expect growers.map(name => owed.get(name) else panic("that's a name")).reversed().is_sorted()
+
+    early_places = if growers.size > 4 { 2 } else { 1 }
+    for place, name in growers {
+      owed.get_or_insert(name, 0) += 60 * early_places / growers.size
+        - if place < early_places { 60 } else { 0 }
+    }
+  }
+}
