@@ -24,3 +24,25 @@
 4. A supplement never changes the order of the lots that are already published.
 5. Nothing in a published catalog changes without a supplement that says so.
 6. Only I can change my lots, and only I or the auctioneer can withdraw them or see my drafts.
+
+## Other rules
+
+- In a group, growers take turns: everyone's first lot, then everyone's second, and so on. A
+  grower's own lots keep the order in which they were entered.
+- Between growers who are equally far behind, whoever opened the group longest ago goes first, and
+  then whoever entered that lot first. Shares are rounded down to a millionth of a place.
+- Standings move when a catalog is published, in whatever order the days are published. Supplements
+  don't move them, so withdrawing doesn't give an early place back.
+- Lot numbers run through all of a day's sales. A late lot takes the next one, so numbers stop
+  being in running order.
+- A late lot of a kind that's new to the day goes at the end of the sale that ends first, whoever
+  follows it. Supplements never move a group to another sale.
+- A published lot can't be edited or put back. Withdraw it and enter it again, under a new number.
+- A withdrawn lot keeps its line in the catalog, with no time, and still counts toward the limits.
+- A lot keeps the `seconds_per_lot` that its kind had when the lot was published.
+- A day's start has to be in the future, and on its date in some time zone. Times are sent in UTC.
+- Once its start has passed, a day can't be published or take lots, until the auctioneer moves the
+  start. A published day's start can't be moved. A day with no lots can be published.
+- A dismissed grower can't enter or edit lots. Their lots stay, and they can still withdraw them.
+- Every member's follows count alike. They affect the layout, but never the order within a group.
+- Catalogs, kinds, days and accounts are never deleted.
