@@ -117,11 +117,7 @@ pub fn State.publish(edit self, date: Date, demand: Interest, now: Moment) {
 fn add_entries(edit stored: EntryTable, date: Date, entries: [Entry]) {
   claim only_gains_entries(old stored, stored)
 
-  for entry in entries {
-    invariant only_gains_entries(old stored, stored)
-
-    stored.insert((date, entry.number), entry)
-  }
+  for entry in entries { stored.insert((date, entry.number), entry) }
 }
 
 spec fn only_gains_entries(before: EntryTable, after: EntryTable) -> Bool {
