@@ -91,6 +91,24 @@ test "a withdrawal brings the rest of its sale forward, and frees no number" {
   expect printed(retimed(entries, 3)) == ["#7 2 iris cy 60s"]
 }
 
+test "withdrawn lots don't count when a late kind picks the sale that ends first" {
+  // The first sale takes 120s and the second 110s, until a rose's 60s are withdrawn.
+  var entries = first_edition(six_lots, 2)
+  expect late_entry(entries, lot(6, :cy, :lily), 10, 2, 1).sale == 2
+
+  entries[0].withdrawn_in = 1
+  add_late(edit entries, :lily, 2, 2)
+  expect printed(retimed(entries, 2)) == ["#7 1 lily cy 60s"]
+}
+
+test "a kind whose lots are all withdrawn keeps its group, though another sale is empty" {
+  var entries = first_edition([(:ann, :rose), (:bo, :tulip)], 3)
+  entries[1].withdrawn_in = 1
+  add_late(edit entries, :lily, 3, 2)
+  add_late(edit entries, :tulip, 3, 3)
+  expect printed(retimed(entries, 3)) == ["#4 2 tulip cy 0s", "#3 2 lily cy 30s"]
+}
+
 type Step = add(Flower) | withdraw(u8)
 type FewSales = Int where 1 <= it <= 3
 

@@ -409,6 +409,71 @@ test "a preview shows the catalog to come, and only publishing moves the standin
   })
 }
 
+fn standings_of(kind: Str) -> Text { anonymous().get("/kinds/{kind}/standings").body }
+
+test "a late lot leaves the standings alone, and takes no place from anyone" with scenarios {
+  with_server(() => {
+    auctioneer = open_tuesday()
+    (ann, bo, _) = draft_five_lots(auctioneer)
+    cy = admit_grower(auctioneer, "cy")
+    _ = publish(auctioneer)
+    before = ["rose", "tulip", "iris"].map(kind => standings_of(kind))
+
+    // Bo is now furthest behind on roses, Cy is new to them, and Ann is new to irises.
+    for (grower, kind) in [(bo, "rose"), (cy, "rose"), (ann, "iris")] { _ = enter(grower, kind) }
+    expect ["rose", "tulip", "iris"].map(kind => standings_of(kind)) == before
+    expect catalog_lines()[..5]
+      == five_lines[..3] + ["1 #6 rose bo 06:03:00", "1 #7 rose cy 06:04:00"]
+  })
+}
+
+test "the rotation follows the order of publishing, and not of the dates" with scenarios {
+  with_server(() => {
+    auctioneer = open_tuesday()
+    entrants = ["ann", "bo"].map(name => admit_grower(auctioneer, name))
+    for day_of_month in 2..=6 {
+      day = open_day(auctioneer, day_of_month)
+      for grower in entrants { _ = enter(grower, "rose", day) }
+    }
+
+    // They're level for the third and the fifth, and Bo's latest lead has the earlier date.
+    for (day_of_month, leader) in [(6, "ann"), (4, "bo"), (2, "bo"), (3, "ann"), (5, "bo")] {
+      day = "/days/2027-03-0{day_of_month}"
+      expect publish(auctioneer, day).status() == 201
+      expect catalog_lines(day)[0] == "1 #1 rose {leader} 06:00:00"
+    }
+
+    expect standings_of("rose")
+      == `{"standings":[{"grower":"ann","behind":0.500000,"last_led":"2027-03-06"},`
+        + `{"grower":"bo","behind":-0.500000,"last_led":"2027-03-05"}]}`
+  })
+}
+
+test "a dismissed grower can't enter or edit a lot, but can withdraw one" with scenarios {
+  with_server(() => {
+    auctioneer = open_tuesday()
+    (ann, _, paths) = draft_five_lots(auctioneer)
+    expect auctioneer.delete("/growers/ann").status() == 204
+    expect ann.post("{tuesday}/lots", lot_body(ann, "iris")).text_at("error") == "not_a_grower"
+    expect ann.put(paths[0], lot_body(ann, "iris")).text_at("error") == "not_a_grower"
+    expect ann.delete(paths[1]).status() == 204 and ann.delete(paths[3]).status() == 404
+    expect ann.get("{tuesday}/lots").int_at("lots.size") == 2
+
+    expect publish(auctioneer).int_at("lots") == 4
+    expect ann.post("{tuesday}/lots", lot_body(ann, "iris")).text_at("error") == "not_a_grower"
+    expect ann.delete(paths[2]).status() == 204
+    expect catalog_lines() == [
+      "1 #1 rose ann 06:00:00",
+      "1 #2 rose bo 06:01:00",
+      "2 #3 tulip ann withdrawn",
+      "2 #4 iris bo 06:00:00",
+    ]
+
+    expect auctioneer.put("/growers/ann", "").status() == 204
+    expect ann.post("{tuesday}/lots", lot_body(ann, "iris")).int_at("number") == 5
+  })
+}
+
 // One customer is one member. The two tests below find each route by themselves.
 fn set_up_customer(name: Str) -> Customer {
   auctioneer = open_tuesday()
