@@ -5,6 +5,7 @@ import tasks
 import server/access_test { Customer }
 import server/request_search
 import server/scenarios { Reply, TestClient, anonymous, as_user, kill, power_loss, start, wait }
+import server/two_worlds
 
 fn with_server(scene: fn()) {
   settings = ["AUCTIONEER_NAME=auctioneer", "AUCTIONEER_PASSWORD=auctioneer password"]
@@ -471,6 +472,35 @@ test "a dismissed grower can't enter or edit a lot, but can withdraw one" with s
 
     expect auctioneer.put("/growers/ann", "").status() == 204
     expect ann.post("{tuesday}/lots", lot_body(ann, "iris")).int_at("number") == 5
+  })
+}
+
+test "nobody but the auctioneer can tell that a grower has a draft" with scenarios {
+  set_time_limit(5m)
+  two_worlds.run(with_server, worlds => {
+    auctioneer = open_tuesday()
+    (ann, bo) = (admit_grower(auctioneer, "ann"), admit_grower(auctioneer, "bo"))
+    _ = enter(bo, "rose")
+    _ = worlds.secretly(
+      owner: ann,
+      outsiders: [bo, sign_up("dee"), anonymous()],
+      () => ann.post("{tuesday}/lots", lot_body(ann, "rose")),
+    )
+    _ = enter(bo, "rose")
+  })
+}
+
+test "no other member can tell what a buyer follows, before a catalog is published" with scenarios {
+  set_time_limit(5m)
+  two_worlds.run(with_server, worlds => {
+    auctioneer = open_tuesday()
+    (ann, _, _) = draft_five_lots(auctioneer)
+    dee = sign_up("dee")
+    _ = worlds.secretly(
+      owner: dee,
+      outsiders: [ann, sign_up("eli"), anonymous()],
+      () => dee.put("/follows", `{"kinds":["rose","iris"]}`),
+    )
   })
 }
 
