@@ -6,6 +6,7 @@ import server/access_test { Customer }
 import server/request_search
 import server/scenarios { Reply, TestClient, anonymous, as_user, kill, power_loss, start, wait }
 import server/two_worlds
+import ./model { Flower, Grower, Model, Offer }
 
 fn with_server(scene: fn()) {
   settings = ["AUCTIONEER_NAME=auctioneer", "AUCTIONEER_PASSWORD=auctioneer password"]
@@ -501,6 +502,102 @@ test "no other member can tell what a buyer follows, before a catalog is publish
       outsiders: [ann, sign_up("eli"), anonymous()],
       () => dee.put("/follows", `{"kinds":["rose","iris"]}`),
     )
+  })
+}
+
+// These are the 2nd to the 4th of March.
+type DayIndex = Int where 0 <= it <= 2
+
+// A u8 picks one of the lots that have been entered.
+type Action =
+  | enter(DayIndex, Grower, Flower)
+  | all_enter(DayIndex, Flower)
+  | change(u8, Flower)
+  | withdraw(u8)
+  | publish(DayIndex)
+  | crash
+
+type Actions = List<Action> where it.size <= 30
+
+fn day_path(day: Int) -> Text { "/days/2027-03-0{day + 2}" }
+
+fn enter_in_both(edit plain: Model, client: TestClient, day: Int, grower: Grower, flower: Flower) {
+  plain.enter(Offer { path: enter(client, flower.name, day_path(day)), day, grower, flower })
+}
+
+// Returns the groups of each of a catalog's two sales.
+fn layout_of(day: Int) -> List<List<Flower>> {
+  var sales = List.filled(2, List<Flower>())
+  for line in catalog_lines(day_path(day)) {
+    flower = Flower.from_name(line.words().list()[2]) else panic("that's a kind")
+    sales[if line.starts_with("1") { 0 } else { 1 }].push_unique(flower)
+  }
+
+  sales
+}
+
+fn act(edit plain: Model, auctioneer: TestClient, clients: [TestClient], action: Action) {
+  match action {
+    :enter(day, grower, flower) =>
+      enter_in_both(edit plain, clients[Int(grower)], day, grower, flower)
+    :all_enter(day, flower) => for grower in Grower.all {
+      enter_in_both(edit plain, clients[Int(grower)], day, grower, flower)
+    }
+    :change(pick, flower) => if not plain.offers.is_empty() {
+      at = Int(pick) % plain.offers.size
+      Offer { path, day, grower, is_withdrawn, .. } = plain.offers[at]
+      client = clients[Int(grower)]
+      status = client.put(path, lot_body(client, flower.name)).status()
+      expect status == if plain.catalogs.has(day) { 409 } else if is_withdrawn { 404 } else { 200 }
+      if status == 200 { plain.offers[at].flower = flower }
+    }
+    :withdraw(pick) => if not plain.offers.is_empty() {
+      edit offer = plain.offers[Int(pick) % plain.offers.size]
+      expect clients[Int(offer.grower)].delete(offer.path).status()
+        == if not offer.is_withdrawn { 204 } else if offer.number is none { 404 } else { 409 }
+      offer.is_withdrawn = true
+    }
+    :publish(day) => {
+      status = publish(auctioneer, day_path(day)).status()
+      expect status == if plain.catalogs.has(day) { 409 } else { 201 }
+      if status == 201 { plain.publish(day, layout_of(day)) }
+    }
+    :crash => {
+      kill()
+      start([])
+    }
+  }
+}
+
+fn expect_same_standings(plain: Model) {
+  for flower in Flower.all {
+    shown = json.parse(standings_of(flower.name)).at("standings").items().map(row => {
+      owed = (row.at("behind").float() * 1e6).round().to_int() else panic("that's small")
+      "{row.at("grower").text()} {owed} {row.at("last_led").opt_text() else "never"}"
+    })
+
+    expected = Grower.all.filter_map(grower => {
+      record = try plain.records.get((flower, grower))
+      led = if record.last_led < 0 { "never" } else { "2027-03-0{record.last_led + 2}" }
+      "{grower.name} {record.owed} {led}"
+    })
+
+    expect shown.sorted() == expected
+  }
+}
+
+test "the catalogs and standings agree with a plain model" (actions: Actions) with scenarios {
+  set_time_limit(5m)
+  with_server(() => {
+    auctioneer = open_tuesday()
+    for day_of_month in [3, 4] { _ = open_day(auctioneer, day_of_month) }
+    clients = Grower.all.map(grower => admit_grower(auctioneer, grower.name))
+    var plain = Model {}
+    for action in actions + [:publish(1), :publish(2), :publish(0)] {
+      act(edit plain, auctioneer, clients, action)
+      expect_same_standings(plain)
+      for day in plain.catalogs.keys() { expect catalog_lines(day_path(day)) == plain.lines(day) }
+    }
   })
 }
 
