@@ -40,6 +40,7 @@ pub fn compile(
   claim every entry in result { entry.added_in == 0 and entry.withdrawn_in is none }
   claim rotation.furthest_behind_go_first(result.map(entry => entry.lot), standings)
   claim kinds_are_grouped(result)
+  claim every entry in result { 1 <= entry.sale <= sale_count }
 
   Plan { sale_of, group_of } = plan(lots, kinds, sale_count, demand)
   ordered = rotation.order(lots, standings, group_of)
@@ -70,6 +71,8 @@ pub spec fn kinds_are_grouped(entries: [Entry]) -> Bool {
 data Plan { sale_of: Map<Text, Int> = Map(), group_of: Map<Text, Int> = Map() }
 
 fn plan(lots: [Lot], kinds: Map<Text, Kind>, sale_count: SaleCount, demand: Interest) -> Plan {
+  claim every _, sale in result.sale_of { 1 <= sale <= sale_count }
+
   var seconds = Map<Text, Int>()
   for lot in lots {
     seconds.get_or_insert(lot.kind, 0) += seconds_per_lot(kinds, lot.kind)
@@ -160,6 +163,10 @@ pub fn late_entry(
 ) -> Entry {
   claim result.lot == lot and result.added_in == edition and result.withdrawn_in is none
   claim every entry in entries { entry.number < result.number }
+  claim if every entry in entries { 1 <= entry.sale <= sale_count } {
+    1 <= result.sale <= sale_count
+  }
+
   claim if kinds_are_grouped(entries) {
     every entry in entries {
       if entry.lot.kind == lot.kind { entry.sale == result.sale and entry.group == result.group }

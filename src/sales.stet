@@ -16,6 +16,8 @@ pub fn arrange(
   shared_buyers: [List<Int>],
   sale_count: SaleCount,
 ) -> List<List<Int>> {
+  claim result.size == sale_count
+
   var layout = Layout { seconds, shared_buyers, sales: List.filled(sale_count, List<Int>()) }
   layout.deal_longest_first()
   while layout.even_out() {}

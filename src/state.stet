@@ -1,4 +1,6 @@
 // The stored data, and the rules that every change to it has to pass.
+part promises
+
 import error
 import time { Date }
 import server/saved_state { Tx }
@@ -63,7 +65,14 @@ pub fn State.published_day(self, date: Date) -> Day {
   day
 }
 
-pub fn State.entries_on(self, date: Date) -> List<Entry> { @entries.all().under(date).values() }
+pub fn State.entries_on(self, date: Date) -> List<Entry> {
+  claim every number: Int { if @entries.row((date, number)) is some(entry) { result.has(entry) } }
+  claim every entry in result {
+    any key: (Date, Int) { key.0 == date and identical(@entries.row(key), some(entry)) }
+  }
+
+  @entries.all().under(date).values()
+}
 
 pub fn State.entry_for(self, date: Date, lot_id: Str) -> Entry? {
   (_, entry) = try @entries.find(it => it.lot, (date, lot_id))
@@ -115,15 +124,21 @@ pub fn State.publish(edit self, date: Date, demand: Interest, now: Moment) {
 }
 
 fn add_entries(edit stored: EntryTable, date: Date, entries: [Entry]) {
-  claim only_gains_entries(old stored, stored)
+  proved require every i, entry in entries { entry.number == i + 1 }
+  claim gains_just(old stored, stored, date, entries)
 
-  for entry in entries { stored.insert((date, entry.number), entry) }
+  for at, entry in entries {
+    invariant gains_just(old stored, stored, date, entries[..at])
+
+    stored.insert((date, entry.number), entry)
+  }
 }
 
-spec fn only_gains_entries(before: EntryTable, after: EntryTable) -> Bool {
+// These entries are new, under numbers from 1 up, and every other row is as it was.
+spec fn gains_just(before: EntryTable, after: EntryTable, date: Date, entries: [Entry]) -> Bool {
   every key: (Date, Int) {
-    if before.row(key) is none and after.row(key) is some(added) {
-      added.number == key.1
+    if key.0 == date and 1 <= key.1 <= entries.size {
+      before.row(key) is none and identical(after.row(key), some(entries[key.1 - 1]))
     } else {
       identical(after.row(key), before.row(key))
     }
@@ -266,5 +281,19 @@ pub State is saved_state.Stored {
     })
 
     tx.guard_rule("publishing lists every draft", no_draft_is_lost and no_draft_is_left)
+
+    // A published day never changes, so its number of sales can't drop afterward.
+    sales_exist = entries.all_changes(before.entries, ((date, _), _, now) => {
+      (some(entry), some(day)) = (now, days.get(date)) else return false
+      day.is_published() and 1 <= entry.sale <= day.sale_count
+    })
+
+    tx.guard_rule("a listed lot is in one of a published day's sales", sales_exist)
+
+    // These proofs start from a state that the routes could have saved (promises.stet).
+    if not tx.skips_proof {
+      proved require if before.is_sound() { after.is_sound() }
+      proved require if before.is_sound() { sales_exist }
+    }
   }
 }

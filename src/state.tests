@@ -180,6 +180,21 @@ test "only its grower or the auctioneer lists or withdraws a lot" {
     == rule
 }
 
+test "a listed lot is in one of a published day's sales" {
+  rule = "a listed lot is in one of a published day's sales"
+  sale = each(0, 1, 2, 3)
+  broken = broken_rule(with_catalog(), "ann", state => {
+    late = state.accept(date, roses_of("ann", "late"), Moment.epoch()) else panic("it's published")
+    state.entries.put((date, late.number), Entry { ..late, sale })
+  })
+
+  expect broken == if sale is 1 | 2 { "" } else { rule }
+
+  first = with_catalog().entries_on(date)[0]
+  unpublished = each(with_roses(), State {})
+  expect broken_rule(unpublished, "ann", state => state.entries.put((date, 1), first)) == rule
+}
+
 test "only a buyer changes what they follow" {
   expect broken_rule(with_roses(), "ann", state => state.follows.put("ann", ["rose"])) == ""
   expect broken_rule(with_roses(), "bo", state => state.follows.put("ann", ["rose"]))
