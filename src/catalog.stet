@@ -36,11 +36,9 @@ pub fn compile(
   demand: Interest,
 ) -> List<Entry> {
   claim is_permutation(result.map(entry => entry.lot), lots)
-  claim every i, entry in result { entry.number == i + 1 }
-  claim every entry in result { entry.added_in == 0 and entry.withdrawn_in is none }
+  claim is_first_edition(result, sale_count)
   claim rotation.furthest_behind_go_first(result.map(entry => entry.lot), standings)
   claim kinds_are_grouped(result)
-  claim every entry in result { 1 <= entry.sale <= sale_count }
 
   Plan { sale_of, group_of } = plan(lots, kinds, sale_count, demand)
   ordered = rotation.order(lots, standings, group_of)
@@ -56,6 +54,15 @@ pub fn compile(
   }
 
   entries
+}
+
+pub spec fn is_first_edition(entries: [Entry], sale_count: Int) -> Bool {
+  every i, entry in entries {
+    entry.number == i + 1
+      and 1 <= entry.sale <= sale_count
+      and entry.added_in == 0
+      and entry.withdrawn_in is none
+  }
 }
 
 // The lots of one kind share a sale and a group, so they run in the order of their numbers.

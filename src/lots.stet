@@ -52,7 +52,7 @@ fn list(caller: SignedIn<Text>, request: Request, date: Date) -> LotsReply {
   database.read(request, state => {
     _ = error.found(state.days.get(date))
     (drafts, entries) = if access.sees_every_lot(caller.role) {
-      (state.drafts.all().under(date).values(), state.entries_on(date))
+      (state.drafts_on(date), state.entries_on(date))
     } else {
       (
         state.drafts.all_with_key(it => it.grower, (date, caller.id)).values(),

@@ -66,7 +66,10 @@ pub fn State.published_day(self, date: Date) -> Day {
 }
 
 pub fn State.entries_on(self, date: Date) -> List<Entry> {
-  claim every number: Int { if @entries.row((date, number)) is some(entry) { result.has(entry) } }
+  claim every number: Int {
+    if @entries.row((date, number)) is some(entry) { result.has(entry) }
+  }
+
   claim every entry in result {
     any key: (Date, Int) { key.0 == date and identical(@entries.row(key), some(entry)) }
   }
@@ -99,14 +102,39 @@ pub fn State.demand(self) -> Interest {
   counted
 }
 
+// Returns the day's drafts, in the order of their entry.
+pub fn State.drafts_on(self, date: Date) -> List<Lot> {
+  claim if @drafts_are_filed() { @has_just_drafts(date, result) }
+
+  rows = @drafts.all().under(date).to_list()
+  prove every row in rows {
+    row.0.0 == date and identical(@drafts.row(row.0), some(row.1))
+  }
+
+  prove every i in 0..rows.size {
+    every j in 0..i { rows[i].0 != rows[j].0 }
+  }
+
+  rows.map(row => row.1)
+}
+
 // Returns the catalog that the day's drafts would make now.
 pub fn State.compile(self, date: Date, day: Day, demand: Interest) -> List<Entry> {
-  lots = @drafts.all().under(date).values()
+  claim if @drafts_are_filed() { @has_just_drafts(date, result.map(entry => entry.lot)) }
+  claim catalog.is_first_edition(result, day.sale_count)
+
+  lots = @drafts_on(date)
   catalog.compile(lots, @kinds.all().to_map(), day.sale_count, @standings_for(lots), demand)
 }
 
 // Turns the day's drafts into its catalog, and counts that catalog's early places.
 pub fn State.publish(edit self, date: Date, demand: Interest, now: Moment) {
+  claim if succeeds and (old self).is_sound() { @drafts_are_filed() }
+  claim if succeeds and (old self).is_sound() { @entries_are_filed() }
+  claim if succeeds and (old self).is_sound() { @lists_no_lot_twice() }
+  claim if succeeds and (old self).is_sound() { loses_no_draft(old self, self) }
+  claim if succeeds and (old self).is_sound() { adds_only_drafts(old self, self) }
+
   day = error.found(@days.get(date))
   day.check_unpublished()
   day.check_open(now)
@@ -121,6 +149,7 @@ pub fn State.publish(edit self, date: Date, demand: Interest, now: Moment) {
   }
 
   @days.put(date, Day { ..day, published_at: now })
+  prove every entry in entries { @entries.row((date, entry.number))?.lot == entry.lot }
 }
 
 fn add_entries(edit stored: EntryTable, date: Date, entries: [Entry]) {
@@ -147,6 +176,14 @@ spec fn gains_just(before: EntryTable, after: EntryTable, date: Date, entries: [
 
 // Takes a lot as a draft, or by a supplement once the catalog is out. Returns its entry, if any.
 pub fn State.accept(edit self, date: Date, lot: Lot, now: Moment) -> Entry? {
+  claim if succeeds {
+    if result is some(entry) {
+      entry.lot == lot and @entries.row((date, entry.number)) == entry
+    } else {
+      @drafts.row((date, lot.id)) == lot
+    }
+  }
+
   day = error.found(@days.get(date))
   day.check_open(now)
   @check_room(date, lot.grower_id)
@@ -171,7 +208,9 @@ fn State.check_room(self, date: Date, grower_id: Str) {
 fn State.add_late(edit self, date: Date, day: Day, lot: Lot, now: Moment) -> Entry {
   kind = @kinds.get(lot.kind) else panic("the lot's kind has been checked")
   edition = @latest_edition(date) + 1
-  entry = catalog.late_entry(@entries_on(date), lot, kind.seconds_per_lot, day.sale_count, edition)
+  listed = @entries_on(date)
+  if listed.any(entry => entry.lot.id == lot.id) { panic("a late lot has a new id") }
+  entry = catalog.late_entry(listed, lot, kind.seconds_per_lot, day.sale_count, edition)
   @entries.insert((date, entry.number), entry)
   @supplements.insert((date, edition), Supplement {
     change: :addition,
@@ -282,6 +321,16 @@ pub State is saved_state.Stored {
 
     tx.guard_rule("publishing lists every draft", no_draft_is_lost and no_draft_is_left)
 
+    lists_only_drafts = entries.all_changes(before.entries, ((date, _), _, now) => {
+      if before.days.get(date)?.is_published() == true { return true }
+      entry = now else return false
+      before.drafts.get((date, entry.lot.id)) == entry.lot
+        and entry.added_in == 0
+        and entry.withdrawn_in is none
+    })
+
+    tx.guard_rule("a first edition has only the day's drafts", lists_only_drafts)
+
     // A published day never changes, so its number of sales can't drop afterward.
     sales_exist = entries.all_changes(before.entries, ((date, _), _, now) => {
       (some(entry), some(day)) = (now, days.get(date)) else return false
@@ -294,6 +343,8 @@ pub State is saved_state.Stored {
     if not tx.skips_proof {
       proved require if before.is_sound() { after.is_sound() }
       proved require if before.is_sound() { sales_exist }
+      proved require if before.is_sound() { lists_only_drafts }
+      proved require if before.is_sound() { loses_no_draft(before, after) }
     }
   }
 }

@@ -132,6 +132,28 @@ test "publishing lists every draft" {
   })
 }
 
+// Returns the rule that the auctioneer breaks by publishing Ann's draft along with this edit.
+fn broken_by_publishing(make_edit: fn(edit State) fails error.Error) -> Text {
+  broken_rule(with_anns_draft(), "auctioneer", state => {
+    state.publish(date, Interest(), Moment.epoch())
+    make_edit(edit state)
+  })
+}
+
+test "a first edition has only the day's drafts" {
+  rule = "a first edition has only the day's drafts"
+  first = with_catalog().entries_on(date)[0]
+  expect broken_by_publishing(state => state.entries.put((date, 1), first)) == ""
+
+  wrong = each(
+    Entry { ..first, number: 2, lot: roses_of("ann", "never drafted") },
+    Entry { ..first, added_in: 1 },
+    Entry { ..first, withdrawn_in: 1 },
+  )
+
+  expect broken_by_publishing(state => state.entries.put((date, wrong.number), wrong)) == rule
+}
+
 // Ann's lot number 1 is withdrawn by supplement 1.
 fn with_withdrawal() -> State {
   var state = with_catalog()
@@ -191,7 +213,8 @@ test "a listed lot is in one of a published day's sales" {
   expect broken == if sale is 1 | 2 { "" } else { rule }
 
   first = with_catalog().entries_on(date)[0]
-  unpublished = each(with_roses(), State {})
+  var unpublished = with_anns_draft()
+  if each(false, true) { unpublished.days.remove(date) }
   expect broken_rule(unpublished, "ann", state => state.entries.put((date, 1), first)) == rule
 }
 
