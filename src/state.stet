@@ -300,9 +300,28 @@ pub State is saved_state.Stored {
       edition > before.latest_edition(date)
         and supplement.lot_number == number
         and (supplement.change is :addition) == (was is none)
+        and (entry.withdrawn_in is none) == (was is none)
     })
 
-    tx.guard_rule("each change to a catalog has a new supplement", is_announced)
+    kept_is_announced = tx.keeps_rule("each change to a catalog has a new supplement", is_announced)
+    proved require kept_is_announced
+
+    is_real = supplements.all_changes(before.supplements, ((date, edition), _, now) => {
+      Supplement { change, lot_number, .. } = now else return false
+      entry = entries.get((date, lot_number)) else return false
+      was = before.entries.get((date, lot_number))
+      before.days.get(date)?.is_published() == true
+        and before.latest_edition(date) < edition <= after.latest_edition(date)
+        and match change {
+          :addition => was is none and entry.added_in == edition
+          :withdrawal =>
+            was == Entry { ..entry, withdrawn_in: none } and entry.withdrawn_in == edition
+        }
+    })
+
+    kept_is_real =
+      tx.keeps_rule("each supplement stands for a change, and takes the next edition", is_real)
+    proved require kept_is_real
 
     entries_are_own = entries.all_changes(before.entries, (_, _, entry) => {
       by_auctioneer or entry?.lot.grower_id == tx.user_id

@@ -193,6 +193,43 @@ test "each change to a catalog has a new supplement" {
   ) == "each change to a catalog has a new supplement"
 }
 
+test "a late lot can't be slipped into an earlier edition by withdrawing it at once" {
+  broken = broken_rule(with_catalog(), "ann", state => {
+    late = state.accept(date, roses_of("ann", "late"), Moment.epoch()) else panic("it's published")
+    state.entries.put((date, late.number), Entry { ..late, added_in: 0, withdrawn_in: 1 })
+  })
+
+  expect broken == "each change to a catalog has a new supplement"
+}
+
+fn supplement(change: catalog.Change, lot_number: Int) -> Supplement {
+  Supplement { change, lot_number, issued_at: Moment.epoch() }
+}
+
+test "each supplement stands for a change, and takes the next edition" {
+  rule = "each supplement stands for a change, and takes the next edition"
+
+  // Lot 1 is withdrawn already, lot 2 is listed, and there's no lot 3.
+  empty = supplement(each(catalog.Change.all), each(1, 2, 3))
+  expect broken_rule(with_withdrawal(), "ann", state => state.supplements.put((date, 2), empty))
+    == rule
+  expect broken_rule(with_roses(), "ann", state => state.supplements.put((date, 1), empty)) == rule
+
+  // A real change is announced twice.
+  expect rule == broken_rule(with_withdrawal(), "ann", state => {
+    state.withdraw(date, 2, Moment.epoch())
+    state.supplements.put((date, 3), supplement(:withdrawal, 2))
+  })
+
+  edition = each(2, 3)
+  broken = broken_rule(with_withdrawal(), "ann", state => {
+    _ = state.entries.update((date, 2), entry => { entry.withdrawn_in = edition })
+    state.supplements.put((date, edition), supplement(:withdrawal, 2))
+  })
+
+  expect broken == if edition == 2 { "" } else { rule }
+}
+
 test "only its grower or the auctioneer lists or withdraws a lot" {
   rule = "only its grower or the auctioneer lists or withdraws a lot"
   (before, now) = (with_catalog(), Moment.epoch())
