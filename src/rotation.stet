@@ -34,7 +34,7 @@ pub fn order(lots: [Lot], standings: Standings, group_of: Map<Text, Int>) -> Lis
 // In each group, a grower's first lot only follows lots whose growers are at least as far behind.
 pub spec fn furthest_behind_go_first(lots: [Lot], standings: Standings) -> Bool {
   every later in 0..lots.size {
-    if every earlier in 0..later { not is_same_entrant(lots[earlier], lots[later]) } {
+    if is_first(lots, later) {
       every earlier in 0..later {
         if lots[earlier].kind == lots[later].kind {
           behind(standings, lots[earlier]) >= behind(standings, lots[later])
@@ -42,6 +42,11 @@ pub spec fn furthest_behind_go_first(lots: [Lot], standings: Standings) -> Bool 
       }
     }
   }
+}
+
+// Whether `lots[at]` is its grower's first in its group.
+pub spec fn is_first(lots: [Lot], at: Int) -> Bool {
+  0 <= at < lots.size and every earlier in 0..at { not is_same_entrant(lots[earlier], lots[at]) }
 }
 
 spec fn is_same_entrant(a: Lot, b: Lot) -> Bool { a.kind == b.kind and a.grower_id == b.grower_id }
@@ -94,21 +99,113 @@ pub fn early_place_count(grower_count: Int) -> Int { grower_count.ceil_div(4) }
 
 // Returns the new standing of each grower who has lots in a catalog that's in this order.
 pub fn settle(standings: Standings, date: Date, ordered: [Lot]) -> Standings {
-  var settled = Standings()
-  for kind, group in ordered.group_by(lot => lot.kind) {
-    growers = group.group_by(lot => lot.grower_id).values()
-    early_places = early_place_count(growers.size)
+  claim every key, _ in result {
+    any lot in ordered { (lot.kind, lot.grower_id) == key }
+  }
 
-    // Rounding takes less than a millionth of a place, and takes it from all of them alike.
-    due = Places.from_ratio(early_places, growers.size, :down) else panic("a group has a grower")
-    for place, own_lots in growers {
-      var standing = standing_of(standings, own_lots[0])
-      standing.behind += due
-      if place < early_places { standing.behind -= 1 }
-      if place == 0 { standing.last_led = max(date, standing.last_led else date) }
-      settled[(kind, own_lots[0].grower_id)] = standing
+  claim every at, lot in ordered {
+    if is_first(ordered, at) {
+      result.get((lot.kind, lot.grower_id)) is some(now)
+        and is_settled(standings.get((lot.kind, lot.grower_id)), now, date, ordered, at)
     }
   }
 
+  Lineup { places, grower_counts } = lineup(ordered)
+  var settled = Standings()
+  for key, place in places {
+    invariant every done, _ in settled { places.has(done) }
+    invariant every done, at in places {
+      _rest.has(done)
+        or (settled.get(done) is some(now)
+          and is_moved(standings.get(done), now, date, at, grower_counts.get(done.0) else 0))
+    }
+
+    count = grower_counts.get(key.0) else panic("a group has a grower")
+    settled[key] = moved(standings.get(key) else Standing {}, date, place, count)
+  }
+
   settled
+}
+
+// `now` is the standing that the grower of `lots[at]` should have after this catalog, if that's
+// their first lot in its group. It's counted in millionths of a place.
+pub spec fn is_settled(was: Standing?, now: Standing, date: Date, lots: [Lot], at: Int) -> Bool {
+  0 <= at < lots.size
+    and is_moved(
+      was,
+      now,
+      date,
+      growers_in(lots[..at], lots[at].kind),
+      growers_in(lots, lots[at].kind),
+    )
+}
+
+spec fn is_moved(was: Standing?, now: Standing, date: Date, place: Int, growers: Int) -> Bool {
+  if growers < 1 { return false }
+  early_places = (growers + 3) / 4
+  due = early_places * 1_000_000 / growers
+  got = if place < early_places { 1_000_000 } else { 0 }
+  led = was?.last_led
+  now.behind.units == (was?.behind.units else 0) + due - got
+    and now.last_led
+      == if place != 0 or (led is some(latest) and latest > date) { led } else { some(date) }
+}
+
+// The number of growers who have a lot of this kind among `lots`.
+spec fn growers_in(lots: [Lot], kind: Str) -> Int {
+  claim 0 <= result <= lots.size
+
+  last = lots.last() else return 0
+  is_new = last.kind == kind and is_first(lots, lots.size - 1)
+  growers_in(lots[..lots.size - 1], kind) + if is_new { 1 } else { 0 }
+}
+
+// Each grower's place in each group, counting from 0, and each group's number of growers.
+data Lineup { places: Map<(Text, Text), Size>, grower_counts: Map<Text, Size> }
+
+fn lineup(ordered: [Lot]) -> Lineup {
+  claim is_lineup(result.places, result.grower_counts, ordered, ordered.size)
+
+  var places = Map<(Text, Text), Size>(), grower_counts = Map<Text, Size>()
+  for at, lot in ordered {
+    invariant is_lineup(places, grower_counts, ordered, at)
+
+    if places.has((lot.kind, lot.grower_id)) { continue }
+    place = grower_counts.get(lot.kind) else 0
+    places[(lot.kind, lot.grower_id)] = place
+    grower_counts[lot.kind] = place + 1
+  }
+
+  Lineup { places, grower_counts }
+}
+
+// This covers just the first `done` lots.
+spec fn is_lineup(
+  places: Map<(Text, Text), Size>,
+  counts: Map<Text, Size>,
+  lots: [Lot],
+  done: Int,
+) -> Bool {
+  0 <= done <= lots.size
+    and every kind: Text { (counts.get(kind) else 0) == growers_in(lots[..done], kind) }
+    and every key, _ in places {
+      any at in 0..done { (lots[at].kind, lots[at].grower_id) == key }
+    }
+    and every at in 0..done {
+      places.get((lots[at].kind, lots[at].grower_id)) is some(place)
+        and (not is_first(lots, at) or place == growers_in(lots[..at], lots[at].kind))
+    }
+}
+
+fn moved(take standing: Standing, date: Date, place: Size, grower_count: Size) -> Standing {
+  claim is_moved(old standing, result, date, place, grower_count)
+
+  early_places = early_place_count(grower_count)
+
+  // Rounding takes less than a millionth of a place, and takes it from all of them alike.
+  standing.behind += Places.from_ratio(early_places, grower_count, :down)
+    else panic("a group has a grower")
+  if place < early_places { standing.behind -= 1 }
+  if place == 0 { standing.last_led = max(date, standing.last_led else date) }
+  standing
 }
