@@ -38,6 +38,7 @@ pub fn compile(
   claim is_permutation(result.map(entry => entry.lot), lots)
   claim is_first_edition(result, sale_count)
   claim rotation.furthest_behind_go_first(result.map(entry => entry.lot), standings)
+  claim rotation.first_lots_go_first(result.map(entry => entry.lot))
   claim kinds_are_grouped(result)
 
   Plan { sale_of, group_of } = plan(lots, kinds, sale_count, demand)

@@ -25,10 +25,24 @@ data Turn { lot: Lot, group: Int, round: Int, behind: Int, last_led: Int }
 pub fn order(lots: [Lot], standings: Standings, group_of: Map<Text, Int>) -> List<Lot> {
   claim is_permutation(result, lots)
   claim furthest_behind_go_first(result, standings)
+  claim first_lots_go_first(result)
 
   var turns = turns_of(lots, standings, group_of)
+  spec unsorted = turns
   turns.sort_by(turn => (turn.group, turn.round, -turn.behind, turn.last_led))
-  turns.map(turn => turn.lot)
+  proof permutation_all_pairs(turns, unsorted, (a, b) => not is_same_turn(a, b))
+  prove are_distinct(turns)
+  ordered = turns.map(turn => turn.lot)
+  prove are_fair(turns, standings, group_of)
+  prove every at, turn in turns {
+    if turn.round == 0 { is_first(ordered, at) }
+  }
+
+  prove every at, turn in turns {
+    if is_first(ordered, at) { turn.round == 0 }
+  }
+
+  ordered
 }
 
 // In each group, a grower's first lot only follows lots whose growers are at least as far behind.
@@ -39,6 +53,17 @@ pub spec fn furthest_behind_go_first(lots: [Lot], standings: Standings) -> Bool 
         if lots[earlier].kind == lots[later].kind {
           behind(standings, lots[earlier]) >= behind(standings, lots[later])
         }
+      }
+    }
+  }
+}
+
+// In each group, nobody has a second lot before a rival's first. So nobody gets two early places.
+pub spec fn first_lots_go_first(lots: [Lot]) -> Bool {
+  every later in 0..lots.size {
+    every earlier in 0..later {
+      if is_first(lots, later) and lots[earlier].kind == lots[later].kind {
+        is_first(lots, earlier)
       }
     }
   }
@@ -65,14 +90,30 @@ spec fn are_fair(turns: [Turn], standings: Standings, group_of: Map<Text, Int>) 
   }
 }
 
+spec fn is_same_turn(a: Turn, b: Turn) -> Bool {
+  is_same_entrant(a.lot, b.lot) and a.round == b.round
+}
+
+spec fn are_distinct(turns: [Turn]) -> Bool {
+  every i in 0..turns.size {
+    every j in 0..i { not is_same_turn(turns[i], turns[j]) }
+  }
+}
+
 fn turns_of(lots: [Lot], standings: Standings, group_of: Map<Text, Int>) -> List<Turn> {
   claim result.map(turn => turn.lot) == lots
   claim are_fair(result, standings, group_of)
+  claim are_distinct(result)
 
   var turns = List<Turn>(), entered = Map<(Text, Text), Size>()
   for at, lot in lots {
     invariant turns.map(turn => turn.lot) == lots[..at]
     invariant are_fair(turns, standings, group_of)
+    invariant are_distinct(turns)
+    invariant every turn in turns {
+      turn.round < (entered.get((turn.lot.kind, turn.lot.grower_id)) else 0)
+    }
+
     invariant every key, _ in entered {
       any turn in turns {
         turn.round == 0 and (turn.lot.kind, turn.lot.grower_id) == key
