@@ -69,3 +69,62 @@ spec fn State.has_just_drafts(self, date: Date, lots: [Lot]) -> Bool {
       every j in 0..i { lots[i].id != lots[j].id }
     }
 }
+
+// A change either leaves every standing and every day's being published as they were, or publishes
+// one day in turn.
+spec fn keeps_rotation(before: State, after: State) -> Bool {
+  if every date: Date { before.has_published(date) == after.has_published(date) } {
+    every key: (Text, Text) {
+      identical(after.standings.row(key), before.standings.row(key))
+    }
+  } else {
+    any date: Date { publishes_in_turn(before, after, date) }
+  }
+}
+
+spec fn State.has_published(self, date: Date) -> Bool { @days.row(date)?.published_at is not none }
+
+// The catalog that's saved follows the saved standings, and they then move by just what it owes.
+spec fn publishes_in_turn(before: State, after: State, date: Date) -> Bool {
+  not before.has_published(date)
+    and after.has_published(date)
+    and every other: Date {
+      other == date or before.has_published(other) == after.has_published(other)
+    }
+    and any listed: List<Entry> {
+      gains_just(before.entries, after.entries, date, listed)
+        and before.is_in_turn(listed.map(entry => entry.lot))
+        and settles_just(before, after, date, listed.map(entry => entry.lot))
+    }
+}
+
+spec fn State.standing_for(self, lot: Lot) -> Standing? {
+  @standings.row((lot.kind, lot.grower_id))
+}
+
+spec fn State.behind(self, lot: Lot) -> Int { @standing_for(lot)?.behind.units else 0 }
+
+// A grower's first lot in a group only follows the first lots of growers who are as far behind.
+spec fn State.is_in_turn(self, lots: [Lot]) -> Bool {
+  every later in 0..lots.size {
+    every earlier in 0..later {
+      if rotation.is_first(lots, later) and lots[earlier].kind == lots[later].kind {
+        rotation.is_first(lots, earlier) and @behind(lots[earlier]) >= @behind(lots[later])
+      }
+    }
+  }
+}
+
+// Each grower in each group is settled with, and no other standing moves.
+spec fn settles_just(before: State, after: State, date: Date, lots: [Lot]) -> Bool {
+  every at, lot in lots {
+    if rotation.is_first(lots, at) {
+      after.standing_for(lot) is some(now)
+        and rotation.is_settled(before.standing_for(lot), now, date, lots, at)
+    }
+  }
+    and every key: (Text, Text) {
+      identical(after.standings.row(key), before.standings.row(key))
+        or any lot in lots { (lot.kind, lot.grower_id) == key }
+    }
+}

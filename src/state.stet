@@ -86,6 +86,10 @@ pub fn State.latest_edition(self, date: Date) -> Int { @supplements.count_under(
 
 // Returns the standings of these lots' growers, in these lots' kinds.
 fn State.standings_for(self, lots: [Lot]) -> Standings {
+  claim every lot in lots {
+    identical(result.get((lot.kind, lot.grower_id)), @standing_for(lot))
+  }
+
   var found = Standings()
   for lot in lots {
     if @standings.get((lot.kind, lot.grower_id)) is some(standing) {
@@ -122,6 +126,7 @@ pub fn State.drafts_on(self, date: Date) -> List<Lot> {
 pub fn State.compile(self, date: Date, day: Day, demand: Interest) -> List<Entry> {
   claim if @drafts_are_filed() { @has_just_drafts(date, result.map(entry => entry.lot)) }
   claim catalog.is_first_edition(result, day.sale_count)
+  claim @is_in_turn(result.map(entry => entry.lot))
 
   lots = @drafts_on(date)
   catalog.compile(lots, @kinds.all().to_map(), day.sale_count, @standings_for(lots), demand)
@@ -134,6 +139,7 @@ pub fn State.publish(edit self, date: Date, demand: Interest, now: Moment) {
   claim if succeeds and (old self).is_sound() { @lists_no_lot_twice() }
   claim if succeeds and (old self).is_sound() { loses_no_draft(old self, self) }
   claim if succeeds and (old self).is_sound() { adds_only_drafts(old self, self) }
+  claim if succeeds { publishes_in_turn(old self, self, date) }
 
   day = error.found(@days.get(date))
   day.check_unpublished()
@@ -144,12 +150,21 @@ pub fn State.publish(edit self, date: Date, demand: Interest, now: Moment) {
   add_entries(edit @entries, date, entries)
 
   ordered = entries.map(entry => entry.lot)
-  for key, standing in rotation.settle(@standings_for(ordered), date, ordered) {
-    @standings.put(key, standing)
-  }
+  put_standings(edit @standings, rotation.settle(@standings_for(ordered), date, ordered))
 
   @days.put(date, Day { ..day, published_at: now })
   prove every entry in entries { @entries.row((date, entry.number))?.lot == entry.lot }
+  prove (old self).is_in_turn(ordered)
+  prove settles_just(old self, self, date, ordered)
+  prove gains_just((old self).entries, @entries, date, entries)
+}
+
+fn put_standings(edit stored: store.Table<(Text, Text), Standing>, settled: Standings) {
+  claim every key: (Text, Text) {
+    identical(stored.row(key), settled.get(key) else (old stored).row(key))
+  }
+
+  for key, standing in settled { stored.put(key, standing) }
 }
 
 fn add_entries(edit stored: EntryTable, date: Date, entries: [Entry]) {
@@ -243,7 +258,7 @@ pub State is saved_state.Stored {
 
   fn rules(before: State, after: State, edit tx: Tx) {
     // A new table won't compile until it's listed here.
-    State { kinds, days, drafts, entries, supplements, standings: _, follows } = after
+    State { kinds, days, drafts, entries, supplements, standings, follows } = after
     by_auctioneer = tx.role >= access.auctioneer_role
 
     kinds_are_kept =
@@ -358,12 +373,22 @@ pub State is saved_state.Stored {
 
     tx.guard_rule("a listed lot is in one of a published day's sales", sales_exist)
 
+    publishes_nothing = days.all_changes(before.days, (_, _, day) => day?.is_published() != true)
+    standings_are_kept = standings.all_changes(before.standings, (_, _, standing) => {
+      not publishes_nothing and standing is not none
+    })
+
+    kept_standings =
+      tx.keeps_rule("only publishing moves a standing, and nothing removes one", standings_are_kept)
+    proved require kept_standings
+
     // These proofs start from a state that the routes could have saved (promises.stet).
     if not tx.skips_proof {
       proved require if before.is_sound() { after.is_sound() }
       proved require if before.is_sound() { sales_exist }
       proved require if before.is_sound() { lists_only_drafts }
       proved require if before.is_sound() { loses_no_draft(before, after) }
+      proved require if before.is_sound() { keeps_rotation(before, after) }
     }
   }
 }

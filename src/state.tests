@@ -255,6 +255,31 @@ test "a listed lot is in one of a published day's sales" {
   expect broken_rule(unpublished, "ann", state => state.entries.put((date, 1), first)) == rule
 }
 
+test "only publishing moves a standing, and nothing removes one" {
+  rule = "only publishing moves a standing, and nothing removes one"
+  key: (Text, Text) = ("rose", each("ann", "bo"))
+  owed = Standing { behind: 3 }
+  who = each("ann", "auctioneer")
+  expect broken_rule(with_catalog(), who, state => state.standings.put(key, owed)) == rule
+  expect rule == broken_rule(with_catalog(), who, state => {
+    _ = state.accept(date, roses_of("ann", "late"), Moment.epoch())
+    state.standings.put(key, owed)
+  })
+
+  // Setting up a day isn't publishing it.
+  expect rule == broken_rule(with_roses(), "auctioneer", state => {
+    state.days.put(date, Day { ..day, sale_count: 3 })
+    state.standings.put(key, owed)
+  })
+
+  var before = with_anns_draft()
+  before.standings.put(key, owed)
+  expect rule == broken_rule(before, "auctioneer", state => {
+    state.publish(date, Interest(), Moment.epoch())
+    state.standings.remove(key)
+  })
+}
+
 test "only a buyer changes what they follow" {
   expect broken_rule(with_roses(), "ann", state => state.follows.put("ann", ["rose"])) == ""
   expect broken_rule(with_roses(), "bo", state => state.follows.put("ann", ["rose"]))
