@@ -4,7 +4,7 @@ part of state
 
 // True of a new server, and kept true by every change.
 spec fn State.is_sound(self) -> Bool {
-  @drafts_are_filed() and @entries_are_filed() and @lists_no_lot_twice()
+  @drafts_are_filed() and @entries_are_filed() and @lists_no_lot_twice() and @keeps_kinds_together()
 }
 
 pub proof fn new_state_is_sound() { claim State {}.is_sound() }
@@ -35,6 +35,32 @@ spec fn State.lists_no_lot_twice(self) -> Bool {
     every other: (Date, Int) {
       if one.0 == other.0 and @entries.row(one) is some(a) and @entries.row(other) is some(b) {
         one.1 == other.1 or a.lot.id != b.lot.id
+      }
+    }
+  }
+}
+
+// A day's lots of one kind share a sale and a group, so they run in the order of their numbers.
+spec fn State.keeps_kinds_together(self) -> Bool {
+  every one: (Date, Int) {
+    every other: (Date, Int) {
+      if one.0 == other.0 and @entries.row(one) is some(a) and @entries.row(other) is some(b) {
+        a.lot.kind != b.lot.kind or (a.sale == b.sale and a.group == b.group)
+      }
+    }
+  }
+}
+
+// A new entry has a higher number than the day's others, and runs after all those of its kind.
+spec fn late_lots_go_last(before: State, after: State) -> Bool {
+  every new: (Date, Int) {
+    every other: (Date, Int) {
+      if new.0 == other.0
+          and before.entries.row(new) is none
+          and after.entries.row(new) is some(late)
+          and before.entries.row(other) is some(listed) {
+        listed.number < late.number
+          and (listed.lot.kind != late.lot.kind or catalog.runs_before(listed, late))
       }
     }
   }

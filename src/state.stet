@@ -126,6 +126,7 @@ pub fn State.drafts_on(self, date: Date) -> List<Lot> {
 pub fn State.compile(self, date: Date, day: Day, demand: Interest) -> List<Entry> {
   claim if @drafts_are_filed() { @has_just_drafts(date, result.map(entry => entry.lot)) }
   claim catalog.is_first_edition(result, day.sale_count)
+  claim catalog.kinds_are_grouped(result)
   claim @is_in_turn(result.map(entry => entry.lot))
 
   lots = @drafts_on(date)
@@ -137,6 +138,7 @@ pub fn State.publish(edit self, date: Date, demand: Interest, now: Moment) {
   claim if succeeds and (old self).is_sound() { @drafts_are_filed() }
   claim if succeeds and (old self).is_sound() { @entries_are_filed() }
   claim if succeeds and (old self).is_sound() { @lists_no_lot_twice() }
+  claim if succeeds and (old self).is_sound() { @keeps_kinds_together() }
   claim if succeeds and (old self).is_sound() { loses_no_draft(old self, self) }
   claim if succeeds and (old self).is_sound() { adds_only_drafts(old self, self) }
   claim if succeeds { publishes_in_turn(old self, self, date) }
@@ -389,6 +391,7 @@ pub State is saved_state.Stored {
       proved require if before.is_sound() { lists_only_drafts }
       proved require if before.is_sound() { loses_no_draft(before, after) }
       proved require if before.is_sound() { keeps_rotation(before, after) }
+      proved require if before.is_sound() { late_lots_go_last(before, after) }
     }
   }
 }
