@@ -21,6 +21,11 @@ pub fn check_grower(tx: Tx) {
   }
 }
 
+// `http.Staff` has tested this already, but the proofs of `State.rules` only see the change's role.
+pub fn check_auctioneer(tx: Tx) {
+  if tx.role < auctioneer_role { fail error.forbidden() }
+}
+
 pub fn sees_every_lot(role: Int) -> Bool { role >= auctioneer_role }
 
 // Another grower's lot gets 404, as if it didn't exist.

@@ -4,6 +4,7 @@ import json { Json }
 import time { Date }
 import server/http { Anyone, Request, Response, Staff }
 import server/verbs { Verbs }
+import ./access
 import ./auction { Day }
 import ./catalog { Change, Entry, Line, Supplement }
 import ./state { database }
@@ -27,6 +28,7 @@ fn publish(caller: Staff<Text>, request: Request, date: Date) -> Response {
   // needs it to be up to date.
   demand = database.read(request, state => state.demand())
   database.write(request, caller, (state, tx) => {
+    access.check_auctioneer(tx)
     state.publish(date, demand, tx.now)
     lots = state.entries.count_under(date)
     http.json_of(201, Published { date, published_at: tx.now, lots })

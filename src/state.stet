@@ -78,7 +78,8 @@ pub fn State.entries_on(self, date: Date) -> List<Entry> {
 }
 
 pub fn State.entry_for(self, date: Date, lot_id: Str) -> Entry? {
-  (_, entry) = try @entries.find(it => it.lot, (date, lot_id))
+  ((found_on, _), entry) = try @entries.find(it => it.lot, (date, lot_id))
+  if found_on != date { panic("the index has each entry under its own date") }
   entry
 }
 
@@ -142,6 +143,9 @@ pub fn State.publish(edit self, date: Date, demand: Interest, now: Moment) {
   claim if succeeds and (old self).is_sound() { loses_no_draft(old self, self) }
   claim if succeeds and (old self).is_sound() { adds_only_drafts(old self, self) }
   claim if succeeds { publishes_in_turn(old self, self, date) }
+  claim every key: (Date, Text) {
+    @drafts.row(key) is none or identical(@drafts.row(key), (old self).drafts.row(key))
+  }
 
   day = error.found(@days.get(date))
   day.check_unpublished()
@@ -255,6 +259,11 @@ pub fn State.withdraw(edit self, date: Date, lot_number: Int, now: Moment) {
   })
 }
 
+// This is for the rules, so it doesn't share `Day.has_begun` with the routes.
+fn State.is_open(self, date: Date, now: Moment) -> Bool {
+  @days.get(date) is some(day) and now < day.starts_at
+}
+
 pub State is saved_state.Stored {
   keeps_members = true
 
@@ -273,7 +282,8 @@ pub State is saved_state.Stored {
     )
 
     follows_are_own = follows.all_changes(before.follows, (member, _, _) => member == tx.user_id)
-    tx.guard_rule("only a buyer changes what they follow", follows_are_own)
+    kept_follows_are_own = tx.keeps_rule("only a buyer changes what they follow", follows_are_own)
+    proved require kept_follows_are_own
 
     days_are_kept = days.all_changes(before.days, (_, _, day) => by_auctioneer and day is not none)
     tx.guard_rule("only the auctioneer changes a day, and nobody removes one", days_are_kept)
@@ -283,10 +293,11 @@ pub State is saved_state.Stored {
       is_own or (by_auctioneer and now is none)
     })
 
-    tx.guard_rule(
+    kept_drafts_are_own = tx.keeps_rule(
       "only its grower changes a draft, and the auctioneer may remove it",
       drafts_are_own,
     )
+    proved require kept_drafts_are_own
 
     days_are_final = days.all_old_rows(before.days, day => not day.is_published())
     kept_days_are_final = tx.keeps_rule("a published day never changes", days_are_final)
@@ -375,6 +386,28 @@ pub State is saved_state.Stored {
 
     tx.guard_rule("a listed lot is in one of a published day's sales", sales_exist)
 
+    by_grower = tx.role == access.grower_role
+    offers_are_growers = drafts.all_changes(before.drafts, (_, _, now) => by_grower or now is none)
+      and entries.all_changes(before.entries, ((date, _), was, _) => {
+        by_grower or was is not none or before.days.get(date)?.is_published() != true
+      })
+
+    kept_offers_are_growers =
+      tx.keeps_rule("only an admitted grower enters or edits a lot", offers_are_growers)
+    proved require kept_offers_are_growers
+
+    // A draft may still be withdrawn, since it's in no catalog.
+    is_in_time = drafts.all_changes(before.drafts, ((date, _), _, now) => {
+      now is none or before.is_open(date, tx.now)
+    })
+      and entries.all_changes(before.entries, ((date, _), _, _) => before.is_open(date, tx.now))
+      and days.all_changes(before.days, (date, _, day) => {
+        day?.is_published() != true or before.is_open(date, tx.now)
+      })
+
+    kept_is_in_time = tx.keeps_rule("a day closes when its sales begin", is_in_time)
+    proved require kept_is_in_time
+
     publishes_nothing = days.all_changes(before.days, (_, _, day) => day?.is_published() != true)
     standings_are_kept = standings.all_changes(before.standings, (_, _, standing) => {
       not publishes_nothing and standing is not none
@@ -388,6 +421,7 @@ pub State is saved_state.Stored {
     if not tx.skips_proof {
       proved require if before.is_sound() { after.is_sound() }
       proved require if before.is_sound() { sales_exist }
+      proved require if before.is_sound() { entries_are_own }
       proved require if before.is_sound() { lists_only_drafts }
       proved require if before.is_sound() { loses_no_draft(before, after) }
       proved require if before.is_sound() { keeps_rotation(before, after) }

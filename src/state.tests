@@ -7,8 +7,12 @@ const day = Day { starts_at: date.start_of_day() + 6h, sale_count: 2 }
 
 // Returns the name or message of the first rule that `who` breaks by this edit, or "" for none.
 fn broken_rule(before: State, who: Str, make_edit: fn(edit State) fails error.Error) -> Text {
-  role = if who == "auctioneer" { access.auctioneer_role } else { 0 }
-  var after = copy before, tx = saved_state.fake_tx(who, Moment.epoch(), role)
+  role = if who == "auctioneer" { access.auctioneer_role } else { access.grower_role }
+  broken_in(before, saved_state.fake_tx(who, Moment.epoch(), role), make_edit)
+}
+
+fn broken_in(before: State, take tx: Tx, make_edit: fn(edit State) fails error.Error) -> Text {
+  var after = copy before
   make_edit(edit after)
   saved_state.run_rules(before, after, edit tx)
   if tx.broken_rule is some(broken) { "{broken.text()}" } else { "" }
@@ -261,7 +265,7 @@ test "only publishing moves a standing, and nothing removes one" {
   owed = Standing { behind: 3 }
   who = each("ann", "auctioneer")
   expect broken_rule(with_catalog(), who, state => state.standings.put(key, owed)) == rule
-  expect rule == broken_rule(with_catalog(), who, state => {
+  expect rule == broken_rule(with_catalog(), "ann", state => {
     _ = state.accept(date, roses_of("ann", "late"), Moment.epoch())
     state.standings.put(key, owed)
   })
@@ -278,6 +282,41 @@ test "only publishing moves a standing, and nothing removes one" {
     state.publish(date, Interest(), Moment.epoch())
     state.standings.remove(key)
   })
+}
+
+test "only an admitted grower enters or edits a lot" {
+  rule = "only an admitted grower enters or edits a lot"
+  now = Moment.epoch()
+  role = each(access.buyer_role, access.auctioneer_role)
+  (before, lot) = (each(with_anns_draft(), with_catalog()), roses_of("ann", "new"))
+  expect broken_rule(before, "ann", state => _ = state.accept(date, lot, now)) == ""
+  expect rule == broken_in(before, saved_state.fake_tx("ann", now, role), state => {
+    _ = state.accept(date, lot, now)
+  })
+
+  expect rule == broken_in(with_anns_draft(), saved_state.fake_tx("ann", now, role), state => {
+    _ = state.drafts.update((date, "ann0"), draft => { draft.stems = 1 })
+  })
+
+  expect broken_rule(with_catalog(), "auctioneer", state => _ = state.accept(date, lot, now))
+    == rule
+}
+
+type Deed = draft | add_late | withdraw | publish_nothing
+
+test "a day closes when its sales begin" {
+  (deed, now) = (each(Deed.all), each(day.starts_at - 1ms, day.starts_at))
+  role = if deed is :publish_nothing { access.auctioneer_role } else { access.grower_role }
+  before = if deed is :draft | :publish_nothing { with_roses() } else { with_catalog() }
+
+  // The edit is told an earlier time, as if its route had forgotten to look.
+  broken = broken_in(before, saved_state.fake_tx("ann", now, role), state => match deed {
+    :draft | :add_late => _ = state.accept(date, roses_of("ann", "new"), Moment.epoch())
+    :withdraw => state.withdraw(date, 1, Moment.epoch())
+    :publish_nothing => state.publish(date, Interest(), Moment.epoch())
+  })
+
+  expect broken == if now < day.starts_at { "" } else { "a day closes when its sales begin" }
 }
 
 test "only a buyer changes what they follow" {
