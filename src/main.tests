@@ -241,6 +241,21 @@ test "earlier catalogs decide who goes first" with scenarios {
   })
 }
 
+test "a catalog can run past the end of the calendar's last day" with scenarios {
+  with_server(() => {
+    auctioneer = open_tuesday()
+    (ann, day) = (admit_grower(auctioneer, "ann"), "/days/9999-12-31")
+    expect put_day(auctioneer, day, "9999-12-31T23:59:30Z", 1).status() == 200
+    _ = enter(ann, "rose", day)
+    expect publish(auctioneer, day).status() == 201
+    _ = enter(ann, "rose", day)
+    kill()
+    start([])
+    expect anonymous().get("{day}/catalog").text_at("sales.0.lots.1.estimated_at")
+      == "+010000-01-01T00:00:30.000Z"
+  })
+}
+
 test "late lots and withdrawals appear as supplements, with new times" with scenarios {
   with_server(() => {
     auctioneer = open_tuesday()
@@ -322,6 +337,58 @@ test "lots that race the publishing are each listed once" with scenarios {
     expect Set.of(lines.map(words => words[1])).size == lines.size
     listed = lines.filter(words => words[4] != "withdrawn").map(words => "{words[2]} {words[3]}")
     expect listed.sorted() == ["iris ann", "iris bo", "rose ann", "rose ann", "rose bo", "tulip bo"]
+  })
+}
+
+test "an edit that races the publishing is in the catalog just if it was accepted" with scenarios {
+  with_server(() => {
+    auctioneer = open_tuesday()
+    ann = admit_grower(auctioneer, "ann")
+    (_, tulips) = (enter(ann, "rose"), enter(ann, "tulip"))
+    statuses = simulate(only: [], () => tasks.map_index(3, i => match i {
+      0 => publish(auctioneer).status()
+      1 => put_day(auctioneer, tuesday, "2027-03-02T06:00:00Z", 1).status()
+      else => ann.put(tulips, lot_body(ann, "iris")).status()
+    }))
+
+    expect statuses[0] == 201 and statuses[1..].all(status => status is 200 | 409)
+    kind = if statuses[2] == 200 { "iris" } else { "tulip" }
+    second = if statuses[1] == 200 {
+      "1 #2 {kind} ann 06:01:00"
+    } else {
+      "2 #2 {kind} ann 06:00:00"
+    }
+
+    expect catalog_lines() == ["1 #1 rose ann 06:00:00", second]
+  })
+}
+
+test "two days that are published at once don't go to the same leader" with scenarios {
+  with_server(() => {
+    auctioneer = open_tuesday()
+    days = [open_day(auctioneer, 2), open_day(auctioneer, 3)]
+    for grower in ["ann", "bo"].map(name => admit_grower(auctioneer, name)) {
+      for day in days { _ = enter(grower, "rose", day) }
+    }
+
+    expect simulate(only: [], () => tasks.map(days, day => publish(auctioneer, day).status()))
+      == [201, 201]
+    expect days.map(day => catalog_lines(day)[0]).sorted()
+      == ["1 #1 rose ann 06:00:00", "1 #1 rose bo 06:00:00"]
+  })
+}
+
+test "a lot that races its grower's dismissal is either saved or refused" with scenarios {
+  with_server(() => {
+    auctioneer = open_tuesday()
+    ann = admit_grower(auctioneer, "ann")
+    statuses = simulate(only: [], () => tasks.map_index(2, i => match i {
+      0 => auctioneer.delete("/growers/ann").status()
+      else => ann.post("{tuesday}/lots", lot_body(ann, "rose")).status()
+    }))
+
+    expect statuses[0] == 204 and statuses[1] is 201 | 403
+    expect publish(auctioneer).int_at("lots") == if statuses[1] == 201 { 1 } else { 0 }
   })
 }
 
