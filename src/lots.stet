@@ -48,16 +48,24 @@ fn entry_reply(entry: Entry) -> LotReply {
   LotReply { ..draft_reply(entry.lot), status, number: entry.number }
 }
 
+fn visible_drafts(state: State, date: Date, viewer: Str, role: Int) -> List<Lot> {
+  claim every lot in result { lot.grower_id == viewer or role >= access.auctioneer_role }
+  claim every id: Text {
+    if state.drafts.row((date, id)) is some(lot) and lot.grower_id == viewer { result.has(lot) }
+  }
+
+  if access.sees_every_lot(role) { return state.drafts_on(date) }
+  state.drafts.all_with_key(it => it.grower, (date, viewer)).values()
+}
+
 fn list(caller: SignedIn<Text>, request: Request, date: Date) -> LotsReply {
   database.read(request, state => {
     _ = error.found(state.days.get(date))
-    (drafts, entries) = if access.sees_every_lot(caller.role) {
-      (state.drafts_on(date), state.entries_on(date))
+    drafts = visible_drafts(state, date, caller.id, caller.role)
+    entries = if access.sees_every_lot(caller.role) {
+      state.entries_on(date)
     } else {
-      (
-        state.drafts.all_with_key(it => it.grower, (date, caller.id)).values(),
-        state.entries.all_with_key(it => it.grower, (date, caller.id)).values(),
-      )
+      state.entries.all_with_key(it => it.grower, (date, caller.id)).values()
     }
 
     LotsReply {

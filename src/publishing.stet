@@ -63,17 +63,36 @@ fn line_reply(day: Day, line: Line) -> LineReply {
 }
 
 fn catalog_reply(date: Date, day: Day, entries: [Entry], edition: Int) -> CatalogReply {
+  claim result.sales.size == day.sale_count
+  claim every i, sale in result.sales {
+    sale.sale == i + 1 and shows_sale(sale.lots, catalog.timetable(entries, edition), i + 1)
+  }
+
   var sales = List.filled_by(day.sale_count, i => {
     SaleReply { sale: i + 1, ends_at: day.starts_at, lots: [] }
   })
 
-  for line in catalog.timetable(entries, edition) {
+  lines = catalog.timetable(entries, edition)
+  for at, line in lines {
+    invariant sales.size == day.sale_count
+    invariant every i, sale in sales {
+      sale.sale == i + 1 and shows_sale(sale.lots, lines[..at], i + 1)
+    }
+
     edit sale = sales[line.entry.sale - 1]
     sale.lots.push(line_reply(day, line))
     sale.ends_at = day.time_at(line.end())
   }
 
   CatalogReply { date, edition, starts_at: day.starts_at, sales }
+}
+
+// `shown` has each of that sale's lines, in order, under its own number.
+spec fn shows_sale(shown: [LineReply], lines: [Line], sale: Int) -> Bool {
+  shown.map(reply => (reply.number, reply.withdrawn))
+    == lines
+      .filter(line => line.entry.sale == sale)
+      .map(line => (line.entry.number, line.is_withdrawn))
 }
 
 // Shows what publishing now would give, and saves nothing.

@@ -109,6 +109,10 @@ pub fn State.demand(self) -> Interest {
 
 // Returns the day's drafts, in the order of their entry.
 pub fn State.drafts_on(self, date: Date) -> List<Lot> {
+  claim every id: Text {
+    if @drafts.row((date, id)) is some(lot) { result.has(lot) }
+  }
+
   claim if @drafts_are_filed() { @has_just_drafts(date, result) }
 
   rows = @drafts.all().under(date).to_list()
