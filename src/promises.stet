@@ -75,6 +75,7 @@ spec fn loses_no_draft(before: State, after: State) -> Bool {
   }
 }
 
+// Each new entry was a draft, and is in edition 0.
 spec fn adds_only_drafts(before: State, after: State) -> Bool {
   every key: (Date, Int) {
     if before.entries.row(key) is none and after.entries.row(key) is some(entry) {
@@ -96,8 +97,7 @@ spec fn State.has_just_drafts(self, date: Date, lots: [Lot]) -> Bool {
     }
 }
 
-// A change either leaves every standing and every day's being published as they were, or publishes
-// one day in turn.
+// A change either publishes nothing and moves no standing, or publishes one day in turn.
 spec fn keeps_rotation(before: State, after: State) -> Bool {
   if every date: Date { before.has_published(date) == after.has_published(date) } {
     every key: (Text, Text) {

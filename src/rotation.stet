@@ -108,8 +108,6 @@ fn turns_of(lots: [Lot], standings: Standings, group_of: Map<Text, Int>) -> List
   var turns = List<Turn>(), entered = Map<(Text, Text), Size>()
   for at, lot in lots {
     invariant turns.map(turn => turn.lot) == lots[..at]
-    invariant are_fair(turns, standings, group_of)
-    invariant are_distinct(turns)
     invariant every turn in turns {
       turn.round < (entered.get((turn.lot.kind, turn.lot.grower_id)) else 0)
     }
@@ -154,7 +152,6 @@ pub fn settle(standings: Standings, date: Date, ordered: [Lot]) -> Standings {
   Lineup { places, grower_counts } = lineup(ordered)
   var settled = Standings()
   for key, place in places {
-    invariant every done, _ in settled { places.has(done) }
     invariant every done, at in places {
       _rest.has(done)
         or (settled.get(done) is some(now)
@@ -181,6 +178,8 @@ pub spec fn is_settled(was: Standing?, now: Standing, date: Date, lots: [Lot], a
     )
 }
 
+// A quarter of the places, rounded up, are early. Each grower is due an equal share of them, and is
+// charged for the one that they get. `place` counts from 0.
 spec fn is_moved(was: Standing?, now: Standing, date: Date, place: Int, growers: Int) -> Bool {
   if growers < 1 { return false }
   early_places = (growers + 3) / 4

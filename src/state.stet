@@ -83,7 +83,12 @@ pub fn State.entry_for(self, date: Date, lot_id: Str) -> Entry? {
   entry
 }
 
-pub fn State.latest_edition(self, date: Date) -> Int { @supplements.count_under(date) }
+pub fn State.latest_edition(self, date: Date) -> Int {
+  // The rules and the code both call this, so they wouldn't notice a mistake in it.
+  claim result == @supplements.count_in(:under(date))
+
+  @supplements.count_under(date)
+}
 
 // Returns the standings of these lots' growers, in these lots' kinds.
 fn State.standings_for(self, lots: [Lot]) -> Standings {
@@ -163,9 +168,9 @@ pub fn State.publish(edit self, date: Date, demand: Interest, now: Moment) {
   put_standings(edit @standings, rotation.settle(@standings_for(ordered), date, ordered))
 
   @days.put(date, Day { ..day, published_at: now })
+
+  // These name the number that each draft gets, and the list that `publishes_in_turn` asks for.
   prove every entry in entries { @entries.row((date, entry.number))?.lot == entry.lot }
-  prove (old self).is_in_turn(ordered)
-  prove settles_just(old self, self, date, ordered)
   prove gains_just((old self).entries, @entries, date, entries)
 }
 
@@ -233,6 +238,8 @@ fn State.check_room(self, date: Date, grower_id: Str) {
 fn State.add_late(edit self, date: Date, day: Day, lot: Lot, now: Moment) -> Entry {
   kind = @kinds.get(lot.kind) else panic("the lot's kind has been checked")
   edition = @latest_edition(date) + 1
+
+  // The unique index would refuse the lot too, but a proof can't see an index that's on disk.
   listed = @entries_on(date)
   if listed.any(entry => entry.lot.id == lot.id) { panic("a late lot has a new id") }
   entry = catalog.late_entry(listed, lot, kind.seconds_per_lot, day.sale_count, edition)
