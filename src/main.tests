@@ -221,6 +221,16 @@ test "an auctioneer who misses the start has to move it before publishing" with 
   })
 }
 
+test "after the start, a draft can be withdrawn but not edited" with scenarios {
+  with_server(() => {
+    (ann, _, paths) = draft_five_lots(open_tuesday())
+    wait(21h)
+    expect ann.put(paths[0], lot_body(ann, "iris")).text_at("error") == "sales_begun"
+    expect ann.delete(paths[0]).status() == 204
+    expect ann.get("{tuesday}/lots").int_at("lots.size") == 2
+  })
+}
+
 // Sets up a day in March, with two sales from 06:00, and returns its path.
 fn open_day(auctioneer: TestClient, day_of_month: Int) -> Text {
   date = "2027-03-{day_of_month.zero_pad(2)}"
