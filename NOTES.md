@@ -22,8 +22,11 @@
 2. A published lot number means the same lot all day, even after that lot is withdrawn.
 3. Within a flower group, the grower furthest behind on early places goes first.
 4. A supplement never changes the order of the lots that are already published.
-5. Nothing in a published catalog changes without a supplement that says so.
+5. Nothing in a published catalog changes without a supplement that says so, and each supplement
+   stands for a change.
 6. Only I can change my lots, and only I or the auctioneer can withdraw them or see my drafts.
+7. The standings are just what the published first editions add up to. Nothing else moves them.
+8. Every published lot is in one of its day's sales.
 
 ## Other rules
 
@@ -42,7 +45,8 @@
 - A lot keeps the `seconds_per_lot` that its kind had when the lot was published.
 - A day's start has to be in the future, and on its date in some time zone. Times are sent in UTC.
 - Once its start has passed, a day can't be published or take lots, until the auctioneer moves the
-  start. A published day's start can't be moved. A day with no lots can be published.
+  start. Its drafts can still be withdrawn, but not edited.
+- A published day's start can't be moved. A day with no lots can be published.
 - A dismissed grower can't enter or edit lots. Their lots stay, and they can still withdraw them.
 - Every member's follows count alike. They affect the layout, but never the order within a group.
 - Catalogs, kinds, days and accounts are never deleted.

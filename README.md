@@ -63,26 +63,56 @@ Publishing a full day takes about half a second.
 
 ## What's checked, and how
 
-**Proved**
-- Compiling a catalog lists each lot that it's given exactly once, under numbers from 1 up. A late
-  lot gets a higher number than any in the catalog that it's given.
+**Proved of the saved data, for every route** (`State.rules` and src/promises.stet)
+- Publishing gives each of the day's drafts one entry, unchanged, and lists nothing else. It leaves
+  no draft behind. No catalog has a lot twice, though for a late lot that rests on a run-time check
+  that its id is new.
 - No route removes a published lot, gives its number to another, or changes anything about it but
   to withdraw it once. Nor does any change a published day or a supplement.
-- In each flower group as first published, no grower's first lot comes after a lot whose grower is
-  further behind. Working out and fetching how far behind they are is only tested.
+- Each lot is in one of its day's sales, and lots of one kind share a sale. A late lot has a higher
+  number than the day's earlier lots, and runs after all of those that are of its kind.
+- In each flower group as first published, every grower's first lot comes before anyone's second,
+  and those first lots go from the furthest behind to the least, by the saved standings.
+- The standings move only when a day is published. Each grower in each of its groups then gains
+  their share of the early places and is charged for the one that they got, as NOTES.md says, and
+  no other standing moves.
+- Each late lot and each withdrawal from a catalog has a supplement, and each supplement stands for
+  one of those. A new supplement takes the next edition.
+- Only an admitted grower enters or edits a lot, and only their own. Only they or the auctioneer
+  withdraw it, and only a member changes what they follow. Who the caller is comes from the library.
+- Once a day's start has passed, no lot is entered or edited, and its catalog isn't published or
+  changed.
+
+These proofs say what a route may save. That a valid request is accepted, and saves what it asked
+for, is only tested. So is that a draft is only removed by a request to withdraw it, or by
+publishing. They take the store's word for how it keeps rows. Some start from a sound state
+(`State.is_sound`), which a new server has and every route keeps, so they don't cover data that was
+edited some other way.
+
+**Proved of what's shown**
 - An edition's running order has just the lots added by then, and two lots are in the same order in
   every edition that has both. Each lot's time is when the one before it in its sale ends, and a
-  withdrawn lot takes no time. Reading the lots from the store and writing the reply are only tested.
+  withdrawn lot takes no time.
+- A catalog's reply lists each sale's numbers in that order, and marks the withdrawn ones. Its other
+  fields, its times of day, and the handler that picks the day and the edition are only tested.
+- The drafts that are picked for a member's list of lots include all of their own, and nobody
+  else's unless they're the auctioneer. That the handler passes the real caller is only tested.
 
 **Checked on every change,** which is refused if it breaks one of these
-- Publishing lists every draft, a published day has no drafts, and no lot is in a catalog twice.
-- Each change to a published catalog has a new supplement.
-- Only its grower edits a draft, and only they or the auctioneer withdraw a lot.
+- Only the auctioneer changes a kind or a day, and neither is removed. There are at most 200 kinds.
+- Most of the proved rules about saved data. Those that rest on the proofs and tests alone are the
+  order within a group, which standings move and by how much, that a kind stays in one sale, and a
+  late lot's number and place.
 
 **Only tested**
 - The sales' balance and the separation of followed kinds. Both are searches that can miss the best
   layout.
-- That growers take turns within a group, and that regular growers share its early places evenly.
-- Where a late lot goes, and a supplement's list of new times.
-- Who can see what, the limits, and behavior under races, crashes and disk faults. test/run.stet
-  runs a full day through the built server.
+- That a group runs in one stretch, how ties between growers are broken, the turns after the first
+  round, and that regular growers end up sharing the early places evenly.
+- Which sale a late kind goes to, and a supplement's list of new times. src/model.tests is a plain
+  auction, which the server's catalogs and standings are compared with after each generated step.
+- That no reply tells other growers and buyers of a member's drafts or follows. The server is run
+  with and without them. Refusing a lot on a full day does count everyone's drafts, and a published
+  layout reflects the follows.
+- The limits, and behavior under races, crashes and disk faults. test/run.stet runs a full day
+  through the built server.
