@@ -468,6 +468,33 @@ test "kinds that one buyer follows aren't sold at the same time" with scenarios 
   })
 }
 
+test "keeping a buyer's kinds apart doesn't make two even sales uneven" with scenarios {
+  with_server(() => {
+    auctioneer = open_tuesday()
+    ann = admit_grower(auctioneer, "ann")
+    expect put_day(auctioneer, tuesday, "2027-03-02T06:00:00Z", 4).status() == 200
+    lengths = [
+      ("rose", 600),
+      ("lily", 80),
+      ("tulip", 60),
+      ("iris", 60),
+      ("aster", 40),
+      ("fern", 40),
+    ]
+    for (kind, seconds) in lengths {
+      _ = put_kind(auctioneer, kind, seconds)
+      _ = enter(ann, kind)
+    }
+
+    // Tulips and irises would miss each other in one sale of 120s, but that leaves another 80s.
+    expect sign_up("dee").put("/follows", `{"kinds":["tulip","iris"]}`).status() == 200
+    _ = publish(auctioneer)
+    sales = json.parse(anonymous().get("{tuesday}/catalog").body).at("sales").items()
+    expect sales.map(sale => Text(sale.at("ends_at").text()[11..19])).sorted()
+      == ["06:01:20", "06:01:40", "06:01:40", "06:10:00"]
+  })
+}
+
 test "a preview shows the catalog to come, and only publishing moves the standings" with scenarios {
   with_server(() => {
     auctioneer = open_tuesday()
