@@ -88,3 +88,28 @@ test "separating loses no group, adds no clash and keeps the balance" (
   lengths = lengths_of(seconds, plain)
   expect lengths_of(seconds, apart).all(length => lengths[0] <= length <= lengths[sale_count - 1])
 }
+
+// The time that the `count` longest sales take between them.
+fn longest_total(seconds: [Int], sales: [List<Int>], count: Int) -> Int {
+  lengths_of(seconds, sales).last_items(count).sum()
+}
+
+type ManyGroups = List<Short> where it.size <= 30
+
+// If no number of the longest sales takes more time, then no time has moved from shorter sales to
+// longer ones, so they're as even by any measure. One kind is often a sale's worth by itself.
+test "whatever the buyers follow, the sales are as even as if they followed nothing" (
+  drawn: ManyGroups,
+  main_kind: Seconds,
+  followed: List<(u8, u8)>,
+) {
+  seconds = drawn.map(length => Int(length)) + [main_kind]
+  pairs = followed.map(((a, b)) => (Int(a) % seconds.size, Int(b) % seconds.size))
+  for sale_count in 2..=8 {
+    plain = arrange(seconds, buyers(seconds.size, []), sale_count)
+    apart = arrange(seconds, buyers(seconds.size, pairs), sale_count)
+    for count in 1..=sale_count {
+      expect longest_total(seconds, apart, count) <= longest_total(seconds, plain, count)
+    }
+  }
+}
