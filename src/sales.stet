@@ -29,6 +29,9 @@ fn Layout.length(self, sale: Int) -> Int { @sales[sale].sum(group => @seconds[gr
 
 fn Layout.lengths(self) -> List<Int> { List.filled_by(@sales.size, sale => @length(sale)) }
 
+// How much longer `one` sale is than the `other`.
+fn Layout.gap(self, one: Int, other: Int) -> Int { @length(one) - @length(other) }
+
 fn Layout.deal_longest_first(edit self) {
   for group in List.filled_by(@seconds.size, i => i).sorted_by(i => -@seconds[i]) {
     shortest = @lengths().find_min_by(length => length) else panic("a day has a sale")
@@ -62,7 +65,7 @@ data Trade { given: Int, taken: Int? }
 
 // Returns the trade that leaves two sales closest in length, or none if none brings them closer.
 fn Layout.best_trade(self, longer: Int, shorter: Int) -> Trade? {
-  gap = @length(longer) - @length(shorter)
+  gap = @gap(longer, shorter)
   if gap <= 0 { return none }
 
   var best: Trade? = none, best_gap = gap
@@ -111,15 +114,14 @@ fn Layout.clash_of(self, one: Int, other: Int) -> Int {
   clash
 }
 
-// Lowers the clash, but lets no sale grow past the longest or shrink below the shortest.
+// Lowers the clash, but never makes the sales less even.
 fn Layout.separate(edit self) {
-  lengths = @lengths().sorted()
   for _ in 0..max_passes {
     var has_improved = false
     for one in 0..@sales.size {
       if @reorder(one) { has_improved = true }
       for other in 0..one {
-        if @exchange(one, other, lengths[0], lengths[lengths.size - 1]) { has_improved = true }
+        if @exchange(one, other) { has_improved = true }
       }
     }
 
@@ -143,15 +145,16 @@ fn Layout.reorder(edit self, sale: Int) -> Bool {
   least < start
 }
 
-// Tries each swap of two sales' groups, and returns whether any was kept.
-fn Layout.exchange(edit self, one: Int, other: Int, shortest: Int, longest: Int) -> Bool {
-  start = @clash_of(one, other)
+// Tries each swap of two sales' groups that leaves them as close in length as they began, and
+// returns whether any was kept.
+fn Layout.exchange(edit self, one: Int, other: Int) -> Bool {
+  (start, widest_gap) = (@clash_of(one, other), @gap(one, other).abs())
   var least = start
   for i in 0..@sales[one].size {
     for j in 0..@sales[other].size {
       if least == 0 { continue }
       @swap(one, i, other, j)
-      if shortest <= @length(one) <= longest and shortest <= @length(other) <= longest {
+      if @gap(one, other).abs() <= widest_gap {
         clash = @clash_of(one, other)
         if clash < least {
           least = clash
