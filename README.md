@@ -13,7 +13,8 @@ where SPEC.md is silent.
     AUCTIONEER_NAME=auctioneer AUCTIONEER_PASSWORD='a long password' tmp/main
 
 It listens on `HOST` and `PORT` (127.0.0.1:8080), and keeps its data in `DATA` (data/). The
-auctioneer's account is made at the first start. In another shell:
+auctioneer's account is made at the first start, and a later `AUCTIONEER_PASSWORD` doesn't change
+its password. In another shell:
 
     api=127.0.0.1:8080
     day=$(python3 -c 'import datetime as d; print(d.date.today() + d.timedelta(2))')
@@ -59,7 +60,7 @@ retrying it safe.
 
 The limits are 200 kinds, 20 sales and 10,000 lots in a day, 500 lots for a grower in a day, and 50
 kinds followed. A lot takes 1 to 600 seconds, and has up to 200 characters and a million stems.
-Publishing a full day takes about half a second.
+Publishing a full day takes from half a second to two, and other writes wait for it.
 
 ## What's checked, and how
 
@@ -81,20 +82,21 @@ Publishing a full day takes about half a second.
 - Only an admitted grower enters or edits a lot, and only their own. Only they or the auctioneer
   withdraw it, and only a member changes what they follow. Who the caller is comes from the library.
 - Once a day's start has passed, no lot is entered or edited, and its catalog isn't published or
-  changed.
+  changed. The auctioneer can reopen a day that isn't published, by moving its start.
 
 These proofs say what a route may save. That a valid request is accepted, and saves what it asked
 for, is only tested. So is that a draft is only removed by a request to withdraw it, or by
-publishing. They take the store's word for how it keeps rows. Some start from a sound state
-(`State.is_sound`), which a new server has and every route keeps, so they don't cover data that was
-edited some other way.
+publishing, and that only the auctioneer admits growers. The proofs take the store's word for how it
+keeps rows. Some start from a sound state (`State.is_sound`), which a new server has and every route
+keeps, so they don't cover data that was edited some other way.
 
 **Proved of what's shown**
 - An edition's running order has just the lots added by then, and two lots are in the same order in
   every edition that has both. Each lot's time is when the one before it in its sale ends, and a
-  withdrawn lot takes no time.
+  withdrawn lot takes no time. That the others take their kind's `seconds_per_lot` is only tested.
 - A catalog's reply lists each sale's numbers in that order, and marks the withdrawn ones. Its other
-  fields, its times of day, and the handler that picks the day and the edition are only tested.
+  fields and its times of day are only tested. So are picking the day and the edition, and fetching
+  each of the day's saved lots just once.
 - The drafts that are picked for a member's list of lots include all of their own, and nobody
   else's unless they're the auctioneer. That the handler passes the real caller is only tested.
 
@@ -105,8 +107,8 @@ edited some other way.
   late lot's number and place.
 
 **Only tested**
-- The sales' balance and the separation of followed kinds. Both are searches that can miss the best
-  layout.
+- The sales' balance, the separation of followed kinds, and that separating never makes the sales
+  less even. Both are searches that can miss the best layout.
 - That a group runs in one stretch, how ties between growers are broken, the turns after the first
   round, and that regular growers end up sharing the early places evenly.
 - Which sale a late kind goes to, and a supplement's list of new times. src/model.tests is a plain

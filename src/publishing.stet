@@ -10,7 +10,7 @@ import ./catalog { Change, Entry, Line, Supplement }
 import ./state { database }
 
 pub fn add_routes(edit router: http.Router<Text>) {
-  // Publishing a full day takes about half a second, which is too near the usual limit of one.
+  // Publishing a full day can take two seconds, and the usual limit is one.
   router.with(http.Options { cpu: 10s }, group => {
     group.read("GET /days/:date/preview", preview)
     group.write("POST /days/:date/publish", publish)
