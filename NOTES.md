@@ -15,6 +15,24 @@
    flower group, so that being late never takes a place that's been published.
 5. **How late is too late?** Additions and withdrawals stop when the sales begin. The service isn't
    told how the sales are going, so it couldn't tell which lots are already sold.
+6. **Should a withdrawn lot still earn its grower a share?** It does now, and the standings are
+   public. So a grower can enter a sham lot whenever a rival is due to lead, withdraw it once it's
+   published, and lead on every day that they really sell. A withdrawal could take that day's share
+   back, but supplements would then move the standings.
+7. **Should a mistaken date be caught, or undone?** Publishing is final, and the service has no time
+   zone. So it accepts a start that's a day late, up to 12:00 UTC, and publishes a day that's years
+   away. That day moves the standings, and its leaders lose their ties until its date. A time zone
+   setting, and a limit on how early a day is published, would refuse both.
+8. **Is opening a group worth more than another early place?** They count alike now. Regular growers
+   share the early places evenly, but one of them may never be the very first.
+9. **Should strangers' follows count?** Anyone can join, so a few made-up accounts can outweigh a
+   real buyer and put that buyer's kinds on sale together. Nothing caps the accounts, which are kept
+   in memory. The auctioneer could admit buyers, as they do growers.
+10. **How is a password changed, or an auctioneer replaced?** Neither can be done now. Starting with
+    a new `AUCTIONEER_NAME` adds a second auctioneer, and the first keeps every right.
+11. **What becomes of the drafts of a day that's never published?** Once its date is over in every
+    time zone it can't be reopened, so they're in no catalog, and stay until they're withdrawn.
+    They could be carried over to the next day.
 
 ## Rules that must always hold
 
@@ -33,7 +51,8 @@
 - In a group, growers take turns: everyone's first lot, then everyone's second, and so on. A
   grower's own lots keep the order in which they were entered.
 - Between growers who are equally far behind, whoever opened the group longest ago goes first, and
-  then whoever entered that lot first. Shares are rounded down to a millionth of a place.
+  then whoever entered that lot first. Shares are rounded down to a millionth of a place, and
+  what's lost that way can decide between growers who would otherwise be level.
 - Standings move when a catalog is published, in whatever order the days are published. Supplements
   don't move them, so withdrawing doesn't give an early place back.
 - Lot numbers run through all of a day's sales. A late lot takes the next one, so numbers stop
