@@ -231,10 +231,12 @@ test "after the start, a draft can be withdrawn but not edited" with scenarios {
   })
 }
 
-// Sets up a day in March, with two sales from 06:00, and returns its path.
-fn open_day(auctioneer: TestClient, day_of_month: Int) -> Text {
-  date = "2027-03-{day_of_month.zero_pad(2)}"
-  expect put_day(auctioneer, "/days/{date}", "{date}T06:00:00Z", 2).status() == 200
+fn in_march(day_of_month: Int) -> Text { "2027-03-{day_of_month.zero_pad(2)}" }
+
+// Sets up a day in March, with its sales from 06:00, and returns its path.
+fn open_day(auctioneer: TestClient, day_of_month: Int, sales: Int = 2) -> Text {
+  date = in_march(day_of_month)
+  expect put_day(auctioneer, "/days/{date}", "{date}T06:00:00Z", sales).status() == 200
   "/days/{date}"
 }
 
@@ -552,6 +554,125 @@ test "the rotation follows the order of publishing, and not of the dates" with s
     expect standings_of("rose")
       == `{"standings":[{"grower":"ann","behind":0.500000,"last_led":"2027-03-06"},`
         + `{"grower":"bo","behind":-0.500000,"last_led":"2027-03-05"}]}`
+  })
+}
+
+// Sets up roses at 20 seconds, and admits these growers. Returns the auctioneer and the growers.
+fn open_roses(names: [Str]) -> (TestClient, List<TestClient>) {
+  auctioneer = log_in("auctioneer")
+  expect put_kind(auctioneer, "rose", 20).status() == 200
+  growers = names.map(name => admit_grower(auctioneer, name))
+  (auctioneer, growers)
+}
+
+// Publishes a day in March with one sale, and a rose from each entrant. Returns the lots' paths.
+fn publish_roses(auctioneer: TestClient, day_of_month: Int, entrants: [TestClient]) -> List<Text> {
+  day = open_day(auctioneer, day_of_month, sales: 1)
+  paths = entrants.map(grower => enter(grower, "rose", day))
+  expect publish(auctioneer, day).status() == 201
+  paths
+}
+
+fn leader_on(day_of_month: Int) -> Text {
+  anonymous().get("/days/{in_march(day_of_month)}/catalog").text_at("sales.0.lots.0.grower")
+}
+
+// Returns how far each grower is behind on roses, by name, as in "ann -0.5, bo 0.5".
+fn behind_on_roses() -> Text {
+  rows = json.parse(standings_of("rose")).at("standings").items()
+  rows.map(row => "{row.at("grower").text()} {row.at("behind").float()}").sorted().join(", ")
+}
+
+test "withdrawing whenever a rival leads doesn't win a grower the next day" with scenarios {
+  with_server(() => {
+    (auctioneer, growers) = open_roses(["ann", "bo"])
+    for day_of_month in 2..=7 {
+      paths = publish_roses(auctioneer, day_of_month, growers)
+      if leader_on(day_of_month) == "bo" { expect growers[0].delete(paths[0]).status() == 204 }
+    }
+
+    // It stays Bo's turn until Ann really sells after him.
+    expect List.filled_by(6, i => leader_on(i + 2)) == ["ann", "bo", "bo", "bo", "bo", "bo"]
+  })
+}
+
+test "a lead over a lot that's withdrawn doesn't use up a grower's turn" with scenarios {
+  with_server(() => {
+    (auctioneer, growers) = open_roses(["ann", "bo"])
+    _ = publish_roses(auctioneer, 2, growers)
+    expect leader_on(2) == "ann" and behind_on_roses() == "ann -0.5, bo 0.5"
+    paths = publish_roses(auctioneer, 3, growers)
+    expect leader_on(3) == "bo" and behind_on_roses() == "ann 0, bo 0"
+
+    expect growers[0].delete(paths[0]).status() == 204
+    expect behind_on_roses() == "ann -0.5, bo 0.5"
+    _ = publish_roses(auctioneer, 4, growers)
+    expect leader_on(4) == "bo" and behind_on_roses() == "ann 0, bo 0"
+  })
+}
+
+test "the growers who still count set a group's early places and shares" with scenarios {
+  with_server(() => {
+    (auctioneer, growers) = open_roses(["ann", "bo", "cy", "dee", "eli"])
+    paths = publish_roses(auctioneer, 2, growers)
+    expect behind_on_roses() == "ann -0.6, bo -0.6, cy 0.4, dee 0.4, eli 0.4"
+
+    expect auctioneer.delete(paths[0]).status() == 204
+    expect behind_on_roses() == "ann 0, bo -0.75, cy 0.25, dee 0.25, eli 0.25"
+    expect standings_of("rose").ends_with(
+      `{"grower":"ann","behind":0.000000,"last_led":"2027-03-02"},`
+        + `{"grower":"bo","behind":-0.750000}]}`
+    )
+
+    for i in 1..5 { expect growers[i].delete(paths[i]).status() == 204 }
+    expect behind_on_roses() == "ann 0, bo 0, cy 0, dee 0, eli 0"
+  })
+}
+
+test "a grower counts until their last first-edition lot goes, late lots or not" with scenarios {
+  with_server(() => {
+    (auctioneer, growers) = open_roses(["ann", "bo"])
+    (ann, bo) = (growers[0], growers[1])
+    paths = publish_roses(auctioneer, 2, [ann, ann, bo])
+    expect catalog_lines()
+      == ["1 #1 rose ann 06:00:00", "1 #2 rose bo 06:00:20", "1 #3 rose ann 06:00:40"]
+    expect behind_on_roses() == "ann -0.5, bo 0.5"
+
+    expect ann.delete(paths[0]).status() == 204 and behind_on_roses() == "ann -0.5, bo 0.5"
+    late = enter(ann, "rose")
+    expect behind_on_roses() == "ann -0.5, bo 0.5"
+    expect ann.delete(paths[1]).status() == 204 and behind_on_roses() == "ann 0, bo 0"
+    expect catalog_lines().last() == "1 #4 rose ann 06:00:20"
+    expect ann.delete(late).status() == 204 and behind_on_roses() == "ann 0, bo 0"
+  })
+}
+
+test "a grower keeps their published place, though the lot that had it is gone" with scenarios {
+  with_server(() => {
+    (auctioneer, growers) = open_roses(["ann", "bo", "cy"])
+    paths = publish_roses(auctioneer, 2, growers + growers[..1])
+    for i in [0, 2] { expect growers[i].delete(paths[i]).status() == 204 }
+    expect behind_on_roses() == "ann -0.5, bo 0.5, cy 0"
+  })
+}
+
+test "settling an earlier day afresh leaves a later day's catalog as it is" with scenarios {
+  with_server(() => {
+    (auctioneer, growers) = open_roses(["ann", "bo"])
+    paths = publish_roses(auctioneer, 2, growers)
+    _ = publish_roses(auctioneer, 3, growers)
+    later = anonymous().get("/days/2027-03-03/catalog").body
+    expect leader_on(3) == "bo" and behind_on_roses() == "ann 0, bo 0"
+
+    expect growers[1].delete(paths[1]).status() == 204
+    if each(false, true) {
+      kill()
+      start([])
+    }
+
+    expect behind_on_roses() == "ann 0.5, bo -0.5"
+    expect anonymous().get("/days/2027-03-03/catalog").body == later
+    expect anonymous().get("/days/2027-03-03/supplements").int_at("supplements.size") == 0
   })
 }
 
