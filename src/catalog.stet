@@ -75,6 +75,16 @@ pub spec fn kinds_are_grouped(entries: [Entry]) -> Bool {
   }
 }
 
+// A grower counts in a group while one of their first-edition lots in it isn't withdrawn. Their
+// withdrawn lots stay in this list, so that they keep the place in which they were published.
+pub spec fn lots_that_count(group: [Entry]) -> [Lot] {
+  group
+    .map(entry => entry.lot)
+    .filter(
+      lot => group.any(entry => entry.lot.grower_id == lot.grower_id and entry.withdrawn_in is none)
+    )
+}
+
 // Each kind's sale, counting from 1, and its group's rank among all of the day's.
 data Plan { sale_of: Map<Text, Int> = Map(), group_of: Map<Text, Int> = Map() }
 

@@ -802,9 +802,9 @@ fn expect_same_standings(plain: Model) {
     })
 
     expected = Grower.all.filter_map(grower => {
-      record = try plain.records.get((flower, grower))
-      led = if record.last_led < 0 { "never" } else { "2027-03-0{record.last_led + 2}" }
-      "{grower.name} {record.owed} {led}"
+      day = try plain.last_led.get((flower, grower))
+      led = if day < 0 { "never" } else { in_march(day + 2) }
+      "{grower.name} {plain.owed(flower, grower)} {led}"
     })
 
     expect shown.sorted() == expected

@@ -16,25 +16,36 @@ pub data Offer {
   grower: Grower,
   flower: Flower,
   number: Int? = none,
+  is_late: Bool = false,
   is_withdrawn: Bool = false,
 }
 
-// `owed` is in millionths of a place, and `last_led` is a day, or -1 for never.
-pub data Record { owed: Int = 0, last_led: Int = -1 }
-
 // `offers` are in the order of their entry. `catalogs` has each published day's two sales, as
-// positions in `offers`.
+// positions in `offers`. `last_led` has each line of the standings, with a day, or -1 for never.
 pub data Model {
   offers: List<Offer> = [],
   catalogs: Map<Int, List<List<Int>>> = Map(),
-  records: Map<(Flower, Grower), Record> = Map(),
+  last_led: Map<(Flower, Grower), Int> = Map(),
 }
 
-fn Model.record(self, flower: Flower, grower: Grower) -> Record {
-  @records.get((flower, grower)) else Record {}
+// Adds up how far a grower is behind, in millionths of a place, from the catalogs as they stand.
+pub fn Model.owed(self, flower: Flower, grower: Grower) -> Int {
+  @catalogs.values().sum(sales => {
+    group = sales
+      .flat_map(sale => sale.map(at => @offers[at]))
+      .filter(offer => offer.flower == flower and not offer.is_late)
+    counting = Set.of(group.map(offer => offer.grower))
+      .keys()
+      .filter(
+        each_grower => group.any(offer => offer.grower == each_grower and not offer.is_withdrawn)
+      )
+    place = counting.find(grower) else return 0
+    early_places = if counting.size > 4 { 2 } else { 1 }
+    early_places * 1_000_000 / counting.size - if place < early_places { 1_000_000 } else { 0 }
+  })
 }
 
-// Returns a group's drafts in their running order, and moves its growers' records.
+// Returns a group's drafts in their running order, and notes who led it.
 fn Model.run_group(edit self, day: Int, flower: Flower) -> List<Int> {
   drafts = List.filled_by(@offers.size, at => Int(at)).filter(at => {
     @offers[at].day == day and @offers[at].flower == flower and not @offers[at].is_withdrawn
@@ -43,16 +54,12 @@ fn Model.run_group(edit self, day: Int, flower: Flower) -> List<Int> {
   ordered = drafts.sorted_by(at => {
     grower = @offers[at].grower
     round = drafts.count(other => other < at and @offers[other].grower == grower)
-    (round, -@record(flower, grower).owed, @record(flower, grower).last_led, at)
+    (round, -@owed(flower, grower), @last_led.get((flower, grower)) else -1, at)
   })
 
-  count = Set.of(drafts.map(at => @offers[at].grower)).size
-  early_places = if count > 4 { 2 } else { 1 }
-  for place, at in ordered[..count] {
-    edit record = @records.get_or_insert((flower, @offers[at].grower), Record {})
-    record.owed += early_places * 1_000_000 / count
-    if place < early_places { record.owed -= 1_000_000 }
-    if place == 0 { record.last_led = max(record.last_led, day) }
+  for place, at in ordered {
+    edit led = @last_led.get_or_insert((flower, @offers[at].grower), -1)
+    if place == 0 { led = max(led, day) }
   }
 
   ordered
@@ -77,6 +84,7 @@ pub fn Model.enter(edit self, take offer: Offer) {
   if @catalogs.get(offer.day) is some(published) {
     var sales = copy published
     offer.number = sales.sum(sale => sale.size) + 1
+    offer.is_late = true
     if sales.find_where(sale => sale.any(at => @offers[at].flower == offer.flower)) is some(i) {
       last = sales[i].find_last_where(at => @offers[at].flower == offer.flower) else panic("found")
       sales[i].insert(last + 1, @offers.size)

@@ -97,15 +97,23 @@ spec fn State.has_just_drafts(self, date: Date, lots: [Lot]) -> Bool {
     }
 }
 
-// A change either publishes nothing and moves no standing, or publishes one day in turn.
+// A change publishes one day in turn, or withdraws one first-edition lot and settles its group
+// afresh, or does neither and moves no standing.
 spec fn keeps_rotation(before: State, after: State) -> Bool {
-  if every date: Date { before.has_published(date) == after.has_published(date) } {
+  if any date: Date { before.has_published(date) != after.has_published(date) } {
+    any date: Date { publishes_in_turn(before, after, date) }
+  } else if any key: (Date, Int) { changes_first_edition(before, after, key) } {
+    any key: (Date, Int) { withdraws_in_turn(before, after, key) }
+  } else {
     every key: (Text, Text) {
       identical(after.standings.row(key), before.standings.row(key))
     }
-  } else {
-    any date: Date { publishes_in_turn(before, after, date) }
   }
+}
+
+spec fn changes_first_edition(before: State, after: State, key: (Date, Int)) -> Bool {
+  (before.entries.row(key)?.added_in == 0 or after.entries.row(key)?.added_in == 0)
+    and not identical(after.entries.row(key), before.entries.row(key))
 }
 
 spec fn State.has_published(self, date: Date) -> Bool { @days.row(date)?.published_at is not none }
@@ -153,4 +161,56 @@ spec fn settles_just(before: State, after: State, date: Date, lots: [Lot]) -> Bo
       identical(after.standings.row(key), before.standings.row(key))
         or any lot in lots { (lot.kind, lot.grower_id) == key }
     }
+}
+
+// Just this entry changes, and what its group adds to the standings replaces what it added before.
+spec fn withdraws_in_turn(before: State, after: State, key: (Date, Int)) -> Bool {
+  entry = before.entries.row(key) else return false
+  every other: (Date, Int) {
+    other == key or identical(after.entries.row(other), before.entries.row(other))
+  }
+    and any was: List<Entry> {
+      any now: List<Entry> {
+        before.is_first_group(key.0, entry.lot.kind, was)
+          and after.is_first_group(key.0, entry.lot.kind, now)
+          and resettles_just(
+            before,
+            after,
+            catalog.lots_that_count(was),
+            catalog.lots_that_count(now),
+          )
+      }
+    }
+}
+
+// `group` has just the day's first-edition entries of this kind, in their published order.
+spec fn State.is_first_group(self, date: Date, kind: Str, group: [Entry]) -> Bool {
+  every entry in group {
+    entry.added_in == 0
+      and entry.lot.kind == kind
+      and identical(@entries.row((date, entry.number)), some(entry))
+  }
+    and every number: Int {
+      if @entries.row((date, number)) is some(entry)
+          and entry.added_in == 0
+          and entry.lot.kind == kind {
+        group.has(entry)
+      }
+    }
+    and every i in 0..group.size {
+      every j in 0..i { group[j].number <= group[i].number }
+    }
+}
+
+// No line of the standings comes or goes, and no `last_led` changes.
+spec fn resettles_just(before: State, after: State, was: [Lot], now: [Lot]) -> Bool {
+  every key: (Text, Text) {
+    match (before.standings.row(key), after.standings.row(key)) {
+      (some(earlier), some(later)) => later.last_led == earlier.last_led
+        and later.behind.units
+          == earlier.behind.units - rotation.added_by(was, key) + rotation.added_by(now, key)
+      (none, none) => true
+      else => false
+    }
+  }
 }

@@ -178,17 +178,28 @@ pub spec fn is_settled(was: Standing?, now: Standing, date: Date, lots: [Lot], a
     )
 }
 
+spec fn is_moved(was: Standing?, now: Standing, date: Date, place: Int, growers: Int) -> Bool {
+  led = was?.last_led
+  growers >= 1
+    and now.behind.units == (was?.behind.units else 0) + shortfall(place, growers)
+    and now.last_led
+      == if place != 0 or (led is some(latest) and latest > date) { led } else { some(date) }
+}
+
 // A quarter of the places, rounded up, are early. Each grower is due an equal share of them, and is
 // charged for the one that they get. `place` counts from 0.
-spec fn is_moved(was: Standing?, now: Standing, date: Date, place: Int, growers: Int) -> Bool {
-  if growers < 1 { return false }
+spec fn shortfall(place: Int, growers: Int) -> Int {
+  if growers < 1 { return 0 }
   early_places = (growers + 3) / 4
   due = early_places * 1_000_000 / growers
   got = if place < early_places { 1_000_000 } else { 0 }
-  led = was?.last_led
-  now.behind.units == (was?.behind.units else 0) + due - got
-    and now.last_led
-      == if place != 0 or (led is some(latest) and latest > date) { led } else { some(date) }
+  due - got
+}
+
+// What lots in this order add to one grower's `behind` in one kind, in millionths of a place.
+pub spec fn added_by(lots: [Lot], key: (Text, Text)) -> Int {
+  at = lots.find_where(lot => (lot.kind, lot.grower_id) == key) else return 0
+  shortfall(growers_in(lots[..at], key.0), growers_in(lots, key.0))
 }
 
 // The number of growers who have a lot of this kind among `lots`.

@@ -324,3 +324,57 @@ test "only a buyer changes what they follow" {
   expect broken_rule(with_roses(), "bo", state => state.follows.put("ann", ["rose"]))
     == "only a buyer changes what they follow"
 }
+
+type Grower = ann | bo | cy | dee | eli | fay
+type Flower = rose | iris
+
+// `withdrawal` is the lot's turn to be withdrawn, once the day's lots are all in the catalog.
+data Offer { grower: Grower, flower: Flower, is_late: Bool, withdrawal: u8? }
+
+fn run_day(edit state: State, on: Date, offers: [Offer]) {
+  now = on.start_of_day()
+  state.days.put(on, Day { ..day, starts_at: now + 6h })
+  lots = List.filled_by(offers.size, i => {
+    Lot { ..roses_of(offers[i].grower.name, i.zero_pad(6)), kind: offers[i].flower.name }
+  })
+
+  for i, lot in lots {
+    if not offers[i].is_late { _ = state.accept(on, lot, now) }
+  }
+
+  state.publish(on, Interest(), now)
+  for i, lot in lots {
+    if offers[i].is_late { _ = state.accept(on, lot, now) }
+  }
+
+  turns = List.filled_by(offers.size, i => i).filter_map(i => (try offers[i].withdrawal, i))
+  for (_, i) in turns.sorted() {
+    state.withdraw(on, state.entry_for(on, lots[i].id)?.number else panic("it's listed"), now)
+  }
+}
+
+// Returns how far everyone is behind after yesterday's offers and today's.
+fn behind_after(yesterday: [Offer], today: [Offer]) -> List<rotation.Places> {
+  var state = State {}
+  for flower in Flower.all { state.kinds.put(flower.name, rose) }
+  run_day(edit state, Date { ..date, day: 1 }, yesterday)
+  run_day(edit state, date, today)
+  Flower.all.flat_map(flower => Grower.all.map(grower => {
+    state.standings.get((flower.name, grower.name))?.behind else 0
+  }))
+}
+
+test "withdrawing all my lots of a kind leaves everyone as if I had never entered them" (
+  yesterday: List<Offer>,
+  today: List<Offer>,
+  me: Grower,
+  turn: u8,
+) {
+  with_mine_withdrawn = today.map(offer => {
+    is_mine = offer.grower == me and offer.flower is :rose
+    if is_mine { Offer { ..offer, withdrawal: offer.withdrawal else turn } } else { offer }
+  })
+
+  without_mine = today.filter(offer => offer.grower != me or offer.flower is not :rose)
+  expect behind_after(yesterday, with_mine_withdrawn) == behind_after(yesterday, without_mine)
+}
