@@ -15,10 +15,6 @@
    flower group, so that being late never takes a place that's been published.
 5. **How late is too late?** Additions and withdrawals stop when the sales begin. The service isn't
    told how the sales are going, so it couldn't tell which lots are already sold.
-6. **Should a withdrawn lot still earn its grower a share?** It does now, and the standings are
-   public. So a grower can enter a sham lot whenever a rival is due to lead, withdraw it once it's
-   published, and lead on every day that they really sell. A withdrawal could take that day's share
-   back, but supplements would then move the standings.
 7. **Should a mistaken date be caught, or undone?** Publishing is final, and the service has no time
    zone. So it accepts a start that's a day late, up to 12:00 UTC, and publishes a day that's years
    away. That day moves the standings, and its leaders lose their ties until its date. A time zone
@@ -43,8 +39,11 @@
 5. Nothing in a published catalog changes without a supplement that says so, and each supplement
    stands for a change.
 6. Only I can change my lots, and only I or the auctioneer can withdraw them or see my drafts.
-7. The standings are just what the published first editions add up to. Nothing else moves them.
+7. The standings are just what the published groups add up to, each among the growers who count in
+   it. A grower counts while one of their first-edition lots in it isn't withdrawn.
 8. Every published lot is in one of its day's sales.
+9. If I withdraw all my lots of a kind, that day leaves everyone just as far behind as if I had
+   never entered them.
 
 ## Other rules
 
@@ -53,8 +52,14 @@
 - Between growers who are equally far behind, whoever opened the group longest ago goes first, and
   then whoever entered that lot first. Shares are rounded down to a millionth of a place, and
   what's lost that way can decide between growers who would otherwise be level.
-- Standings move when a catalog is published, in whatever order the days are published. Supplements
-  don't move them, so withdrawing doesn't give an early place back.
+- Standings move when a catalog is published, in whatever order the days are published.
+- When a grower stops counting in a group, whoever withdraws the lot, the group is settled afresh
+  among those who still count, and that replaces what it had added. They're taken in their published
+  order, so a grower whose first lot is withdrawn keeps its place. Late lots never count.
+- Settling afresh removes no line from the standings, and changes no `last_led` and no catalog.
+- Saved standings may still count a grower who withdrew under an earlier release. They aren't
+  corrected, which is the one exception to rules 7 and 9. A later withdrawal from that group moves
+  them by the difference between those who counted just before it and just after.
 - Lot numbers run through all of a day's sales. A late lot takes the next one, so numbers stop
   being in running order.
 - A late lot of a kind that's new to the day goes at the end of the sale that ends first, whoever

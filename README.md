@@ -4,8 +4,9 @@ An HTTP service, written in Stet, that publishes a flower auction's running orde
 lots overnight. When the auctioneer publishes, the service groups the lots by kind, balances the
 groups across simultaneous sales, tries not to sell kinds that the same buyers follow at the same
 time, and rotates the growers through each group's early places. After that, each late lot and each
-withdrawal is a supplement with new estimated times. NOTES.md has the rules, and the choices made
-where SPEC.md is silent.
+withdrawal is a supplement with new estimated times, and a grower who withdraws from a group no
+longer counts in that day's rotation. NOTES.md has the rules, and the choices made where SPEC.md is
+silent.
 
 ## Running it
 
@@ -74,9 +75,12 @@ Publishing a full day takes from half a second to two, and other writes wait for
   number than the day's earlier lots, and runs after all of those that are of its kind.
 - In each flower group as first published, every grower's first lot comes before anyone's second,
   and those first lots go from the furthest behind to the least, by the saved standings.
-- The standings move only when a day is published. Each grower in each of its groups then gains
-  their share of the early places and is charged for the one that they got, as NOTES.md says, and
-  no other standing moves.
+- When a day is published, each grower in each of its groups gains their share of the early places
+  and is charged for the one that they got, as NOTES.md says, and no other standing moves.
+- When a grower's last first-edition lot in a group is withdrawn, the standings move by just the
+  difference between settling that group with them and without, among the growers who count, in
+  their published order. No line comes or goes, and no `last_led` changes. Nothing else moves the
+  standings.
 - Each late lot and each withdrawal from a catalog has a supplement, and each supplement stands for
   one of those. A new supplement takes the next edition.
 - Only an admitted grower enters or edits a lot, and only their own. Only they or the auctioneer
@@ -111,6 +115,8 @@ keeps, so they don't cover data that was edited some other way.
   less even. Both are searches that can miss the best layout.
 - That a group runs in one stretch, how ties between growers are broken, the turns after the first
   round, and that regular growers end up sharing the early places evenly.
+- That withdrawing all of a grower's lots of a kind leaves everyone as far behind as if they had
+  never been entered. Generated days are run both ways.
 - Which sale a late kind goes to, and a supplement's list of new times. src/model.tests is a plain
   auction, which the server's catalogs and standings are compared with after each generated step.
 - That no reply tells other growers and buyers of a member's drafts or follows. The server is run

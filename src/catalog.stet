@@ -85,6 +85,19 @@ pub spec fn lots_that_count(group: [Entry]) -> [Lot] {
     )
 }
 
+// `group` has one kind's first-edition entries, in their published order.
+pub fn counted_lots(group: [Entry]) -> List<Lot> {
+  claim result == lots_that_count(group)
+
+  selling = group.filter(entry => entry.withdrawn_in is none)
+  growers = Set.of(selling.map(entry => entry.lot.grower_id))
+  prove every id: Text {
+    growers.has(id) == group.any(entry => entry.lot.grower_id == id and entry.withdrawn_in is none)
+  }
+
+  group.map(entry => entry.lot).filter(lot => growers.has(lot.grower_id))
+}
+
 // Each kind's sale, counting from 1, and its group's rank among all of the day's.
 data Plan { sale_of: Map<Text, Int> = Map(), group_of: Map<Text, Int> = Map() }
 

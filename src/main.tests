@@ -390,6 +390,27 @@ test "two days that are published at once don't go to the same leader" with scen
   })
 }
 
+test "withdrawals that race each other and a later publishing are each settled once"
+    with scenarios {
+  with_server(() => {
+    (auctioneer, growers) = open_roses(["ann", "bo", "cy"])
+    paths = publish_roses(auctioneer, 2, growers + growers[..1])
+    later = open_day(auctioneer, 3)
+    for grower in growers[1..] { _ = enter(grower, "rose", later) }
+    statuses = simulate(only: [], () => tasks.map_index(4, i => match i {
+      0 => growers[0].delete(paths[0]).status()
+      1 => auctioneer.delete(paths[0]).status()
+      2 => growers[0].delete(paths[3]).status()
+      else => publish(auctioneer, later).status()
+    }))
+
+    // Bo leads the later day if it's published while Ann still counts, and otherwise Cy does.
+    expect statuses[..2].sorted() == [204, 409] and statuses[2..] == [204, 201]
+    expect behind_on_roses()
+      == if leader_on(3) == "bo" { "ann 0, bo -1, cy 1" } else { "ann 0, bo 0, cy 0" }
+  })
+}
+
 test "a lot that races its grower's dismissal is either saved or refused" with scenarios {
   with_server(() => {
     auctioneer = open_tuesday()
@@ -497,7 +518,7 @@ test "keeping a buyer's kinds apart doesn't make two even sales uneven" with sce
   })
 }
 
-test "a preview shows the catalog to come, and only publishing moves the standings" with scenarios {
+test "a preview shows the catalog to come, and doesn't move the standings" with scenarios {
   with_server(() => {
     auctioneer = open_tuesday()
     (ann, _, paths) = draft_five_lots(auctioneer)
@@ -509,7 +530,7 @@ test "a preview shows the catalog to come, and only publishing moves the standin
     expect anonymous().get("{tuesday}/catalog").body == preview.body
     expect auctioneer.get("{tuesday}/preview").text_at("error") == "published"
 
-    // Withdrawing doesn't give the early place back.
+    // Ann has another rose, so she still counts, and keeps the early place.
     expect ann.delete(paths[0]).status() == 204
     expect anonymous().get("/kinds/rose/standings").body
       == `{"standings":[{"grower":"bo","behind":0.500000},`

@@ -97,23 +97,38 @@ spec fn State.has_just_drafts(self, date: Date, lots: [Lot]) -> Bool {
     }
 }
 
-// A change publishes one day in turn, or withdraws one first-edition lot and settles its group
-// afresh, or does neither and moves no standing.
+// A change publishes one day in turn, or settles one group afresh, or moves no standing.
 spec fn keeps_rotation(before: State, after: State) -> Bool {
-  if any date: Date { before.has_published(date) != after.has_published(date) } {
-    any date: Date { publishes_in_turn(before, after, date) }
-  } else if any key: (Date, Int) { changes_first_edition(before, after, key) } {
-    any key: (Date, Int) { withdraws_in_turn(before, after, key) }
+  if every date: Date { before.has_published(date) == after.has_published(date) } {
+    moves_no_standing(before, after)
+      or any key: (Date, Int) { withdraws_in_turn(before, after, key) }
   } else {
-    every key: (Text, Text) {
-      identical(after.standings.row(key), before.standings.row(key))
-    }
+    any date: Date { publishes_in_turn(before, after, date) }
   }
 }
 
-spec fn changes_first_edition(before: State, after: State, key: (Date, Int)) -> Bool {
-  (before.entries.row(key)?.added_in == 0 or after.entries.row(key)?.added_in == 0)
-    and not identical(after.entries.row(key), before.entries.row(key))
+// No standing moves, and none should, since each grower whose first-edition lot changes still
+// counts.
+spec fn moves_no_standing(before: State, after: State) -> Bool {
+  every key: (Text, Text) {
+    identical(after.standings.row(key), before.standings.row(key))
+  }
+    and every key: (Date, Int) {
+      if before.entries.row(key) is some(entry) and entry.added_in == 0 {
+        identical(after.entries.row(key), some(entry)) or after.counts_in_group(key.0, entry.lot)
+      }
+    }
+}
+
+// This lot's grower has a first-edition lot of its kind on that day, which isn't withdrawn.
+spec fn State.counts_in_group(self, date: Date, lot: Lot) -> Bool {
+  any number: Int {
+    @entries.row((date, number)) is some(entry)
+      and entry.lot.grower_id == lot.grower_id
+      and entry.lot.kind == lot.kind
+      and entry.added_in == 0
+      and entry.withdrawn_in is none
+  }
 }
 
 spec fn State.has_published(self, date: Date) -> Bool { @days.row(date)?.published_at is not none }
@@ -174,8 +189,8 @@ spec fn withdraws_in_turn(before: State, after: State, key: (Date, Int)) -> Bool
         before.is_first_group(key.0, entry.lot.kind, was)
           and after.is_first_group(key.0, entry.lot.kind, now)
           and resettles_just(
-            before,
-            after,
+            before.standings,
+            after.standings,
             catalog.lots_that_count(was),
             catalog.lots_that_count(now),
           )
@@ -202,15 +217,27 @@ spec fn State.is_first_group(self, date: Date, kind: Str, group: [Entry]) -> Boo
     }
 }
 
-// No line of the standings comes or goes, and no `last_led` changes.
-spec fn resettles_just(before: State, after: State, was: [Lot], now: [Lot]) -> Bool {
+spec fn resettles_just(
+  before: StandingTable,
+  after: StandingTable,
+  was: [Lot],
+  now: [Lot],
+) -> Bool {
   every key: (Text, Text) {
-    match (before.standings.row(key), after.standings.row(key)) {
-      (some(earlier), some(later)) => later.last_led == earlier.last_led
-        and later.behind.units
-          == earlier.behind.units - rotation.added_by(was, key) + rotation.added_by(now, key)
-      (none, none) => true
-      else => false
-    }
+    falls_behind(
+      before.row(key),
+      after.row(key),
+      rotation.added_by(now, key) - rotation.added_by(was, key),
+    )
+  }
+}
+
+// The line neither comes nor goes, and keeps its `last_led`. `by` is in millionths of a place.
+spec fn falls_behind(was: Standing?, now: Standing?, by: Int) -> Bool {
+  match (was, now) {
+    (some(earlier), some(later)) =>
+      later.last_led == earlier.last_led and later.behind.units == earlier.behind.units + by
+    (none, none) => by == 0
+    else => false
   }
 }

@@ -251,12 +251,30 @@ spec fn is_lineup(
 fn moved(take standing: Standing, date: Date, place: Size, grower_count: Size) -> Standing {
   claim is_moved(old standing, result, date, place, grower_count)
 
+  standing.behind += owed_at(place, grower_count)
+  if place == 0 { standing.last_led = max(date, standing.last_led else date) }
+  standing
+}
+
+// Returns what lots in this order add to each of their growers' `behind`, by kind and grower's id.
+pub fn owed_by(ordered: [Lot]) -> Map<(Text, Text), Places> {
+  claim every key: (Text, Text) { (result.get(key)?.units else 0) == added_by(ordered, key) }
+
+  Lineup { places, grower_counts } = lineup(ordered)
+  var owed = Map<(Text, Text), Places>()
+  for key, place in places {
+    owed[key] = owed_at(place, grower_counts.get(key.0) else panic("a group has a grower"))
+  }
+
+  owed
+}
+
+fn owed_at(place: Size, grower_count: Size) -> Places {
+  claim grower_count >= 1 and result.units == shortfall(place, grower_count)
+
   early_places = early_place_count(grower_count)
 
   // Rounding takes less than a millionth of a place, and takes it from all of them alike.
-  standing.behind += Places.from_ratio(early_places, grower_count, :down)
-    else panic("a group has a grower")
-  if place < early_places { standing.behind -= 1 }
-  if place == 0 { standing.last_led = max(date, standing.last_led else date) }
-  standing
+  share = Places.from_ratio(early_places, grower_count, :down) else panic("a group has a grower")
+  if place < early_places { share - 1 } else { share }
 }

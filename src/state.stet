@@ -9,7 +9,7 @@ import ./access
 import ./auction { Day, Followed, Kind, Lot }
 import ./catalog { Entry, Supplement }
 import ./interest { Interest }
-import ./rotation { Standing, Standings }
+import ./rotation { Places, Standing, Standings }
 
 pub data DraftIndexes { grower: store.Index<(Date, Text)> }
 
@@ -27,6 +27,7 @@ pub EntryIndexes is store.Indexes<(Date, Int), Entry> {
 }
 
 pub type EntryTable = store.Table<(Date, Int), Entry, store.OnDisk, EntryIndexes>
+type StandingTable = store.Table<(Text, Text), Standing>
 
 pub type State {
   pub kinds: store.Table<Text, Kind> = store.Table(),
@@ -174,7 +175,7 @@ pub fn State.publish(edit self, date: Date, demand: Interest, now: Moment) {
   prove gains_just((old self).entries, @entries, date, entries)
 }
 
-fn put_standings(edit stored: store.Table<(Text, Text), Standing>, settled: Standings) {
+fn put_standings(edit stored: StandingTable, settled: Standings) {
   claim every key: (Text, Text) {
     identical(stored.row(key), settled.get(key) else (old stored).row(key))
   }
@@ -253,8 +254,13 @@ fn State.add_late(edit self, date: Date, day: Day, lot: Lot, now: Moment) -> Ent
   entry
 }
 
-// Withdraws a lot from a published catalog, by a supplement.
+// Withdraws a lot from a published catalog, by a supplement. If its grower then no longer counts in
+// its group, the group is settled afresh.
 pub fn State.withdraw(edit self, date: Date, lot_number: Int, now: Moment) {
+  claim if succeeds and (old self).is_sound() {
+    moves_no_standing(old self, self) or withdraws_in_turn(old self, self, (date, lot_number))
+  }
+
   @published_day(date).check_open(now)
   entry = error.found(@entries.get((date, lot_number)))
   if entry.withdrawn_in is not none {
@@ -268,6 +274,63 @@ pub fn State.withdraw(edit self, date: Date, lot_number: Int, now: Moment) {
     lot_number,
     issued_at: now,
   })
+
+  if entry.added_in != 0 or @still_counts(date, entry.lot) { return }
+  group = @first_group(date, entry.lot.kind)
+  earlier = group.map(other => if other.number == lot_number { entry } else { other })
+  resettle(edit @standings, catalog.counted_lots(earlier), catalog.counted_lots(group))
+
+  // These name the two lists that `withdraws_in_turn` asks for.
+  prove if (old self).is_sound() { (old self).is_first_group(date, entry.lot.kind, earlier) }
+  prove if (old self).is_sound() { @is_first_group(date, entry.lot.kind, group) }
+}
+
+// This only saves reading the whole day. A proof can't see an index that's on disk, so it looks up
+// the entry that it finds.
+fn State.still_counts(self, date: Date, lot: Lot) -> Bool {
+  claim if result { @counts_in_group(date, lot) }
+
+  own = @entries.all_with_key(it => it.grower, (date, lot.grower_id)).values()
+  found = own.first_where(
+    entry => entry.lot.kind == lot.kind and entry.added_in == 0 and entry.withdrawn_in is none
+  ) else return false
+  @entries.get((date, found.number)) == found and found.lot.grower_id == lot.grower_id
+}
+
+// Returns a kind's entries in the day's first edition, in their published order.
+fn State.first_group(self, date: Date, kind: Str) -> List<Entry> {
+  claim if @entries_are_filed() { @is_first_group(date, kind, result) }
+
+  @entries_on(date)
+    .filter(entry => entry.added_in == 0 and entry.lot.kind == kind)
+    .sorted_by(entry => entry.number)
+}
+
+// Takes back what a group added to the standings as `was`, and adds what it does as `now`.
+fn resettle(edit stored: StandingTable, was: [Lot], now: [Lot]) {
+  claim resettles_just(old stored, stored, was, now)
+
+  add_owed(edit stored, rotation.owed_by(was), -1)
+  add_owed(edit stored, rotation.owed_by(now), 1)
+}
+
+fn add_owed(edit stored: StandingTable, owed: Map<(Text, Text), Places>, sign: Int) {
+  claim every key: (Text, Text) {
+    falls_behind((old stored).row(key), stored.row(key), sign * (owed.get(key)?.units else 0))
+  }
+
+  for key, places in owed {
+    invariant every other: (Text, Text) {
+      falls_behind(
+        (old stored).row(other),
+        stored.row(other),
+        if _rest.has(other) { 0 } else { sign * (owed.get(other)?.units else 0) },
+      )
+    }
+
+    standing = stored.get(key) else panic("publishing gave each of its growers a standing")
+    stored.put(key, Standing { ..standing, behind: standing.behind + places * sign })
+  }
 }
 
 // This is for the rules, so it doesn't share `Day.has_begun` with the routes.
@@ -420,12 +483,19 @@ pub State is saved_state.Stored {
     proved require kept_is_in_time
 
     publishes_nothing = days.all_changes(before.days, (_, _, day) => day?.is_published() != true)
-    standings_are_kept = standings.all_changes(before.standings, (_, _, standing) => {
-      not publishes_nothing and standing is not none
+    keeps_first_editions = entries.all_changes(before.entries, (_, was, _) => was?.added_in != 0)
+    standings_are_kept = standings.all_changes(before.standings, (_, was, now) => {
+      standing = now else return false
+      not publishes_nothing
+        or (not keeps_first_editions
+          and was is some(earlier)
+          and earlier.last_led == standing.last_led)
     })
 
-    kept_standings =
-      tx.keeps_rule("only publishing moves a standing, and nothing removes one", standings_are_kept)
+    kept_standings = tx.keeps_rule(
+      "only publishing or withdrawing a first-edition lot moves a standing, and nothing removes one",
+      standings_are_kept,
+    )
     proved require kept_standings
 
     // These proofs start from a state that the routes could have saved (promises.stet).

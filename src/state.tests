@@ -259,8 +259,11 @@ test "a listed lot is in one of a published day's sales" {
   expect broken_rule(unpublished, "ann", state => state.entries.put((date, 1), first)) == rule
 }
 
-test "only publishing moves a standing, and nothing removes one" {
-  rule = "only publishing moves a standing, and nothing removes one"
+const standings_rule =
+  "only publishing or withdrawing a first-edition lot moves a standing, and nothing removes one"
+
+test "only publishing or withdrawing moves a standing, and nothing removes one" {
+  rule = standings_rule
   key: (Text, Text) = ("rose", each("ann", "bo"))
   owed = Standing { behind: 3 }
   who = each("ann", "auctioneer")
@@ -282,6 +285,46 @@ test "only publishing moves a standing, and nothing removes one" {
     state.publish(date, Interest(), Moment.epoch())
     state.standings.remove(key)
   })
+}
+
+test "a withdrawal may only move `behind`, and a late lot's may not even do that" {
+  var before = with_catalog()
+  _ = before.accept(date, roses_of("ann", "late"), Moment.epoch())
+  moved = Standing { behind: 3, last_led: date }
+  (number, grower, standing, rule) = each<(Int, Str, Standing?, Str)>(
+    (1, "ann", moved, ""),
+    (3, "ann", moved, standings_rule),
+    (1, "ann", Standing { ..moved, last_led: none }, standings_rule),
+    (1, "ann", none, standings_rule),
+    (1, "bo", Standing {}, standings_rule),
+  )
+
+  key: (Text, Text) = ("rose", grower)
+  expect rule == broken_rule(before, "ann", state => {
+    state.withdraw(date, number, Moment.epoch())
+    if standing is some(wanted) {
+      state.standings.put(key, wanted)
+    } else {
+      state.standings.remove(key)
+    }
+  })
+}
+
+test "saved standings that still count a withdrawn lot move by just a later withdrawal's difference" {
+  var state = with_roses()
+  growers: List<Text> = ["ann", "bo", "cy", "dee", "eli"]
+  for grower in growers { add_drafts(edit state, grower, 1) }
+  state.publish(date, Interest(), Moment.epoch())
+
+  // Earlier releases saved a withdrawal and left the standings as they were published.
+  published = copy state.standings
+  state.withdraw(date, 1, Moment.epoch())
+  state.standings = published
+
+  // Among four, Bo had -0.75 and the others 0.25. Among three, Cy has the early place.
+  state.withdraw(date, 2, Moment.epoch())
+  expect growers.map(grower => state.standings.get(("rose", grower))?.behind.units)
+    == [-600_000, 150_000, -516_667, 483_333, 483_333]
 }
 
 test "only an admitted grower enters or edits a lot" {
