@@ -253,6 +253,38 @@ test "earlier catalogs decide who goes first" with scenarios {
   })
 }
 
+test "a mistyped year can be set up, drafted and previewed, but not published" with scenarios {
+  with_server(() => {
+    (auctioneer, growers) = open_roses(["ann", "bo"])
+    day = "/days/9999-12-31"
+    expect put_day(auctioneer, day, "9999-12-31T06:00:00Z", 1).status() == 200
+    for grower in growers { _ = enter(grower, "rose", day) }
+    expect auctioneer.get("{day}/preview").int_at("sales.0.lots.size") == 2
+    expect publish(auctioneer, day).status() == 409
+    expect behind_on_roses() == ""
+  })
+}
+
+test "a day can be published from 168 hours before its start" with scenarios {
+  with_server(() => {
+    (auctioneer, growers) = open_roses(["ann", "bo"])
+    day = "/days/2027-03-08"
+    starts_at = Clock.now() + 168h + 1s
+    expect put_day(auctioneer, day, "{starts_at}", 1).status() == 200
+    for grower in growers { _ = enter(grower, "rose", day) }
+    drafts = auctioneer.get("{day}/lots").body
+    expect auctioneer.get("{day}/preview").status() == 200
+
+    refusal = publish(auctioneer, day)
+    expect refusal.status() == 409 and refusal.text_at("error") == "too_early"
+    expect auctioneer.get("{day}/lots").body == drafts and behind_on_roses() == ""
+    expect anonymous().get("{day}/catalog").text_at("error") == "not_published"
+
+    wait(1s)
+    expect publish(auctioneer, day).status() == 201
+  })
+}
+
 test "a catalog can run past the end of the calendar's last day" with scenarios {
   with_server(() => {
     auctioneer = open_tuesday()
