@@ -482,6 +482,15 @@ pub State is saved_state.Stored {
     kept_is_in_time = tx.keeps_rule("a day closes when its sales begin", is_in_time)
     proved require kept_is_in_time
 
+    // The limit is written out, so that this doesn't share a mistake with the routes.
+    is_near = days.all_changes(before.days, (_, _, now) => {
+      day = now else return true
+      not day.is_published() or day.starts_at <= tx.now + 168h
+    })
+
+    kept_is_near = tx.keeps_rule("a day is published at most 168 hours before its start", is_near)
+    proved require kept_is_near
+
     publishes_nothing = days.all_changes(before.days, (_, _, day) => day?.is_published() != true)
     keeps_first_editions = entries.all_changes(before.entries, (_, was, _) => was?.added_in != 0)
     standings_are_kept = standings.all_changes(before.standings, (_, was, now) => {

@@ -3,12 +3,13 @@
 
 const rose = Kind { name: "Rose", seconds_per_lot: 10 }
 const date = Date { year: 2027, month: 3, day: 2 }
-const day = Day { starts_at: date.start_of_day() + 6h, sale_count: 2 }
+const midnight = date.start_of_day()
+const day = Day { starts_at: midnight + 6h, sale_count: 2 }
 
 // Returns the name or message of the first rule that `who` breaks by this edit, or "" for none.
 fn broken_rule(before: State, who: Str, make_edit: fn(edit State) fails error.Error) -> Text {
   role = if who == "auctioneer" { access.auctioneer_role } else { access.grower_role }
-  broken_in(before, saved_state.fake_tx(who, Moment.epoch(), role), make_edit)
+  broken_in(before, saved_state.fake_tx(who, midnight, role), make_edit)
 }
 
 fn broken_in(before: State, take tx: Tx, make_edit: fn(edit State) fails error.Error) -> Text {
@@ -85,10 +86,10 @@ test "a grower has at most 500 lots in a day, and a day at most 10,000, publishe
   var state = with_roses()
   add_drafts(edit state, "bo", others)
   add_drafts(edit state, "ann", own)
-  if each(false, true) { state.publish(date, Interest(), Moment.epoch()) }
-  _ = state.accept(date, roses_of("ann", "last"), Moment.epoch())
+  if each(false, true) { state.publish(date, Interest(), midnight) }
+  _ = state.accept(date, roses_of("ann", "last"), midnight)
 
-  _ = state.accept(date, roses_of("ann", "extra"), Moment.epoch()) catch e {
+  _ = state.accept(date, roses_of("ann", "extra"), midnight) catch e {
     expect e.client_code() == code
     return
   }
@@ -100,7 +101,7 @@ test "a grower has at most 500 lots in a day, and a day at most 10,000, publishe
 fn with_catalog() -> State {
   var state = with_roses()
   add_drafts(edit state, "ann", 2)
-  state.publish(date, Interest(), Moment.epoch())
+  state.publish(date, Interest(), midnight)
   state
 }
 
@@ -126,7 +127,7 @@ test "a published lot keeps its number and its place" {
 
 test "publishing lists every draft" {
   rule = "publishing lists every draft"
-  published = Day { ..day, published_at: Moment.epoch() }
+  published = Day { ..day, published_at: midnight }
   expect broken_rule(with_anns_draft(), "auctioneer", state => state.days.put(date, published))
     == rule
   expect broken_rule(with_catalog(), "bo", state => add_drafts(edit state, "bo", 1)) == rule
@@ -139,7 +140,7 @@ test "publishing lists every draft" {
 // Returns the rule that the auctioneer breaks by publishing Ann's draft along with this edit.
 fn broken_by_publishing(make_edit: fn(edit State) fails error.Error) -> Text {
   broken_rule(with_anns_draft(), "auctioneer", state => {
-    state.publish(date, Interest(), Moment.epoch())
+    state.publish(date, Interest(), midnight)
     make_edit(edit state)
   })
 }
@@ -161,7 +162,7 @@ test "a first edition has only the day's drafts" {
 // Ann's lot number 1 is withdrawn by supplement 1.
 fn with_withdrawal() -> State {
   var state = with_catalog()
-  state.withdraw(date, 1, Moment.epoch())
+  state.withdraw(date, 1, midnight)
   state
 }
 
@@ -199,7 +200,7 @@ test "each change to a catalog has a new supplement" {
 
 test "a late lot can't be slipped into an earlier edition by withdrawing it at once" {
   broken = broken_rule(with_catalog(), "ann", state => {
-    late = state.accept(date, roses_of("ann", "late"), Moment.epoch()) else panic("it's published")
+    late = state.accept(date, roses_of("ann", "late"), midnight) else panic("it's published")
     state.entries.put((date, late.number), Entry { ..late, added_in: 0, withdrawn_in: 1 })
   })
 
@@ -207,7 +208,7 @@ test "a late lot can't be slipped into an earlier edition by withdrawing it at o
 }
 
 fn supplement(change: catalog.Change, lot_number: Int) -> Supplement {
-  Supplement { change, lot_number, issued_at: Moment.epoch() }
+  Supplement { change, lot_number, issued_at: midnight }
 }
 
 test "each supplement stands for a change, and takes the next edition" {
@@ -221,7 +222,7 @@ test "each supplement stands for a change, and takes the next edition" {
 
   // A real change is announced twice.
   expect rule == broken_rule(with_withdrawal(), "ann", state => {
-    state.withdraw(date, 2, Moment.epoch())
+    state.withdraw(date, 2, midnight)
     state.supplements.put((date, 3), supplement(:withdrawal, 2))
   })
 
@@ -236,7 +237,7 @@ test "each supplement stands for a change, and takes the next edition" {
 
 test "only its grower or the auctioneer lists or withdraws a lot" {
   rule = "only its grower or the auctioneer lists or withdraws a lot"
-  (before, now) = (with_catalog(), Moment.epoch())
+  (before, now) = (with_catalog(), midnight)
   expect broken_rule(before, each("ann", "auctioneer"), state => state.withdraw(date, 1, now)) == ""
   expect broken_rule(before, "bo", state => state.withdraw(date, 1, now)) == rule
   expect broken_rule(before, "bo", state => _ = state.accept(date, roses_of("ann", "late"), now))
@@ -247,7 +248,7 @@ test "a listed lot is in one of a published day's sales" {
   rule = "a listed lot is in one of a published day's sales"
   sale = each(0, 1, 2, 3)
   broken = broken_rule(with_catalog(), "ann", state => {
-    late = state.accept(date, roses_of("ann", "late"), Moment.epoch()) else panic("it's published")
+    late = state.accept(date, roses_of("ann", "late"), midnight) else panic("it's published")
     state.entries.put((date, late.number), Entry { ..late, sale })
   })
 
@@ -269,7 +270,7 @@ test "only publishing or withdrawing moves a standing, and nothing removes one" 
   who = each("ann", "auctioneer")
   expect broken_rule(with_catalog(), who, state => state.standings.put(key, owed)) == rule
   expect rule == broken_rule(with_catalog(), "ann", state => {
-    _ = state.accept(date, roses_of("ann", "late"), Moment.epoch())
+    _ = state.accept(date, roses_of("ann", "late"), midnight)
     state.standings.put(key, owed)
   })
 
@@ -282,14 +283,14 @@ test "only publishing or withdrawing moves a standing, and nothing removes one" 
   var before = with_anns_draft()
   before.standings.put(key, owed)
   expect rule == broken_rule(before, "auctioneer", state => {
-    state.publish(date, Interest(), Moment.epoch())
+    state.publish(date, Interest(), midnight)
     state.standings.remove(key)
   })
 }
 
 test "a withdrawal may only move `behind`, and a late lot's may not even do that" {
   var before = with_catalog()
-  _ = before.accept(date, roses_of("ann", "late"), Moment.epoch())
+  _ = before.accept(date, roses_of("ann", "late"), midnight)
   moved = Standing { behind: 3, last_led: date }
   (number, grower, standing, rule) = each<(Int, Str, Standing?, Str)>(
     (1, "ann", moved, ""),
@@ -301,7 +302,7 @@ test "a withdrawal may only move `behind`, and a late lot's may not even do that
 
   key: (Text, Text) = ("rose", grower)
   expect rule == broken_rule(before, "ann", state => {
-    state.withdraw(date, number, Moment.epoch())
+    state.withdraw(date, number, midnight)
     if standing is some(wanted) {
       state.standings.put(key, wanted)
     } else {
@@ -314,22 +315,22 @@ test "saved standings that still count a withdrawn lot move by just a later with
   var state = with_roses()
   growers: List<Text> = ["ann", "bo", "cy", "dee", "eli"]
   for grower in growers { add_drafts(edit state, grower, 1) }
-  state.publish(date, Interest(), Moment.epoch())
+  state.publish(date, Interest(), midnight)
 
   // Earlier releases saved a withdrawal and left the standings as they were published.
   published = copy state.standings
-  state.withdraw(date, 1, Moment.epoch())
+  state.withdraw(date, 1, midnight)
   state.standings = published
 
   // Among four, Bo had -0.75 and the others 0.25. Among three, Cy has the early place.
-  state.withdraw(date, 2, Moment.epoch())
+  state.withdraw(date, 2, midnight)
   expect growers.map(grower => state.standings.get(("rose", grower))?.behind.units)
     == [-600_000, 150_000, -516_667, 483_333, 483_333]
 }
 
 test "only an admitted grower enters or edits a lot" {
   rule = "only an admitted grower enters or edits a lot"
-  now = Moment.epoch()
+  now = midnight
   role = each(access.buyer_role, access.auctioneer_role)
   (before, lot) = (each(with_anns_draft(), with_catalog()), roses_of("ann", "new"))
   expect broken_rule(before, "ann", state => _ = state.accept(date, lot, now)) == ""
@@ -354,12 +355,22 @@ test "a day closes when its sales begin" {
 
   // The edit is told an earlier time, as if its route had forgotten to look.
   broken = broken_in(before, saved_state.fake_tx("ann", now, role), state => match deed {
-    :draft | :add_late => _ = state.accept(date, roses_of("ann", "new"), Moment.epoch())
-    :withdraw => state.withdraw(date, 1, Moment.epoch())
-    :publish_nothing => state.publish(date, Interest(), Moment.epoch())
+    :draft | :add_late => _ = state.accept(date, roses_of("ann", "new"), midnight)
+    :withdraw => state.withdraw(date, 1, midnight)
+    :publish_nothing => state.publish(date, Interest(), midnight)
   })
 
   expect broken == if now < day.starts_at { "" } else { "a day closes when its sales begin" }
+}
+
+test "a day is published at most 168 hours before its start" {
+  ahead = each(168h, 168h + 1ms, 1_000_000h)
+  tx = saved_state.fake_tx("auctioneer", day.starts_at - ahead, access.auctioneer_role)
+
+  // The edit is told a later time, as if its route had forgotten to look.
+  broken = broken_in(with_anns_draft(), tx, state => state.publish(date, Interest(), midnight))
+  expect broken
+    == if ahead == 168h { "" } else { "a day is published at most 168 hours before its start" }
 }
 
 test "only a buyer changes what they follow" {
