@@ -15,10 +15,6 @@
    flower group, so that being late never takes a place that's been published.
 5. **How late is too late?** Additions and withdrawals stop when the sales begin. The service isn't
    told how the sales are going, so it couldn't tell which lots are already sold.
-7. **Should a mistaken date be caught, or undone?** Publishing is final, and the service has no time
-   zone. So it accepts a start that's a day late, up to 12:00 UTC, and publishes a day that's years
-   away. That day moves the standings, and its leaders lose their ties until its date. A time zone
-   setting, and a limit on how early a day is published, would refuse both.
 8. **Is opening a group worth more than another early place?** They count alike now. Regular growers
    share the early places evenly, but one of them may never be the very first.
 9. **Should strangers' follows count?** Anyone can join, so a few made-up accounts can outweigh a
@@ -44,6 +40,8 @@
 8. Every published lot is in one of its day's sales.
 9. If I withdraw all my lots of a kind, that day leaves everyone just as far behind as if I had
    never entered them.
+10. No day is published while its start is more than 168 hours away.
+11. A refused request changes no catalog or standing.
 
 ## Other rules
 
@@ -67,7 +65,10 @@
 - A published lot can't be edited or put back. Withdraw it and enter it again, under a new number.
 - A withdrawn lot keeps its line in the catalog, with no time, and still counts toward the limits.
 - A lot keeps the `seconds_per_lot` that its kind had when the lot was published.
-- A day's start has to be in the future, and on its date in some time zone. Times are sent in UTC.
+- The service has no time zone. A day's start has to be in the future, and on its date somewhere
+  from UTC+14 to UTC-12. Times are sent in UTC.
+- A day that's too far off to publish can still be set up, take drafts and be previewed. One that an
+  earlier release published stays published, and takes supplements.
 - Once its start has passed, a day can't be published or take lots, until the auctioneer moves the
   start. Its drafts can still be withdrawn, but not edited.
 - A published day's start can't be moved. A day with no lots can be published.

@@ -51,7 +51,7 @@ its password. In another shell:
 | `PUT /days/:date/lots/:id` | its grower | Replaces a draft |
 | `DELETE /days/:date/lots/:id` | its grower, auctioneer | Removes a draft, or withdraws a published lot by a supplement |
 | `GET /days/:date/preview` | auctioneer | The catalog that publishing now would give |
-| `POST /days/:date/publish` | auctioneer | Publishes edition 0 |
+| `POST /days/:date/publish` | auctioneer | Publishes edition 0, at most 168 hours before the start |
 | `GET /days/:date/catalog` | anyone | Each sale's lots in order, with times. `?edition=n` is as of supplement n |
 | `GET /days/:date/supplements` | anyone | The supplements, or with `?after=n` just the newer ones |
 | `GET /days/:date/supplements/:edition` | anyone | The lot, the line that it `follows`, and all the `new_times` |
@@ -61,6 +61,7 @@ retrying it safe.
 
 The limits are 200 kinds, 20 sales and 10,000 lots in a day, 500 lots for a grower in a day, and 50
 kinds followed. A lot takes 1 to 600 seconds, and has up to 200 characters and a million stems.
+Publishing a day whose start is more than 168 hours (a week) away gets 409 `too_early`.
 Publishing a full day takes from half a second to two, and other writes wait for it.
 
 ## What's checked, and how
@@ -87,6 +88,7 @@ Publishing a full day takes from half a second to two, and other writes wait for
   withdraw it, and only a member changes what they follow. Who the caller is comes from the library.
 - Once a day's start has passed, no lot is entered or edited, and its catalog isn't published or
   changed. The auctioneer can reopen a day that isn't published, by moving its start.
+- No day is published while its start is more than 168 hours away.
 
 These proofs say what a route may save. That a valid request is accepted, and saves what it asked
 for, is only tested. So is that a draft is only removed by a request to withdraw it, or by

@@ -6,6 +6,7 @@ import time { Date }
 pub const max_kinds = 200
 pub const max_lots_per_day = 10_000
 pub const max_lots_per_grower = 500
+const max_time_ahead = 168h
 
 // A kind's id has only one spelling, so that "Rose" and "rose" can't become two flower groups.
 pub type KindId = Text
@@ -37,6 +38,13 @@ pub fn Day.has_begun(self, now: Moment) -> Bool { now >= @starts_at }
 pub fn Day.check_open(self, now: Moment) {
   if @has_begun(now) {
     fail error.conflict("That day's sales have begun.", code: "sales_begun")
+  }
+}
+
+// Publishing can't be undone, so this keeps a mistyped date out of the standings.
+pub fn Day.check_near(self, now: Moment) {
+  if @starts_at > now + max_time_ahead {
+    fail error.conflict("That day's start is more than 168 hours away.", code: "too_early")
   }
 }
 

@@ -4,7 +4,9 @@ import json
 import tasks
 import server/access_test { Customer }
 import server/request_search
-import server/scenarios { Reply, TestClient, anonymous, as_user, kill, power_loss, start, wait }
+import server/scenarios {
+  Reply, TestClient, anonymous, as_user, kill, move_clock, power_loss, start, wait,
+}
 import server/two_worlds
 import ./model { Flower, Grower, Model, Offer }
 
@@ -285,18 +287,19 @@ test "a day can be published from 168 hours before its start" with scenarios {
   })
 }
 
-test "a catalog can run past the end of the calendar's last day" with scenarios {
+test "a far-off day that's already published still takes supplements" with scenarios {
   with_server(() => {
-    auctioneer = open_tuesday()
-    (ann, day) = (admit_grower(auctioneer, "ann"), "/days/9999-12-31")
-    expect put_day(auctioneer, day, "9999-12-31T23:59:30Z", 1).status() == 200
-    _ = enter(ann, "rose", day)
-    expect publish(auctioneer, day).status() == 201
-    _ = enter(ann, "rose", day)
-    kill()
-    start([])
-    expect anonymous().get("{day}/catalog").text_at("sales.0.lots.1.estimated_at")
-      == "+010000-01-01T00:00:30.000Z"
+    (auctioneer, growers) = open_roses(["ann", "bo"])
+    move_clock(480h)
+    paths = publish_roses(auctioneer, 22, growers)
+    move_clock(-480h)
+
+    day = "/days/2027-03-22"
+    expect publish(auctioneer, day).text_at("error") == "published"
+    _ = enter(growers[1], "rose", day)
+    expect growers[0].delete(paths[0]).status() == 204
+    expect catalog_lines(day)
+      == ["1 #1 rose ann withdrawn", "1 #2 rose bo 06:00:00", "1 #3 rose bo 06:00:20"]
   })
 }
 

@@ -160,6 +160,7 @@ pub fn State.publish(edit self, date: Date, demand: Interest, now: Moment) {
   day = error.found(@days.get(date))
   day.check_unpublished()
   day.check_open(now)
+  day.check_near(now)
 
   entries = @compile(date, day, demand)
   for entry in entries { @drafts.remove((date, entry.lot.id)) }

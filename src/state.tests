@@ -373,6 +373,16 @@ test "a day is published at most 168 hours before its start" {
     == if ahead == 168h { "" } else { "a day is published at most 168 hours before its start" }
 }
 
+test "publishing accepts a start that's exactly 168 hours away" {
+  var state = with_anns_draft()
+  expect state.publish(date, Interest(), day.starts_at - 168h - 1ms) fails error.Error {
+    status: 409,
+    ..,
+  }
+
+  state.publish(date, Interest(), day.starts_at - 168h)
+}
+
 test "only a buyer changes what they follow" {
   expect broken_rule(with_roses(), "ann", state => state.follows.put("ann", ["rose"])) == ""
   expect broken_rule(with_roses(), "bo", state => state.follows.put("ann", ["rose"]))
