@@ -91,6 +91,154 @@ test "the auctioneer admits and dismisses growers" with scenarios {
   })
 }
 
+fn try_password(name: Str, password: Str) -> Reply {
+  anonymous().post("/login", json.object().put("name", name).put("password", password).finish())
+}
+
+fn change_password(member: TestClient, from: Str, to: Str) -> Reply {
+  member.post("/password", json.object().put("old_password", from).put("new_password", to).finish())
+}
+
+fn is_signed_in(member: TestClient) -> Bool {
+  status = member.get("/follows").status()
+  expect status is 200 | 401
+  status == 200
+}
+
+test "a new password ends the old one and every earlier token, and nothing else" with scenarios {
+  with_server(() => {
+    (auctioneer, growers) = open_roses(["ann", "bo"])
+    (ann, bo, ann_again) = (growers[0], growers[1], log_in("ann"))
+    _ = publish_roses(auctioneer, 2, growers)
+    draft = enter(ann, "rose", open_day(auctioneer, 3))
+    expect ann.put("/follows", `{"kinds":["rose"]}`).status() == 200
+
+    refusal = change_password(ann, "a wrong guess", "a new secret")
+    expect refusal.status() == 403 and refusal.text_at("error") == "bad_password"
+    expect is_signed_in(ann) and is_signed_in(ann_again)
+    expect try_password("ann", "a new secret").status() == 401
+
+    changed = change_password(ann, "ann password", "a new secret")
+    expect changed.status() == 200
+    if each(false, true) {
+      power_loss()
+      start([])
+    }
+
+    expect not is_signed_in(ann) and not is_signed_in(ann_again) and is_signed_in(bo)
+    expect try_password("ann", "ann password").status() == 401
+    expect try_password("ann", "a new secret").status() == 200
+
+    renewed = as_user("ann").with_header("authorization", "Bearer {changed.text_at("token")}")
+    expect renewed.put(draft, lot_body(renewed, "rose", 80)).status() == 200
+    expect renewed.get("{tuesday}/lots").text_at("lots.0.status") == "listed"
+    expect renewed.get("/follows").body == `{"kinds":["rose"]}`
+    expect behind_on_roses() == "ann -0.5, bo 0.5"
+  })
+}
+
+test "the auctioneer's new password outlasts a restart with the first one still set"
+    with scenarios {
+  with_server(() => {
+    auctioneer = open_tuesday()
+    expect change_password(auctioneer, "auctioneer password", "a new secret").status() == 200
+    kill()
+    start([])
+    expect try_password("auctioneer", "auctioneer password").status() == 401
+    expect publish(auctioneer).status() == 401
+    renewed = as_user("auctioneer").with_login(try_password("auctioneer", "a new secret"))
+    expect publish(renewed).status() == 201
+  })
+}
+
+test "a new password is refused just if joining would refuse it" with scenarios {
+  (password, is_good) = each<(Text, Bool)>(
+    ("", false),
+    ("x7#kq2z", false),
+    ("x7#kq2z!", true),
+    ("password", false),
+    ("annabelle-rose", false),
+    ("x7#k".repeat(1_024), true),
+    ("x7#k".repeat(1_024) + "!", false),
+  )
+
+  with_server(() => {
+    name = "annabelle-rose"
+    joining = json.object().put("name", name).put("password", password).finish()
+    joined = anonymous().post("/join", joining)
+    expect joined.status() == if is_good { 201 } else { 400 }
+    if is_good {
+      expect change_password(sign_up("bo"), "bo password", password).status() == 200
+      return
+    }
+
+    member = sign_up(name)
+    refusal = change_password(member, "{name} password", password)
+    expect refusal.status() == 400 and refusal.text_at("error") == joined.text_at("error")
+    expect is_signed_in(member) and try_password(name, "{name} password").status() == 200
+  })
+}
+
+test "changing a password takes both a token and the old password" with scenarios {
+  with_server(() => {
+    ann = sign_up("ann")
+    expect change_password(anonymous(), "ann password", "a new secret").status() == 401
+    expect ann.post("/password", `{"new_password":"a new secret"}`).status() == 400
+    expect change_password(sign_up("bo"), "ann password", "a new secret").status() == 403
+    expect is_signed_in(ann) and try_password("ann", "ann password").status() == 200
+  })
+}
+
+test "repeating an earlier join or login doesn't get past a new password" with scenarios {
+  with_server(() => {
+    (path, form) = (each("/join", "/login"), "name=ann&password=ann+password")
+    if path == "/login" { _ = sign_up("ann") }
+    thief = with_key(anonymous(), "the same key")
+    ann = as_user("ann").with_login(thief.post(path, form, :form))
+    expect change_password(ann, "ann password", "a new secret").status() == 200
+    expect not thief.post(path, form, :form).contains(`"token"`)
+  })
+}
+
+test "a thief who races a change of password is shut out, unless they change it first"
+    with scenarios {
+  with_server(() => {
+    (ann, thief) = (sign_up("ann"), log_in("ann"))
+    replies = simulate(only: [], () => tasks.map_index(3, i => match i {
+      0 => change_password(ann, "ann password", "her new secret")
+      1 => change_password(thief, "ann password", "his new secret")
+      else => try_password("ann", "ann password")
+    }))
+
+    expect replies[..2].count(reply => reply.status() == 200) == 1
+    for i, password in ["her new secret", "his new secret"] {
+      has_won = replies[i].status() == 200
+      expect try_password("ann", password).status() == if has_won { 200 } else { 401 }
+      if has_won {
+        expect is_signed_in(as_user("winner").with_login(replies[i]))
+      }
+    }
+
+    expect not is_signed_in(ann) and not is_signed_in(thief)
+    if replies[2].status() != 401 {
+      expect not is_signed_in(as_user("thief").with_login(replies[2]))
+    }
+  })
+}
+
+test "whatever fails, the password and the tokens change together or not at all" with scenarios {
+  set_time_limit(5m)
+  with_server(() => {
+    ann = sign_up("ann")
+    reply = simulate(() => change_password(ann, "ann password", "a new secret"))
+    has_changed = not is_signed_in(ann)
+    if reply.end is :status(200) { expect has_changed }
+    if reply.end is :status(400..=499) { expect not has_changed }
+    expect ["ann password", "a new secret"].map(password => try_password("ann", password).status())
+      == if has_changed { [401, 200] } else { [200, 401] }
+  })
+}
+
 // Sets up Tuesday, with two sales from 06:00 and three kinds. Returns the auctioneer.
 fn open_tuesday() -> TestClient {
   auctioneer = log_in("auctioneer")
