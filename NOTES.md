@@ -20,8 +20,6 @@
 9. **Should strangers' follows count?** Anyone can join, so a few made-up accounts can outweigh a
    real buyer and put that buyer's kinds on sale together. Nothing caps the accounts, which are kept
    in memory. The auctioneer could admit buyers, as they do growers.
-10. **How is a password changed, or an auctioneer replaced?** Neither can be done now. Starting with
-    a new `AUCTIONEER_NAME` adds a second auctioneer, and the first keeps every right.
 11. **What becomes of the drafts of a day that's never published?** Once its date is over in every
     time zone it can't be reopened, so they're in no catalog, and stay until they're withdrawn.
     They could be carried over to the next day.
@@ -41,7 +39,8 @@
 9. If I withdraw all my lots of a kind, that day leaves everyone just as far behind as if I had
    never entered them.
 10. No day is published while its start is more than 168 hours away.
-11. A refused request changes no catalog or standing.
+11. A refused request changes no catalog, standing or password.
+12. Once I've changed my password, nobody gets in with the old one or an earlier token.
 
 ## Other rules
 
@@ -74,4 +73,8 @@
 - A published day's start can't be moved. A day with no lots can be published.
 - A dismissed grower can't enter or edit lots. Their lots stay, and they can still withdraw them.
 - Every member's follows count alike. They affect the layout, but never the order within a group.
+- Changing a password keeps the member's role, lots, follows and standings. A wrong old password
+  gets 403 `bad_password`. A new one that joining would refuse gets 400 `bad_password`: one that's
+  under 8 characters, over 4,096 bytes, well known or the member's name. The new password may be the
+  old one, which just ends the earlier tokens.
 - Catalogs, kinds, days and accounts are never deleted.

@@ -15,7 +15,7 @@ silent.
 
 It listens on `HOST` and `PORT` (127.0.0.1:8080), and keeps its data in `DATA` (data/). The
 auctioneer's account is made at the first start, and a later `AUCTIONEER_PASSWORD` doesn't change
-its password. In another shell:
+its password. `POST /password` does. In another shell:
 
     api=127.0.0.1:8080
     day=$(python3 -c 'import datetime as d; print(d.date.today() + d.timedelta(2))')
@@ -40,6 +40,7 @@ its password. In another shell:
 | Route | Who | What |
 |-|-|-|
 | `POST /join`, `/login`, `/logout` | anyone | `{name, password}` gives a bearer `token`. Joining makes a buyer |
+| `POST /password` | any member | `{old_password, new_password}` gives a new `token`, and ends all of their earlier ones |
 | `GET /growers`; `PUT`, `DELETE /growers/:name` | auctioneer | Lists, admits and dismisses growers |
 | `PUT /kinds/:kind` | auctioneer | `{name, seconds_per_lot}`. `:kind` has only a-z, 0-9 and - |
 | `GET /kinds`, `/kinds/:kind/standings` | anyone | The kinds, and how far each grower is behind in one |
@@ -57,7 +58,8 @@ its password. In another shell:
 | `GET /days/:date/supplements/:edition` | anyone | The lot, the line that it `follows`, and all the `new_times` |
 
 An error is `{"error": code, "message": …}`. Send an `Idempotency-Key` header with a write to make
-retrying it safe.
+retrying it safe. If the reply to `POST /password` is lost, its token may have ended already, so log
+in with the new password.
 
 The limits are 200 kinds, 20 sales and 10,000 lots in a day, 500 lots for a grower in a day, and 50
 kinds followed. A lot takes 1 to 600 seconds, and has up to 200 characters and a million stems.
@@ -124,5 +126,7 @@ keeps, so they don't cover data that was edited some other way.
 - That no reply tells other growers and buyers of a member's drafts or follows. The server is run
   with and without them. Refusing a lot on a full day does count everyone's drafts, and a published
   layout reflects the follows.
+- That a change of password ends the old one and every earlier token, even in a race or a crash,
+  and that a refused one changes nothing. The library does this.
 - The limits, and behavior under races, crashes and disk faults. test/run.stet runs a full day
   through the built server.

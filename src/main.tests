@@ -91,8 +91,12 @@ test "the auctioneer admits and dismisses growers" with scenarios {
   })
 }
 
+fn credentials(name: Str, password: Str) -> Text {
+  json.object().put("name", name).put("password", password).finish()
+}
+
 fn try_password(name: Str, password: Str) -> Reply {
-  anonymous().post("/login", json.object().put("name", name).put("password", password).finish())
+  anonymous().post("/login", credentials(name, password))
 }
 
 fn change_password(member: TestClient, from: Str, to: Str) -> Reply {
@@ -152,30 +156,34 @@ test "the auctioneer's new password outlasts a restart with the first one still 
 }
 
 test "a new password is refused just if joining would refuse it" with scenarios {
-  (password, is_good) = each<(Text, Bool)>(
-    ("", false),
-    ("x7#kq2z", false),
-    ("x7#kq2z!", true),
-    ("password", false),
-    ("annabelle-rose", false),
-    ("x7#k".repeat(1_024), true),
-    ("x7#k".repeat(1_024) + "!", false),
+  name = "Éléonore"
+  (password, status) = each<(Text, Int)>(
+    ("", 400),
+    ("x7#kq2z", 400),
+    ("x7#kq2z!", 200),
+    ("x7#k".repeat(1_024), 200),
+    ("x7#k".repeat(1_024) + "!", 400),
+    ("password", 400),
+    (name, 400),
+    (" éLÉONORE ", 400),
+    ("E\u{301}le\u{301}onore", 400),
+    ("Eleonore", 200),
+    ("{name}\u{0}", 200),
   )
 
   with_server(() => {
-    name = "annabelle-rose"
-    joining = json.object().put("name", name).put("password", password).finish()
-    joined = anonymous().post("/join", joining)
-    expect joined.status() == if is_good { 201 } else { 400 }
-    if is_good {
-      expect change_password(sign_up("bo"), "bo password", password).status() == 200
-      return
-    }
+    expect anonymous().post("/join", credentials(name, password)).status() == status
+  })
 
-    member = sign_up(name)
-    refusal = change_password(member, "{name} password", password)
-    expect refusal.status() == 400 and refusal.text_at("error") == joined.text_at("error")
-    expect is_signed_in(member) and try_password(name, "{name} password").status() == 200
+  with_server(() => {
+    member =
+      as_user("member").with_login(anonymous().post("/join", credentials(name, "the first one")))
+    reply = change_password(member, "the first one", password)
+    expect reply.status() == status
+    if status == 400 { expect reply.text_at("error") == "bad_password" }
+    expect is_signed_in(member) == (status == 400)
+    expect try_password(name, if status == 400 { "the first one" } else { password }).status()
+      == 200
   })
 }
 
@@ -911,12 +919,16 @@ test "nobody but the auctioneer can tell that a grower has a draft" with scenari
     auctioneer = open_tuesday()
     (ann, bo) = (admit_grower(auctioneer, "ann"), admit_grower(auctioneer, "bo"))
     _ = enter(bo, "rose")
+    outsiders = [bo, sign_up("dee"), anonymous()]
     _ = worlds.secretly(
       owner: ann,
-      outsiders: [bo, sign_up("dee"), anonymous()],
+      outsiders: outsiders,
       () => ann.post("{tuesday}/lots", lot_body(ann, "rose")),
     )
     _ = enter(bo, "rose")
+    for outsider in outsiders {
+      _ = change_password(outsider, "ann password", "a new secret")
+    }
   })
 }
 
@@ -926,11 +938,15 @@ test "no other member can tell what a buyer follows, before a catalog is publish
     auctioneer = open_tuesday()
     (ann, _, _) = draft_five_lots(auctioneer)
     dee = sign_up("dee")
+    outsiders = [ann, sign_up("eli"), anonymous()]
     _ = worlds.secretly(
       owner: dee,
-      outsiders: [ann, sign_up("eli"), anonymous()],
+      outsiders: outsiders,
       () => dee.put("/follows", `{"kinds":["rose","iris"]}`),
     )
+    for outsider in outsiders {
+      _ = change_password(outsider, "dee password", "a new secret")
+    }
   })
 }
 
@@ -1033,7 +1049,8 @@ test "the catalogs and standings agree with a plain model" (actions: Actions) wi
 // One customer is one member. The two tests below find each route by themselves.
 fn set_up_customer(name: Str) -> Customer {
   auctioneer = open_tuesday()
-  (grower, spare) = (admit_grower(auctioneer, name), log_in(name))
+  _ = change_password(admit_grower(auctioneer, name), "{name} password", "{name} password")
+  (grower, spare) = (log_in(name), log_in(name))
   _ = grower.put("/follows", `{"kinds":["rose","tulip"]}`)
   _ = grower.put(enter(grower, "rose"), lot_body(grower, "rose", 80))
 
