@@ -496,6 +496,28 @@ test "late lots and withdrawals appear as supplements, with new times" with scen
   })
 }
 
+fn end_of_sale(path: Str) -> Text { anonymous().get(path).text_at("sales.0.ends_at")[11..19] }
+
+test "a lot keeps the seconds that its kind had when that lot was published" with scenarios {
+  with_server(() => {
+    (auctioneer, growers) = open_roses(["ann", "bo"])
+    paths = publish_roses(auctioneer, 2, growers)
+    catalog = "{tuesday}/catalog"
+    first_edition = anonymous().get(catalog).body
+    expect put_kind(auctioneer, "rose", 50).status() == 200
+    expect anonymous().get(catalog).body == first_edition and end_of_sale(catalog) == "06:00:40"
+
+    _ = enter(growers[0], "rose")
+    expect catalog_lines().last() == "1 #3 rose ann 06:00:40" and end_of_sale(catalog) == "06:01:30"
+
+    expect growers[0].delete(paths[0]).status() == 204
+    expect catalog_lines()
+      == ["1 #1 rose ann withdrawn", "1 #2 rose bo 06:00:00", "1 #3 rose ann 06:00:20"]
+    expect end_of_sale(catalog) == "06:01:10"
+    expect end_of_sale("{catalog}?edition=0") == "06:00:40"
+  })
+}
+
 test "the last number isn't reused after its lot is withdrawn, or after a restart" with scenarios {
   with_server(() => {
     auctioneer = open_tuesday()
