@@ -76,6 +76,7 @@ Publishing a full day takes from half a second to two, and other writes wait for
   to withdraw it once. Nor does any change a published day or a supplement.
 - Each lot is in one of its day's sales, and lots of one kind share a sale. A late lot has a higher
   number than the day's earlier lots, and runs after all of those that are of its kind.
+- Each lot, late or not, is published with the `seconds_per_lot` that its kind has then, and keeps it.
 - In each flower group as first published, every grower's first lot comes before anyone's second,
   and those first lots go from the furthest behind to the least, by the saved standings.
 - When a day is published, each grower in each of its groups gains their share of the early places
@@ -101,7 +102,7 @@ keeps, so they don't cover data that was edited some other way.
 **Proved of what's shown**
 - An edition's running order has just the lots added by then, and two lots are in the same order in
   every edition that has both. Each lot's time is when the one before it in its sale ends, and a
-  withdrawn lot takes no time. That the others take their kind's `seconds_per_lot` is only tested.
+  withdrawn lot takes no time. The others take the seconds that are saved with them.
 - A catalog's reply lists each sale's numbers in that order, and marks the withdrawn ones. Its other
   fields and its times of day are only tested. So are picking the day and the edition, and fetching
   each of the day's saved lots just once.

@@ -40,6 +40,7 @@ pub fn compile(
   claim rotation.furthest_behind_go_first(result.map(entry => entry.lot), standings)
   claim rotation.first_lots_go_first(result.map(entry => entry.lot))
   claim kinds_are_grouped(result)
+  claim every entry in result { kinds.get(entry.lot.kind)?.seconds_per_lot == entry.seconds }
 
   Plan { sale_of, group_of } = plan(lots, kinds, sale_count, demand)
   ordered = rotation.order(lots, standings, group_of)
@@ -193,6 +194,7 @@ pub fn late_entry(
   edition: Int,
 ) -> Entry {
   claim result.lot == lot and result.added_in == edition and result.withdrawn_in is none
+  claim result.seconds == seconds
   claim every entry in entries { entry.number < result.number }
   claim if every entry in entries { 1 <= entry.sale <= sale_count } {
     1 <= result.sale <= sale_count

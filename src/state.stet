@@ -139,6 +139,7 @@ pub fn State.compile(self, date: Date, day: Day, demand: Interest) -> List<Entry
   claim catalog.is_first_edition(result, day.sale_count)
   claim catalog.kinds_are_grouped(result)
   claim @is_in_turn(result.map(entry => entry.lot))
+  claim every entry in result { @kinds.row(entry.lot.kind)?.seconds_per_lot == entry.seconds }
 
   lots = @drafts_on(date)
   catalog.compile(lots, @kinds.all().to_map(), day.sale_count, @standings_for(lots), demand)
@@ -460,6 +461,15 @@ pub State is saved_state.Stored {
     })
 
     tx.guard_rule("a listed lot is in one of a published day's sales", sales_exist)
+
+    // An entry that's there already keeps its seconds, as it keeps its place.
+    is_timed = entries.all_changes(before.entries, (_, was, now) => {
+      (none, some(entry)) = (was, now) else return true
+      kinds.get(entry.lot.kind)?.seconds_per_lot == entry.seconds
+    })
+
+    kept_is_timed = tx.keeps_rule("a lot is published with its kind's seconds", is_timed)
+    proved require kept_is_timed
 
     by_grower = tx.role == access.grower_role
     offers_are_growers = drafts.all_changes(before.drafts, (_, _, now) => by_grower or now is none)

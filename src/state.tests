@@ -119,6 +119,7 @@ test "a published lot keeps its number and its place" {
     Entry { ..first, number: 3 },
     Entry { ..first, sale: 2 },
     Entry { ..first, group: 1 },
+    Entry { ..first, seconds: 50 },
   )
 
   expect broken_rule(before, "auctioneer", state => state.entries.put((date, 1), changed)) == rule
@@ -258,6 +259,25 @@ test "a listed lot is in one of a published day's sales" {
   var unpublished = with_anns_draft()
   if each(false, true) { unpublished.days.remove(date) }
   expect broken_rule(unpublished, "ann", state => state.entries.put((date, 1), first)) == rule
+}
+
+test "a lot is published with its kind's seconds" {
+  (seconds, is_late) = (each<auction.LotSeconds>(10, 50), each(false, true))
+  var before = if is_late { with_catalog() } else { with_anns_draft() }
+  before.kinds.put("rose", Kind { ..rose, seconds_per_lot: 50 })
+  broken = broken_rule(before, if is_late { "ann" } else { "auctioneer" }, state => {
+    if is_late {
+      _ = state.accept(date, roses_of("ann", "late"), midnight)
+    } else {
+      state.publish(date, Interest(), midnight)
+    }
+
+    _ = state.entries.update((date, state.entries.count_under(date)), entry => {
+      entry.seconds = seconds
+    })
+  })
+
+  expect broken == if seconds == 50 { "" } else { "a lot is published with its kind's seconds" }
 }
 
 const standings_rule =
