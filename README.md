@@ -123,7 +123,8 @@ keeps, so they don't cover data that was edited some other way.
 - That withdrawing all of a grower's lots of a kind leaves everyone as far behind as if they had
   never been entered. Generated days are run both ways.
 - Which sale a late kind goes to, and a supplement's list of new times. src/model.tests is a plain
-  auction, which the server's catalogs and standings are compared with after each generated step.
+  auction, which the server's catalogs, times and standings are compared with after each generated
+  step. The steps include changing a kind's seconds.
 - That no reply tells other growers and buyers of a member's drafts or follows. The server is run
   with and without them. Refusing a lot on a full day does count everyone's drafts, and a published
   layout reflects the follows.

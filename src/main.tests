@@ -8,6 +8,7 @@ import server/scenarios {
   Reply, TestClient, anonymous, as_user, kill, move_clock, power_loss, start, wait,
 }
 import server/two_worlds
+import ./auction { LotSeconds }
 import ./model { Flower, Grower, Model, Offer }
 
 fn with_server(scene: fn()) {
@@ -982,14 +983,30 @@ type Action =
   | change(u8, Flower)
   | withdraw(u8)
   | publish(DayIndex)
+  | retime(Flower, LotSeconds)
   | crash
 
 type Actions = List<Action> where it.size <= 30
 
 fn day_path(day: Int) -> Text { "/days/2027-03-0{day + 2}" }
 
+// If the day's lines have changed, its latest supplement has to give just the times that are new.
+fn expect_new_times(day: Int, earlier: [Text], lines: [Text]) {
+  if lines == earlier { return }
+  edition = anonymous().get("{day_path(day)}/supplements").int_at("supplements.size")
+  supplement = json.parse(anonymous().get("{day_path(day)}/supplements/{edition}").body)
+  given = supplement.at("new_times").items().map(row => {
+    "#{row.at("number").int()} {row.at("estimated_at").text()[11..19]}"
+  })
+
+  retimed = lines.filter(line => not earlier.has(line) and not line.ends_with("withdrawn"))
+  expect given == retimed.map(line => "{line.words().list()[1]} {line.last_bytes(8)}")
+}
+
 fn enter_in_both(edit plain: Model, client: TestClient, day: Int, grower: Grower, flower: Flower) {
+  earlier = plain.lines(day)
   plain.enter(Offer { path: enter(client, flower.name, day_path(day)), day, grower, flower })
+  expect_new_times(day, earlier, plain.lines(day))
 }
 
 // Returns the groups of each of a catalog's two sales.
@@ -1019,15 +1036,26 @@ fn act(edit plain: Model, auctioneer: TestClient, clients: [TestClient], action:
       if status == 200 { plain.offers[at].flower = flower }
     }
     :withdraw(pick) => if not plain.offers.is_empty() {
-      edit offer = plain.offers[Int(pick) % plain.offers.size]
+      at = Int(pick) % plain.offers.size
+      offer = plain.offers[at]
+      earlier = plain.lines(offer.day)
       expect clients[Int(offer.grower)].delete(offer.path).status()
         == if not offer.is_withdrawn { 204 } else if offer.number is none { 404 } else { 409 }
-      offer.is_withdrawn = true
+      plain.offers[at].is_withdrawn = true
+      expect_new_times(offer.day, earlier, plain.lines(offer.day))
     }
     :publish(day) => {
+      preview = auctioneer.get("{day_path(day)}/preview")
       status = publish(auctioneer, day_path(day)).status()
       expect status == if plain.catalogs.has(day) { 409 } else { 201 }
-      if status == 201 { plain.publish(day, layout_of(day)) }
+      if status == 201 {
+        plain.publish(day, layout_of(day))
+        expect anonymous().get("{day_path(day)}/catalog").body == preview.body
+      }
+    }
+    :retime(flower, seconds) => {
+      expect put_kind(auctioneer, flower.name, seconds).status() == 200
+      plain.seconds_per_lot[Int(flower)] = seconds
     }
     :crash => {
       kill()
@@ -1053,19 +1081,59 @@ fn expect_same_standings(plain: Model) {
   }
 }
 
+// `issued` gains the day's latest edition and supplement, by path, if they're new.
+fn expect_same_catalog(plain: Model, day: Int, edit issued: Map<Text, Text>) {
+  catalog = anonymous().get("{day_path(day)}/catalog")
+  expect lines_of(catalog) == plain.lines(day)
+  expect [0, 1].map(sale => Text(catalog.text_at("sales.{sale}.ends_at")[11..19]))
+    == plain.ends(day)
+
+  edition = catalog.int_at("edition")
+  _ = issued.get_or_insert("{day_path(day)}/catalog?edition={edition}", catalog.body)
+  supplement = "{day_path(day)}/supplements/{edition}"
+  if edition > 0 and not issued.has(supplement) {
+    issued[supplement] = anonymous().get(supplement).body
+  }
+}
+
+fn compare_with_model(actions: [Action]) {
+  auctioneer = open_tuesday()
+  for day_of_month in [3, 4] { _ = open_day(auctioneer, day_of_month) }
+  clients = Grower.all.map(grower => admit_grower(auctioneer, grower.name))
+  var plain = Model {}, issued = Map<Text, Text>()
+  for action in actions {
+    act(edit plain, auctioneer, clients, action)
+    expect_same_standings(plain)
+    for day in plain.catalogs.keys() { expect_same_catalog(plain, day, edit issued) }
+  }
+
+  for path, body in issued { expect anonymous().get(path).body == body }
+}
+
 test "the catalogs and standings agree with a plain model" (actions: Actions) with scenarios {
   set_time_limit(5m)
-  with_server(() => {
-    auctioneer = open_tuesday()
-    for day_of_month in [3, 4] { _ = open_day(auctioneer, day_of_month) }
-    clients = Grower.all.map(grower => admit_grower(auctioneer, grower.name))
-    var plain = Model {}
-    for action in actions + [:publish(1), :publish(2), :publish(0)] {
-      act(edit plain, auctioneer, clients, action)
-      expect_same_standings(plain)
-      for day in plain.catalogs.keys() { expect catalog_lines(day_path(day)) == plain.lines(day) }
-    }
-  })
+  with_server(() => compare_with_model(actions + [:publish(1), :publish(2), :publish(0)]))
+}
+
+// A kind's seconds change, one of its lots comes late, and a lot may be withdrawn.
+data Round { flower: Flower, seconds: LotSeconds, grower: Grower, withdrawn: u8? }
+type Rounds = List<Round> where it.size <= 8
+
+// The test above seldom changes a kind between publishing and a supplement. This one always does.
+test "the times agree with a plain model as the kinds change" (rounds: Rounds) with scenarios {
+  set_time_limit(5m)
+  var actions: List<Action> = [
+    :all_enter(0, :rose),
+    :all_enter(0, :tulip),
+    :retime(:rose, 45),
+    :publish(0),
+  ]
+  for Round { flower, seconds, grower, withdrawn } in rounds {
+    actions += [:retime(flower, seconds), :enter(0, grower, flower)]
+    if withdrawn is some(pick) { actions.push(:withdraw(pick)) }
+  }
+
+  with_server(() => compare_with_model(actions))
 }
 
 // One customer is one member. The two tests below find each route by themselves.

@@ -3,19 +3,16 @@
 
 pub type Grower = ann | bo | cy | dee | eli
 
-pub table Flower | seconds: Int {
-  rose           | 60
-  tulip          | 30
-  iris           | 20
-}
+pub type Flower = rose | tulip | iris
 
-// `number` is none while the lot is a draft.
+// `number` is none and `seconds` is 0 while the lot is a draft.
 pub data Offer {
   path: Text,
   day: Int,
   grower: Grower,
   flower: Flower,
   number: Int? = none,
+  seconds: Int = 0,
   is_late: Bool = false,
   is_withdrawn: Bool = false,
 }
@@ -23,6 +20,7 @@ pub data Offer {
 // `offers` are in the order of their entry. `catalogs` has each published day's two sales, as
 // positions in `offers`. `last_led` has each line of the standings, with a day, or -1 for never.
 pub data Model {
+  seconds_per_lot: [Int; 3] = [60, 30, 20],  // by flower
   offers: List<Offer> = [],
   catalogs: Map<Int, List<List<Int>>> = Map(),
   last_led: Map<(Flower, Grower), Int> = Map(),
@@ -72,18 +70,23 @@ pub fn Model.publish(edit self, day: Int, layout: [List<Flower>]) {
     == Flower.all.filter(flower => not groups[Int(flower)].is_empty())
 
   sales = layout.map(sale => sale.flat_map(flower => groups[Int(flower)]))
-  for i, at in sales.flat_map(sale => sale) { @offers[at].number = i + 1 }
+  for i, at in sales.flat_map(sale => sale) {
+    @offers[at].number = i + 1
+    @offers[at].seconds = @seconds_per_lot[Int(@offers[at].flower)]
+  }
+
   @catalogs[day] = sales
 }
 
 fn Model.seconds(self, at: Int) -> Int {
-  if @offers[at].is_withdrawn { 0 } else { @offers[at].flower.seconds }
+  if @offers[at].is_withdrawn { 0 } else { @offers[at].seconds }
 }
 
 pub fn Model.enter(edit self, take offer: Offer) {
   if @catalogs.get(offer.day) is some(published) {
     var sales = copy published
     offer.number = sales.sum(sale => sale.size) + 1
+    offer.seconds = @seconds_per_lot[Int(offer.flower)]
     offer.is_late = true
     if sales.find_where(sale => sale.any(at => @offers[at].flower == offer.flower)) is some(i) {
       last = sales[i].find_last_where(at => @offers[at].flower == offer.flower) else panic("found")
@@ -99,15 +102,23 @@ pub fn Model.enter(edit self, take offer: Offer) {
   @offers.push(offer)
 }
 
-// Each line is as `lines_of` in main.tests writes it. The sales begin at 06:00.
+// The sales begin at 06:00.
+fn Model.time_after(self, sold: [Int]) -> Text {
+  since = sold.sum(at => @seconds(at))
+  [6 + since / 3600, since / 60 % 60, since % 60].map(n => n.zero_pad(2)).join(":")
+}
+
+pub fn Model.ends(self, day: Int) -> List<Text> {
+  (@catalogs.get(day) else []).map(sale => @time_after(sale))
+}
+
+// Each line is as `lines_of` in main.tests writes it.
 pub fn Model.lines(self, day: Int) -> List<Text> {
   var lines = List<Text>()
   for i, sale in @catalogs.get(day) else [] {
     for place, at in sale {
       Offer { number, flower, grower, is_withdrawn, .. } = @offers[at]
-      since = sale[..place].sum(earlier => @seconds(earlier))
-      clock = [6 + since / 3600, since / 60 % 60, since % 60].map(n => n.zero_pad(2)).join(":")
-      shown = if is_withdrawn { "withdrawn" } else { clock }
+      shown = if is_withdrawn { "withdrawn" } else { @time_after(sale[..place]) }
       lines.push("{i + 1} #{number else panic("it's listed")} {flower.name} {grower.name} {shown}")
     }
   }
