@@ -14,6 +14,8 @@ data Accepted is Json { id: Text, number: Int? }
 data Listed is Json { number: Int, stems: Int, withdrawn: Bool }
 data Sale is Json { lots: List<Listed> }
 data Catalog is Json { edition: Int, sales: List<Sale> }
+data Standing is Json { grower: Text, behind: F64 }
+data Standings is Json { standings: List<Standing> }
 
 const password = "a long password"
 const kind_count = 200
@@ -94,7 +96,10 @@ fn main() {
     panic("the late lot's number is wrong")
   }
 
-  _ = auctioneer.request("/days/{date}/lots/{drafts[0].id}", web.Request { method: "DELETE" })
+  // These are all of the first grower's lots of the first kind.
+  for i in [0, 200, 400] {
+    _ = auctioneer.request("/days/{date}/lots/{drafts[i].id}", web.Request { method: "DELETE" })
+  }
 
   _ = exec.stop(server, :kill, 0s)
   server = start()
@@ -106,8 +111,16 @@ fn main() {
   one_to_last = List.filled_by(lot_count, i => Int(i + 1))
   if lots.map(lot => lot.stems).sorted() != one_to_last { panic("a lot isn't listed once") }
   if lots.map(lot => lot.number).sorted() != one_to_last { panic("a number isn't used once") }
-  if lots.filter(lot => lot.withdrawn).map(lot => lot.stems) != [1] {
-    panic("the withdrawal is wrong")
+  if lots.filter(lot => lot.withdrawn).map(lot => lot.stems).sorted() != [1, 201, 401] {
+    panic("the withdrawals are wrong")
+  }
+
+  // The other 19 growers share 5 early places.
+  standings = auctioneer.get_json<Standings>("/kinds/kind-0/standings").standings
+  if standings.map(line => line.behind)
+        != List.filled(14, 0.263157) + [0.0] + List.filled(5, -0.736843)
+      or standings[14].grower != "grower0" {
+    panic("the group wasn't settled afresh")
   }
 
   numbers = lots.map(lot => lot.number).filter(number => number != lot_count)
