@@ -52,8 +52,13 @@ fn check_is_not_name(caller: SignedIn<Text>, request: Request) {
   typed = account.text_in(request, "new_password") catch error.Error { status: 400, .. } { return }
   member = database.members().get(caller.id) else panic("members are never removed")
   error.check(
-    unicode.name_key(typed) != unicode.name_key(member.name),
+    spelling(typed) != spelling(member.name),
     "The password can't be your name.",
     code: "bad_password",
   )
+}
+
+// Joining also takes the Turkish İ and ı for i, which `name_key` doesn't.
+fn spelling(text: Str) -> Text {
+  unicode.name_key(unicode.nfc(text).replace("İ", "i").replace("ı", "i"))
 }

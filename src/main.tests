@@ -157,7 +157,7 @@ test "the auctioneer's new password outlasts a restart with the first one still 
 }
 
 test "a new password is refused just if joining would refuse it" with scenarios {
-  name = "Éléonore"
+  name = "Émilie Rose"
   (password, status) = each<(Text, Int)>(
     ("", 400),
     ("x7#kq2z", 400),
@@ -166,9 +166,10 @@ test "a new password is refused just if joining would refuse it" with scenarios 
     ("x7#k".repeat(1_024) + "!", 400),
     ("password", 400),
     (name, 400),
-    (" éLÉONORE ", 400),
-    ("E\u{301}le\u{301}onore", 400),
-    ("Eleonore", 200),
+    (" éMILIE rOSE ", 400),
+    ("E\u{301}milie Rose", 400),
+    ("Émİlıe Rose", 400),
+    ("Emilie Rose", 200),
     ("{name}\u{0}", 200),
   )
 
