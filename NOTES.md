@@ -2,27 +2,7 @@
 
 ## Open questions about the spec
 
-1. **What does it mean to "separate" kinds that the same buyers follow?** A buyer can't bid in two
-   sales at once, so it's read as separating them *in time*. They may share a sale. Balance comes
-   first: the sales are never made less even to keep two kinds apart.
-2. **What is an early place, and who is behind?** In a flower group with g growers, the first g/4
-   places (rounded up) are early. Each grower in the group is due an equal share of them, however
-   many lots they bring. A grower is behind by all that they were due, less all that they got, in
-   the catalogs published so far. It's counted for each kind by itself, and a newcomer starts level.
-3. **Who accepts a lot?** The service does, when it saves a lot from a grower whom the auctioneer
-   has admitted. There's no approval of each lot, but the auctioneer can withdraw any.
-4. **Does a late lot go first if its grower is furthest behind?** No. It goes at the end of its
-   flower group, so that being late never takes a place that's been published.
-5. **How late is too late?** Additions and withdrawals stop when the sales begin. The service isn't
-   told how the sales are going, so it couldn't tell which lots are already sold.
-8. **Is opening a group worth more than another early place?** They count alike now. Regular growers
-   share the early places evenly, but one of them may never be the very first.
-9. **Should strangers' follows count?** Anyone can join, so a few made-up accounts can outweigh a
-   real buyer and put that buyer's kinds on sale together. Nothing caps the accounts, which are kept
-   in memory. The auctioneer could admit buyers, as they do growers.
-11. **What becomes of the drafts of a day that's never published?** Once its date is over in every
-    time zone it can't be reopened, so they're in no catalog, and stay until they're withdrawn.
-    They could be carried over to the next day.
+None.
 
 ## Rules that must always hold
 
@@ -44,6 +24,16 @@
 
 ## Other rules
 
+- The service accepts a lot when it saves one from a grower whom the auctioneer has admitted.
+  There's no approval of each lot, but the auctioneer can withdraw any.
+- Kinds that the same buyers follow are separated in time, and may share a sale. Balance comes
+  first: the sales are never made less even to keep two kinds apart.
+- In a flower group with g growers, the first g/4 places (rounded up) are early. Each grower in the
+  group is due an equal share of them, however many lots they bring. A grower is behind by all that
+  they were due, less all that they got. It's counted for each kind by itself, and a newcomer starts
+  level.
+- Opening a group counts as any other early place. So regular growers share the early places evenly,
+  but one of them may never be the very first.
 - In a group, growers take turns: everyone's first lot, then everyone's second, and so on. A
   grower's own lots keep the order in which they were entered.
 - Between growers who are equally far behind, whoever opened the group longest ago goes first, and
@@ -59,6 +49,7 @@
   them by the difference between those who counted just before it and just after.
 - Lot numbers run through all of a day's sales. A late lot takes the next one, so numbers stop
   being in running order.
+- A late lot goes at the end of its flower group, even if its grower is furthest behind.
 - A late lot of a kind that's new to the day goes at the end of the sale that ends first, whoever
   follows it. Supplements never move a group to another sale.
 - A published lot can't be edited or put back. Withdraw it and enter it again, under a new number.
@@ -68,13 +59,18 @@
   from UTC+14 to UTC-12. Times are sent in UTC.
 - A day that's too far off to publish can still be set up, take drafts and be previewed. One that an
   earlier release published stays published, and takes supplements.
+- Additions to a catalog and withdrawals from it stop when its sales begin.
 - Once its start has passed, a day can't be published or take lots, until the auctioneer moves the
   start. Its drafts can still be withdrawn, but not edited.
+- An unpublished day's drafts aren't carried over. Once its date is over in every time zone it can't
+  be reopened, so they're in no catalog, and stay until they're withdrawn.
 - A published day's start can't be moved. A day with no lots can be published.
 - A dismissed grower can't enter or edit lots. Their lots stay, and they can still withdraw them.
-- Every member's follows count alike. They affect the layout, but never the order within a group.
+- Anyone can join, and every member's follows count alike. They affect the layout, but never the
+  order within a group.
 - Changing a password keeps the member's role, lots, follows and standings. A wrong old password
   gets 403 `bad_password`. A new one that joining would refuse gets 400 `bad_password`: one that's
   under 8 characters, over 4,096 bytes, well known or the member's name. The new password may be the
   old one, which just ends the earlier tokens.
+- After several wrong old passwords, a member gets one try at changing theirs every 30 seconds.
 - Catalogs, kinds, days and accounts are never deleted.

@@ -5,8 +5,7 @@ lots overnight. When the auctioneer publishes, the service groups the lots by ki
 groups across simultaneous sales, tries not to sell kinds that the same buyers follow at the same
 time, and rotates the growers through each group's early places. After that, each late lot and each
 withdrawal is a supplement with new estimated times, and a grower who withdraws from a group no
-longer counts in that day's rotation. NOTES.md has the rules, and the choices made where SPEC.md is
-silent.
+longer counts in that day's rotation. NOTES.md has the rules.
 
 ## Running it
 
@@ -34,6 +33,12 @@ its password. `POST /password` does. In another shell:
     curl $api/days/$day/lots -H "$ann" --json '{"kind": "rose", "description": "Avalanche, 50 cm", "stems": 200}'
     curl $api/days/$day/supplements/1
     curl $api/days/$day/catalog
+
+Take care with these:
+- **Made-up accounts can sway the layout.** Anyone can join, nothing caps the accounts, and everyone's
+  follows count alike. A few can outweigh a real buyer, and put that buyer's kinds on sale together.
+- **A new `AUCTIONEER_NAME` adds an auctioneer, and removes none.** The earlier ones keep every
+  right. So if an auctioneer's password leaks, change it with `POST /password`.
 
 ## Routes
 
@@ -64,7 +69,8 @@ in with the new password.
 The limits are 200 kinds, 20 sales and 10,000 lots in a day, 500 lots for a grower in a day, and 50
 kinds followed. A lot takes 1 to 600 seconds, and has up to 200 characters and a million stems.
 Publishing a day whose start is more than 168 hours (a week) away gets 409 `too_early`.
-Publishing a full day takes from half a second to two, and other writes wait for it.
+Publishing a full day takes from half a second to two, and other writes wait for it. They also wait
+for a withdrawal that settles a group afresh, which takes up to a tenth of a second on a full day.
 
 ## What's checked, and how
 
