@@ -189,11 +189,7 @@ fn add_entries(edit stored: EntryTable, date: Date, entries: [Entry]) {
   proved require every i, entry in entries { entry.number == i + 1 }
   claim gains_just(old stored, stored, date, entries)
 
-  for at, entry in entries {
-    invariant gains_just(old stored, stored, date, entries[..at])
-
-    stored.insert((date, entry.number), entry)
-  }
+  for entry in entries { stored.insert((date, entry.number), entry) }
 }
 
 // These entries are new, under numbers from 1 up, and every other row is as it was.
@@ -282,9 +278,8 @@ pub fn State.withdraw(edit self, date: Date, lot_number: Int, now: Moment) {
   earlier = group.map(other => if other.number == lot_number { entry } else { other })
   resettle(edit @standings, catalog.counted_lots(earlier), catalog.counted_lots(group))
 
-  // These name the two lists that `withdraws_in_turn` asks for.
+  // `withdraws_in_turn` asks for the group as it was. `first_group` has claimed the one as it is.
   prove if (old self).is_sound() { (old self).is_first_group(date, entry.lot.kind, earlier) }
-  prove if (old self).is_sound() { @is_first_group(date, entry.lot.kind, group) }
 }
 
 // This only saves reading the whole day. A proof can't see an index that's on disk, so it looks up
