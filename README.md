@@ -35,8 +35,9 @@ its password. `POST /password` does. In another shell:
     curl $api/days/$day/catalog
 
 Take care with these:
-- **Made-up accounts can sway the layout.** Anyone can join, nothing caps the accounts, and everyone's
-  follows count alike. A few can outweigh a real buyer, and put that buyer's kinds on sale together.
+- **Made-up accounts can sway the layout.** Anyone can join, nothing caps the accounts, and
+  everyone's follows count alike. A few can outweigh a real buyer, and put that buyer's kinds on
+  sale together.
 - **A new `AUCTIONEER_NAME` adds an auctioneer, and removes none.** The earlier ones keep every
   right. So if an auctioneer's password leaks, change it with `POST /password`.
 
@@ -82,7 +83,8 @@ for a withdrawal that settles a group afresh, which takes up to a tenth of a sec
   to withdraw it once. Nor does any change a published day or a supplement.
 - Each lot is in one of its day's sales, and lots of one kind share a sale. A late lot has a higher
   number than the day's earlier lots, and runs after all of those that are of its kind.
-- Each lot, late or not, is published with the `seconds_per_lot` that its kind has then, and keeps it.
+- Each lot, late or not, is published with the `seconds_per_lot` that its kind has then, and keeps
+  those seconds.
 - In each flower group as first published, every grower's first lot comes before anyone's second,
   and those first lots go from the furthest behind to the least, by the saved standings.
 - When a day is published, each grower in each of its groups gains their share of the early places

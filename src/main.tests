@@ -243,7 +243,7 @@ test "whatever fails, the password and the tokens change together or not at all"
     reply = simulate(() => change_password(ann, "ann password", "a new secret"))
     has_changed = not is_signed_in(ann)
     if reply.end is :status(200) { expect has_changed }
-    if reply.end is :status(400..=499) { expect not has_changed }
+    if has_changed { expect reply.end is not :status(400..=499) }
     expect ["ann password", "a new secret"].map(password => try_password("ann", password).status())
       == if has_changed { [401, 200] } else { [200, 401] }
   })

@@ -508,7 +508,7 @@ pub State is saved_state.Stored {
     })
 
     kept_standings = tx.keeps_rule(
-      "only publishing or withdrawing a first-edition lot moves a standing, and nothing removes one",
+      "only publishing or a first-edition withdrawal moves a standing, and nothing removes one",
       standings_are_kept,
     )
     proved require kept_standings

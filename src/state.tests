@@ -281,7 +281,7 @@ test "a lot is published with its kind's seconds" {
 }
 
 const standings_rule =
-  "only publishing or withdrawing a first-edition lot moves a standing, and nothing removes one"
+  "only publishing or a first-edition withdrawal moves a standing, and nothing removes one"
 
 test "only publishing or withdrawing moves a standing, and nothing removes one" {
   rule = standings_rule
