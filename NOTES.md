@@ -21,6 +21,11 @@ None.
 10. No day is published while its start is more than 168 hours away.
 11. A refused request changes no catalog, standing or password.
 12. Once I've changed my password, nobody gets in with the old one or an earlier token.
+13. Once a lot is reached it stays reached, it's never withdrawn, and no lot is put ahead of it.
+14. Calls and holds never change a lot's number, the running order or a standing.
+15. Every earlier edition and supplement reads just as it did, whatever happens later. Time passing
+    changes no catalog or board by itself.
+16. The board always agrees with the catalog.
 
 ## Other rules
 
@@ -50,8 +55,9 @@ None.
 - Lot numbers run through all of a day's sales. A late lot takes the next one, so numbers stop
   being in running order.
 - A late lot goes at the end of its flower group, even if its grower is furthest behind.
-- A late lot of a kind that's new to the day goes at the end of the sale that ends first, whoever
-  follows it. Supplements never move a group to another sale.
+- A late lot of a kind that's new to the day goes at the end of the sale that ends first, among those
+  whose `ends_at` is in the future, whoever follows it. A tie goes to the lowest-numbered.
+  Supplements never move a group to another sale.
 - A published lot can't be edited or put back. Withdraw it and enter it again, under a new number.
 - A withdrawn lot keeps its line in the catalog, with no time, and still counts toward the limits.
 - A lot keeps the `seconds_per_lot` that its kind had when the lot was published.
@@ -59,9 +65,32 @@ None.
   from UTC+14 to UTC-12. Times are sent in UTC.
 - A day that's too far off to publish can still be set up, take drafts and be previewed. One that an
   earlier release published stays published, and takes supplements.
-- Additions to a catalog and withdrawals from it stop when its sales begin.
-- Once its start has passed, a day can't be published or take lots, until the auctioneer moves the
-  start. Its drafts can still be withdrawn, but not edited.
+- A call says that a lot is on the clock now. It and the unwithdrawn lots above it in its sale are
+  reached. Its time becomes the call's `issued_at`, and those above it have no time, even one that
+  was called earlier. The rest of its sale follows it back to back.
+- A call gets 409 `too_early` before the day's start, and otherwise `withdrawn` for a withdrawn lot
+  and `too_late` for a reached one.
+- After a hold, a sale's unreached lots run back to back from `until`, whatever is added or
+  withdrawn, until its next call or hold. A hold may bring them forward, even into the called lot's
+  seconds. It changes no reached lot, and not the day's `starts_at`.
+- `until` has to be in the future, no earlier than the day's start and under 24 hours after it, or
+  the hold gets 400 `bad_until`. One that would move no lot's time gets 409 `no_change`, so a sale
+  with no lot still to come can't be held.
+- Each call or hold is the next supplement, and touches no other sale. Its lot is the one called, or
+  the first that the hold moves. A lot that loses its time isn't among the `new_times`.
+- A sale's `ends_at` is when one more lot would begin.
+- Withdrawals and late lots go on after a published day's start, and move the standings just as they
+  do before it. These get 409 `too_late`:
+  - withdrawing a reached lot, whoever asks
+  - a grower's withdrawing a lot whose estimated time is now or past, though the auctioneer can
+  - a late lot whose place is above a reached lot, or whose time would be now or past
+  - a late lot of a kind that's new to the day, when no sale's `ends_at` is in the future
+  - any call, hold, withdrawal or late lot from 24 hours after the start. That comes before
+    `withdrawn`, `bad_until` and the limits on lots, but after the 404 for an unknown lot or sale.
+- The board lists each sale's groups that have lots neither reached nor withdrawn, and counts and
+  times just those lots.
+- Once its start has passed, an unpublished day can't be published or take lots, until the
+  auctioneer moves the start. Its drafts can still be withdrawn, but not edited.
 - An unpublished day's drafts aren't carried over. Once its date is over in every time zone it can't
   be reopened, so they're in no catalog, and stay until they're withdrawn.
 - A published day's start can't be moved. A day with no lots can be published.
