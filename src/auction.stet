@@ -29,10 +29,6 @@ pub data Day { starts_at: Moment, sale_count: SaleCount, published_at: Moment? =
 
 pub fn Day.is_published(self) -> Bool { @published_at is not none }
 
-pub fn Day.time_at(self, offset_seconds: Int) -> Moment {
-  @starts_at + Duration.from_seconds(offset_seconds)
-}
-
 pub fn Day.has_begun(self, now: Moment) -> Bool { now >= @starts_at }
 
 pub fn Day.check_open(self, now: Moment) {

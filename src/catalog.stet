@@ -20,8 +20,48 @@ pub data Entry {
 
 pub type Change = addition | withdrawal
 
-// One change to a published catalog.
-pub data Supplement { change: Change, lot_number: Int, issued_at: Moment }
+// The lot that's on a sale's clock, by its place in the running order, and when it was called.
+pub data Call { group: Int, number: Int, at: Moment }
+
+// How far a sale has got. Its lots that are still to come run back to back from `next_at`.
+pub data Pace { last_call: Call?, next_at: Moment }
+
+// Whether this entry's place is the called lot's, or above it. The entry has to be of this sale.
+pub fn Pace.has_passed(self, entry: Entry) -> Bool {
+  @last_call is some(call) and (entry.group, entry.number) <= (call.group, call.number)
+}
+
+// By sale. One that isn't here still runs from the day's start.
+pub type Paces = Map<Int, Pace>
+
+// One change to a published catalog. It has every sale's pace as of its edition, so that no edition
+// has to be worked out from the supplements before it.
+pub data Supplement { change: Change, lot_number: Int, issued_at: Moment, paces: Paces = Map() }
+
+// What it takes to make one edition from a day's entries.
+pub data Edition { number: Int, starts_at: Moment, paces: Paces = Map() }
+
+pub fn Edition.pace(self, sale: Int) -> Pace {
+  @paces.get(sale) else Pace { last_call: none, next_at: @starts_at }
+}
+
+fn Edition.has_withdrawn(self, entry: Entry) -> Bool {
+  entry.withdrawn_in is some(since) and since <= @number
+}
+
+// Whether this edition has the lot, and it's neither withdrawn nor reached.
+pub fn Edition.is_to_come(self, entry: Entry) -> Bool {
+  entry.added_in <= @number
+    and not @has_withdrawn(entry)
+    and not @pace(entry.sale).has_passed(entry)
+}
+
+// When one more lot would begin in this sale.
+pub fn Edition.end_of(self, entries: [Entry], sale: Int) -> Moment {
+  seconds =
+    entries.sum(entry => if entry.sale == sale and @is_to_come(entry) { entry.seconds } else { 0 })
+  @pace(sale).next_at + Duration.from_seconds(seconds)
+}
 
 pub spec fn runs_before(a: Entry, b: Entry) -> Bool {
   (a.sale, a.group, a.number) < (b.sale, b.group, b.number)
@@ -127,56 +167,91 @@ fn seconds_per_lot(kinds: Map<Text, Kind>, kind: Str) -> LotSeconds {
   kinds.get(kind)?.seconds_per_lot else panic("kinds are never removed")
 }
 
-// `offset` is the estimated number of seconds from the start of the sales to this lot. A withdrawn
-// lot keeps its line, and takes no time.
-pub data Line { entry: Entry, is_withdrawn: Bool, offset: Int }
+// `offset` is the number of seconds from its sale's `next_at` to this lot. A lot that's withdrawn
+// or reached keeps its line, and takes none of those seconds.
+pub data Line {
+  entry: Entry,
+  is_withdrawn: Bool,
+  is_reached: Bool,
+  offset: Int,
+  estimated_at: Moment?,
+}
+
+pub fn Line.is_to_come(self) -> Bool { not @is_withdrawn and not @is_reached }
 
 pub fn Line.end(self) -> Int {
-  if @is_withdrawn { @offset } else { @offset + @entry.seconds }
+  if @is_to_come() { @offset + @entry.seconds } else { @offset }
 }
 
 // Returns one edition's running order, sale by sale.
-pub fn timetable(entries: [Entry], edition: Int) -> List<Line> {
+pub fn timetable(entries: [Entry], edition: Edition) -> List<Line> {
   claim is_permutation(
     result.map(line => line.entry),
-    entries.filter(entry => entry.added_in <= edition),
+    entries.filter(entry => entry.added_in <= edition.number),
   )
   claim every i in 0..result.size {
     every j in 0..i { not runs_before(result[i].entry, result[j].entry) }
   }
 
   claim every line in result {
-    line.is_withdrawn == (line.entry.withdrawn_in is some(since) and since <= edition)
+    line.is_withdrawn == (line.entry.withdrawn_in is some(since) and since <= edition.number)
   }
 
   claim is_back_to_back(result)
+  claim every line in result { keeps_pace(line, edition.pace(line.entry.sale)) }
 
   ordered = entries
-    .filter(entry => entry.added_in <= edition)
+    .filter(entry => entry.added_in <= edition.number)
     .sorted_by(entry => (entry.sale, entry.group, entry.number))
   var lines = List<Line>()
   for at, entry in ordered {
     invariant lines.map(line => line.entry) == ordered[..at]
 
-    is_withdrawn = entry.withdrawn_in is some(since) and since <= edition
+    pace = edition.pace(entry.sale)
+    is_withdrawn = edition.has_withdrawn(entry)
+    is_reached = not is_withdrawn and pace.has_passed(entry)
     offset = if lines.last() is some(last) and last.entry.sale == entry.sale {
       last.end()
     } else {
       0
     }
 
-    lines.push(Line { entry, is_withdrawn, offset })
+    estimated_at: Moment? = if is_withdrawn {
+      none
+    } else if not is_reached {
+      pace.next_at + Duration.from_seconds(offset)
+    } else if pace.last_call?.number == entry.number {
+      pace.last_call?.at
+    } else {
+      none
+    }
+
+    lines.push(Line { entry, is_withdrawn, is_reached, offset, estimated_at })
   }
 
   lines
 }
 
-// Each sale begins at the start, and each of its lots begins as the one before it ends.
+// The called lot and the unwithdrawn ones above it are reached, and of those only the called lot
+// has a time.
+spec fn keeps_pace(line: Line, pace: Pace) -> Bool {
+  if line.is_withdrawn {
+    not line.is_reached and line.estimated_at is none
+  } else if pace.last_call is some(call)
+      and (line.entry.group, line.entry.number) <= (call.group, call.number) {
+    line.is_reached
+      and line.estimated_at == if line.entry.number == call.number { some(call.at) } else { none }
+  } else {
+    not line.is_reached and line.estimated_at == pace.next_at + Duration.from_seconds(line.offset)
+  }
+}
+
+// In each sale, each lot that's still to come begins as the one before it ends.
 spec fn is_back_to_back(lines: [Line]) -> Bool {
   every i, line in lines {
     if i == 0 or lines[i - 1].entry.sale != line.entry.sale {
       line.offset == 0
-    } else if lines[i - 1].is_withdrawn {
+    } else if lines[i - 1].is_withdrawn or lines[i - 1].is_reached {
       line.offset == lines[i - 1].offset
     } else {
       line.offset == lines[i - 1].offset + lines[i - 1].entry.seconds
@@ -225,16 +300,20 @@ fn shortest_sale(entries: [Entry], sale_count: SaleCount) -> Int {
   (lengths.find_min_by(length => length) else panic("a day has a sale")) + 1
 }
 
-// Returns the lines to which supplement `edition` gives a new time, including any that it adds.
-pub fn retimed(entries: [Entry], edition: Int) -> List<Line> {
-  earlier = Map.of(timetable(entries, edition - 1), line => (line.entry.number, line.offset))
-  timetable(entries, edition)
-    .filter(line => not line.is_withdrawn and earlier.get(line.entry.number) != line.offset)
+// Returns the numbers of the lots that have a new time in `lines`, each with that time. They
+// include any that `earlier` lacks.
+pub fn retimed(earlier: [Line], lines: [Line]) -> List<(Int, Moment)> {
+  times = Map.of_pairs(times_in(earlier))
+  times_in(lines).filter(((number, at)) => times.get(number) != at)
+}
+
+fn times_in(lines: [Line]) -> List<(Int, Moment)> {
+  lines.filter_map(line => (line.entry.number, try line.estimated_at))
 }
 
 // If one lot runs before another, it still does in any edition, whatever else has come or gone.
 // `State.rules` sees to it that a stored entry keeps its place.
-pub proof fn order_is_kept(before: [Entry], after: [Entry], first: Int, second: Int) {
+pub proof fn order_is_kept(before: [Entry], after: [Entry], first: Edition, second: Edition) {
   spec was = timetable(before, first)
   spec now = timetable(after, second)
   claim every i in 0..was.size {

@@ -26,6 +26,21 @@ fn first_edition(offers: [(Grower, Flower)], sale_count: SaleCount) -> List<Entr
   compile(lots, kinds(), sale_count, Standings(), Interest())
 }
 
+const start = Moment.epoch()
+
+// An edition before any call or hold.
+fn numbered(number: Int) -> Edition { Edition { number, starts_at: start } }
+
+// Returns the lines to which supplement `edition` gives a new time.
+fn retimed_by(entries: [Entry], edition: Int) -> List<Line> {
+  lines = timetable(entries, numbered(edition))
+  retimed(timetable(entries, numbered(edition - 1)), lines).map(((number, at)) => {
+    line = lines.first_where(line => line.entry.number == number) else panic("it has a line")
+    expect line.estimated_at == at
+    line
+  })
+}
+
 // Each line is its number, sale, kind, grower and offset.
 fn printed(lines: [Line]) -> List<Text> {
   lines.map(Line { entry, offset, .. } => {
@@ -42,10 +57,10 @@ const six_lots: List<(Grower, Flower)> = [
   (:bo, :tulip),
 ]
 
-expect timetable(first_edition([], 2), 0).is_empty()
+expect timetable(first_edition([], 2), numbered(0)).is_empty()
 
 test "a catalog is grouped by kind, numbered through and timed in each sale" {
-  expect printed(timetable(first_edition(six_lots, 2), 0)) == [
+  expect printed(timetable(first_edition(six_lots, 2), numbered(0))) == [
     "#1 1 rose ann 0s",
     "#2 1 rose bo 60s",
     "#3 2 tulip ann 0s",
@@ -60,12 +75,26 @@ test "a first edition runs in the order of its numbers, with each kind in one st
   sale_count: SaleCount,
 ) {
   entries = first_edition(drawn, sale_count)
-  expect timetable(entries.reversed(), 0).map(line => line.entry) == entries
+  expect timetable(entries.reversed(), numbered(0)).map(line => line.entry) == entries
   expect entries.all(entry => 1 <= entry.sale <= sale_count)
 
   var stretches = entries.map(entry => entry.lot.kind)
   stretches.dedup()
   expect Set.of(stretches).size == stretches.size
+}
+
+test "a sale runs from its own pace, and the lots down to the called one are reached" {
+  var entries = first_edition(six_lots, 2), edition = numbered(2)
+  entries[2].withdrawn_in = 1
+  edition.paces[2] = Pace {
+    last_call: Call { group: entries[4].group, number: 5, at: start + 7s },
+    next_at: start + 100s,
+  }
+
+  lines = timetable(entries, edition)
+  expect lines.map(line => line.is_reached) == [false, false, false, true, true, false]
+  expect lines.map(line => line.estimated_at?.seconds()) == [0, 60, none, none, 7, 100]
+  expect [1, 2].map(sale => edition.end_of(entries, sale).seconds()) == [120, 120]
 }
 
 fn add_late(edit entries: List<Entry>, flower: Flower, sale_count: SaleCount, edition: Int) {
@@ -77,8 +106,8 @@ test "a late lot ends its group, and a late kind ends the shortest sale" {
   var entries = first_edition(six_lots, 2)
   add_late(edit entries, :tulip, 2, 1)
   add_late(edit entries, :lily, 2, 2)
-  expect printed(retimed(entries, 1)) == ["#7 2 tulip cy 90s", "#6 2 iris cy 120s"]
-  expect printed(retimed(entries, 2)) == ["#8 1 lily cy 120s"]
+  expect printed(retimed_by(entries, 1)) == ["#7 2 tulip cy 90s", "#6 2 iris cy 120s"]
+  expect printed(retimed_by(entries, 2)) == ["#8 1 lily cy 120s"]
 }
 
 test "a withdrawal brings the rest of its sale forward, and frees no number" {
@@ -86,9 +115,9 @@ test "a withdrawal brings the rest of its sale forward, and frees no number" {
   entries[5].withdrawn_in = 1
   entries[3].withdrawn_in = 2
   add_late(edit entries, :iris, 2, 3)
-  expect retimed(entries, 1).is_empty()
-  expect printed(retimed(entries, 2)) == ["#5 2 tulip ann 30s"]
-  expect printed(retimed(entries, 3)) == ["#7 2 iris cy 60s"]
+  expect retimed_by(entries, 1).is_empty()
+  expect printed(retimed_by(entries, 2)) == ["#5 2 tulip ann 30s"]
+  expect printed(retimed_by(entries, 3)) == ["#7 2 iris cy 60s"]
 }
 
 test "withdrawn lots don't count when a late kind picks the sale that ends first" {
@@ -98,7 +127,7 @@ test "withdrawn lots don't count when a late kind picks the sale that ends first
 
   entries[0].withdrawn_in = 1
   add_late(edit entries, :lily, 2, 2)
-  expect printed(retimed(entries, 2)) == ["#7 1 lily cy 60s"]
+  expect printed(retimed_by(entries, 2)) == ["#7 1 lily cy 60s"]
 }
 
 test "a kind whose lots are all withdrawn keeps its group, though another sale is empty" {
@@ -106,7 +135,7 @@ test "a kind whose lots are all withdrawn keeps its group, though another sale i
   entries[1].withdrawn_in = 1
   add_late(edit entries, :lily, 3, 2)
   add_late(edit entries, :tulip, 3, 3)
-  expect printed(retimed(entries, 3)) == ["#4 2 tulip cy 0s", "#3 2 lily cy 30s"]
+  expect printed(retimed_by(entries, 3)) == ["#4 2 tulip cy 0s", "#3 2 lily cy 30s"]
 }
 
 type Step = add(Flower) | withdraw(u8)
@@ -121,8 +150,8 @@ test "a buyer who applies each supplement has the current catalog" (
 ) {
   var entries = first_edition(drawn, sale_count)
   var paper = List.filled_by(sale_count, i => entries.filter(entry => entry.sale == i + 1))
-  var times = Map.of(timetable(entries, 0), line => (line.entry.number, line.offset))
-  var editions = List.filled(1, printed(timetable(entries, 0)))
+  var times = Map.of(timetable(entries, numbered(0)), line => (line.entry.number, line.offset))
+  var editions = List.filled(1, printed(timetable(entries, numbered(0))))
   for step in steps {
     edition = editions.size
     match step {
@@ -147,9 +176,9 @@ test "a buyer who applies each supplement has the current catalog" (
       }
     }
 
-    for line in retimed(entries, edition) { times[line.entry.number] = line.offset }
+    for line in retimed_by(entries, edition) { times[line.entry.number] = line.offset }
 
-    lines = timetable(entries, edition)
+    lines = timetable(entries, numbered(edition))
     expect lines.map(line => line.entry.number)
       == paper.flat_map(sale => sale.map(entry => entry.number))
     expect times == Map.of(
@@ -159,5 +188,7 @@ test "a buyer who applies each supplement has the current catalog" (
     editions.push(printed(lines))
   }
 
-  for edition, lines in editions { expect printed(timetable(entries, edition)) == lines }
+  for edition, lines in editions {
+    expect printed(timetable(entries, numbered(edition))) == lines
+  }
 }

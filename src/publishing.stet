@@ -6,7 +6,7 @@ import server/http { Anyone, Request, Response, Staff }
 import server/verbs { Verbs }
 import ./access
 import ./auction { Day }
-import ./catalog { Change, Entry, Line, Supplement }
+import ./catalog { Change, Edition, Entry, Line, Supplement }
 import ./state { database }
 
 pub fn add_routes(edit router: http.Router<Text>) {
@@ -35,11 +35,12 @@ fn publish(caller: Staff<Text>, request: Request, date: Date) -> Response {
   })
 }
 
-// A withdrawn lot has no time.
+// A lot has no time once it's withdrawn, or one below it is called.
 data LineReply is Json {
   number: Int,
   estimated_at: Moment?,
   withdrawn: Bool,
+  reached: Bool,
   kind: Text,
   grower: Text,
   description: Text,
@@ -49,12 +50,13 @@ data LineReply is Json {
 data SaleReply is Json { sale: Int, ends_at: Moment, lots: List<LineReply> }
 data CatalogReply is Json { date: Date, edition: Int, starts_at: Moment, sales: List<SaleReply> }
 
-fn line_reply(day: Day, line: Line) -> LineReply {
+fn line_reply(line: Line) -> LineReply {
   lot = line.entry.lot
   LineReply {
     number: line.entry.number,
-    estimated_at: if line.is_withdrawn { none } else { day.time_at(line.offset) },
+    estimated_at: line.estimated_at,
     withdrawn: line.is_withdrawn,
+    reached: line.is_reached,
     kind: lot.kind,
     grower: lot.grower_name,
     description: lot.description,
@@ -62,14 +64,14 @@ fn line_reply(day: Day, line: Line) -> LineReply {
   }
 }
 
-fn catalog_reply(date: Date, day: Day, entries: [Entry], edition: Int) -> CatalogReply {
+fn catalog_reply(date: Date, day: Day, entries: [Entry], edition: Edition) -> CatalogReply {
   claim result.sales.size == day.sale_count
   claim every i, sale in result.sales {
     sale.sale == i + 1 and shows_sale(sale.lots, catalog.timetable(entries, edition), i + 1)
   }
 
   var sales = List.filled_by(day.sale_count, i => {
-    SaleReply { sale: i + 1, ends_at: day.starts_at, lots: [] }
+    SaleReply { sale: i + 1, ends_at: edition.end_of(entries, i + 1), lots: [] }
   })
 
   lines = catalog.timetable(entries, edition)
@@ -79,20 +81,18 @@ fn catalog_reply(date: Date, day: Day, entries: [Entry], edition: Int) -> Catalo
       sale.sale == i + 1 and shows_sale(sale.lots, lines[..at], i + 1)
     }
 
-    edit sale = sales[line.entry.sale - 1]
-    sale.lots.push(line_reply(day, line))
-    sale.ends_at = day.time_at(line.end())
+    sales[line.entry.sale - 1].lots.push(line_reply(line))
   }
 
-  CatalogReply { date, edition, starts_at: day.starts_at, sales }
+  CatalogReply { date, edition: edition.number, starts_at: day.starts_at, sales }
 }
 
-// `shown` has each of that sale's lines, in order, under its own number.
+// `shown` has each of that sale's lines, in order, under its own number and time.
 spec fn shows_sale(shown: [LineReply], lines: [Line], sale: Int) -> Bool {
-  shown.map(reply => (reply.number, reply.withdrawn))
+  shown.map(reply => (reply.number, reply.withdrawn, reply.reached, reply.estimated_at))
     == lines
       .filter(line => line.entry.sale == sale)
-      .map(line => (line.entry.number, line.is_withdrawn))
+      .map(line => (line.entry.number, line.is_withdrawn, line.is_reached, line.estimated_at))
 }
 
 // Shows what publishing now would give, and saves nothing.
@@ -100,7 +100,8 @@ fn preview(_: Staff<Text>, request: Request, date: Date) -> Response {
   database.read(request, state => {
     day = error.found(state.days.get(date))
     day.check_unpublished()
-    http.json_of(200, catalog_reply(date, day, state.compile(date, day, state.demand()), 0))
+    entries = state.compile(date, day, state.demand())
+    http.json_of(200, catalog_reply(date, day, entries, state.edition(date, day, 0)))
   })
 }
 
@@ -109,8 +110,9 @@ data Wanted is http.Query { edition: Size? }
 fn show(_: Anyone, request: Request, date: Date, wanted: Wanted) -> Response {
   database.read(request, state => {
     (day, latest) = (state.published_day(date), state.latest_edition(date))
-    edition = wanted.edition else latest
-    if edition > latest { fail error.not_found("There's no such edition yet.") }
+    number = wanted.edition else latest
+    if number > latest { fail error.not_found("There's no such edition yet.") }
+    edition = state.edition(date, day, number)
     http.json_of(200, catalog_reply(date, day, state.entries_on(date), edition))
   })
 }
@@ -123,7 +125,7 @@ fn list_supplements(_: Anyone, request: Request, date: Date, since: Since) -> Su
   database.read(request, state => {
     _ = state.published_day(date)
     supplements = state.supplements.all().under(date).after((date, since.after)).map(row => {
-      Supplement { change, lot_number, issued_at } = row.value()
+      Supplement { change, lot_number, issued_at, .. } = row.value()
       Summary { edition: row.key().1, issued_at, change, number: lot_number }
     })
 
@@ -147,11 +149,12 @@ data SupplementReply is Json {
 fn show_supplement(_: Anyone, request: Request, date: Date, edition: Int) -> SupplementReply {
   database.read(request, state => {
     day = state.published_day(date)
-    Supplement { change, lot_number, issued_at } =
+    Supplement { change, lot_number, issued_at, .. } =
       error.found(state.supplements.get((date, edition)))
     sale = state.entries.get((date, lot_number))?.sale else panic("a supplement names an entry")
     entries = state.entries_on(date).filter(entry => entry.sale == sale)
-    lines = catalog.timetable(entries, edition)
+    earlier = catalog.timetable(entries, state.edition(date, day, edition - 1))
+    lines = catalog.timetable(entries, state.edition(date, day, edition))
     at = lines.find_where(line => line.entry.number == lot_number)
       else panic("its edition has the lot")
     SupplementReply {
@@ -160,10 +163,9 @@ fn show_supplement(_: Anyone, request: Request, date: Date, edition: Int) -> Sup
       change,
       sale,
       follows: lines[..at].last()?.entry.number,
-      lot: line_reply(day, lines[at]),
-      new_times: catalog.retimed(entries, edition).map(line => {
-        NewTime { number: line.entry.number, estimated_at: day.time_at(line.offset) }
-      }),
+      lot: line_reply(lines[at]),
+      new_times: catalog.retimed(earlier, lines)
+        .map(((number, estimated_at)) => { NewTime { number, estimated_at } }),
     }
   })
 }

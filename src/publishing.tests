@@ -18,7 +18,8 @@ test "a catalog can run past the end of the calendar's last day" {
   saved.publish(date, Interest(), now)
   _ = saved.accept(date, rose("late"), now)
 
-  reply = json.parse(json.encode(catalog_reply(date, day, saved.entries_on(date), 1)))
+  edition = saved.edition(date, day, 1)
+  reply = json.parse(json.encode(catalog_reply(date, day, saved.entries_on(date), edition)))
   expect reply.at("sales").item(0).at("lots").item(1).at("estimated_at").text()
     == "+010000-01-01T00:00:30.000Z"
 }

@@ -7,7 +7,7 @@ import server/saved_state { Tx }
 import server/store
 import ./access
 import ./auction { Day, Followed, Kind, Lot }
-import ./catalog { Entry, Supplement }
+import ./catalog { Edition, Entry, Supplement }
 import ./interest { Interest }
 import ./rotation { Places, Standing, Standings }
 
@@ -89,6 +89,11 @@ pub fn State.latest_edition(self, date: Date) -> Int {
   claim result == @supplements.count_in(:under(date))
 
   @supplements.count_under(date)
+}
+
+pub fn State.edition(self, date: Date, day: Day, number: Int) -> Edition {
+  paces = @supplements.get((date, number))?.paces else Map()
+  Edition { number, starts_at: day.starts_at, paces }
 }
 
 // Returns the standings of these lots' growers, in these lots' kinds.
