@@ -7,6 +7,7 @@ pub const max_kinds = 200
 pub const max_lots_per_day = 10_000
 pub const max_lots_per_grower = 500
 const max_time_ahead = 168h
+const max_time_selling = 24h
 
 // A kind's id has only one spelling, so that "Rose" and "rose" can't become two flower groups.
 pub type KindId = Text
@@ -34,6 +35,16 @@ pub fn Day.has_begun(self, now: Moment) -> Bool { now >= @starts_at }
 pub fn Day.check_open(self, now: Moment) {
   if @has_begun(now) {
     fail error.conflict("That day's sales have begun.", code: "sales_begun")
+  }
+}
+
+pub fn too_late(why: error.Sentence) -> error.Error { error.conflict(why, code: "too_late") }
+
+pub fn Day.is_over(self, now: Moment) -> Bool { now >= @starts_at + max_time_selling }
+
+pub fn Day.check_not_over(self, now: Moment) {
+  if @is_over(now) {
+    fail too_late("That day's sales began 24 hours ago or more.")
   }
 }
 

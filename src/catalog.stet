@@ -18,7 +18,7 @@ pub data Entry {
   withdrawn_in: Int? = none,
 }
 
-pub type Change = addition | withdrawal
+pub type Change = addition | withdrawal | call
 
 // The lot that's on a sale's clock, by its place in the running order, and when it was called.
 pub data Call { group: Int, number: Int, at: Moment }

@@ -18,6 +18,7 @@ import ./growers
 import ./kinds
 import ./lots
 import ./publishing
+import ./selling
 import ./state { database }
 
 fn add_routes(edit router: http.Router<Text>) {
@@ -28,6 +29,7 @@ fn add_routes(edit router: http.Router<Text>) {
   days.add_routes(edit router)
   lots.add_routes(edit router)
   publishing.add_routes(edit router)
+  selling.add_routes(edit router)
   router.health("/healthz", () => true)
 }
 

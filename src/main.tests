@@ -1,7 +1,9 @@
 // These tests run the real server on a simulated network, disk and clock, which starts on
 // 2027-03-01 just after 09:00 UTC.
 import json
+import sim
 import tasks
+import time
 import server/access_test { Customer }
 import server/request_search
 import server/scenarios {
@@ -312,19 +314,20 @@ fn publish(auctioneer: TestClient, day: Str = tuesday) -> Reply {
   auctioneer.post("{day}/publish", "")
 }
 
-// Returns a catalog's lots, each as its sale, number, kind, grower and estimated time of day.
+// Returns whether a line is withdrawn or reached, and its estimated time of day if it has one.
+fn status_of(lot: json.Node) -> Text {
+  var words = ["withdrawn", "reached"].filter(mark => lot.at(mark).bool()).map(mark => Text(mark))
+  if lot.at("estimated_at").opt_text() is some(at) { words.push(at[11..19]) }
+  words.join(" ")
+}
+
+// Returns a catalog's lots, each as its sale, number, kind, grower and status.
 fn lines_of(catalog: Reply) -> List<Text> {
   var lines = List<Text>()
   for sale in json.parse(catalog.body).at("sales").items() {
     for lot in sale.at("lots").items() {
-      clock_time = if lot.at("withdrawn").bool() {
-        "withdrawn"
-      } else {
-        lot.at("estimated_at").text()[11..19]
-      }
-
       seller = "{lot.at("kind").text()} {lot.at("grower").text()}"
-      lines.push("{sale.at("sale").int()} #{lot.at("number").int()} {seller} {clock_time}")
+      lines.push("{sale.at("sale").int()} #{lot.at("number").int()} {seller} {status_of(lot)}")
     }
   }
 
@@ -974,6 +977,120 @@ test "no other member can tell what a buyer follows, before a catalog is publish
   })
 }
 
+fn on_tuesday(time_of_day: Str) -> Moment {
+  time.parse("2027-03-02T{time_of_day}Z") else panic("that's a time")
+}
+
+// The clock is moved by whole milliseconds, and a change's time is rounded down to one.
+fn set_clock(to: Moment) { move_clock(to - Clock.now().round_down(1ms)) }
+
+fn at(time_of_day: Str) { set_clock(on_tuesday(time_of_day)) }
+
+// `growers` are ann, bo, cy and dee, and `paths` are those of lots 1 to 8.
+data Morning { auctioneer: TestClient, growers: List<TestClient>, paths: List<Text> }
+
+const morning_lines: List<Text> = [
+  "1 #1 rose ann 06:00:00",
+  "1 #2 rose bo 06:00:20",
+  "1 #3 rose cy 06:00:40",
+  "1 #4 rose dee 06:01:00",
+  "2 #5 tulip ann 06:00:00",
+  "2 #6 tulip bo 06:00:30",
+  "2 #7 iris ann 06:01:00",
+  "2 #8 iris bo 06:01:10",
+]
+
+// Runs a scene with `morning_lines` published for Tuesday.
+fn with_morning(scene: fn(Morning)) {
+  sim.set_max_delay(0ms)  // The cases give times to the millisecond.
+  with_server(() => {
+    (auctioneer, growers) = open_roses(["ann", "bo", "cy", "dee"])
+    for (kind, seconds) in [("tulip", 30), ("iris", 10)] { _ = put_kind(auctioneer, kind, seconds) }
+    _ = open_day(auctioneer, 2)
+    var paths = growers.map(grower => enter(grower, "rose"))
+    for kind in ["tulip", "iris"] { paths += growers[..2].map(grower => enter(grower, kind)) }
+    expect publish(auctioneer).status() == 201 and catalog_lines() == morning_lines
+    scene(Morning { auctioneer, growers, paths })
+  })
+}
+
+fn call(client: TestClient, number: Int, day: Str = tuesday) -> Reply {
+  client.post("{day}/calls", json.object().put("number", number).finish())
+}
+
+// Returns a refusal's status and code, as in "409 too_late".
+fn refusal_of(reply: Reply) -> Text { "{reply.status()} {reply.text_at("error")}" }
+
+fn new_times_of(supplement: Reply) -> List<Text> {
+  json.parse(supplement.body).at("new_times").items().map(row => {
+    "#{row.at("number").int()} {row.at("estimated_at").text()[11..19]}"
+  })
+}
+
+fn ends_of_sales(day: Str = tuesday) -> List<Text> {
+  sales = json.parse(anonymous().get("{day}/catalog").body).at("sales").items()
+  sales.map(sale => Text(sale.at("ends_at").text()[11..19]))
+}
+
+fn latest_edition() -> Int { anonymous().get("{tuesday}/catalog").int_at("edition") }
+
+test "a call puts back a sale that runs slow" with scenarios {
+  with_morning(Morning { auctioneer, .. } => {
+    first_edition = anonymous().get("{tuesday}/catalog").body
+    at("06:00:50")
+    called = call(auctioneer, 2)
+    expect called.status() == 201
+    expect called.body
+      == `{"edition":1,"issued_at":"2027-03-02T06:00:50.000Z","change":"call","sale":1,"follows":1,`
+        + `"lot":{"number":2,"estimated_at":"2027-03-02T06:00:50.000Z","withdrawn":false,`
+        + `"reached":true,"kind":"rose","grower":"bo","description":"bo's best","stems":50},`
+        + `"new_times":[{"number":2,"estimated_at":"2027-03-02T06:00:50.000Z"},`
+        + `{"number":3,"estimated_at":"2027-03-02T06:01:10.000Z"},`
+        + `{"number":4,"estimated_at":"2027-03-02T06:01:30.000Z"}]}`
+    if each(false, true) {
+      power_loss()
+      start([])
+    }
+
+    expect anonymous().get("{tuesday}/supplements/1").body == called.body
+    expect anonymous().get("{tuesday}/supplements").text_at("supplements.0.change") == "call"
+    expect catalog_lines()[..4] == [
+      "1 #1 rose ann reached",
+      "1 #2 rose bo reached 06:00:50",
+      "1 #3 rose cy 06:01:10",
+      "1 #4 rose dee 06:01:30",
+    ]
+
+    expect catalog_lines()[4..] == morning_lines[4..]
+      and ends_of_sales() == ["06:01:50", "06:01:20"]
+    expect anonymous().get("{tuesday}/catalog?edition=0").body == first_edition
+    for number in [1, 2] {
+      expect refusal_of(call(auctioneer, number)) == "409 too_late"
+    }
+  })
+}
+
+test "a call needs the auctioneer, a published lot and the 24 hours from the start" with scenarios {
+  with_morning(Morning { auctioneer, growers, .. } => {
+    at("05:59:59")
+    expect refusal_of(call(auctioneer, 1)) == "409 too_early"
+    at("06:00:10")
+    expect call(growers[0], 1).status() == 403 and call(anonymous(), 1).status() == 401
+    for number in [99, 0, -1] { expect call(auctioneer, number).status() == 404 }
+    expect call(auctioneer, 1, "/days/2027-03-03").status() == 404
+    expect refusal_of(call(auctioneer, 1, open_day(auctioneer, 3))) == "404 not_published"
+    set_clock(on_tuesday("06:00:00") + 24h)
+    expect refusal_of(call(auctioneer, 4)) == "409 too_late" and latest_edition() == 0
+
+    for number, now in [on_tuesday("06:00:00"), on_tuesday("05:59:59.999") + 24h] {
+      set_clock(now)
+      expect call(auctioneer, number + 1).status() == 201
+    }
+
+    expect catalog_lines()[..2] == ["1 #1 rose ann reached", "1 #2 rose bo reached 05:59:59"]
+  })
+}
+
 // These are the 2nd to the 4th of March.
 type DayIndex = Int where 0 <= it <= 2
 
@@ -1153,6 +1270,14 @@ fn set_up_customer(name: Str) -> Customer {
   _ = grower.delete(enter(grower, "tulip", day))
   _ = grower.get("{day}/catalog")
   _ = grower.get("{day}/supplements/1")
+
+  // Each customer also has a day whose sales are running. It's still February in some time zones.
+  running = if name == access_test.names[0] { "/days/2027-02-28" } else { "/days/2027-03-01" }
+  _ = put_day(auctioneer, running, "{Clock.now() + 1s}", 2)
+  for kind in ["rose", "rose", "rose", "tulip"] { _ = enter(grower, kind, running) }
+  _ = publish(auctioneer, running)
+  wait(1s)
+  _ = call(auctioneer, 1, running)
   Customer {
     people: [grower],
     staff: [auctioneer],
@@ -1162,6 +1287,7 @@ fn set_up_customer(name: Str) -> Customer {
       "/growers/*",
       "POST /days/:date/publish",
       "GET /days/:date/preview",
+      "POST /days/:date/calls",
     ],
     leavers: [(spare, spare.new_request("POST", "/logout", ""))],
   }

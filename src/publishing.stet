@@ -7,7 +7,7 @@ import server/verbs { Verbs }
 import ./access
 import ./auction { Day }
 import ./catalog { Change, Edition, Entry, Line, Supplement }
-import ./state { database }
+import ./state { database, State }
 
 pub fn add_routes(edit router: http.Router<Text>) {
   // Publishing a full day can take two seconds, and the usual limit is one.
@@ -136,7 +136,7 @@ fn list_supplements(_: Anyone, request: Request, date: Date, since: Since) -> Su
 data NewTime is Json { number: Int, estimated_at: Moment }
 
 // `follows` is the number of the line above the lot's own in its sale, if there is one.
-data SupplementReply is Json {
+pub data SupplementReply is Json {
   edition: Int,
   issued_at: Moment,
   change: Change,
@@ -146,26 +146,28 @@ data SupplementReply is Json {
   new_times: List<NewTime>,
 }
 
+pub fn supplement_reply(state: State, date: Date, edition: Int) -> SupplementReply {
+  day = state.published_day(date)
+  Supplement { change, lot_number, issued_at, .. } =
+    error.found(state.supplements.get((date, edition)))
+  sale = state.entries.get((date, lot_number))?.sale else panic("a supplement names an entry")
+  entries = state.entries_on(date).filter(entry => entry.sale == sale)
+  earlier = catalog.timetable(entries, state.edition(date, day, edition - 1))
+  lines = catalog.timetable(entries, state.edition(date, day, edition))
+  at = lines.find_where(line => line.entry.number == lot_number)
+    else panic("its edition has the lot")
+  SupplementReply {
+    edition,
+    issued_at,
+    change,
+    sale,
+    follows: lines[..at].last()?.entry.number,
+    lot: line_reply(lines[at]),
+    new_times: catalog.retimed(earlier, lines)
+      .map(((number, estimated_at)) => { NewTime { number, estimated_at } }),
+  }
+}
+
 fn show_supplement(_: Anyone, request: Request, date: Date, edition: Int) -> SupplementReply {
-  database.read(request, state => {
-    day = state.published_day(date)
-    Supplement { change, lot_number, issued_at, .. } =
-      error.found(state.supplements.get((date, edition)))
-    sale = state.entries.get((date, lot_number))?.sale else panic("a supplement names an entry")
-    entries = state.entries_on(date).filter(entry => entry.sale == sale)
-    earlier = catalog.timetable(entries, state.edition(date, day, edition - 1))
-    lines = catalog.timetable(entries, state.edition(date, day, edition))
-    at = lines.find_where(line => line.entry.number == lot_number)
-      else panic("its edition has the lot")
-    SupplementReply {
-      edition,
-      issued_at,
-      change,
-      sale,
-      follows: lines[..at].last()?.entry.number,
-      lot: line_reply(lines[at]),
-      new_times: catalog.retimed(earlier, lines)
-        .map(((number, estimated_at)) => { NewTime { number, estimated_at } }),
-    }
-  })
+  database.read(request, state => supplement_reply(state, date, edition))
 }

@@ -7,7 +7,7 @@ import server/saved_state { Tx }
 import server/store
 import ./access
 import ./auction { Day, Followed, Kind, Lot }
-import ./catalog { Edition, Entry, Supplement }
+import ./catalog { Call, Change, Edition, Entry, Pace, Paces, Supplement }
 import ./interest { Interest }
 import ./rotation { Places, Standing, Standings }
 
@@ -94,6 +94,23 @@ pub fn State.latest_edition(self, date: Date) -> Int {
 pub fn State.edition(self, date: Date, day: Day, number: Int) -> Edition {
   paces = @supplements.get((date, number))?.paces else Map()
   Edition { number, starts_at: day.starts_at, paces }
+}
+
+pub fn State.current(self, date: Date, day: Day) -> Edition {
+  @edition(date, day, @latest_edition(date))
+}
+
+// Saves the supplement that follows `current`, with that edition's paces.
+fn State.issue(
+  edit self,
+  date: Date,
+  current: Edition,
+  change: Change,
+  lot_number: Int,
+  now: Moment,
+) {
+  supplement = Supplement { change, lot_number, issued_at: now, paces: current.paces }
+  @supplements.insert((date, current.number + 1), supplement)
 }
 
 // Returns the standings of these lots' growers, in these lots' kinds.
@@ -241,20 +258,45 @@ fn State.check_room(self, date: Date, grower_id: Str) {
 
 fn State.add_late(edit self, date: Date, day: Day, lot: Lot, now: Moment) -> Entry {
   kind = @kinds.get(lot.kind) else panic("the lot's kind has been checked")
-  edition = @latest_edition(date) + 1
+  current = @current(date, day)
 
   // The unique index would refuse the lot too, but a proof can't see an index that's on disk.
   listed = @entries_on(date)
   if listed.any(entry => entry.lot.id == lot.id) { panic("a late lot has a new id") }
-  entry = catalog.late_entry(listed, lot, kind.seconds_per_lot, day.sale_count, edition)
+  entry = catalog.late_entry(listed, lot, kind.seconds_per_lot, day.sale_count, current.number + 1)
   @entries.insert((date, entry.number), entry)
-  @supplements.insert((date, edition), Supplement {
-    change: :addition,
-    lot_number: entry.number,
-    issued_at: now,
-  })
-
+  @issue(date, current, :addition, entry.number, now)
   entry
+}
+
+// A lot can be called or withdrawn until it's reached or withdrawn.
+fn check_to_come(current: Edition, entry: Entry) {
+  if entry.withdrawn_in is not none {
+    fail error.conflict("That lot is already withdrawn.", code: "withdrawn")
+  }
+
+  if current.pace(entry.sale).has_passed(entry) {
+    fail auction.too_late("Its sale has reached that lot.")
+  }
+}
+
+// Puts a lot on its sale's clock, by a supplement.
+pub fn State.call(edit self, date: Date, lot_number: Int, now: Moment) {
+  day = @published_day(date)
+  entry = error.found(@entries.get((date, lot_number)))
+  day.check_not_over(now)
+  if not day.has_begun(now) {
+    fail error.conflict("That day's sales haven't begun.", code: "too_early")
+  }
+
+  var current = @current(date, day)
+  check_to_come(current, entry)
+  current.paces[entry.sale] = Pace {
+    last_call: Call { group: entry.group, number: entry.number, at: now },
+    next_at: now + Duration.from_seconds(entry.seconds),
+  }
+
+  @issue(date, current, :call, lot_number, now)
 }
 
 // Withdraws a lot from a published catalog, by a supplement. If its grower then no longer counts in
@@ -264,19 +306,13 @@ pub fn State.withdraw(edit self, date: Date, lot_number: Int, now: Moment) {
     moves_no_standing(old self, self) or withdraws_in_turn(old self, self, (date, lot_number))
   }
 
-  @published_day(date).check_open(now)
+  day = @published_day(date)
+  day.check_open(now)
   entry = error.found(@entries.get((date, lot_number)))
-  if entry.withdrawn_in is not none {
-    fail error.conflict("That lot is already withdrawn.", code: "withdrawn")
-  }
-
-  edition = @latest_edition(date) + 1
-  @entries.put((date, lot_number), Entry { ..entry, withdrawn_in: edition })
-  @supplements.insert((date, edition), Supplement {
-    change: :withdrawal,
-    lot_number,
-    issued_at: now,
-  })
+  current = @current(date, day)
+  check_to_come(current, entry)
+  @entries.put((date, lot_number), Entry { ..entry, withdrawn_in: current.number + 1 })
+  @issue(date, current, :withdrawal, lot_number, now)
 
   if entry.added_in != 0 or @still_counts(date, entry.lot) { return }
   group = @first_group(date, entry.lot.kind)
@@ -340,6 +376,23 @@ fn State.is_open(self, date: Date, now: Moment) -> Bool {
   @days.get(date) is some(day) and now < day.starts_at
 }
 
+// This is for the rules. It says whether a supplement about this entry has the right paces, given
+// those of the edition before it.
+fn sets_pace(supplement: Supplement, entry: Entry, take earlier: Paces, now: Moment) -> Bool {
+  match supplement.change {
+    :addition | :withdrawal => {}
+    :call => {
+      if supplement.issued_at != now { return false }
+      earlier[entry.sale] = Pace {
+        last_call: Call { group: entry.group, number: entry.number, at: now },
+        next_at: now + Duration.from_seconds(entry.seconds),
+      }
+    }
+  }
+
+  supplement.paces == earlier
+}
+
 pub State is saved_state.Stored {
   keeps_members = true
 
@@ -401,9 +454,10 @@ pub State is saved_state.Stored {
       entry = now else return false
       edition = entry.withdrawn_in else entry.added_in
       supplement = supplements.get((date, edition)) else return false
+      change: Change = if was is none { :addition } else { :withdrawal }
       edition > before.latest_edition(date)
         and supplement.lot_number == number
-        and (supplement.change is :addition) == (was is none)
+        and supplement.change == change
         and (entry.withdrawn_in is none) == (was is none)
     })
 
@@ -411,21 +465,51 @@ pub State is saved_state.Stored {
     proved require kept_is_announced
 
     is_real = supplements.all_changes(before.supplements, ((date, edition), _, now) => {
-      Supplement { change, lot_number, .. } = now else return false
+      Supplement { change, lot_number, paces, .. } = now else return false
       entry = entries.get((date, lot_number)) else return false
       was = before.entries.get((date, lot_number))
+      is_listed = was == entry and entry.withdrawn_in is none
       before.days.get(date)?.is_published() == true
         and before.latest_edition(date) < edition <= after.latest_edition(date)
         and match change {
           :addition => was is none and entry.added_in == edition
           :withdrawal =>
             was == Entry { ..entry, withdrawn_in: none } and entry.withdrawn_in == edition
+          :call => is_listed and paces.get(entry.sale)?.last_call?.number == lot_number
         }
     })
 
     kept_is_real =
       tx.keeps_rule("each supplement stands for a change, and takes the next edition", is_real)
     proved require kept_is_real
+
+    // Every late lot and withdrawal has a supplement, so this keeps them all below the called lot.
+    is_unreached = supplements.all_changes(before.supplements, ((date, edition), _, now) => {
+      entry = entries.get((date, now?.lot_number else return false)) else return false
+      call = supplements.get((date, edition - 1))?.paces.get(entry.sale)?.last_call else return true
+      (call.group, call.number) < (entry.group, entry.number)
+    })
+
+    kept_is_unreached =
+      tx.keeps_rule("a supplement's lot is below its sale's last call", is_unreached)
+    proved require kept_is_unreached
+
+    is_paced = supplements.all_changes(before.supplements, ((date, edition), _, now) => {
+      supplement = now else return false
+      entry = entries.get((date, supplement.lot_number)) else return false
+      earlier = supplements.get((date, edition - 1))?.paces else Map()
+      sets_pace(supplement, entry, earlier, tx.now)
+    })
+
+    kept_is_paced = tx.keeps_rule("a supplement moves just the pace that it's about", is_paced)
+    proved require kept_is_paced
+
+    paces_are_staffs = supplements.all_changes(before.supplements, (_, _, now) => {
+      by_auctioneer or now?.change is some(:addition | :withdrawal)
+    })
+
+    kept_paces_are_staffs = tx.keeps_rule("only the auctioneer calls or holds", paces_are_staffs)
+    proved require kept_paces_are_staffs
 
     entries_are_own = entries.all_changes(before.entries, (_, _, entry) => {
       by_auctioneer or entry?.lot.grower_id == tx.user_id
@@ -492,6 +576,18 @@ pub State is saved_state.Stored {
 
     kept_is_in_time = tx.keeps_rule("a day closes when its sales begin", is_in_time)
     proved require kept_is_in_time
+
+    // The limit is written out, so that this doesn't share a mistake with the routes.
+    is_while_selling = supplements.all_changes(before.supplements, ((date, _), _, now) => {
+      day = days.get(date) else return false
+      tx.now < day.starts_at + 24h and (now?.change is not some(:call) or day.starts_at <= tx.now)
+    })
+
+    kept_is_while_selling = tx.keeps_rule(
+      "calls begin at the start, and supplements end 24 hours later",
+      is_while_selling,
+    )
+    proved require kept_is_while_selling
 
     // The limit is written out, so that this doesn't share a mistake with the routes.
     is_near = days.all_changes(before.days, (_, _, now) => {

@@ -366,6 +366,83 @@ test "only an admitted grower enters or edits a lot" {
     == rule
 }
 
+// Returns the rule that the auctioneer breaks by this edit, this long after the start.
+fn broken_after(
+  since: Duration,
+  before: State,
+  make_edit: fn(edit State) fails error.Error,
+) -> Text {
+  tx = saved_state.fake_tx("auctioneer", day.starts_at + since, access.auctioneer_role)
+  broken_in(before, tx, make_edit)
+}
+
+// Of Ann's three lots, number 2 is called at the start, by supplement 1.
+fn with_call() -> State {
+  var state = with_roses()
+  add_drafts(edit state, "ann", 3)
+  state.publish(date, Interest(), midnight)
+  state.call(date, 2, day.starts_at)
+  state
+}
+
+test "a supplement's lot is below its sale's last call" {
+  number = each(1, 2, 3)
+  called = Call { group: 0, number, at: day.starts_at }
+  paces = Map.of_pairs([(1, Pace { last_call: called, next_at: day.starts_at + 10s })])
+  again = Supplement { change: :call, lot_number: number, issued_at: day.starts_at, paces }
+  expect broken_after(0s, with_call(), state => state.supplements.put((date, 2), again))
+    == if number == 3 { "" } else { "a supplement's lot is below its sale's last call" }
+}
+
+type Slip = none_at_all | is_in_other_group | runs_late | moves_other_sale | is_backdated
+
+test "a call moves just the pace that it's about" {
+  (slip, now) = (each(Slip.all), day.starts_at + 1m)
+  broken = broken_after(1m, with_call(), state => {
+    state.call(date, 3, if slip is :is_backdated { now - 1s } else { now })
+    _ = state.supplements.update((date, 2), saved => {
+      pace = saved.paces.get(1) else panic("it's called")
+      match slip {
+        :none_at_all | :is_backdated => {}
+        :is_in_other_group => saved.paces[1] = Pace {
+          ..pace,
+          last_call: Call { group: 1, number: 3, at: now },
+        }
+        :runs_late => saved.paces[1] = Pace { ..pace, next_at: pace.next_at + 1s }
+        :moves_other_sale => saved.paces[2] = pace
+      }
+    })
+  })
+
+  expect broken
+    == if slip is :none_at_all { "" } else { "a supplement moves just the pace that it's about" }
+}
+
+test "only the auctioneer calls" {
+  tx = saved_state.fake_tx("ann", day.starts_at, access.grower_role)
+  expect broken_in(with_catalog(), tx, state => state.call(date, 1, day.starts_at))
+    == "only the auctioneer calls or holds"
+}
+
+test "calls begin at the start, and end 24 hours later" {
+  (since, is_allowed) = each((-1ms, false), (0s, true), (24h - 1ms, true), (24h, false))
+
+  // The edit sees another start, as if its route had forgotten to look.
+  before = with_catalog()
+  broken = broken_after(since, before, state => {
+    state.days.put(date, Day { ..day, starts_at: day.starts_at + since, published_at: midnight })
+    state.call(date, 1, day.starts_at + since)
+    state.days = copy before.days
+  })
+
+  expect broken
+    == if is_allowed {
+      ""
+    } else {
+      "calls begin at the start, and supplements end 24 hours later"
+    }
+}
+
 type Deed = draft | add_late | withdraw | publish_nothing
 
 test "a day closes when its sales begin" {
