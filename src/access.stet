@@ -28,6 +28,9 @@ pub fn check_auctioneer(tx: Tx) {
 
 pub fn sees_every_lot(role: Int) -> Bool { role >= auctioneer_role }
 
+// The auctioneer knows whether a lot whose time has come was really sold.
+pub fn may_withdraw_when_due(role: Int) -> Bool { role >= auctioneer_role }
+
 // Another grower's lot gets 404, as if it didn't exist.
 pub fn check_visible(tx: Tx, lot: Lot) {
   if lot.grower_id != tx.user_id and not sees_every_lot(tx.role) { fail error.not_found() }

@@ -18,7 +18,7 @@ pub data Entry {
   withdrawn_in: Int? = none,
 }
 
-pub type Change = addition | withdrawal | call
+pub type Change = addition | withdrawal | call | hold
 
 // The lot that's on a sale's clock, by its place in the running order, and when it was called.
 pub data Call { group: Int, number: Int, at: Moment }
@@ -58,8 +58,23 @@ pub fn Edition.is_to_come(self, entry: Entry) -> Bool {
 
 // When one more lot would begin in this sale.
 pub fn Edition.end_of(self, entries: [Entry], sale: Int) -> Moment {
-  seconds =
-    entries.sum(entry => if entry.sale == sale and @is_to_come(entry) { entry.seconds } else { 0 })
+  @time_after(entries, sale, _ => true)
+}
+
+// When a lot in this entry's place would begin, unless its sale has passed that place.
+pub fn Edition.time_of(self, entries: [Entry], entry: Entry) -> Moment {
+  @time_after(
+    entries,
+    entry.sale,
+    other => (other.group, other.number) < (entry.group, entry.number),
+  )
+}
+
+fn Edition.time_after(self, entries: [Entry], sale: Int, is_above: fn(Entry) -> Bool) -> Moment {
+  seconds = entries.sum(entry => {
+    if entry.sale == sale and is_above(entry) and @is_to_come(entry) { entry.seconds } else { 0 }
+  })
+
   @pace(sale).next_at + Duration.from_seconds(seconds)
 }
 

@@ -126,6 +126,10 @@ fn withdraw(caller: SignedIn<Text>, request: Request, date: Date, id: Str) -> Re
     } else {
       entry = error.found(state.entry_for(date, id))
       access.check_visible(tx, entry.lot)
+      if not access.may_withdraw_when_due(tx.role) and state.may_be_sold(date, entry, tx.now) {
+        fail auction.too_late("That lot's time has come, so it may have been sold.")
+      }
+
       state.withdraw(date, entry.number, tx.now)
     }
 

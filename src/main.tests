@@ -1,7 +1,6 @@
 // These tests run the real server on a simulated network, disk and clock, which starts on
 // 2027-03-01 just after 09:00 UTC.
 import json
-import sim
 import tasks
 import time
 import server/access_test { Customer }
@@ -535,13 +534,16 @@ test "the last number isn't reused after its lot is withdrawn, or after a restar
   })
 }
 
-test "there are no supplements once the sales have begun" with scenarios {
+test "there are no supplements from 24 hours after the start" with scenarios {
   with_server(() => {
     auctioneer = open_tuesday()
     (ann, _, paths) = draft_five_lots(auctioneer)
     _ = publish(auctioneer)
-    wait(21h)
-    expect ann.delete(paths[0]).text_at("error") == "sales_begun"
+    wait(45h)
+    for client in [ann, auctioneer] {
+      expect client.delete(paths[0]).text_at("error") == "too_late"
+    }
+
     expect ann.post("{tuesday}/lots", lot_body(ann, "rose")).text_at("error") == "sales_begun"
     expect catalog_lines() == five_lines
   })
@@ -981,8 +983,13 @@ fn on_tuesday(time_of_day: Str) -> Moment {
   time.parse("2027-03-02T{time_of_day}Z") else panic("that's a time")
 }
 
-// The clock is moved by whole milliseconds, and a change's time is rounded down to one.
-fn set_clock(to: Moment) { move_clock(to - Clock.now().round_down(1ms)) }
+// Stops the server's clock at this time. It only moves by whole milliseconds, which is all that a
+// change sees of it.
+fn set_clock(to: Moment) {
+  server = scenarios.main_host()
+  server.set_clock_speed(0)
+  server.move_clock(to - server.run_function(() => Clock.now()).round_down(1ms))
+}
 
 fn at(time_of_day: Str) { set_clock(on_tuesday(time_of_day)) }
 
@@ -1002,7 +1009,6 @@ const morning_lines: List<Text> = [
 
 // Runs a scene with `morning_lines` published for Tuesday.
 fn with_morning(scene: fn(Morning)) {
-  sim.set_max_delay(0ms)  // The cases give times to the millisecond.
   with_server(() => {
     (auctioneer, growers) = open_roses(["ann", "bo", "cy", "dee"])
     for (kind, seconds) in [("tulip", 30), ("iris", 10)] { _ = put_kind(auctioneer, kind, seconds) }
@@ -1088,6 +1094,136 @@ test "a call needs the auctioneer, a published lot and the 24 hours from the sta
     }
 
     expect catalog_lines()[..2] == ["1 #1 rose ann reached", "1 #2 rose bo reached 05:59:59"]
+  })
+}
+
+fn hold(client: TestClient, sale: Int, until: Moment, day: Str = tuesday) -> Reply {
+  client.post("{day}/holds", json.object().put("sale", sale).put("until", "{until}").finish())
+}
+
+test "a hold moves the lots that are still to come, until the next hold or call" with scenarios {
+  with_morning(Morning { auctioneer, growers, paths } => {
+    at("05:50:00")
+    held = hold(auctioneer, 2, on_tuesday("06:30:00"))
+    expect held.status() == 201 and held.body == anonymous().get("{tuesday}/supplements/1").body
+    expect growers[0].delete(paths[4]).status() == 204
+    _ = enter(growers[2], "tulip")
+    expect catalog_lines()
+      == morning_lines[..4] + [
+        "2 #5 tulip ann withdrawn",
+        "2 #6 tulip bo 06:30:00",
+        "2 #9 tulip cy 06:30:30",
+        "2 #7 iris ann 06:31:00",
+        "2 #8 iris bo 06:31:10",
+      ]
+
+    expect hold(auctioneer, 2, on_tuesday("06:00:00")).int_at("lot.number") == 6
+    expect ends_of_sales() == ["06:01:20", "06:01:20"]
+
+    // A hold may cut the called lot short.
+    at("06:00:35")
+    expect new_times_of(call(auctioneer, 9)) == ["#9 06:00:35", "#7 06:01:05", "#8 06:01:15"]
+    expect new_times_of(hold(auctioneer, 2, on_tuesday("06:00:40")))
+      == ["#7 06:00:40", "#8 06:00:50"]
+    expect catalog_lines()[5..7] == ["2 #6 tulip bo reached", "2 #9 tulip cy reached 06:00:35"]
+    expect anonymous().get("{tuesday}/catalog").text_at("starts_at") == "2027-03-02T06:00:00.000Z"
+  })
+}
+
+test "a hold needs the auctioneer, a published sale, a good `until` and a lot to move"
+    with scenarios {
+  with_morning(Morning { auctioneer, growers, .. } => {
+    (starts_at, later) = (on_tuesday("06:00:00"), on_tuesday("06:30:00"))
+    at("05:50:00")
+    for until in [on_tuesday("05:55:00"), starts_at - 1ms] {
+      expect refusal_of(hold(auctioneer, 1, until)) == "400 bad_until"
+    }
+
+    expect refusal_of(hold(auctioneer, 1, starts_at)) == "409 no_change"
+    at("06:00:10")
+    for until in [on_tuesday("06:00:10"), starts_at + 24h] {
+      expect refusal_of(hold(auctioneer, 1, until)) == "400 bad_until"
+    }
+
+    expect hold(growers[0], 1, later).status() == 403
+      and hold(anonymous(), 1, later).status() == 401
+    for sale in [3, 0, 99] { expect hold(auctioneer, sale, later).status() == 404 }
+    wednesday = open_day(auctioneer, 3)
+    expect refusal_of(hold(auctioneer, 1, later + 24h, wednesday)) == "404 not_published"
+    expect publish(auctioneer, wednesday).int_at("lots") == 0
+    expect refusal_of(hold(auctioneer, 1, later + 24h, wednesday)) == "409 no_change"
+    expect latest_edition() == 0
+
+    for until in [on_tuesday("06:00:10.001"), starts_at + 24h - 1ms] {
+      expect hold(auctioneer, 1, until).text_at("lot.estimated_at") == "{until}"
+    }
+
+    set_clock(starts_at + 24h)
+    expect refusal_of(hold(auctioneer, 1, later + 24h)) == "409 too_late"
+  })
+}
+
+test "a lot can be withdrawn during a delayed start" with scenarios {
+  with_morning(Morning { auctioneer, growers, paths } => {
+    at("05:50:00")
+    held = hold(auctioneer, 1, on_tuesday("06:30:00"))
+    expect held.status() == 201 and held.int_at("edition") == 1
+    expect held.text_at("change") == "hold" and held.int_at("lot.number") == 1
+    expect new_times_of(held) == ["#1 06:30:00", "#2 06:30:20", "#3 06:30:40", "#4 06:31:00"]
+    expect refusal_of(hold(auctioneer, 1, on_tuesday("06:30:00"))) == "409 no_change"
+
+    at("06:10:00")
+    expect growers[0].delete(paths[0]).status() == 204
+    expect catalog_lines()[1] == "1 #2 rose bo 06:30:00"
+    expect behind_on_roses() == "ann 0, bo -0.666667, cy 0.333333, dee 0.333333"
+    expect hold(auctioneer, 1, on_tuesday("06:20:00")).status() == 201
+    expect catalog_lines()[1] == "1 #2 rose bo 06:20:00"
+
+    at("06:15:00")
+    expect call(auctioneer, 2).status() == 201
+    expect catalog_lines()[..3]
+      == ["1 #1 rose ann withdrawn", "1 #2 rose bo reached 06:15:00", "1 #3 rose cy 06:15:20"]
+    expect ends_of_sales()[0] == "06:16:00"
+  })
+}
+
+test "with no calls, only the auctioneer withdraws a lot whose time has come" with scenarios {
+  with_morning(Morning { auctioneer, growers, paths } => {
+    at("06:00:20")
+    expect refusal_of(growers[1].delete(paths[1])) == "409 too_late"
+    expect growers[2].delete(paths[2]).status() == 204
+    expect catalog_lines()[3] == "1 #4 rose dee 06:00:40"
+    expect auctioneer.delete(paths[1]).status() == 204
+    expect catalog_lines()[3] == "1 #4 rose dee 06:00:20" and ends_of_sales()[0] == "06:00:40"
+    expect refusal_of(call(auctioneer, 2)) == "409 withdrawn"
+    expect refusal_of(growers[1].delete(paths[1])) == "409 withdrawn"
+    expect not catalog_lines().any(line => line.contains("reached")) and latest_edition() == 2
+  })
+}
+
+test "a withdrawal is in time until the last millisecond" with scenarios {
+  with_morning(Morning { auctioneer, growers, paths } => {
+    at("06:00:19.999")
+    expect growers[1].delete(paths[1]).status() == 204
+    set_clock(on_tuesday("06:00:00") + 24h)
+    expect refusal_of(auctioneer.delete(paths[3])) == "409 too_late" and latest_edition() == 1
+    set_clock(on_tuesday("05:59:59.999") + 24h)
+    expect auctioneer.delete(paths[3]).status() == 204
+  })
+}
+
+test "a reached lot can't be withdrawn, even if the clock is set back" with scenarios {
+  with_morning(Morning { auctioneer, growers, paths } => {
+    at("06:00:05")
+    expect call(auctioneer, 3).status() == 201
+    at(each("06:00:06", "05:00:00"))
+    for i in 0..3 {
+      for client in [growers[i], auctioneer] {
+        expect refusal_of(client.delete(paths[i])) == "409 too_late"
+      }
+    }
+
+    expect growers[3].delete(paths[3]).status() == 204
   })
 }
 
@@ -1278,6 +1414,7 @@ fn set_up_customer(name: Str) -> Customer {
   _ = publish(auctioneer, running)
   wait(1s)
   _ = call(auctioneer, 1, running)
+  _ = hold(auctioneer, 1, Clock.now() + 1h, running)
   Customer {
     people: [grower],
     staff: [auctioneer],
@@ -1288,6 +1425,7 @@ fn set_up_customer(name: Str) -> Customer {
       "POST /days/:date/publish",
       "GET /days/:date/preview",
       "POST /days/:date/calls",
+      "POST /days/:date/holds",
     ],
     leavers: [(spare, spare.new_request("POST", "/logout", ""))],
   }

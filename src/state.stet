@@ -299,6 +299,41 @@ pub fn State.call(edit self, date: Date, lot_number: Int, now: Moment) {
   @issue(date, current, :call, lot_number, now)
 }
 
+// Has a sale's lots that are still to come run from `until`, by a supplement.
+pub fn State.hold(edit self, date: Date, sale: Int, until: Moment, now: Moment) {
+  day = @published_day(date)
+  if sale < 1 or sale > day.sale_count { fail error.not_found("There's no such sale.") }
+  day.check_not_over(now)
+  error.check(
+    now < until and day.has_begun(until) and not day.is_over(until),
+    "A hold has to end in the future, in the 24 hours from the day's start.",
+    code: "bad_until",
+  )
+
+  // The lots run back to back, so they all move if the first one does.
+  var current = @current(date, day)
+  pace = current.pace(sale)
+  to_come = @entries_on(date).filter(entry => entry.sale == sale and current.is_to_come(entry))
+  if to_come.is_empty() or until == pace.next_at {
+    fail error.conflict("That hold would move no lot.", code: "no_change")
+  }
+
+  first = to_come.min_by(entry => (entry.group, entry.number)) else panic("it isn't empty")
+  current.paces[sale] = Pace { ..pace, next_at: until }
+  @issue(date, current, :hold, first.number, now)
+}
+
+// Whether a lot's estimated time has come, though no call has reached it.
+pub fn State.may_be_sold(self, date: Date, entry: Entry, now: Moment) -> Bool {
+  day = @published_day(date)
+  current = @current(date, day)
+
+  // No lot's time is before the start, so until then this needn't read the whole day.
+  day.has_begun(now)
+    and current.is_to_come(entry)
+    and current.time_of(@entries_on(date), entry) <= now
+}
+
 // Withdraws a lot from a published catalog, by a supplement. If its grower then no longer counts in
 // its group, the group is settled afresh.
 pub fn State.withdraw(edit self, date: Date, lot_number: Int, now: Moment) {
@@ -307,7 +342,7 @@ pub fn State.withdraw(edit self, date: Date, lot_number: Int, now: Moment) {
   }
 
   day = @published_day(date)
-  day.check_open(now)
+  day.check_not_over(now)
   entry = error.found(@entries.get((date, lot_number)))
   current = @current(date, day)
   check_to_come(current, entry)
@@ -376,6 +411,11 @@ fn State.is_open(self, date: Date, now: Moment) -> Bool {
   @days.get(date) is some(day) and now < day.starts_at
 }
 
+// This is for the rules. It returns when a sale's next lot was due, as of an edition.
+fn State.next_at(self, date: Date, edition: Int, sale: Int) -> Moment? {
+  @supplements.get((date, edition))?.paces.get(sale)?.next_at else @days.get(date)?.starts_at
+}
+
 // This is for the rules. It says whether a supplement about this entry has the right paces, given
 // those of the edition before it.
 fn sets_pace(supplement: Supplement, entry: Entry, take earlier: Paces, now: Moment) -> Bool {
@@ -387,6 +427,10 @@ fn sets_pace(supplement: Supplement, entry: Entry, take earlier: Paces, now: Mom
         last_call: Call { group: entry.group, number: entry.number, at: now },
         next_at: now + Duration.from_seconds(entry.seconds),
       }
+    }
+    :hold => {
+      held = supplement.paces.get(entry.sale) else return false
+      earlier[entry.sale] = Pace { ..held, last_call: earlier.get(entry.sale)?.last_call }
     }
   }
 
@@ -476,6 +520,9 @@ pub State is saved_state.Stored {
           :withdrawal =>
             was == Entry { ..entry, withdrawn_in: none } and entry.withdrawn_in == edition
           :call => is_listed and paces.get(entry.sale)?.last_call?.number == lot_number
+          :hold => is_listed
+            and paces.get(entry.sale) is some(held)
+            and held.next_at != after.next_at(date, edition - 1, entry.sale)
         }
     })
 
@@ -569,7 +616,9 @@ pub State is saved_state.Stored {
     is_in_time = drafts.all_changes(before.drafts, ((date, _), _, now) => {
       now is none or before.is_open(date, tx.now)
     })
-      and entries.all_changes(before.entries, ((date, _), _, _) => before.is_open(date, tx.now))
+      and entries.all_changes(before.entries, ((date, _), was, _) => {
+        was is not none or before.is_open(date, tx.now)
+      })
       and days.all_changes(before.days, (date, _, day) => {
         day?.is_published() != true or before.is_open(date, tx.now)
       })
@@ -588,6 +637,17 @@ pub State is saved_state.Stored {
       is_while_selling,
     )
     proved require kept_is_while_selling
+
+    holds_end_in_time = supplements.all_changes(before.supplements, ((date, edition), _, now) => {
+      some(Supplement { change: :hold, lot_number, .. }) = now else return true
+      (some(day), some(entry)) = (days.get(date), entries.get((date, lot_number))) else return false
+      until = after.next_at(date, edition, entry.sale) else return false
+      tx.now < until and day.starts_at <= until < day.starts_at + 24h
+    })
+
+    kept_holds_end_in_time =
+      tx.keeps_rule("a hold ends in the future, in the 24 hours from the start", holds_end_in_time)
+    proved require kept_holds_end_in_time
 
     // The limit is written out, so that this doesn't share a mistake with the routes.
     is_near = days.all_changes(before.days, (_, _, now) => {

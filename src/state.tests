@@ -394,6 +394,16 @@ test "a supplement's lot is below its sale's last call" {
     == if number == 3 { "" } else { "a supplement's lot is below its sale's last call" }
 }
 
+test "a reached lot isn't withdrawn" {
+  (number, before) = (each(1, 2, 3), with_call())
+  broken = broken_after(0s, before, state => {
+    _ = state.entries.update((date, number), entry => { entry.withdrawn_in = 2 })
+    state.issue(date, before.current(date, day), :withdrawal, number, day.starts_at)
+  })
+
+  expect broken == if number == 3 { "" } else { "a supplement's lot is below its sale's last call" }
+}
+
 type Slip = none_at_all | is_in_other_group | runs_late | moves_other_sale | is_backdated
 
 test "a call moves just the pace that it's about" {
@@ -418,9 +428,58 @@ test "a call moves just the pace that it's about" {
     == if slip is :none_at_all { "" } else { "a supplement moves just the pace that it's about" }
 }
 
-test "only the auctioneer calls" {
+// Returns the rule that's broken by holding sale 1 a minute after the start, with this pace.
+fn broken_by_holding(pace: Pace) -> Text {
+  broken_after(1m, with_call(), state => {
+    state.hold(date, 1, day.starts_at + 1h, day.starts_at + 1m)
+    _ = state.supplements.update((date, 2), saved => { saved.paces[1] = pace })
+  })
+}
+
+test "a hold keeps the last call, moves a lot, and ends in time" {
+  called = with_call().current(date, day).pace(1)
+  expect broken_by_holding(Pace { last_call: none, next_at: day.starts_at + 1h })
+    == "a supplement moves just the pace that it's about"
+  expect broken_by_holding(called)
+    == "each supplement stands for a change, and takes the next edition"
+
+  rule = "a hold ends in the future, in the 24 hours from the start"
+  for (until, broken) in [(1m, rule), (1m + 1ms, ""), (24h - 1ms, ""), (24h, rule)] {
+    expect broken_by_holding(Pace { ..called, next_at: day.starts_at + until }) == broken
+  }
+
+  expect rule == broken_rule(with_catalog(), "auctioneer", state => {
+    state.hold(date, 1, day.starts_at + 1h, midnight)
+    _ = state.supplements.update((date, 1), saved => {
+      saved.paces[1] = Pace { last_call: none, next_at: day.starts_at - 1ms }
+    })
+  })
+}
+
+test "a late lot or a withdrawal keeps every pace" {
+  var before = with_catalog()
+  before.hold(date, 1, day.starts_at + 1h, midnight)
+  (is_late, forgets) = (each(false, true), each(false, true))
+  broken = broken_rule(before, "ann", state => {
+    if is_late {
+      _ = state.accept(date, roses_of("ann", "late"), midnight)
+    } else {
+      state.withdraw(date, 1, midnight)
+    }
+
+    if forgets {
+      _ = state.supplements.update((date, 2), saved => { saved.paces = Map() })
+    }
+  })
+
+  expect broken == if forgets { "a supplement moves just the pace that it's about" } else { "" }
+}
+
+test "only the auctioneer calls or holds" {
   tx = saved_state.fake_tx("ann", day.starts_at, access.grower_role)
   expect broken_in(with_catalog(), tx, state => state.call(date, 1, day.starts_at))
+    == "only the auctioneer calls or holds"
+  expect broken_rule(with_catalog(), "ann", state => state.hold(date, 1, midnight + 7h, midnight))
     == "only the auctioneer calls or holds"
 }
 
@@ -443,7 +502,21 @@ test "calls begin at the start, and end 24 hours later" {
     }
 }
 
-type Deed = draft | add_late | withdraw | publish_nothing
+test "a catalog closes 24 hours after the start" {
+  since = each(0s, 24h - 1ms, 24h)
+  tx = saved_state.fake_tx("ann", day.starts_at + since, access.grower_role)
+
+  // The edit is told an earlier time, as if its route had forgotten to look.
+  broken = broken_in(with_catalog(), tx, state => state.withdraw(date, 1, midnight))
+  expect broken
+    == if since < 24h {
+      ""
+    } else {
+      "calls begin at the start, and supplements end 24 hours later"
+    }
+}
+
+type Deed = draft | add_late | publish_nothing
 
 test "a day closes when its sales begin" {
   (deed, now) = (each(Deed.all), each(day.starts_at - 1ms, day.starts_at))
@@ -453,7 +526,6 @@ test "a day closes when its sales begin" {
   // The edit is told an earlier time, as if its route had forgotten to look.
   broken = broken_in(before, saved_state.fake_tx("ann", now, role), state => match deed {
     :draft | :add_late => _ = state.accept(date, roses_of("ann", "new"), midnight)
-    :withdraw => state.withdraw(date, 1, midnight)
     :publish_nothing => state.publish(date, Interest(), midnight)
   })
 
