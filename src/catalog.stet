@@ -274,23 +274,30 @@ spec fn is_back_to_back(lines: [Line]) -> Bool {
   }
 }
 
-// Returns the entry that supplement `edition` adds for a late lot. It goes at the end of its kind's
-// group. A kind that's new to the day goes at the end of the sale that ends first.
+// Returns the entry that the supplement after `current` adds for a late lot. It goes at the end of
+// its kind's group. A kind that's new to the day goes at the end of the sale that ends next.
 pub fn late_entry(
   entries: [Entry],
   lot: Lot,
   seconds: LotSeconds,
   sale_count: SaleCount,
-  edition: Int,
+  current: Edition,
+  now: Moment,
 ) -> Entry {
-  claim result.lot == lot and result.added_in == edition and result.withdrawn_in is none
-  claim result.seconds == seconds
-  claim every entry in entries { entry.number < result.number }
-  claim if every entry in entries { 1 <= entry.sale <= sale_count } {
+  claim if succeeds {
+    result.lot == lot and result.added_in == current.number + 1 and result.withdrawn_in is none
+  }
+
+  claim if succeeds { result.seconds == seconds }
+  claim if succeeds {
+    every entry in entries { entry.number < result.number }
+  }
+
+  claim if succeeds and every entry in entries { 1 <= entry.sale <= sale_count } {
     1 <= result.sale <= sale_count
   }
 
-  claim if kinds_are_grouped(entries) {
+  claim if succeeds and kinds_are_grouped(entries) {
     every entry in entries {
       if entry.lot.kind == lot.kind { entry.sale == result.sale and entry.group == result.group }
     }
@@ -300,19 +307,28 @@ pub fn late_entry(
   (sale, group) = if entries.first_where(entry => entry.lot.kind == lot.kind) is some(same) {
     (same.sale, same.group)
   } else {
-    (shortest_sale(entries, sale_count), (entries.map(entry => entry.group).max() else 0) + 1)
+    next_to_end = next_sale_to_end(entries, sale_count, current, now)
+      else fail auction.too_late("Every sale has ended.")
+    (next_to_end, (entries.map(entry => entry.group).max() else 0) + 1)
   }
 
-  Entry { number, lot, sale, group, seconds, added_in: edition }
+  late = Entry { number, lot, sale, group, seconds, added_in: current.number + 1 }
+  if current.pace(sale).has_passed(late) or current.time_of(entries, late) <= now {
+    fail auction.too_late("Its sale has passed the end of that flower group.")
+  }
+
+  late
 }
 
-fn shortest_sale(entries: [Entry], sale_count: SaleCount) -> Int {
-  var lengths = List.filled(sale_count, 0)
-  for entry in entries {
-    if entry.withdrawn_in is none { lengths[entry.sale - 1] += entry.seconds }
-  }
-
-  (lengths.find_min_by(length => length) else panic("a day has a sale")) + 1
+// A tie goes to the lowest-numbered sale.
+fn next_sale_to_end(
+  entries: [Entry],
+  sale_count: SaleCount,
+  current: Edition,
+  now: Moment,
+) -> Int? {
+  ends = List.filled_by(sale_count, i => (current.end_of(entries, i + 1), i + 1))
+  ends.filter(((ends_at, _)) => ends_at > now).min()?.1
 }
 
 // Returns the numbers of the lots that have a new time in `lines`, each with that time. They

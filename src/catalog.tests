@@ -99,7 +99,8 @@ test "a sale runs from its own pace, and the lots down to the called one are rea
 
 fn add_late(edit entries: List<Entry>, flower: Flower, sale_count: SaleCount, edition: Int) {
   seconds = seconds_per_lot(kinds(), flower.name)
-  entries.push(late_entry(entries, lot(entries.size, :cy, flower), seconds, sale_count, edition))
+  late = lot(entries.size, :cy, flower)
+  entries.push(late_entry(entries, late, seconds, sale_count, numbered(edition - 1), start - 1h))
 }
 
 test "a late lot ends its group, and a late kind ends the shortest sale" {
@@ -123,7 +124,7 @@ test "a withdrawal brings the rest of its sale forward, and frees no number" {
 test "withdrawn lots don't count when a late kind picks the sale that ends first" {
   // The first sale takes 120s and the second 110s, until a rose's 60s are withdrawn.
   var entries = first_edition(six_lots, 2)
-  expect late_entry(entries, lot(6, :cy, :lily), 10, 2, 1).sale == 2
+  expect late_entry(entries, lot(6, :cy, :lily), 10, 2, numbered(0), start - 1h).sale == 2
 
   entries[0].withdrawn_in = 1
   add_late(edit entries, :lily, 2, 2)

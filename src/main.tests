@@ -544,7 +544,7 @@ test "there are no supplements from 24 hours after the start" with scenarios {
       expect client.delete(paths[0]).text_at("error") == "too_late"
     }
 
-    expect ann.post("{tuesday}/lots", lot_body(ann, "rose")).text_at("error") == "sales_begun"
+    expect ann.post("{tuesday}/lots", lot_body(ann, "rose")).text_at("error") == "too_late"
     expect catalog_lines() == five_lines
   })
 }
@@ -1224,6 +1224,90 @@ test "a reached lot can't be withdrawn, even if the clock is set back" with scen
     }
 
     expect growers[3].delete(paths[3]).status() == 204
+  })
+}
+
+fn offer(grower: TestClient, kind: Str) -> Reply {
+  grower.post("{tuesday}/lots", lot_body(grower, kind))
+}
+
+test "a sale that runs ahead takes late lots only below the call" with scenarios {
+  with_morning(Morning { auctioneer, growers, paths } => {
+    at("06:00:25")
+    expect call(auctioneer, 7).status() == 201
+    expect catalog_lines()[4..] == [
+      "2 #5 tulip ann reached",
+      "2 #6 tulip bo reached",
+      "2 #7 iris ann reached 06:00:25",
+      "2 #8 iris bo 06:00:35",
+    ]
+
+    at("06:00:26")
+    for client in [growers[1], auctioneer] {
+      expect refusal_of(client.delete(paths[5])) == "409 too_late"
+    }
+
+    expect refusal_of(offer(growers[2], "tulip")) == "409 too_late"
+    expect offer(growers[2], "iris").int_at("number") == 9
+    expect catalog_lines().last() == "2 #9 iris cy 06:00:45" and ends_of_sales()[1] == "06:00:55"
+  })
+}
+
+test "a new kind goes to the sale that ends next, while there is one" with scenarios {
+  with_morning(Morning { auctioneer, growers, .. } => {
+    for kind in ["lily", "aster", "peony"] { _ = put_kind(auctioneer, kind, 15) }
+    at("06:00:25")
+    expect call(auctioneer, 8).status() == 201 and ends_of_sales()[1] == "06:00:35"
+    at("06:00:30")
+    _ = enter(growers[0], "lily")
+    expect catalog_lines().last() == "2 #9 lily ann 06:00:35"
+    at("06:00:50")
+    _ = enter(growers[0], "aster")
+    expect catalog_lines()[4] == "1 #10 aster ann 06:01:20"
+    at("06:01:20")
+    expect refusal_of(offer(growers[0], "rose")) == "409 too_late"
+    at("06:01:35")
+    expect refusal_of(offer(growers[0], "peony")) == "409 too_late" and latest_edition() == 3
+  })
+}
+
+test "a held sale still ends at `until` when all of its lots are withdrawn" with scenarios {
+  with_morning(Morning { auctioneer, growers, paths } => {
+    _ = put_kind(auctioneer, "lily", 15)
+    expect hold(auctioneer, 1, on_tuesday("06:30:00")).status() == 201
+    for path in paths[..4] { expect auctioneer.delete(path).status() == 204 }
+    expect ends_of_sales() == ["06:30:00", "06:01:20"]
+
+    (now, line) =
+      each(("05:00:00", "2 #9 lily ann 06:01:20"), ("06:01:20", "1 #9 lily ann 06:30:00"))
+    at(now)
+    _ = enter(growers[0], "lily")
+    expect catalog_lines().has(line)
+  })
+}
+
+test "a sale that breaks down is held, takes a late lot, and goes on" with scenarios {
+  with_morning(Morning { auctioneer, growers, .. } => {
+    standings = ["rose", "tulip", "iris"].map(kind => standings_of(kind))
+    at("06:00:20")
+    expect new_times_of(call(auctioneer, 2)).is_empty()
+    at("06:00:30")
+    expect hold(auctioneer, 1, on_tuesday("06:10:00")).int_at("lot.number") == 3
+    held: List<Text> = [
+      "1 #2 rose bo reached 06:00:20",
+      "1 #3 rose cy 06:10:00",
+      "1 #4 rose dee 06:10:20",
+    ]
+    expect catalog_lines()[1..4] == held
+
+    at("06:05:00")
+    _ = enter(growers[0], "rose")
+    expect catalog_lines()[4] == "1 #9 rose ann 06:10:40"
+    at("06:11:00")
+    expect call(auctioneer, 9).status() == 201 and ends_of_sales()[0] == "06:11:20"
+    expect refusal_of(hold(auctioneer, 1, on_tuesday("06:20:00"))) == "409 no_change"
+    expect lines_of(anonymous().get("{tuesday}/catalog?edition=2"))[1..4] == held
+    expect ["rose", "tulip", "iris"].map(kind => standings_of(kind)) == standings
   })
 }
 

@@ -236,7 +236,7 @@ pub fn State.accept(edit self, date: Date, lot: Lot, now: Moment) -> Entry? {
   }
 
   day = error.found(@days.get(date))
-  day.check_open(now)
+  if day.is_published() { day.check_not_over(now) } else { day.check_open(now) }
   @check_room(date, lot.grower_id)
   if day.is_published() { return @add_late(date, day, lot, now) }
   @drafts.insert((date, lot.id), lot)
@@ -263,7 +263,7 @@ fn State.add_late(edit self, date: Date, day: Day, lot: Lot, now: Moment) -> Ent
   // The unique index would refuse the lot too, but a proof can't see an index that's on disk.
   listed = @entries_on(date)
   if listed.any(entry => entry.lot.id == lot.id) { panic("a late lot has a new id") }
-  entry = catalog.late_entry(listed, lot, kind.seconds_per_lot, day.sale_count, current.number + 1)
+  entry = catalog.late_entry(listed, lot, kind.seconds_per_lot, day.sale_count, current, now)
   @entries.insert((date, entry.number), entry)
   @issue(date, current, :addition, entry.number, now)
   entry
@@ -616,14 +616,14 @@ pub State is saved_state.Stored {
     is_in_time = drafts.all_changes(before.drafts, ((date, _), _, now) => {
       now is none or before.is_open(date, tx.now)
     })
-      and entries.all_changes(before.entries, ((date, _), was, _) => {
-        was is not none or before.is_open(date, tx.now)
+      and entries.all_changes(before.entries, ((date, _), _, _) => {
+        before.days.get(date)?.is_published() == true or before.is_open(date, tx.now)
       })
       and days.all_changes(before.days, (date, _, day) => {
         day?.is_published() != true or before.is_open(date, tx.now)
       })
 
-    kept_is_in_time = tx.keeps_rule("a day closes when its sales begin", is_in_time)
+    kept_is_in_time = tx.keeps_rule("an unpublished day closes at its start", is_in_time)
     proved require kept_is_in_time
 
     // The limit is written out, so that this doesn't share a mistake with the routes.

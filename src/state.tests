@@ -404,6 +404,20 @@ test "a reached lot isn't withdrawn" {
   expect broken == if number == 3 { "" } else { "a supplement's lot is below its sale's last call" }
 }
 
+test "no lot is put above a reached one" {
+  group = each(-1, 0, 1)
+  broken = broken_in(
+    with_call(),
+    saved_state.fake_tx("ann", midnight, access.grower_role),
+    state => {
+      late = state.accept(date, roses_of("ann", "late"), midnight) else panic("it's published")
+      state.entries.put((date, late.number), Entry { ..late, group })
+    },
+  )
+
+  expect broken == if group >= 0 { "" } else { "a supplement's lot is below its sale's last call" }
+}
+
 type Slip = none_at_all | is_in_other_group | runs_late | moves_other_sale | is_backdated
 
 test "a call moves just the pace that it's about" {
@@ -456,17 +470,21 @@ test "a hold keeps the last call, moves a lot, and ends in time" {
   })
 }
 
+// Ann enters a late lot, or else withdraws lot 1.
+fn amend(edit state: State, is_late: Bool) {
+  if is_late {
+    _ = state.accept(date, roses_of("ann", "late"), midnight)
+  } else {
+    state.withdraw(date, 1, midnight)
+  }
+}
+
 test "a late lot or a withdrawal keeps every pace" {
   var before = with_catalog()
   before.hold(date, 1, day.starts_at + 1h, midnight)
   (is_late, forgets) = (each(false, true), each(false, true))
   broken = broken_rule(before, "ann", state => {
-    if is_late {
-      _ = state.accept(date, roses_of("ann", "late"), midnight)
-    } else {
-      state.withdraw(date, 1, midnight)
-    }
-
+    amend(edit state, is_late)
     if forgets {
       _ = state.supplements.update((date, 2), saved => { saved.paces = Map() })
     }
@@ -503,11 +521,11 @@ test "calls begin at the start, and end 24 hours later" {
 }
 
 test "a catalog closes 24 hours after the start" {
-  since = each(0s, 24h - 1ms, 24h)
+  (since, is_late) = (each(0s, 24h - 1ms, 24h), each(false, true))
   tx = saved_state.fake_tx("ann", day.starts_at + since, access.grower_role)
 
   // The edit is told an earlier time, as if its route had forgotten to look.
-  broken = broken_in(with_catalog(), tx, state => state.withdraw(date, 1, midnight))
+  broken = broken_in(with_catalog(), tx, state => amend(edit state, is_late))
   expect broken
     == if since < 24h {
       ""
@@ -516,20 +534,19 @@ test "a catalog closes 24 hours after the start" {
     }
 }
 
-type Deed = draft | add_late | publish_nothing
+type Deed = draft | publish_nothing
 
-test "a day closes when its sales begin" {
+test "an unpublished day closes at its start" {
   (deed, now) = (each(Deed.all), each(day.starts_at - 1ms, day.starts_at))
   role = if deed is :publish_nothing { access.auctioneer_role } else { access.grower_role }
-  before = if deed is :draft | :publish_nothing { with_roses() } else { with_catalog() }
 
   // The edit is told an earlier time, as if its route had forgotten to look.
-  broken = broken_in(before, saved_state.fake_tx("ann", now, role), state => match deed {
-    :draft | :add_late => _ = state.accept(date, roses_of("ann", "new"), midnight)
+  broken = broken_in(with_roses(), saved_state.fake_tx("ann", now, role), state => match deed {
+    :draft => _ = state.accept(date, roses_of("ann", "new"), midnight)
     :publish_nothing => state.publish(date, Interest(), midnight)
   })
 
-  expect broken == if now < day.starts_at { "" } else { "a day closes when its sales begin" }
+  expect broken == if now < day.starts_at { "" } else { "an unpublished day closes at its start" }
 }
 
 test "a day is published at most 168 hours before its start" {
