@@ -1038,6 +1038,21 @@ fn ends_of_sales(day: Str = tuesday) -> List<Text> {
   sales.map(sale => Text(sale.at("ends_at").text()[11..19]))
 }
 
+// Returns each sale on the board as its last call, its groups and its end.
+fn board_lines(day: Str = tuesday) -> List<Text> {
+  json.parse(anonymous().get("{day}/board").body).at("sales").items().map(sale => {
+    var parts = List<Text>()
+    if sale.at("last_called").opt_int() is some(number) { parts.push("#{number}") }
+    for group in sale.at("groups").items() {
+      span = ["starts_at", "ends_at"].map(field => Text(group.at(field).text()[11..19])).join("-")
+      parts.push("{group.at("lots").int()} {group.at("kind").text()} {span}")
+    }
+
+    parts.push("ends {sale.at("ends_at").text()[11..19]}")
+    parts.join(", ")
+  })
+}
+
 fn latest_edition() -> Int { anonymous().get("{tuesday}/catalog").int_at("edition") }
 
 test "a call puts back a sale that runs slow" with scenarios {
@@ -1073,6 +1088,15 @@ test "a call puts back a sale that runs slow" with scenarios {
     for number in [1, 2] {
       expect refusal_of(call(auctioneer, number)) == "409 too_late"
     }
+
+    expect anonymous().get("{tuesday}/board").body
+      == `{"edition":1,"sales":[{"sale":1,"last_called":2,"ends_at":"2027-03-02T06:01:50.000Z",`
+        + `"groups":[{"kind":"rose","lots":2,`
+        + `"starts_at":"2027-03-02T06:01:10.000Z","ends_at":"2027-03-02T06:01:50.000Z"}]},`
+        + `{"sale":2,"ends_at":"2027-03-02T06:01:20.000Z","groups":[{"kind":"tulip","lots":2,`
+        + `"starts_at":"2027-03-02T06:00:00.000Z","ends_at":"2027-03-02T06:01:00.000Z"},`
+        + `{"kind":"iris","lots":2,`
+        + `"starts_at":"2027-03-02T06:01:00.000Z","ends_at":"2027-03-02T06:01:20.000Z"}]}]}`
   })
 }
 
@@ -1250,6 +1274,7 @@ test "a sale that runs ahead takes late lots only below the call" with scenarios
     expect refusal_of(offer(growers[2], "tulip")) == "409 too_late"
     expect offer(growers[2], "iris").int_at("number") == 9
     expect catalog_lines().last() == "2 #9 iris cy 06:00:45" and ends_of_sales()[1] == "06:00:55"
+    expect board_lines()[1] == "#7, 2 iris 06:00:35-06:00:55, ends 06:00:55"
   })
 }
 
@@ -1305,9 +1330,29 @@ test "a sale that breaks down is held, takes a late lot, and goes on" with scena
     expect catalog_lines()[4] == "1 #9 rose ann 06:10:40"
     at("06:11:00")
     expect call(auctioneer, 9).status() == 201 and ends_of_sales()[0] == "06:11:20"
+    expect board_lines()[0] == "#9, ends 06:11:20"
     expect refusal_of(hold(auctioneer, 1, on_tuesday("06:20:00"))) == "409 no_change"
     expect lines_of(anonymous().get("{tuesday}/catalog?edition=2"))[1..4] == held
     expect ["rose", "tulip", "iris"].map(kind => standings_of(kind)) == standings
+  })
+}
+
+test "only a published day has a board, which time alone doesn't change" with scenarios {
+  with_morning(Morning { auctioneer, paths, .. } => {
+    expect anonymous().get("/days/2027-03-03/board").status() == 404
+    wednesday = open_day(auctioneer, 3)
+    expect refusal_of(anonymous().get("{wednesday}/board")) == "404 not_published"
+    _ = publish(auctioneer, wednesday)
+    expect board_lines(wednesday) == ["ends 06:00:00", "ends 06:00:00"]
+
+    for i in [0, 4, 5] { expect auctioneer.delete(paths[i]).status() == 204 }
+    catalog = anonymous().get("{tuesday}/catalog").body
+    for since in [-1h, 30s, 1h, 48h] {
+      set_clock(on_tuesday("06:00:00") + since)
+      expect anonymous().get("{tuesday}/catalog").body == catalog
+      expect board_lines()
+        == ["3 rose 06:00:00-06:01:00, ends 06:01:00", "2 iris 06:00:00-06:00:20, ends 06:00:20"]
+    }
   })
 }
 
@@ -1522,6 +1567,7 @@ test "each route keeps members apart" with scenarios {
     :shared("GET /days"),
     :shared("GET /days/:date"),
     :shared("GET /days/:date/catalog"),
+    :shared("GET /days/:date/board"),
     :shared("GET /days/:date/supplements/*"),
   ])
 }
