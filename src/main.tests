@@ -1373,22 +1373,24 @@ type Actions = List<Action> where it.size <= 30
 
 fn day_path(day: Int) -> Text { "/days/2027-03-0{day + 2}" }
 
+// Returns each line that has a time, as `new_times_of` writes it.
+fn times_in(lines: [Text]) -> List<Text> {
+  timed = lines.filter(line => line.contains(":"))
+  timed.map(line => "{line.words().list()[1]} {line.last_bytes(8)}")
+}
+
 // If the day's lines have changed, its latest supplement has to give just the times that are new.
 fn expect_new_times(day: Int, earlier: [Text], lines: [Text]) {
   if lines == earlier { return }
   edition = anonymous().get("{day_path(day)}/supplements").int_at("supplements.size")
-  supplement = json.parse(anonymous().get("{day_path(day)}/supplements/{edition}").body)
-  given = supplement.at("new_times").items().map(row => {
-    "#{row.at("number").int()} {row.at("estimated_at").text()[11..19]}"
-  })
-
-  retimed = lines.filter(line => not earlier.has(line) and not line.ends_with("withdrawn"))
-  expect given == retimed.map(line => "{line.words().list()[1]} {line.last_bytes(8)}")
+  given = new_times_of(anonymous().get("{day_path(day)}/supplements/{edition}"))
+  expect given == times_in(lines).filter(line => not times_in(earlier).has(line))
 }
 
 fn enter_in_both(edit plain: Model, client: TestClient, day: Int, grower: Grower, flower: Flower) {
   earlier = plain.lines(day)
-  plain.enter(Offer { path: enter(client, flower.name, day_path(day)), day, grower, flower })
+  path = enter(client, flower.name, day_path(day))
+  expect plain.enter(Offer { path, day, grower, flower }) == ""
   expect_new_times(day, earlier, plain.lines(day))
 }
 
@@ -1470,6 +1472,7 @@ fn expect_same_catalog(plain: Model, day: Int, edit issued: Map<Text, Text>) {
   expect lines_of(catalog) == plain.lines(day)
   expect [0, 1].map(sale => Text(catalog.text_at("sales.{sale}.ends_at")[11..19]))
     == plain.ends(day)
+  expect board_lines(day_path(day)) == plain.board(day)
 
   edition = catalog.int_at("edition")
   _ = issued.get_or_insert("{day_path(day)}/catalog?edition={edition}", catalog.body)
@@ -1517,6 +1520,95 @@ test "the times agree with a plain model as the kinds change" (rounds: Rounds) w
   }
 
   with_server(() => compare_with_model(actions))
+}
+
+// Times go in tens of seconds, as the kinds' do, so that they often tie.
+type Tens = Int where 0 <= it <= 7
+type SaleIndex = Int where 0 <= it <= 1
+
+// A u8 picks one of the listed lots.
+type Request =
+  | late(Grower, Flower)
+  | withdraw(u8, by_auctioneer: Bool)
+  | call(u8)
+  | hold(SaleIndex, ahead: Tens)
+
+data Step { request: Request, then_wait: Tens }
+type Steps = List<Step> where it.size <= 25
+type Drafts = List<(Grower, Flower)> where it.size <= 6
+
+// Sends a request about Tuesday, and returns its reply and the model's code for it.
+fn send_to_both(
+  edit plain: Model,
+  auctioneer: TestClient,
+  clients: [TestClient],
+  request: Request,
+) -> (Reply, Text) {
+  match request {
+    :late(grower, flower) => {
+      reply = offer(clients[Int(grower)], flower.name)
+      path = if reply.status() == 201 { "{tuesday}/lots/{reply.text_at("id")}" } else { "" }
+      (reply, plain.enter(Offer { path, day: 0, grower, flower }))
+    }
+    :withdraw(pick, by_auctioneer) => {
+      picked = Int(pick) % plain.offers.size
+      client = if by_auctioneer { auctioneer } else { clients[Int(plain.offers[picked].grower)] }
+      (client.delete(plain.offers[picked].path), plain.withdraw(picked, by_auctioneer))
+    }
+    :call(pick) => {
+      picked = Int(pick) % plain.offers.size
+      number = plain.offers[picked].number else panic("it's listed")
+      (call(auctioneer, number), plain.call(picked))
+    }
+    :hold(sale, ahead) => {
+      until = plain.now + ahead * 10
+      reply = hold(auctioneer, sale + 1, on_tuesday("06:00:00") + until * 1s)
+      if reply.status() == 201 {
+        expect new_times_of(reply)[0].starts_with("#{reply.int_at("lot.number")} ")
+      }
+
+      (reply, plain.hold(sale, until))
+    }
+  }
+}
+
+test "a morning of calls, holds and changes agrees with a plain model" (
+  drafts: Drafts,
+  steps: Steps,
+) with scenarios {
+  set_time_limit(5m)
+  with_server(() => {
+    auctioneer = open_tuesday()
+    clients = Grower.all.map(grower => admit_grower(auctioneer, grower.name))
+    var plain = Model {}, issued = Map<Text, Text>(), edition = 0
+    for action in [Action.all_enter(0, :rose)]
+        + drafts.map(((grower, flower)) => Action.enter(0, grower, flower)) {
+      act(edit plain, auctioneer, clients, action)
+    }
+
+    act(edit plain, auctioneer, clients, :publish(0))
+    expect_same_catalog(plain, 0, edit issued)
+
+    // It begins just before the start, and tries its first few requests again once the day is over.
+    plain.now = -30
+    for i, Step { request, then_wait } in steps + steps.first_items(3) {
+      if i == steps.size { plain.now = 86_400 }
+      set_clock(on_tuesday("06:00:00") + plain.now * 1s)
+      earlier = plain.lines(0)
+      (reply, code) = send_to_both(edit plain, auctioneer, clients, request)
+      expect code == if reply.status() is 201 | 204 { "" } else { reply.text_at("error") }
+      if code == "" { edition += 1 }
+      expect anonymous().get("{tuesday}/board").int_at("edition") == edition
+      expect_new_times(0, earlier, plain.lines(0))
+      expect_same_catalog(plain, 0, edit issued)
+      expect_same_standings(plain)
+      plain.now += then_wait * 10
+    }
+
+    kill()
+    start([])
+    for path, body in issued { expect anonymous().get(path).body == body }
+  })
 }
 
 // One customer is one member. The two tests below find each route by themselves.

@@ -15,15 +15,20 @@ pub data Offer {
   seconds: Int = 0,
   is_late: Bool = false,
   is_withdrawn: Bool = false,
+  is_reached: Bool = false,
+  called_at: Int? = none,
 }
 
 // `offers` are in the order of their entry. `catalogs` has each published day's two sales, as
 // positions in `offers`. `last_led` has each line of the standings, with a day, or -1 for never.
+// Times are in seconds from their day's start. Only the first day is ever called, held or begun.
 pub data Model {
   seconds_per_lot: [Int; 3] = [60, 30, 20],  // by flower
   offers: List<Offer> = [],
   catalogs: Map<Int, List<List<Int>>> = Map(),
   last_led: Map<(Flower, Grower), Int> = Map(),
+  now: Int = -3600,
+  runs_from: [Int; 2] = [0, 0],  // by sale
 }
 
 // Adds up how far a grower is behind, in millionths of a place, from the catalogs as they stand.
@@ -78,50 +83,135 @@ pub fn Model.publish(edit self, day: Int, layout: [List<Flower>]) {
   @catalogs[day] = sales
 }
 
-fn Model.seconds(self, at: Int) -> Int {
-  if @offers[at].is_withdrawn { 0 } else { @offers[at].seconds }
+fn Model.is_to_come(self, at: Int) -> Bool {
+  not @offers[at].is_withdrawn and not @offers[at].is_reached
 }
 
-pub fn Model.enter(edit self, take offer: Offer) {
+// When the lot in this place would begin, in one of a published day's sales.
+fn Model.time_at(self, day: Int, sale: Int, place: Int) -> Int {
+  above = @sale(day, sale)[..place].filter(at => @is_to_come(at))
+  (if day == 0 { @runs_from[sale] } else { 0 }) + above.sum(at => @offers[at].seconds)
+}
+
+fn Model.sale(self, day: Int, sale: Int) -> List<Int> {
+  (@catalogs.get(day) else panic("it's published"))[sale]
+}
+
+fn Model.end(self, day: Int, sale: Int) -> Int { @time_at(day, sale, @sale(day, sale).size) }
+
+// Returns a listed lot's sale, and its place in that.
+fn Model.find(self, at: Int) -> (Int, Int) {
+  places = [0, 1].filter_map(sale => (sale, try @sale(@offers[at].day, sale).find(at)))
+  places[0]
+}
+
+fn Model.is_over(self) -> Bool { @now >= 86_400 }
+
+// Each of a member's requests returns the code that it's refused with, or "" if it isn't.
+pub fn Model.enter(edit self, take offer: Offer) -> Text {
   if @catalogs.get(offer.day) is some(published) {
     var sales = copy published
     offer.number = sales.sum(sale => sale.size) + 1
     offer.seconds = @seconds_per_lot[Int(offer.flower)]
     offer.is_late = true
-    if sales.find_where(sale => sale.any(at => @offers[at].flower == offer.flower)) is some(i) {
-      last = sales[i].find_last_where(at => @offers[at].flower == offer.flower) else panic("found")
-      sales[i].insert(last + 1, @offers.size)
-    } else {
-      lengths = sales.map(sale => sale.sum(at => @seconds(at)))
-      sales[if lengths[0] <= lengths[1] { 0 } else { 1 }].push(@offers.size)
+    running = [0, 1].filter(sale => @end(offer.day, sale) > @now)
+    i = sales.find_where(sale => sale.any(at => @offers[at].flower == offer.flower))
+      else running.sorted_by(sale => @end(offer.day, sale)).first().map(sale => sale)
+      else return "too_late"
+    last = sales[i].find_last_where(at => @offers[at].flower == offer.flower)
+    place = last.map(at => at + 1) else sales[i].size
+    if @is_over()
+        or sales[i][place..].any(at => @offers[at].is_reached)
+        or @time_at(offer.day, i, place) <= @now {
+      return "too_late"
     }
 
+    sales[i].insert(place, @offers.size)
     @catalogs[offer.day] = sales
   }
 
   @offers.push(offer)
+  ""
+}
+
+// This is for a listed lot.
+pub fn Model.withdraw(edit self, at: Int, by_auctioneer: Bool) -> Text {
+  (sale, place) = @find(at)
+  if @is_over() or @offers[at].is_reached { return "too_late" }
+  if @offers[at].is_withdrawn { return "withdrawn" }
+  if not by_auctioneer and @time_at(@offers[at].day, sale, place) <= @now { return "too_late" }
+  @offers[at].is_withdrawn = true
+  ""
+}
+
+pub fn Model.call(edit self, at: Int) -> Text {
+  if @now < 0 { return "too_early" }
+  if @is_over() or @offers[at].is_reached { return "too_late" }
+  if @offers[at].is_withdrawn { return "withdrawn" }
+  (sale, place) = @find(at)
+  for above in @sale(0, sale)[..place + 1] {
+    @offers[above].is_reached = not @offers[above].is_withdrawn
+    @offers[above].called_at = if above == at { @now } else { none }
+  }
+
+  @runs_from[sale] = @now + @offers[at].seconds
+  ""
+}
+
+pub fn Model.hold(edit self, sale: Int, until: Int) -> Text {
+  if @is_over() { return "too_late" }
+  if until <= @now or until < 0 or until >= 86_400 { return "bad_until" }
+  (lines, from) = (@lines(0), @runs_from[sale])
+  @runs_from[sale] = until
+  if @lines(0) != lines { return "" }
+  @runs_from[sale] = from
+  "no_change"
 }
 
 // The sales begin at 06:00.
-fn Model.time_after(self, sold: [Int]) -> Text {
-  since = sold.sum(at => @seconds(at))
-  [6 + since / 3600, since / 60 % 60, since % 60].map(n => n.zero_pad(2)).join(":")
+fn time_of_day(since: Int) -> Text {
+  [(6 + since / 3600) % 24, since / 60 % 60, since % 60].map(n => n.zero_pad(2)).join(":")
 }
 
-pub fn Model.ends(self, day: Int) -> List<Text> {
-  (@catalogs.get(day) else []).map(sale => @time_after(sale))
-}
+pub fn Model.ends(self, day: Int) -> List<Text> { [0, 1].map(sale => time_of_day(@end(day, sale))) }
 
 // Each line is as `lines_of` in main.tests writes it.
 pub fn Model.lines(self, day: Int) -> List<Text> {
   var lines = List<Text>()
   for i, sale in @catalogs.get(day) else [] {
     for place, at in sale {
-      Offer { number, flower, grower, is_withdrawn, .. } = @offers[at]
-      shown = if is_withdrawn { "withdrawn" } else { @time_after(sale[..place]) }
+      Offer { number, flower, grower, is_withdrawn, is_reached, called_at, .. } = @offers[at]
+      shown = if is_withdrawn {
+        "withdrawn"
+      } else if called_at is some(since) {
+        "reached {time_of_day(since)}"
+      } else if is_reached {
+        "reached"
+      } else {
+        time_of_day(@time_at(day, i, place))
+      }
+
       lines.push("{i + 1} #{number else panic("it's listed")} {flower.name} {grower.name} {shown}")
     }
   }
 
   lines
+}
+
+// Each sale is as `board_lines` in main.tests writes it.
+pub fn Model.board(self, day: Int) -> List<Text> {
+  [0, 1].map(i => {
+    sale = @sale(day, i)
+    called = sale.filter(at => @offers[at].called_at is not none)
+    var parts = called.map(at => "#{@offers[at].number else panic("it's listed")}")
+    to_come = sale.filter(at => @is_to_come(at))
+    for flower, lots in to_come.group_by(at => @offers[at].flower) {
+      from = @time_at(day, i, @find(lots[0]).1)
+      to = from + lots.sum(at => @offers[at].seconds)
+      parts.push("{lots.size} {flower.name} {time_of_day(from)}-{time_of_day(to)}")
+    }
+
+    parts.push("ends {time_of_day(@end(day, i))}")
+    parts.join(", ")
+  })
 }
