@@ -1356,6 +1356,61 @@ test "only a published day has a board, which time alone doesn't change" with sc
   })
 }
 
+test "a call that races a withdrawal and a late lot never has either above it" with scenarios {
+  with_morning(Morning { auctioneer, growers, paths } => {
+    at("06:00:05")
+    replies = simulate(only: [], () => tasks.map_index(5, i => match i {
+      0 | 1 => call(auctioneer, 7)
+      2 => growers[1].delete(paths[5])
+      3 => offer(growers[2], "tulip")
+      else => hold(auctioneer, 1, on_tuesday("06:10:00"))
+    }))
+
+    expect replies[..2].map(reply => reply.status()).sorted() == [201, 409]
+    supplements =
+      json.parse(anonymous().get("{tuesday}/supplements").body).at("supplements").items()
+    changes =
+      supplements.map(row => Text(row.at("change").text())).filter(change => change != "hold")
+    expect changes.last() == "call" and latest_edition() == changes.size + 1
+
+    (is_withdrawn, is_added) = (changes.has("withdrawal"), changes.has("addition"))
+    expect replies[2].status() == if is_withdrawn { 204 } else { 409 }
+    expect replies[3].status() == if is_added { 201 } else { 409 }
+    var lines: List<Text> = ["2 #5 tulip ann reached"]
+    lines.push(if is_withdrawn { "2 #6 tulip bo withdrawn" } else { "2 #6 tulip bo reached" })
+    if is_added { lines.push("2 #9 tulip cy reached") }
+    expect catalog_lines()[4..]
+      == lines + ["2 #7 iris ann reached 06:00:05", "2 #8 iris bo 06:00:15"]
+    expect board_lines()[0] == "4 rose 06:10:00-06:11:20, ends 06:11:20"
+  })
+}
+
+fn call_and_hold(auctioneer: TestClient) -> List<Reply> {
+  [
+    call(with_key(auctioneer, "call"), 2),
+    hold(with_key(auctioneer, "hold"), 2, on_tuesday("09:00:00")),
+  ]
+}
+
+test "whatever fails, an answered call or hold is kept and a retry adds nothing" with scenarios {
+  set_time_limit(5m)
+  with_morning(Morning { auctioneer, .. } => {
+    // Waiting would move the rows into files. The store stops any request that then fails to read
+    // one, as it's meant to, but a simulation takes that for a panic.
+    move_clock(21h)
+    replies = simulate(() => call_and_hold(auctioneer))
+    retries = call_and_hold(auctioneer)
+    for i, retry in retries {
+      expect retry.status() == 201
+      expect anonymous().get("{tuesday}/supplements/{retry.int_at("edition")}").body == retry.body
+      if replies[i].end is :status(201) { expect replies[i].body == retry.body }
+    }
+
+    expect latest_edition() == 2 and catalog_lines()[0] == "1 #1 rose ann reached"
+    expect ends_of_sales()[1] == "09:01:20"
+  })
+}
+
 // These are the 2nd to the 4th of March.
 type DayIndex = Int where 0 <= it <= 2
 
@@ -1528,7 +1583,7 @@ type SaleIndex = Int where 0 <= it <= 1
 
 // A u8 picks one of the listed lots.
 type Request =
-  | late(Grower, Flower)
+  | late(Grower, Flower, slowness: Tens)
   | withdraw(u8, by_auctioneer: Bool)
   | call(u8)
   | hold(SaleIndex, ahead: Tens)
@@ -1545,7 +1600,8 @@ fn send_to_both(
   request: Request,
 ) -> (Reply, Text) {
   match request {
-    :late(grower, flower) => {
+    :late(grower, flower, slowness) => {
+      act(edit plain, auctioneer, clients, :retime(flower, 10 + slowness * 10))
       reply = offer(clients[Int(grower)], flower.name)
       path = if reply.status() == 201 { "{tuesday}/lots/{reply.text_at("id")}" } else { "" }
       (reply, plain.enter(Offer { path, day: 0, grower, flower }))
