@@ -66,6 +66,31 @@ spec fn late_lots_go_last(before: State, after: State) -> Bool {
   }
 }
 
+// Whether this entry's place is at or above its sale's last call, as of that supplement.
+spec fn has_passed(supplement: Supplement?, entry: Entry) -> Bool {
+  supplement?.paces.get(entry.sale)?.last_call is some(call)
+    and (entry.group, entry.number) <= (call.group, call.number)
+}
+
+// No lot is added or withdrawn in a place that the latest edition has passed, and each new edition
+// has passed that place too.
+spec fn keeps_reached(before: State, after: State) -> Bool {
+  every key: (Date, Int) {
+    every latest: Int {
+      if before.has_published(key.0)
+          and latest == before.supplements.count_in(:under(key.0))
+          and after.entries.row(key) is some(entry)
+          and has_passed(before.supplements.row((key.0, latest)), entry) {
+        identical(before.entries.row(key), some(entry)) and every edition: Int {
+          before.supplements.row((key.0, edition)) is not none
+            or after.supplements.row((key.0, edition)) is none
+            or has_passed(after.supplements.row((key.0, edition)), entry)
+        }
+      }
+    }
+  }
+}
+
 // When a day is published, each of its drafts gets an entry.
 spec fn loses_no_draft(before: State, after: State) -> Bool {
   every key: (Date, Text) {

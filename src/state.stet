@@ -292,7 +292,7 @@ pub fn State.call(edit self, date: Date, lot_number: Int, now: Moment) {
   var current = @current(date, day)
   check_to_come(current, entry)
   current.paces[entry.sale] = Pace {
-    last_call: Call { group: entry.group, number: entry.number, at: now },
+    last_call: Call { group: entry.group, number: lot_number, at: now },
     next_at: now + Duration.from_seconds(entry.seconds),
   }
 
@@ -313,12 +313,15 @@ pub fn State.hold(edit self, date: Date, sale: Int, until: Moment, now: Moment) 
   // The lots run back to back, so they all move if the first one does.
   var current = @current(date, day)
   pace = current.pace(sale)
-  to_come = @entries_on(date).filter(entry => entry.sale == sale and current.is_to_come(entry))
+  to_come = @entries_on(date).filter(
+    entry => entry.sale == sale and entry.withdrawn_in is none and not pace.has_passed(entry)
+  )
   if to_come.is_empty() or until == pace.next_at {
     fail error.conflict("That hold would move no lot.", code: "no_change")
   }
 
   first = to_come.min_by(entry => (entry.group, entry.number)) else panic("it isn't empty")
+  if @entries.get((date, first.number)) != first { panic("each entry is under its own number") }
   current.paces[sale] = Pace { ..pace, next_at: until }
   @issue(date, current, :hold, first.number, now)
 }
@@ -424,7 +427,7 @@ fn sets_pace(supplement: Supplement, entry: Entry, take earlier: Paces, now: Mom
     :call => {
       if supplement.issued_at != now { return false }
       earlier[entry.sale] = Pace {
-        last_call: Call { group: entry.group, number: entry.number, at: now },
+        last_call: Call { group: entry.group, number: supplement.lot_number, at: now },
         next_at: now + Duration.from_seconds(entry.seconds),
       }
     }
@@ -683,6 +686,7 @@ pub State is saved_state.Stored {
       proved require if before.is_sound() { loses_no_draft(before, after) }
       proved require if before.is_sound() { keeps_rotation(before, after) }
       proved require if before.is_sound() { late_lots_go_last(before, after) }
+      proved require if before.is_sound() { keeps_reached(before, after) }
     }
   }
 }
