@@ -1,5 +1,7 @@
 // Runs the largest day that the limits allow through the built server, on real sockets and files.
 // It starts in an empty folder, with the program's path in PROGRAM and its address in URL.
+// It calls the last CALLS_PER_SALE lots of each sale, which slow/call_every_lot.sh raises.
+// minute.
 import exec
 import json { Json }
 import settings
@@ -11,9 +13,13 @@ data Login is Json { name: Text, password: Text }
 data Session is Json { token: Text }
 data Offer is Json { kind: Text, description: Text, stems: Int }
 data Accepted is Json { id: Text, number: Int? }
-data Listed is Json { number: Int, stems: Int, withdrawn: Bool }
+data Listed is Json { number: Int, stems: Int, withdrawn: Bool, reached: Bool }
 data Sale is Json { lots: List<Listed> }
 data Catalog is Json { edition: Int, sales: List<Sale> }
+data Group is Json { lots: Int }
+data SaleInBrief is Json { last_called: Int?, groups: List<Group> }
+data Board is Json { sales: List<SaleInBrief> }
+data Issued is Json { lot: Listed }
 data Standing is Json { grower: Text, behind: F64 }
 data Standings is Json { standings: List<Standing> }
 
@@ -76,21 +82,50 @@ fn enter(growers: [web.Client], date: time.Date, i: Int) -> Accepted {
 
 fn lots_of(catalog: Catalog) -> List<Listed> { catalog.sales.flat_map(sale => sale.lots) }
 
+fn set_start(auctioneer: web.Client, date: time.Date, starts_at: Moment) {
+  day = json.object().put("starts_at", "{starts_at}").put("sales", 20).finish()
+  put(auctioneer, "/days/{date}", day)
+}
+
+// Holds each sale, and then calls it to its end.
+fn run_sales(auctioneer: web.Client, date: time.Date) {
+  call_count = Env.get("CALLS_PER_SALE")?.to_int() else 5
+  for i, sale in auctioneer.get_json<Catalog>("/days/{date}/catalog").sales {
+    numbers = sale.lots.filter(lot => not lot.withdrawn).map(lot => lot.number)
+    hold = json.object().put("sale", i + 1).put("until", "{Clock.now() + 1h}").finish()
+    if auctioneer.post_json<Issued>("/days/{date}/holds", hold).lot.number != numbers[0] {
+      panic("a hold's lot isn't the first")
+    }
+
+    brief = auctioneer.get_json<Board>("/days/{date}/board").sales[i]
+    if brief.groups.sum(group => group.lots) != numbers.size { panic("the board misses a lot") }
+    for number in numbers.last_items(call_count) {
+      call = json.object().put("number", number).finish()
+      _ = auctioneer.post_json<Issued>("/days/{date}/calls", call)
+    }
+
+    ended = auctioneer.get_json<Board>("/days/{date}/board").sales[i]
+    if ended != SaleInBrief { last_called: numbers.last(), groups: [] } {
+      panic("a sale hasn't ended")
+    }
+  }
+
+  lots = lots_of(auctioneer.get_json<Catalog>("/days/{date}/catalog"))
+  if lots.any(lot => lot.reached == lot.withdrawn) { panic("the wrong lots are reached") }
+}
+
 fn main() {
   url = settings.url("URL") else panic("URL isn't set")
   var server = start()
   auctioneer = signed_in(url, "/login", "auctioneer")
   growers = set_up(url, auctioneer)
-  starts_at = Clock.now() + 24h
-  date = time.date(starts_at)
-  put(
-    auctioneer,
-    "/days/{date}",
-    json.object().put("starts_at", "{starts_at}").put("sales", 20).finish(),
-  )
+  date = time.date(Clock.now())
+  set_start(auctioneer, date, Clock.now() + 1h)
 
   drafts = tasks.map_index(lot_count - 1, max_tasks: 16, i => enter(growers, date, i))
   preview = auctioneer.get_json<Catalog>("/days/{date}/preview")
+  starts_at = Clock.now() + 5s
+  set_start(auctioneer, date, starts_at)
   _ = auctioneer.request("/days/{date}/publish", web.Request { method: "POST" })
   if enter(growers, date, lot_count - 1).number != lot_count {
     panic("the late lot's number is wrong")
@@ -100,6 +135,9 @@ fn main() {
   for i in [0, 200, 400] {
     _ = auctioneer.request("/days/{date}/lots/{drafts[i].id}", web.Request { method: "DELETE" })
   }
+
+  while Clock.now() < starts_at { _ = tasks.sleep(100ms) }
+  run_sales(auctioneer, date)
 
   _ = exec.stop(server, :kill, 0s)
   server = start()
@@ -127,6 +165,7 @@ fn main() {
   if numbers != lots_of(preview).map(lot => lot.number) { panic("a supplement changed the order") }
 
   _ = auctioneer.get("/days/{date}/supplements/2")
+  _ = auctioneer.get("/days/{date}/supplements")
   _ = auctioneer.get("/days/{date}/lots")
   if exec.stop(server, :term, 10s) is not :exited(0) { panic("the server didn't stop cleanly") }
 }
