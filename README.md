@@ -5,7 +5,9 @@ lots overnight. When the auctioneer publishes, the service groups the lots by ki
 groups across simultaneous sales, tries not to sell kinds that the same buyers follow at the same
 time, and rotates the growers through each group's early places. After that, each late lot and each
 withdrawal is a supplement with new estimated times, and a grower who withdraws from a group no
-longer counts in that day's rotation. NOTES.md has the rules.
+longer counts in that day's rotation. While the sales run, the auctioneer keeps the times true by
+calling the lot that's on the clock, or holding a sale, and a board shows how far each sale has got.
+NOTES.md has the rules.
 
 ## Running it
 
@@ -32,9 +34,16 @@ its password. `POST /password` does. In another shell:
     curl -X POST $api/days/$day/publish -H "$auctioneer"
     curl $api/days/$day/lots -H "$ann" --json '{"kind": "rose", "description": "Avalanche, 50 cm", "stems": 200}'
     curl $api/days/$day/supplements/1
+    curl $api/days/$day/holds -H "$auctioneer" --json "{\"sale\": 1, \"until\": \"${day}T06:30:00Z\"}"
     curl $api/days/$day/catalog
+    curl $api/days/$day/board
 
 Take care with these:
+- **Between calls the service only has its estimates, so call a sale that runs ahead often.** Until
+  then, a grower can withdraw a lot that has been sold, or get a late lot a place that has gone by.
+- **A call should come before a hold.** A hold moves every lot that isn't reached, even one that has
+  been sold, and its grower could then withdraw it. So first call the lot that was on the clock.
+- **A call can't be taken back.** A mistyped number reaches every lot down to that one.
 - **Made-up accounts can sway the layout.** Anyone can join, nothing caps the accounts, and
   everyone's follows count alike. A few can outweigh a real buyer, and put that buyer's kinds on
   sale together.
@@ -59,7 +68,10 @@ Take care with these:
 | `DELETE /days/:date/lots/:id` | its grower, auctioneer | Removes a draft, or withdraws a published lot by a supplement |
 | `GET /days/:date/preview` | auctioneer | The catalog that publishing now would give |
 | `POST /days/:date/publish` | auctioneer | Publishes edition 0, at most 168 hours before the start |
-| `GET /days/:date/catalog` | anyone | Each sale's lots in order, with times. `?edition=n` is as of supplement n |
+| `POST /days/:date/calls` | auctioneer | `{number}` is on the clock now, so it and the lots above it are `reached`. Gives the supplement |
+| `POST /days/:date/holds` | auctioneer | `{sale, until}` runs that sale's unreached lots from `until`. Gives the supplement |
+| `GET /days/:date/catalog` | anyone | Each sale's lots in order, with times and `reached`. `?edition=n` is as of supplement n |
+| `GET /days/:date/board` | anyone | The `edition`, and each sale's `last_called`, `ends_at` and the `groups` still to come |
 | `GET /days/:date/supplements` | anyone | The supplements, or with `?after=n` just the newer ones |
 | `GET /days/:date/supplements/:edition` | anyone | The lot, the line that it `follows`, and all the `new_times` |
 
@@ -69,9 +81,12 @@ in with the new password.
 
 The limits are 200 kinds, 20 sales and 10,000 lots in a day, 500 lots for a grower in a day, and 50
 kinds followed. A lot takes 1 to 600 seconds, and has up to 200 characters and a million stems.
+A call, a hold, a withdrawal or a late lot gets 409 `too_late` from 24 hours after the start.
 Publishing a day whose start is more than 168 hours (a week) away gets 409 `too_early`.
 Publishing a full day takes from half a second to two, and other writes wait for it. They also wait
 for a withdrawal that settles a group afresh, which takes up to a tenth of a second on a full day.
+On such a day a call, a hold or the board takes about 10 ms, however many calls came before it, or
+up to 50 ms if all of the lots are in one sale.
 
 ## What's checked, and how
 
@@ -93,12 +108,19 @@ for a withdrawal that settles a group afresh, which takes up to a tenth of a sec
   difference between settling that group with them and without, among the growers who count, in
   their published order. No line comes or goes, and no `last_led` changes. Nothing else moves the
   standings.
-- Each late lot and each withdrawal from a catalog has a supplement, and each supplement stands for
-  one of those. A new supplement takes the next edition.
+- Each late lot and each withdrawal from a catalog has a supplement. Each supplement stands for one
+  of those, a call of a listed lot, or a hold that moves one. A new one takes the next edition.
+- Once a call has passed a place in a sale, later editions have passed it too, and no lot there is
+  withdrawn, added or called.
+- Only the auctioneer calls or holds. A call saves its lot and its time, and has the next lot begin
+  when that one's seconds are up. A hold keeps the last call, and ends in the future, within the 24
+  hours from the start. Neither touches another sale, and no other supplement changes a sale's last
+  call or the time from which its unreached lots run.
 - Only an admitted grower enters or edits a lot, and only their own. Only they or the auctioneer
   withdraw it, and only a member changes what they follow. Who the caller is comes from the library.
-- Once a day's start has passed, no lot is entered or edited, and its catalog isn't published or
-  changed. The auctioneer can reopen a day that isn't published, by moving its start.
+- Once an unpublished day's start has passed, no lot is entered or edited, and it isn't published.
+  The auctioneer can reopen it, by moving its start.
+- No lot is called before its day's start, and no catalog changes from 24 hours after it.
 - No day is published while its start is more than 168 hours away.
 
 These proofs say what a route may save. That a valid request is accepted, and saves what it asked
@@ -109,11 +131,13 @@ keeps, so they don't cover data that was edited some other way.
 
 **Proved of what's shown**
 - An edition's running order has just the lots added by then, and two lots are in the same order in
-  every edition that has both. Each lot's time is when the one before it in its sale ends, and a
-  withdrawn lot takes no time. The others take the seconds that are saved with them.
-- A catalog's reply lists each sale's numbers in that order, and marks the withdrawn ones. Its other
-  fields and its times of day are only tested. So are picking the day and the edition, and fetching
-  each of the day's saved lots just once.
+  every edition that has both. A sale's called lot and the unwithdrawn ones above it are reached,
+  and of those only the called lot has a time. Its lots that are still to come run back to back, and
+  take the seconds that are saved with them. A withdrawn lot takes no time.
+- A catalog's reply lists each sale's numbers in that order, with those times, and marks the
+  withdrawn and the reached ones. Its other fields, such as `ends_at`, are only tested. So are
+  picking the day and the edition, finding each sale's last call and the time that it runs from, and
+  fetching each of the day's saved lots just once.
 - The drafts that are picked for a member's list of lots include all of their own, and nobody
   else's unless they're the auctioneer. That the handler passes the real caller is only tested.
 
@@ -130,13 +154,15 @@ keeps, so they don't cover data that was edited some other way.
   round, and that regular growers end up sharing the early places evenly.
 - That withdrawing all of a grower's lots of a kind leaves everyone as far behind as if they had
   never been entered. Generated days are run both ways.
-- Which sale a late kind goes to, and a supplement's list of new times. src/model.tests is a plain
-  auction, which the server's catalogs, times and standings are compared with after each generated
-  step. The steps include changing a kind's seconds.
+- Which sale a late kind goes to, a supplement's list of new times, which lot a hold names, and the
+  board. So is refusing a late lot, or a grower's withdrawal, because its estimated time has come.
+  src/model.tests is a plain auction, which the server's catalogs, boards, times, refusals and
+  standings are compared with after each generated step. The steps include calls, holds and changing
+  a kind's seconds, and every earlier edition and supplement is read again at the end.
 - That no reply tells other growers and buyers of a member's drafts or follows. The server is run
   with and without them. Refusing a lot on a full day does count everyone's drafts, and a published
   layout reflects the follows.
 - That a change of password ends the old one and every earlier token, even in a race or a crash,
   and that a refused one changes nothing. The library does this.
 - The limits, and behavior under races, crashes and disk faults. test/run.stet runs a full day
-  through the built server.
+  through the built server, and slow/call_every_lot.sh does so with a call for each lot.
