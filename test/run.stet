@@ -136,7 +136,7 @@ fn main() {
     _ = auctioneer.request("/days/{date}/lots/{drafts[i].id}", web.Request { method: "DELETE" })
   }
 
-  while Clock.now() < starts_at { _ = tasks.sleep(100ms) }
+  while Clock.now() < starts_at and tasks.sleep(100ms) is :woke {}
   run_sales(auctioneer, date)
 
   _ = exec.stop(server, :kill, 0s)
