@@ -2,7 +2,9 @@
 
 ## Open questions about the spec
 
-None.
+- Withdrawing all of a grower's lots is meant to take "every lot that they have on that day", but
+  rule 13 says that a reached lot is never withdrawn. The rule wins: the request passes over their
+  reached lots, leaves those out of its answer, and withdraws the rest. Should it be refused instead?
 
 ## Rules that must always hold
 
@@ -26,6 +28,9 @@ None.
 15. Every earlier edition and supplement reads just as it did, whatever happens later. Time passing
     changes no catalog or board by itself.
 16. The board always agrees with the catalog.
+17. Withdrawing all of my lots on a day withdraws nobody else's, and nobody's on another day.
+18. It leaves the standings just as if those lots had been withdrawn one at a time.
+19. Nobody ever sees it half done, even after a crash.
 
 ## Other rules
 
@@ -87,6 +92,16 @@ None.
   - a late lot of a kind that's new to the day, when no sale's `ends_at` is in the future
   - any call, hold, withdrawal or late lot from 24 hours after the start. That comes before
     `withdrawn`, `bad_until` and the limits on lots, but after the 404 for an unknown lot or sale.
+- Withdrawing all of a grower's lots on a published day takes each one, late or not, that's neither
+  withdrawn nor reached. Each gets its own supplement, in the order of their numbers, with nothing
+  between them and one `issued_at`. On an unpublished day it removes their drafts, even after the
+  start, and answers with them in the order of their entry. With nothing to withdraw, nothing changes.
+- That request's refusals are tried in this order, even with nothing to withdraw:
+  - 403 for anyone but the auctioneer who gives a name that isn't their own. Case doesn't matter in
+    a name, as in logging in
+  - 404 for an unknown day or name
+  - 409 `too_late` on a published day: for the auctioneer from 24 hours after its start, and for
+    anyone else from the start, even if their sale is held
 - The board lists each sale's groups that have lots neither reached nor withdrawn, and counts and
   times just those lots.
 - Once its start has passed, an unpublished day can't be published or take lots, until the
