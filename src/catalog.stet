@@ -133,25 +133,22 @@ pub spec fn kinds_are_grouped(entries: [Entry]) -> Bool {
 
 // A grower counts in a group while one of their first-edition lots in it isn't withdrawn. Their
 // withdrawn lots stay in this list, so that they keep the place in which they were published.
-pub spec fn lots_that_count(group: [Entry]) -> [Lot] {
-  group
-    .map(entry => entry.lot)
-    .filter(
-      lot => group.any(entry => entry.lot.grower_id == lot.grower_id and entry.withdrawn_in is none)
-    )
+pub spec fn lots_that_count(groups: [Entry]) -> [Lot] {
+  groups.map(entry => entry.lot).filter(lot => is_selling(groups, (lot.kind, lot.grower_id)))
 }
 
-// `group` has one kind's first-edition entries, in their published order.
-pub fn counted_lots(group: [Entry]) -> List<Lot> {
-  claim result == lots_that_count(group)
+spec fn is_selling(groups: [Entry], key: (Text, Text)) -> Bool {
+  groups.any(entry => (entry.lot.kind, entry.lot.grower_id) == key and entry.withdrawn_in is none)
+}
 
-  selling = group.filter(entry => entry.withdrawn_in is none)
-  growers = Set.of(selling.map(entry => entry.lot.grower_id))
-  prove every id: Text {
-    growers.has(id) == group.any(entry => entry.lot.grower_id == id and entry.withdrawn_in is none)
-  }
+// `groups` has some kinds' first-edition entries, in their published order.
+pub fn counted_lots(groups: [Entry]) -> List<Lot> {
+  claim result == lots_that_count(groups)
 
-  group.map(entry => entry.lot).filter(lot => growers.has(lot.grower_id))
+  selling = groups.filter(entry => entry.withdrawn_in is none)
+  sellers = Set.of(selling.map(entry => (entry.lot.kind, entry.lot.grower_id)))
+  prove every key: (Text, Text) { sellers.has(key) == is_selling(groups, key) }
+  groups.map(entry => entry.lot).filter(lot => sellers.has((lot.kind, lot.grower_id)))
 }
 
 // Each kind's sale, counting from 1, and its group's rank among all of the day's.

@@ -193,3 +193,12 @@ test "a buyer who applies each supplement has the current catalog" (
     expect printed(timetable(entries, numbered(edition))) == lines
   }
 }
+
+test "a grower counts in each group by itself" {
+  var entries = first_edition([(:ann, :rose), (:ann, :rose), (:bo, :rose), (:ann, :tulip)], 1)
+  for edit entry in entries {
+    if entry.lot.id is "0" | "3" { entry.withdrawn_in = entry.number }
+  }
+
+  expect counted_lots(entries).map(lot => lot.id) == ["0", "2", "1"]
+}

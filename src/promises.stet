@@ -122,11 +122,13 @@ spec fn State.has_just_drafts(self, date: Date, lots: [Lot]) -> Bool {
     }
 }
 
-// A change publishes one day in turn, or settles one group afresh, or moves no standing.
+// A change publishes one day in turn, or settles some of a day's groups afresh, or moves no
+// standing.
 spec fn keeps_rotation(before: State, after: State) -> Bool {
   if every date: Date { before.has_published(date) == after.has_published(date) } {
-    moves_no_standing(before, after)
-      or any key: (Date, Int) { withdraws_in_turn(before, after, key) }
+    moves_no_standing(before, after) or any date: Date {
+      any kinds: Set<Text> { withdraws_in_turn(before, after, date, kinds) }
+    }
   } else {
     any date: Date { publishes_in_turn(before, after, date) }
   }
@@ -203,16 +205,19 @@ spec fn settles_just(before: State, after: State, date: Date, lots: [Lot]) -> Bo
     }
 }
 
-// Just this entry changes, and what its group adds to the standings replaces what it added before.
-spec fn withdraws_in_turn(before: State, after: State, key: (Date, Int)) -> Bool {
-  entry = before.entries.row(key) else return false
-  every other: (Date, Int) {
-    other == key or identical(after.entries.row(other), before.entries.row(other))
+// No entry changes but that day's late ones and those of these kinds, and what their groups add to
+// the standings replaces what they added before.
+spec fn withdraws_in_turn(before: State, after: State, date: Date, kinds: Set<Text>) -> Bool {
+  every key: (Date, Int) {
+    identical(after.entries.row(key), before.entries.row(key))
+      or (key.0 == date
+        and before.entries.row(key) is some(entry)
+        and (entry.added_in != 0 or kinds.has(entry.lot.kind)))
   }
     and any was: List<Entry> {
       any now: List<Entry> {
-        before.is_first_group(key.0, entry.lot.kind, was)
-          and after.is_first_group(key.0, entry.lot.kind, now)
+        before.are_first_groups(date, kinds, was)
+          and after.are_first_groups(date, kinds, now)
           and resettles_just(
             before.standings,
             after.standings,
@@ -223,22 +228,22 @@ spec fn withdraws_in_turn(before: State, after: State, key: (Date, Int)) -> Bool
     }
 }
 
-// `group` has just the day's first-edition entries of this kind, in their published order.
-spec fn State.is_first_group(self, date: Date, kind: Str, group: [Entry]) -> Bool {
-  every entry in group {
+// `groups` has just the day's first-edition entries of these kinds, in their published order.
+spec fn State.are_first_groups(self, date: Date, kinds: Set<Text>, groups: [Entry]) -> Bool {
+  every entry in groups {
     entry.added_in == 0
-      and entry.lot.kind == kind
+      and kinds.has(entry.lot.kind)
       and identical(@entries.row((date, entry.number)), some(entry))
   }
     and every number: Int {
       if @entries.row((date, number)) is some(entry)
           and entry.added_in == 0
-          and entry.lot.kind == kind {
-        group.has(entry)
+          and kinds.has(entry.lot.kind) {
+        groups.has(entry)
       }
     }
-    and every i in 0..group.size {
-      every j in 0..i { group[j].number <= group[i].number }
+    and every i in 0..groups.size {
+      every j in 0..i { groups[j].number <= groups[i].number }
     }
 }
 

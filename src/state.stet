@@ -341,7 +341,12 @@ pub fn State.may_be_sold(self, date: Date, entry: Entry, now: Moment) -> Bool {
 // its group, the group is settled afresh.
 pub fn State.withdraw(edit self, date: Date, lot_number: Int, now: Moment) {
   claim if succeeds and (old self).is_sound() {
-    moves_no_standing(old self, self) or withdraws_in_turn(old self, self, (date, lot_number))
+    moves_no_standing(old self, self)
+      or any kinds: Set<Text> { withdraws_in_turn(old self, self, date, kinds) }
+  }
+
+  claim every key: (Date, Int) {
+    key == (date, lot_number) or identical(@entries.row(key), (old self).entries.row(key))
   }
 
   day = @published_day(date)
@@ -353,12 +358,13 @@ pub fn State.withdraw(edit self, date: Date, lot_number: Int, now: Moment) {
   @issue(date, current, :withdrawal, lot_number, now)
 
   if entry.added_in != 0 or @still_counts(date, entry.lot) { return }
-  group = @first_group(date, entry.lot.kind)
+  kinds = Set.of([entry.lot.kind])
+  group = @first_groups(date, kinds)
   earlier = group.map(other => if other.number == lot_number { entry } else { other })
   resettle(edit @standings, catalog.counted_lots(earlier), catalog.counted_lots(group))
 
-  // `withdraws_in_turn` asks for the group as it was. `first_group` has claimed the one as it is.
-  prove if (old self).is_sound() { (old self).is_first_group(date, entry.lot.kind, earlier) }
+  // `withdraws_in_turn` asks for the group as it was. `first_groups` has claimed the one as it is.
+  prove if (old self).is_sound() { (old self).are_first_groups(date, kinds, earlier) }
 }
 
 // This only saves reading the whole day. A proof can't see an index that's on disk, so it looks up
@@ -373,16 +379,16 @@ fn State.still_counts(self, date: Date, lot: Lot) -> Bool {
   @entries.get((date, found.number)) == found and found.lot.grower_id == lot.grower_id
 }
 
-// Returns a kind's entries in the day's first edition, in their published order.
-fn State.first_group(self, date: Date, kind: Str) -> List<Entry> {
-  claim if @entries_are_filed() { @is_first_group(date, kind, result) }
+// Returns these kinds' entries in the day's first edition, in their published order.
+fn State.first_groups(self, date: Date, kinds: Set<Text>) -> List<Entry> {
+  claim if @entries_are_filed() { @are_first_groups(date, kinds, result) }
 
   @entries_on(date)
-    .filter(entry => entry.added_in == 0 and entry.lot.kind == kind)
+    .filter(entry => entry.added_in == 0 and kinds.has(entry.lot.kind))
     .sorted_by(entry => entry.number)
 }
 
-// Takes back what a group added to the standings as `was`, and adds what it does as `now`.
+// Takes back what some groups added to the standings as `was`, and adds what they do as `now`.
 fn resettle(edit stored: StandingTable, was: [Lot], now: [Lot]) {
   claim resettles_just(old stored, stored, was, now)
 
