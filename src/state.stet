@@ -351,12 +351,7 @@ pub fn State.withdraw(edit self, date: Date, lot_number: Int, now: Moment) {
 
   day = @published_day(date)
   day.check_not_over(now)
-  entry = error.found(@entries.get((date, lot_number)))
-  current = @current(date, day)
-  check_to_come(current, entry)
-  @entries.put((date, lot_number), Entry { ..entry, withdrawn_in: current.number + 1 })
-  @issue(date, current, :withdrawal, lot_number, now)
-
+  entry = Entry { ..@strike(date, day, lot_number, now), withdrawn_in: none }
   if entry.added_in != 0 or @still_counts(date, entry.lot) { return }
   kinds = Set.of([entry.lot.kind])
   group = @first_groups(date, kinds)
@@ -365,6 +360,37 @@ pub fn State.withdraw(edit self, date: Date, lot_number: Int, now: Moment) {
 
   // `withdraws_in_turn` asks for the group as it was. `first_groups` has claimed the one as it is.
   prove if (old self).is_sound() { (old self).are_first_groups(date, kinds, earlier) }
+}
+
+// Withdraws each of a grower's lots that's still to come from a published catalog, by a supplement
+// of its own, and settles their groups afresh. Returns them in the order of their numbers.
+pub fn State.withdraw_all(edit self, date: Date, grower_id: Str, now: Moment) -> List<Entry> {
+  day = @published_day(date)
+  day.check_not_over(now)
+
+  // Any member can ask, so one who has no lots isn't allowed to keep other writers waiting.
+  if @entries.count_by(it => it.grower, (date, grower_id)) == 0 { return [] }
+
+  current = @current(date, day)
+  own = @entries_on(date)
+    .filter(entry => entry.lot.grower_id == grower_id and current.is_to_come(entry))
+  kinds = Set.of(own.filter(entry => entry.added_in == 0).map(entry => entry.lot.kind))
+  earlier = @first_groups(date, kinds)
+  withdrawn = own.map(entry => @strike(date, day, entry.number, now))
+  groups = @first_groups(date, kinds)
+  resettle(edit @standings, catalog.counted_lots(earlier), catalog.counted_lots(groups))
+  withdrawn
+}
+
+// Marks a lot as withdrawn by the next supplement, and leaves the standings to the caller.
+fn State.strike(edit self, date: Date, day: Day, lot_number: Int, now: Moment) -> Entry {
+  entry = error.found(@entries.get((date, lot_number)))
+  current = @current(date, day)
+  check_to_come(current, entry)
+  struck = Entry { ..entry, withdrawn_in: current.number + 1 }
+  @entries.put((date, lot_number), struck)
+  @issue(date, current, :withdrawal, lot_number, now)
+  struck
 }
 
 // This only saves reading the whole day. A proof can't see an index that's on disk, so it looks up

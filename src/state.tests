@@ -241,6 +241,7 @@ test "only its grower or the auctioneer lists or withdraws a lot" {
   (before, now) = (with_catalog(), midnight)
   expect broken_rule(before, each("ann", "auctioneer"), state => state.withdraw(date, 1, now)) == ""
   expect broken_rule(before, "bo", state => state.withdraw(date, 1, now)) == rule
+  expect broken_rule(before, "bo", state => _ = state.withdraw_all(date, "ann", now)) == rule
   expect broken_rule(before, "bo", state => _ = state.accept(date, roses_of("ann", "late"), now))
     == rule
 }
@@ -627,4 +628,39 @@ test "withdrawing all my lots of a kind leaves everyone as if I had never entere
 
   without_mine = today.filter(offer => offer.grower != me or offer.flower is not :rose)
   expect behind_after(yesterday, with_mine_withdrawn) == behind_after(yesterday, without_mine)
+}
+
+test "withdrawing all my lots at once saves just what withdrawing them one at a time would" (
+  yesterday: List<Offer>,
+  today: List<Offer>,
+  me: Grower,
+  called: u8?,
+) {
+  var before = State {}
+  for flower in Flower.all { before.kinds.put(flower.name, rose) }
+  run_day(edit before, Date { ..date, day: 1 }, yesterday)
+  run_day(edit before, date, today)
+  now = day.starts_at
+  listed = before.entries_on(date).filter(entry => entry.withdrawn_in is none)
+  if called is some(pick) and not listed.is_empty() {
+    before.call(date, listed[Int(pick) % listed.size].number, now)
+  }
+
+  var singly = copy before, numbers = List<Int>()
+  for entry in listed.filter(entry => entry.lot.grower_id == me.name) {
+    singly.withdraw(date, entry.number, now) catch e {
+      expect e.client_code() == "too_late"  // It's reached.
+      continue
+    }
+
+    numbers.push(entry.number)
+  }
+
+  expect "" == broken_after(0s, before, state => {
+    expect state.withdraw_all(date, me.name, now)
+      == numbers.filter_map(number => singly.entries.get((date, number)))
+    expect state.entries.all().to_list() == singly.entries.all().to_list()
+    expect state.supplements.all().to_list() == singly.supplements.all().to_list()
+    expect state.standings.all().to_list() == singly.standings.all().to_list()
+  })
 }
