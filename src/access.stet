@@ -31,6 +31,17 @@ pub fn sees_every_lot(role: Int) -> Bool { role >= auctioneer_role }
 // The auctioneer knows whether a lot whose time has come was really sold.
 pub fn may_withdraw_when_due(role: Int) -> Bool { role >= auctioneer_role }
 
+// Returns the id of the member with this name, if the caller may withdraw all of their lots. Only
+// the auctioneer is told whether another name is anybody's.
+pub fn grower_to_withdraw(tx: Tx, name: Str) -> Text {
+  id = tx.members.by_name(name)?.id
+  if id != tx.user_id and tx.role < auctioneer_role {
+    fail error.forbidden("Only the auctioneer withdraws someone else's lots.")
+  }
+
+  error.found(id)
+}
+
 // Another grower's lot gets 404, as if it didn't exist.
 pub fn check_visible(tx: Tx, lot: Lot) {
   if lot.grower_id != tx.user_id and not sees_every_lot(tx.role) { fail error.not_found() }

@@ -15,6 +15,11 @@ pub fn add_routes(edit router: http.Router<Text>) {
   router.write("POST /days/:date/lots", enter)
   router.write("PUT /days/:date/lots/:id", edit_draft)
   router.write("DELETE /days/:date/lots/:id", withdraw)
+
+  // On a full day this may take nearly as long as publishing, so it has the same limit.
+  router.with(http.Options { cpu: 10s }, group => {
+    group.write("POST /days/:date/withdrawals", withdraw_all)
+  })
 }
 
 type Status = draft | listed | withdrawn
@@ -134,5 +139,31 @@ fn withdraw(caller: SignedIn<Text>, request: Request, date: Date, id: Str) -> Re
     }
 
     http.empty(204)
+  })
+}
+
+data WithdrawalBody is Json { grower: Text }
+
+fn withdraw_all(
+  caller: SignedIn<Text>,
+  request: Request,
+  date: Date,
+  body: WithdrawalBody,
+) -> Response {
+  database.write(request, caller, (state, tx) => {
+    grower_id = access.grower_to_withdraw(tx, body.grower)
+    day = error.found(state.days.get(date))
+    lots = if day.is_published() {
+      if not access.may_withdraw_when_due(tx.role) and day.has_begun(tx.now) {
+        fail auction.too_late("That day's sales have begun, so ask the auctioneer.")
+      }
+
+      state.withdraw_all(date, grower_id, tx.now).map(entry => entry_reply(entry))
+    } else {
+      state.remove_drafts(date, grower_id)
+        .map(lot => LotReply { ..draft_reply(lot), status: :withdrawn })
+    }
+
+    http.json_of(200, LotsReply { lots })
   })
 }

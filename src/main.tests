@@ -818,9 +818,11 @@ fn leader_on(day_of_month: Int) -> Text {
   anonymous().get("/days/{in_march(day_of_month)}/catalog").text_at("sales.0.lots.0.grower")
 }
 
-// Returns how far each grower is behind on roses, by name, as in "ann -0.5, bo 0.5".
-fn behind_on_roses() -> Text {
-  rows = json.parse(standings_of("rose")).at("standings").items()
+fn behind_on_roses() -> Text { behind_on("rose") }
+
+// Returns how far each grower is behind on a kind, by name, as in "ann -0.5, bo 0.5".
+fn behind_on(kind: Str) -> Text {
+  rows = json.parse(standings_of(kind)).at("standings").items()
   rows.map(row => "{row.at("grower").text()} {row.at("behind").float()}").sorted().join(", ")
 }
 
@@ -1411,6 +1413,167 @@ test "whatever fails, an answered call or hold is kept and a retry adds nothing"
   })
 }
 
+fn withdraw_all(client: TestClient, name: Str, day: Str = tuesday) -> Reply {
+  client.post("{day}/withdrawals", json.object().put("grower", name).finish())
+}
+
+// Returns the numbers of the published lots that a request withdrew.
+fn numbers_of(withdrawal: Reply) -> List<Int> {
+  expect withdrawal.status() == 200
+  json.parse(withdrawal.body).at("lots").items().map(lot => {
+    expect lot.at("status").text() == "withdrawn"
+    lot.at("number").int()
+  })
+}
+
+// Returns each supplement after this edition as its edition, change, lot and time of day.
+fn supplements_after(edition: Int, day: Str = tuesday) -> List<Text> {
+  rows = json.parse(anonymous().get("{day}/supplements?after={edition}").body).at("supplements")
+  rows.items().map(row => {
+    lot = "{row.at("change").text()} #{row.at("number").int()}"
+    "{row.at("edition").int()} {lot} {row.at("issued_at").text()[11..19]}"
+  })
+}
+
+test "a grower whose truck is lost withdraws all of their lots" with scenarios {
+  with_morning(Morning { growers, .. } => {
+    at("05:00:00")
+    ann = growers[0]
+    reply = withdraw_all(ann, "ann")
+    expect numbers_of(reply) == [1, 5, 7] and reply.body == ann.get("{tuesday}/lots").body
+    if each(false, true) {
+      power_loss()
+      start([])
+    }
+
+    expect supplements_after(0)
+      == ["1 withdrawal #1 05:00:00", "2 withdrawal #5 05:00:00", "3 withdrawal #7 05:00:00"]
+    expect [1, 2, 3].map(n => new_times_of(anonymous().get("{tuesday}/supplements/{n}")).join(", "))
+      == [
+        "#2 06:00:00, #3 06:00:20, #4 06:00:40",
+        "#6 06:00:00, #7 06:00:30, #8 06:00:40",
+        "#8 06:00:30",
+      ]
+    first = lines_of(anonymous().get("{tuesday}/catalog?edition=1"))
+    expect first.filter(line => line.ends_with("withdrawn")) == ["1 #1 rose ann withdrawn"]
+    expect ends_of_sales() == ["06:01:00", "06:00:40"]
+    expect behind_on_roses() == "ann 0, bo -0.666667, cy 0.333333, dee 0.333333"
+    for kind in ["tulip", "iris"] { expect behind_on(kind) == "ann 0, bo 0" }
+    expect withdraw_all(ann, "ann").body == `{"lots":[]}` and latest_edition() == 3
+  })
+}
+
+test "a dismissed grower withdraws the lots that they have left, late ones too" with scenarios {
+  with_morning(Morning { auctioneer, growers, paths } => {
+    at("05:00:00")
+    bo = growers[1]
+    expect bo.delete(paths[5]).status() == 204 and offer(bo, "rose").int_at("number") == 9
+    expect auctioneer.delete("/growers/bo").status() == 204
+    expect numbers_of(withdraw_all(bo, "bo")) == [2, 8, 9]
+    expect supplements_after(2)
+      == ["3 withdrawal #2 05:00:00", "4 withdrawal #8 05:00:00", "5 withdrawal #9 05:00:00"]
+    expect ends_of_sales() == ["06:01:00", "06:00:40"]
+    expect behind_on_roses() == "ann -0.666667, bo 0, cy 0.333333, dee 0.333333"
+  })
+}
+
+test "from the start, only the auctioneer withdraws all of a grower's lots" with scenarios {
+  with_morning(Morning { auctioneer, growers, .. } => {
+    at("06:00:00")
+    expect refusal_of(withdraw_all(growers[3], "dee")) == "409 too_late"
+    at("06:00:30")
+    expect numbers_of(withdraw_all(auctioneer, "bo")) == [2, 6, 8]
+    expect times_in(catalog_lines())
+      == ["#1 06:00:00", "#3 06:00:20", "#4 06:00:40", "#5 06:00:00", "#7 06:00:30"]
+    expect anonymous().get("{tuesday}/board").int_at("edition") == 3
+    expect board_lines() == [
+      "3 rose 06:00:00-06:01:00, ends 06:01:00",
+      "1 tulip 06:00:00-06:00:30, 1 iris 06:00:30-06:00:40, ends 06:00:40",
+    ]
+  })
+}
+
+test "withdrawing all of a grower's lots passes over those that are reached" with scenarios {
+  with_morning(Morning { auctioneer, .. } => {
+    at("06:00:10")
+    expect call(auctioneer, 3).status() == 201 and call(auctioneer, 6).status() == 201
+    kept = ["rose", "tulip"].map(kind => standings_of(kind))
+    expect numbers_of(withdraw_all(auctioneer, "bo")) == [8]
+    expect catalog_lines().filter(line => line.contains(" bo "))
+      == ["1 #2 rose bo reached", "2 #6 tulip bo reached 06:00:10", "2 #8 iris bo withdrawn"]
+    expect ["rose", "tulip"].map(kind => standings_of(kind)) == kept
+    expect behind_on("iris") == "ann 0, bo 0"
+    expect numbers_of(withdraw_all(auctioneer, "cy")).is_empty() and latest_edition() == 3
+  })
+}
+
+test "on an unpublished day, all of a grower's drafts are removed, even after the start"
+    with scenarios {
+  with_morning(Morning { auctioneer, growers, .. } => {
+    (ann, wednesday, thursday) = (growers[0], open_day(auctioneer, 3), open_day(auctioneer, 4))
+    for (i, kind) in [(0, "tulip"), (1, "rose"), (0, "rose")] {
+      _ = enter(growers[i], kind, wednesday)
+    }
+
+    _ = enter(ann, "iris", thursday)
+    drafts = ann.get("{wednesday}/lots").body
+    set_clock(on_tuesday("06:00:00") + each(-1h, 24h, 48h))
+
+    reply = withdraw_all(each(ann, auctioneer), "ann", wednesday)
+    expect reply.status() == 200 and reply.body == drafts.replace(`"draft"`, `"withdrawn"`)
+    expect [0, 1].map(i => reply.text_at("lots.{i}.kind")) == ["tulip", "rose"]
+    expect not reply.contains(`"number"`)
+    expect ann.get("{wednesday}/lots").int_at("lots.size") == 0
+    expect ann.get("{thursday}/lots").int_at("lots.size") == 1
+
+    at("07:00:00")
+    expect publish(auctioneer, wednesday).status() == 201
+    expect catalog_lines(wednesday) == ["1 #1 rose bo 06:00:00"]
+    expect supplements_after(0, wednesday).is_empty() and latest_edition() == 0
+  })
+}
+
+test "withdrawing all is refused for the name, then for what's unknown, then for the time"
+    with scenarios {
+  with_morning(Morning { auctioneer, growers, .. } => {
+    (bo, eve, no_day) = (growers[1], sign_up("eve"), "/days/2027-03-09")
+    for since in [-1h, 0s, 24h - 1ms, 24h] {
+      set_clock(on_tuesday("06:00:00") + since)
+      expect withdraw_all(anonymous(), "ann").status() == 401
+      refusal = withdraw_all(bo, "ann")
+      expect refusal.status() == 403 and withdraw_all(bo, "ann", no_day).status() == 403
+      for name in ["zed", "", "bo\u{0}", "z".repeat(60_000)] {
+        expect withdraw_all(bo, name).body == refusal.body
+        expect withdraw_all(auctioneer, name).status() == 404
+      }
+
+      expect withdraw_all(auctioneer, "ann", no_day).status() == 404
+      expect withdraw_all(bo, "bo", no_day).status() == 404
+      for (client, closes) in [(eve, 0s), (auctioneer, 24h)] {
+        if since < closes {
+          expect numbers_of(withdraw_all(client, "eve")).is_empty()
+        } else {
+          expect refusal_of(withdraw_all(client, "eve")) == "409 too_late"
+        }
+      }
+    }
+
+    expect refusal_of(withdraw_all(auctioneer, "ann")) == "409 too_late" and latest_edition() == 0
+  })
+}
+
+test "a grower's name may be in any case, and a hold doesn't give them longer" with scenarios {
+  with_morning(Morning { auctioneer, growers, .. } => {
+    expect hold(auctioneer, 1, on_tuesday("07:00:00")).status() == 201
+    at("05:59:59.999")
+    expect numbers_of(withdraw_all(growers[2], "CY")) == [3]
+    at("06:00:00")
+    expect refusal_of(withdraw_all(growers[3], "dee")) == "409 too_late"
+    expect numbers_of(withdraw_all(auctioneer, "Dee")) == [4]
+    expect ends_of_sales() == ["07:00:40", "06:01:20"]
+  })
+}
+
 // These are the 2nd to the 4th of March.
 type DayIndex = Int where 0 <= it <= 2
 
@@ -1677,6 +1840,8 @@ fn set_up_customer(name: Str) -> Customer {
 
   // Tuesday stays in draft, and each customer publishes a later day.
   day = open_day(auctioneer, anonymous().get("/days").int_at("days.size") + 2)
+  _ = enter(grower, "iris", day)
+  _ = withdraw_all(grower, name, day)
   _ = enter(grower, "rose", day)
   _ = auctioneer.get("{day}/preview")
   _ = publish(auctioneer, day)
@@ -1717,6 +1882,7 @@ test "each route keeps members apart" with scenarios {
     :shared("GET /days/:date/catalog"),
     :shared("GET /days/:date/board"),
     :shared("GET /days/:date/supplements/*"),
+    :shared_input("POST /days/:date/withdrawals", "date"),  // A day is everyone's.
   ])
 }
 

@@ -243,6 +243,13 @@ pub fn State.accept(edit self, date: Date, lot: Lot, now: Moment) -> Entry? {
   none
 }
 
+// Removes a grower's drafts for one day, and returns them in the order of their entry.
+pub fn State.remove_drafts(edit self, date: Date, grower_id: Str) -> List<Lot> {
+  rows = @drafts.all_with_key(it => it.grower, (date, grower_id)).to_list()
+  for (key, _) in rows { @drafts.remove(key) }
+  rows.map(row => row.1)
+}
+
 // A lot that's withdrawn from a catalog still counts, since it keeps its line there.
 fn State.check_room(self, date: Date, grower_id: Str) {
   if @drafts.count_under(date) + @entries.count_under(date) >= auction.max_lots_per_day {
