@@ -1583,6 +1583,7 @@ type Action =
   | all_enter(DayIndex, Flower)
   | change(u8, Flower)
   | withdraw(u8)
+  | withdraw_all(DayIndex, Grower)
   | publish(DayIndex)
   | retime(Flower, LotSeconds)
   | crash
@@ -1610,6 +1611,36 @@ fn enter_in_both(edit plain: Model, client: TestClient, day: Int, grower: Grower
   path = enter(client, flower.name, day_path(day))
   expect plain.enter(Offer { path, day, grower, flower }) == ""
   expect_new_times(day, earlier, plain.lines(day))
+}
+
+// Returns the reply, and the model's code for it.
+fn withdraw_all_in_both(
+  edit plain: Model,
+  client: TestClient,
+  day: Int,
+  grower: Grower,
+) -> (Reply, Text) {
+  var singly = copy plain
+  reply = withdraw_all(client, grower.name, day_path(day))
+  gone =
+    plain.withdraw_all(day, grower, client.name == "auctioneer") else return (reply, "too_late")
+  ids = json.parse(reply.body).at("lots").items().map(lot => Text(lot.at("id").text()))
+  expect ids.map(id => "{day_path(day)}/lots/{id}") == gone.map(offer => offer.path)
+  if not plain.catalogs.has(day) { return (reply, "") }
+
+  // Each supplement makes the edition that withdrawing just its own lot would have.
+  first = anonymous().get("{day_path(day)}/board").int_at("edition") - gone.size + 1
+  for i, offer in gone {
+    earlier = singly.lines(day)
+    picked = singly.offers.find_where(other => other.path == offer.path) else panic("it's there")
+    expect singly.withdraw(picked, true) == ""
+    expect lines_of(anonymous().get("{day_path(day)}/catalog?edition={first + i}"))
+      == singly.lines(day)
+    expect new_times_of(anonymous().get("{day_path(day)}/supplements/{first + i}"))
+      == times_in(singly.lines(day)).filter(line => not times_in(earlier).has(line))
+  }
+
+  (reply, "")
 }
 
 // Returns the groups of each of a catalog's two sales.
@@ -1647,6 +1678,8 @@ fn act(edit plain: Model, auctioneer: TestClient, clients: [TestClient], action:
       plain.offers[at].is_withdrawn = true
       expect_new_times(offer.day, earlier, plain.lines(offer.day))
     }
+    :withdraw_all(day, grower) =>
+      expect withdraw_all_in_both(edit plain, clients[Int(grower)], day, grower).1 == ""
     :publish(day) => {
       preview = auctioneer.get("{day_path(day)}/preview")
       status = publish(auctioneer, day_path(day)).status()
@@ -1748,6 +1781,7 @@ type SaleIndex = Int where 0 <= it <= 1
 type Request =
   | late(Grower, Flower, slowness: Tens)
   | withdraw(u8, by_auctioneer: Bool)
+  | withdraw_all(Grower, by_auctioneer: Bool)
   | call(u8)
   | hold(SaleIndex, ahead: Tens)
 
@@ -1773,6 +1807,10 @@ fn send_to_both(
       picked = Int(pick) % plain.offers.size
       client = if by_auctioneer { auctioneer } else { clients[Int(plain.offers[picked].grower)] }
       (client.delete(plain.offers[picked].path), plain.withdraw(picked, by_auctioneer))
+    }
+    :withdraw_all(grower, by_auctioneer) => {
+      client = if by_auctioneer { auctioneer } else { clients[Int(grower)] }
+      withdraw_all_in_both(edit plain, client, 0, grower)
     }
     :call(pick) => {
       picked = Int(pick) % plain.offers.size
@@ -1815,10 +1853,15 @@ test "a morning of calls, holds and changes agrees with a plain model" (
       set_clock(on_tuesday("06:00:00") + plain.now * 1s)
       earlier = plain.lines(0)
       (reply, code) = send_to_both(edit plain, auctioneer, clients, request)
-      expect code == if reply.status() is 201 | 204 { "" } else { reply.text_at("error") }
-      if code == "" { edition += 1 }
+      is_batch = request is :withdraw_all(_, _)
+      is_accepted = if is_batch { reply.status() == 200 } else { reply.status() is 201 | 204 }
+      expect code == if is_accepted { "" } else { reply.text_at("error") }
+      if is_accepted {
+        edition += if is_batch { reply.int_at("lots.size") } else { 1 }
+      }
+
       expect anonymous().get("{tuesday}/board").int_at("edition") == edition
-      expect_new_times(0, earlier, plain.lines(0))
+      if not is_batch { expect_new_times(0, earlier, plain.lines(0)) }
       expect_same_catalog(plain, 0, edit issued)
       expect_same_standings(plain)
       plain.now += then_wait * 10

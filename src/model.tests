@@ -144,6 +144,22 @@ pub fn Model.withdraw(edit self, at: Int, by_auctioneer: Bool) -> Text {
   ""
 }
 
+// Returns the lots that go, in the order of their supplements, or none if it's too late.
+pub fn Model.withdraw_all(
+  edit self,
+  day: Int,
+  grower: Grower,
+  by_auctioneer: Bool,
+) -> List<Offer>? {
+  if @catalogs.has(day) and (@is_over() or (not by_auctioneer and @now >= 0)) { return none }
+  own = List
+    .filled_by(@offers.size, at => Int(at))
+    .filter(at => @offers[at].day == day and @offers[at].grower == grower and @is_to_come(at))
+    .sorted_by(at => @offers[at].number else at)
+  for at in own { @offers[at].is_withdrawn = true }
+  own.map(at => @offers[at])
+}
+
 pub fn Model.call(edit self, at: Int) -> Text {
   if @now < 0 { return "too_early" }
   if @is_over() or @offers[at].is_reached { return "too_late" }
