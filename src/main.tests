@@ -1574,6 +1574,84 @@ test "a grower's name may be in any case, and a hold doesn't give them longer" w
   })
 }
 
+fn withdrawn_count(catalog: Reply) -> Int {
+  lines_of(catalog).count(line => line.ends_with("withdrawn"))
+}
+
+test "nothing comes between one request's withdrawals, and no reader sees just some"
+    with scenarios {
+  with_morning(Morning { auctioneer, growers, .. } => {
+    at("05:00:00")
+    replies = simulate(only: [], () => tasks.map_index(5, i => match i {
+      0 => withdraw_all(growers[0], "ann")
+      1 => withdraw_all(auctioneer, "ann")
+      2 => withdraw_all(growers[1], "bo")
+      3 => offer(growers[2], "tulip")
+      else => anonymous().get("{tuesday}/catalog")
+    }))
+
+    expect numbers_of(replies[0]) + numbers_of(replies[1]) == [1, 5, 7]
+    expect numbers_of(replies[2]) == [2, 6, 8] and replies[3].int_at("number") == 9
+    expect withdrawn_count(replies[4]) is 0 | 3 | 6
+    order = supplements_after(0).map(line => Text(line.words().list()[2])).join(" ")
+    expect order.contains("#1 #5 #7") and order.contains("#2 #6 #8") and latest_edition() == 7
+    expect behind_on_roses() == "ann 0, bo 0, cy -0.5, dee 0.5"
+  })
+}
+
+test "a call that races withdrawing all of a grower's lots reaches none that's withdrawn"
+    with scenarios {
+  with_morning(Morning { auctioneer, .. } => {
+    at("06:00:05")
+    replies = simulate(only: [], () => tasks.map_index(2, i => match i {
+      0 => withdraw_all(auctioneer, "ann")
+      else => call(auctioneer, 6)
+    }))
+
+    is_called_first = replies[1].int_at("edition") == 1
+    expect numbers_of(replies[0]).has(5) != is_called_first
+    expect catalog_lines()[4]
+      == if is_called_first { "2 #5 tulip ann reached" } else { "2 #5 tulip ann withdrawn" }
+    expect behind_on("tulip") == if is_called_first { "ann -0.5, bo 0.5" } else { "ann 0, bo 0" }
+  })
+}
+
+test "a withdrawal of all that races the publishing takes every lot, as a draft or not"
+    with scenarios {
+  with_server(() => {
+    auctioneer = open_tuesday()
+    (ann, _, _) = draft_five_lots(auctioneer)
+    replies = simulate(only: [], () => tasks.map_index(2, i => match i {
+      0 => withdraw_all(ann, "ann")
+      else => publish(auctioneer)
+    }))
+
+    expect replies[0].int_at("lots.size") == 3
+    expect (replies[1].int_at("lots"), latest_edition()) is (2, 0) | (5, 3)
+    expect catalog_lines().all(line => line.contains(" ann ") == line.ends_with("withdrawn"))
+  })
+}
+
+test "whatever fails, all of a grower's lots are withdrawn or none, and a retry adds nothing"
+    with scenarios {
+  set_time_limit(5m)
+  with_morning(Morning { growers, .. } => {
+    ann = with_key(growers[0], "lost truck")
+    reply = simulate(() => withdraw_all(ann, "ann"))
+    is_done = latest_edition() != 0
+    if reply.end is :status(200) { expect is_done }
+    if is_done { expect reply.end is not :status(400..=499) }
+    count = if is_done { 3 } else { 0 }
+    expect latest_edition() == count
+      and withdrawn_count(anonymous().get("{tuesday}/catalog")) == count
+    for kind in ["rose", "tulip", "iris"] {
+      expect behind_on(kind).starts_with("ann 0,") == is_done
+    }
+
+    expect numbers_of(withdraw_all(ann, "ann")) == [1, 5, 7] and latest_edition() == 3
+  })
+}
+
 // These are the 2nd to the 4th of March.
 type DayIndex = Int where 0 <= it <= 2
 
