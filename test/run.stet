@@ -1,7 +1,6 @@
 // Runs the largest day that the limits allow through the built server, on real sockets and files.
 // It starts in an empty folder, with the program's path in PROGRAM and its address in URL.
 // It calls the last CALLS_PER_SALE lots of each sale, which slow/call_every_lot.sh raises.
-// minute.
 import exec
 import json { Json }
 import settings
@@ -13,6 +12,7 @@ data Login is Json { name: Text, password: Text }
 data Session is Json { token: Text }
 data Offer is Json { kind: Text, description: Text, stems: Int }
 data Accepted is Json { id: Text, number: Int? }
+data Withdrawn is Json { lots: List<Accepted> }
 data Listed is Json { number: Int, stems: Int, withdrawn: Bool, reached: Bool }
 data Sale is Json { lots: List<Listed> }
 data Catalog is Json { edition: Int, sales: List<Sale> }
@@ -114,6 +114,48 @@ fn run_sales(auctioneer: web.Client, date: time.Date) {
   if lots.any(lot => lot.reached == lot.withdrawn) { panic("the wrong lots are reached") }
 }
 
+fn withdraw_all(auctioneer: web.Client, date: time.Date, grower: Int) -> List<Accepted> {
+  body = json.object().put("grower", "grower{grower}").finish()
+  auctioneer.post_json<Withdrawn>("/days/{date}/withdrawals", body).lots
+}
+
+fn time_taken<E>(work: fn() fails E) -> Duration {
+  began = Clock.monotonic()
+  work()
+  Clock.monotonic() - began
+}
+
+// Publishes another full day, on which each grower has 500 lots, with some of every kind.
+fn lose_trucks(auctioneer: web.Client, growers: [web.Client]) {
+  starts_at = Clock.now() + 48h
+  date = time.date(starts_at)
+  set_start(auctioneer, date, starts_at)
+  _ = tasks.map_index(lot_count, max_tasks: 16, i => enter(growers, date, i))
+  if withdraw_all(auctioneer, date, 0).size != 500 { panic("a draft wasn't removed") }
+  _ = tasks.map_index(500, max_tasks: 16, i => enter(growers, date, i))
+  publishing = time_taken(() => {
+    _ = auctioneer.request("/days/{date}/publish", web.Request { method: "POST" })
+  })
+
+  numbers = withdraw_all(auctioneer, date, 0).filter_map(lot => lot.number)
+  catalog = auctioneer.get_json<Catalog>("/days/{date}/catalog")
+  (own, others) = (
+    lots_of(catalog).filter(lot => lot.stems <= 500),
+    lots_of(catalog).filter(lot => lot.stems > 500),
+  )
+  if numbers != own.map(lot => lot.number).sorted() or not own.all(lot => lot.withdrawn) {
+    panic("one of the grower's lots wasn't withdrawn")
+  }
+
+  if (own.size, catalog.edition, others.count(lot => not lot.withdrawn)) != (500, 500, 9_500) {
+    panic("the catalog is wrong after withdrawing all of a grower's lots")
+  }
+
+  // Any one of these may be held up by a busy machine.
+  times = [1, 2, 3].map(grower => time_taken(() => _ = withdraw_all(auctioneer, date, grower)))
+  if times.all(taken => taken > publishing) { panic("withdrawing is slower than publishing") }
+}
+
 fn main() {
   url = settings.url("URL") else panic("URL isn't set")
   var server = start()
@@ -167,5 +209,6 @@ fn main() {
   _ = auctioneer.get("/days/{date}/supplements/2")
   _ = auctioneer.get("/days/{date}/supplements")
   _ = auctioneer.get("/days/{date}/lots")
+  lose_trucks(auctioneer, growers)
   if exec.stop(server, :term, 10s) is not :exited(0) { panic("the server didn't stop cleanly") }
 }
