@@ -205,6 +205,97 @@ spec fn settles_just(before: State, after: State, date: Date, lots: [Lot]) -> Bo
     }
 }
 
+spec fn State.last_edition(self, date: Date) -> Int { @supplements.count_in(:under(date)) }
+
+spec fn State.last_paces(self, date: Date) -> Paces {
+  edition = @last_edition(date)
+  if not 0 <= edition <= Int.max_value() { return Map() }
+  @supplements.row((date, edition))?.paces else Map()
+}
+
+// Whether this entry is neither withdrawn nor reached.
+spec fn State.is_to_come(self, date: Date, entry: Entry) -> Bool {
+  entry.withdrawn_in is none
+    and not (@last_paces(date).get(entry.sale)?.last_call is some(call)
+      and (entry.group, entry.number) <= (call.group, call.number))
+}
+
+// The only entries that change are this grower's, on this day.
+spec fn withdraws_only_own(before: State, after: State, date: Date, grower_id: Str) -> Bool {
+  every key: (Date, Int) {
+    identical(after.entries.row(key), before.entries.row(key))
+      or (key.0 == date and before.entries.row(key)?.lot.grower_id == grower_id)
+  }
+}
+
+// Only `behind` moves in the standings, and only if a first-edition entry changes.
+spec fn moves_only_behind(before: State, after: State) -> Bool {
+  every key: (Text, Text) {
+    identical(after.standings.row(key), before.standings.row(key))
+      or (before.standings.row(key) is some(was)
+        and after.standings.row(key) is some(now)
+        and now.last_led == was.last_led
+        and any changed: (Date, Int) {
+          before.entries.row(changed)?.added_in == 0
+            and after.entries.row(changed) != before.entries.row(changed)
+        })
+  }
+}
+
+// Each of the grower's lots on that day is withdrawn or reached.
+spec fn State.has_none_to_come(self, date: Date, grower_id: Str) -> Bool {
+  every number: Int {
+    if @entries.row((date, number)) is some(entry) and entry.lot.grower_id == grower_id {
+      not @is_to_come(date, entry)
+    }
+  }
+}
+
+// The entries under these lots' numbers are newly withdrawn, and no other changes.
+spec fn strikes_just(before: State, after: State, date: Date, listed: [Entry]) -> Bool {
+  every entry in listed {
+    before.entries.row((date, entry.number)) is some(was)
+      and was.withdrawn_in is none
+      and after.entries.row((date, entry.number))?.withdrawn_in is not none
+  }
+    and every key: (Date, Int) {
+      identical(after.entries.row(key), before.entries.row(key))
+        or (key.0 == date and any entry in listed { entry.number == key.1 })
+    }
+}
+
+// Each entry that changes is just withdrawn, by one of the day's new supplements.
+spec fn announces_each(before: State, after: State, date: Date) -> Bool {
+  every key: (Date, Int) {
+    identical(after.entries.row(key), before.entries.row(key))
+      or (key.0 == date
+        and after.entries.row(key) is some(entry)
+        and before.entries.row(key) == Entry { ..entry, withdrawn_in: none }
+        and entry.withdrawn_in is some(edition)
+        and before.last_edition(date) < edition <= after.last_edition(date)
+        and after.supplements.row((date, edition))?.lot_number == key.1)
+  }
+}
+
+// The new supplements take the day's next editions, and are issued together. Each withdraws a lot
+// that was still to come, and keeps every pace.
+spec fn issues_withdrawals(before: State, after: State, date: Date, now: Moment) -> Bool {
+  every key: (Date, Int) {
+    if key.0 == date and before.last_edition(date) < key.1 <= after.last_edition(date) {
+      before.supplements.row(key) is none
+        and after.supplements.row(key) is some(issued)
+        and issued.change is :withdrawal
+        and issued.issued_at == now
+        and identical(issued.paces, before.last_paces(date))
+        and before.entries.row((date, issued.lot_number)) is some(was)
+        and before.is_to_come(date, was)
+        and after.entries.row((date, issued.lot_number))?.withdrawn_in == key.1
+    } else {
+      identical(after.supplements.row(key), before.supplements.row(key))
+    }
+  }
+}
+
 // No entry changes but that day's late ones and those of these kinds, and what their groups add to
 // the standings replaces what they added before.
 spec fn withdraws_in_turn(before: State, after: State, date: Date, kinds: Set<Text>) -> Bool {

@@ -245,9 +245,28 @@ pub fn State.accept(edit self, date: Date, lot: Lot, now: Moment) -> Entry? {
 
 // Removes a grower's drafts for one day, and returns them in the order of their entry.
 pub fn State.remove_drafts(edit self, date: Date, grower_id: Str) -> List<Lot> {
-  rows = @drafts.all_with_key(it => it.grower, (date, grower_id)).to_list()
-  for (key, _) in rows { @drafts.remove(key) }
-  rows.map(row => row.1)
+  claim every key: (Date, Text) {
+    if key.0 == date and (old self).drafts.row(key)?.grower_id == grower_id {
+      @drafts.row(key) is none
+    } else {
+      identical(@drafts.row(key), (old self).drafts.row(key))
+    }
+  }
+
+  keys = @drafts.all_with_key(it => it.grower, (date, grower_id)).keys()
+  lots = @drafts.all_with_key(it => it.grower, (date, grower_id)).values()
+  for done, key in keys {
+    invariant every other: (Date, Text) {
+      identical(
+        @drafts.row(other),
+        if keys[..done].has(other) { none } else { (old self).drafts.row(other) },
+      )
+    }
+
+    @drafts.remove(key)
+  }
+
+  lots
 }
 
 // A lot that's withdrawn from a catalog still counts, since it keeps its line there.
@@ -372,25 +391,117 @@ pub fn State.withdraw(edit self, date: Date, lot_number: Int, now: Moment) {
 // Withdraws each of a grower's lots that's still to come from a published catalog, by a supplement
 // of its own, and settles their groups afresh. Returns them in the order of their numbers.
 pub fn State.withdraw_all(edit self, date: Date, grower_id: Str, now: Moment) -> List<Entry> {
+  claim if succeeds { withdraws_only_own(old self, self, date, grower_id) }
+  claim if succeeds and (old self).is_sound() and not result.is_empty() {
+    @has_none_to_come(date, grower_id)
+  }
+
+  claim if succeeds { announces_each(old self, self, date) }
+  claim if succeeds { issues_withdrawals(old self, self, date, now) }
+  claim if succeeds {
+    @last_edition(date) == (old self).last_edition(date) + result.size
+  }
+
+  claim if succeeds and (old self).is_sound() {
+    moves_no_standing(old self, self)
+      or any kinds: Set<Text> { withdraws_in_turn(old self, self, date, kinds) }
+  }
+
+  // The proofs of `State.rules` know this function only by its claims, and also need these.
+  claim @entries.has_same_origin((old self).entries)
+  claim if succeeds { moves_only_behind(old self, self) }
+  claim if succeeds {
+    @days.row(date) is some(day) and day.is_published() and now < day.starts_at + 24h
+  }
+
   day = @published_day(date)
   day.check_not_over(now)
 
-  // Any member can ask, so one who has no lots isn't allowed to keep other writers waiting.
+  // Any member may ask, and this spares other writers a read of the whole day for one with no lots.
   if @entries.count_by(it => it.grower, (date, grower_id)) == 0 { return [] }
 
-  current = @current(date, day)
-  own = @entries_on(date)
-    .filter(entry => entry.lot.grower_id == grower_id and current.is_to_come(entry))
+  own = @still_to_come(date, day, grower_id)
   kinds = Set.of(own.filter(entry => entry.added_in == 0).map(entry => entry.lot.kind))
   earlier = @first_groups(date, kinds)
-  withdrawn = own.map(entry => @strike(date, day, entry.number, now))
+  withdrawn = @strike_each(date, day, own, now)
   groups = @first_groups(date, kinds)
   resettle(edit @standings, catalog.counted_lots(earlier), catalog.counted_lots(groups))
+
+  // This names the entry that `moves_only_behind` asks for.
+  spec first = own.first_where(entry => entry.added_in == 0)
+  prove if first is some(entry) {
+    (old self).entries.row((date, entry.number))?.added_in == 0
+      and @entries.row((date, entry.number)) != (old self).entries.row((date, entry.number))
+  } else {
+    earlier.is_empty() and groups.is_empty()
+  }
+
+  // This names the kinds that `withdraws_in_turn` asks for.
+  prove if (old self).is_sound() { withdraws_in_turn(old self, self, date, kinds) }
   withdrawn
+}
+
+// Returns a grower's entries that are neither withdrawn nor reached, in the order of their numbers.
+fn State.still_to_come(self, date: Date, day: Day, grower_id: Str) -> List<Entry> {
+  claim every entry in result {
+    entry.lot.grower_id == grower_id and @entries.row((date, entry.number)) == entry
+  }
+
+  claim every number: Int {
+    if @entries.row((date, number)) is some(entry)
+        and entry.lot.grower_id == grower_id
+        and @is_to_come(date, entry) {
+      result.has(entry)
+    }
+  }
+
+  current = @current(date, day)
+  own = @entries_on(date).filter(entry => {
+    entry.lot.grower_id == grower_id
+      and entry.withdrawn_in is none
+      and not current.pace(entry.sale).has_passed(entry)
+  })
+
+  if own.any(entry => @entries.get((date, entry.number)) != entry) {
+    panic("each entry is under its own number")
+  }
+
+  own
+}
+
+fn State.strike_each(edit self, date: Date, day: Day, listed: [Entry], now: Moment) -> List<Entry> {
+  claim if succeeds { result.size == listed.size }
+  claim @entries.has_same_origin((old self).entries)
+  claim if succeeds { strikes_just(old self, self, date, listed) }
+  claim if succeeds { announces_each(old self, self, date) }
+  claim if succeeds { issues_withdrawals(old self, self, date, now) }
+  claim if succeeds {
+    @last_edition(date) == (old self).last_edition(date) + result.size
+  }
+
+  claim if succeeds { identical(@last_paces(date), (old self).last_paces(date)) }
+
+  var struck = List<Entry>()
+  for done, entry in listed {
+    invariant struck.size == done
+    invariant @entries.has_same_origin((old self).entries)
+    invariant strikes_just(old self, self, date, listed[..done])
+    invariant @last_edition(date) == (old self).last_edition(date) + done
+    invariant identical(@last_paces(date), (old self).last_paces(date))
+    invariant announces_each(old self, self, date)
+    invariant issues_withdrawals(old self, self, date, now)
+
+    struck.push(@strike(date, day, entry.number, now))
+  }
+
+  struck
 }
 
 // Marks a lot as withdrawn by the next supplement, and leaves the standings to the caller.
 fn State.strike(edit self, date: Date, day: Day, lot_number: Int, now: Moment) -> Entry {
+  claim if succeeds { @last_edition(date) == (old self).last_edition(date) + 1 }
+  claim if succeeds { identical(@last_paces(date), (old self).last_paces(date)) }
+
   entry = error.found(@entries.get((date, lot_number)))
   current = @current(date, day)
   check_to_come(current, entry)
@@ -415,6 +526,7 @@ fn State.still_counts(self, date: Date, lot: Lot) -> Bool {
 // Returns these kinds' entries in the day's first edition, in their published order.
 fn State.first_groups(self, date: Date, kinds: Set<Text>) -> List<Entry> {
   claim if @entries_are_filed() { @are_first_groups(date, kinds, result) }
+  claim every entry in result { kinds.has(entry.lot.kind) }
 
   @entries_on(date)
     .filter(entry => entry.added_in == 0 and kinds.has(entry.lot.kind))
