@@ -483,8 +483,6 @@ fn State.strike_each(edit self, date: Date, day: Day, listed: [Entry], now: Mome
 
   var struck = List<Entry>()
   for done, entry in listed {
-    invariant struck.size == done
-    invariant @entries.has_same_origin((old self).entries)
     invariant strikes_just(old self, self, date, listed[..done])
     invariant @last_edition(date) == (old self).last_edition(date) + done
     invariant identical(@last_paces(date), (old self).last_paces(date))
