@@ -37,12 +37,15 @@ its password. `POST /password` does. In another shell:
     curl $api/days/$day/holds -H "$auctioneer" --json "{\"sale\": 1, \"until\": \"${day}T06:30:00Z\"}"
     curl $api/days/$day/catalog
     curl $api/days/$day/board
+    curl $api/days/$day/withdrawals -H "$ann" --json '{"grower": "ann"}'
 
 Take care with these:
 - **Between calls the service only has its estimates, so call a sale that runs ahead often.** Until
   then, a grower can withdraw a lot that has been sold, or get a late lot a place that has gone by.
 - **A call should come before a hold.** A hold moves every lot that isn't reached, even one that has
   been sold, and its grower could then withdraw it. So first call the lot that was on the clock.
+- **Withdrawing all of a grower's lots after the start takes every one that no call has reached,**
+  even one that has been sold. So first call the lot that's on each clock. Reached lots stay.
 - **A call can't be taken back.** A mistyped number reaches every lot down to that one.
 - **Made-up accounts can sway the layout.** Anyone can join, nothing caps the accounts, and
   everyone's follows count alike. A few can outweigh a real buyer, and put that buyer's kinds on
@@ -66,6 +69,7 @@ Take care with these:
 | `GET /days/:date/lots` | any member | Their own lots, with ids and numbers. The auctioneer gets all |
 | `PUT /days/:date/lots/:id` | its grower | Replaces a draft |
 | `DELETE /days/:date/lots/:id` | its grower, auctioneer | Removes a draft, or withdraws a published lot by a supplement |
+| `POST /days/:date/withdrawals` | that grower, auctioneer | `{grower}` withdraws all of their drafts or unreached lots, each published one by its own supplement. Gives those `lots`. Once a published day has started, only the auctioneer may |
 | `GET /days/:date/preview` | auctioneer | The catalog that publishing now would give |
 | `POST /days/:date/publish` | auctioneer | Publishes edition 0, at most 168 hours before the start |
 | `POST /days/:date/calls` | auctioneer | `{number}` is on the clock now, so it and the lots above it are `reached`. Gives the supplement |
@@ -85,6 +89,8 @@ A call, a hold, a withdrawal or a late lot gets 409 `too_late` from 24 hours aft
 Publishing a day whose start is more than 168 hours (a week) away gets 409 `too_early`.
 Publishing a full day takes from half a second to two, and other writes wait for it. They also wait
 for a withdrawal that settles a group afresh, which takes up to a tenth of a second on a full day.
+Withdrawing 500 lots at once takes up to a fifth of a second there, about a quarter of publishing's
+time.
 On such a day a call, a hold or the board takes about 10 ms, however many calls came before it, or
 up to 50 ms if all of the lots are in one sale.
 
@@ -129,6 +135,17 @@ publishing, and that only the auctioneer admits growers. The proofs take the sto
 keeps rows. Some start from a sound state (`State.is_sound`), which a new server has and every route
 keeps, so they don't cover data that was edited some other way.
 
+**Proved of withdrawing all of a grower's lots** (`State.withdraw_all` and `State.remove_drafts`)
+- No other grower's lot or draft changes, and none on another day.
+- On an unpublished day, all of their drafts go. On a published one, if any of their lots is
+  withdrawn, then so is each one that isn't reached.
+- Each lot gets its own withdrawal supplement. They take the next editions, with nothing between
+  them, and share one `issued_at`. The standings move as for any other withdrawal, above.
+
+It's only tested that a published day's request withdraws anything at all, that the name leads to
+the right grower, and that the supplements and the reply are in order. So are the reply's contents
+and the refusals, including a grower's from the start.
+
 **Proved of what's shown**
 - An edition's running order has just the lots added by then, and two lots are in the same order in
   every edition that has both. A sale's called lot and the unwithdrawn ones above it are reached,
@@ -154,11 +171,15 @@ keeps, so they don't cover data that was edited some other way.
   round, and that regular growers end up sharing the early places evenly.
 - That withdrawing all of a grower's lots of a kind leaves everyone as far behind as if they had
   never been entered. Generated days are run both ways.
+- That withdrawing all of a grower's lots at once saves just the entries, supplements and
+  standings that withdrawing them one at a time would, on generated days. It's one change to the
+  store, and tests with races and crashes look for it half done.
 - Which sale a late kind goes to, a supplement's list of new times, which lot a hold names, and the
   board. So is refusing a late lot, or a grower's withdrawal, because its estimated time has come.
   src/model.tests is a plain auction, which the server's catalogs, boards, times, refusals and
-  standings are compared with after each generated step. The steps include calls, holds and changing
-  a kind's seconds, and every earlier edition and supplement is read again at the end.
+  standings are compared with after each generated step. The steps include calls, holds,
+  withdrawing all of a grower's lots and changing a kind's seconds, and every earlier edition and
+  supplement is read again at the end.
 - That no reply tells other growers and buyers of a member's drafts or follows. The server is run
   with and without them. Refusing a lot on a full day does count everyone's drafts, and a published
   layout reflects the follows.

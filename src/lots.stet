@@ -16,7 +16,7 @@ pub fn add_routes(edit router: http.Router<Text>) {
   router.write("PUT /days/:date/lots/:id", edit_draft)
   router.write("DELETE /days/:date/lots/:id", withdraw)
 
-  // On a full day this may take nearly as long as publishing, so it has the same limit.
+  // This reads and settles a whole day, as publishing does, so it has the same limit.
   router.with(http.Options { cpu: 10s }, group => {
     group.write("POST /days/:date/withdrawals", withdraw_all)
   })
