@@ -1,0 +1,63 @@
+# Reviews
+
+## 2027-01-09, of commit 7399810
+
+### Bugs
+
+1. **A member whose name has an @ in it can join, but can never be admitted as a grower.**
+   - Input: `POST /join` with `{"name": "ann@farm.example", "password": "a long password"}`, which
+     gets 200 and a token. Then the auctioneer sends `PUT /growers/ann@farm.example`.
+   - Right answer: 204, and she can then enter lots. README.md says that anyone can join and that
+     this route admits growers, and neither it nor NOTES.md rules out such a name. An email address
+     is a name that many people would choose.
+   - What it did: 404 `not_found`, as if she didn't exist, with the @ escaped or not. She can log in
+     and follow kinds, and joining again gets 409 `taken`. But each lot that she enters gets 403
+     `not_a_grower`, and nothing tells her or the auctioneer that she needs another name.
+   - `POST /days/:date/withdrawals` doesn't know her either. With `{"grower": "ann@farm.example"}`
+     she gets 403, "Only the auctioneer withdraws someone else's lots", for her own name, and the
+     auctioneer gets 404. TICKET.md keeps those for another's name and an unknown one, so both should
+     get 200 and an empty list.
+   - `Flowers@Home` and `Roses @ Aalsmeer` fail in the same way. `@ann` works.
+
+### For the owner to decide
+
+README.md or NOTES.md allows each of these. Each was seen, and could hurt someone.
+
+1. **A sold lot that wasn't called can be withdrawn, and its grower gets the early place back.** Ann
+   leads bo in roses, and both lots' times pass with no call. Her withdrawal gets 409, but once the
+   auctioneer holds that sale it gets 204. `behind` goes from -0.5 and 0.5 to 0 for both. The
+   auctioneer's `POST /days/:date/withdrawals` does the same with no hold, even after the sale's
+   `ends_at`. Neither can be undone. Should they pass over lots whose time has gone by?
+2. **If a lost truck turns up, its lots may not all be entered again.** Withdrawn lots count toward
+   a grower's 500. After ann's 300 published lots were withdrawn, 200 could be entered again, and
+   the other 100 got 409. One request can now use up the whole allowance.
+3. **A start on the wrong date can be published, and then can't be corrected.** The day 2027-01-11
+   took the start 2027-01-12T06:00:00Z. After publishing, moving it gets 409 `published`. No call or
+   hold can bring the sales forward to the real morning.
+4. **A regular grower may never open their group.** On the first day a and b bring roses. On each of
+   the next 300, a to f do, entering in that order. Then c is second 100 times, and never first.
+   (This one was run as a test of `rotation.order` and `rotation.settle`.)
+5. **A few made-up accounts undo a real buyer's follows.** Kinds a to d have one 60-second lot each,
+   in two sales. A buyer follows a and b, which are kept apart. After two new accounts follow a and
+   c, and two more a and d, the preview has a and b on sale together.
+6. **The sales can be less even than they might be.** Groups of 1, 2, 2, 3, 4, 4, 5 and 6 minutes
+   gave three sales of 10, 9 and 8 minutes, where 9 each is possible. That was the worst of 400
+   small days.
+
+### What else was tried, with nothing found
+
+- 100 generated runs of four days each, through the built server in real time, against a separate
+  model written from NOTES.md. They had 14,000 late lots, withdrawals of one lot or all, calls and
+  holds, refusals included, before and after the start, and 148 kills. The catalog, board and
+  standings were compared after each, and every edition and supplement after a last restart.
+- Full days of 10,000 lots, with the longest descriptions, 1, 2 or 20 sales, 1 or 200 kinds, 20 to
+  501 growers and dense follows. Publishing took 0.2 to 0.9 s. Withdrawing 500 lots took at most
+  0.17 s, and always less than publishing. Repeating its `Idempotency-Key` gave the same reply.
+- 4,000 lots racing the publishing, six withdrawals of one grower's lots at once, and kills during
+  such a withdrawal, which left all of the lots withdrawn or none.
+- Strangers and growers on the auctioneer's routes, a second auctioneer, a second server on the same
+  data, a journal cut short (it refuses to start), and data written by the build of 4264f53.
+- Other odd names, control characters, far dates, offsets, fractions of a second, the edges of
+  `until`, huge numbers and ids, and paging through 130 days.
+
+Not tried: the 24-hour and 168-hour limits at their edges, but for `until`, and a clock set back.
