@@ -100,8 +100,8 @@ up to 50 ms if all of the lots are in one sale.
 - Publishing gives each of the day's drafts one entry, unchanged, and lists nothing else. It leaves
   no draft behind. No catalog has a lot twice, though for a late lot that rests on a run-time check
   that its id is new.
-- No route removes a published lot, gives its number to another, or changes anything about it but
-  to withdraw it once. Nor does any change a published day or a supplement.
+- A published lot is never removed, and its number is never given to another. It can be withdrawn
+  once, and nothing else about it changes. A published day or a saved supplement never changes.
 - Each lot is in one of its day's sales, and lots of one kind share a sale. A late lot has a higher
   number than the day's earlier lots, and runs after all of those that are of its kind.
 - Each lot, late or not, is published with the `seconds_per_lot` that its kind has then, and keeps
@@ -110,41 +110,42 @@ up to 50 ms if all of the lots are in one sale.
   and those first lots go from the furthest behind to the least, by the saved standings.
 - When a day is published, each grower in each of its groups gains their share of the early places
   and is charged for the one that they got, as NOTES.md says, and no other standing moves.
-- When a grower's last first-edition lot in a group is withdrawn, the standings move by just the
-  difference between settling that group with them and without, among the growers who count, in
-  their published order. No line comes or goes, and no `last_led` changes. Nothing else moves the
-  standings.
+- When all of a grower's lots in a group are withdrawn, not counting late ones, its early
+  places are shared again among the growers who are left, in their published order. That replaces
+  what the group had added to the standings. Nobody joins or leaves the standings, and no `last_led`
+  changes. Nothing else but publishing moves them.
 - Each late lot and each withdrawal from a catalog has a supplement. Each supplement stands for one
   of those, a call of a listed lot, or a hold that moves one. A new one takes the next edition.
-- Once a call has passed a place in a sale, later editions have passed it too, and no lot there is
-  withdrawn, added or called.
+- Once a call has reached a lot, it stays reached. It's never withdrawn or called after that, and no
+  lot is added above it in its sale. A sold lot has no such protection until a call reaches it.
 - Only the auctioneer calls or holds. A call saves its lot and its time, and has the next lot begin
   when that one's seconds are up. A hold keeps the last call, and ends in the future, within the 24
   hours from the start. Neither touches another sale, and no other supplement changes a sale's last
   call or the time from which its unreached lots run.
-- Only an admitted grower enters or edits a lot, and only their own. Only they or the auctioneer
-  withdraw it, and only a member changes what they follow. Who the caller is comes from the library.
+- Only an admitted grower enters or edits a lot, and only their own. Only its grower or the
+  auctioneer withdraws it. Nobody changes what another member follows.
 - Once an unpublished day's start has passed, no lot is entered or edited, and it isn't published.
-  The auctioneer can reopen it, by moving its start.
+  That lasts until the auctioneer moves its start.
 - No lot is called before its day's start, and no catalog changes from 24 hours after it.
 - No day is published while its start is more than 168 hours away.
 
 These proofs say what a route may save. That a valid request is accepted, and saves what it asked
 for, is only tested. So is that a draft is only removed by a request to withdraw it, or by
-publishing, and that only the auctioneer admits growers. The proofs take the store's word for how it
-keeps rows. Some start from a sound state (`State.is_sound`), which a new server has and every route
-keeps, so they don't cover data that was edited some other way.
+publishing, and that only the auctioneer admits growers. The proofs trust the server library to say
+who the caller is, and to keep what's saved. Some hold only for data that the routes wrote
+(`State.is_sound`), and not for data that was edited some other way.
 
 **Proved of withdrawing all of a grower's lots** (`State.withdraw_all` and `State.remove_drafts`)
-- No other grower's lot or draft changes, and none on another day.
-- On an unpublished day, all of their drafts go. On a published one, if any of their lots is
-  withdrawn, then so is each one that isn't reached.
-- Each lot gets its own withdrawal supplement. They take the next editions, with nothing between
-  them, and share one `issued_at`. The standings move as for any other withdrawal, above.
+- On an unpublished day, all of their drafts for that day go, and no other draft changes.
+- On a published day, nobody else's published lot changes, and none on another day. If the request
+  withdraws any lot, it withdraws all of theirs that aren't reached.
+- Each published lot that it withdraws gets its own supplement. Those take the next editions, with
+  nothing between them, and share one `issued_at`. The standings move as for any other withdrawal.
 
-It's only tested that a published day's request withdraws anything at all, that the name leads to
-the right grower, and that the supplements and the reply are in order. So are the reply's contents
-and the refusals, including a grower's from the start.
+These are proved of those two functions, and not of the whole route. It's only tested that the route
+runs the right one, for the day and the grower that were named, and does nothing else. So is that it
+withdraws anything at all on a published day, the order of the supplements, the reply, and the
+refusals, including that a grower can't send it once a published day has started.
 
 **Proved of what's shown**
 - An edition's running order has just the lots added by then, and two lots are in the same order in
@@ -152,11 +153,14 @@ and the refusals, including a grower's from the start.
   and of those only the called lot has a time. Its lots that are still to come run back to back, and
   take the seconds that are saved with them. A withdrawn lot takes no time.
 - A catalog's reply lists each sale's numbers in that order, with those times, and marks the
-  withdrawn and the reached ones. Its other fields, such as `ends_at`, are only tested. So are
-  picking the day and the edition, finding each sale's last call and the time that it runs from, and
-  fetching each of the day's saved lots just once.
+  withdrawn and the reached ones.
 - The drafts that are picked for a member's list of lots include all of their own, and nobody
-  else's unless they're the auctioneer. That the handler passes the real caller is only tested.
+  else's unless they're the auctioneer.
+
+The rest of what's shown is only tested. That includes the grower, kind, description and stems
+beside each number, each sale's `ends_at`, a supplement's reply and the list of standings. So is
+finding what those proofs start from: the caller, the day, the edition, each saved lot just once,
+and each sale's last call and the time that it runs from.
 
 **Checked on every change,** which is refused if it breaks one of these
 - Only the auctioneer changes a kind or a day, and neither is removed. There are at most 200 kinds.
