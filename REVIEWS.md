@@ -61,3 +61,59 @@ README.md or NOTES.md allows each of these. Each was seen, and could hurt someon
   `until`, huge numbers and ids, and paging through 130 days.
 
 Not tried: the 24-hour and 168-hour limits at their edges, but for `until`, and a clock set back.
+
+## 2027-01-09, a second review, of commit 63f84e4
+
+### Bugs
+
+No new one was found. The bug above, with an @ in a name, is still there.
+
+### For the owner to decide
+
+README.md or NOTES.md allows each of these. Each was seen, and could hurt someone.
+
+1. **One mistyped call can end a sale's catalog.** In a sale of 44 lots, the auctioneer calls 3 and
+   then 44, meaning 4. Lots 4 to 43 lose their times, and the board shows nothing still to come.
+   Calling 4, withdrawing lot 21 and holding the sale each get 409, so nothing can put it right.
+2. **Whoever steals an auctioneer's password, and changes it first, stays an auctioneer for good.**
+   After a restart with a new `AUCTIONEER_NAME`, the new auctioneer's `DELETE /growers/auctioneer`
+   got 403 `outranked`, and the thief's token still published a day. No route resets a password.
+3. **Publishing the wrong date turns off that day's rotation.** A day with no drafts was published,
+   with 201. Then ann (`behind` -0.5) entered three roses, and cy (0.5) one. All four were late
+   lots, so they ran ann, ann, ann, cy, and no standing moved. Should an empty day be refused?
+4. **A grower can pay for an early place that they didn't get.**
+   - Roses are published as ann, bo, cy, dee, ann. Ann withdraws just lot 1, as she has to if its
+     description is wrong. She now sells last, but stays at -0.75. Bo opens the group, keeps 0.25,
+     and opens it the next day too, when ann is last again.
+   - Irises are published as ann, bo, and ann withdraws her only one. Both are then at 0, but she
+     keeps the `last_led`. So bo opens that day, and wins the tie the next day too.
+5. **A sale can be published that runs past the 24 hours in which it can be changed.** 500 lots of
+   one kind, at 200 seconds, make a sale of nearly 28 hours, beside three empty ones. Publishing
+   gives no warning, though no lot can be called, held or withdrawn in the last hours.
+6. **A dismissed grower's drafts are still published.** Dee was dismissed before the publishing, and
+   her lot opened its group. The auctioneer has to withdraw her lots as well.
+7. **A buyer's kinds can clash in a small day that has a layout with no clash.** Kinds a and b take
+   3 minutes, and c and d take 1, in two sales. One buyer follows c and d, and another a and d. The
+   preview has a, c beside b, d, so c and d are on sale together. With a, d beside c, b nothing
+   clashes, and the sales are as even. Such a layout was missed in 18 of 900 days of 4 to 6 kinds.
+
+### What else was tried, with nothing found
+
+- The start, and the 24-hour and 168-hour limits, to the millisecond. A clock set back by 40 seconds,
+  and by hours across a restart. (These were run as scenario tests, and the rest on the built server.)
+- 10,000 growers, each following 50 kinds, and six full days in one store, with up to 10,000 growers
+  in a group. Publishing took at most 1.1 s, one withdrawal 0.06 s, and withdrawing 500 lots 0.14 s.
+- A seventh day, with 300 late lots beside 100 readers, and then a call for each of its 9,300 lots,
+  in 20 sales at once. Every catalog, board and list of supplements read the same after a kill.
+- Writes to the disk failing and recovering six times in 3,000 late lots. Each got 201 and was kept,
+  or 507 and wasn't. With 128 or 256 MB of memory, a crowd of readers got some 503s and 507s, and the
+  server stayed up.
+- The data reached through a link. The store's files damaged, cut short or missing, and its journal
+  damaged or missing: it refused to start, or gave the same answers as before.
+- 55 odd names through joining, admitting, entering, withdrawing all and changing a password.
+  Malformed bodies, queries and times. An `Idempotency-Key` used again by another member, for another
+  day, with a wrong password and after a kill.
+- A stolen token guessing at `POST /password`, which didn't stop its owner from changing it. A
+  missing or short `AUCTIONEER_PASSWORD`, and an `AUCTIONEER_NAME` that's a grower's.
+
+Not tried: backups, and running behind a proxy.
