@@ -1,11 +1,5 @@
 # Notes
 
-## Open questions about the spec
-
-- Withdrawing all of a grower's lots is meant to take "every lot that they have on that day", but
-  rule 13 says that a reached lot is never withdrawn. The rule wins: the request passes over their
-  reached lots, leaves those out of its answer, and withdraws the rest. Should it be refused instead?
-
 ## Rules that must always hold
 
 1. Every lot that was accepted, and not withdrawn as a draft, is in the catalog exactly once.
@@ -93,9 +87,10 @@
   - any call, hold, withdrawal or late lot from 24 hours after the start. That comes before
     `withdrawn`, `bad_until` and the limits on lots, but after the 404 for an unknown lot or sale.
 - Withdrawing all of a grower's lots on a published day takes each one, late or not, that's neither
-  withdrawn nor reached. Each gets its own supplement, in the order of their numbers, with nothing
-  between them and one `issued_at`. On an unpublished day it removes their drafts, even after the
-  start, and answers with them in the order of their entry. With nothing to withdraw, nothing changes.
+  withdrawn nor reached. A reached lot is left out of the answer, and is no reason to refuse. Each
+  that goes gets its own supplement, in the order of their numbers, with nothing between them and
+  one `issued_at`. On an unpublished day it removes their drafts, even after the start, and answers
+  with them in the order of their entry. With nothing to withdraw, nothing changes.
 - That request's refusals are tried in this order, even with nothing to withdraw:
   - 403 for anyone but the auctioneer who gives a name that isn't their own. Case doesn't matter in
     a name, as in logging in
