@@ -1253,6 +1253,55 @@ test "a reached lot can't be withdrawn, even if the clock is set back" with scen
   })
 }
 
+// Runs a scene with one sale of 44 roses published for Tuesday. It's given the auctioneer and the
+// lots' paths.
+fn with_long_sale(scene: fn(TestClient, [Text])) {
+  with_server(() => {
+    (auctioneer, growers) = open_roses(["ann"])
+    scene(auctioneer, publish_roses(auctioneer, 2, List.filled(44, growers[0])))
+  })
+}
+
+// Returns the lot that a call's refusal names as the furthest that can be called.
+fn furthest_in(refusal: Reply) -> Int {
+  expect refusal_of(refusal) == "409 too_far"
+  numbers = refusal.text_at("message").words().filter_map(word => word.trim_suffix(".").to_int())
+  expect numbers.size == 1
+  numbers[0]
+}
+
+test "a mistyped call is refused, and a sale that's far ahead gets there in several"
+    with scenarios {
+  with_long_sale((auctioneer, _) => {
+    at("06:00:40")
+    expect call(auctioneer, 3).status() == 201
+    at("06:00:59.999")
+    expect furthest_in(call(auctioneer, 20)) == 19
+    at("06:01:00")
+    for number in [44, 21] { expect furthest_in(call(auctioneer, number)) == 20 }
+    expect board_lines() == ["#3, 41 rose 06:01:00-06:14:40, ends 06:14:40"]
+    expect latest_edition() == 1
+
+    expect call(auctioneer, 20).status() == 201 and furthest_in(call(auctioneer, 37)) == 36
+    for number in [36, 44] { expect call(auctioneer, number).status() == 201 }
+    expect latest_edition() == 4
+  })
+}
+
+test "only its next lot can be called to end a sale's long hold early" with scenarios {
+  with_long_sale((auctioneer, paths) => {
+    at("05:50:00")
+    expect hold(auctioneer, 1, on_tuesday("07:00:00")).status() == 201
+    for number in [1, 30] { expect auctioneer.delete(paths[number - 1]).status() == 204 }
+    expect refusal_of(call(auctioneer, 44)) == "409 too_early"
+
+    at("06:10:00")
+    expect refusal_of(call(auctioneer, 30)) == "409 withdrawn"
+    expect furthest_in(call(auctioneer, 3)) == 2
+    expect call(auctioneer, 2).status() == 201 and catalog_lines()[2] == "1 #3 rose ann 06:10:20"
+  })
+}
+
 fn offer(grower: TestClient, kind: Str) -> Reply {
   grower.post("{tuesday}/lots", lot_body(grower, kind))
 }
