@@ -201,16 +201,7 @@ pub fn timetable(entries: [Entry], edition: Edition) -> List<Line> {
     result.map(line => line.entry),
     entries.filter(entry => entry.added_in <= edition.number),
   )
-  claim every i in 0..result.size {
-    every j in 0..i { not runs_before(result[i].entry, result[j].entry) }
-  }
-
-  claim every line in result {
-    line.is_withdrawn == (line.entry.withdrawn_in is some(since) and since <= edition.number)
-  }
-
-  claim is_back_to_back(result)
-  claim every line in result { keeps_pace(line, edition.pace(line.entry.sale)) }
+  claim is_timetable(result, edition)
 
   ordered = entries
     .filter(entry => entry.added_in <= edition.number)
@@ -242,6 +233,18 @@ pub fn timetable(entries: [Entry], edition: Edition) -> List<Line> {
   }
 
   lines
+}
+
+// These lines are in running order, and are marked and timed as this edition has them.
+pub spec fn is_timetable(lines: [Line], edition: Edition) -> Bool {
+  every i in 0..lines.size {
+    every j in 0..i { not runs_before(lines[i].entry, lines[j].entry) }
+  }
+    and every line in lines {
+      line.is_withdrawn == (line.entry.withdrawn_in is some(since) and since <= edition.number)
+    }
+    and is_back_to_back(lines)
+    and every line in lines { keeps_pace(line, edition.pace(line.entry.sale)) }
 }
 
 // The called lot and the unwithdrawn ones above it are reached, and of those only the called lot

@@ -1914,6 +1914,7 @@ type Request =
 
 data Step { request: Request, then_wait: Tens }
 type Steps = List<Step> where it.size <= 25
+type CalledSteps = List<(Step, u8)> where it.size <= 8
 type Drafts = List<(Grower, Flower)> where it.size <= 6
 
 // Sends a request about Tuesday, and returns its reply and the model's code for it.
@@ -1942,7 +1943,9 @@ fn send_to_both(
     :call(pick) => {
       picked = Int(pick) % plain.offers.size
       number = plain.offers[picked].number else panic("it's listed")
-      (call(auctioneer, number), plain.call(picked))
+      (reply, code) = (call(auctioneer, number), plain.call(picked))
+      if code == "too_far" { expect furthest_in(reply) == plain.furthest_call(picked) }
+      (reply, code)
     }
     :hold(sale, ahead) => {
       until = plain.now + ahead * 10
@@ -1956,48 +1959,62 @@ fn send_to_both(
   }
 }
 
+fn compare_morning_with_model(rose_seconds: LotSeconds, drafts: Drafts, steps: [Step]) {
+  auctioneer = open_tuesday()
+  clients = Grower.all.map(grower => admit_grower(auctioneer, grower.name))
+  var plain = Model {}, issued = Map<Text, Text>(), edition = 0
+  for action in [Action.retime(:rose, rose_seconds), Action.all_enter(0, :rose)]
+      + drafts.map(((grower, flower)) => Action.enter(0, grower, flower)) {
+    act(edit plain, auctioneer, clients, action)
+  }
+
+  act(edit plain, auctioneer, clients, :publish(0))
+  expect_same_catalog(plain, 0, edit issued)
+
+  // It begins just before the start, and tries its first few requests again once the day is over.
+  plain.now = -30
+  for i, Step { request, then_wait } in steps + steps.first_items(3) {
+    if i == steps.size { plain.now = 86_400 }
+    set_clock(on_tuesday("06:00:00") + plain.now * 1s)
+    earlier = plain.lines(0)
+    (reply, code) = send_to_both(edit plain, auctioneer, clients, request)
+    is_batch = request is :withdraw_all(_, _)
+    is_accepted = if is_batch { reply.status() == 200 } else { reply.status() is 201 | 204 }
+    expect code == if is_accepted { "" } else { reply.text_at("error") }
+    if is_accepted {
+      edition += if is_batch { reply.int_at("lots.size") } else { 1 }
+    }
+
+    expect anonymous().get("{tuesday}/board").int_at("edition") == edition
+    if not is_batch { expect_new_times(0, earlier, plain.lines(0)) }
+    expect_same_catalog(plain, 0, edit issued)
+    expect_same_standings(plain)
+    plain.now += then_wait * 10
+  }
+
+  kill()
+  start([])
+  for path, body in issued { expect anonymous().get(path).body == body }
+}
+
 test "a morning of calls, holds and changes agrees with a plain model" (
   drafts: Drafts,
   steps: Steps,
 ) with scenarios {
   set_time_limit(5m)
-  with_server(() => {
-    auctioneer = open_tuesday()
-    clients = Grower.all.map(grower => admit_grower(auctioneer, grower.name))
-    var plain = Model {}, issued = Map<Text, Text>(), edition = 0
-    for action in [Action.all_enter(0, :rose)]
-        + drafts.map(((grower, flower)) => Action.enter(0, grower, flower)) {
-      act(edit plain, auctioneer, clients, action)
-    }
+  with_server(() => compare_morning_with_model(60, drafts, steps))
+}
 
-    act(edit plain, auctioneer, clients, :publish(0))
-    expect_same_catalog(plain, 0, edit issued)
-
-    // It begins just before the start, and tries its first few requests again once the day is over.
-    plain.now = -30
-    for i, Step { request, then_wait } in steps + steps.first_items(3) {
-      if i == steps.size { plain.now = 86_400 }
-      set_clock(on_tuesday("06:00:00") + plain.now * 1s)
-      earlier = plain.lines(0)
-      (reply, code) = send_to_both(edit plain, auctioneer, clients, request)
-      is_batch = request is :withdraw_all(_, _)
-      is_accepted = if is_batch { reply.status() == 200 } else { reply.status() is 201 | 204 }
-      expect code == if is_accepted { "" } else { reply.text_at("error") }
-      if is_accepted {
-        edition += if is_batch { reply.int_at("lots.size") } else { 1 }
-      }
-
-      expect anonymous().get("{tuesday}/board").int_at("edition") == edition
-      if not is_batch { expect_new_times(0, earlier, plain.lines(0)) }
-      expect_same_catalog(plain, 0, edit issued)
-      expect_same_standings(plain)
-      plain.now += then_wait * 10
-    }
-
-    kill()
-    start([])
-    for path, body in issued { expect anonymous().get(path).body == body }
-  })
+// The sales above seldom last five minutes. This one always does, and each step has a call after
+// it.
+test "how far a call can go in a slow sale agrees with a plain model" (
+  slowness: Tens,
+  drafts: Drafts,
+  rounds: CalledSteps,
+) with scenarios {
+  set_time_limit(5m)
+  steps = rounds.flat_map(((step, pick)) => [step, Step { request: :call(pick), then_wait: 0 }])
+  with_server(() => compare_morning_with_model(100 + slowness * 30, drafts, steps))
 }
 
 // One customer is one member. The two tests below find each route by themselves.

@@ -160,11 +160,30 @@ pub fn Model.withdraw_all(
   own.map(at => @offers[at])
 }
 
+fn Model.passes_far_lot(self, sale: Int, place: Int) -> Bool {
+  for above, at in @sale(0, sale)[..place] {
+    if @is_to_come(at) and @time_at(0, sale, above) > @now + 300 { return true }
+  }
+
+  false
+}
+
+// Returns the number of the furthest lot that can be called in this lot's sale.
+pub fn Model.furthest_call(self, at: Int) -> Int? {
+  accepted = @sale(0, @find(at).0).filter(other => {
+    var tried = copy self
+    tried.call(other) == ""
+  })
+
+  @offers[try accepted.last()].number
+}
+
 pub fn Model.call(edit self, at: Int) -> Text {
   if @now < 0 { return "too_early" }
   if @is_over() or @offers[at].is_reached { return "too_late" }
   if @offers[at].is_withdrawn { return "withdrawn" }
   (sale, place) = @find(at)
+  if @passes_far_lot(sale, place) { return "too_far" }
   for above in @sale(0, sale)[..place + 1] {
     @offers[above].is_reached = not @offers[above].is_withdrawn
     @offers[above].called_at = if above == at { @now } else { none }

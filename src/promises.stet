@@ -91,6 +91,58 @@ spec fn keeps_reached(before: State, after: State) -> Bool {
   }
 }
 
+// Each new call passes over only lots that the latest edition had due within five minutes.
+spec fn calls_stay_near(before: State, after: State, now: Moment) -> Bool {
+  every key: (Date, Int) {
+    if before.supplements.row(key) is none
+        and after.supplements.row(key) is some(issued)
+        and issued.change is :call {
+      before.entries.row((key.0, issued.lot_number)) is some(called)
+        and before.latest(key.0) is some(latest)
+        and before.is_within_reach(key.0, latest, called, now)
+    }
+  }
+}
+
+spec fn State.latest(self, date: Date) -> Edition? {
+  (day, number) = (try @days.row(date), @last_edition(date))
+  if not 0 <= number <= Int.max_value() { return none }
+  Edition { number, starts_at: day.starts_at, paces: @last_paces(date) }
+}
+
+// The limit is written out, so that this doesn't share a mistake with the routes.
+spec fn State.is_within_reach(
+  self,
+  date: Date,
+  edition: Edition,
+  called: Entry,
+  now: Moment,
+) -> Bool {
+  any lines: List<Line> {
+    @shows_whole_sale(date, edition, called.sale, lines) and every line in lines {
+      if line.is_to_come() and catalog.runs_before(line.entry, called) {
+        line.estimated_at is some(at) and at <= now + 5m
+      }
+    }
+  }
+}
+
+spec fn State.shows_whole_sale(
+  self,
+  date: Date,
+  edition: Edition,
+  sale: Int,
+  lines: [Line],
+) -> Bool {
+  catalog.is_timetable(lines, edition) and every number: Int {
+    if @entries.row((date, number)) is some(entry)
+        and entry.sale == sale
+        and entry.added_in <= edition.number {
+      lines.map(line => line.entry).has(entry)
+    }
+  }
+}
+
 // When a day is published, each of its drafts gets an entry.
 spec fn loses_no_draft(before: State, after: State) -> Bool {
   every key: (Date, Text) {

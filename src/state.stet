@@ -7,7 +7,7 @@ import server/saved_state { Tx }
 import server/store
 import ./access
 import ./auction { Day, Followed, Kind, Lot }
-import ./catalog { Call, Change, Edition, Entry, Pace, Paces, Supplement }
+import ./catalog { Call, Change, Edition, Entry, Line, Pace, Paces, Supplement }
 import ./interest { Interest }
 import ./rotation { Places, Standing, Standings }
 
@@ -836,6 +836,7 @@ pub State is saved_state.Stored {
       proved require if before.is_sound() { keeps_rotation(before, after) }
       proved require if before.is_sound() { late_lots_go_last(before, after) }
       proved require if before.is_sound() { keeps_reached(before, after) }
+      proved require if before.is_sound() { calls_stay_near(before, after, tx.now) }
     }
   }
 }
