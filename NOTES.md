@@ -25,6 +25,7 @@
 17. Withdrawing all of my lots on a day withdraws nobody else's, and nobody's on another day.
 18. It leaves the standings just as if those lots had been withdrawn one at a time.
 19. Nobody ever sees it half done, even after a crash.
+20. No call passes over a lot that's more than five minutes away.
 
 ## Other rules
 
@@ -68,7 +69,7 @@
   reached. Its time becomes the call's `issued_at`, and those above it have no time, even one that
   was called earlier. The rest of its sale follows it back to back.
 - A call gets 409 `too_early` before the day's start, and otherwise `withdrawn` for a withdrawn lot
-  and `too_late` for a reached one.
+  and `too_late` for a reached one. `too_far` comes after every other refusal.
 - After a hold, a sale's unreached lots run back to back from `until`, whatever is added or
   withdrawn, until its next call or hold. A hold may bring them forward, even into the called lot's
   seconds. It changes no reached lot, and not the day's `starts_at`.

@@ -46,7 +46,8 @@ Take care with these:
   been sold, and its grower could then withdraw it. So first call the lot that was on the clock.
 - **Withdrawing all of a grower's lots after the start takes every one that no call has reached,**
   even one that has been sold. So first call the lot that's on each clock. Reached lots stay.
-- **A call can't be taken back.** A mistyped number reaches every lot down to that one.
+- **A call can't be taken back.** One that would pass over a lot that's more than five minutes away
+  is refused, but a smaller slip still reaches every lot down to the mistyped number.
 - **Made-up accounts can sway the layout.** Anyone can join, nothing caps the accounts, and
   everyone's follows count alike. A few can outweigh a real buyer, and put that buyer's kinds on
   sale together.
@@ -86,13 +87,17 @@ in with the new password.
 The limits are 200 kinds, 20 sales and 10,000 lots in a day, 500 lots for a grower in a day, and 50
 kinds followed. A lot takes 1 to 600 seconds, and has up to 200 characters and a million stems.
 A call, a hold, a withdrawal or a late lot gets 409 `too_late` from 24 hours after the start.
+A call gets 409 `too_far` if it would pass over a lot, neither reached nor withdrawn, whose
+estimated time is more than five minutes from now. The message names the furthest lot of that sale
+that can be called. A sale's next lot is never too far, so a sale that really is further ahead gets
+there in several calls.
 Publishing a day whose start is more than 168 hours (a week) away gets 409 `too_early`.
 Publishing a full day takes from half a second to two, and other writes wait for it. They also wait
 for a withdrawal that settles a group afresh, which takes up to a tenth of a second on a full day.
 Withdrawing 500 lots at once takes up to a fifth of a second there, about a quarter of publishing's
 time.
-On such a day a call, a hold or the board takes about 10 ms, however many calls came before it, or
-up to 50 ms if all of the lots are in one sale.
+On such a day a call, a hold or the board takes 10 to 20 ms, however many calls came before it, or
+up to 60 ms if all of the lots are in one sale.
 
 ## What's checked, and how
 
@@ -127,6 +132,8 @@ up to 50 ms if all of the lots are in one sale.
 - Once an unpublished day's start has passed, no lot is entered or edited, and it isn't published.
   That lasts until the auctioneer moves its start.
 - No lot is called before its day's start, and no catalog changes from 24 hours after it.
+- No call passes over a lot that's still to come, and more than five minutes away by the latest
+  edition's times.
 - No day is published while its start is more than 168 hours away.
 
 These proofs say what a route may save. That a valid request is accepted, and saves what it asked
@@ -165,8 +172,8 @@ and each sale's last call and the time that it runs from.
 **Checked on every change,** which is refused if it breaks one of these
 - Only the auctioneer changes a kind or a day, and neither is removed. There are at most 200 kinds.
 - Most of the proved rules about saved data. Those that rest on the proofs and tests alone are the
-  order within a group, which standings move and by how much, that a kind stays in one sale, and a
-  late lot's number and place.
+  order within a group, which standings move and by how much, that a kind stays in one sale, a
+  late lot's number and place, and how far a call may go.
 
 **Only tested**
 - The sales' balance, the separation of followed kinds, and that separating never makes the sales
@@ -179,7 +186,8 @@ and each sale's last call and the time that it runs from.
   standings that withdrawing them one at a time would, on generated days. It's one change to the
   store, and tests with races and crashes look for it half done.
 - Which sale a late kind goes to, a supplement's list of new times, which lot a hold names, and the
-  board. So is refusing a late lot, or a grower's withdrawal, because its estimated time has come.
+  board. So is refusing a late lot, or a grower's withdrawal, because its estimated time has come,
+  and which lot a `too_far` names.
   src/model.tests is a plain auction, which the server's catalogs, boards, times, refusals and
   standings are compared with after each generated step. The steps include calls, holds,
   withdrawing all of a grower's lots and changing a kind's seconds, and every earlier edition and

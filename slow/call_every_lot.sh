@@ -10,4 +10,4 @@ stet build
 stet build test/run.stet -o "$work/run"
 cd "$work"
 export PORT="${PORT:-8089}"
-PROGRAM="$top/tmp/main" URL="http://127.0.0.1:$PORT" CALLS_PER_SALE=10000 ./run
+PROGRAM="$top/tmp/main" URL="http://127.0.0.1:$PORT" LOTS_PER_CALL=1 ./run

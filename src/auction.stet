@@ -8,6 +8,7 @@ pub const max_lots_per_day = 10_000
 pub const max_lots_per_grower = 500
 const max_time_ahead = 168h
 const max_time_selling = 24h
+pub const max_time_passed_over = 5m
 
 // A kind's id has only one spelling, so that "Rose" and "rose" can't become two flower groups.
 pub type KindId = Text

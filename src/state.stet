@@ -306,6 +306,26 @@ fn check_to_come(current: Edition, entry: Entry) {
   }
 }
 
+// A call can't be taken back, so this keeps a mistyped number from reaching far down its sale.
+fn State.check_within_reach(self, date: Date, current: Edition, called: Entry, now: Moment) {
+  claim if succeeds { @is_within_reach(date, current, called, now) }
+
+  sale = @entries_on(date).filter(entry => entry.sale == called.sale)
+
+  // The first lot that's too far off to be passed over can still be called itself.
+  furthest = catalog.timetable(sale, current).first_where(line => {
+    line.is_to_come()
+      and (line.entry.group, line.entry.number) < (called.group, called.number)
+      and line.estimated_at is some(at)
+      and at > now + auction.max_time_passed_over
+  }) else return
+
+  fail error.conflict(
+    "That's too far ahead. The furthest that can be called now is lot {furthest.entry.number}.",
+    code: "too_far",
+  )
+}
+
 // Puts a lot on its sale's clock, by a supplement.
 pub fn State.call(edit self, date: Date, lot_number: Int, now: Moment) {
   day = @published_day(date)
@@ -317,6 +337,7 @@ pub fn State.call(edit self, date: Date, lot_number: Int, now: Moment) {
 
   var current = @current(date, day)
   check_to_come(current, entry)
+  @check_within_reach(date, current, entry, now)
   current.paces[entry.sale] = Pace {
     last_call: Call { group: entry.group, number: lot_number, at: now },
     next_at: now + Duration.from_seconds(entry.seconds),

@@ -640,7 +640,7 @@ test "withdrawing all my lots at once saves just what withdrawing them one at a 
   for flower in Flower.all { before.kinds.put(flower.name, rose) }
   run_day(edit before, Date { ..date, day: 1 }, yesterday)
   run_day(edit before, date, today)
-  now = day.starts_at
+  now = day.starts_at + 12h  // Every lot is due by then, so any of them can be called.
   listed = before.entries_on(date).filter(entry => entry.withdrawn_in is none)
   if called is some(pick) and not listed.is_empty() {
     before.call(date, listed[Int(pick) % listed.size].number, now)
@@ -656,7 +656,7 @@ test "withdrawing all my lots at once saves just what withdrawing them one at a 
     numbers.push(entry.number)
   }
 
-  expect "" == broken_after(0s, before, state => {
+  expect "" == broken_after(12h, before, state => {
     expect state.withdraw_all(date, me.name, now)
       == numbers.filter_map(number => singly.entries.get((date, number)))
     expect state.entries.all().to_list() == singly.entries.all().to_list()

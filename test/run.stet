@@ -1,6 +1,6 @@
 // Runs the largest day that the limits allow through the built server, on real sockets and files.
 // It starts in an empty folder, with the program's path in PROGRAM and its address in URL.
-// It calls the last CALLS_PER_SALE lots of each sale, which slow/call_every_lot.sh raises.
+// Each call moves its sale on by LOTS_PER_CALL lots, which slow/call_every_lot.sh lowers to 1.
 import exec
 import json { Json }
 import settings
@@ -87,9 +87,14 @@ fn set_start(auctioneer: web.Client, date: time.Date, starts_at: Moment) {
   put(auctioneer, "/days/{date}", day)
 }
 
+fn call(auctioneer: web.Client, date: time.Date, number: Int) {
+  body = json.object().put("number", number).finish()
+  _ = auctioneer.post_json<Issued>("/days/{date}/calls", body)
+}
+
 // Holds each sale, and then calls it to its end.
 fn run_sales(auctioneer: web.Client, date: time.Date) {
-  call_count = Env.get("CALLS_PER_SALE")?.to_int() else 5
+  lots_per_call = Env.get("LOTS_PER_CALL")?.to_int() else 40  // That many take under five minutes.
   for i, sale in auctioneer.get_json<Catalog>("/days/{date}/catalog").sales {
     numbers = sale.lots.filter(lot => not lot.withdrawn).map(lot => lot.number)
     hold = json.object().put("sale", i + 1).put("until", "{Clock.now() + 1h}").finish()
@@ -99,9 +104,9 @@ fn run_sales(auctioneer: web.Client, date: time.Date) {
 
     brief = auctioneer.get_json<Board>("/days/{date}/board").sales[i]
     if brief.groups.sum(group => group.lots) != numbers.size { panic("the board misses a lot") }
-    for number in numbers.last_items(call_count) {
-      call = json.object().put("number", number).finish()
-      _ = auctioneer.post_json<Issued>("/days/{date}/calls", call)
+    call(auctioneer, date, numbers[0])
+    for stretch in numbers[1..].chunks(lots_per_call) {
+      call(auctioneer, date, stretch[stretch.size - 1])
     }
 
     ended = auctioneer.get_json<Board>("/days/{date}/board").sales[i]
