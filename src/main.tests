@@ -1701,6 +1701,71 @@ test "whatever fails, all of a grower's lots are withdrawn or none, and a retry 
   })
 }
 
+// Restarts the server with this `AUCTIONEER_NAME`, and the password that `log_in` gives for it.
+fn restart_naming(name: Str) {
+  start(["AUCTIONEER_NAME={name}", "AUCTIONEER_PASSWORD={name} password"])
+}
+
+fn set_up_friday(client: TestClient) -> Int {
+  put_day(client, "/days/2027-03-05", "2027-03-05T06:00:00Z", 1).status()
+}
+
+test "the auctioneer whom the settings name dismisses a thief for good" with scenarios {
+  with_morning(Morning { auctioneer, .. } => {
+    catalog = anonymous().get("{tuesday}/catalog").body
+    thief =
+      as_user("thief").with_login(change_password(auctioneer, "auctioneer password", "his secret"))
+    restart_naming("second")
+    second = log_in("second")
+    expect set_up_friday(thief) == 200 and thief.delete("/growers/second").status() == 403
+    expect second.delete("/growers/second").status() == 403
+    expect second.put("/growers/auctioneer", "").status() == 403
+
+    expect second.delete("/growers/auctioneer").status() == 204
+    again = as_user("thief").with_login(try_password("auctioneer", "his secret"))
+    for client in [thief, again] { expect set_up_friday(client) == 403 and is_signed_in(client) }
+    expect anonymous().get("{tuesday}/catalog").body == catalog
+
+    if each(false, true) { power_loss() }
+    restart_naming("auctioneer")
+    expect set_up_friday(thief) == 403 and thief.delete("/growers/second").status() == 403
+    expect publish(second, "/days/2027-03-05").status() == 201
+  })
+}
+
+test "naming a grower in the settings lets nobody dismiss an auctioneer" with scenarios {
+  with_server(() => {
+    (first, growers) = open_roses(["ann"])
+    restart_naming("second")
+    (ann, second) = (growers[0], log_in("second"))
+    restart_naming("ann")
+    for client in [ann, first, second] {
+      for name in ["auctioneer", "second"] {
+        expect client.delete("/growers/{name}").status() == 403
+      }
+    }
+
+    for client in [first, second] { expect client.get("/growers").body == `{"growers":["ann"]}` }
+  })
+}
+
+test "a thief who races their dismissal publishes before it or not at all" with scenarios {
+  with_server(() => {
+    thief = open_tuesday()
+    restart_naming("second")
+    second = log_in("second")
+    statuses = simulate(only: [], () => tasks.map_index(3, i => match i {
+      0 => second.delete("/growers/auctioneer").status()
+      1 => thief.delete("/growers/second").status()
+      else => publish(thief).status()
+    }))
+
+    expect statuses[..2] == [204, 403] and statuses[2] is 201 | 403
+    expect publish(thief).status() == 403
+    expect publish(second).status() == if statuses[2] == 201 { 409 } else { 201 }
+  })
+}
+
 // These are the 2nd to the 4th of March.
 type DayIndex = Int where 0 <= it <= 2
 
