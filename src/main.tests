@@ -93,6 +93,10 @@ test "the auctioneer admits and dismisses growers" with scenarios {
   })
 }
 
+fn names_in(listing: Reply) -> List<Text> {
+  json.parse(listing.body).at("growers").items().map(name => Text(name.text()))
+}
+
 fn credentials(name: Str, password: Str) -> Text {
   json.object().put("name", name).put("password", password).finish()
 }
@@ -1763,6 +1767,86 @@ test "a thief who races their dismissal publishes before it or not at all" with 
     expect statuses[..2] == [204, 403] and statuses[2] is 201 | 403
     expect publish(thief).status() == 403
     expect publish(second).status() == if statuses[2] == 201 { 409 } else { 201 }
+  })
+}
+
+type Person = auctioneer | second | third | ann
+type Role = buyer | grower | auctioneer
+
+// Everyone keeps the token that they began with. `third` has no account until a restart names them.
+data Roster {
+  roles: Map<Person, Role> = Map(),
+  clients: Map<Person, TestClient> = Map(),
+  named: Person? = none,
+}
+
+fn Roster.add(edit self, person: Person, role: Role, take client: TestClient) {
+  @roles[person] = role
+  @clients[person] = client
+}
+
+// The settings spell the name in capitals, which makes no difference.
+fn Roster.restart(edit self, named: Person?) {
+  name = named?.name else ""
+  start(["AUCTIONEER_NAME={name.upper_ascii()}", "AUCTIONEER_PASSWORD={name} password"])
+  @named = named
+  if named is some(person) and not @roles.has(person) { @add(person, :auctioneer, log_in(name)) }
+  @expect_same_roles()
+}
+
+fn Roster.ask(edit self, by: Person, whom: Person, role: Role) {
+  client = @clients.get(by) else return
+  path = "/growers/{whom.name}"
+  status = if role is :grower {
+    client.put(path, "").status()
+  } else {
+    client.delete(path).status()
+  }
+
+  expect status == match (@roles.get(by), @roles.get(whom)) {
+    (some(:auctioneer), none) => 404
+    (some(:auctioneer), some(:buyer | :grower)) => 204
+    (some(:auctioneer), some(:auctioneer)) if role is :buyer and @named == by and by != whom => 204
+    else => 403
+  }
+
+  if status == 204 { @roles[whom] = role }
+}
+
+fn Roster.expect_same_roles(self) {
+  growers = Person.all.filter(person => @roles.get(person) == Role.grower)
+  for person, client in @clients {
+    listing = client.get("/growers")
+    expect listing.status() == if @roles.get(person) == Role.auctioneer { 200 } else { 403 }
+    if listing.status() == 200 {
+      expect names_in(listing).map(name => name.lower_ascii()).sorted()
+        == growers.map(grower => Text(grower.name)).sorted()
+    }
+  }
+}
+
+// Whoever is named asks last, so that the others find an auctioneer still there to dismiss.
+fn Roster.all_ask(edit self, whom: Person) {
+  for by in Person.all.sorted_by(person => @named == person) {
+    for role in [Role.grower, Role.buyer] {
+      @ask(by, whom, role)
+      @expect_same_roles()
+    }
+  }
+}
+
+test "every role agrees with a plain model, whoever the settings name" with scenarios {
+  (named, whom) = (if each(false, true) { some(each(Person.all)) } else { none }, each(Person.all))
+  with_server(() => {
+    var roster = Roster {}
+    roster.add(:auctioneer, :auctioneer, log_in("auctioneer"))
+    roster.add(:ann, :buyer, sign_up("ann"))
+    roster.restart(Person.second)
+
+    roster.restart(named)
+    roster.all_ask(whom)
+    roster.restart(whom)
+    roster.all_ask(named else :second)
   })
 }
 
