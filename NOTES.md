@@ -26,6 +26,7 @@
 18. It leaves the standings just as if those lots had been withdrawn one at a time.
 19. Nobody ever sees it half done, even after a crash.
 20. No call passes over a lot that's more than five minutes away.
+21. Only the auctioneer whom the settings name can dismiss an auctioneer, and never themselves.
 
 ## Other rules
 
@@ -106,6 +107,10 @@
   be reopened, so they're in no catalog, and stay until they're withdrawn.
 - A published day's start can't be moved. A day with no lots can be published.
 - A dismissed grower can't enter or edit lots. Their lots stay, and they can still withdraw them.
+- `AUCTIONEER_NAME` names a member whatever its case, as logging in does. If it's unset, or isn't an
+  auctioneer's name, nobody can dismiss an auctioneer in that run.
+- A dismissed auctioneer is a buyer like any other, so they keep their password and tokens, and can
+  be admitted as a grower.
 - Anyone can join, and every member's follows count alike. They affect the layout, but never the
   order within a group.
 - Changing a password keeps the member's role, lots, follows and standings. A wrong old password

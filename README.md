@@ -52,7 +52,17 @@ Take care with these:
   everyone's follows count alike. A few can outweigh a real buyer, and put that buyer's kinds on
   sale together.
 - **A new `AUCTIONEER_NAME` adds an auctioneer, and removes none.** The earlier ones keep every
-  right. So if an auctioneer's password leaks, change it with `POST /password`.
+  right, until the auctioneer whom it names in this run dismisses them. Any other attempt to dismiss
+  or admit an auctioneer gets 403.
+
+If an auctioneer's password leaks, change it with `POST /password`. If a thief has changed it first:
+1. Restart with a new `AUCTIONEER_PASSWORD`, and an `AUCTIONEER_NAME` that no member has. The setting
+   gives nothing to a buyer or a grower who already has that name.
+2. Log in with those, and send `DELETE /growers/:name` with the stolen account's name. It's a buyer
+   from then on, on every token, and no restart makes it an auctioneer again. Until then, don't
+   start with its name in the setting, since that lets the thief dismiss the other auctioneers.
+3. Look over the growers, the kinds and the days. What the thief did stays, including what they
+   published.
 
 ## Routes
 
@@ -60,7 +70,7 @@ Take care with these:
 |-|-|-|
 | `POST /join`, `/login`, `/logout` | anyone | `{name, password}` gives a bearer `token`. Joining makes a buyer |
 | `POST /password` | any member | `{old_password, new_password}` gives a new `token`, and ends all of their earlier ones |
-| `GET /growers`; `PUT`, `DELETE /growers/:name` | auctioneer | Lists, admits and dismisses growers |
+| `GET /growers`; `PUT`, `DELETE /growers/:name` | auctioneer | Lists, admits and dismisses growers. The auctioneer whom `AUCTIONEER_NAME` names can dismiss any other auctioneer too |
 | `PUT /kinds/:kind` | auctioneer | `{name, seconds_per_lot}`. `:kind` has only a-z, 0-9 and - |
 | `GET /kinds`, `/kinds/:kind/standings` | anyone | The kinds, and how far each grower is behind in one |
 | `GET`, `PUT /follows` | any member | `{kinds}`, the kinds that they follow |
@@ -197,5 +207,7 @@ and each sale's last call and the time that it runs from.
   layout reflects the follows.
 - That a change of password ends the old one and every earlier token, even in a race or a crash,
   and that a refused one changes nothing. The library does this.
+- That only the auctioneer whom the settings name dismisses an auctioneer, never themselves, and that
+  no restart undoes it. Every member tries it on every member, under each setting.
 - The limits, and behavior under races, crashes and disk faults. test/run.stet runs a full day
   through the built server, and slow/call_every_lot.sh does so with a call for each lot.

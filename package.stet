@@ -8,3 +8,5 @@ limits src/main.stet
   may edit ($DATA or data) including $MORE_DATA
   // So the rules that are proved of every route have no exceptions.
   nobody may use saved_state.Tx.skip_proof
+  // This lets one auctioneer change another's role, so one module decides when.
+  only src/access may use members.allowed_by_app

@@ -2,6 +2,10 @@
 // so that nobody gets more turns at the early places by making more accounts.
 
 import error
+import settings
+import system
+import server/http { Staff }
+import server/members
 import server/saved_state { Tx }
 import ./auction { Lot }
 
@@ -10,6 +14,21 @@ pub const grower_role = 1
 
 // Routes that take `http.Staff` are the auctioneer's, whose account comes from the settings.
 pub const auctioneer_role = 2
+
+// What `AUCTIONEER_NAME` is in this run, if it's set.
+pub data NamedAuctioneer { name: system.Setting? }
+
+// An auctioneer may dismiss any grower. Only the one whom the settings name may dismiss another
+// auctioneer, since a thief can take a password but not the settings.
+pub fn permission_to_dismiss(tx: Tx, caller: Staff<Text>, member_id: Str) -> members.Permission {
+  is_named = settings.Given<NamedAuctioneer>.get().name is some(name)
+    and tx.members.any_by_name(name)?.id == tx.user_id
+  if is_named and member_id != tx.user_id {
+    members.allowed_by_app()
+  } else {
+    members.as_staff(caller)
+  }
+}
 
 // The auctioneer isn't a grower, despite the higher role.
 pub fn check_grower(tx: Tx) {

@@ -1,4 +1,4 @@
-// The routes with which the auctioneer admits growers.
+// The routes with which the auctioneer admits growers, and dismisses them or another auctioneer.
 import error
 import json { Json }
 import server/http { Request, Response, Staff }
@@ -24,18 +24,20 @@ fn list(_: Staff<Text>, request: Request) -> GrowersReply {
 }
 
 fn admit(caller: Staff<Text>, request: Request, name: Str) -> Response {
-  set_role(caller, request, name, access.grower_role)
-}
-
-// The lots that they've already entered stay, until they or the auctioneer withdraw them.
-fn dismiss(caller: Staff<Text>, request: Request, name: Str) -> Response {
-  set_role(caller, request, name, access.buyer_role)
-}
-
-fn set_role(caller: Staff<Text>, request: Request, name: Str, role: Int) -> Response {
   database.write(request, caller, (_, tx) => {
     member = error.found(tx.members.by_name(name))
-    members.set_role(edit tx, member.id, role, members.as_staff(caller), database)
+    members.set_role(edit tx, member.id, access.grower_role, members.as_staff(caller), database)
+    http.empty(204)
+  })
+}
+
+// A grower's lots stay, until they or the auctioneer withdraw them. So does what an auctioneer
+// published.
+fn dismiss(caller: Staff<Text>, request: Request, name: Str) -> Response {
+  database.write(request, caller, (_, tx) => {
+    member = error.found(tx.members.by_name(name))
+    permission = access.permission_to_dismiss(tx, caller, member.id)
+    members.set_role(edit tx, member.id, access.buyer_role, permission, database)
     http.empty(204)
   })
 }

@@ -41,11 +41,12 @@ fn main() {
   system.private_file_modes()  // so that this machine's other users can't read what it saves
   host = settings.host("HOST") else "127.0.0.1"
   port = settings.port("PORT") else 8080
+  named = access.NamedAuctioneer { name: settings.text("AUCTIONEER_NAME") }
   http_config = http.Config { max_body: 65_536, staff_role: access.auctioneer_role }
 
   // Check the settings first, since opening the data may upgrade it, and that can't be undone.
   http_config.validate(host)
-  with saved_state.Store = saved_state_disk.open(database) {
+  with saved_state.Store = saved_state_disk.open(database), settings.Given = settings.give(named) {
     members.add_admin_from_env(
       "AUCTIONEER_NAME",
       "AUCTIONEER_PASSWORD",
