@@ -1850,6 +1850,77 @@ test "every role agrees with a plain model, whoever the settings name" with scen
   })
 }
 
+fn join_as(name: Str) -> Reply {
+  anonymous().post("/join", credentials(name, "a long password"))
+}
+
+test "a member whose name has an @ is admitted, withdraws their lots and is dismissed"
+    with scenarios {
+  (name, respelled) = each(
+    ("ann@farm.example", "Ann@Farm.example"),
+    ("Flowers@Home", "flowers@home"),
+    ("Roses @ Aalsmeer", "ROSES @ AALSMEER"),
+  )
+
+  with_server(() => {
+    auctioneer = open_tuesday()
+    (ann, bo) = (as_user("ann").with_login(join_as(name)), sign_up("bo"))
+    start([])
+    path = "/growers/{name.percent_encode()}"
+    expect path.contains("%40")
+    expect auctioneer.put(each(path, path.replace("%40", "@")), "").status() == 204
+    expect names_in(auctioneer.get("/growers")) == [name]
+
+    roses = enter(ann, "rose")
+    expect withdraw_all(bo, name).status() == 403
+    expect roses == "{tuesday}/lots/{withdraw_all(ann, respelled).text_at("lots.0.id")}"
+    expect withdraw_all(auctioneer, name).body == `{"lots":[]}`
+
+    expect auctioneer.delete(path).status() == 204
+    expect refusal_of(offer(ann, "rose")) == "403 not_a_grower"
+    expect auctioneer.put("/growers/zed@farm.example", "").status() == 404
+  })
+}
+
+test "an auctioneer whose name has an @ dismisses another" with scenarios {
+  with_server(() => {
+    for name in ["old@hall.example", "new@hall.example"] { restart_naming(name) }
+    (earlier, named) = (log_in("old@hall.example"), log_in("new@hall.example"))
+    expect named.delete("/growers/new@hall.example").status() == 403
+    expect named.delete("/growers/old@hall.example").status() == 204
+    expect set_up_friday(earlier) == 403
+  })
+}
+
+test "every name that joining accepts works wherever a name is given" with scenarios {
+  // Each of these means something in a path, in an address, or when case is ignored.
+  mark = each(
+    `@ / \ . .. % %2F ? # + ; * : " İ ß 🌹`.words().map(word => Text(word)) + [" ", "e\u{301}"]
+  )
+  with_server(() => {
+    auctioneer = open_tuesday()
+    for name in [mark, "{mark}b", "a{mark}", "a{mark}b", "a{mark}b@farm.example"] {
+      joined = join_as(name)
+      if joined.status() != 200 {
+        expect refusal_of(joined) == "400 bad_name"
+        continue
+      }
+
+      (member, path) = (as_user("member").with_login(joined), "/growers/{name.percent_encode()}")
+      expect try_password(name, "a long password").text_at("id") == joined.text_at("id")
+      expect auctioneer.put(path, "").status() == 204
+      expect names_in(auctioneer.get("/growers")) == [name]
+      for client in [member, auctioneer] {
+        _ = enter(member, "rose")
+        expect withdraw_all(client, name).int_at("lots.size") == 1
+      }
+
+      expect auctioneer.delete(path).status() == 204
+      expect names_in(auctioneer.get("/growers")).is_empty()
+    }
+  })
+}
+
 // These are the 2nd to the 4th of March.
 type DayIndex = Int where 0 <= it <= 2
 
