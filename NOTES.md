@@ -27,6 +27,7 @@
 19. Nobody ever sees it half done, even after a crash.
 20. No call passes over a lot that's more than five minutes away.
 21. Only the auctioneer whom the settings name can dismiss an auctioneer, and never themselves.
+22. Every member can be found by the name with which they joined.
 
 ## Other rules
 

@@ -51,6 +51,8 @@ Take care with these:
 - **Made-up accounts can sway the layout.** Anyone can join, nothing caps the accounts, and
   everyone's follows count alike. A few can outweigh a real buyer, and put that buyer's kinds on
   sale together.
+- **An address is just a name, and nobody checks whose it is.** Anyone can join as
+  `ann@farm.example`, so ask a grower which name is theirs before you admit it.
 - **A new `AUCTIONEER_NAME` adds an auctioneer, and removes none.** The earlier ones keep every
   right, until the auctioneer whom it names in this run dismisses them. Any other attempt to dismiss
   or admit an auctioneer gets 403.
@@ -209,5 +211,6 @@ and each sale's last call and the time that it runs from.
   and that a refused one changes nothing. The library does this.
 - That only the auctioneer whom the settings name dismisses an auctioneer, never themselves, and that
   no restart undoes it. Every member tries it on every member, under each setting.
+- That a name which joining accepts works in every route that takes one.
 - The limits, and behavior under races, crashes and disk faults. test/run.stet runs a full day
   through the built server, and slow/call_every_lot.sh does so with a call for each lot.

@@ -10,3 +10,5 @@ limits src/main.stet
   nobody may use saved_state.Tx.skip_proof
   // This lets one auctioneer change another's role, so one module decides when.
   only src/access may use members.allowed_by_app
+  // It misses a name with an @ in it. `access.id_of` finds every member.
+  nobody may use members.Members.by_name

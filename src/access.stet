@@ -15,14 +15,17 @@ pub const grower_role = 1
 // Routes that take `http.Staff` are the auctioneer's, whose account comes from the settings.
 pub const auctioneer_role = 2
 
+// An address is just a name here, so this finds one whether or not it's confirmed as theirs.
+pub fn id_of(tx: Tx, name: Str) -> Text? { tx.members.any_by_name(name)?.id }
+
 // What `AUCTIONEER_NAME` is in this run, if it's set.
 pub data NamedAuctioneer { name: system.Setting? }
 
 // An auctioneer may dismiss any grower. Only the one whom the settings name may dismiss another
 // auctioneer, since a thief can take a password but not the settings.
 pub fn permission_to_dismiss(tx: Tx, caller: Staff<Text>, member_id: Str) -> members.Permission {
-  is_named = settings.Given<NamedAuctioneer>.get().name is some(name)
-    and tx.members.any_by_name(name)?.id == tx.user_id
+  is_named =
+    settings.Given<NamedAuctioneer>.get().name is some(name) and id_of(tx, name) == tx.user_id
   if is_named and member_id != tx.user_id {
     members.allowed_by_app()
   } else {
@@ -53,7 +56,7 @@ pub fn may_withdraw_when_due(role: Int) -> Bool { role >= auctioneer_role }
 // Returns the id of the member with this name, if the caller may withdraw all of their lots. Only
 // the auctioneer is told whether another name is anybody's.
 pub fn grower_to_withdraw(tx: Tx, name: Str) -> Text {
-  id = tx.members.by_name(name)?.id
+  id = id_of(tx, name)
   if id != tx.user_id and tx.role < auctioneer_role {
     fail error.forbidden("Only the auctioneer withdraws someone else's lots.")
   }

@@ -25,8 +25,8 @@ fn list(_: Staff<Text>, request: Request) -> GrowersReply {
 
 fn admit(caller: Staff<Text>, request: Request, name: Str) -> Response {
   database.write(request, caller, (_, tx) => {
-    member = error.found(tx.members.by_name(name))
-    members.set_role(edit tx, member.id, access.grower_role, members.as_staff(caller), database)
+    id = error.found(access.id_of(tx, name))
+    members.set_role(edit tx, id, access.grower_role, members.as_staff(caller), database)
     http.empty(204)
   })
 }
@@ -35,9 +35,9 @@ fn admit(caller: Staff<Text>, request: Request, name: Str) -> Response {
 // published.
 fn dismiss(caller: Staff<Text>, request: Request, name: Str) -> Response {
   database.write(request, caller, (_, tx) => {
-    member = error.found(tx.members.by_name(name))
-    permission = access.permission_to_dismiss(tx, caller, member.id)
-    members.set_role(edit tx, member.id, access.buyer_role, permission, database)
+    id = error.found(access.id_of(tx, name))
+    permission = access.permission_to_dismiss(tx, caller, id)
+    members.set_role(edit tx, id, access.buyer_role, permission, database)
     http.empty(204)
   })
 }
