@@ -73,6 +73,22 @@ test "the auctioneer sets up a day, whose start is on its date and still to come
   })
 }
 
+test "a start can be from 14 hours before its date in UTC until that date ends" with scenarios {
+  with_server(() => {
+    set_clock(time.parse("2027-01-09T12:00:00Z") else panic("that's a time"))
+    (auctioneer, day) = (log_in("auctioneer"), "/days/2027-01-11")
+    for starts_at in ["10T10:00:00Z", "11T06:00:00+09:00", "11T06:00:00-10:00", "11T23:59:59Z"] {
+      expect put_day(auctioneer, day, "2027-01-{starts_at}", 1).status() == 200
+    }
+
+    for starts_at in ["10T09:59:59Z", "12T00:00:00Z", "12T06:00:00Z", "12T06:00:00+01:00"] {
+      expect refusal_of(put_day(auctioneer, day, "2027-01-{starts_at}", 1)) == "400 bad_start"
+    }
+
+    expect anonymous().get(day).text_at("starts_at") == "2027-01-11T23:59:59.000Z"
+  })
+}
+
 fn admit_grower(auctioneer: TestClient, name: Str) -> TestClient {
   grower = sign_up(name)
   expect auctioneer.put("/growers/{name}", "").status() == 204
