@@ -831,6 +831,15 @@ pub State is saved_state.Stored {
     kept_is_near = tx.keeps_rule("a day is published at most 168 hours before its start", is_near)
     proved require kept_is_near
 
+    // The limits are written out too. A start that's already saved may stay as it is.
+    is_on_date = days.all_changes(before.days, (date, was, now) => {
+      day = now else return true
+      was?.starts_at == day.starts_at or -14h <= day.starts_at - date.start_of_day() < 24h
+    })
+
+    kept_is_on_date = tx.keeps_rule("a new start is on its day's date", is_on_date)
+    proved require kept_is_on_date
+
     publishes_nothing = days.all_changes(before.days, (_, _, day) => day?.is_published() != true)
     keeps_first_editions = entries.all_changes(before.entries, (_, was, _) => was?.added_in != 0)
     standings_are_kept = standings.all_changes(before.standings, (_, was, now) => {

@@ -560,6 +560,16 @@ test "a day is published at most 168 hours before its start" {
     == if ahead == 168h { "" } else { "a day is published at most 168 hours before its start" }
 }
 
+test "a new start is on its day's date" {
+  (since, is_allowed) = each((-14h - 1ms, false), (-14h, true), (24h - 1ms, true), (24h, false))
+  moved = Day { ..day, starts_at: midnight + since }
+  expect broken_rule(
+    each(State {}, with_roses()),
+    "auctioneer",
+    state => state.days.put(date, moved),
+  ) == if is_allowed { "" } else { "a new start is on its day's date" }
+}
+
 test "publishing accepts a start that's exactly 168 hours away" {
   var state = with_anns_draft()
   expect state.publish(date, Interest(), day.starts_at - 168h - 1ms) fails error.Error {
