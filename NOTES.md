@@ -1,5 +1,12 @@
 # Notes
 
+## Open questions about the spec
+
+- A day that an earlier release set up with a start past its date's end "keeps its start and works
+  as before", but such a start is also to be refused. `PUT /days/:date` refuses it even if it's the
+  one that's saved, so that day's number of sales can only change along with its start. Should
+  sending the same start again be allowed?
+
 ## Rules that must always hold
 
 1. Every lot that was accepted, and not withdrawn as a draft, is in the catalog exactly once.
@@ -63,8 +70,8 @@
 - A published lot can't be edited or put back. Withdraw it and enter it again, under a new number.
 - A withdrawn lot keeps its line in the catalog, with no time, and still counts toward the limits.
 - A lot keeps the `seconds_per_lot` that its kind had when the lot was published.
-- The service has no time zone. A day's start has to be in the future, and on its date somewhere
-  from UTC+14 to UTC-12. Times are sent in UTC.
+- The service has no time zone. Times are sent in UTC.
+- A day that an earlier release set up keeps its start, even one that would now be refused.
 - A day that's too far off to publish can still be set up, take drafts and be previewed. One that an
   earlier release published stays published, and takes supplements.
 - A call says that a lot is on the clock now. It and the unwithdrawn lots above it in its sale are
@@ -104,8 +111,8 @@
   times just those lots.
 - Once its start has passed, an unpublished day can't be published or take lots, until the
   auctioneer moves the start. Its drafts can still be withdrawn, but not edited.
-- An unpublished day's drafts aren't carried over. Once its date is over in every time zone it can't
-  be reopened, so they're in no catalog, and stay until they're withdrawn.
+- An unpublished day's drafts aren't carried over. Once its date is over in UTC it can't be
+  reopened, so they're in no catalog, and stay until they're withdrawn.
 - A published day's start can't be moved. A day with no lots can be published.
 - A dismissed grower can't enter or edit lots. Their lots stay, and they can still withdraw them.
 - `AUCTIONEER_NAME` names a member whatever its case, as logging in does. If it's unset, or isn't an

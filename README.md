@@ -103,6 +103,9 @@ A call gets 409 `too_far` if it would pass over a lot, neither reached nor withd
 estimated time is more than five minutes from now. The message names the furthest lot of that sale
 that can be called. A sale's next lot is never too far, so a sale that really is further ahead gets
 there in several calls.
+A day's start has to be in the future, from 10:00 UTC on the day before its date, and before the
+midnight in UTC that ends its date. That leaves every time zone its morning. Any other gets 400
+`bad_start`.
 Publishing a day whose start is more than 168 hours (a week) away gets 409 `too_early`.
 Publishing a full day takes from half a second to two, and other writes wait for it. They also wait
 for a withdrawal that settles a group afresh, which takes up to a tenth of a second on a full day.
@@ -147,6 +150,7 @@ up to 60 ms if all of the lots are in one sale.
 - No call passes over a lot that's still to come, and more than five minutes away by the latest
   edition's times.
 - No day is published while its start is more than 168 hours away.
+- A new or moved start is within its day's date in UTC, or the 14 hours before that.
 
 These proofs say what a route may save. That a valid request is accepted, and saves what it asked
 for, is only tested. So is that a draft is only removed by a request to withdraw it, or by

@@ -62,10 +62,10 @@ pub fn Day.check_unpublished(self) {
   }
 }
 
-// A day is named by its local date, and the service has no time zone. So this accepts a moment that
-// is on the date anywhere from UTC+14 to UTC-12.
+// A day is named by its local date, and the service has no time zone. So this accepts a moment from
+// when the date begins at UTC+14 until it ends in UTC, which leaves every zone its morning.
 pub fn falls_on(moment: Moment, date: Date) -> Bool {
-  date.start_of_day() - 14h <= moment < date.start_of_day() + 36h
+  date.start_of_day() - 14h <= moment < date.start_of_day() + 24h
 }
 
 pub type Description = Text where 1 <= it.char_count() <= 200

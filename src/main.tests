@@ -2255,6 +2255,8 @@ test "how far a call can go in a slow sale agrees with a plain model" (
 
 // One customer is one member. The two tests below find each route by themselves.
 fn set_up_customer(name: Str) -> Customer {
+  // Late on the last day of February, both that day and the next can start at once.
+  if name == access_test.names[0] { move_clock(-12h) }
   auctioneer = open_tuesday()
   _ = change_password(admit_grower(auctioneer, name), "{name} password", "{name} password")
   (grower, spare) = (log_in(name), log_in(name))
@@ -2272,14 +2274,14 @@ fn set_up_customer(name: Str) -> Customer {
   _ = grower.get("{day}/catalog")
   _ = grower.get("{day}/supplements/1")
 
-  // Each customer also has a day whose sales are running. It's still February in some time zones.
+  // Each customer also has a day whose sales are running.
   running = if name == access_test.names[0] { "/days/2027-02-28" } else { "/days/2027-03-01" }
   _ = put_day(auctioneer, running, "{Clock.now() + 1s}", 2)
   for kind in ["rose", "rose", "rose", "tulip"] { _ = enter(grower, kind, running) }
   _ = publish(auctioneer, running)
   wait(1s)
-  _ = call(auctioneer, 1, running)
-  _ = hold(auctioneer, 1, Clock.now() + 1h, running)
+  expect call(auctioneer, 1, running).status() == 201
+  expect hold(auctioneer, 1, Clock.now() + 1h, running).status() == 201
   Customer {
     people: [grower],
     staff: [auctioneer],

@@ -570,6 +570,15 @@ test "a new start is on its day's date" {
   ) == if is_allowed { "" } else { "a new start is on its day's date" }
 }
 
+test "a day that an earlier release saved with a later start is published with that start" {
+  var before = with_anns_draft()
+  before.days.put(date, Day { ..day, starts_at: midnight + 30h })
+  expect "" == broken_rule(before, "auctioneer", state => {
+    state.publish(date, Interest(), midnight)
+    expect state.published_day(date).starts_at == midnight + 30h
+  })
+}
+
 test "publishing accepts a start that's exactly 168 hours away" {
   var state = with_anns_draft()
   expect state.publish(date, Interest(), day.starts_at - 168h - 1ms) fails error.Error {

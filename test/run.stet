@@ -166,8 +166,9 @@ fn main() {
   var server = start()
   auctioneer = signed_in(url, "/login", "auctioneer")
   growers = set_up(url, auctioneer)
-  date = time.date(Clock.now())
-  set_start(auctioneer, date, Clock.now() + 1h)
+  in_an_hour = Clock.now() + 1h
+  date = time.date(in_an_hour)
+  set_start(auctioneer, date, in_an_hour)
 
   drafts = tasks.map_index(lot_count - 1, max_tasks: 16, i => enter(growers, date, i))
   preview = auctioneer.get_json<Catalog>("/days/{date}/preview")
