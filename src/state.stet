@@ -610,6 +610,11 @@ fn sets_pace(supplement: Supplement, entry: Entry, take earlier: Paces, now: Mom
   supplement.paces == earlier
 }
 
+// This is for the rules. Text that's already saved may stay as it is.
+fn is_kept_or_readable(was: Str?, text: Str) -> Bool {
+  was == text or not (text.is_blank() or text.has_controls())
+}
+
 pub State is saved_state.Stored {
   keeps_members = true
 
@@ -839,6 +844,25 @@ pub State is saved_state.Stored {
 
     kept_is_on_date = tx.keeps_rule("a new start is on its day's date", is_on_date)
     proved require kept_is_on_date
+
+    // A first edition has only the day's drafts, so the entries with new text are the late ones.
+    is_readable = kinds.all_changes(before.kinds, (_, was, now) => {
+      kind = now else return true
+      is_kept_or_readable(was?.name, kind.name)
+    })
+      and drafts.all_changes(before.drafts, (_, was, now) => {
+        lot = now else return true
+        is_kept_or_readable(was?.description, lot.description)
+      })
+      and entries.all_changes(before.entries, ((date, _), was, now) => {
+        entry = now else return true
+        before.days.get(date)?.is_published() != true
+          or is_kept_or_readable(was?.lot.description, entry.lot.description)
+      })
+
+    kept_is_readable =
+      tx.keeps_rule("new text isn't blank, and has no control character", is_readable)
+    proved require kept_is_readable
 
     publishes_nothing = days.all_changes(before.days, (_, _, day) => day?.is_published() != true)
     keeps_first_editions = entries.all_changes(before.entries, (_, was, _) => was?.added_in != 0)

@@ -589,6 +589,36 @@ test "publishing accepts a start that's exactly 168 hours away" {
   state.publish(date, Interest(), day.starts_at - 168h)
 }
 
+test "new text isn't blank, and has no control character" {
+  text = each<auction.KindName>(" Red ", "   ", "Red\u{1b}[2J")
+  rule = if text == " Red " { "" } else { "new text isn't blank, and has no control character" }
+  named = Kind { ..rose, name: text }
+  expect broken_rule(with_roses(), "auctioneer", state => state.kinds.put("rose", named)) == rule
+
+  lot = Lot { ..roses_of("ann", "new"), description: text }
+  for before in [with_roses(), with_catalog()] {
+    expect broken_rule(before, "ann", state => _ = state.accept(date, lot, midnight)) == rule
+  }
+
+  expect rule == broken_rule(with_anns_draft(), "ann", state => {
+    _ = state.drafts.update((date, "ann0"), draft => { draft.description = text })
+  })
+}
+
+test "text that an earlier release saved is published and withdrawn as it is" {
+  text = each<auction.KindName>("   ", "Red\u{1b}[2J")
+  var saved = with_roses()
+  saved.kinds.put("rose", Kind { ..rose, name: text })
+  saved.drafts.put((date, "old"), Lot { ..roses_of("ann", "old"), description: text })
+  expect broken_rule(saved, "auctioneer", state => state.publish(date, Interest(), midnight)) == ""
+
+  saved.publish(date, Interest(), midnight)
+  expect "" == broken_rule(saved, "ann", state => {
+    state.withdraw(date, 1, midnight)
+    expect state.entries_on(date)[0].lot.description == text
+  })
+}
+
 test "only a buyer changes what they follow" {
   expect broken_rule(with_roses(), "ann", state => state.follows.put("ann", ["rose"])) == ""
   expect broken_rule(with_roses(), "bo", state => state.follows.put("ann", ["rose"]))
