@@ -126,4 +126,8 @@
   under 8 characters, over 4,096 bytes, well known or the member's name. The new password may be the
   old one, which just ends the earlier tokens.
 - After several wrong old passwords, a member gets one try at changing theirs every 30 seconds.
+- In a description or a kind's name, white space is Unicode's, and the zero-width U+200B to U+200D,
+  U+2060 and U+FEFF too.
+- Text that an earlier release saved is shown and published as it is, even if it would now be
+  refused. Editing that draft or kind takes text that's accepted.
 - Catalogs, kinds, days and accounts are never deleted.

@@ -98,6 +98,8 @@ in with the new password.
 
 The limits are 200 kinds, 20 sales and 10,000 lots in a day, 500 lots for a grower in a day, and 50
 kinds followed. A lot takes 1 to 600 seconds, and has up to 200 characters and a million stems.
+A description or a kind's name gets 400 if it's empty, is all white space or has a control character
+(U+0000 to U+001F, or U+007F to U+009F, so a tab or a line break too). Other text is kept as sent.
 A call, a hold, a withdrawal or a late lot gets 409 `too_late` from 24 hours after the start.
 A call gets 409 `too_far` if it would pass over a lot, neither reached nor withdrawn, whose
 estimated time is more than five minutes from now. The message names the furthest lot of that sale
@@ -151,6 +153,7 @@ up to 60 ms if all of the lots are in one sale.
   edition's times.
 - No day is published while its start is more than 168 hours away.
 - A new or moved start is within its day's date in UTC, or the 14 hours before that.
+- A new or changed description or kind's name isn't all white space, and has no control character.
 
 These proofs say what a route may save. That a valid request is accepted, and saves what it asked
 for, is only tested. So is that a draft is only removed by a request to withdraw it, or by

@@ -80,3 +80,11 @@ pub data Lot {
   description: Description,
   stems: Stems,
 }
+
+// What a request may send. The saved types are wider, since they have to read older text.
+pub type NewKindName = KindName where is_readable(it), "can't be blank or have a control character"
+
+pub type NewDescription = Description
+  where is_readable(it), "can't be blank or have a control character"
+
+fn is_readable(text: Str) -> Bool { not text.is_blank() and not text.has_controls() }

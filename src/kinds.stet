@@ -4,7 +4,7 @@ import json { Json }
 import time { Date }
 import server/http { Anyone, Request, Response, Staff }
 import server/verbs { Verbs }
-import ./auction { Kind, KindId, KindName, LotSeconds }
+import ./auction { Kind, KindId, LotSeconds, NewKindName }
 import ./rotation { Places }
 import ./state { database }
 
@@ -27,7 +27,7 @@ fn list(_: Anyone, request: Request) -> KindsReply {
   })
 }
 
-data KindBody is Json { name: KindName, seconds_per_lot: LotSeconds }
+data KindBody is Json { name: NewKindName, seconds_per_lot: LotSeconds }
 
 fn put(caller: Staff<Text>, request: Request, kind: KindId, body: KindBody) -> Response {
   database.write(request, caller, (state, _) => {

@@ -6,7 +6,7 @@ import server/http { Request, Response, SignedIn }
 import server/saved_state { Tx }
 import server/verbs { Verbs }
 import ./access
-import ./auction { Description, KindId, Lot, Stems }
+import ./auction { KindId, Lot, NewDescription, Stems }
 import ./catalog { Entry }
 import ./state { database, State }
 
@@ -79,7 +79,7 @@ fn list(caller: SignedIn<Text>, request: Request, date: Date) -> LotsReply {
   })
 }
 
-data LotBody is Json { kind: KindId, description: Description, stems: Stems }
+data LotBody is Json { kind: KindId, description: NewDescription, stems: Stems }
 
 // Returns the caller's lot, or fails if they may not offer it.
 fn checked_lot(state: State, tx: Tx, id: Str, body: LotBody) -> Lot {
