@@ -2,7 +2,7 @@
 // 2027-03-01 just after 09:00 UTC.
 import json
 import tasks
-import time
+import time { Date }
 import server/access_test { Customer }
 import server/request_search
 import server/scenarios {
@@ -49,25 +49,32 @@ test "the auctioneer keeps the list of kinds, which anyone can read" with scenar
   })
 }
 
-const tuesday = "/days/2027-03-02"
+fn march(day: Int) -> Date { Date.of(2027, 3, day) else panic("that's a day of March") }
 
-fn put_day(client: TestClient, day: Str, starts_at: Str, sales: Int) -> Reply {
-  client.put(day, json.object().put("starts_at", starts_at).put("sales", sales).finish())
+const tuesday = march(2)
+const wednesday = march(3)
+const thursday = march(4)
+const friday = march(5)
+
+fn put_day(client: TestClient, day: Date, starts_at: Str, sales: Int) -> Reply {
+  client.put("/days/{day}", json.object().put("starts_at", starts_at).put("sales", sales).finish())
 }
 
 test "the auctioneer sets up a day, whose start is on its date and still to come" with scenarios {
   with_server(() => {
     auctioneer = log_in("auctioneer")
-    expect anonymous().get(tuesday).status() == 404
+    expect anonymous().get("/days/{tuesday}").status() == 404
     expect put_day(auctioneer, tuesday, "2027-03-02T06:00:00+09:00", 2).status() == 200
-    expect anonymous().get(tuesday).text_at("starts_at") == "2027-03-01T21:00:00.000Z"
+    expect anonymous().get("/days/{tuesday}").text_at("starts_at") == "2027-03-01T21:00:00.000Z"
 
     expect put_day(auctioneer, tuesday, "2027-03-04T06:00:00Z", 2).text_at("error") == "bad_start"
     expect put_day(auctioneer, tuesday, "2027-03-02T06:00:00Z", each(0, 21)).status() == 400
-    expect put_day(auctioneer, "/days/2027-03-01", "2027-03-01T06:00:00Z", 2).status() == 400
-    expect put_day(auctioneer, "/days/2027-02-30", "2027-03-02T06:00:00Z", 2).status() == 404
+    expect put_day(auctioneer, march(1), "2027-03-01T06:00:00Z", 2).status() == 400
+    expect auctioneer.put("/days/2027-02-30", `{"starts_at":"2027-03-02T06:00:00Z","sales":2}`)
+        .status()
+      == 404
 
-    expect put_day(auctioneer, "/days/2027-03-03", "2027-03-03T06:00:00Z", 2).status() == 200
+    expect put_day(auctioneer, wednesday, "2027-03-03T06:00:00Z", 2).status() == 200
     days = anonymous().get("/days")
     expect days.int_at("days.size") == 2 and days.text_at("days.0.date") == "2027-03-03"
   })
@@ -76,7 +83,7 @@ test "the auctioneer sets up a day, whose start is on its date and still to come
 test "a start can be from 14 hours before its date in UTC until that date ends" with scenarios {
   with_server(() => {
     set_clock(time.parse("2027-01-09T12:00:00Z") else panic("that's a time"))
-    (auctioneer, day) = (log_in("auctioneer"), "/days/2027-01-11")
+    (auctioneer, day) = (log_in("auctioneer"), Date { year: 2027, month: 1, day: 11 })
     for starts_at in ["10T10:00:00Z", "11T06:00:00+09:00", "11T06:00:00-10:00", "11T23:59:59Z"] {
       expect put_day(auctioneer, day, "2027-01-{starts_at}", 1).status() == 200
     }
@@ -85,7 +92,7 @@ test "a start can be from 14 hours before its date in UTC until that date ends" 
       expect refusal_of(put_day(auctioneer, day, "2027-01-{starts_at}", 1)) == "400 bad_start"
     }
 
-    expect anonymous().get(day).text_at("starts_at") == "2027-01-11T23:59:59.000Z"
+    expect anonymous().get("/days/{day}").text_at("starts_at") == "2027-01-11T23:59:59.000Z"
   })
 }
 
@@ -135,8 +142,9 @@ test "a new password ends the old one and every earlier token, and nothing else"
   with_server(() => {
     (auctioneer, growers) = open_roses(["ann", "bo"])
     (ann, bo, ann_again) = (growers[0], growers[1], log_in("ann"))
-    _ = publish_roses(auctioneer, 2, growers)
-    draft = enter(ann, "rose", open_day(auctioneer, 3))
+    _ = publish_roses(auctioneer, tuesday, growers)
+    open_day(auctioneer, wednesday)
+    draft = enter(ann, "rose", wednesday)
     expect ann.put("/follows", `{"kinds":["rose"]}`).status() == 200
 
     refusal = change_password(ann, "a wrong guess", "a new secret")
@@ -157,7 +165,7 @@ test "a new password ends the old one and every earlier token, and nothing else"
 
     renewed = as_user("ann").with_header("authorization", "Bearer {changed.text_at("token")}")
     expect renewed.put(draft, lot_body(renewed, "rose", 80)).status() == 200
-    expect renewed.get("{tuesday}/lots").text_at("lots.0.status") == "listed"
+    expect renewed.get("/days/{tuesday}/lots").text_at("lots.0.status") == "listed"
     expect renewed.get("/follows").body == `{"kinds":["rose"]}`
     expect behind_on_roses() == "ann -0.5, bo 0.5"
   })
@@ -290,10 +298,10 @@ fn lot_body(grower: TestClient, kind: Str, stems: Int = 50) -> Text {
 }
 
 // Enters a lot, and returns its path.
-fn enter(grower: TestClient, kind: Str, day: Str = tuesday) -> Text {
-  reply = grower.post("{day}/lots", lot_body(grower, kind))
+fn enter(grower: TestClient, kind: Str, day: Date = tuesday) -> Text {
+  reply = grower.post("/days/{day}/lots", lot_body(grower, kind))
   expect reply.status() == 201
-  "{day}/lots/{reply.text_at("id")}"
+  "/days/{day}/lots/{reply.text_at("id")}"
 }
 
 test "a grower drafts lots, which only they and the auctioneer can see or withdraw" with scenarios {
@@ -302,35 +310,35 @@ test "a grower drafts lots, which only they and the auctioneer can see or withdr
     (ann, bo) = (admit_grower(auctioneer, "ann"), admit_grower(auctioneer, "bo"))
     (roses, tulips) = (enter(ann, "rose"), enter(ann, "tulip"))
     expect ann.put(roses, lot_body(ann, "rose", 80)).status() == 200
-    expect ann.get("{tuesday}/lots").int_at("lots.0.stems") == 80
-    expect auctioneer.get("{tuesday}/lots").int_at("lots.size") == 2
+    expect ann.get("/days/{tuesday}/lots").int_at("lots.0.stems") == 80
+    expect auctioneer.get("/days/{tuesday}/lots").int_at("lots.size") == 2
 
-    expect bo.get("{tuesday}/lots").int_at("lots.size") == 0
+    expect bo.get("/days/{tuesday}/lots").int_at("lots.size") == 0
     expect bo.put(roses, lot_body(bo, "rose")).status() == 404 and bo.delete(roses).status() == 404
 
     expect ann.delete(roses).status() == 204 and auctioneer.delete(tulips).status() == 204
-    expect ann.get("{tuesday}/lots").int_at("lots.size") == 0
+    expect ann.get("/days/{tuesday}/lots").int_at("lots.size") == 0
   })
 }
 
 test "a lot needs an admitted grower, a known kind and a day that hasn't begun" with scenarios {
   with_server(() => {
     auctioneer = open_tuesday()
-    (ann, lots) = (admit_grower(auctioneer, "ann"), "{tuesday}/lots")
+    (ann, lots) = (admit_grower(auctioneer, "ann"), "/days/{tuesday}/lots")
     for other in [sign_up("buyer"), auctioneer] {
       expect other.post(lots, lot_body(other, "rose")).text_at("error") == "not_a_grower"
     }
 
     expect ann.post(lots, lot_body(ann, "orchid")).text_at("error") == "unknown_kind"
     expect ann.post(lots, lot_body(ann, "rose", 0)).status() == 400
-    expect ann.post("/days/2027-03-09/lots", lot_body(ann, "rose")).status() == 404
+    expect ann.post("/days/{march(9)}/lots", lot_body(ann, "rose")).status() == 404
     wait(21h)
     expect ann.post(lots, lot_body(ann, "rose")).text_at("error") == "sales_begun"
   })
 }
 
-fn publish(auctioneer: TestClient, day: Str = tuesday) -> Reply {
-  auctioneer.post("{day}/publish", "")
+fn publish(auctioneer: TestClient, day: Date = tuesday) -> Reply {
+  auctioneer.post("/days/{day}/publish", "")
 }
 
 // Returns whether a line is withdrawn or reached, and its estimated time of day if it has one.
@@ -353,7 +361,9 @@ fn lines_of(catalog: Reply) -> List<Text> {
   lines
 }
 
-fn catalog_lines(day: Str = tuesday) -> List<Text> { lines_of(anonymous().get("{day}/catalog")) }
+fn catalog_lines(day: Date = tuesday) -> List<Text> {
+  lines_of(anonymous().get("/days/{day}/catalog"))
+}
 
 // Ann and Bo draft five lots for Tuesday. Returns them and the paths of the lots.
 fn draft_five_lots(auctioneer: TestClient) -> (TestClient, TestClient, List<Text>) {
@@ -375,11 +385,11 @@ test "the auctioneer publishes once, and the catalog then stays as it is" with s
   with_server(() => {
     auctioneer = open_tuesday()
     (ann, _, paths) = draft_five_lots(auctioneer)
-    expect anonymous().get("{tuesday}/catalog").text_at("error") == "not_published"
+    expect anonymous().get("/days/{tuesday}/catalog").text_at("error") == "not_published"
     expect publish(ann).status() == 403
     expect publish(auctioneer).int_at("lots") == 5
     expect catalog_lines() == five_lines
-    expect anonymous().get("{tuesday}/catalog").text_at("sales.1.ends_at")
+    expect anonymous().get("/days/{tuesday}/catalog").text_at("sales.1.ends_at")
       == "2027-03-02T06:00:50.000Z"
 
     expect publish(auctioneer).text_at("error") == "published"
@@ -409,17 +419,13 @@ test "after the start, a draft can be withdrawn but not edited" with scenarios {
     wait(21h)
     expect ann.put(paths[0], lot_body(ann, "iris")).text_at("error") == "sales_begun"
     expect ann.delete(paths[0]).status() == 204
-    expect ann.get("{tuesday}/lots").int_at("lots.size") == 2
+    expect ann.get("/days/{tuesday}/lots").int_at("lots.size") == 2
   })
 }
 
-fn in_march(day_of_month: Int) -> Text { "2027-03-{day_of_month.zero_pad(2)}" }
-
-// Sets up a day in March, with its sales from 06:00, and returns its path.
-fn open_day(auctioneer: TestClient, day_of_month: Int, sales: Int = 2) -> Text {
-  date = in_march(day_of_month)
-  expect put_day(auctioneer, "/days/{date}", "{date}T06:00:00Z", sales).status() == 200
-  "/days/{date}"
+// Sets up a day with its sales from 06:00.
+fn open_day(auctioneer: TestClient, day: Date, sales: Int = 2) {
+  expect put_day(auctioneer, day, "{day}T06:00:00Z", sales).status() == 200
 }
 
 test "earlier catalogs decide who goes first" with scenarios {
@@ -427,7 +433,8 @@ test "earlier catalogs decide who goes first" with scenarios {
     auctioneer = open_tuesday()
     entrants = ["ann", "bo", "cy"].map(name => admit_grower(auctioneer, name))
     for i, leader in ["ann", "bo", "cy", "ann"] {
-      day = open_day(auctioneer, i + 2)
+      day = march(i + 2)
+      open_day(auctioneer, day)
       for grower in entrants { _ = enter(grower, "rose", day) }
       expect publish(auctioneer, day).status() == 201
       expect catalog_lines(day)[0] == "1 #1 rose {leader} 06:00:00"
@@ -438,10 +445,10 @@ test "earlier catalogs decide who goes first" with scenarios {
 test "a mistyped year can be set up, drafted and previewed, but not published" with scenarios {
   with_server(() => {
     (auctioneer, growers) = open_roses(["ann", "bo"])
-    day = "/days/9999-12-31"
+    day = Date { year: 9999, month: 12, day: 31 }
     expect put_day(auctioneer, day, "9999-12-31T06:00:00Z", 1).status() == 200
     for grower in growers { _ = enter(grower, "rose", day) }
-    expect auctioneer.get("{day}/preview").int_at("sales.0.lots.size") == 2
+    expect auctioneer.get("/days/{day}/preview").int_at("sales.0.lots.size") == 2
     expect publish(auctioneer, day).status() == 409
     expect behind_on_roses() == ""
   })
@@ -450,17 +457,17 @@ test "a mistyped year can be set up, drafted and previewed, but not published" w
 test "a day can be published from 168 hours before its start" with scenarios {
   with_server(() => {
     (auctioneer, growers) = open_roses(["ann", "bo"])
-    day = "/days/2027-03-08"
+    day = march(8)
     starts_at = Clock.now() + 168h + 1s
     expect put_day(auctioneer, day, "{starts_at}", 1).status() == 200
     for grower in growers { _ = enter(grower, "rose", day) }
-    drafts = auctioneer.get("{day}/lots").body
-    expect auctioneer.get("{day}/preview").status() == 200
+    drafts = auctioneer.get("/days/{day}/lots").body
+    expect auctioneer.get("/days/{day}/preview").status() == 200
 
     refusal = publish(auctioneer, day)
     expect refusal.status() == 409 and refusal.text_at("error") == "too_early"
-    expect auctioneer.get("{day}/lots").body == drafts and behind_on_roses() == ""
-    expect anonymous().get("{day}/catalog").text_at("error") == "not_published"
+    expect auctioneer.get("/days/{day}/lots").body == drafts and behind_on_roses() == ""
+    expect anonymous().get("/days/{day}/catalog").text_at("error") == "not_published"
 
     wait(1s)
     expect publish(auctioneer, day).status() == 201
@@ -470,11 +477,11 @@ test "a day can be published from 168 hours before its start" with scenarios {
 test "a far-off day that's already published still takes supplements" with scenarios {
   with_server(() => {
     (auctioneer, growers) = open_roses(["ann", "bo"])
+    day = march(22)
     move_clock(480h)
-    paths = publish_roses(auctioneer, 22, growers)
+    paths = publish_roses(auctioneer, day, growers)
     move_clock(-480h)
 
-    day = "/days/2027-03-22"
     expect publish(auctioneer, day).text_at("error") == "published"
     _ = enter(growers[1], "rose", day)
     expect growers[0].delete(paths[0]).status() == 204
@@ -488,7 +495,7 @@ test "late lots and withdrawals appear as supplements, with new times" with scen
     auctioneer = open_tuesday()
     (ann, bo, paths) = draft_five_lots(auctioneer)
     _ = publish(auctioneer)
-    expect bo.post("{tuesday}/lots", lot_body(bo, "tulip")).int_at("number") == 6
+    expect bo.post("/days/{tuesday}/lots", lot_body(bo, "tulip")).int_at("number") == 6
     expect bo.delete(paths[0]).status() == 404
     expect ann.delete(paths[0]).status() == 204
     expect ann.delete(paths[0]).text_at("error") == "withdrawn"
@@ -501,21 +508,22 @@ test "late lots and withdrawals appear as supplements, with new times" with scen
       "2 #5 iris bo 06:01:00",
     ]
 
-    addition = anonymous().get("{tuesday}/supplements/1")
+    addition = anonymous().get("/days/{tuesday}/supplements/1")
     expect addition.text_at("change") == "addition" and addition.int_at("lot.number") == 6
     expect addition.int_at("sale") == 2 and addition.int_at("follows") == 4
     expect addition.json_at("new_times.1")
       == `{"number":5,"estimated_at":"2027-03-02T06:01:00.000Z"}`
 
-    withdrawal = anonymous().get("{tuesday}/supplements/2")
+    withdrawal = anonymous().get("/days/{tuesday}/supplements/2")
     expect withdrawal.text_at("change") == "withdrawal" and withdrawal.int_at("new_times.size") == 2
-    expect anonymous().get("{tuesday}/supplements").int_at("supplements.size") == 2
-    expect anonymous().get("{tuesday}/supplements?after=1").int_at("supplements.0.number") == 1
-    expect anonymous().get("{tuesday}/supplements/3").status() == 404
-    expect lines_of(anonymous().get("{tuesday}/catalog?edition=0")) == five_lines
-    expect anonymous().get("{tuesday}/catalog?edition=3").status() == 404
+    expect anonymous().get("/days/{tuesday}/supplements").int_at("supplements.size") == 2
+    expect anonymous().get("/days/{tuesday}/supplements?after=1").int_at("supplements.0.number")
+      == 1
+    expect anonymous().get("/days/{tuesday}/supplements/3").status() == 404
+    expect lines_of(anonymous().get("/days/{tuesday}/catalog?edition=0")) == five_lines
+    expect anonymous().get("/days/{tuesday}/catalog?edition=3").status() == 404
 
-    own = ann.get("{tuesday}/lots")
+    own = ann.get("/days/{tuesday}/lots")
     expect own.int_at("lots.size") == 3 and own.text_at("lots.0.status") == "withdrawn"
   })
 }
@@ -525,8 +533,8 @@ fn end_of_sale(path: Str) -> Text { anonymous().get(path).text_at("sales.0.ends_
 test "a lot keeps the seconds that its kind had when that lot was published" with scenarios {
   with_server(() => {
     (auctioneer, growers) = open_roses(["ann", "bo"])
-    paths = publish_roses(auctioneer, 2, growers)
-    catalog = "{tuesday}/catalog"
+    paths = publish_roses(auctioneer, tuesday, growers)
+    catalog = "/days/{tuesday}/catalog"
     first_edition = anonymous().get(catalog).body
     expect put_kind(auctioneer, "rose", 50).status() == 200
     expect anonymous().get(catalog).body == first_edition and end_of_sale(catalog) == "06:00:40"
@@ -550,7 +558,7 @@ test "the last number isn't reused after its lot is withdrawn, or after a restar
     expect auctioneer.delete(paths[4]).status() == 204
     kill()
     start([])
-    expect bo.post("{tuesday}/lots", lot_body(bo, "iris")).int_at("number") == 6
+    expect bo.post("/days/{tuesday}/lots", lot_body(bo, "iris")).int_at("number") == 6
   })
 }
 
@@ -564,7 +572,7 @@ test "there are no supplements from 24 hours after the start" with scenarios {
       expect client.delete(paths[0]).text_at("error") == "too_late"
     }
 
-    expect ann.post("{tuesday}/lots", lot_body(ann, "rose")).text_at("error") == "too_late"
+    expect ann.post("/days/{tuesday}/lots", lot_body(ann, "rose")).text_at("error") == "too_late"
     expect catalog_lines() == five_lines
   })
 }
@@ -576,8 +584,8 @@ test "lots that race the publishing are each listed once" with scenarios {
     (ann, bo, paths) = draft_five_lots(auctioneer)
     statuses = simulate(only: [], () => tasks.map_index(6, i => match i {
       0 | 1 => publish(auctioneer).status()
-      2 => ann.post("{tuesday}/lots", lot_body(ann, "iris")).status()
-      3 => bo.post("{tuesday}/lots", lot_body(bo, "tulip")).status()
+      2 => ann.post("/days/{tuesday}/lots", lot_body(ann, "iris")).status()
+      3 => bo.post("/days/{tuesday}/lots", lot_body(bo, "tulip")).status()
       4 => ann.delete(paths[2]).status()
       else => auctioneer.delete(paths[2]).status()
     }))
@@ -618,7 +626,8 @@ test "an edit that races the publishing is in the catalog just if it was accepte
 test "two days that are published at once don't go to the same leader" with scenarios {
   with_server(() => {
     auctioneer = open_tuesday()
-    days = [open_day(auctioneer, 2), open_day(auctioneer, 3)]
+    days = [tuesday, wednesday]
+    for day in days { open_day(auctioneer, day) }
     for grower in ["ann", "bo"].map(name => admit_grower(auctioneer, name)) {
       for day in days { _ = enter(grower, "rose", day) }
     }
@@ -634,20 +643,20 @@ test "withdrawals that race each other and a later publishing are each settled o
     with scenarios {
   with_server(() => {
     (auctioneer, growers) = open_roses(["ann", "bo", "cy"])
-    paths = publish_roses(auctioneer, 2, growers + growers[..1])
-    later = open_day(auctioneer, 3)
-    for grower in growers[1..] { _ = enter(grower, "rose", later) }
+    paths = publish_roses(auctioneer, tuesday, growers + growers[..1])
+    open_day(auctioneer, wednesday)
+    for grower in growers[1..] { _ = enter(grower, "rose", wednesday) }
     statuses = simulate(only: [], () => tasks.map_index(4, i => match i {
       0 => growers[0].delete(paths[0]).status()
       1 => auctioneer.delete(paths[0]).status()
       2 => growers[0].delete(paths[3]).status()
-      else => publish(auctioneer, later).status()
+      else => publish(auctioneer, wednesday).status()
     }))
 
     // Bo leads the later day if it's published while Ann still counts, and otherwise Cy does.
     expect statuses[..2].sorted() == [204, 409] and statuses[2..] == [204, 201]
     expect behind_on_roses()
-      == if leader_on(3) == "bo" { "ann 0, bo -1, cy 1" } else { "ann 0, bo 0, cy 0" }
+      == if leader_on(wednesday) == "bo" { "ann 0, bo -1, cy 1" } else { "ann 0, bo 0, cy 0" }
   })
 }
 
@@ -657,7 +666,7 @@ test "a lot that races its grower's dismissal is either saved or refused" with s
     ann = admit_grower(auctioneer, "ann")
     statuses = simulate(only: [], () => tasks.map_index(2, i => match i {
       0 => auctioneer.delete("/growers/ann").status()
-      else => ann.post("{tuesday}/lots", lot_body(ann, "rose")).status()
+      else => ann.post("/days/{tuesday}/lots", lot_body(ann, "rose")).status()
     }))
 
     expect statuses[0] == 204 and statuses[1] is 201 | 403
@@ -672,7 +681,7 @@ fn with_key(client: TestClient, key: Str) -> TestClient {
 fn publish_and_amend(auctioneer: TestClient, ann: TestClient, withdrawn: Str) -> List<Reply> {
   [
     publish(with_key(auctioneer, "publish")),
-    with_key(ann, "enter").post("{tuesday}/lots", lot_body(ann, "iris")),
+    with_key(ann, "enter").post("/days/{tuesday}/lots", lot_body(ann, "iris")),
     with_key(ann, "withdraw").delete(withdrawn),
   ]
 }
@@ -685,7 +694,7 @@ test "whatever fails, a number that was given out is kept and a retry adds nothi
     (ann, _, paths) = draft_five_lots(auctioneer)
     replies = simulate(() => publish_and_amend(auctioneer, ann, paths[0]))
     if replies[0].end is :status(201) {
-      expect anonymous().get("{tuesday}/catalog").status() == 200
+      expect anonymous().get("/days/{tuesday}/catalog").status() == 200
     }
 
     if replies[1].end is :status(201) and replies[1].text_at("status") == "listed" {
@@ -752,7 +761,7 @@ test "keeping a buyer's kinds apart doesn't make two even sales uneven" with sce
     // Tulips and irises would miss each other in one sale of 120s, but that leaves another 80s.
     expect sign_up("dee").put("/follows", `{"kinds":["tulip","iris"]}`).status() == 200
     _ = publish(auctioneer)
-    sales = json.parse(anonymous().get("{tuesday}/catalog").body).at("sales").items()
+    sales = json.parse(anonymous().get("/days/{tuesday}/catalog").body).at("sales").items()
     expect sales.map(sale => Text(sale.at("ends_at").text()[11..19])).sorted()
       == ["06:01:20", "06:01:40", "06:01:40", "06:10:00"]
   })
@@ -762,13 +771,13 @@ test "a preview shows the catalog to come, and doesn't move the standings" with 
   with_server(() => {
     auctioneer = open_tuesday()
     (ann, _, paths) = draft_five_lots(auctioneer)
-    preview = auctioneer.get("{tuesday}/preview")
-    expect ann.get("{tuesday}/preview").status() == 403
+    preview = auctioneer.get("/days/{tuesday}/preview")
+    expect ann.get("/days/{tuesday}/preview").status() == 403
     expect anonymous().get("/kinds/rose/standings").int_at("standings.size") == 0
 
     _ = publish(auctioneer)
-    expect anonymous().get("{tuesday}/catalog").body == preview.body
-    expect auctioneer.get("{tuesday}/preview").text_at("error") == "published"
+    expect anonymous().get("/days/{tuesday}/catalog").body == preview.body
+    expect auctioneer.get("/days/{tuesday}/preview").text_at("error") == "published"
 
     // Ann has another rose, so she still counts, and keeps the early place.
     expect ann.delete(paths[0]).status() == 204
@@ -800,14 +809,15 @@ test "the rotation follows the order of publishing, and not of the dates" with s
   with_server(() => {
     auctioneer = open_tuesday()
     entrants = ["ann", "bo"].map(name => admit_grower(auctioneer, name))
-    for day_of_month in 2..=6 {
-      day = open_day(auctioneer, day_of_month)
+    for day in tuesday.through(march(6)) {
+      open_day(auctioneer, day)
       for grower in entrants { _ = enter(grower, "rose", day) }
     }
 
     // They're level for the third and the fifth, and Bo's latest lead has the earlier date.
-    for (day_of_month, leader) in [(6, "ann"), (4, "bo"), (2, "bo"), (3, "ann"), (5, "bo")] {
-      day = "/days/2027-03-0{day_of_month}"
+    days = [march(6), thursday, tuesday, wednesday, friday]
+    for i, leader in ["ann", "bo", "bo", "ann", "bo"] {
+      day = days[i]
       expect publish(auctioneer, day).status() == 201
       expect catalog_lines(day)[0] == "1 #1 rose {leader} 06:00:00"
     }
@@ -826,16 +836,16 @@ fn open_roses(names: [Str]) -> (TestClient, List<TestClient>) {
   (auctioneer, growers)
 }
 
-// Publishes a day in March with one sale, and a rose from each entrant. Returns the lots' paths.
-fn publish_roses(auctioneer: TestClient, day_of_month: Int, entrants: [TestClient]) -> List<Text> {
-  day = open_day(auctioneer, day_of_month, sales: 1)
+// Publishes a day with one sale, and a rose from each entrant. Returns the lots' paths.
+fn publish_roses(auctioneer: TestClient, day: Date, entrants: [TestClient]) -> List<Text> {
+  open_day(auctioneer, day, sales: 1)
   paths = entrants.map(grower => enter(grower, "rose", day))
   expect publish(auctioneer, day).status() == 201
   paths
 }
 
-fn leader_on(day_of_month: Int) -> Text {
-  anonymous().get("/days/{in_march(day_of_month)}/catalog").text_at("sales.0.lots.0.grower")
+fn leader_on(day: Date) -> Text {
+  anonymous().get("/days/{day}/catalog").text_at("sales.0.lots.0.grower")
 }
 
 fn behind_on_roses() -> Text { behind_on("rose") }
@@ -849,35 +859,36 @@ fn behind_on(kind: Str) -> Text {
 test "withdrawing whenever a rival leads doesn't win a grower the next day" with scenarios {
   with_server(() => {
     (auctioneer, growers) = open_roses(["ann", "bo"])
-    for day_of_month in 2..=7 {
-      paths = publish_roses(auctioneer, day_of_month, growers)
-      if leader_on(day_of_month) == "bo" { expect growers[0].delete(paths[0]).status() == 204 }
+    days = tuesday.through(march(7))
+    for day in days {
+      paths = publish_roses(auctioneer, day, growers)
+      if leader_on(day) == "bo" { expect growers[0].delete(paths[0]).status() == 204 }
     }
 
     // It stays Bo's turn until Ann really sells after him.
-    expect List.filled_by(6, i => leader_on(i + 2)) == ["ann", "bo", "bo", "bo", "bo", "bo"]
+    expect days.map(day => leader_on(day)) == ["ann", "bo", "bo", "bo", "bo", "bo"]
   })
 }
 
 test "a lead over a lot that's withdrawn doesn't use up a grower's turn" with scenarios {
   with_server(() => {
     (auctioneer, growers) = open_roses(["ann", "bo"])
-    _ = publish_roses(auctioneer, 2, growers)
-    expect leader_on(2) == "ann" and behind_on_roses() == "ann -0.5, bo 0.5"
-    paths = publish_roses(auctioneer, 3, growers)
-    expect leader_on(3) == "bo" and behind_on_roses() == "ann 0, bo 0"
+    _ = publish_roses(auctioneer, tuesday, growers)
+    expect leader_on(tuesday) == "ann" and behind_on_roses() == "ann -0.5, bo 0.5"
+    paths = publish_roses(auctioneer, wednesday, growers)
+    expect leader_on(wednesday) == "bo" and behind_on_roses() == "ann 0, bo 0"
 
     expect growers[0].delete(paths[0]).status() == 204
     expect behind_on_roses() == "ann -0.5, bo 0.5"
-    _ = publish_roses(auctioneer, 4, growers)
-    expect leader_on(4) == "bo" and behind_on_roses() == "ann 0, bo 0"
+    _ = publish_roses(auctioneer, thursday, growers)
+    expect leader_on(thursday) == "bo" and behind_on_roses() == "ann 0, bo 0"
   })
 }
 
 test "the growers who still count set a group's early places and shares" with scenarios {
   with_server(() => {
     (auctioneer, growers) = open_roses(["ann", "bo", "cy", "dee", "eli"])
-    paths = publish_roses(auctioneer, 2, growers)
+    paths = publish_roses(auctioneer, tuesday, growers)
     expect behind_on_roses() == "ann -0.6, bo -0.6, cy 0.4, dee 0.4, eli 0.4"
 
     expect auctioneer.delete(paths[0]).status() == 204
@@ -896,7 +907,7 @@ test "a grower counts until their last first-edition lot goes, late lots or not"
   with_server(() => {
     (auctioneer, growers) = open_roses(["ann", "bo"])
     (ann, bo) = (growers[0], growers[1])
-    paths = publish_roses(auctioneer, 2, [ann, ann, bo])
+    paths = publish_roses(auctioneer, tuesday, [ann, ann, bo])
     expect catalog_lines()
       == ["1 #1 rose ann 06:00:00", "1 #2 rose bo 06:00:20", "1 #3 rose ann 06:00:40"]
     expect behind_on_roses() == "ann -0.5, bo 0.5"
@@ -913,7 +924,7 @@ test "a grower counts until their last first-edition lot goes, late lots or not"
 test "a grower keeps their published place, though the lot that had it is gone" with scenarios {
   with_server(() => {
     (auctioneer, growers) = open_roses(["ann", "bo", "cy"])
-    paths = publish_roses(auctioneer, 2, growers + growers[..1])
+    paths = publish_roses(auctioneer, tuesday, growers + growers[..1])
     for i in [0, 2] { expect growers[i].delete(paths[i]).status() == 204 }
     expect behind_on_roses() == "ann -0.5, bo 0.5, cy 0"
   })
@@ -922,10 +933,10 @@ test "a grower keeps their published place, though the lot that had it is gone" 
 test "settling an earlier day afresh leaves a later day's catalog as it is" with scenarios {
   with_server(() => {
     (auctioneer, growers) = open_roses(["ann", "bo"])
-    paths = publish_roses(auctioneer, 2, growers)
-    _ = publish_roses(auctioneer, 3, growers)
-    later = anonymous().get("/days/2027-03-03/catalog").body
-    expect leader_on(3) == "bo" and behind_on_roses() == "ann 0, bo 0"
+    paths = publish_roses(auctioneer, tuesday, growers)
+    _ = publish_roses(auctioneer, wednesday, growers)
+    later = anonymous().get("/days/{wednesday}/catalog").body
+    expect leader_on(wednesday) == "bo" and behind_on_roses() == "ann 0, bo 0"
 
     expect growers[1].delete(paths[1]).status() == 204
     if each(false, true) {
@@ -934,8 +945,8 @@ test "settling an earlier day afresh leaves a later day's catalog as it is" with
     }
 
     expect behind_on_roses() == "ann 0.5, bo -0.5"
-    expect anonymous().get("/days/2027-03-03/catalog").body == later
-    expect anonymous().get("/days/2027-03-03/supplements").int_at("supplements.size") == 0
+    expect anonymous().get("/days/{wednesday}/catalog").body == later
+    expect anonymous().get("/days/{wednesday}/supplements").int_at("supplements.size") == 0
   })
 }
 
@@ -944,13 +955,15 @@ test "a dismissed grower can't enter or edit a lot, but can withdraw one" with s
     auctioneer = open_tuesday()
     (ann, _, paths) = draft_five_lots(auctioneer)
     expect auctioneer.delete("/growers/ann").status() == 204
-    expect ann.post("{tuesday}/lots", lot_body(ann, "iris")).text_at("error") == "not_a_grower"
+    expect ann.post("/days/{tuesday}/lots", lot_body(ann, "iris")).text_at("error")
+      == "not_a_grower"
     expect ann.put(paths[0], lot_body(ann, "iris")).text_at("error") == "not_a_grower"
     expect ann.delete(paths[1]).status() == 204 and ann.delete(paths[3]).status() == 404
-    expect ann.get("{tuesday}/lots").int_at("lots.size") == 2
+    expect ann.get("/days/{tuesday}/lots").int_at("lots.size") == 2
 
     expect publish(auctioneer).int_at("lots") == 4
-    expect ann.post("{tuesday}/lots", lot_body(ann, "iris")).text_at("error") == "not_a_grower"
+    expect ann.post("/days/{tuesday}/lots", lot_body(ann, "iris")).text_at("error")
+      == "not_a_grower"
     expect ann.delete(paths[2]).status() == 204
     expect catalog_lines() == [
       "1 #1 rose ann 06:00:00",
@@ -960,7 +973,7 @@ test "a dismissed grower can't enter or edit a lot, but can withdraw one" with s
     ]
 
     expect auctioneer.put("/growers/ann", "").status() == 204
-    expect ann.post("{tuesday}/lots", lot_body(ann, "iris")).int_at("number") == 5
+    expect ann.post("/days/{tuesday}/lots", lot_body(ann, "iris")).int_at("number") == 5
   })
 }
 
@@ -974,7 +987,7 @@ test "nobody but the auctioneer can tell that a grower has a draft" with scenari
     _ = worlds.secretly(
       owner: ann,
       outsiders: outsiders,
-      () => ann.post("{tuesday}/lots", lot_body(ann, "rose")),
+      () => ann.post("/days/{tuesday}/lots", lot_body(ann, "rose")),
     )
     _ = enter(bo, "rose")
     for outsider in outsiders {
@@ -1034,7 +1047,7 @@ fn with_morning(scene: fn(Morning)) {
   with_server(() => {
     (auctioneer, growers) = open_roses(["ann", "bo", "cy", "dee"])
     for (kind, seconds) in [("tulip", 30), ("iris", 10)] { _ = put_kind(auctioneer, kind, seconds) }
-    _ = open_day(auctioneer, 2)
+    open_day(auctioneer, tuesday)
     var paths = growers.map(grower => enter(grower, "rose"))
     for kind in ["tulip", "iris"] { paths += growers[..2].map(grower => enter(grower, kind)) }
     expect publish(auctioneer).status() == 201 and catalog_lines() == morning_lines
@@ -1042,8 +1055,8 @@ fn with_morning(scene: fn(Morning)) {
   })
 }
 
-fn call(client: TestClient, number: Int, day: Str = tuesday) -> Reply {
-  client.post("{day}/calls", json.object().put("number", number).finish())
+fn call(client: TestClient, number: Int, day: Date = tuesday) -> Reply {
+  client.post("/days/{day}/calls", json.object().put("number", number).finish())
 }
 
 // Returns a refusal's status and code, as in "409 too_late".
@@ -1055,14 +1068,14 @@ fn new_times_of(supplement: Reply) -> List<Text> {
   })
 }
 
-fn ends_of_sales(day: Str = tuesday) -> List<Text> {
-  sales = json.parse(anonymous().get("{day}/catalog").body).at("sales").items()
+fn ends_of_sales(day: Date = tuesday) -> List<Text> {
+  sales = json.parse(anonymous().get("/days/{day}/catalog").body).at("sales").items()
   sales.map(sale => Text(sale.at("ends_at").text()[11..19]))
 }
 
 // Returns each sale on the board as its last call, its groups and its end.
-fn board_lines(day: Str = tuesday) -> List<Text> {
-  json.parse(anonymous().get("{day}/board").body).at("sales").items().map(sale => {
+fn board_lines(day: Date = tuesday) -> List<Text> {
+  json.parse(anonymous().get("/days/{day}/board").body).at("sales").items().map(sale => {
     var parts = List<Text>()
     if sale.at("last_called").opt_int() is some(number) { parts.push("#{number}") }
     for group in sale.at("groups").items() {
@@ -1075,11 +1088,11 @@ fn board_lines(day: Str = tuesday) -> List<Text> {
   })
 }
 
-fn latest_edition() -> Int { anonymous().get("{tuesday}/catalog").int_at("edition") }
+fn latest_edition() -> Int { anonymous().get("/days/{tuesday}/catalog").int_at("edition") }
 
 test "a call puts back a sale that runs slow" with scenarios {
   with_morning(Morning { auctioneer, .. } => {
-    first_edition = anonymous().get("{tuesday}/catalog").body
+    first_edition = anonymous().get("/days/{tuesday}/catalog").body
     at("06:00:50")
     called = call(auctioneer, 2)
     expect called.status() == 201
@@ -1095,8 +1108,8 @@ test "a call puts back a sale that runs slow" with scenarios {
       start([])
     }
 
-    expect anonymous().get("{tuesday}/supplements/1").body == called.body
-    expect anonymous().get("{tuesday}/supplements").text_at("supplements.0.change") == "call"
+    expect anonymous().get("/days/{tuesday}/supplements/1").body == called.body
+    expect anonymous().get("/days/{tuesday}/supplements").text_at("supplements.0.change") == "call"
     expect catalog_lines()[..4] == [
       "1 #1 rose ann reached",
       "1 #2 rose bo reached 06:00:50",
@@ -1106,12 +1119,12 @@ test "a call puts back a sale that runs slow" with scenarios {
 
     expect catalog_lines()[4..] == morning_lines[4..]
       and ends_of_sales() == ["06:01:50", "06:01:20"]
-    expect anonymous().get("{tuesday}/catalog?edition=0").body == first_edition
+    expect anonymous().get("/days/{tuesday}/catalog?edition=0").body == first_edition
     for number in [1, 2] {
       expect refusal_of(call(auctioneer, number)) == "409 too_late"
     }
 
-    expect anonymous().get("{tuesday}/board").body
+    expect anonymous().get("/days/{tuesday}/board").body
       == `{"edition":1,"sales":[{"sale":1,"last_called":2,"ends_at":"2027-03-02T06:01:50.000Z",`
         + `"groups":[{"kind":"rose","lots":2,`
         + `"starts_at":"2027-03-02T06:01:10.000Z","ends_at":"2027-03-02T06:01:50.000Z"}]},`
@@ -1129,8 +1142,9 @@ test "a call needs the auctioneer, a published lot and the 24 hours from the sta
     at("06:00:10")
     expect call(growers[0], 1).status() == 403 and call(anonymous(), 1).status() == 401
     for number in [99, 0, -1] { expect call(auctioneer, number).status() == 404 }
-    expect call(auctioneer, 1, "/days/2027-03-03").status() == 404
-    expect refusal_of(call(auctioneer, 1, open_day(auctioneer, 3))) == "404 not_published"
+    expect call(auctioneer, 1, wednesday).status() == 404
+    open_day(auctioneer, wednesday)
+    expect refusal_of(call(auctioneer, 1, wednesday)) == "404 not_published"
     set_clock(on_tuesday("06:00:00") + 24h)
     expect refusal_of(call(auctioneer, 4)) == "409 too_late" and latest_edition() == 0
 
@@ -1143,15 +1157,16 @@ test "a call needs the auctioneer, a published lot and the 24 hours from the sta
   })
 }
 
-fn hold(client: TestClient, sale: Int, until: Moment, day: Str = tuesday) -> Reply {
-  client.post("{day}/holds", json.object().put("sale", sale).put("until", "{until}").finish())
+fn hold(client: TestClient, sale: Int, until: Moment, day: Date = tuesday) -> Reply {
+  client.post("/days/{day}/holds", json.object().put("sale", sale).put("until", "{until}").finish())
 }
 
 test "a hold moves the lots that are still to come, until the next hold or call" with scenarios {
   with_morning(Morning { auctioneer, growers, paths } => {
     at("05:50:00")
     held = hold(auctioneer, 2, on_tuesday("06:30:00"))
-    expect held.status() == 201 and held.body == anonymous().get("{tuesday}/supplements/1").body
+    expect held.status() == 201
+      and held.body == anonymous().get("/days/{tuesday}/supplements/1").body
     expect growers[0].delete(paths[4]).status() == 204
     _ = enter(growers[2], "tulip")
     expect catalog_lines()
@@ -1172,7 +1187,8 @@ test "a hold moves the lots that are still to come, until the next hold or call"
     expect new_times_of(hold(auctioneer, 2, on_tuesday("06:00:40")))
       == ["#7 06:00:40", "#8 06:00:50"]
     expect catalog_lines()[5..7] == ["2 #6 tulip bo reached", "2 #9 tulip cy reached 06:00:35"]
-    expect anonymous().get("{tuesday}/catalog").text_at("starts_at") == "2027-03-02T06:00:00.000Z"
+    expect anonymous().get("/days/{tuesday}/catalog").text_at("starts_at")
+      == "2027-03-02T06:00:00.000Z"
   })
 }
 
@@ -1194,7 +1210,7 @@ test "a hold needs the auctioneer, a published sale, a good `until` and a lot to
     expect hold(growers[0], 1, later).status() == 403
       and hold(anonymous(), 1, later).status() == 401
     for sale in [3, 0, 99] { expect hold(auctioneer, sale, later).status() == 404 }
-    wednesday = open_day(auctioneer, 3)
+    open_day(auctioneer, wednesday)
     expect refusal_of(hold(auctioneer, 1, later + 24h, wednesday)) == "404 not_published"
     expect publish(auctioneer, wednesday).int_at("lots") == 0
     expect refusal_of(hold(auctioneer, 1, later + 24h, wednesday)) == "409 no_change"
@@ -1278,7 +1294,7 @@ test "a reached lot can't be withdrawn, even if the clock is set back" with scen
 fn with_long_sale(scene: fn(TestClient, [Text])) {
   with_server(() => {
     (auctioneer, growers) = open_roses(["ann"])
-    scene(auctioneer, publish_roses(auctioneer, 2, List.filled(44, growers[0])))
+    scene(auctioneer, publish_roses(auctioneer, tuesday, List.filled(44, growers[0])))
   })
 }
 
@@ -1323,7 +1339,7 @@ test "only its next lot can be called to end a sale's long hold early" with scen
 }
 
 fn offer(grower: TestClient, kind: Str) -> Reply {
-  grower.post("{tuesday}/lots", lot_body(grower, kind))
+  grower.post("/days/{tuesday}/lots", lot_body(grower, kind))
 }
 
 test "a sale that runs ahead takes late lots only below the call" with scenarios {
@@ -1403,24 +1419,24 @@ test "a sale that breaks down is held, takes a late lot, and goes on" with scena
     expect call(auctioneer, 9).status() == 201 and ends_of_sales()[0] == "06:11:20"
     expect board_lines()[0] == "#9, ends 06:11:20"
     expect refusal_of(hold(auctioneer, 1, on_tuesday("06:20:00"))) == "409 no_change"
-    expect lines_of(anonymous().get("{tuesday}/catalog?edition=2"))[1..4] == held
+    expect lines_of(anonymous().get("/days/{tuesday}/catalog?edition=2"))[1..4] == held
     expect ["rose", "tulip", "iris"].map(kind => standings_of(kind)) == standings
   })
 }
 
 test "only a published day has a board, which time alone doesn't change" with scenarios {
   with_morning(Morning { auctioneer, paths, .. } => {
-    expect anonymous().get("/days/2027-03-03/board").status() == 404
-    wednesday = open_day(auctioneer, 3)
-    expect refusal_of(anonymous().get("{wednesday}/board")) == "404 not_published"
+    expect anonymous().get("/days/{wednesday}/board").status() == 404
+    open_day(auctioneer, wednesday)
+    expect refusal_of(anonymous().get("/days/{wednesday}/board")) == "404 not_published"
     _ = publish(auctioneer, wednesday)
     expect board_lines(wednesday) == ["ends 06:00:00", "ends 06:00:00"]
 
     for i in [0, 4, 5] { expect auctioneer.delete(paths[i]).status() == 204 }
-    catalog = anonymous().get("{tuesday}/catalog").body
+    catalog = anonymous().get("/days/{tuesday}/catalog").body
     for since in [-1h, 30s, 1h, 48h] {
       set_clock(on_tuesday("06:00:00") + since)
-      expect anonymous().get("{tuesday}/catalog").body == catalog
+      expect anonymous().get("/days/{tuesday}/catalog").body == catalog
       expect board_lines()
         == ["3 rose 06:00:00-06:01:00, ends 06:01:00", "2 iris 06:00:00-06:00:20, ends 06:00:20"]
     }
@@ -1439,7 +1455,7 @@ test "a call that races a withdrawal and a late lot never has either above it" w
 
     expect replies[..2].map(reply => reply.status()).sorted() == [201, 409]
     supplements =
-      json.parse(anonymous().get("{tuesday}/supplements").body).at("supplements").items()
+      json.parse(anonymous().get("/days/{tuesday}/supplements").body).at("supplements").items()
     changes =
       supplements.map(row => Text(row.at("change").text())).filter(change => change != "hold")
     expect changes.last() == "call" and latest_edition() == changes.size + 1
@@ -1473,7 +1489,8 @@ test "whatever fails, an answered call or hold is kept and a retry adds nothing"
     retries = call_and_hold(auctioneer)
     for i, retry in retries {
       expect retry.status() == 201
-      expect anonymous().get("{tuesday}/supplements/{retry.int_at("edition")}").body == retry.body
+      expect anonymous().get("/days/{tuesday}/supplements/{retry.int_at("edition")}").body
+        == retry.body
       if replies[i].end is :status(201) { expect replies[i].body == retry.body }
     }
 
@@ -1482,8 +1499,8 @@ test "whatever fails, an answered call or hold is kept and a retry adds nothing"
   })
 }
 
-fn withdraw_all(client: TestClient, name: Str, day: Str = tuesday) -> Reply {
-  client.post("{day}/withdrawals", json.object().put("grower", name).finish())
+fn withdraw_all(client: TestClient, name: Str, day: Date = tuesday) -> Reply {
+  client.post("/days/{day}/withdrawals", json.object().put("grower", name).finish())
 }
 
 // Returns the numbers of the published lots that a request withdrew.
@@ -1496,8 +1513,9 @@ fn numbers_of(withdrawal: Reply) -> List<Int> {
 }
 
 // Returns each supplement after this edition as its edition, change, lot and time of day.
-fn supplements_after(edition: Int, day: Str = tuesday) -> List<Text> {
-  rows = json.parse(anonymous().get("{day}/supplements?after={edition}").body).at("supplements")
+fn supplements_after(edition: Int, day: Date = tuesday) -> List<Text> {
+  rows =
+    json.parse(anonymous().get("/days/{day}/supplements?after={edition}").body).at("supplements")
   rows.items().map(row => {
     lot = "{row.at("change").text()} #{row.at("number").int()}"
     "{row.at("edition").int()} {lot} {row.at("issued_at").text()[11..19]}"
@@ -1509,7 +1527,7 @@ test "a grower whose truck is lost withdraws all of their lots" with scenarios {
     at("05:00:00")
     ann = growers[0]
     reply = withdraw_all(ann, "ann")
-    expect numbers_of(reply) == [1, 5, 7] and reply.body == ann.get("{tuesday}/lots").body
+    expect numbers_of(reply) == [1, 5, 7] and reply.body == ann.get("/days/{tuesday}/lots").body
     if each(false, true) {
       power_loss()
       start([])
@@ -1517,13 +1535,15 @@ test "a grower whose truck is lost withdraws all of their lots" with scenarios {
 
     expect supplements_after(0)
       == ["1 withdrawal #1 05:00:00", "2 withdrawal #5 05:00:00", "3 withdrawal #7 05:00:00"]
-    expect [1, 2, 3].map(n => new_times_of(anonymous().get("{tuesday}/supplements/{n}")).join(", "))
+    expect [1, 2, 3].map(
+      n => new_times_of(anonymous().get("/days/{tuesday}/supplements/{n}")).join(", ")
+    )
       == [
         "#2 06:00:00, #3 06:00:20, #4 06:00:40",
         "#6 06:00:00, #7 06:00:30, #8 06:00:40",
         "#8 06:00:30",
       ]
-    first = lines_of(anonymous().get("{tuesday}/catalog?edition=1"))
+    first = lines_of(anonymous().get("/days/{tuesday}/catalog?edition=1"))
     expect first.filter(line => line.ends_with("withdrawn")) == ["1 #1 rose ann withdrawn"]
     expect ends_of_sales() == ["06:01:00", "06:00:40"]
     expect behind_on_roses() == "ann 0, bo -0.666667, cy 0.333333, dee 0.333333"
@@ -1554,7 +1574,7 @@ test "from the start, only the auctioneer withdraws all of a grower's lots" with
     expect numbers_of(withdraw_all(auctioneer, "bo")) == [2, 6, 8]
     expect times_in(catalog_lines())
       == ["#1 06:00:00", "#3 06:00:20", "#4 06:00:40", "#5 06:00:00", "#7 06:00:30"]
-    expect anonymous().get("{tuesday}/board").int_at("edition") == 3
+    expect anonymous().get("/days/{tuesday}/board").int_at("edition") == 3
     expect board_lines() == [
       "3 rose 06:00:00-06:01:00, ends 06:01:00",
       "1 tulip 06:00:00-06:00:30, 1 iris 06:00:30-06:00:40, ends 06:00:40",
@@ -1579,21 +1599,22 @@ test "withdrawing all of a grower's lots passes over those that are reached" wit
 test "on an unpublished day, all of a grower's drafts are removed, even after the start"
     with scenarios {
   with_morning(Morning { auctioneer, growers, .. } => {
-    (ann, wednesday, thursday) = (growers[0], open_day(auctioneer, 3), open_day(auctioneer, 4))
+    ann = growers[0]
+    for day in [wednesday, thursday] { open_day(auctioneer, day) }
     for (i, kind) in [(0, "tulip"), (1, "rose"), (0, "rose")] {
       _ = enter(growers[i], kind, wednesday)
     }
 
     _ = enter(ann, "iris", thursday)
-    drafts = ann.get("{wednesday}/lots").body
+    drafts = ann.get("/days/{wednesday}/lots").body
     set_clock(on_tuesday("06:00:00") + each(-1h, 24h, 48h))
 
     reply = withdraw_all(each(ann, auctioneer), "ann", wednesday)
     expect reply.status() == 200 and reply.body == drafts.replace(`"draft"`, `"withdrawn"`)
     expect [0, 1].map(i => reply.text_at("lots.{i}.kind")) == ["tulip", "rose"]
     expect not reply.contains(`"number"`)
-    expect ann.get("{wednesday}/lots").int_at("lots.size") == 0
-    expect ann.get("{thursday}/lots").int_at("lots.size") == 1
+    expect ann.get("/days/{wednesday}/lots").int_at("lots.size") == 0
+    expect ann.get("/days/{thursday}/lots").int_at("lots.size") == 1
 
     at("07:00:00")
     expect publish(auctioneer, wednesday).status() == 201
@@ -1605,7 +1626,7 @@ test "on an unpublished day, all of a grower's drafts are removed, even after th
 test "withdrawing all is refused for the name, then for what's unknown, then for the time"
     with scenarios {
   with_morning(Morning { auctioneer, growers, .. } => {
-    (bo, eve, no_day) = (growers[1], sign_up("eve"), "/days/2027-03-09")
+    (bo, eve, no_day) = (growers[1], sign_up("eve"), march(9))
     for since in [-1h, 0s, 24h - 1ms, 24h] {
       set_clock(on_tuesday("06:00:00") + since)
       expect withdraw_all(anonymous(), "ann").status() == 401
@@ -1656,7 +1677,7 @@ test "nothing comes between one request's withdrawals, and no reader sees just s
       1 => withdraw_all(auctioneer, "ann")
       2 => withdraw_all(growers[1], "bo")
       3 => offer(growers[2], "tulip")
-      else => anonymous().get("{tuesday}/catalog")
+      else => anonymous().get("/days/{tuesday}/catalog")
     }))
 
     expect numbers_of(replies[0]) + numbers_of(replies[1]) == [1, 5, 7]
@@ -1712,7 +1733,7 @@ test "whatever fails, all of a grower's lots are withdrawn or none, and a retry 
     if is_done { expect reply.end is not :status(400..=499) }
     count = if is_done { 3 } else { 0 }
     expect latest_edition() == count
-      and withdrawn_count(anonymous().get("{tuesday}/catalog")) == count
+      and withdrawn_count(anonymous().get("/days/{tuesday}/catalog")) == count
     for kind in ["rose", "tulip", "iris"] {
       expect behind_on(kind).starts_with("ann 0,") == is_done
     }
@@ -1727,12 +1748,12 @@ fn restart_naming(name: Str) {
 }
 
 fn set_up_friday(client: TestClient) -> Int {
-  put_day(client, "/days/2027-03-05", "2027-03-05T06:00:00Z", 1).status()
+  put_day(client, friday, "2027-03-05T06:00:00Z", 1).status()
 }
 
 test "the auctioneer whom the settings name dismisses a thief for good" with scenarios {
   with_morning(Morning { auctioneer, .. } => {
-    catalog = anonymous().get("{tuesday}/catalog").body
+    catalog = anonymous().get("/days/{tuesday}/catalog").body
     thief =
       as_user("thief").with_login(change_password(auctioneer, "auctioneer password", "his secret"))
     restart_naming("second")
@@ -1744,12 +1765,12 @@ test "the auctioneer whom the settings name dismisses a thief for good" with sce
     expect second.delete("/growers/auctioneer").status() == 204
     again = as_user("thief").with_login(try_password("auctioneer", "his secret"))
     for client in [thief, again] { expect set_up_friday(client) == 403 and is_signed_in(client) }
-    expect anonymous().get("{tuesday}/catalog").body == catalog
+    expect anonymous().get("/days/{tuesday}/catalog").body == catalog
 
     if each(false, true) { power_loss() }
     restart_naming("auctioneer")
     expect set_up_friday(thief) == 403 and thief.delete("/growers/second").status() == 403
-    expect publish(second, "/days/2027-03-05").status() == 201
+    expect publish(second, friday).status() == 201
   })
 }
 
@@ -1889,7 +1910,7 @@ test "a member whose name has an @ is admitted, withdraws their lots and is dism
 
     roses = enter(ann, "rose")
     expect withdraw_all(bo, name).status() == 403
-    expect roses == "{tuesday}/lots/{withdraw_all(ann, respelled).text_at("lots.0.id")}"
+    expect roses == "/days/{tuesday}/lots/{withdraw_all(ann, respelled).text_at("lots.0.id")}"
     expect withdraw_all(auctioneer, name).body == `{"lots":[]}`
 
     expect auctioneer.delete(path).status() == 204
@@ -1942,14 +1963,15 @@ test "every name that joining accepts works wherever a name is given" with scena
 fn expect_text(text: Str, is_accepted: Bool) {
   with_server(() => {
     (auctioneer, growers) = open_roses(["ann"])
-    _ = publish_roses(auctioneer, 2, growers)
-    (ann, wednesday) = (growers[0], open_day(auctioneer, 3))
+    _ = publish_roses(auctioneer, tuesday, growers)
+    ann = growers[0]
+    open_day(auctioneer, wednesday)
     draft = enter(ann, "rose", wednesday)
     places = [
       ("/kinds", "kinds.0.name"),
-      ("{wednesday}/lots", "lots.1.description"),
-      ("{wednesday}/lots", "lots.0.description"),
-      ("{tuesday}/catalog", "sales.0.lots.1.description"),
+      ("/days/{wednesday}/lots", "lots.1.description"),
+      ("/days/{wednesday}/lots", "lots.0.description"),
+      ("/days/{tuesday}/catalog", "sales.0.lots.1.description"),
     ]
     earlier = places.map(((path, _)) => ann.get(path).body)
 
@@ -1957,9 +1979,9 @@ fn expect_text(text: Str, is_accepted: Bool) {
     lot = json.object().put("kind", "rose").put("description", text).put("stems", 50).finish()
     replies = [
       auctioneer.put("/kinds/rose", kind),
-      ann.post("{wednesday}/lots", lot),
+      ann.post("/days/{wednesday}/lots", lot),
       ann.put(draft, lot),
-      ann.post("{tuesday}/lots", lot),
+      ann.post("/days/{tuesday}/lots", lot),
     ]
 
     for i, (path, field) in places {
@@ -1983,23 +2005,25 @@ test "other text is kept exactly as it was sent" with scenarios {
   expect_text(each(" Red ", "Rosé 🌹", "Rose\u{301}\u{a0}~", "👩\u{200d}🌾"), is_accepted: true)
 }
 
-// These are the 2nd to the 4th of March.
-type DayIndex = Int where 0 <= it <= 2
+// The days that generated actions choose from.
+table Weekday | date: Date {
+  tue         | tuesday
+  wed         | wednesday
+  thu         | thursday
+}
 
 // A u8 picks one of the lots that have been entered.
 type Action =
-  | enter(DayIndex, Grower, Flower)
-  | all_enter(DayIndex, Flower)
+  | enter(Weekday, Grower, Flower)
+  | all_enter(Weekday, Flower)
   | change(u8, Flower)
   | withdraw(u8)
-  | withdraw_all(DayIndex, Grower)
-  | publish(DayIndex)
+  | withdraw_all(Weekday, Grower)
+  | publish(Weekday)
   | retime(Flower, LotSeconds)
   | crash
 
 type Actions = List<Action> where it.size <= 30
-
-fn day_path(day: Int) -> Text { "/days/2027-03-0{day + 2}" }
 
 // Returns each line that has a time, as `new_times_of` writes it.
 fn times_in(lines: [Text]) -> List<Text> {
@@ -2008,16 +2032,16 @@ fn times_in(lines: [Text]) -> List<Text> {
 }
 
 // If the day's lines have changed, its latest supplement has to give just the times that are new.
-fn expect_new_times(day: Int, earlier: [Text], lines: [Text]) {
+fn expect_new_times(day: Date, earlier: [Text], lines: [Text]) {
   if lines == earlier { return }
-  edition = anonymous().get("{day_path(day)}/supplements").int_at("supplements.size")
-  given = new_times_of(anonymous().get("{day_path(day)}/supplements/{edition}"))
+  edition = anonymous().get("/days/{day}/supplements").int_at("supplements.size")
+  given = new_times_of(anonymous().get("/days/{day}/supplements/{edition}"))
   expect given == times_in(lines).filter(line => not times_in(earlier).has(line))
 }
 
-fn enter_in_both(edit plain: Model, client: TestClient, day: Int, grower: Grower, flower: Flower) {
+fn enter_in_both(edit plain: Model, client: TestClient, day: Date, grower: Grower, flower: Flower) {
   earlier = plain.lines(day)
-  path = enter(client, flower.name, day_path(day))
+  path = enter(client, flower.name, day)
   expect plain.enter(Offer { path, day, grower, flower }) == ""
   expect_new_times(day, earlier, plain.lines(day))
 }
@@ -2026,26 +2050,25 @@ fn enter_in_both(edit plain: Model, client: TestClient, day: Int, grower: Grower
 fn withdraw_all_in_both(
   edit plain: Model,
   client: TestClient,
-  day: Int,
+  day: Date,
   grower: Grower,
 ) -> (Reply, Text) {
   var singly = copy plain
-  reply = withdraw_all(client, grower.name, day_path(day))
+  reply = withdraw_all(client, grower.name, day)
   gone =
     plain.withdraw_all(day, grower, client.name == "auctioneer") else return (reply, "too_late")
   ids = json.parse(reply.body).at("lots").items().map(lot => Text(lot.at("id").text()))
-  expect ids.map(id => "{day_path(day)}/lots/{id}") == gone.map(offer => offer.path)
+  expect ids.map(id => "/days/{day}/lots/{id}") == gone.map(offer => offer.path)
   if not plain.catalogs.has(day) { return (reply, "") }
 
   // Each supplement makes the edition that withdrawing just its own lot would have.
-  first = anonymous().get("{day_path(day)}/board").int_at("edition") - gone.size + 1
+  first = anonymous().get("/days/{day}/board").int_at("edition") - gone.size + 1
   for i, offer in gone {
     earlier = singly.lines(day)
     picked = singly.offers.find_where(other => other.path == offer.path) else panic("it's there")
     expect singly.withdraw(picked, true) == ""
-    expect lines_of(anonymous().get("{day_path(day)}/catalog?edition={first + i}"))
-      == singly.lines(day)
-    expect new_times_of(anonymous().get("{day_path(day)}/supplements/{first + i}"))
+    expect lines_of(anonymous().get("/days/{day}/catalog?edition={first + i}")) == singly.lines(day)
+    expect new_times_of(anonymous().get("/days/{day}/supplements/{first + i}"))
       == times_in(singly.lines(day)).filter(line => not times_in(earlier).has(line))
   }
 
@@ -2053,9 +2076,9 @@ fn withdraw_all_in_both(
 }
 
 // Returns the groups of each of a catalog's two sales.
-fn layout_of(day: Int) -> List<List<Flower>> {
+fn layout_of(day: Date) -> List<List<Flower>> {
   var sales = List.filled(2, List<Flower>())
-  for line in catalog_lines(day_path(day)) {
+  for line in catalog_lines(day) {
     flower = Flower.from_name(line.words().list()[2]) else panic("that's a kind")
     sales[if line.starts_with("1") { 0 } else { 1 }].push_unique(flower)
   }
@@ -2065,10 +2088,10 @@ fn layout_of(day: Int) -> List<List<Flower>> {
 
 fn act(edit plain: Model, auctioneer: TestClient, clients: [TestClient], action: Action) {
   match action {
-    :enter(day, grower, flower) =>
-      enter_in_both(edit plain, clients[Int(grower)], day, grower, flower)
-    :all_enter(day, flower) => for grower in Grower.all {
-      enter_in_both(edit plain, clients[Int(grower)], day, grower, flower)
+    :enter(on, grower, flower) =>
+      enter_in_both(edit plain, clients[Int(grower)], on.date, grower, flower)
+    :all_enter(on, flower) => for grower in Grower.all {
+      enter_in_both(edit plain, clients[Int(grower)], on.date, grower, flower)
     }
     :change(pick, flower) => if not plain.offers.is_empty() {
       at = Int(pick) % plain.offers.size
@@ -2087,15 +2110,16 @@ fn act(edit plain: Model, auctioneer: TestClient, clients: [TestClient], action:
       plain.offers[at].is_withdrawn = true
       expect_new_times(offer.day, earlier, plain.lines(offer.day))
     }
-    :withdraw_all(day, grower) =>
-      expect withdraw_all_in_both(edit plain, clients[Int(grower)], day, grower).1 == ""
-    :publish(day) => {
-      preview = auctioneer.get("{day_path(day)}/preview")
-      status = publish(auctioneer, day_path(day)).status()
+    :withdraw_all(on, grower) =>
+      expect withdraw_all_in_both(edit plain, clients[Int(grower)], on.date, grower).1 == ""
+    :publish(on) => {
+      day = on.date
+      preview = auctioneer.get("/days/{day}/preview")
+      status = publish(auctioneer, day).status()
       expect status == if plain.catalogs.has(day) { 409 } else { 201 }
       if status == 201 {
         plain.publish(day, layout_of(day))
-        expect anonymous().get("{day_path(day)}/catalog").body == preview.body
+        expect anonymous().get("/days/{day}/catalog").body == preview.body
       }
     }
     :retime(flower, seconds) => {
@@ -2117,8 +2141,8 @@ fn expect_same_standings(plain: Model) {
     })
 
     expected = Grower.all.filter_map(grower => {
-      day = try plain.last_led.get((flower, grower))
-      led = if day < 0 { "never" } else { in_march(day + 2) }
+      last_led = try plain.last_led.get((flower, grower))
+      led = if last_led is some(day) { "{day}" } else { "never" }
       "{grower.name} {plain.owed(flower, grower)} {led}"
     })
 
@@ -2127,16 +2151,16 @@ fn expect_same_standings(plain: Model) {
 }
 
 // `issued` gains the day's latest edition and supplement, by path, if they're new.
-fn expect_same_catalog(plain: Model, day: Int, edit issued: Map<Text, Text>) {
-  catalog = anonymous().get("{day_path(day)}/catalog")
+fn expect_same_catalog(plain: Model, day: Date, edit issued: Map<Text, Text>) {
+  catalog = anonymous().get("/days/{day}/catalog")
   expect lines_of(catalog) == plain.lines(day)
   expect [0, 1].map(sale => Text(catalog.text_at("sales.{sale}.ends_at")[11..19]))
     == plain.ends(day)
-  expect board_lines(day_path(day)) == plain.board(day)
+  expect board_lines(day) == plain.board(day)
 
   edition = catalog.int_at("edition")
-  _ = issued.get_or_insert("{day_path(day)}/catalog?edition={edition}", catalog.body)
-  supplement = "{day_path(day)}/supplements/{edition}"
+  _ = issued.get_or_insert("/days/{day}/catalog?edition={edition}", catalog.body)
+  supplement = "/days/{day}/supplements/{edition}"
   if edition > 0 and not issued.has(supplement) {
     issued[supplement] = anonymous().get(supplement).body
   }
@@ -2144,9 +2168,9 @@ fn expect_same_catalog(plain: Model, day: Int, edit issued: Map<Text, Text>) {
 
 fn compare_with_model(actions: [Action]) {
   auctioneer = open_tuesday()
-  for day_of_month in [3, 4] { _ = open_day(auctioneer, day_of_month) }
+  for day in [wednesday, thursday] { open_day(auctioneer, day) }
   clients = Grower.all.map(grower => admit_grower(auctioneer, grower.name))
-  var plain = Model {}, issued = Map<Text, Text>()
+  var plain = Model { today: tuesday }, issued = Map<Text, Text>()
   for action in actions {
     act(edit plain, auctioneer, clients, action)
     expect_same_standings(plain)
@@ -2158,7 +2182,7 @@ fn compare_with_model(actions: [Action]) {
 
 test "the catalogs and standings agree with a plain model" (actions: Actions) with scenarios {
   set_time_limit(5m)
-  with_server(() => compare_with_model(actions + [:publish(1), :publish(2), :publish(0)]))
+  with_server(() => compare_with_model(actions + [:publish(:wed), :publish(:thu), :publish(:tue)]))
 }
 
 // A kind's seconds change, one of its lots comes late, and a lot may be withdrawn.
@@ -2169,13 +2193,13 @@ type Rounds = List<Round> where it.size <= 8
 test "the times agree with a plain model as the kinds change" (rounds: Rounds) with scenarios {
   set_time_limit(5m)
   var actions: List<Action> = [
-    :all_enter(0, :rose),
-    :all_enter(0, :tulip),
+    :all_enter(:tue, :rose),
+    :all_enter(:tue, :tulip),
     :retime(:rose, 45),
-    :publish(0),
+    :publish(:tue),
   ]
   for Round { flower, seconds, grower, withdrawn } in rounds {
-    actions += [:retime(flower, seconds), :enter(0, grower, flower)]
+    actions += [:retime(flower, seconds), :enter(:tue, grower, flower)]
     if withdrawn is some(pick) { actions.push(:withdraw(pick)) }
   }
 
@@ -2210,8 +2234,8 @@ fn send_to_both(
     :late(grower, flower, slowness) => {
       act(edit plain, auctioneer, clients, :retime(flower, 10 + slowness * 10))
       reply = offer(clients[Int(grower)], flower.name)
-      path = if reply.status() == 201 { "{tuesday}/lots/{reply.text_at("id")}" } else { "" }
-      (reply, plain.enter(Offer { path, day: 0, grower, flower }))
+      path = if reply.status() == 201 { "/days/{tuesday}/lots/{reply.text_at("id")}" } else { "" }
+      (reply, plain.enter(Offer { path, day: tuesday, grower, flower }))
     }
     :withdraw(pick, by_auctioneer) => {
       picked = Int(pick) % plain.offers.size
@@ -2220,7 +2244,7 @@ fn send_to_both(
     }
     :withdraw_all(grower, by_auctioneer) => {
       client = if by_auctioneer { auctioneer } else { clients[Int(grower)] }
-      withdraw_all_in_both(edit plain, client, 0, grower)
+      withdraw_all_in_both(edit plain, client, tuesday, grower)
     }
     :call(pick) => {
       picked = Int(pick) % plain.offers.size
@@ -2244,21 +2268,21 @@ fn send_to_both(
 fn compare_morning_with_model(rose_seconds: LotSeconds, drafts: Drafts, steps: [Step]) {
   auctioneer = open_tuesday()
   clients = Grower.all.map(grower => admit_grower(auctioneer, grower.name))
-  var plain = Model {}, issued = Map<Text, Text>(), edition = 0
-  for action in [Action.retime(:rose, rose_seconds), Action.all_enter(0, :rose)]
-      + drafts.map(((grower, flower)) => Action.enter(0, grower, flower)) {
+  var plain = Model { today: tuesday }, issued = Map<Text, Text>(), edition = 0
+  for action in [Action.retime(:rose, rose_seconds), Action.all_enter(:tue, :rose)]
+      + drafts.map(((grower, flower)) => Action.enter(:tue, grower, flower)) {
     act(edit plain, auctioneer, clients, action)
   }
 
-  act(edit plain, auctioneer, clients, :publish(0))
-  expect_same_catalog(plain, 0, edit issued)
+  act(edit plain, auctioneer, clients, :publish(:tue))
+  expect_same_catalog(plain, tuesday, edit issued)
 
   // It begins just before the start, and tries its first few requests again once the day is over.
   plain.now = -30
   for i, Step { request, then_wait } in steps + steps.first_items(3) {
     if i == steps.size { plain.now = 86_400 }
     set_clock(on_tuesday("06:00:00") + plain.now * 1s)
-    earlier = plain.lines(0)
+    earlier = plain.lines(tuesday)
     (reply, code) = send_to_both(edit plain, auctioneer, clients, request)
     is_batch = request is :withdraw_all(_, _)
     is_accepted = if is_batch { reply.status() == 200 } else { reply.status() is 201 | 204 }
@@ -2267,9 +2291,9 @@ fn compare_morning_with_model(rose_seconds: LotSeconds, drafts: Drafts, steps: [
       edition += if is_batch { reply.int_at("lots.size") } else { 1 }
     }
 
-    expect anonymous().get("{tuesday}/board").int_at("edition") == edition
-    if not is_batch { expect_new_times(0, earlier, plain.lines(0)) }
-    expect_same_catalog(plain, 0, edit issued)
+    expect anonymous().get("/days/{tuesday}/board").int_at("edition") == edition
+    if not is_batch { expect_new_times(tuesday, earlier, plain.lines(tuesday)) }
+    expect_same_catalog(plain, tuesday, edit issued)
     expect_same_standings(plain)
     plain.now += then_wait * 10
   }
@@ -2310,18 +2334,24 @@ fn set_up_customer(name: Str) -> Customer {
   _ = grower.put(enter(grower, "rose"), lot_body(grower, "rose", 80))
 
   // Tuesday stays in draft, and each customer publishes a later day.
-  day = open_day(auctioneer, anonymous().get("/days").int_at("days.size") + 2)
+  day = march(anonymous().get("/days").int_at("days.size") + 2)
+  open_day(auctioneer, day)
   _ = enter(grower, "iris", day)
   _ = withdraw_all(grower, name, day)
   _ = enter(grower, "rose", day)
-  _ = auctioneer.get("{day}/preview")
+  _ = auctioneer.get("/days/{day}/preview")
   _ = publish(auctioneer, day)
   _ = grower.delete(enter(grower, "tulip", day))
-  _ = grower.get("{day}/catalog")
-  _ = grower.get("{day}/supplements/1")
+  _ = grower.get("/days/{day}/catalog")
+  _ = grower.get("/days/{day}/supplements/1")
 
   // Each customer also has a day whose sales are running.
-  running = if name == access_test.names[0] { "/days/2027-02-28" } else { "/days/2027-03-01" }
+  running = if name == access_test.names[0] {
+    Date { year: 2027, month: 2, day: 28 }
+  } else {
+    march(1)
+  }
+
   _ = put_day(auctioneer, running, "{Clock.now() + 1s}", 2)
   for kind in ["rose", "rose", "rose", "tulip"] { _ = enter(grower, kind, running) }
   _ = publish(auctioneer, running)

@@ -1,5 +1,6 @@
 // A slow, plain auction, written from NOTES.md, which main.tests compares with the server. It
 // shares no code with the server.
+import time { Date }
 
 pub type Grower = ann | bo | cy | dee | eli
 
@@ -8,7 +9,7 @@ pub type Flower = rose | tulip | iris
 // `number` is none and `seconds` is 0 while the lot is a draft.
 pub data Offer {
   path: Text,
-  day: Int,
+  day: Date,
   grower: Grower,
   flower: Flower,
   number: Int? = none,
@@ -20,13 +21,14 @@ pub data Offer {
 }
 
 // `offers` are in the order of their entry. `catalogs` has each published day's two sales, as
-// positions in `offers`. `last_led` has each line of the standings, with a day, or -1 for never.
-// Times are in seconds from their day's start. Only the first day is ever called, held or begun.
+// positions in `offers`. `last_led` has each line of the standings, with none for never.
+// Times are in seconds from their day's start. Only `today` is ever called, held or begun.
 pub data Model {
+  today: Date,
   seconds_per_lot: [Int; 3] = [60, 30, 20],  // by flower
   offers: List<Offer> = [],
-  catalogs: Map<Int, List<List<Int>>> = Map(),
-  last_led: Map<(Flower, Grower), Int> = Map(),
+  catalogs: Map<Date, List<List<Int>>> = Map(),
+  last_led: Map<(Flower, Grower), Date?> = Map(),
   now: Int = -3600,
   runs_from: [Int; 2] = [0, 0],  // by sale
 }
@@ -49,7 +51,7 @@ pub fn Model.owed(self, flower: Flower, grower: Grower) -> Int {
 }
 
 // Returns a group's drafts in their running order, and notes who led it.
-fn Model.run_group(edit self, day: Int, flower: Flower) -> List<Int> {
+fn Model.run_group(edit self, day: Date, flower: Flower) -> List<Int> {
   drafts = List.filled_by(@offers.size, at => Int(at)).filter(at => {
     @offers[at].day == day and @offers[at].flower == flower and not @offers[at].is_withdrawn
   })
@@ -57,19 +59,20 @@ fn Model.run_group(edit self, day: Int, flower: Flower) -> List<Int> {
   ordered = drafts.sorted_by(at => {
     grower = @offers[at].grower
     round = drafts.count(other => other < at and @offers[other].grower == grower)
-    (round, -@owed(flower, grower), @last_led.get((flower, grower)) else -1, at)
+    led = @last_led.get((flower, grower)) else none
+    (round, -@owed(flower, grower), led?.day_number() else -1, at)
   })
 
   for place, at in ordered {
-    edit led = @last_led.get_or_insert((flower, @offers[at].grower), -1)
-    if place == 0 { led = max(led, day) }
+    edit led = @last_led.get_or_insert((flower, @offers[at].grower), none)
+    if place == 0 { led = max(led else day, day) }
   }
 
   ordered
 }
 
 // The rules allow many layouts, so the model is told each sale's groups.
-pub fn Model.publish(edit self, day: Int, layout: [List<Flower>]) {
+pub fn Model.publish(edit self, day: Date, layout: [List<Flower>]) {
   groups = Flower.all.map(flower => @run_group(day, flower))
   expect layout.flat_map(sale => sale).sorted_by(flower => Int(flower))
     == Flower.all.filter(flower => not groups[Int(flower)].is_empty())
@@ -88,16 +91,16 @@ fn Model.is_to_come(self, at: Int) -> Bool {
 }
 
 // When the lot in this place would begin, in one of a published day's sales.
-fn Model.time_at(self, day: Int, sale: Int, place: Int) -> Int {
+fn Model.time_at(self, day: Date, sale: Int, place: Int) -> Int {
   above = @sale(day, sale)[..place].filter(at => @is_to_come(at))
-  (if day == 0 { @runs_from[sale] } else { 0 }) + above.sum(at => @offers[at].seconds)
+  (if day == @today { @runs_from[sale] } else { 0 }) + above.sum(at => @offers[at].seconds)
 }
 
-fn Model.sale(self, day: Int, sale: Int) -> List<Int> {
+fn Model.sale(self, day: Date, sale: Int) -> List<Int> {
   (@catalogs.get(day) else panic("it's published"))[sale]
 }
 
-fn Model.end(self, day: Int, sale: Int) -> Int { @time_at(day, sale, @sale(day, sale).size) }
+fn Model.end(self, day: Date, sale: Int) -> Int { @time_at(day, sale, @sale(day, sale).size) }
 
 // Returns a listed lot's sale, and its place in that.
 fn Model.find(self, at: Int) -> (Int, Int) {
@@ -147,7 +150,7 @@ pub fn Model.withdraw(edit self, at: Int, by_auctioneer: Bool) -> Text {
 // Returns the lots that go, in the order of their supplements, or none if it's too late.
 pub fn Model.withdraw_all(
   edit self,
-  day: Int,
+  day: Date,
   grower: Grower,
   by_auctioneer: Bool,
 ) -> List<Offer>? {
@@ -161,8 +164,8 @@ pub fn Model.withdraw_all(
 }
 
 fn Model.passes_far_lot(self, sale: Int, place: Int) -> Bool {
-  for above, at in @sale(0, sale)[..place] {
-    if @is_to_come(at) and @time_at(0, sale, above) > @now + 300 { return true }
+  for above, at in @sale(@today, sale)[..place] {
+    if @is_to_come(at) and @time_at(@today, sale, above) > @now + 300 { return true }
   }
 
   false
@@ -170,7 +173,7 @@ fn Model.passes_far_lot(self, sale: Int, place: Int) -> Bool {
 
 // Returns the number of the furthest lot that can be called in this lot's sale.
 pub fn Model.furthest_call(self, at: Int) -> Int? {
-  accepted = @sale(0, @find(at).0).filter(other => {
+  accepted = @sale(@today, @find(at).0).filter(other => {
     var tried = copy self
     tried.call(other) == ""
   })
@@ -184,7 +187,7 @@ pub fn Model.call(edit self, at: Int) -> Text {
   if @offers[at].is_withdrawn { return "withdrawn" }
   (sale, place) = @find(at)
   if @passes_far_lot(sale, place) { return "too_far" }
-  for above in @sale(0, sale)[..place + 1] {
+  for above in @sale(@today, sale)[..place + 1] {
     @offers[above].is_reached = not @offers[above].is_withdrawn
     @offers[above].called_at = if above == at { @now } else { none }
   }
@@ -196,9 +199,9 @@ pub fn Model.call(edit self, at: Int) -> Text {
 pub fn Model.hold(edit self, sale: Int, until: Int) -> Text {
   if @is_over() { return "too_late" }
   if until <= @now or until < 0 or until >= 86_400 { return "bad_until" }
-  (lines, from) = (@lines(0), @runs_from[sale])
+  (lines, from) = (@lines(@today), @runs_from[sale])
   @runs_from[sale] = until
-  if @lines(0) != lines { return "" }
+  if @lines(@today) != lines { return "" }
   @runs_from[sale] = from
   "no_change"
 }
@@ -208,10 +211,12 @@ fn time_of_day(since: Int) -> Text {
   [(6 + since / 3600) % 24, since / 60 % 60, since % 60].map(n => n.zero_pad(2)).join(":")
 }
 
-pub fn Model.ends(self, day: Int) -> List<Text> { [0, 1].map(sale => time_of_day(@end(day, sale))) }
+pub fn Model.ends(self, day: Date) -> List<Text> {
+  [0, 1].map(sale => time_of_day(@end(day, sale)))
+}
 
 // Each line is as `lines_of` in main.tests writes it.
-pub fn Model.lines(self, day: Int) -> List<Text> {
+pub fn Model.lines(self, day: Date) -> List<Text> {
   var lines = List<Text>()
   for i, sale in @catalogs.get(day) else [] {
     for place, at in sale {
@@ -234,7 +239,7 @@ pub fn Model.lines(self, day: Int) -> List<Text> {
 }
 
 // Each sale is as `board_lines` in main.tests writes it.
-pub fn Model.board(self, day: Int) -> List<Text> {
+pub fn Model.board(self, day: Date) -> List<Text> {
   [0, 1].map(i => {
     sale = @sale(day, i)
     called = sale.filter(at => @offers[at].called_at is not none)
