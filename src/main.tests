@@ -17,13 +17,19 @@ fn with_server(scene: fn()) {
   scenarios.run(main, settings: settings, scene)
 }
 
-fn sign_up(name: Str) -> TestClient {
-  as_user(name).with_login(anonymous().post("/join", "name={name}&password={name}+password", :form))
+fn join(name: Str, password: Str) -> Reply {
+  anonymous().post("/join", credentials(name, password))
 }
 
+fn usual_password(name: Str) -> Text { "{name} password" }
+
+// Returns the client of a new member.
+fn sign_up(name: Str) -> TestClient { as_user(name).with_login(join(name, usual_password(name))) }
+
+// This sends a form, and `try_password` sends JSON, since the route takes both.
 fn log_in(name: Str) -> TestClient {
-  as_user(name)
-    .with_login(anonymous().post("/login", "name={name}&password={name}+password", :form))
+  form = "name={name}&password={usual_password(name).percent_encode()}"
+  as_user(name).with_login(anonymous().post("/login", form, :form))
 }
 
 fn put_kind(client: TestClient, kind: Str, seconds: Int) -> Reply {
@@ -67,7 +73,7 @@ test "the auctioneer sets up a day, whose start is on its date and still to come
     expect put_day(auctioneer, tuesday, "2027-03-02T06:00:00+09:00", 2).status() == 200
     expect anonymous().get("/days/{tuesday}").text_at("starts_at") == "2027-03-01T21:00:00.000Z"
 
-    expect put_day(auctioneer, tuesday, "2027-03-04T06:00:00Z", 2).text_at("error") == "bad_start"
+    expect refusal_of(put_day(auctioneer, tuesday, "2027-03-04T06:00:00Z", 2)) == "400 bad_start"
     expect put_day(auctioneer, tuesday, "2027-03-02T06:00:00Z", each(0, 21)).status() == 400
     expect put_day(auctioneer, march(1), "2027-03-01T06:00:00Z", 2).status() == 400
     expect auctioneer.put("/days/2027-02-30", `{"starts_at":"2027-03-02T06:00:00Z","sales":2}`)
@@ -148,7 +154,7 @@ test "a new password ends the old one and every earlier token, and nothing else"
     expect ann.put("/follows", `{"kinds":["rose"]}`).status() == 200
 
     refusal = change_password(ann, "a wrong guess", "a new secret")
-    expect refusal.status() == 403 and refusal.text_at("error") == "bad_password"
+    expect refusal_of(refusal) == "403 bad_password"
     expect is_signed_in(ann) and is_signed_in(ann_again)
     expect try_password("ann", "a new secret").status() == 401
 
@@ -167,7 +173,7 @@ test "a new password ends the old one and every earlier token, and nothing else"
     expect renewed.put(draft, lot_body(renewed, "rose", 80)).status() == 200
     expect renewed.get("/days/{tuesday}/lots").text_at("lots.0.status") == "listed"
     expect renewed.get("/follows").body == `{"kinds":["rose"]}`
-    expect behind_on_roses() == "ann -0.5, bo 0.5"
+    expect behind_on("rose") == "ann -0.5, bo 0.5"
   })
 }
 
@@ -202,16 +208,13 @@ test "a new password is refused just if joining would refuse it" with scenarios 
     ("{name}\u{0}", 200),
   )
 
-  with_server(() => {
-    expect anonymous().post("/join", credentials(name, password)).status() == status
-  })
+  with_server(() => { expect join(name, password).status() == status })
 
   with_server(() => {
-    member =
-      as_user("member").with_login(anonymous().post("/join", credentials(name, "the first one")))
+    member = as_user("member").with_login(join(name, "the first one"))
     reply = change_password(member, "the first one", password)
     expect reply.status() == status
-    if status == 400 { expect reply.text_at("error") == "bad_password" }
+    if status == 400 { expect refusal_of(reply) == "400 bad_password" }
     expect is_signed_in(member) == (status == 400)
     expect try_password(name, if status == 400 { "the first one" } else { password }).status()
       == 200
@@ -297,9 +300,13 @@ fn lot_body(grower: TestClient, kind: Str, stems: Int = 50) -> Text {
     .finish()
 }
 
-// Enters a lot, and returns its path.
+fn offer(grower: TestClient, kind: Str, day: Date = tuesday) -> Reply {
+  grower.post("/days/{day}/lots", lot_body(grower, kind))
+}
+
+// Offers a lot that has to be accepted, and returns its path.
 fn enter(grower: TestClient, kind: Str, day: Date = tuesday) -> Text {
-  reply = grower.post("/days/{day}/lots", lot_body(grower, kind))
+  reply = offer(grower, kind, day)
   expect reply.status() == 201
   "/days/{day}/lots/{reply.text_at("id")}"
 }
@@ -324,16 +331,16 @@ test "a grower drafts lots, which only they and the auctioneer can see or withdr
 test "a lot needs an admitted grower, a known kind and a day that hasn't begun" with scenarios {
   with_server(() => {
     auctioneer = open_tuesday()
-    (ann, lots) = (admit_grower(auctioneer, "ann"), "/days/{tuesday}/lots")
+    ann = admit_grower(auctioneer, "ann")
     for other in [sign_up("buyer"), auctioneer] {
-      expect other.post(lots, lot_body(other, "rose")).text_at("error") == "not_a_grower"
+      expect refusal_of(offer(other, "rose")) == "403 not_a_grower"
     }
 
-    expect ann.post(lots, lot_body(ann, "orchid")).text_at("error") == "unknown_kind"
-    expect ann.post(lots, lot_body(ann, "rose", 0)).status() == 400
-    expect ann.post("/days/{march(9)}/lots", lot_body(ann, "rose")).status() == 404
+    expect refusal_of(offer(ann, "orchid")) == "400 unknown_kind"
+    expect ann.post("/days/{tuesday}/lots", lot_body(ann, "rose", 0)).status() == 400
+    expect offer(ann, "rose", march(9)).status() == 404
     wait(21h)
-    expect ann.post(lots, lot_body(ann, "rose")).text_at("error") == "sales_begun"
+    expect refusal_of(offer(ann, "rose")) == "409 sales_begun"
   })
 }
 
@@ -344,7 +351,7 @@ fn publish(auctioneer: TestClient, day: Date = tuesday) -> Reply {
 // Returns whether a line is withdrawn or reached, and its estimated time of day if it has one.
 fn status_of(lot: json.Node) -> Text {
   var words = ["withdrawn", "reached"].filter(mark => lot.at(mark).bool()).map(mark => Text(mark))
-  if lot.at("estimated_at").opt_text() is some(at) { words.push(at[11..19]) }
+  if lot.at("estimated_at").opt_text() is some(at) { words.push(time_of_day(at)) }
   words.join(" ")
 }
 
@@ -361,9 +368,7 @@ fn lines_of(catalog: Reply) -> List<Text> {
   lines
 }
 
-fn catalog_lines(day: Date = tuesday) -> List<Text> {
-  lines_of(anonymous().get("/days/{day}/catalog"))
-}
+fn catalog_lines(day: Date = tuesday) -> List<Text> { lines_of(get_catalog(day)) }
 
 // Ann and Bo draft five lots for Tuesday. Returns them and the paths of the lots.
 fn draft_five_lots(auctioneer: TestClient) -> (TestClient, TestClient, List<Text>) {
@@ -385,16 +390,15 @@ test "the auctioneer publishes once, and the catalog then stays as it is" with s
   with_server(() => {
     auctioneer = open_tuesday()
     (ann, _, paths) = draft_five_lots(auctioneer)
-    expect anonymous().get("/days/{tuesday}/catalog").text_at("error") == "not_published"
+    expect refusal_of(get_catalog()) == "404 not_published"
     expect publish(ann).status() == 403
     expect publish(auctioneer).int_at("lots") == 5
     expect catalog_lines() == five_lines
-    expect anonymous().get("/days/{tuesday}/catalog").text_at("sales.1.ends_at")
-      == "2027-03-02T06:00:50.000Z"
+    expect get_catalog().text_at("sales.1.ends_at") == "2027-03-02T06:00:50.000Z"
 
-    expect publish(auctioneer).text_at("error") == "published"
-    expect put_day(auctioneer, tuesday, "2027-03-02T07:00:00Z", 3).text_at("error") == "published"
-    expect ann.put(paths[0], lot_body(ann, "iris")).text_at("error") == "published"
+    expect refusal_of(publish(auctioneer)) == "409 published"
+    expect refusal_of(put_day(auctioneer, tuesday, "2027-03-02T07:00:00Z", 3)) == "409 published"
+    expect refusal_of(ann.put(paths[0], lot_body(ann, "iris"))) == "409 published"
     expect put_kind(auctioneer, "rose", 5).status() == 200
     power_loss()
     start([])
@@ -407,7 +411,7 @@ test "an auctioneer who misses the start has to move it before publishing" with 
     auctioneer = open_tuesday()
     _ = draft_five_lots(auctioneer)
     wait(21h)
-    expect publish(auctioneer).text_at("error") == "sales_begun"
+    expect refusal_of(publish(auctioneer)) == "409 sales_begun"
     expect put_day(auctioneer, tuesday, "2027-03-02T07:00:00Z", 2).status() == 200
     expect publish(auctioneer).status() == 201 and catalog_lines()[0] == "1 #1 rose ann 07:00:00"
   })
@@ -417,7 +421,7 @@ test "after the start, a draft can be withdrawn but not edited" with scenarios {
   with_server(() => {
     (ann, _, paths) = draft_five_lots(open_tuesday())
     wait(21h)
-    expect ann.put(paths[0], lot_body(ann, "iris")).text_at("error") == "sales_begun"
+    expect refusal_of(ann.put(paths[0], lot_body(ann, "iris"))) == "409 sales_begun"
     expect ann.delete(paths[0]).status() == 204
     expect ann.get("/days/{tuesday}/lots").int_at("lots.size") == 2
   })
@@ -450,7 +454,7 @@ test "a mistyped year can be set up, drafted and previewed, but not published" w
     for grower in growers { _ = enter(grower, "rose", day) }
     expect auctioneer.get("/days/{day}/preview").int_at("sales.0.lots.size") == 2
     expect publish(auctioneer, day).status() == 409
-    expect behind_on_roses() == ""
+    expect behind_on("rose") == ""
   })
 }
 
@@ -465,9 +469,9 @@ test "a day can be published from 168 hours before its start" with scenarios {
     expect auctioneer.get("/days/{day}/preview").status() == 200
 
     refusal = publish(auctioneer, day)
-    expect refusal.status() == 409 and refusal.text_at("error") == "too_early"
-    expect auctioneer.get("/days/{day}/lots").body == drafts and behind_on_roses() == ""
-    expect anonymous().get("/days/{day}/catalog").text_at("error") == "not_published"
+    expect refusal_of(refusal) == "409 too_early"
+    expect auctioneer.get("/days/{day}/lots").body == drafts and behind_on("rose") == ""
+    expect refusal_of(get_catalog(day)) == "404 not_published"
 
     wait(1s)
     expect publish(auctioneer, day).status() == 201
@@ -482,7 +486,7 @@ test "a far-off day that's already published still takes supplements" with scena
     paths = publish_roses(auctioneer, day, growers)
     move_clock(-480h)
 
-    expect publish(auctioneer, day).text_at("error") == "published"
+    expect refusal_of(publish(auctioneer, day)) == "409 published"
     _ = enter(growers[1], "rose", day)
     expect growers[0].delete(paths[0]).status() == 204
     expect catalog_lines(day)
@@ -495,10 +499,10 @@ test "late lots and withdrawals appear as supplements, with new times" with scen
     auctioneer = open_tuesday()
     (ann, bo, paths) = draft_five_lots(auctioneer)
     _ = publish(auctioneer)
-    expect bo.post("/days/{tuesday}/lots", lot_body(bo, "tulip")).int_at("number") == 6
+    expect offer(bo, "tulip").int_at("number") == 6
     expect bo.delete(paths[0]).status() == 404
     expect ann.delete(paths[0]).status() == 204
-    expect ann.delete(paths[0]).text_at("error") == "withdrawn"
+    expect refusal_of(ann.delete(paths[0])) == "409 withdrawn"
     expect catalog_lines() == [
       "1 #1 rose ann withdrawn",
       "1 #2 rose bo 06:00:00",
@@ -520,33 +524,30 @@ test "late lots and withdrawals appear as supplements, with new times" with scen
     expect anonymous().get("/days/{tuesday}/supplements?after=1").int_at("supplements.0.number")
       == 1
     expect anonymous().get("/days/{tuesday}/supplements/3").status() == 404
-    expect lines_of(anonymous().get("/days/{tuesday}/catalog?edition=0")) == five_lines
-    expect anonymous().get("/days/{tuesday}/catalog?edition=3").status() == 404
+    expect lines_of(get_catalog(edition: 0)) == five_lines
+    expect get_catalog(edition: 3).status() == 404
 
     own = ann.get("/days/{tuesday}/lots")
     expect own.int_at("lots.size") == 3 and own.text_at("lots.0.status") == "withdrawn"
   })
 }
 
-fn end_of_sale(path: Str) -> Text { anonymous().get(path).text_at("sales.0.ends_at")[11..19] }
-
 test "a lot keeps the seconds that its kind had when that lot was published" with scenarios {
   with_server(() => {
     (auctioneer, growers) = open_roses(["ann", "bo"])
     paths = publish_roses(auctioneer, tuesday, growers)
-    catalog = "/days/{tuesday}/catalog"
-    first_edition = anonymous().get(catalog).body
+    first_edition = get_catalog().body
     expect put_kind(auctioneer, "rose", 50).status() == 200
-    expect anonymous().get(catalog).body == first_edition and end_of_sale(catalog) == "06:00:40"
+    expect get_catalog().body == first_edition and ends_of_sales() == ["06:00:40"]
 
     _ = enter(growers[0], "rose")
-    expect catalog_lines().last() == "1 #3 rose ann 06:00:40" and end_of_sale(catalog) == "06:01:30"
+    expect catalog_lines().last() == "1 #3 rose ann 06:00:40" and ends_of_sales() == ["06:01:30"]
 
     expect growers[0].delete(paths[0]).status() == 204
     expect catalog_lines()
       == ["1 #1 rose ann withdrawn", "1 #2 rose bo 06:00:00", "1 #3 rose ann 06:00:20"]
-    expect end_of_sale(catalog) == "06:01:10"
-    expect end_of_sale("{catalog}?edition=0") == "06:00:40"
+    expect ends_of_sales() == ["06:01:10"]
+    expect ends_of_sales(edition: 0) == ["06:00:40"]
   })
 }
 
@@ -558,7 +559,7 @@ test "the last number isn't reused after its lot is withdrawn, or after a restar
     expect auctioneer.delete(paths[4]).status() == 204
     kill()
     start([])
-    expect bo.post("/days/{tuesday}/lots", lot_body(bo, "iris")).int_at("number") == 6
+    expect offer(bo, "iris").int_at("number") == 6
   })
 }
 
@@ -568,11 +569,9 @@ test "there are no supplements from 24 hours after the start" with scenarios {
     (ann, _, paths) = draft_five_lots(auctioneer)
     _ = publish(auctioneer)
     wait(45h)
-    for client in [ann, auctioneer] {
-      expect client.delete(paths[0]).text_at("error") == "too_late"
-    }
+    for client in [ann, auctioneer] { expect refusal_of(client.delete(paths[0])) == "409 too_late" }
 
-    expect ann.post("/days/{tuesday}/lots", lot_body(ann, "rose")).text_at("error") == "too_late"
+    expect refusal_of(offer(ann, "rose")) == "409 too_late"
     expect catalog_lines() == five_lines
   })
 }
@@ -584,8 +583,8 @@ test "lots that race the publishing are each listed once" with scenarios {
     (ann, bo, paths) = draft_five_lots(auctioneer)
     statuses = simulate(only: [], () => tasks.map_index(6, i => match i {
       0 | 1 => publish(auctioneer).status()
-      2 => ann.post("/days/{tuesday}/lots", lot_body(ann, "iris")).status()
-      3 => bo.post("/days/{tuesday}/lots", lot_body(bo, "tulip")).status()
+      2 => offer(ann, "iris").status()
+      3 => offer(bo, "tulip").status()
       4 => ann.delete(paths[2]).status()
       else => auctioneer.delete(paths[2]).status()
     }))
@@ -655,7 +654,7 @@ test "withdrawals that race each other and a later publishing are each settled o
 
     // Bo leads the later day if it's published while Ann still counts, and otherwise Cy does.
     expect statuses[..2].sorted() == [204, 409] and statuses[2..] == [204, 201]
-    expect behind_on_roses()
+    expect behind_on("rose")
       == if leader_on(wednesday) == "bo" { "ann 0, bo -1, cy 1" } else { "ann 0, bo 0, cy 0" }
   })
 }
@@ -666,7 +665,7 @@ test "a lot that races its grower's dismissal is either saved or refused" with s
     ann = admit_grower(auctioneer, "ann")
     statuses = simulate(only: [], () => tasks.map_index(2, i => match i {
       0 => auctioneer.delete("/growers/ann").status()
-      else => ann.post("/days/{tuesday}/lots", lot_body(ann, "rose")).status()
+      else => offer(ann, "rose").status()
     }))
 
     expect statuses[0] == 204 and statuses[1] is 201 | 403
@@ -681,7 +680,7 @@ fn with_key(client: TestClient, key: Str) -> TestClient {
 fn publish_and_amend(auctioneer: TestClient, ann: TestClient, withdrawn: Str) -> List<Reply> {
   [
     publish(with_key(auctioneer, "publish")),
-    with_key(ann, "enter").post("/days/{tuesday}/lots", lot_body(ann, "iris")),
+    offer(with_key(ann, "enter"), "iris"),
     with_key(ann, "withdraw").delete(withdrawn),
   ]
 }
@@ -693,9 +692,7 @@ test "whatever fails, a number that was given out is kept and a retry adds nothi
     auctioneer = open_tuesday()
     (ann, _, paths) = draft_five_lots(auctioneer)
     replies = simulate(() => publish_and_amend(auctioneer, ann, paths[0]))
-    if replies[0].end is :status(201) {
-      expect anonymous().get("/days/{tuesday}/catalog").status() == 200
-    }
+    if replies[0].end is :status(201) { expect get_catalog().status() == 200 }
 
     if replies[1].end is :status(201) and replies[1].text_at("status") == "listed" {
       expect catalog_lines().has("2 #{replies[1].int_at("number")} iris ann 06:00:50")
@@ -713,7 +710,7 @@ test "each buyer keeps their own list of the kinds that they follow" with scenar
     _ = open_tuesday()
     (dee, eli) = (sign_up("dee"), sign_up("eli"))
     expect dee.put("/follows", `{"kinds":["rose","iris","rose"]}`).status() == 200
-    expect dee.put("/follows", `{"kinds":["orchid"]}`).text_at("error") == "unknown_kind"
+    expect refusal_of(dee.put("/follows", `{"kinds":["orchid"]}`)) == "400 unknown_kind"
     expect dee.put("/follows", json.object().put("kinds", List.filled(51, Text("rose"))).finish())
         .status()
       == 400
@@ -761,9 +758,7 @@ test "keeping a buyer's kinds apart doesn't make two even sales uneven" with sce
     // Tulips and irises would miss each other in one sale of 120s, but that leaves another 80s.
     expect sign_up("dee").put("/follows", `{"kinds":["tulip","iris"]}`).status() == 200
     _ = publish(auctioneer)
-    sales = json.parse(anonymous().get("/days/{tuesday}/catalog").body).at("sales").items()
-    expect sales.map(sale => Text(sale.at("ends_at").text()[11..19])).sorted()
-      == ["06:01:20", "06:01:40", "06:01:40", "06:10:00"]
+    expect ends_of_sales().sorted() == ["06:01:20", "06:01:40", "06:01:40", "06:10:00"]
   })
 }
 
@@ -776,8 +771,8 @@ test "a preview shows the catalog to come, and doesn't move the standings" with 
     expect anonymous().get("/kinds/rose/standings").int_at("standings.size") == 0
 
     _ = publish(auctioneer)
-    expect anonymous().get("/days/{tuesday}/catalog").body == preview.body
-    expect auctioneer.get("/days/{tuesday}/preview").text_at("error") == "published"
+    expect get_catalog().body == preview.body
+    expect refusal_of(auctioneer.get("/days/{tuesday}/preview")) == "409 published"
 
     // Ann has another rose, so she still counts, and keeps the early place.
     expect ann.delete(paths[0]).status() == 204
@@ -844,11 +839,7 @@ fn publish_roses(auctioneer: TestClient, day: Date, entrants: [TestClient]) -> L
   paths
 }
 
-fn leader_on(day: Date) -> Text {
-  anonymous().get("/days/{day}/catalog").text_at("sales.0.lots.0.grower")
-}
-
-fn behind_on_roses() -> Text { behind_on("rose") }
+fn leader_on(day: Date) -> Text { get_catalog(day).text_at("sales.0.lots.0.grower") }
 
 // Returns how far each grower is behind on a kind, by name, as in "ann -0.5, bo 0.5".
 fn behind_on(kind: Str) -> Text {
@@ -874,14 +865,14 @@ test "a lead over a lot that's withdrawn doesn't use up a grower's turn" with sc
   with_server(() => {
     (auctioneer, growers) = open_roses(["ann", "bo"])
     _ = publish_roses(auctioneer, tuesday, growers)
-    expect leader_on(tuesday) == "ann" and behind_on_roses() == "ann -0.5, bo 0.5"
+    expect leader_on(tuesday) == "ann" and behind_on("rose") == "ann -0.5, bo 0.5"
     paths = publish_roses(auctioneer, wednesday, growers)
-    expect leader_on(wednesday) == "bo" and behind_on_roses() == "ann 0, bo 0"
+    expect leader_on(wednesday) == "bo" and behind_on("rose") == "ann 0, bo 0"
 
     expect growers[0].delete(paths[0]).status() == 204
-    expect behind_on_roses() == "ann -0.5, bo 0.5"
+    expect behind_on("rose") == "ann -0.5, bo 0.5"
     _ = publish_roses(auctioneer, thursday, growers)
-    expect leader_on(thursday) == "bo" and behind_on_roses() == "ann 0, bo 0"
+    expect leader_on(thursday) == "bo" and behind_on("rose") == "ann 0, bo 0"
   })
 }
 
@@ -889,17 +880,17 @@ test "the growers who still count set a group's early places and shares" with sc
   with_server(() => {
     (auctioneer, growers) = open_roses(["ann", "bo", "cy", "dee", "eli"])
     paths = publish_roses(auctioneer, tuesday, growers)
-    expect behind_on_roses() == "ann -0.6, bo -0.6, cy 0.4, dee 0.4, eli 0.4"
+    expect behind_on("rose") == "ann -0.6, bo -0.6, cy 0.4, dee 0.4, eli 0.4"
 
     expect auctioneer.delete(paths[0]).status() == 204
-    expect behind_on_roses() == "ann 0, bo -0.75, cy 0.25, dee 0.25, eli 0.25"
+    expect behind_on("rose") == "ann 0, bo -0.75, cy 0.25, dee 0.25, eli 0.25"
     expect standings_of("rose").ends_with(
       `{"grower":"ann","behind":0.000000,"last_led":"2027-03-02"},`
         + `{"grower":"bo","behind":-0.750000}]}`
     )
 
     for i in 1..5 { expect growers[i].delete(paths[i]).status() == 204 }
-    expect behind_on_roses() == "ann 0, bo 0, cy 0, dee 0, eli 0"
+    expect behind_on("rose") == "ann 0, bo 0, cy 0, dee 0, eli 0"
   })
 }
 
@@ -910,14 +901,14 @@ test "a grower counts until their last first-edition lot goes, late lots or not"
     paths = publish_roses(auctioneer, tuesday, [ann, ann, bo])
     expect catalog_lines()
       == ["1 #1 rose ann 06:00:00", "1 #2 rose bo 06:00:20", "1 #3 rose ann 06:00:40"]
-    expect behind_on_roses() == "ann -0.5, bo 0.5"
+    expect behind_on("rose") == "ann -0.5, bo 0.5"
 
-    expect ann.delete(paths[0]).status() == 204 and behind_on_roses() == "ann -0.5, bo 0.5"
+    expect ann.delete(paths[0]).status() == 204 and behind_on("rose") == "ann -0.5, bo 0.5"
     late = enter(ann, "rose")
-    expect behind_on_roses() == "ann -0.5, bo 0.5"
-    expect ann.delete(paths[1]).status() == 204 and behind_on_roses() == "ann 0, bo 0"
+    expect behind_on("rose") == "ann -0.5, bo 0.5"
+    expect ann.delete(paths[1]).status() == 204 and behind_on("rose") == "ann 0, bo 0"
     expect catalog_lines().last() == "1 #4 rose ann 06:00:20"
-    expect ann.delete(late).status() == 204 and behind_on_roses() == "ann 0, bo 0"
+    expect ann.delete(late).status() == 204 and behind_on("rose") == "ann 0, bo 0"
   })
 }
 
@@ -926,7 +917,7 @@ test "a grower keeps their published place, though the lot that had it is gone" 
     (auctioneer, growers) = open_roses(["ann", "bo", "cy"])
     paths = publish_roses(auctioneer, tuesday, growers + growers[..1])
     for i in [0, 2] { expect growers[i].delete(paths[i]).status() == 204 }
-    expect behind_on_roses() == "ann -0.5, bo 0.5, cy 0"
+    expect behind_on("rose") == "ann -0.5, bo 0.5, cy 0"
   })
 }
 
@@ -935,8 +926,8 @@ test "settling an earlier day afresh leaves a later day's catalog as it is" with
     (auctioneer, growers) = open_roses(["ann", "bo"])
     paths = publish_roses(auctioneer, tuesday, growers)
     _ = publish_roses(auctioneer, wednesday, growers)
-    later = anonymous().get("/days/{wednesday}/catalog").body
-    expect leader_on(wednesday) == "bo" and behind_on_roses() == "ann 0, bo 0"
+    later = get_catalog(wednesday).body
+    expect leader_on(wednesday) == "bo" and behind_on("rose") == "ann 0, bo 0"
 
     expect growers[1].delete(paths[1]).status() == 204
     if each(false, true) {
@@ -944,8 +935,8 @@ test "settling an earlier day afresh leaves a later day's catalog as it is" with
       start([])
     }
 
-    expect behind_on_roses() == "ann 0.5, bo -0.5"
-    expect anonymous().get("/days/{wednesday}/catalog").body == later
+    expect behind_on("rose") == "ann 0.5, bo -0.5"
+    expect get_catalog(wednesday).body == later
     expect anonymous().get("/days/{wednesday}/supplements").int_at("supplements.size") == 0
   })
 }
@@ -955,15 +946,13 @@ test "a dismissed grower can't enter or edit a lot, but can withdraw one" with s
     auctioneer = open_tuesday()
     (ann, _, paths) = draft_five_lots(auctioneer)
     expect auctioneer.delete("/growers/ann").status() == 204
-    expect ann.post("/days/{tuesday}/lots", lot_body(ann, "iris")).text_at("error")
-      == "not_a_grower"
-    expect ann.put(paths[0], lot_body(ann, "iris")).text_at("error") == "not_a_grower"
+    expect refusal_of(offer(ann, "iris")) == "403 not_a_grower"
+    expect refusal_of(ann.put(paths[0], lot_body(ann, "iris"))) == "403 not_a_grower"
     expect ann.delete(paths[1]).status() == 204 and ann.delete(paths[3]).status() == 404
     expect ann.get("/days/{tuesday}/lots").int_at("lots.size") == 2
 
     expect publish(auctioneer).int_at("lots") == 4
-    expect ann.post("/days/{tuesday}/lots", lot_body(ann, "iris")).text_at("error")
-      == "not_a_grower"
+    expect refusal_of(offer(ann, "iris")) == "403 not_a_grower"
     expect ann.delete(paths[2]).status() == 204
     expect catalog_lines() == [
       "1 #1 rose ann 06:00:00",
@@ -973,7 +962,7 @@ test "a dismissed grower can't enter or edit a lot, but can withdraw one" with s
     ]
 
     expect auctioneer.put("/growers/ann", "").status() == 204
-    expect ann.post("/days/{tuesday}/lots", lot_body(ann, "iris")).int_at("number") == 5
+    expect offer(ann, "iris").int_at("number") == 5
   })
 }
 
@@ -984,11 +973,7 @@ test "nobody but the auctioneer can tell that a grower has a draft" with scenari
     (ann, bo) = (admit_grower(auctioneer, "ann"), admit_grower(auctioneer, "bo"))
     _ = enter(bo, "rose")
     outsiders = [bo, sign_up("dee"), anonymous()]
-    _ = worlds.secretly(
-      owner: ann,
-      outsiders: outsiders,
-      () => ann.post("/days/{tuesday}/lots", lot_body(ann, "rose")),
-    )
+    _ = worlds.secretly(owner: ann, outsiders: outsiders, () => offer(ann, "rose"))
     _ = enter(bo, "rose")
     for outsider in outsiders {
       _ = change_password(outsider, "ann password", "a new secret")
@@ -1014,8 +999,8 @@ test "no other member can tell what a buyer follows, before a catalog is publish
   })
 }
 
-fn on_tuesday(time_of_day: Str) -> Moment {
-  time.parse("2027-03-02T{time_of_day}Z") else panic("that's a time")
+fn on_tuesday(hh_mm_ss: Str) -> Moment {
+  time.parse("2027-03-02T{hh_mm_ss}Z") else panic("that's a time")
 }
 
 // Stops the server's clock at this time. It only moves by whole milliseconds, which is all that a
@@ -1026,7 +1011,7 @@ fn set_clock(to: Moment) {
   server.move_clock(to - server.run_function(() => Clock.now()).round_down(1ms))
 }
 
-fn at(time_of_day: Str) { set_clock(on_tuesday(time_of_day)) }
+fn at(hh_mm_ss: Str) { set_clock(on_tuesday(hh_mm_ss)) }
 
 // `growers` are ann, bo, cy and dee, and `paths` are those of lots 1 to 8.
 data Morning { auctioneer: TestClient, growers: List<TestClient>, paths: List<Text> }
@@ -1064,13 +1049,21 @@ fn refusal_of(reply: Reply) -> Text { "{reply.status()} {reply.text_at("error")}
 
 fn new_times_of(supplement: Reply) -> List<Text> {
   json.parse(supplement.body).at("new_times").items().map(row => {
-    "#{row.at("number").int()} {row.at("estimated_at").text()[11..19]}"
+    "#{row.at("number").int()} {time_of_day(row.at("estimated_at").text())}"
   })
 }
 
-fn ends_of_sales(day: Date = tuesday) -> List<Text> {
-  sales = json.parse(anonymous().get("/days/{day}/catalog").body).at("sales").items()
-  sales.map(sale => Text(sale.at("ends_at").text()[11..19]))
+fn get_catalog(day: Date = tuesday, edition: Int? = none) -> Reply {
+  query = if edition is some(number) { "?edition={number}" } else { "" }
+  anonymous().get("/days/{day}/catalog{query}")
+}
+
+// Cuts "06:00:00" out of "2027-03-02T06:00:00.000Z".
+fn time_of_day(timestamp: Str) -> Text { timestamp[11..19] }
+
+fn ends_of_sales(day: Date = tuesday, edition: Int? = none) -> List<Text> {
+  sales = json.parse(get_catalog(day, edition).body).at("sales").items()
+  sales.map(sale => time_of_day(sale.at("ends_at").text()))
 }
 
 // Returns each sale on the board as its last call, its groups and its end.
@@ -1079,20 +1072,20 @@ fn board_lines(day: Date = tuesday) -> List<Text> {
     var parts = List<Text>()
     if sale.at("last_called").opt_int() is some(number) { parts.push("#{number}") }
     for group in sale.at("groups").items() {
-      span = ["starts_at", "ends_at"].map(field => Text(group.at(field).text()[11..19])).join("-")
+      span = ["starts_at", "ends_at"].map(field => time_of_day(group.at(field).text())).join("-")
       parts.push("{group.at("lots").int()} {group.at("kind").text()} {span}")
     }
 
-    parts.push("ends {sale.at("ends_at").text()[11..19]}")
+    parts.push("ends {time_of_day(sale.at("ends_at").text())}")
     parts.join(", ")
   })
 }
 
-fn latest_edition() -> Int { anonymous().get("/days/{tuesday}/catalog").int_at("edition") }
+fn edition_number() -> Int { get_catalog().int_at("edition") }
 
 test "a call puts back a sale that runs slow" with scenarios {
   with_morning(Morning { auctioneer, .. } => {
-    first_edition = anonymous().get("/days/{tuesday}/catalog").body
+    first_edition = get_catalog().body
     at("06:00:50")
     called = call(auctioneer, 2)
     expect called.status() == 201
@@ -1119,7 +1112,7 @@ test "a call puts back a sale that runs slow" with scenarios {
 
     expect catalog_lines()[4..] == morning_lines[4..]
       and ends_of_sales() == ["06:01:50", "06:01:20"]
-    expect anonymous().get("/days/{tuesday}/catalog?edition=0").body == first_edition
+    expect get_catalog(edition: 0).body == first_edition
     for number in [1, 2] {
       expect refusal_of(call(auctioneer, number)) == "409 too_late"
     }
@@ -1146,7 +1139,7 @@ test "a call needs the auctioneer, a published lot and the 24 hours from the sta
     open_day(auctioneer, wednesday)
     expect refusal_of(call(auctioneer, 1, wednesday)) == "404 not_published"
     set_clock(on_tuesday("06:00:00") + 24h)
-    expect refusal_of(call(auctioneer, 4)) == "409 too_late" and latest_edition() == 0
+    expect refusal_of(call(auctioneer, 4)) == "409 too_late" and edition_number() == 0
 
     for number, now in [on_tuesday("06:00:00"), on_tuesday("05:59:59.999") + 24h] {
       set_clock(now)
@@ -1187,8 +1180,7 @@ test "a hold moves the lots that are still to come, until the next hold or call"
     expect new_times_of(hold(auctioneer, 2, on_tuesday("06:00:40")))
       == ["#7 06:00:40", "#8 06:00:50"]
     expect catalog_lines()[5..7] == ["2 #6 tulip bo reached", "2 #9 tulip cy reached 06:00:35"]
-    expect anonymous().get("/days/{tuesday}/catalog").text_at("starts_at")
-      == "2027-03-02T06:00:00.000Z"
+    expect get_catalog().text_at("starts_at") == "2027-03-02T06:00:00.000Z"
   })
 }
 
@@ -1214,7 +1206,7 @@ test "a hold needs the auctioneer, a published sale, a good `until` and a lot to
     expect refusal_of(hold(auctioneer, 1, later + 24h, wednesday)) == "404 not_published"
     expect publish(auctioneer, wednesday).int_at("lots") == 0
     expect refusal_of(hold(auctioneer, 1, later + 24h, wednesday)) == "409 no_change"
-    expect latest_edition() == 0
+    expect edition_number() == 0
 
     for until in [on_tuesday("06:00:10.001"), starts_at + 24h - 1ms] {
       expect hold(auctioneer, 1, until).text_at("lot.estimated_at") == "{until}"
@@ -1237,7 +1229,7 @@ test "a lot can be withdrawn during a delayed start" with scenarios {
     at("06:10:00")
     expect growers[0].delete(paths[0]).status() == 204
     expect catalog_lines()[1] == "1 #2 rose bo 06:30:00"
-    expect behind_on_roses() == "ann 0, bo -0.666667, cy 0.333333, dee 0.333333"
+    expect behind_on("rose") == "ann 0, bo -0.666667, cy 0.333333, dee 0.333333"
     expect hold(auctioneer, 1, on_tuesday("06:20:00")).status() == 201
     expect catalog_lines()[1] == "1 #2 rose bo 06:20:00"
 
@@ -1259,7 +1251,7 @@ test "with no calls, only the auctioneer withdraws a lot whose time has come" wi
     expect catalog_lines()[3] == "1 #4 rose dee 06:00:20" and ends_of_sales()[0] == "06:00:40"
     expect refusal_of(call(auctioneer, 2)) == "409 withdrawn"
     expect refusal_of(growers[1].delete(paths[1])) == "409 withdrawn"
-    expect not catalog_lines().any(line => line.contains("reached")) and latest_edition() == 2
+    expect not catalog_lines().any(line => line.contains("reached")) and edition_number() == 2
   })
 }
 
@@ -1268,7 +1260,7 @@ test "a withdrawal is in time until the last millisecond" with scenarios {
     at("06:00:19.999")
     expect growers[1].delete(paths[1]).status() == 204
     set_clock(on_tuesday("06:00:00") + 24h)
-    expect refusal_of(auctioneer.delete(paths[3])) == "409 too_late" and latest_edition() == 1
+    expect refusal_of(auctioneer.delete(paths[3])) == "409 too_late" and edition_number() == 1
     set_clock(on_tuesday("05:59:59.999") + 24h)
     expect auctioneer.delete(paths[3]).status() == 204
   })
@@ -1316,11 +1308,11 @@ test "a mistyped call is refused, and a sale that's far ahead gets there in seve
     at("06:01:00")
     for number in [44, 21] { expect furthest_in(call(auctioneer, number)) == 20 }
     expect board_lines() == ["#3, 41 rose 06:01:00-06:14:40, ends 06:14:40"]
-    expect latest_edition() == 1
+    expect edition_number() == 1
 
     expect call(auctioneer, 20).status() == 201 and furthest_in(call(auctioneer, 37)) == 36
     for number in [36, 44] { expect call(auctioneer, number).status() == 201 }
-    expect latest_edition() == 4
+    expect edition_number() == 4
   })
 }
 
@@ -1336,10 +1328,6 @@ test "only its next lot can be called to end a sale's long hold early" with scen
     expect furthest_in(call(auctioneer, 3)) == 2
     expect call(auctioneer, 2).status() == 201 and catalog_lines()[2] == "1 #3 rose ann 06:10:20"
   })
-}
-
-fn offer(grower: TestClient, kind: Str) -> Reply {
-  grower.post("/days/{tuesday}/lots", lot_body(grower, kind))
 }
 
 test "a sale that runs ahead takes late lots only below the call" with scenarios {
@@ -1379,7 +1367,7 @@ test "a new kind goes to the sale that ends next, while there is one" with scena
     at("06:01:20")
     expect refusal_of(offer(growers[0], "rose")) == "409 too_late"
     at("06:01:35")
-    expect refusal_of(offer(growers[0], "peony")) == "409 too_late" and latest_edition() == 3
+    expect refusal_of(offer(growers[0], "peony")) == "409 too_late" and edition_number() == 3
   })
 }
 
@@ -1419,7 +1407,7 @@ test "a sale that breaks down is held, takes a late lot, and goes on" with scena
     expect call(auctioneer, 9).status() == 201 and ends_of_sales()[0] == "06:11:20"
     expect board_lines()[0] == "#9, ends 06:11:20"
     expect refusal_of(hold(auctioneer, 1, on_tuesday("06:20:00"))) == "409 no_change"
-    expect lines_of(anonymous().get("/days/{tuesday}/catalog?edition=2"))[1..4] == held
+    expect lines_of(get_catalog(edition: 2))[1..4] == held
     expect ["rose", "tulip", "iris"].map(kind => standings_of(kind)) == standings
   })
 }
@@ -1433,10 +1421,10 @@ test "only a published day has a board, which time alone doesn't change" with sc
     expect board_lines(wednesday) == ["ends 06:00:00", "ends 06:00:00"]
 
     for i in [0, 4, 5] { expect auctioneer.delete(paths[i]).status() == 204 }
-    catalog = anonymous().get("/days/{tuesday}/catalog").body
+    catalog = get_catalog().body
     for since in [-1h, 30s, 1h, 48h] {
       set_clock(on_tuesday("06:00:00") + since)
-      expect anonymous().get("/days/{tuesday}/catalog").body == catalog
+      expect get_catalog().body == catalog
       expect board_lines()
         == ["3 rose 06:00:00-06:01:00, ends 06:01:00", "2 iris 06:00:00-06:00:20, ends 06:00:20"]
     }
@@ -1458,7 +1446,7 @@ test "a call that races a withdrawal and a late lot never has either above it" w
       json.parse(anonymous().get("/days/{tuesday}/supplements").body).at("supplements").items()
     changes =
       supplements.map(row => Text(row.at("change").text())).filter(change => change != "hold")
-    expect changes.last() == "call" and latest_edition() == changes.size + 1
+    expect changes.last() == "call" and edition_number() == changes.size + 1
 
     (is_withdrawn, is_added) = (changes.has("withdrawal"), changes.has("addition"))
     expect replies[2].status() == if is_withdrawn { 204 } else { 409 }
@@ -1494,7 +1482,7 @@ test "whatever fails, an answered call or hold is kept and a retry adds nothing"
       if replies[i].end is :status(201) { expect replies[i].body == retry.body }
     }
 
-    expect latest_edition() == 2 and catalog_lines()[0] == "1 #1 rose ann reached"
+    expect edition_number() == 2 and catalog_lines()[0] == "1 #1 rose ann reached"
     expect ends_of_sales()[1] == "09:01:20"
   })
 }
@@ -1518,7 +1506,7 @@ fn supplements_after(edition: Int, day: Date = tuesday) -> List<Text> {
     json.parse(anonymous().get("/days/{day}/supplements?after={edition}").body).at("supplements")
   rows.items().map(row => {
     lot = "{row.at("change").text()} #{row.at("number").int()}"
-    "{row.at("edition").int()} {lot} {row.at("issued_at").text()[11..19]}"
+    "{row.at("edition").int()} {lot} {time_of_day(row.at("issued_at").text())}"
   })
 }
 
@@ -1543,12 +1531,12 @@ test "a grower whose truck is lost withdraws all of their lots" with scenarios {
         "#6 06:00:00, #7 06:00:30, #8 06:00:40",
         "#8 06:00:30",
       ]
-    first = lines_of(anonymous().get("/days/{tuesday}/catalog?edition=1"))
+    first = lines_of(get_catalog(edition: 1))
     expect first.filter(line => line.ends_with("withdrawn")) == ["1 #1 rose ann withdrawn"]
     expect ends_of_sales() == ["06:01:00", "06:00:40"]
-    expect behind_on_roses() == "ann 0, bo -0.666667, cy 0.333333, dee 0.333333"
+    expect behind_on("rose") == "ann 0, bo -0.666667, cy 0.333333, dee 0.333333"
     for kind in ["tulip", "iris"] { expect behind_on(kind) == "ann 0, bo 0" }
-    expect withdraw_all(ann, "ann").body == `{"lots":[]}` and latest_edition() == 3
+    expect withdraw_all(ann, "ann").body == `{"lots":[]}` and edition_number() == 3
   })
 }
 
@@ -1562,7 +1550,7 @@ test "a dismissed grower withdraws the lots that they have left, late ones too" 
     expect supplements_after(2)
       == ["3 withdrawal #2 05:00:00", "4 withdrawal #8 05:00:00", "5 withdrawal #9 05:00:00"]
     expect ends_of_sales() == ["06:01:00", "06:00:40"]
-    expect behind_on_roses() == "ann -0.666667, bo 0, cy 0.333333, dee 0.333333"
+    expect behind_on("rose") == "ann -0.666667, bo 0, cy 0.333333, dee 0.333333"
   })
 }
 
@@ -1592,7 +1580,7 @@ test "withdrawing all of a grower's lots passes over those that are reached" wit
       == ["1 #2 rose bo reached", "2 #6 tulip bo reached 06:00:10", "2 #8 iris bo withdrawn"]
     expect ["rose", "tulip"].map(kind => standings_of(kind)) == kept
     expect behind_on("iris") == "ann 0, bo 0"
-    expect numbers_of(withdraw_all(auctioneer, "cy")).is_empty() and latest_edition() == 3
+    expect numbers_of(withdraw_all(auctioneer, "cy")).is_empty() and edition_number() == 3
   })
 }
 
@@ -1619,7 +1607,7 @@ test "on an unpublished day, all of a grower's drafts are removed, even after th
     at("07:00:00")
     expect publish(auctioneer, wednesday).status() == 201
     expect catalog_lines(wednesday) == ["1 #1 rose bo 06:00:00"]
-    expect supplements_after(0, wednesday).is_empty() and latest_edition() == 0
+    expect supplements_after(0, wednesday).is_empty() and edition_number() == 0
   })
 }
 
@@ -1648,7 +1636,7 @@ test "withdrawing all is refused for the name, then for what's unknown, then for
       }
     }
 
-    expect refusal_of(withdraw_all(auctioneer, "ann")) == "409 too_late" and latest_edition() == 0
+    expect refusal_of(withdraw_all(auctioneer, "ann")) == "409 too_late" and edition_number() == 0
   })
 }
 
@@ -1677,15 +1665,15 @@ test "nothing comes between one request's withdrawals, and no reader sees just s
       1 => withdraw_all(auctioneer, "ann")
       2 => withdraw_all(growers[1], "bo")
       3 => offer(growers[2], "tulip")
-      else => anonymous().get("/days/{tuesday}/catalog")
+      else => get_catalog()
     }))
 
     expect numbers_of(replies[0]) + numbers_of(replies[1]) == [1, 5, 7]
     expect numbers_of(replies[2]) == [2, 6, 8] and replies[3].int_at("number") == 9
     expect withdrawn_count(replies[4]) is 0 | 3 | 6
     order = supplements_after(0).map(line => Text(line.words().list()[2])).join(" ")
-    expect order.contains("#1 #5 #7") and order.contains("#2 #6 #8") and latest_edition() == 7
-    expect behind_on_roses() == "ann 0, bo 0, cy -0.5, dee 0.5"
+    expect order.contains("#1 #5 #7") and order.contains("#2 #6 #8") and edition_number() == 7
+    expect behind_on("rose") == "ann 0, bo 0, cy -0.5, dee 0.5"
   })
 }
 
@@ -1717,7 +1705,7 @@ test "a withdrawal of all that races the publishing takes every lot, as a draft 
     }))
 
     expect replies[0].int_at("lots.size") == 3
-    expect (replies[1].int_at("lots"), latest_edition()) is (2, 0) | (5, 3)
+    expect (replies[1].int_at("lots"), edition_number()) is (2, 0) | (5, 3)
     expect catalog_lines().all(line => line.contains(" ann ") == line.ends_with("withdrawn"))
   })
 }
@@ -1728,23 +1716,22 @@ test "whatever fails, all of a grower's lots are withdrawn or none, and a retry 
   with_morning(Morning { growers, .. } => {
     ann = with_key(growers[0], "lost truck")
     reply = simulate(() => withdraw_all(ann, "ann"))
-    is_done = latest_edition() != 0
+    is_done = edition_number() != 0
     if reply.end is :status(200) { expect is_done }
     if is_done { expect reply.end is not :status(400..=499) }
     count = if is_done { 3 } else { 0 }
-    expect latest_edition() == count
-      and withdrawn_count(anonymous().get("/days/{tuesday}/catalog")) == count
+    expect edition_number() == count and withdrawn_count(get_catalog()) == count
     for kind in ["rose", "tulip", "iris"] {
       expect behind_on(kind).starts_with("ann 0,") == is_done
     }
 
-    expect numbers_of(withdraw_all(ann, "ann")) == [1, 5, 7] and latest_edition() == 3
+    expect numbers_of(withdraw_all(ann, "ann")) == [1, 5, 7] and edition_number() == 3
   })
 }
 
 // Restarts the server with this `AUCTIONEER_NAME`, and the password that `log_in` gives for it.
 fn restart_naming(name: Str) {
-  start(["AUCTIONEER_NAME={name}", "AUCTIONEER_PASSWORD={name} password"])
+  start(["AUCTIONEER_NAME={name}", "AUCTIONEER_PASSWORD={usual_password(name)}"])
 }
 
 fn set_up_friday(client: TestClient) -> Int {
@@ -1753,7 +1740,7 @@ fn set_up_friday(client: TestClient) -> Int {
 
 test "the auctioneer whom the settings name dismisses a thief for good" with scenarios {
   with_morning(Morning { auctioneer, .. } => {
-    catalog = anonymous().get("/days/{tuesday}/catalog").body
+    catalog = get_catalog().body
     thief =
       as_user("thief").with_login(change_password(auctioneer, "auctioneer password", "his secret"))
     restart_naming("second")
@@ -1765,7 +1752,7 @@ test "the auctioneer whom the settings name dismisses a thief for good" with sce
     expect second.delete("/growers/auctioneer").status() == 204
     again = as_user("thief").with_login(try_password("auctioneer", "his secret"))
     for client in [thief, again] { expect set_up_friday(client) == 403 and is_signed_in(client) }
-    expect anonymous().get("/days/{tuesday}/catalog").body == catalog
+    expect get_catalog().body == catalog
 
     if each(false, true) { power_loss() }
     restart_naming("auctioneer")
@@ -1825,7 +1812,7 @@ fn Roster.add(edit self, person: Person, role: Role, take client: TestClient) {
 // The settings spell the name in capitals, which makes no difference.
 fn Roster.restart(edit self, named: Person?) {
   name = named?.name else ""
-  start(["AUCTIONEER_NAME={name.upper_ascii()}", "AUCTIONEER_PASSWORD={name} password"])
+  start(["AUCTIONEER_NAME={name.upper_ascii()}", "AUCTIONEER_PASSWORD={usual_password(name)}"])
   @named = named
   if named is some(person) and not @roles.has(person) { @add(person, :auctioneer, log_in(name)) }
   @expect_same_roles()
@@ -1887,10 +1874,6 @@ test "every role agrees with a plain model, whoever the settings name" with scen
   })
 }
 
-fn join_as(name: Str) -> Reply {
-  anonymous().post("/join", credentials(name, "a long password"))
-}
-
 test "a member whose name has an @ is admitted, withdraws their lots and is dismissed"
     with scenarios {
   (name, respelled) = each(
@@ -1901,7 +1884,7 @@ test "a member whose name has an @ is admitted, withdraws their lots and is dism
 
   with_server(() => {
     auctioneer = open_tuesday()
-    (ann, bo) = (as_user("ann").with_login(join_as(name)), sign_up("bo"))
+    (ann, bo) = (as_user("ann").with_login(join(name, "a long password")), sign_up("bo"))
     start([])
     path = "/growers/{name.percent_encode()}"
     expect path.contains("%40")
@@ -1937,7 +1920,7 @@ test "every name that joining accepts works wherever a name is given" with scena
   with_server(() => {
     auctioneer = open_tuesday()
     for name in [mark, "{mark}b", "a{mark}", "a{mark}b", "a{mark}b@farm.example"] {
-      joined = join_as(name)
+      joined = join(name, "a long password")
       if joined.status() != 200 {
         expect refusal_of(joined) == "400 bad_name"
         continue
@@ -2067,7 +2050,7 @@ fn withdraw_all_in_both(
     earlier = singly.lines(day)
     picked = singly.offers.find_where(other => other.path == offer.path) else panic("it's there")
     expect singly.withdraw(picked, true) == ""
-    expect lines_of(anonymous().get("/days/{day}/catalog?edition={first + i}")) == singly.lines(day)
+    expect lines_of(get_catalog(day, first + i)) == singly.lines(day)
     expect new_times_of(anonymous().get("/days/{day}/supplements/{first + i}"))
       == times_in(singly.lines(day)).filter(line => not times_in(earlier).has(line))
   }
@@ -2119,7 +2102,7 @@ fn act(edit plain: Model, auctioneer: TestClient, clients: [TestClient], action:
       expect status == if plain.catalogs.has(day) { 409 } else { 201 }
       if status == 201 {
         plain.publish(day, layout_of(day))
-        expect anonymous().get("/days/{day}/catalog").body == preview.body
+        expect get_catalog(day).body == preview.body
       }
     }
     :retime(flower, seconds) => {
@@ -2152,10 +2135,9 @@ fn expect_same_standings(plain: Model) {
 
 // `issued` gains the day's latest edition and supplement, by path, if they're new.
 fn expect_same_catalog(plain: Model, day: Date, edit issued: Map<Text, Text>) {
-  catalog = anonymous().get("/days/{day}/catalog")
+  catalog = get_catalog(day)
   expect lines_of(catalog) == plain.lines(day)
-  expect [0, 1].map(sale => Text(catalog.text_at("sales.{sale}.ends_at")[11..19]))
-    == plain.ends(day)
+  expect ends_of_sales(day) == plain.ends(day)
   expect board_lines(day) == plain.board(day)
 
   edition = catalog.int_at("edition")
@@ -2328,7 +2310,7 @@ fn set_up_customer(name: Str) -> Customer {
   // Late on the last day of February, both that day and the next can start at once.
   if name == access_test.names[0] { move_clock(-12h) }
   auctioneer = open_tuesday()
-  _ = change_password(admit_grower(auctioneer, name), "{name} password", "{name} password")
+  _ = change_password(admit_grower(auctioneer, name), usual_password(name), usual_password(name))
   (grower, spare) = (log_in(name), log_in(name))
   _ = grower.put("/follows", `{"kinds":["rose","tulip"]}`)
   _ = grower.put(enter(grower, "rose"), lot_body(grower, "rose", 80))
