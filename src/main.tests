@@ -11,32 +11,26 @@ import server/scenarios {
 import server/two_worlds
 import ./auction { LotSeconds }
 import ./model { Flower, Grower, Model, Offer }
+import ./scenes/helpers/dates {
+  at, friday, march, on_tuesday, set_clock, thursday, tuesday, wednesday,
+}
+import ./scenes/helpers/replies {
+  behind_on, board_lines, catalog_lines, edition_number, ends_of_sales, furthest_in, is_signed_in,
+  leader_on, lines_of, names_in, new_times_of, numbers_of, refusal_of, standings_of,
+  supplements_after, times_in, withdrawn_count,
+}
+import ./scenes/helpers/requests {
+  call, change_password, get_catalog, hold, join, lot_body, offer, publish, put_day, put_kind,
+  try_password, with_key, withdraw_all,
+}
+import ./scenes/helpers/setup {
+  Morning, admit_grower, draft_five_lots, enter, five_lines, log_in, morning_lines, open_day,
+  open_roses, open_tuesday, publish_roses, restart_naming, sign_up, usual_password, with_morning,
+}
 
-fn with_server(scene: fn()) {
+pub fn with_server(scene: fn()) {
   settings = ["AUCTIONEER_NAME=auctioneer", "AUCTIONEER_PASSWORD=auctioneer password"]
   scenarios.run(main, settings: settings, scene)
-}
-
-fn join(name: Str, password: Str) -> Reply {
-  anonymous().post("/join", credentials(name, password))
-}
-
-fn usual_password(name: Str) -> Text { "{name} password" }
-
-// Returns the client of a new member.
-fn sign_up(name: Str) -> TestClient { as_user(name).with_login(join(name, usual_password(name))) }
-
-// This sends a form, and `try_password` sends JSON, since the route takes both.
-fn log_in(name: Str) -> TestClient {
-  form = "name={name}&password={usual_password(name).percent_encode()}"
-  as_user(name).with_login(anonymous().post("/login", form, :form))
-}
-
-fn put_kind(client: TestClient, kind: Str, seconds: Int) -> Reply {
-  client.put(
-    "/kinds/{kind}",
-    json.object().put("name", kind).put("seconds_per_lot", seconds).finish(),
-  )
 }
 
 test "the auctioneer keeps the list of kinds, which anyone can read" with scenarios {
@@ -53,17 +47,6 @@ test "the auctioneer keeps the list of kinds, which anyone can read" with scenar
     expect anonymous().get("/kinds").body
       == `{"kinds":[{"kind":"rose","name":"rose","seconds_per_lot":12}]}`
   })
-}
-
-fn march(day: Int) -> Date { Date.of(2027, 3, day) else panic("that's a day of March") }
-
-const tuesday = march(2)
-const wednesday = march(3)
-const thursday = march(4)
-const friday = march(5)
-
-fn put_day(client: TestClient, day: Date, starts_at: Str, sales: Int) -> Reply {
-  client.put("/days/{day}", json.object().put("starts_at", starts_at).put("sales", sales).finish())
 }
 
 test "the auctioneer sets up a day, whose start is on its date and still to come" with scenarios {
@@ -102,12 +85,6 @@ test "a start can be from 14 hours before its date in UTC until that date ends" 
   })
 }
 
-fn admit_grower(auctioneer: TestClient, name: Str) -> TestClient {
-  grower = sign_up(name)
-  expect auctioneer.put("/growers/{name}", "").status() == 204
-  grower
-}
-
 test "the auctioneer admits and dismisses growers" with scenarios {
   with_server(() => {
     auctioneer = log_in("auctioneer")
@@ -120,28 +97,6 @@ test "the auctioneer admits and dismisses growers" with scenarios {
     expect auctioneer.delete("/growers/ann").status() == 204
     expect auctioneer.get("/growers").body == `{"growers":["bo"]}`
   })
-}
-
-fn names_in(listing: Reply) -> List<Text> {
-  json.parse(listing.body).at("growers").items().map(name => Text(name.text()))
-}
-
-fn credentials(name: Str, password: Str) -> Text {
-  json.object().put("name", name).put("password", password).finish()
-}
-
-fn try_password(name: Str, password: Str) -> Reply {
-  anonymous().post("/login", credentials(name, password))
-}
-
-fn change_password(member: TestClient, from: Str, to: Str) -> Reply {
-  member.post("/password", json.object().put("old_password", from).put("new_password", to).finish())
-}
-
-fn is_signed_in(member: TestClient) -> Bool {
-  status = member.get("/follows").status()
-  expect status is 200 | 401
-  status == 200
 }
 
 test "a new password ends the old one and every earlier token, and nothing else" with scenarios {
@@ -281,36 +236,6 @@ test "whatever fails, the password and the tokens change together or not at all"
   })
 }
 
-// Sets up Tuesday, with two sales from 06:00 and three kinds. Returns the auctioneer.
-fn open_tuesday() -> TestClient {
-  auctioneer = log_in("auctioneer")
-  for (kind, seconds) in [("rose", 60), ("tulip", 30), ("iris", 20)] {
-    expect put_kind(auctioneer, kind, seconds).status() == 200
-  }
-
-  expect put_day(auctioneer, tuesday, "2027-03-02T06:00:00Z", 2).status() == 200
-  auctioneer
-}
-
-fn lot_body(grower: TestClient, kind: Str, stems: Int = 50) -> Text {
-  json.object()
-    .put("kind", kind)
-    .put("description", "{grower.name}'s best")
-    .put("stems", stems)
-    .finish()
-}
-
-fn offer(grower: TestClient, kind: Str, day: Date = tuesday) -> Reply {
-  grower.post("/days/{day}/lots", lot_body(grower, kind))
-}
-
-// Offers a lot that has to be accepted, and returns its path.
-fn enter(grower: TestClient, kind: Str, day: Date = tuesday) -> Text {
-  reply = offer(grower, kind, day)
-  expect reply.status() == 201
-  "/days/{day}/lots/{reply.text_at("id")}"
-}
-
 test "a grower drafts lots, which only they and the auctioneer can see or withdraw" with scenarios {
   with_server(() => {
     auctioneer = open_tuesday()
@@ -343,48 +268,6 @@ test "a lot needs an admitted grower, a known kind and a day that hasn't begun" 
     expect refusal_of(offer(ann, "rose")) == "409 sales_begun"
   })
 }
-
-fn publish(auctioneer: TestClient, day: Date = tuesday) -> Reply {
-  auctioneer.post("/days/{day}/publish", "")
-}
-
-// Returns whether a line is withdrawn or reached, and its estimated time of day if it has one.
-fn status_of(lot: json.Node) -> Text {
-  var words = ["withdrawn", "reached"].filter(mark => lot.at(mark).bool()).map(mark => Text(mark))
-  if lot.at("estimated_at").opt_text() is some(at) { words.push(time_of_day(at)) }
-  words.join(" ")
-}
-
-// Returns a catalog's lots, each as its sale, number, kind, grower and status.
-fn lines_of(catalog: Reply) -> List<Text> {
-  var lines = List<Text>()
-  for sale in json.parse(catalog.body).at("sales").items() {
-    for lot in sale.at("lots").items() {
-      seller = "{lot.at("kind").text()} {lot.at("grower").text()}"
-      lines.push("{sale.at("sale").int()} #{lot.at("number").int()} {seller} {status_of(lot)}")
-    }
-  }
-
-  lines
-}
-
-fn catalog_lines(day: Date = tuesday) -> List<Text> { lines_of(get_catalog(day)) }
-
-// Ann and Bo draft five lots for Tuesday. Returns them and the paths of the lots.
-fn draft_five_lots(auctioneer: TestClient) -> (TestClient, TestClient, List<Text>) {
-  (ann, bo) = (admit_grower(auctioneer, "ann"), admit_grower(auctioneer, "bo"))
-  var paths = ["rose", "rose", "tulip"].map(kind => enter(ann, kind))
-  paths += ["rose", "iris"].map(kind => enter(bo, kind))
-  (ann, bo, paths)
-}
-
-const five_lines: List<Text> = [
-  "1 #1 rose ann 06:00:00",
-  "1 #2 rose bo 06:01:00",
-  "1 #3 rose ann 06:02:00",
-  "2 #4 tulip ann 06:00:00",
-  "2 #5 iris bo 06:00:30",
-]
 
 test "the auctioneer publishes once, and the catalog then stays as it is" with scenarios {
   with_server(() => {
@@ -425,11 +308,6 @@ test "after the start, a draft can be withdrawn but not edited" with scenarios {
     expect ann.delete(paths[0]).status() == 204
     expect ann.get("/days/{tuesday}/lots").int_at("lots.size") == 2
   })
-}
-
-// Sets up a day with its sales from 06:00.
-fn open_day(auctioneer: TestClient, day: Date, sales: Int = 2) {
-  expect put_day(auctioneer, day, "{day}T06:00:00Z", sales).status() == 200
 }
 
 test "earlier catalogs decide who goes first" with scenarios {
@@ -673,10 +551,6 @@ test "a lot that races its grower's dismissal is either saved or refused" with s
   })
 }
 
-fn with_key(client: TestClient, key: Str) -> TestClient {
-  client.with_header("idempotency-key", key)
-}
-
 fn publish_and_amend(auctioneer: TestClient, ann: TestClient, withdrawn: Str) -> List<Reply> {
   [
     publish(with_key(auctioneer, "publish")),
@@ -782,8 +656,6 @@ test "a preview shows the catalog to come, and doesn't move the standings" with 
   })
 }
 
-fn standings_of(kind: Str) -> Text { anonymous().get("/kinds/{kind}/standings").body }
-
 test "a late lot leaves the standings alone, and takes no place from anyone" with scenarios {
   with_server(() => {
     auctioneer = open_tuesday()
@@ -821,30 +693,6 @@ test "the rotation follows the order of publishing, and not of the dates" with s
       == `{"standings":[{"grower":"ann","behind":0.500000,"last_led":"2027-03-06"},`
         + `{"grower":"bo","behind":-0.500000,"last_led":"2027-03-05"}]}`
   })
-}
-
-// Sets up roses at 20 seconds, and admits these growers. Returns the auctioneer and the growers.
-fn open_roses(names: [Str]) -> (TestClient, List<TestClient>) {
-  auctioneer = log_in("auctioneer")
-  expect put_kind(auctioneer, "rose", 20).status() == 200
-  growers = names.map(name => admit_grower(auctioneer, name))
-  (auctioneer, growers)
-}
-
-// Publishes a day with one sale, and a rose from each entrant. Returns the lots' paths.
-fn publish_roses(auctioneer: TestClient, day: Date, entrants: [TestClient]) -> List<Text> {
-  open_day(auctioneer, day, sales: 1)
-  paths = entrants.map(grower => enter(grower, "rose", day))
-  expect publish(auctioneer, day).status() == 201
-  paths
-}
-
-fn leader_on(day: Date) -> Text { get_catalog(day).text_at("sales.0.lots.0.grower") }
-
-// Returns how far each grower is behind on a kind, by name, as in "ann -0.5, bo 0.5".
-fn behind_on(kind: Str) -> Text {
-  rows = json.parse(standings_of(kind)).at("standings").items()
-  rows.map(row => "{row.at("grower").text()} {row.at("behind").float()}").sorted().join(", ")
 }
 
 test "withdrawing whenever a rival leads doesn't win a grower the next day" with scenarios {
@@ -999,90 +847,6 @@ test "no other member can tell what a buyer follows, before a catalog is publish
   })
 }
 
-fn on_tuesday(hh_mm_ss: Str) -> Moment {
-  time.parse("2027-03-02T{hh_mm_ss}Z") else panic("that's a time")
-}
-
-// Stops the server's clock at this time. It only moves by whole milliseconds, which is all that a
-// change sees of it.
-fn set_clock(to: Moment) {
-  server = scenarios.main_host()
-  server.set_clock_speed(0)
-  server.move_clock(to - server.run_function(() => Clock.now()).round_down(1ms))
-}
-
-fn at(hh_mm_ss: Str) { set_clock(on_tuesday(hh_mm_ss)) }
-
-// `growers` are ann, bo, cy and dee, and `paths` are those of lots 1 to 8.
-data Morning { auctioneer: TestClient, growers: List<TestClient>, paths: List<Text> }
-
-const morning_lines: List<Text> = [
-  "1 #1 rose ann 06:00:00",
-  "1 #2 rose bo 06:00:20",
-  "1 #3 rose cy 06:00:40",
-  "1 #4 rose dee 06:01:00",
-  "2 #5 tulip ann 06:00:00",
-  "2 #6 tulip bo 06:00:30",
-  "2 #7 iris ann 06:01:00",
-  "2 #8 iris bo 06:01:10",
-]
-
-// Runs a scene with `morning_lines` published for Tuesday.
-fn with_morning(scene: fn(Morning)) {
-  with_server(() => {
-    (auctioneer, growers) = open_roses(["ann", "bo", "cy", "dee"])
-    for (kind, seconds) in [("tulip", 30), ("iris", 10)] { _ = put_kind(auctioneer, kind, seconds) }
-    open_day(auctioneer, tuesday)
-    var paths = growers.map(grower => enter(grower, "rose"))
-    for kind in ["tulip", "iris"] { paths += growers[..2].map(grower => enter(grower, kind)) }
-    expect publish(auctioneer).status() == 201 and catalog_lines() == morning_lines
-    scene(Morning { auctioneer, growers, paths })
-  })
-}
-
-fn call(client: TestClient, number: Int, day: Date = tuesday) -> Reply {
-  client.post("/days/{day}/calls", json.object().put("number", number).finish())
-}
-
-// Returns a refusal's status and code, as in "409 too_late".
-fn refusal_of(reply: Reply) -> Text { "{reply.status()} {reply.text_at("error")}" }
-
-fn new_times_of(supplement: Reply) -> List<Text> {
-  json.parse(supplement.body).at("new_times").items().map(row => {
-    "#{row.at("number").int()} {time_of_day(row.at("estimated_at").text())}"
-  })
-}
-
-fn get_catalog(day: Date = tuesday, edition: Int? = none) -> Reply {
-  query = if edition is some(number) { "?edition={number}" } else { "" }
-  anonymous().get("/days/{day}/catalog{query}")
-}
-
-// Cuts "06:00:00" out of "2027-03-02T06:00:00.000Z".
-fn time_of_day(timestamp: Str) -> Text { timestamp[11..19] }
-
-fn ends_of_sales(day: Date = tuesday, edition: Int? = none) -> List<Text> {
-  sales = json.parse(get_catalog(day, edition).body).at("sales").items()
-  sales.map(sale => time_of_day(sale.at("ends_at").text()))
-}
-
-// Returns each sale on the board as its last call, its groups and its end.
-fn board_lines(day: Date = tuesday) -> List<Text> {
-  json.parse(anonymous().get("/days/{day}/board").body).at("sales").items().map(sale => {
-    var parts = List<Text>()
-    if sale.at("last_called").opt_int() is some(number) { parts.push("#{number}") }
-    for group in sale.at("groups").items() {
-      span = ["starts_at", "ends_at"].map(field => time_of_day(group.at(field).text())).join("-")
-      parts.push("{group.at("lots").int()} {group.at("kind").text()} {span}")
-    }
-
-    parts.push("ends {time_of_day(sale.at("ends_at").text())}")
-    parts.join(", ")
-  })
-}
-
-fn edition_number() -> Int { get_catalog().int_at("edition") }
-
 test "a call puts back a sale that runs slow" with scenarios {
   with_morning(Morning { auctioneer, .. } => {
     first_edition = get_catalog().body
@@ -1148,10 +912,6 @@ test "a call needs the auctioneer, a published lot and the 24 hours from the sta
 
     expect catalog_lines()[..2] == ["1 #1 rose ann reached", "1 #2 rose bo reached 05:59:59"]
   })
-}
-
-fn hold(client: TestClient, sale: Int, until: Moment, day: Date = tuesday) -> Reply {
-  client.post("/days/{day}/holds", json.object().put("sale", sale).put("until", "{until}").finish())
 }
 
 test "a hold moves the lots that are still to come, until the next hold or call" with scenarios {
@@ -1288,14 +1048,6 @@ fn with_long_sale(scene: fn(TestClient, [Text])) {
     (auctioneer, growers) = open_roses(["ann"])
     scene(auctioneer, publish_roses(auctioneer, tuesday, List.filled(44, growers[0])))
   })
-}
-
-// Returns the lot that a call's refusal names as the furthest that can be called.
-fn furthest_in(refusal: Reply) -> Int {
-  expect refusal_of(refusal) == "409 too_far"
-  numbers = refusal.text_at("message").words().filter_map(word => word.trim_suffix(".").to_int())
-  expect numbers.size == 1
-  numbers[0]
 }
 
 test "a mistyped call is refused, and a sale that's far ahead gets there in several"
@@ -1487,29 +1239,6 @@ test "whatever fails, an answered call or hold is kept and a retry adds nothing"
   })
 }
 
-fn withdraw_all(client: TestClient, name: Str, day: Date = tuesday) -> Reply {
-  client.post("/days/{day}/withdrawals", json.object().put("grower", name).finish())
-}
-
-// Returns the numbers of the published lots that a request withdrew.
-fn numbers_of(withdrawal: Reply) -> List<Int> {
-  expect withdrawal.status() == 200
-  json.parse(withdrawal.body).at("lots").items().map(lot => {
-    expect lot.at("status").text() == "withdrawn"
-    lot.at("number").int()
-  })
-}
-
-// Returns each supplement after this edition as its edition, change, lot and time of day.
-fn supplements_after(edition: Int, day: Date = tuesday) -> List<Text> {
-  rows =
-    json.parse(anonymous().get("/days/{day}/supplements?after={edition}").body).at("supplements")
-  rows.items().map(row => {
-    lot = "{row.at("change").text()} #{row.at("number").int()}"
-    "{row.at("edition").int()} {lot} {time_of_day(row.at("issued_at").text())}"
-  })
-}
-
 test "a grower whose truck is lost withdraws all of their lots" with scenarios {
   with_morning(Morning { growers, .. } => {
     at("05:00:00")
@@ -1652,10 +1381,6 @@ test "a grower's name may be in any case, and a hold doesn't give them longer" w
   })
 }
 
-fn withdrawn_count(catalog: Reply) -> Int {
-  lines_of(catalog).count(line => line.ends_with("withdrawn"))
-}
-
 test "nothing comes between one request's withdrawals, and no reader sees just some"
     with scenarios {
   with_morning(Morning { auctioneer, growers, .. } => {
@@ -1727,11 +1452,6 @@ test "whatever fails, all of a grower's lots are withdrawn or none, and a retry 
 
     expect numbers_of(withdraw_all(ann, "ann")) == [1, 5, 7] and edition_number() == 3
   })
-}
-
-// Restarts the server with this `AUCTIONEER_NAME`, and the password that `log_in` gives for it.
-fn restart_naming(name: Str) {
-  start(["AUCTIONEER_NAME={name}", "AUCTIONEER_PASSWORD={usual_password(name)}"])
 }
 
 fn set_up_friday(client: TestClient) -> Int {
@@ -2007,12 +1727,6 @@ type Action =
   | crash
 
 type Actions = List<Action> where it.size <= 30
-
-// Returns each line that has a time, as `new_times_of` writes it.
-fn times_in(lines: [Text]) -> List<Text> {
-  timed = lines.filter(line => line.contains(":"))
-  timed.map(line => "{line.words().list()[1]} {line.last_bytes(8)}")
-}
 
 // If the day's lines have changed, its latest supplement has to give just the times that are new.
 fn expect_new_times(day: Date, earlier: [Text], lines: [Text]) {
