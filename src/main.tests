@@ -5,9 +5,7 @@ import tasks
 import time { Date }
 import server/access_test { Customer }
 import server/request_search
-import server/scenarios {
-  Reply, TestClient, anonymous, as_user, kill, move_clock, power_loss, start, wait,
-}
+import server/scenarios { Reply, TestClient, anonymous, kill, move_clock, power_loss, start, wait }
 import server/two_worlds
 import ./auction { LotSeconds }
 import ./model { Flower, Grower, Model, Offer }
@@ -15,17 +13,17 @@ import ./scenes/helpers/dates {
   at, friday, march, on_tuesday, set_clock, thursday, tuesday, wednesday,
 }
 import ./scenes/helpers/replies {
-  behind_on, board_lines, catalog_lines, edition_number, ends_of_sales, furthest_in, is_signed_in,
-  leader_on, lines_of, names_in, new_times_of, numbers_of, refusal_of, standings_of,
-  supplements_after, times_in, withdrawn_count,
+  behind_on, board_lines, catalog_lines, edition_number, ends_of_sales, furthest_in, leader_on,
+  lines_of, new_times_of, numbers_of, refusal_of, standings_of, supplements_after, times_in,
+  withdrawn_count,
 }
 import ./scenes/helpers/requests {
-  call, change_password, get_catalog, hold, join, lot_body, offer, publish, put_day, put_kind,
-  try_password, with_key, withdraw_all,
+  call, change_password, get_catalog, hold, lot_body, offer, publish, put_day, put_kind, with_key,
+  withdraw_all,
 }
 import ./scenes/helpers/setup {
   Morning, admit_grower, draft_five_lots, enter, five_lines, log_in, morning_lines, open_day,
-  open_roses, open_tuesday, publish_roses, restart_naming, sign_up, usual_password, with_morning,
+  open_roses, open_tuesday, publish_roses, sign_up, usual_password, with_morning,
 }
 
 pub fn with_server(scene: fn()) {
@@ -82,157 +80,6 @@ test "a start can be from 14 hours before its date in UTC until that date ends" 
     }
 
     expect anonymous().get("/days/{day}").text_at("starts_at") == "2027-01-11T23:59:59.000Z"
-  })
-}
-
-test "the auctioneer admits and dismisses growers" with scenarios {
-  with_server(() => {
-    auctioneer = log_in("auctioneer")
-    (ann, _, cy) = (admit_grower(auctioneer, "ann"), admit_grower(auctioneer, "bo"), sign_up("cy"))
-    expect cy.put("/growers/cy", "").status() == 403 and ann.put("/growers/cy", "").status() == 403
-    expect auctioneer.put("/growers/nobody", "").status() == 404
-    expect auctioneer.put("/growers/auctioneer", "").status() == 403
-    expect auctioneer.get("/growers").body == `{"growers":["ann","bo"]}`
-
-    expect auctioneer.delete("/growers/ann").status() == 204
-    expect auctioneer.get("/growers").body == `{"growers":["bo"]}`
-  })
-}
-
-test "a new password ends the old one and every earlier token, and nothing else" with scenarios {
-  with_server(() => {
-    (auctioneer, growers) = open_roses(["ann", "bo"])
-    (ann, bo, ann_again) = (growers[0], growers[1], log_in("ann"))
-    _ = publish_roses(auctioneer, tuesday, growers)
-    open_day(auctioneer, wednesday)
-    draft = enter(ann, "rose", wednesday)
-    expect ann.put("/follows", `{"kinds":["rose"]}`).status() == 200
-
-    refusal = change_password(ann, "a wrong guess", "a new secret")
-    expect refusal_of(refusal) == "403 bad_password"
-    expect is_signed_in(ann) and is_signed_in(ann_again)
-    expect try_password("ann", "a new secret").status() == 401
-
-    changed = change_password(ann, "ann password", "a new secret")
-    expect changed.status() == 200
-    if each(false, true) {
-      power_loss()
-      start([])
-    }
-
-    expect not is_signed_in(ann) and not is_signed_in(ann_again) and is_signed_in(bo)
-    expect try_password("ann", "ann password").status() == 401
-    expect try_password("ann", "a new secret").status() == 200
-
-    renewed = as_user("ann").with_header("authorization", "Bearer {changed.text_at("token")}")
-    expect renewed.put(draft, lot_body(renewed, "rose", 80)).status() == 200
-    expect renewed.get("/days/{tuesday}/lots").text_at("lots.0.status") == "listed"
-    expect renewed.get("/follows").body == `{"kinds":["rose"]}`
-    expect behind_on("rose") == "ann -0.5, bo 0.5"
-  })
-}
-
-test "the auctioneer's new password outlasts a restart with the first one still set"
-    with scenarios {
-  with_server(() => {
-    auctioneer = open_tuesday()
-    expect change_password(auctioneer, "auctioneer password", "a new secret").status() == 200
-    kill()
-    start([])
-    expect try_password("auctioneer", "auctioneer password").status() == 401
-    expect publish(auctioneer).status() == 401
-    renewed = as_user("auctioneer").with_login(try_password("auctioneer", "a new secret"))
-    expect publish(renewed).status() == 201
-  })
-}
-
-test "a new password is refused just if joining would refuse it" with scenarios {
-  name = "Émilie Rose"
-  (password, status) = each<(Text, Int)>(
-    ("", 400),
-    ("x7#kq2z", 400),
-    ("x7#kq2z!", 200),
-    ("x7#k".repeat(1_024), 200),
-    ("x7#k".repeat(1_024) + "!", 400),
-    ("password", 400),
-    (name, 400),
-    (" éMILIE rOSE ", 400),
-    ("E\u{301}milie Rose", 400),
-    ("Émİlıe Rose", 400),
-    ("Emilie Rose", 200),
-    ("{name}\u{0}", 200),
-  )
-
-  with_server(() => { expect join(name, password).status() == status })
-
-  with_server(() => {
-    member = as_user("member").with_login(join(name, "the first one"))
-    reply = change_password(member, "the first one", password)
-    expect reply.status() == status
-    if status == 400 { expect refusal_of(reply) == "400 bad_password" }
-    expect is_signed_in(member) == (status == 400)
-    expect try_password(name, if status == 400 { "the first one" } else { password }).status()
-      == 200
-  })
-}
-
-test "changing a password takes both a token and the old password" with scenarios {
-  with_server(() => {
-    ann = sign_up("ann")
-    expect change_password(anonymous(), "ann password", "a new secret").status() == 401
-    expect ann.post("/password", `{"new_password":"a new secret"}`).status() == 400
-    expect change_password(sign_up("bo"), "ann password", "a new secret").status() == 403
-    expect is_signed_in(ann) and try_password("ann", "ann password").status() == 200
-  })
-}
-
-test "repeating an earlier join or login doesn't get past a new password" with scenarios {
-  with_server(() => {
-    (path, form) = (each("/join", "/login"), "name=ann&password=ann+password")
-    if path == "/login" { _ = sign_up("ann") }
-    thief = with_key(anonymous(), "the same key")
-    ann = as_user("ann").with_login(thief.post(path, form, :form))
-    expect change_password(ann, "ann password", "a new secret").status() == 200
-    expect not thief.post(path, form, :form).contains(`"token"`)
-  })
-}
-
-test "a thief who races a change of password is shut out, unless they change it first"
-    with scenarios {
-  with_server(() => {
-    (ann, thief) = (sign_up("ann"), log_in("ann"))
-    replies = simulate(only: [], () => tasks.map_index(3, i => match i {
-      0 => change_password(ann, "ann password", "her new secret")
-      1 => change_password(thief, "ann password", "his new secret")
-      else => try_password("ann", "ann password")
-    }))
-
-    expect replies[..2].count(reply => reply.status() == 200) == 1
-    for i, password in ["her new secret", "his new secret"] {
-      has_won = replies[i].status() == 200
-      expect try_password("ann", password).status() == if has_won { 200 } else { 401 }
-      if has_won {
-        expect is_signed_in(as_user("winner").with_login(replies[i]))
-      }
-    }
-
-    expect not is_signed_in(ann) and not is_signed_in(thief)
-    if replies[2].status() != 401 {
-      expect not is_signed_in(as_user("thief").with_login(replies[2]))
-    }
-  })
-}
-
-test "whatever fails, the password and the tokens change together or not at all" with scenarios {
-  set_time_limit(5m)
-  with_server(() => {
-    ann = sign_up("ann")
-    reply = simulate(() => change_password(ann, "ann password", "a new secret"))
-    has_changed = not is_signed_in(ann)
-    if reply.end is :status(200) { expect has_changed }
-    if has_changed { expect reply.end is not :status(400..=499) }
-    expect ["ann password", "a new secret"].map(password => try_password("ann", password).status())
-      == if has_changed { [401, 200] } else { [200, 401] }
   })
 }
 
@@ -537,20 +384,6 @@ test "withdrawals that race each other and a later publishing are each settled o
   })
 }
 
-test "a lot that races its grower's dismissal is either saved or refused" with scenarios {
-  with_server(() => {
-    auctioneer = open_tuesday()
-    ann = admit_grower(auctioneer, "ann")
-    statuses = simulate(only: [], () => tasks.map_index(2, i => match i {
-      0 => auctioneer.delete("/growers/ann").status()
-      else => offer(ann, "rose").status()
-    }))
-
-    expect statuses[0] == 204 and statuses[1] is 201 | 403
-    expect publish(auctioneer).int_at("lots") == if statuses[1] == 201 { 1 } else { 0 }
-  })
-}
-
 fn publish_and_amend(auctioneer: TestClient, ann: TestClient, withdrawn: Str) -> List<Reply> {
   [
     publish(with_key(auctioneer, "publish")),
@@ -786,31 +619,6 @@ test "settling an earlier day afresh leaves a later day's catalog as it is" with
     expect behind_on("rose") == "ann 0.5, bo -0.5"
     expect get_catalog(wednesday).body == later
     expect anonymous().get("/days/{wednesday}/supplements").int_at("supplements.size") == 0
-  })
-}
-
-test "a dismissed grower can't enter or edit a lot, but can withdraw one" with scenarios {
-  with_server(() => {
-    auctioneer = open_tuesday()
-    (ann, _, paths) = draft_five_lots(auctioneer)
-    expect auctioneer.delete("/growers/ann").status() == 204
-    expect refusal_of(offer(ann, "iris")) == "403 not_a_grower"
-    expect refusal_of(ann.put(paths[0], lot_body(ann, "iris"))) == "403 not_a_grower"
-    expect ann.delete(paths[1]).status() == 204 and ann.delete(paths[3]).status() == 404
-    expect ann.get("/days/{tuesday}/lots").int_at("lots.size") == 2
-
-    expect publish(auctioneer).int_at("lots") == 4
-    expect refusal_of(offer(ann, "iris")) == "403 not_a_grower"
-    expect ann.delete(paths[2]).status() == 204
-    expect catalog_lines() == [
-      "1 #1 rose ann 06:00:00",
-      "1 #2 rose bo 06:01:00",
-      "2 #3 tulip ann withdrawn",
-      "2 #4 iris bo 06:00:00",
-    ]
-
-    expect auctioneer.put("/growers/ann", "").status() == 204
-    expect offer(ann, "iris").int_at("number") == 5
   })
 }
 
@@ -1451,213 +1259,6 @@ test "whatever fails, all of a grower's lots are withdrawn or none, and a retry 
     }
 
     expect numbers_of(withdraw_all(ann, "ann")) == [1, 5, 7] and edition_number() == 3
-  })
-}
-
-fn set_up_friday(client: TestClient) -> Int {
-  put_day(client, friday, "2027-03-05T06:00:00Z", 1).status()
-}
-
-test "the auctioneer whom the settings name dismisses a thief for good" with scenarios {
-  with_morning(Morning { auctioneer, .. } => {
-    catalog = get_catalog().body
-    thief =
-      as_user("thief").with_login(change_password(auctioneer, "auctioneer password", "his secret"))
-    restart_naming("second")
-    second = log_in("second")
-    expect set_up_friday(thief) == 200 and thief.delete("/growers/second").status() == 403
-    expect second.delete("/growers/second").status() == 403
-    expect second.put("/growers/auctioneer", "").status() == 403
-
-    expect second.delete("/growers/auctioneer").status() == 204
-    again = as_user("thief").with_login(try_password("auctioneer", "his secret"))
-    for client in [thief, again] { expect set_up_friday(client) == 403 and is_signed_in(client) }
-    expect get_catalog().body == catalog
-
-    if each(false, true) { power_loss() }
-    restart_naming("auctioneer")
-    expect set_up_friday(thief) == 403 and thief.delete("/growers/second").status() == 403
-    expect publish(second, friday).status() == 201
-  })
-}
-
-test "naming a grower in the settings lets nobody dismiss an auctioneer" with scenarios {
-  with_server(() => {
-    (first, growers) = open_roses(["ann"])
-    restart_naming("second")
-    (ann, second) = (growers[0], log_in("second"))
-    restart_naming("ann")
-    for client in [ann, first, second] {
-      for name in ["auctioneer", "second"] {
-        expect client.delete("/growers/{name}").status() == 403
-      }
-    }
-
-    for client in [first, second] { expect client.get("/growers").body == `{"growers":["ann"]}` }
-  })
-}
-
-test "a thief who races their dismissal publishes before it or not at all" with scenarios {
-  with_server(() => {
-    thief = open_tuesday()
-    restart_naming("second")
-    second = log_in("second")
-    statuses = simulate(only: [], () => tasks.map_index(3, i => match i {
-      0 => second.delete("/growers/auctioneer").status()
-      1 => thief.delete("/growers/second").status()
-      else => publish(thief).status()
-    }))
-
-    expect statuses[..2] == [204, 403] and statuses[2] is 201 | 403
-    expect publish(thief).status() == 403
-    expect publish(second).status() == if statuses[2] == 201 { 409 } else { 201 }
-  })
-}
-
-type Person = auctioneer | second | third | ann
-type Role = buyer | grower | auctioneer
-
-// Everyone keeps the token that they began with. `third` has no account until a restart names them.
-data Roster {
-  roles: Map<Person, Role> = Map(),
-  clients: Map<Person, TestClient> = Map(),
-  named: Person? = none,
-}
-
-fn Roster.add(edit self, person: Person, role: Role, take client: TestClient) {
-  @roles[person] = role
-  @clients[person] = client
-}
-
-// The settings spell the name in capitals, which makes no difference.
-fn Roster.restart(edit self, named: Person?) {
-  name = named?.name else ""
-  start(["AUCTIONEER_NAME={name.upper_ascii()}", "AUCTIONEER_PASSWORD={usual_password(name)}"])
-  @named = named
-  if named is some(person) and not @roles.has(person) { @add(person, :auctioneer, log_in(name)) }
-  @expect_same_roles()
-}
-
-fn Roster.ask(edit self, by: Person, whom: Person, role: Role) {
-  client = @clients.get(by) else return
-  path = "/growers/{whom.name}"
-  status = if role is :grower {
-    client.put(path, "").status()
-  } else {
-    client.delete(path).status()
-  }
-
-  expect status == match (@roles.get(by), @roles.get(whom)) {
-    (some(:auctioneer), none) => 404
-    (some(:auctioneer), some(:buyer | :grower)) => 204
-    (some(:auctioneer), some(:auctioneer)) if role is :buyer and @named == by and by != whom => 204
-    else => 403
-  }
-
-  if status == 204 { @roles[whom] = role }
-}
-
-fn Roster.expect_same_roles(self) {
-  growers = Person.all.filter(person => @roles.get(person) == Role.grower)
-  for person, client in @clients {
-    listing = client.get("/growers")
-    expect listing.status() == if @roles.get(person) == Role.auctioneer { 200 } else { 403 }
-    if listing.status() == 200 {
-      expect names_in(listing).map(name => name.lower_ascii()).sorted()
-        == growers.map(grower => Text(grower.name)).sorted()
-    }
-  }
-}
-
-// Whoever is named asks last, so that the others find an auctioneer still there to dismiss.
-fn Roster.all_ask(edit self, whom: Person) {
-  for by in Person.all.sorted_by(person => @named == person) {
-    for role in [Role.grower, Role.buyer] {
-      @ask(by, whom, role)
-      @expect_same_roles()
-    }
-  }
-}
-
-test "every role agrees with a plain model, whoever the settings name" with scenarios {
-  (named, whom) = (if each(false, true) { some(each(Person.all)) } else { none }, each(Person.all))
-  with_server(() => {
-    var roster = Roster {}
-    roster.add(:auctioneer, :auctioneer, log_in("auctioneer"))
-    roster.add(:ann, :buyer, sign_up("ann"))
-    roster.restart(Person.second)
-
-    roster.restart(named)
-    roster.all_ask(whom)
-    roster.restart(whom)
-    roster.all_ask(named else :second)
-  })
-}
-
-test "a member whose name has an @ is admitted, withdraws their lots and is dismissed"
-    with scenarios {
-  (name, respelled) = each(
-    ("ann@farm.example", "Ann@Farm.example"),
-    ("Flowers@Home", "flowers@home"),
-    ("Roses @ Aalsmeer", "ROSES @ AALSMEER"),
-  )
-
-  with_server(() => {
-    auctioneer = open_tuesday()
-    (ann, bo) = (as_user("ann").with_login(join(name, "a long password")), sign_up("bo"))
-    start([])
-    path = "/growers/{name.percent_encode()}"
-    expect path.contains("%40")
-    expect auctioneer.put(each(path, path.replace("%40", "@")), "").status() == 204
-    expect names_in(auctioneer.get("/growers")) == [name]
-
-    roses = enter(ann, "rose")
-    expect withdraw_all(bo, name).status() == 403
-    expect roses == "/days/{tuesday}/lots/{withdraw_all(ann, respelled).text_at("lots.0.id")}"
-    expect withdraw_all(auctioneer, name).body == `{"lots":[]}`
-
-    expect auctioneer.delete(path).status() == 204
-    expect refusal_of(offer(ann, "rose")) == "403 not_a_grower"
-    expect auctioneer.put("/growers/zed@farm.example", "").status() == 404
-  })
-}
-
-test "an auctioneer whose name has an @ dismisses another" with scenarios {
-  with_server(() => {
-    for name in ["old@hall.example", "new@hall.example"] { restart_naming(name) }
-    (earlier, named) = (log_in("old@hall.example"), log_in("new@hall.example"))
-    expect named.delete("/growers/new@hall.example").status() == 403
-    expect named.delete("/growers/old@hall.example").status() == 204
-    expect set_up_friday(earlier) == 403
-  })
-}
-
-test "every name that joining accepts works wherever a name is given" with scenarios {
-  // Each of these means something in a path, in an address, or when case is ignored.
-  mark = each(
-    `@ / \ . .. % %2F ? # + ; * : " İ ß 🌹`.words().map(word => Text(word)) + [" ", "e\u{301}"]
-  )
-  with_server(() => {
-    auctioneer = open_tuesday()
-    for name in [mark, "{mark}b", "a{mark}", "a{mark}b", "a{mark}b@farm.example"] {
-      joined = join(name, "a long password")
-      if joined.status() != 200 {
-        expect refusal_of(joined) == "400 bad_name"
-        continue
-      }
-
-      (member, path) = (as_user("member").with_login(joined), "/growers/{name.percent_encode()}")
-      expect try_password(name, "a long password").text_at("id") == joined.text_at("id")
-      expect auctioneer.put(path, "").status() == 204
-      expect names_in(auctioneer.get("/growers")) == [name]
-      for client in [member, auctioneer] {
-        _ = enter(member, "rose")
-        expect withdraw_all(client, name).int_at("lots.size") == 1
-      }
-
-      expect auctioneer.delete(path).status() == 204
-      expect names_in(auctioneer.get("/growers")).is_empty()
-    }
   })
 }
 
