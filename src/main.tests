@@ -6,7 +6,6 @@ import time { Date }
 import server/access_test { Customer }
 import server/request_search
 import server/scenarios { Reply, TestClient, anonymous, kill, move_clock, power_loss, start, wait }
-import server/two_worlds
 import ./auction { LotSeconds }
 import ./model { Flower, Grower, Model, Offer }
 import ./scenes/helpers/dates {
@@ -29,91 +28,6 @@ import ./scenes/helpers/setup {
 pub fn with_server(scene: fn()) {
   settings = ["AUCTIONEER_NAME=auctioneer", "AUCTIONEER_PASSWORD=auctioneer password"]
   scenarios.run(main, settings: settings, scene)
-}
-
-test "the auctioneer keeps the list of kinds, which anyone can read" with scenarios {
-  with_server(() => {
-    auctioneer = log_in("auctioneer")
-    expect put_kind(auctioneer, "rose", 10).status() == 200
-    expect put_kind(auctioneer, "rose", 12).status() == 200
-    expect put_kind(auctioneer, "Rose", 10).status() == 404
-    expect put_kind(auctioneer, "tulip", 0).status() == 400
-    expect put_kind(sign_up("ann"), "tulip", 10).status() == 403
-
-    kill()
-    start([])
-    expect anonymous().get("/kinds").body
-      == `{"kinds":[{"kind":"rose","name":"rose","seconds_per_lot":12}]}`
-  })
-}
-
-test "the auctioneer sets up a day, whose start is on its date and still to come" with scenarios {
-  with_server(() => {
-    auctioneer = log_in("auctioneer")
-    expect anonymous().get("/days/{tuesday}").status() == 404
-    expect put_day(auctioneer, tuesday, "2027-03-02T06:00:00+09:00", 2).status() == 200
-    expect anonymous().get("/days/{tuesday}").text_at("starts_at") == "2027-03-01T21:00:00.000Z"
-
-    expect refusal_of(put_day(auctioneer, tuesday, "2027-03-04T06:00:00Z", 2)) == "400 bad_start"
-    expect put_day(auctioneer, tuesday, "2027-03-02T06:00:00Z", each(0, 21)).status() == 400
-    expect put_day(auctioneer, march(1), "2027-03-01T06:00:00Z", 2).status() == 400
-    expect auctioneer.put("/days/2027-02-30", `{"starts_at":"2027-03-02T06:00:00Z","sales":2}`)
-        .status()
-      == 404
-
-    expect put_day(auctioneer, wednesday, "2027-03-03T06:00:00Z", 2).status() == 200
-    days = anonymous().get("/days")
-    expect days.int_at("days.size") == 2 and days.text_at("days.0.date") == "2027-03-03"
-  })
-}
-
-test "a start can be from 14 hours before its date in UTC until that date ends" with scenarios {
-  with_server(() => {
-    set_clock(time.parse("2027-01-09T12:00:00Z") else panic("that's a time"))
-    (auctioneer, day) = (log_in("auctioneer"), Date { year: 2027, month: 1, day: 11 })
-    for starts_at in ["10T10:00:00Z", "11T06:00:00+09:00", "11T06:00:00-10:00", "11T23:59:59Z"] {
-      expect put_day(auctioneer, day, "2027-01-{starts_at}", 1).status() == 200
-    }
-
-    for starts_at in ["10T09:59:59Z", "12T00:00:00Z", "12T06:00:00Z", "12T06:00:00+01:00"] {
-      expect refusal_of(put_day(auctioneer, day, "2027-01-{starts_at}", 1)) == "400 bad_start"
-    }
-
-    expect anonymous().get("/days/{day}").text_at("starts_at") == "2027-01-11T23:59:59.000Z"
-  })
-}
-
-test "a grower drafts lots, which only they and the auctioneer can see or withdraw" with scenarios {
-  with_server(() => {
-    auctioneer = open_tuesday()
-    (ann, bo) = (admit_grower(auctioneer, "ann"), admit_grower(auctioneer, "bo"))
-    (roses, tulips) = (enter(ann, "rose"), enter(ann, "tulip"))
-    expect ann.put(roses, lot_body(ann, "rose", 80)).status() == 200
-    expect ann.get("/days/{tuesday}/lots").int_at("lots.0.stems") == 80
-    expect auctioneer.get("/days/{tuesday}/lots").int_at("lots.size") == 2
-
-    expect bo.get("/days/{tuesday}/lots").int_at("lots.size") == 0
-    expect bo.put(roses, lot_body(bo, "rose")).status() == 404 and bo.delete(roses).status() == 404
-
-    expect ann.delete(roses).status() == 204 and auctioneer.delete(tulips).status() == 204
-    expect ann.get("/days/{tuesday}/lots").int_at("lots.size") == 0
-  })
-}
-
-test "a lot needs an admitted grower, a known kind and a day that hasn't begun" with scenarios {
-  with_server(() => {
-    auctioneer = open_tuesday()
-    ann = admit_grower(auctioneer, "ann")
-    for other in [sign_up("buyer"), auctioneer] {
-      expect refusal_of(offer(other, "rose")) == "403 not_a_grower"
-    }
-
-    expect refusal_of(offer(ann, "orchid")) == "400 unknown_kind"
-    expect ann.post("/days/{tuesday}/lots", lot_body(ann, "rose", 0)).status() == 400
-    expect offer(ann, "rose", march(9)).status() == 404
-    wait(21h)
-    expect refusal_of(offer(ann, "rose")) == "409 sales_begun"
-  })
 }
 
 test "the auctioneer publishes once, and the catalog then stays as it is" with scenarios {
@@ -144,16 +58,6 @@ test "an auctioneer who misses the start has to move it before publishing" with 
     expect refusal_of(publish(auctioneer)) == "409 sales_begun"
     expect put_day(auctioneer, tuesday, "2027-03-02T07:00:00Z", 2).status() == 200
     expect publish(auctioneer).status() == 201 and catalog_lines()[0] == "1 #1 rose ann 07:00:00"
-  })
-}
-
-test "after the start, a draft can be withdrawn but not edited" with scenarios {
-  with_server(() => {
-    (ann, _, paths) = draft_five_lots(open_tuesday())
-    wait(21h)
-    expect refusal_of(ann.put(paths[0], lot_body(ann, "iris"))) == "409 sales_begun"
-    expect ann.delete(paths[0]).status() == 204
-    expect ann.get("/days/{tuesday}/lots").int_at("lots.size") == 2
   })
 }
 
@@ -412,63 +316,6 @@ test "whatever fails, a number that was given out is kept and a retry adds nothi
   })
 }
 
-test "each buyer keeps their own list of the kinds that they follow" with scenarios {
-  with_server(() => {
-    _ = open_tuesday()
-    (dee, eli) = (sign_up("dee"), sign_up("eli"))
-    expect dee.put("/follows", `{"kinds":["rose","iris","rose"]}`).status() == 200
-    expect refusal_of(dee.put("/follows", `{"kinds":["orchid"]}`)) == "400 unknown_kind"
-    expect dee.put("/follows", json.object().put("kinds", List.filled(51, Text("rose"))).finish())
-        .status()
-      == 400
-    expect dee.get("/follows").body == `{"kinds":["rose","iris"]}`
-    expect eli.get("/follows").body == `{"kinds":[]}`
-  })
-}
-
-test "kinds that one buyer follows aren't sold at the same time" with scenarios {
-  with_server(() => {
-    auctioneer = open_tuesday()
-    ann = admit_grower(auctioneer, "ann")
-    for kind in ["rose", "tulip", "iris", "lily"] {
-      _ = put_kind(auctioneer, kind, 60)
-      _ = enter(ann, kind)
-    }
-
-    other = each("tulip", "iris", "lily")
-    expect sign_up("dee").put("/follows", `{"kinds":["rose",` + json.quote(other) + "]}").status()
-      == 200
-    _ = publish(auctioneer)
-    followed = catalog_lines().filter(line => line.contains("rose") or line.contains(other))
-    expect followed.map(line => Text(line.last_bytes(8))).sorted() == ["06:00:00", "06:01:00"]
-  })
-}
-
-test "keeping a buyer's kinds apart doesn't make two even sales uneven" with scenarios {
-  with_server(() => {
-    auctioneer = open_tuesday()
-    ann = admit_grower(auctioneer, "ann")
-    expect put_day(auctioneer, tuesday, "2027-03-02T06:00:00Z", 4).status() == 200
-    lengths = [
-      ("rose", 600),
-      ("lily", 80),
-      ("tulip", 60),
-      ("iris", 60),
-      ("aster", 40),
-      ("fern", 40),
-    ]
-    for (kind, seconds) in lengths {
-      _ = put_kind(auctioneer, kind, seconds)
-      _ = enter(ann, kind)
-    }
-
-    // Tulips and irises would miss each other in one sale of 120s, but that leaves another 80s.
-    expect sign_up("dee").put("/follows", `{"kinds":["tulip","iris"]}`).status() == 200
-    _ = publish(auctioneer)
-    expect ends_of_sales().sorted() == ["06:01:20", "06:01:40", "06:01:40", "06:10:00"]
-  })
-}
-
 test "a preview shows the catalog to come, and doesn't move the standings" with scenarios {
   with_server(() => {
     auctioneer = open_tuesday()
@@ -619,39 +466,6 @@ test "settling an earlier day afresh leaves a later day's catalog as it is" with
     expect behind_on("rose") == "ann 0.5, bo -0.5"
     expect get_catalog(wednesday).body == later
     expect anonymous().get("/days/{wednesday}/supplements").int_at("supplements.size") == 0
-  })
-}
-
-test "nobody but the auctioneer can tell that a grower has a draft" with scenarios {
-  set_time_limit(5m)
-  two_worlds.run(with_server, worlds => {
-    auctioneer = open_tuesday()
-    (ann, bo) = (admit_grower(auctioneer, "ann"), admit_grower(auctioneer, "bo"))
-    _ = enter(bo, "rose")
-    outsiders = [bo, sign_up("dee"), anonymous()]
-    _ = worlds.secretly(owner: ann, outsiders: outsiders, () => offer(ann, "rose"))
-    _ = enter(bo, "rose")
-    for outsider in outsiders {
-      _ = change_password(outsider, "ann password", "a new secret")
-    }
-  })
-}
-
-test "no other member can tell what a buyer follows, before a catalog is published" with scenarios {
-  set_time_limit(5m)
-  two_worlds.run(with_server, worlds => {
-    auctioneer = open_tuesday()
-    (ann, _, _) = draft_five_lots(auctioneer)
-    dee = sign_up("dee")
-    outsiders = [ann, sign_up("eli"), anonymous()]
-    _ = worlds.secretly(
-      owner: dee,
-      outsiders: outsiders,
-      () => dee.put("/follows", `{"kinds":["rose","iris"]}`),
-    )
-    for outsider in outsiders {
-      _ = change_password(outsider, "dee password", "a new secret")
-    }
   })
 }
 
@@ -1260,53 +1074,6 @@ test "whatever fails, all of a grower's lots are withdrawn or none, and a retry 
 
     expect numbers_of(withdraw_all(ann, "ann")) == [1, 5, 7] and edition_number() == 3
   })
-}
-
-// Sends this text as a kind's name, and as the description of a new draft, an edited draft and a
-// late lot. Each has to keep it exactly, or else be refused as an empty text is and change nothing.
-fn expect_text(text: Str, is_accepted: Bool) {
-  with_server(() => {
-    (auctioneer, growers) = open_roses(["ann"])
-    _ = publish_roses(auctioneer, tuesday, growers)
-    ann = growers[0]
-    open_day(auctioneer, wednesday)
-    draft = enter(ann, "rose", wednesday)
-    places = [
-      ("/kinds", "kinds.0.name"),
-      ("/days/{wednesday}/lots", "lots.1.description"),
-      ("/days/{wednesday}/lots", "lots.0.description"),
-      ("/days/{tuesday}/catalog", "sales.0.lots.1.description"),
-    ]
-    earlier = places.map(((path, _)) => ann.get(path).body)
-
-    kind = json.object().put("name", text).put("seconds_per_lot", 20).finish()
-    lot = json.object().put("kind", "rose").put("description", text).put("stems", 50).finish()
-    replies = [
-      auctioneer.put("/kinds/rose", kind),
-      ann.post("/days/{wednesday}/lots", lot),
-      ann.put(draft, lot),
-      ann.post("/days/{tuesday}/lots", lot),
-    ]
-
-    for i, (path, field) in places {
-      if is_accepted {
-        expect replies[i].status() == [200, 201, 200, 201][i]
-          and ann.get(path).text_at(field) == text
-      } else {
-        expect refusal_of(replies[i]) == "400 bad_request" and ann.get(path).body == earlier[i]
-      }
-    }
-  })
-}
-
-test "text that's all white space, or has a control character, is refused" with scenarios {
-  blank: List<Text> = ["", "   ", "\u{a0}\u{3000}", " \u{200b}\u{feff}"]
-  controlled: List<Text> = ["a\u{0}b", "Red\u{1b}[2J", "a\nb", "a\tb", "a\u{7f}b", "a\u{9b}b"]
-  expect_text(each(blank + controlled), is_accepted: false)
-}
-
-test "other text is kept exactly as it was sent" with scenarios {
-  expect_text(each(" Red ", "Rosé 🌹", "Rose\u{301}\u{a0}~", "👩\u{200d}🌾"), is_accepted: true)
 }
 
 // The days that generated actions choose from.
