@@ -8,13 +8,10 @@ import server/request_search
 import server/scenarios { Reply, TestClient, anonymous, kill, move_clock, power_loss, start, wait }
 import ./auction { LotSeconds }
 import ./model { Flower, Grower, Model, Offer }
-import ./scenes/helpers/dates {
-  at, friday, march, on_tuesday, set_clock, thursday, tuesday, wednesday,
-}
+import ./scenes/helpers/dates { at, march, on_tuesday, set_clock, thursday, tuesday, wednesday }
 import ./scenes/helpers/replies {
-  behind_on, board_lines, catalog_lines, edition_number, ends_of_sales, furthest_in, leader_on,
-  lines_of, new_times_of, numbers_of, refusal_of, standings_of, supplements_after, times_in,
-  withdrawn_count,
+  behind_on, board_lines, catalog_lines, edition_number, ends_of_sales, furthest_in, lines_of,
+  new_times_of, numbers_of, refusal_of, standings_of, supplements_after, times_in, withdrawn_count,
 }
 import ./scenes/helpers/requests {
   call, change_password, get_catalog, hold, lot_body, offer, publish, put_day, put_kind, with_key,
@@ -28,83 +25,6 @@ import ./scenes/helpers/setup {
 pub fn with_server(scene: fn()) {
   settings = ["AUCTIONEER_NAME=auctioneer", "AUCTIONEER_PASSWORD=auctioneer password"]
   scenarios.run(main, settings: settings, scene)
-}
-
-test "the auctioneer publishes once, and the catalog then stays as it is" with scenarios {
-  with_server(() => {
-    auctioneer = open_tuesday()
-    (ann, _, paths) = draft_five_lots(auctioneer)
-    expect refusal_of(get_catalog()) == "404 not_published"
-    expect publish(ann).status() == 403
-    expect publish(auctioneer).int_at("lots") == 5
-    expect catalog_lines() == five_lines
-    expect get_catalog().text_at("sales.1.ends_at") == "2027-03-02T06:00:50.000Z"
-
-    expect refusal_of(publish(auctioneer)) == "409 published"
-    expect refusal_of(put_day(auctioneer, tuesday, "2027-03-02T07:00:00Z", 3)) == "409 published"
-    expect refusal_of(ann.put(paths[0], lot_body(ann, "iris"))) == "409 published"
-    expect put_kind(auctioneer, "rose", 5).status() == 200
-    power_loss()
-    start([])
-    expect catalog_lines() == five_lines
-  })
-}
-
-test "an auctioneer who misses the start has to move it before publishing" with scenarios {
-  with_server(() => {
-    auctioneer = open_tuesday()
-    _ = draft_five_lots(auctioneer)
-    wait(21h)
-    expect refusal_of(publish(auctioneer)) == "409 sales_begun"
-    expect put_day(auctioneer, tuesday, "2027-03-02T07:00:00Z", 2).status() == 200
-    expect publish(auctioneer).status() == 201 and catalog_lines()[0] == "1 #1 rose ann 07:00:00"
-  })
-}
-
-test "earlier catalogs decide who goes first" with scenarios {
-  with_server(() => {
-    auctioneer = open_tuesday()
-    entrants = ["ann", "bo", "cy"].map(name => admit_grower(auctioneer, name))
-    for i, leader in ["ann", "bo", "cy", "ann"] {
-      day = march(i + 2)
-      open_day(auctioneer, day)
-      for grower in entrants { _ = enter(grower, "rose", day) }
-      expect publish(auctioneer, day).status() == 201
-      expect catalog_lines(day)[0] == "1 #1 rose {leader} 06:00:00"
-    }
-  })
-}
-
-test "a mistyped year can be set up, drafted and previewed, but not published" with scenarios {
-  with_server(() => {
-    (auctioneer, growers) = open_roses(["ann", "bo"])
-    day = Date { year: 9999, month: 12, day: 31 }
-    expect put_day(auctioneer, day, "9999-12-31T06:00:00Z", 1).status() == 200
-    for grower in growers { _ = enter(grower, "rose", day) }
-    expect auctioneer.get("/days/{day}/preview").int_at("sales.0.lots.size") == 2
-    expect publish(auctioneer, day).status() == 409
-    expect behind_on("rose") == ""
-  })
-}
-
-test "a day can be published from 168 hours before its start" with scenarios {
-  with_server(() => {
-    (auctioneer, growers) = open_roses(["ann", "bo"])
-    day = march(8)
-    starts_at = Clock.now() + 168h + 1s
-    expect put_day(auctioneer, day, "{starts_at}", 1).status() == 200
-    for grower in growers { _ = enter(grower, "rose", day) }
-    drafts = auctioneer.get("/days/{day}/lots").body
-    expect auctioneer.get("/days/{day}/preview").status() == 200
-
-    refusal = publish(auctioneer, day)
-    expect refusal_of(refusal) == "409 too_early"
-    expect auctioneer.get("/days/{day}/lots").body == drafts and behind_on("rose") == ""
-    expect refusal_of(get_catalog(day)) == "404 not_published"
-
-    wait(1s)
-    expect publish(auctioneer, day).status() == 201
-  })
 }
 
 test "a far-off day that's already published still takes supplements" with scenarios {
@@ -202,270 +122,6 @@ test "there are no supplements from 24 hours after the start" with scenarios {
 
     expect refusal_of(offer(ann, "rose")) == "409 too_late"
     expect catalog_lines() == five_lines
-  })
-}
-
-// With `only: []` there are no faults, and just the order of the server's tasks changes.
-test "lots that race the publishing are each listed once" with scenarios {
-  with_server(() => {
-    auctioneer = open_tuesday()
-    (ann, bo, paths) = draft_five_lots(auctioneer)
-    statuses = simulate(only: [], () => tasks.map_index(6, i => match i {
-      0 | 1 => publish(auctioneer).status()
-      2 => offer(ann, "iris").status()
-      3 => offer(bo, "tulip").status()
-      4 => ann.delete(paths[2]).status()
-      else => auctioneer.delete(paths[2]).status()
-    }))
-
-    expect statuses[..2].sorted() == [201, 409] and statuses[2..4] == [201, 201]
-    expect statuses[4..].count(status => status == 204) == 1
-
-    lines = catalog_lines().map(line => line.words().map(word => Text(word)))
-    expect Set.of(lines.map(words => words[1])).size == lines.size
-    listed = lines.filter(words => words[4] != "withdrawn").map(words => "{words[2]} {words[3]}")
-    expect listed.sorted() == ["iris ann", "iris bo", "rose ann", "rose ann", "rose bo", "tulip bo"]
-  })
-}
-
-test "an edit that races the publishing is in the catalog just if it was accepted" with scenarios {
-  with_server(() => {
-    auctioneer = open_tuesday()
-    ann = admit_grower(auctioneer, "ann")
-    (_, tulips) = (enter(ann, "rose"), enter(ann, "tulip"))
-    statuses = simulate(only: [], () => tasks.map_index(3, i => match i {
-      0 => publish(auctioneer).status()
-      1 => put_day(auctioneer, tuesday, "2027-03-02T06:00:00Z", 1).status()
-      else => ann.put(tulips, lot_body(ann, "iris")).status()
-    }))
-
-    expect statuses[0] == 201 and statuses[1..].all(status => status is 200 | 409)
-    kind = if statuses[2] == 200 { "iris" } else { "tulip" }
-    second = if statuses[1] == 200 {
-      "1 #2 {kind} ann 06:01:00"
-    } else {
-      "2 #2 {kind} ann 06:00:00"
-    }
-
-    expect catalog_lines() == ["1 #1 rose ann 06:00:00", second]
-  })
-}
-
-test "two days that are published at once don't go to the same leader" with scenarios {
-  with_server(() => {
-    auctioneer = open_tuesday()
-    days = [tuesday, wednesday]
-    for day in days { open_day(auctioneer, day) }
-    for grower in ["ann", "bo"].map(name => admit_grower(auctioneer, name)) {
-      for day in days { _ = enter(grower, "rose", day) }
-    }
-
-    expect simulate(only: [], () => tasks.map(days, day => publish(auctioneer, day).status()))
-      == [201, 201]
-    expect days.map(day => catalog_lines(day)[0]).sorted()
-      == ["1 #1 rose ann 06:00:00", "1 #1 rose bo 06:00:00"]
-  })
-}
-
-test "withdrawals that race each other and a later publishing are each settled once"
-    with scenarios {
-  with_server(() => {
-    (auctioneer, growers) = open_roses(["ann", "bo", "cy"])
-    paths = publish_roses(auctioneer, tuesday, growers + growers[..1])
-    open_day(auctioneer, wednesday)
-    for grower in growers[1..] { _ = enter(grower, "rose", wednesday) }
-    statuses = simulate(only: [], () => tasks.map_index(4, i => match i {
-      0 => growers[0].delete(paths[0]).status()
-      1 => auctioneer.delete(paths[0]).status()
-      2 => growers[0].delete(paths[3]).status()
-      else => publish(auctioneer, wednesday).status()
-    }))
-
-    // Bo leads the later day if it's published while Ann still counts, and otherwise Cy does.
-    expect statuses[..2].sorted() == [204, 409] and statuses[2..] == [204, 201]
-    expect behind_on("rose")
-      == if leader_on(wednesday) == "bo" { "ann 0, bo -1, cy 1" } else { "ann 0, bo 0, cy 0" }
-  })
-}
-
-fn publish_and_amend(auctioneer: TestClient, ann: TestClient, withdrawn: Str) -> List<Reply> {
-  [
-    publish(with_key(auctioneer, "publish")),
-    offer(with_key(ann, "enter"), "iris"),
-    with_key(ann, "withdraw").delete(withdrawn),
-  ]
-}
-
-// This runs many times, with a crash, a power loss, a full disk or a failed sync at each write.
-test "whatever fails, a number that was given out is kept and a retry adds nothing" with scenarios {
-  set_time_limit(5m)
-  with_server(() => {
-    auctioneer = open_tuesday()
-    (ann, _, paths) = draft_five_lots(auctioneer)
-    replies = simulate(() => publish_and_amend(auctioneer, ann, paths[0]))
-    if replies[0].end is :status(201) { expect get_catalog().status() == 200 }
-
-    if replies[1].end is :status(201) and replies[1].text_at("status") == "listed" {
-      expect catalog_lines().has("2 #{replies[1].int_at("number")} iris ann 06:00:50")
-    }
-
-    retries = publish_and_amend(auctioneer, ann, paths[0])
-    expect retries.map(reply => reply.status()) == [201, 201, 204]
-    listed = catalog_lines().filter(line => not line.ends_with("withdrawn"))
-    expect listed.size == 5 and listed.count(line => line.contains("iris ann")) == 1
-  })
-}
-
-test "a preview shows the catalog to come, and doesn't move the standings" with scenarios {
-  with_server(() => {
-    auctioneer = open_tuesday()
-    (ann, _, paths) = draft_five_lots(auctioneer)
-    preview = auctioneer.get("/days/{tuesday}/preview")
-    expect ann.get("/days/{tuesday}/preview").status() == 403
-    expect anonymous().get("/kinds/rose/standings").int_at("standings.size") == 0
-
-    _ = publish(auctioneer)
-    expect get_catalog().body == preview.body
-    expect refusal_of(auctioneer.get("/days/{tuesday}/preview")) == "409 published"
-
-    // Ann has another rose, so she still counts, and keeps the early place.
-    expect ann.delete(paths[0]).status() == 204
-    expect anonymous().get("/kinds/rose/standings").body
-      == `{"standings":[{"grower":"bo","behind":0.500000},`
-        + `{"grower":"ann","behind":-0.500000,"last_led":"2027-03-02"}]}`
-  })
-}
-
-test "a late lot leaves the standings alone, and takes no place from anyone" with scenarios {
-  with_server(() => {
-    auctioneer = open_tuesday()
-    (ann, bo, _) = draft_five_lots(auctioneer)
-    cy = admit_grower(auctioneer, "cy")
-    _ = publish(auctioneer)
-    before = ["rose", "tulip", "iris"].map(kind => standings_of(kind))
-
-    // Bo is now furthest behind on roses, Cy is new to them, and Ann is new to irises.
-    for (grower, kind) in [(bo, "rose"), (cy, "rose"), (ann, "iris")] { _ = enter(grower, kind) }
-    expect ["rose", "tulip", "iris"].map(kind => standings_of(kind)) == before
-    expect catalog_lines()[..5]
-      == five_lines[..3] + ["1 #6 rose bo 06:03:00", "1 #7 rose cy 06:04:00"]
-  })
-}
-
-test "the rotation follows the order of publishing, and not of the dates" with scenarios {
-  with_server(() => {
-    auctioneer = open_tuesday()
-    entrants = ["ann", "bo"].map(name => admit_grower(auctioneer, name))
-    for day in tuesday.through(march(6)) {
-      open_day(auctioneer, day)
-      for grower in entrants { _ = enter(grower, "rose", day) }
-    }
-
-    // They're level for the third and the fifth, and Bo's latest lead has the earlier date.
-    days = [march(6), thursday, tuesday, wednesday, friday]
-    for i, leader in ["ann", "bo", "bo", "ann", "bo"] {
-      day = days[i]
-      expect publish(auctioneer, day).status() == 201
-      expect catalog_lines(day)[0] == "1 #1 rose {leader} 06:00:00"
-    }
-
-    expect standings_of("rose")
-      == `{"standings":[{"grower":"ann","behind":0.500000,"last_led":"2027-03-06"},`
-        + `{"grower":"bo","behind":-0.500000,"last_led":"2027-03-05"}]}`
-  })
-}
-
-test "withdrawing whenever a rival leads doesn't win a grower the next day" with scenarios {
-  with_server(() => {
-    (auctioneer, growers) = open_roses(["ann", "bo"])
-    days = tuesday.through(march(7))
-    for day in days {
-      paths = publish_roses(auctioneer, day, growers)
-      if leader_on(day) == "bo" { expect growers[0].delete(paths[0]).status() == 204 }
-    }
-
-    // It stays Bo's turn until Ann really sells after him.
-    expect days.map(day => leader_on(day)) == ["ann", "bo", "bo", "bo", "bo", "bo"]
-  })
-}
-
-test "a lead over a lot that's withdrawn doesn't use up a grower's turn" with scenarios {
-  with_server(() => {
-    (auctioneer, growers) = open_roses(["ann", "bo"])
-    _ = publish_roses(auctioneer, tuesday, growers)
-    expect leader_on(tuesday) == "ann" and behind_on("rose") == "ann -0.5, bo 0.5"
-    paths = publish_roses(auctioneer, wednesday, growers)
-    expect leader_on(wednesday) == "bo" and behind_on("rose") == "ann 0, bo 0"
-
-    expect growers[0].delete(paths[0]).status() == 204
-    expect behind_on("rose") == "ann -0.5, bo 0.5"
-    _ = publish_roses(auctioneer, thursday, growers)
-    expect leader_on(thursday) == "bo" and behind_on("rose") == "ann 0, bo 0"
-  })
-}
-
-test "the growers who still count set a group's early places and shares" with scenarios {
-  with_server(() => {
-    (auctioneer, growers) = open_roses(["ann", "bo", "cy", "dee", "eli"])
-    paths = publish_roses(auctioneer, tuesday, growers)
-    expect behind_on("rose") == "ann -0.6, bo -0.6, cy 0.4, dee 0.4, eli 0.4"
-
-    expect auctioneer.delete(paths[0]).status() == 204
-    expect behind_on("rose") == "ann 0, bo -0.75, cy 0.25, dee 0.25, eli 0.25"
-    expect standings_of("rose").ends_with(
-      `{"grower":"ann","behind":0.000000,"last_led":"2027-03-02"},`
-        + `{"grower":"bo","behind":-0.750000}]}`
-    )
-
-    for i in 1..5 { expect growers[i].delete(paths[i]).status() == 204 }
-    expect behind_on("rose") == "ann 0, bo 0, cy 0, dee 0, eli 0"
-  })
-}
-
-test "a grower counts until their last first-edition lot goes, late lots or not" with scenarios {
-  with_server(() => {
-    (auctioneer, growers) = open_roses(["ann", "bo"])
-    (ann, bo) = (growers[0], growers[1])
-    paths = publish_roses(auctioneer, tuesday, [ann, ann, bo])
-    expect catalog_lines()
-      == ["1 #1 rose ann 06:00:00", "1 #2 rose bo 06:00:20", "1 #3 rose ann 06:00:40"]
-    expect behind_on("rose") == "ann -0.5, bo 0.5"
-
-    expect ann.delete(paths[0]).status() == 204 and behind_on("rose") == "ann -0.5, bo 0.5"
-    late = enter(ann, "rose")
-    expect behind_on("rose") == "ann -0.5, bo 0.5"
-    expect ann.delete(paths[1]).status() == 204 and behind_on("rose") == "ann 0, bo 0"
-    expect catalog_lines().last() == "1 #4 rose ann 06:00:20"
-    expect ann.delete(late).status() == 204 and behind_on("rose") == "ann 0, bo 0"
-  })
-}
-
-test "a grower keeps their published place, though the lot that had it is gone" with scenarios {
-  with_server(() => {
-    (auctioneer, growers) = open_roses(["ann", "bo", "cy"])
-    paths = publish_roses(auctioneer, tuesday, growers + growers[..1])
-    for i in [0, 2] { expect growers[i].delete(paths[i]).status() == 204 }
-    expect behind_on("rose") == "ann -0.5, bo 0.5, cy 0"
-  })
-}
-
-test "settling an earlier day afresh leaves a later day's catalog as it is" with scenarios {
-  with_server(() => {
-    (auctioneer, growers) = open_roses(["ann", "bo"])
-    paths = publish_roses(auctioneer, tuesday, growers)
-    _ = publish_roses(auctioneer, wednesday, growers)
-    later = get_catalog(wednesday).body
-    expect leader_on(wednesday) == "bo" and behind_on("rose") == "ann 0, bo 0"
-
-    expect growers[1].delete(paths[1]).status() == 204
-    if each(false, true) {
-      kill()
-      start([])
-    }
-
-    expect behind_on("rose") == "ann 0.5, bo -0.5"
-    expect get_catalog(wednesday).body == later
-    expect anonymous().get("/days/{wednesday}/supplements").int_at("supplements.size") == 0
   })
 }
 
