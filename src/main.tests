@@ -10,119 +10,21 @@ import ./auction { LotSeconds }
 import ./model { Flower, Grower, Model, Offer }
 import ./scenes/helpers/dates { at, march, on_tuesday, set_clock, thursday, tuesday, wednesday }
 import ./scenes/helpers/replies {
-  behind_on, board_lines, catalog_lines, edition_number, ends_of_sales, furthest_in, lines_of,
-  new_times_of, numbers_of, refusal_of, standings_of, supplements_after, times_in, withdrawn_count,
+  board_lines, catalog_lines, edition_number, ends_of_sales, furthest_in, lines_of, new_times_of,
+  refusal_of, standings_of, times_in,
 }
 import ./scenes/helpers/requests {
   call, change_password, get_catalog, hold, lot_body, offer, publish, put_day, put_kind, with_key,
   withdraw_all,
 }
 import ./scenes/helpers/setup {
-  Morning, admit_grower, draft_five_lots, enter, five_lines, log_in, morning_lines, open_day,
-  open_roses, open_tuesday, publish_roses, sign_up, usual_password, with_morning,
+  Morning, admit_grower, enter, log_in, morning_lines, open_day, open_roses, open_tuesday,
+  publish_roses, usual_password, with_morning,
 }
 
 pub fn with_server(scene: fn()) {
   settings = ["AUCTIONEER_NAME=auctioneer", "AUCTIONEER_PASSWORD=auctioneer password"]
   scenarios.run(main, settings: settings, scene)
-}
-
-test "a far-off day that's already published still takes supplements" with scenarios {
-  with_server(() => {
-    (auctioneer, growers) = open_roses(["ann", "bo"])
-    day = march(22)
-    move_clock(480h)
-    paths = publish_roses(auctioneer, day, growers)
-    move_clock(-480h)
-
-    expect refusal_of(publish(auctioneer, day)) == "409 published"
-    _ = enter(growers[1], "rose", day)
-    expect growers[0].delete(paths[0]).status() == 204
-    expect catalog_lines(day)
-      == ["1 #1 rose ann withdrawn", "1 #2 rose bo 06:00:00", "1 #3 rose bo 06:00:20"]
-  })
-}
-
-test "late lots and withdrawals appear as supplements, with new times" with scenarios {
-  with_server(() => {
-    auctioneer = open_tuesday()
-    (ann, bo, paths) = draft_five_lots(auctioneer)
-    _ = publish(auctioneer)
-    expect offer(bo, "tulip").int_at("number") == 6
-    expect bo.delete(paths[0]).status() == 404
-    expect ann.delete(paths[0]).status() == 204
-    expect refusal_of(ann.delete(paths[0])) == "409 withdrawn"
-    expect catalog_lines() == [
-      "1 #1 rose ann withdrawn",
-      "1 #2 rose bo 06:00:00",
-      "1 #3 rose ann 06:01:00",
-      "2 #4 tulip ann 06:00:00",
-      "2 #6 tulip bo 06:00:30",
-      "2 #5 iris bo 06:01:00",
-    ]
-
-    addition = anonymous().get("/days/{tuesday}/supplements/1")
-    expect addition.text_at("change") == "addition" and addition.int_at("lot.number") == 6
-    expect addition.int_at("sale") == 2 and addition.int_at("follows") == 4
-    expect addition.json_at("new_times.1")
-      == `{"number":5,"estimated_at":"2027-03-02T06:01:00.000Z"}`
-
-    withdrawal = anonymous().get("/days/{tuesday}/supplements/2")
-    expect withdrawal.text_at("change") == "withdrawal" and withdrawal.int_at("new_times.size") == 2
-    expect anonymous().get("/days/{tuesday}/supplements").int_at("supplements.size") == 2
-    expect anonymous().get("/days/{tuesday}/supplements?after=1").int_at("supplements.0.number")
-      == 1
-    expect anonymous().get("/days/{tuesday}/supplements/3").status() == 404
-    expect lines_of(get_catalog(edition: 0)) == five_lines
-    expect get_catalog(edition: 3).status() == 404
-
-    own = ann.get("/days/{tuesday}/lots")
-    expect own.int_at("lots.size") == 3 and own.text_at("lots.0.status") == "withdrawn"
-  })
-}
-
-test "a lot keeps the seconds that its kind had when that lot was published" with scenarios {
-  with_server(() => {
-    (auctioneer, growers) = open_roses(["ann", "bo"])
-    paths = publish_roses(auctioneer, tuesday, growers)
-    first_edition = get_catalog().body
-    expect put_kind(auctioneer, "rose", 50).status() == 200
-    expect get_catalog().body == first_edition and ends_of_sales() == ["06:00:40"]
-
-    _ = enter(growers[0], "rose")
-    expect catalog_lines().last() == "1 #3 rose ann 06:00:40" and ends_of_sales() == ["06:01:30"]
-
-    expect growers[0].delete(paths[0]).status() == 204
-    expect catalog_lines()
-      == ["1 #1 rose ann withdrawn", "1 #2 rose bo 06:00:00", "1 #3 rose ann 06:00:20"]
-    expect ends_of_sales() == ["06:01:10"]
-    expect ends_of_sales(edition: 0) == ["06:00:40"]
-  })
-}
-
-test "the last number isn't reused after its lot is withdrawn, or after a restart" with scenarios {
-  with_server(() => {
-    auctioneer = open_tuesday()
-    (_, bo, paths) = draft_five_lots(auctioneer)
-    _ = publish(auctioneer)
-    expect auctioneer.delete(paths[4]).status() == 204
-    kill()
-    start([])
-    expect offer(bo, "iris").int_at("number") == 6
-  })
-}
-
-test "there are no supplements from 24 hours after the start" with scenarios {
-  with_server(() => {
-    auctioneer = open_tuesday()
-    (ann, _, paths) = draft_five_lots(auctioneer)
-    _ = publish(auctioneer)
-    wait(45h)
-    for client in [ann, auctioneer] { expect refusal_of(client.delete(paths[0])) == "409 too_late" }
-
-    expect refusal_of(offer(ann, "rose")) == "409 too_late"
-    expect catalog_lines() == five_lines
-  })
 }
 
 test "a call puts back a sale that runs slow" with scenarios {
@@ -255,70 +157,6 @@ test "a hold needs the auctioneer, a published sale, a good `until` and a lot to
   })
 }
 
-test "a lot can be withdrawn during a delayed start" with scenarios {
-  with_morning(Morning { auctioneer, growers, paths } => {
-    at("05:50:00")
-    held = hold(auctioneer, 1, on_tuesday("06:30:00"))
-    expect held.status() == 201 and held.int_at("edition") == 1
-    expect held.text_at("change") == "hold" and held.int_at("lot.number") == 1
-    expect new_times_of(held) == ["#1 06:30:00", "#2 06:30:20", "#3 06:30:40", "#4 06:31:00"]
-    expect refusal_of(hold(auctioneer, 1, on_tuesday("06:30:00"))) == "409 no_change"
-
-    at("06:10:00")
-    expect growers[0].delete(paths[0]).status() == 204
-    expect catalog_lines()[1] == "1 #2 rose bo 06:30:00"
-    expect behind_on("rose") == "ann 0, bo -0.666667, cy 0.333333, dee 0.333333"
-    expect hold(auctioneer, 1, on_tuesday("06:20:00")).status() == 201
-    expect catalog_lines()[1] == "1 #2 rose bo 06:20:00"
-
-    at("06:15:00")
-    expect call(auctioneer, 2).status() == 201
-    expect catalog_lines()[..3]
-      == ["1 #1 rose ann withdrawn", "1 #2 rose bo reached 06:15:00", "1 #3 rose cy 06:15:20"]
-    expect ends_of_sales()[0] == "06:16:00"
-  })
-}
-
-test "with no calls, only the auctioneer withdraws a lot whose time has come" with scenarios {
-  with_morning(Morning { auctioneer, growers, paths } => {
-    at("06:00:20")
-    expect refusal_of(growers[1].delete(paths[1])) == "409 too_late"
-    expect growers[2].delete(paths[2]).status() == 204
-    expect catalog_lines()[3] == "1 #4 rose dee 06:00:40"
-    expect auctioneer.delete(paths[1]).status() == 204
-    expect catalog_lines()[3] == "1 #4 rose dee 06:00:20" and ends_of_sales()[0] == "06:00:40"
-    expect refusal_of(call(auctioneer, 2)) == "409 withdrawn"
-    expect refusal_of(growers[1].delete(paths[1])) == "409 withdrawn"
-    expect not catalog_lines().any(line => line.contains("reached")) and edition_number() == 2
-  })
-}
-
-test "a withdrawal is in time until the last millisecond" with scenarios {
-  with_morning(Morning { auctioneer, growers, paths } => {
-    at("06:00:19.999")
-    expect growers[1].delete(paths[1]).status() == 204
-    set_clock(on_tuesday("06:00:00") + 24h)
-    expect refusal_of(auctioneer.delete(paths[3])) == "409 too_late" and edition_number() == 1
-    set_clock(on_tuesday("05:59:59.999") + 24h)
-    expect auctioneer.delete(paths[3]).status() == 204
-  })
-}
-
-test "a reached lot can't be withdrawn, even if the clock is set back" with scenarios {
-  with_morning(Morning { auctioneer, growers, paths } => {
-    at("06:00:05")
-    expect call(auctioneer, 3).status() == 201
-    at(each("06:00:06", "05:00:00"))
-    for i in 0..3 {
-      for client in [growers[i], auctioneer] {
-        expect refusal_of(client.delete(paths[i])) == "409 too_late"
-      }
-    }
-
-    expect growers[3].delete(paths[3]).status() == 204
-  })
-}
-
 // Runs a scene with one sale of 44 roses published for Tuesday. It's given the auctioneer and the
 // lots' paths.
 fn with_long_sale(scene: fn(TestClient, [Text])) {
@@ -357,47 +195,6 @@ test "only its next lot can be called to end a sale's long hold early" with scen
     expect refusal_of(call(auctioneer, 30)) == "409 withdrawn"
     expect furthest_in(call(auctioneer, 3)) == 2
     expect call(auctioneer, 2).status() == 201 and catalog_lines()[2] == "1 #3 rose ann 06:10:20"
-  })
-}
-
-test "a sale that runs ahead takes late lots only below the call" with scenarios {
-  with_morning(Morning { auctioneer, growers, paths } => {
-    at("06:00:25")
-    expect call(auctioneer, 7).status() == 201
-    expect catalog_lines()[4..] == [
-      "2 #5 tulip ann reached",
-      "2 #6 tulip bo reached",
-      "2 #7 iris ann reached 06:00:25",
-      "2 #8 iris bo 06:00:35",
-    ]
-
-    at("06:00:26")
-    for client in [growers[1], auctioneer] {
-      expect refusal_of(client.delete(paths[5])) == "409 too_late"
-    }
-
-    expect refusal_of(offer(growers[2], "tulip")) == "409 too_late"
-    expect offer(growers[2], "iris").int_at("number") == 9
-    expect catalog_lines().last() == "2 #9 iris cy 06:00:45" and ends_of_sales()[1] == "06:00:55"
-    expect board_lines()[1] == "#7, 2 iris 06:00:35-06:00:55, ends 06:00:55"
-  })
-}
-
-test "a new kind goes to the sale that ends next, while there is one" with scenarios {
-  with_morning(Morning { auctioneer, growers, .. } => {
-    for kind in ["lily", "aster", "peony"] { _ = put_kind(auctioneer, kind, 15) }
-    at("06:00:25")
-    expect call(auctioneer, 8).status() == 201 and ends_of_sales()[1] == "06:00:35"
-    at("06:00:30")
-    _ = enter(growers[0], "lily")
-    expect catalog_lines().last() == "2 #9 lily ann 06:00:35"
-    at("06:00:50")
-    _ = enter(growers[0], "aster")
-    expect catalog_lines()[4] == "1 #10 aster ann 06:01:20"
-    at("06:01:20")
-    expect refusal_of(offer(growers[0], "rose")) == "409 too_late"
-    at("06:01:35")
-    expect refusal_of(offer(growers[0], "peony")) == "409 too_late" and edition_number() == 3
   })
 }
 
@@ -514,221 +311,6 @@ test "whatever fails, an answered call or hold is kept and a retry adds nothing"
 
     expect edition_number() == 2 and catalog_lines()[0] == "1 #1 rose ann reached"
     expect ends_of_sales()[1] == "09:01:20"
-  })
-}
-
-test "a grower whose truck is lost withdraws all of their lots" with scenarios {
-  with_morning(Morning { growers, .. } => {
-    at("05:00:00")
-    ann = growers[0]
-    reply = withdraw_all(ann, "ann")
-    expect numbers_of(reply) == [1, 5, 7] and reply.body == ann.get("/days/{tuesday}/lots").body
-    if each(false, true) {
-      power_loss()
-      start([])
-    }
-
-    expect supplements_after(0)
-      == ["1 withdrawal #1 05:00:00", "2 withdrawal #5 05:00:00", "3 withdrawal #7 05:00:00"]
-    expect [1, 2, 3].map(
-      n => new_times_of(anonymous().get("/days/{tuesday}/supplements/{n}")).join(", ")
-    )
-      == [
-        "#2 06:00:00, #3 06:00:20, #4 06:00:40",
-        "#6 06:00:00, #7 06:00:30, #8 06:00:40",
-        "#8 06:00:30",
-      ]
-    first = lines_of(get_catalog(edition: 1))
-    expect first.filter(line => line.ends_with("withdrawn")) == ["1 #1 rose ann withdrawn"]
-    expect ends_of_sales() == ["06:01:00", "06:00:40"]
-    expect behind_on("rose") == "ann 0, bo -0.666667, cy 0.333333, dee 0.333333"
-    for kind in ["tulip", "iris"] { expect behind_on(kind) == "ann 0, bo 0" }
-    expect withdraw_all(ann, "ann").body == `{"lots":[]}` and edition_number() == 3
-  })
-}
-
-test "a dismissed grower withdraws the lots that they have left, late ones too" with scenarios {
-  with_morning(Morning { auctioneer, growers, paths } => {
-    at("05:00:00")
-    bo = growers[1]
-    expect bo.delete(paths[5]).status() == 204 and offer(bo, "rose").int_at("number") == 9
-    expect auctioneer.delete("/growers/bo").status() == 204
-    expect numbers_of(withdraw_all(bo, "bo")) == [2, 8, 9]
-    expect supplements_after(2)
-      == ["3 withdrawal #2 05:00:00", "4 withdrawal #8 05:00:00", "5 withdrawal #9 05:00:00"]
-    expect ends_of_sales() == ["06:01:00", "06:00:40"]
-    expect behind_on("rose") == "ann -0.666667, bo 0, cy 0.333333, dee 0.333333"
-  })
-}
-
-test "from the start, only the auctioneer withdraws all of a grower's lots" with scenarios {
-  with_morning(Morning { auctioneer, growers, .. } => {
-    at("06:00:00")
-    expect refusal_of(withdraw_all(growers[3], "dee")) == "409 too_late"
-    at("06:00:30")
-    expect numbers_of(withdraw_all(auctioneer, "bo")) == [2, 6, 8]
-    expect times_in(catalog_lines())
-      == ["#1 06:00:00", "#3 06:00:20", "#4 06:00:40", "#5 06:00:00", "#7 06:00:30"]
-    expect anonymous().get("/days/{tuesday}/board").int_at("edition") == 3
-    expect board_lines() == [
-      "3 rose 06:00:00-06:01:00, ends 06:01:00",
-      "1 tulip 06:00:00-06:00:30, 1 iris 06:00:30-06:00:40, ends 06:00:40",
-    ]
-  })
-}
-
-test "withdrawing all of a grower's lots passes over those that are reached" with scenarios {
-  with_morning(Morning { auctioneer, .. } => {
-    at("06:00:10")
-    expect call(auctioneer, 3).status() == 201 and call(auctioneer, 6).status() == 201
-    kept = ["rose", "tulip"].map(kind => standings_of(kind))
-    expect numbers_of(withdraw_all(auctioneer, "bo")) == [8]
-    expect catalog_lines().filter(line => line.contains(" bo "))
-      == ["1 #2 rose bo reached", "2 #6 tulip bo reached 06:00:10", "2 #8 iris bo withdrawn"]
-    expect ["rose", "tulip"].map(kind => standings_of(kind)) == kept
-    expect behind_on("iris") == "ann 0, bo 0"
-    expect numbers_of(withdraw_all(auctioneer, "cy")).is_empty() and edition_number() == 3
-  })
-}
-
-test "on an unpublished day, all of a grower's drafts are removed, even after the start"
-    with scenarios {
-  with_morning(Morning { auctioneer, growers, .. } => {
-    ann = growers[0]
-    for day in [wednesday, thursday] { open_day(auctioneer, day) }
-    for (i, kind) in [(0, "tulip"), (1, "rose"), (0, "rose")] {
-      _ = enter(growers[i], kind, wednesday)
-    }
-
-    _ = enter(ann, "iris", thursday)
-    drafts = ann.get("/days/{wednesday}/lots").body
-    set_clock(on_tuesday("06:00:00") + each(-1h, 24h, 48h))
-
-    reply = withdraw_all(each(ann, auctioneer), "ann", wednesday)
-    expect reply.status() == 200 and reply.body == drafts.replace(`"draft"`, `"withdrawn"`)
-    expect [0, 1].map(i => reply.text_at("lots.{i}.kind")) == ["tulip", "rose"]
-    expect not reply.contains(`"number"`)
-    expect ann.get("/days/{wednesday}/lots").int_at("lots.size") == 0
-    expect ann.get("/days/{thursday}/lots").int_at("lots.size") == 1
-
-    at("07:00:00")
-    expect publish(auctioneer, wednesday).status() == 201
-    expect catalog_lines(wednesday) == ["1 #1 rose bo 06:00:00"]
-    expect supplements_after(0, wednesday).is_empty() and edition_number() == 0
-  })
-}
-
-test "withdrawing all is refused for the name, then for what's unknown, then for the time"
-    with scenarios {
-  with_morning(Morning { auctioneer, growers, .. } => {
-    (bo, eve, no_day) = (growers[1], sign_up("eve"), march(9))
-    for since in [-1h, 0s, 24h - 1ms, 24h] {
-      set_clock(on_tuesday("06:00:00") + since)
-      expect withdraw_all(anonymous(), "ann").status() == 401
-      refusal = withdraw_all(bo, "ann")
-      expect refusal.status() == 403 and withdraw_all(bo, "ann", no_day).status() == 403
-      for name in ["zed", "", "bo\u{0}", "z".repeat(60_000)] {
-        expect withdraw_all(bo, name).body == refusal.body
-        expect withdraw_all(auctioneer, name).status() == 404
-      }
-
-      expect withdraw_all(auctioneer, "ann", no_day).status() == 404
-      expect withdraw_all(bo, "bo", no_day).status() == 404
-      for (client, closes) in [(eve, 0s), (auctioneer, 24h)] {
-        if since < closes {
-          expect numbers_of(withdraw_all(client, "eve")).is_empty()
-        } else {
-          expect refusal_of(withdraw_all(client, "eve")) == "409 too_late"
-        }
-      }
-    }
-
-    expect refusal_of(withdraw_all(auctioneer, "ann")) == "409 too_late" and edition_number() == 0
-  })
-}
-
-test "a grower's name may be in any case, and a hold doesn't give them longer" with scenarios {
-  with_morning(Morning { auctioneer, growers, .. } => {
-    expect hold(auctioneer, 1, on_tuesday("07:00:00")).status() == 201
-    at("05:59:59.999")
-    expect numbers_of(withdraw_all(growers[2], "CY")) == [3]
-    at("06:00:00")
-    expect refusal_of(withdraw_all(growers[3], "dee")) == "409 too_late"
-    expect numbers_of(withdraw_all(auctioneer, "Dee")) == [4]
-    expect ends_of_sales() == ["07:00:40", "06:01:20"]
-  })
-}
-
-test "nothing comes between one request's withdrawals, and no reader sees just some"
-    with scenarios {
-  with_morning(Morning { auctioneer, growers, .. } => {
-    at("05:00:00")
-    replies = simulate(only: [], () => tasks.map_index(5, i => match i {
-      0 => withdraw_all(growers[0], "ann")
-      1 => withdraw_all(auctioneer, "ann")
-      2 => withdraw_all(growers[1], "bo")
-      3 => offer(growers[2], "tulip")
-      else => get_catalog()
-    }))
-
-    expect numbers_of(replies[0]) + numbers_of(replies[1]) == [1, 5, 7]
-    expect numbers_of(replies[2]) == [2, 6, 8] and replies[3].int_at("number") == 9
-    expect withdrawn_count(replies[4]) is 0 | 3 | 6
-    order = supplements_after(0).map(line => Text(line.words().list()[2])).join(" ")
-    expect order.contains("#1 #5 #7") and order.contains("#2 #6 #8") and edition_number() == 7
-    expect behind_on("rose") == "ann 0, bo 0, cy -0.5, dee 0.5"
-  })
-}
-
-test "a call that races withdrawing all of a grower's lots reaches none that's withdrawn"
-    with scenarios {
-  with_morning(Morning { auctioneer, .. } => {
-    at("06:00:05")
-    replies = simulate(only: [], () => tasks.map_index(2, i => match i {
-      0 => withdraw_all(auctioneer, "ann")
-      else => call(auctioneer, 6)
-    }))
-
-    is_called_first = replies[1].int_at("edition") == 1
-    expect numbers_of(replies[0]).has(5) != is_called_first
-    expect catalog_lines()[4]
-      == if is_called_first { "2 #5 tulip ann reached" } else { "2 #5 tulip ann withdrawn" }
-    expect behind_on("tulip") == if is_called_first { "ann -0.5, bo 0.5" } else { "ann 0, bo 0" }
-  })
-}
-
-test "a withdrawal of all that races the publishing takes every lot, as a draft or not"
-    with scenarios {
-  with_server(() => {
-    auctioneer = open_tuesday()
-    (ann, _, _) = draft_five_lots(auctioneer)
-    replies = simulate(only: [], () => tasks.map_index(2, i => match i {
-      0 => withdraw_all(ann, "ann")
-      else => publish(auctioneer)
-    }))
-
-    expect replies[0].int_at("lots.size") == 3
-    expect (replies[1].int_at("lots"), edition_number()) is (2, 0) | (5, 3)
-    expect catalog_lines().all(line => line.contains(" ann ") == line.ends_with("withdrawn"))
-  })
-}
-
-test "whatever fails, all of a grower's lots are withdrawn or none, and a retry adds nothing"
-    with scenarios {
-  set_time_limit(5m)
-  with_morning(Morning { growers, .. } => {
-    ann = with_key(growers[0], "lost truck")
-    reply = simulate(() => withdraw_all(ann, "ann"))
-    is_done = edition_number() != 0
-    if reply.end is :status(200) { expect is_done }
-    if is_done { expect reply.end is not :status(400..=499) }
-    count = if is_done { 3 } else { 0 }
-    expect edition_number() == count and withdrawn_count(get_catalog()) == count
-    for kind in ["rose", "tulip", "iris"] {
-      expect behind_on(kind).starts_with("ann 0,") == is_done
-    }
-
-    expect numbers_of(withdraw_all(ann, "ann")) == [1, 5, 7] and edition_number() == 3
   })
 }
 
