@@ -1,5 +1,5 @@
-// A slow, plain auction, written from NOTES.md, which main.tests compares with the server. It
-// shares no code with the server.
+// A slow, plain auction, written from NOTES.md, which scenes/against_model.tests compares with the
+// server. It shares no code with the server.
 import time { Date }
 
 pub type Grower = ann | bo | cy | dee | eli
@@ -215,7 +215,7 @@ pub fn Model.ends(self, day: Date) -> List<Text> {
   [0, 1].map(sale => time_of_day(@end(day, sale)))
 }
 
-// Each line is as `lines_of` in main.tests writes it.
+// Each line is as `lines_of` in scenes/helpers/replies.tests writes it.
 pub fn Model.lines(self, day: Date) -> List<Text> {
   var lines = List<Text>()
   for i, sale in @catalogs.get(day) else [] {
@@ -238,7 +238,7 @@ pub fn Model.lines(self, day: Date) -> List<Text> {
   lines
 }
 
-// Each sale is as `board_lines` in main.tests writes it.
+// Each sale is as `board_lines` in scenes/helpers/replies.tests writes it.
 pub fn Model.board(self, day: Date) -> List<Text> {
   [0, 1].map(i => {
     sale = @sale(day, i)
