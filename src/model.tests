@@ -28,6 +28,7 @@ pub data Model {
   seconds_per_lot: [Int; 3] = [60, 30, 20],  // by flower
   offers: List<Offer> = [],
   catalogs: Map<Date, List<List<Int>>> = Map(),
+  editions: Map<Date, Int> = Map(),
   last_led: Map<(Flower, Grower), Date?> = Map(),
   now: Int = -3600,
   runs_from: [Int; 2] = [0, 0],  // by sale
@@ -71,6 +72,10 @@ fn Model.run_group(edit self, day: Date, flower: Flower) -> List<Int> {
   ordered
 }
 
+pub fn Model.retime(edit self, flower: Flower, seconds: Int) {
+  @seconds_per_lot[Int(flower)] = seconds
+}
+
 // The rules allow many layouts, so the model is told each sale's groups.
 pub fn Model.publish(edit self, day: Date, layout: [List<Flower>]) {
   groups = Flower.all.map(flower => @run_group(day, flower))
@@ -110,7 +115,14 @@ fn Model.find(self, at: Int) -> (Int, Int) {
 
 fn Model.is_over(self) -> Bool { @now >= 86_400 }
 
-// Each of a member's requests returns the code that it's refused with, or "" if it isn't.
+pub fn Model.edition(self, day: Date) -> Int { @editions.get(day) else 0 }
+
+// Counts a supplement, if the day is published.
+fn Model.issue(edit self, day: Date) {
+  if @catalogs.has(day) { @editions.get_or_insert(day, 0) += 1 }
+}
+
+// Each of a member's requests returns its refusal, as in "409 too_late", or "" if it's accepted.
 pub fn Model.enter(edit self, take offer: Offer) -> Text {
   if @catalogs.get(offer.day) is some(published) {
     var sales = copy published
@@ -120,30 +132,45 @@ pub fn Model.enter(edit self, take offer: Offer) -> Text {
     running = [0, 1].filter(sale => @end(offer.day, sale) > @now)
     i = sales.find_where(sale => sale.any(at => @offers[at].flower == offer.flower))
       else running.sorted_by(sale => @end(offer.day, sale)).first().map(sale => sale)
-      else return "too_late"
+      else return "409 too_late"
     last = sales[i].find_last_where(at => @offers[at].flower == offer.flower)
     place = last.map(at => at + 1) else sales[i].size
     if @is_over()
         or sales[i][place..].any(at => @offers[at].is_reached)
         or @time_at(offer.day, i, place) <= @now {
-      return "too_late"
+      return "409 too_late"
     }
 
     sales[i].insert(place, @offers.size)
     @catalogs[offer.day] = sales
   }
 
+  @issue(offer.day)
   @offers.push(offer)
   ""
 }
 
-// This is for a listed lot.
+pub fn Model.edit_draft(edit self, at: Int, flower: Flower) -> Text {
+  if @catalogs.has(@offers[at].day) { return "409 published" }
+  if @offers[at].is_withdrawn { return "404 not_found" }
+  @offers[at].flower = flower
+  ""
+}
+
 pub fn Model.withdraw(edit self, at: Int, by_auctioneer: Bool) -> Text {
-  (sale, place) = @find(at)
-  if @is_over() or @offers[at].is_reached { return "too_late" }
-  if @offers[at].is_withdrawn { return "withdrawn" }
-  if not by_auctioneer and @time_at(@offers[at].day, sale, place) <= @now { return "too_late" }
+  if @offers[at].number is none {
+    if @offers[at].is_withdrawn { return "404 not_found" }
+  } else {
+    (sale, place) = @find(at)
+    if @is_over() or @offers[at].is_reached { return "409 too_late" }
+    if @offers[at].is_withdrawn { return "409 withdrawn" }
+    if not by_auctioneer and @time_at(@offers[at].day, sale, place) <= @now {
+      return "409 too_late"
+    }
+  }
+
   @offers[at].is_withdrawn = true
+  @issue(@offers[at].day)
   ""
 }
 
@@ -159,7 +186,11 @@ pub fn Model.withdraw_all(
     .filled_by(@offers.size, at => Int(at))
     .filter(at => @offers[at].day == day and @offers[at].grower == grower and @is_to_come(at))
     .sorted_by(at => @offers[at].number else at)
-  for at in own { @offers[at].is_withdrawn = true }
+  for at in own {
+    @offers[at].is_withdrawn = true
+    @issue(day)
+  }
+
   own.map(at => @offers[at])
 }
 
@@ -182,28 +213,33 @@ pub fn Model.furthest_call(self, at: Int) -> Int? {
 }
 
 pub fn Model.call(edit self, at: Int) -> Text {
-  if @now < 0 { return "too_early" }
-  if @is_over() or @offers[at].is_reached { return "too_late" }
-  if @offers[at].is_withdrawn { return "withdrawn" }
+  if @now < 0 { return "409 too_early" }
+  if @is_over() or @offers[at].is_reached { return "409 too_late" }
+  if @offers[at].is_withdrawn { return "409 withdrawn" }
   (sale, place) = @find(at)
-  if @passes_far_lot(sale, place) { return "too_far" }
+  if @passes_far_lot(sale, place) { return "409 too_far" }
   for above in @sale(@today, sale)[..place + 1] {
     @offers[above].is_reached = not @offers[above].is_withdrawn
     @offers[above].called_at = if above == at { @now } else { none }
   }
 
   @runs_from[sale] = @now + @offers[at].seconds
+  @issue(@today)
   ""
 }
 
 pub fn Model.hold(edit self, sale: Int, until: Int) -> Text {
-  if @is_over() { return "too_late" }
-  if until <= @now or until < 0 or until >= 86_400 { return "bad_until" }
+  if @is_over() { return "409 too_late" }
+  if until <= @now or until < 0 or until >= 86_400 { return "400 bad_until" }
   (lines, from) = (@lines(@today), @runs_from[sale])
   @runs_from[sale] = until
-  if @lines(@today) != lines { return "" }
-  @runs_from[sale] = from
-  "no_change"
+  if @lines(@today) == lines {
+    @runs_from[sale] = from
+    return "409 no_change"
+  }
+
+  @issue(@today)
+  ""
 }
 
 // The sales begin at 06:00.
