@@ -7,6 +7,18 @@ import ./helpers/replies { behind_on, is_signed_in, refusal_of }
 import ./helpers/requests { change_password, join, lot_body, publish, try_password, with_key }
 import ./helpers/setup { enter, log_in, open_day, open_roses, open_tuesday, publish_roses, sign_up }
 
+test "logging out ends just the token that it's sent with" with scenarios {
+  with_server(() => {
+    (first, second) = (sign_up("ann"), log_in("ann"))
+    expect first.post("/logout", "").status() == 204
+    expect not is_signed_in(first) and is_signed_in(second)
+
+    kill()
+    start([])
+    expect not is_signed_in(first) and is_signed_in(second)
+  })
+}
+
 test "a new password ends the old one and every earlier token, and nothing else" with scenarios {
   with_server(() => {
     (auctioneer, growers) = open_roses(["ann", "bo"])

@@ -10,7 +10,8 @@ import ./helpers/replies {
 }
 import ./helpers/requests { call, get_catalog, hold, offer, publish, put_kind, with_key }
 import ./helpers/setup {
-  Morning, enter, morning_lines, open_day, open_roses, publish_roses, with_morning,
+  Morning, admit_grower, enter, log_in, morning_lines, open_day, open_roses, publish_roses,
+  with_morning,
 }
 
 test "a call puts back a sale that runs slow" with scenarios {
@@ -118,6 +119,50 @@ test "only its next lot can be called to end a sale's long hold early" with scen
     expect refusal_of(call(auctioneer, 30)) == "409 withdrawn"
     expect furthest_in(call(auctioneer, 3)) == 2
     expect call(auctioneer, 2).status() == 201 and catalog_lines()[2] == "1 #3 rose ann 06:10:20"
+  })
+}
+
+// Runs a scene at the start of one sale, whose late lot 5 runs before lots 3 and 4. It's given the
+// auctioneer.
+fn with_late_rose(scene: fn(TestClient)) {
+  with_server(() => {
+    auctioneer = log_in("auctioneer")
+    ann = admit_grower(auctioneer, "ann")
+    for (kind, seconds) in [("rose", 200), ("iris", 10)] { _ = put_kind(auctioneer, kind, seconds) }
+    open_day(auctioneer, tuesday, sales: 1)
+    for kind in ["rose", "rose", "iris", "iris"] { _ = enter(ann, kind) }
+    expect publish(auctioneer).status() == 201
+    _ = enter(ann, "rose")
+    expect catalog_lines() == [
+      "1 #1 rose ann 06:00:00",
+      "1 #2 rose ann 06:03:20",
+      "1 #5 rose ann 06:06:40",
+      "1 #3 iris ann 06:10:00",
+      "1 #4 iris ann 06:10:10",
+    ]
+
+    at("06:00:00")
+    scene(auctioneer)
+  })
+}
+
+test "the furthest lot can have a higher number than the one that's refused" with scenarios {
+  with_late_rose(auctioneer => {
+    expect furthest_in(call(auctioneer, 3)) == 5
+    for number in [5, 3] { expect call(auctioneer, number).status() == 201 }
+    expect catalog_lines().filter(line => not line.contains("reached"))
+      == ["1 #4 iris ann 06:00:10"]
+    expect refusal_of(call(auctioneer, 5)) == "409 too_late"
+  })
+}
+
+test "a hold names the first lot to run, and not the lowest number" with scenarios {
+  with_late_rose(auctioneer => {
+    expect call(auctioneer, 2).status() == 201
+    held = hold(auctioneer, 1, on_tuesday("06:10:00"))
+    expect held.status() == 201 and held.int_at("edition") == 3
+    expect held.int_at("lot.number") == 5 and held.int_at("follows") == 2
+    expect new_times_of(held) == ["#5 06:10:00", "#3 06:13:20", "#4 06:13:30"]
   })
 }
 

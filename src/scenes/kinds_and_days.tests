@@ -1,11 +1,12 @@
 // Setting up the kinds of flower and the days.
+import json
 import time { Date }
-import server/scenarios { anonymous, kill, start }
+import server/scenarios { Reply, anonymous, kill, start }
 import ../main { with_server }
 import ./helpers/dates { march, set_clock, tuesday, wednesday }
 import ./helpers/replies { refusal_of }
 import ./helpers/requests { put_day, put_kind }
-import ./helpers/setup { log_in, sign_up }
+import ./helpers/setup { log_in, open_day, sign_up }
 
 test "the auctioneer keeps the list of kinds, which anyone can read" with scenarios {
   with_server(() => {
@@ -56,5 +57,23 @@ test "a start can be from 14 hours before its date in UTC until that date ends" 
     }
 
     expect anonymous().get("/days/{day}").text_at("starts_at") == "2027-01-11T23:59:59.000Z"
+  })
+}
+
+fn dates_in(page: Reply) -> List<Date> {
+  json.parse(page.body).at("days").items().map(day => day.at("date").decode<Date>())
+}
+
+test "the days are listed 50 at a time, latest first" with scenarios {
+  with_server(() => {
+    auctioneer = log_in("auctioneer")
+    last = Date { year: 2027, month: 4, day: 21 }
+    for day in tuesday.through(last) { open_day(auctioneer, day) }
+
+    first_page = anonymous().get("/days")
+    expect dates_in(first_page) == wednesday.through(last).reversed()
+    expect first_page.int_at("days.size") == 50
+    rest = anonymous().get("/days?from={first_page.text_at("next").percent_encode()}")
+    expect dates_in(rest) == [tuesday] and not rest.contains(`"next"`)
   })
 }

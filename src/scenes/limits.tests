@@ -3,8 +3,11 @@ import json
 import server/scenarios
 import ../main { with_server }
 import ./helpers/dates { tuesday, wednesday }
-import ./helpers/replies { refusal_of }
-import ./helpers/setup { enter, open_day, open_roses, publish_roses }
+import ./helpers/replies { numbers_of, refusal_of }
+import ./helpers/requests { offer, withdraw_all }
+import ./helpers/setup {
+  admit_grower, enter, log_in, open_day, open_roses, open_tuesday, publish_roses,
+}
 
 // Sends this text as a kind's name, and as the description of a new draft, an edited draft and a
 // late lot. Each has to keep it exactly, or else be refused as an empty text is and change nothing.
@@ -51,4 +54,46 @@ test "text that's all white space, or has a control character, is refused" with 
 
 test "other text is kept exactly as it was sent" with scenarios {
   expect_text(each(" Red ", "Rosé 🌹", "Rose\u{301}\u{a0}~", "👩\u{200d}🌾"), is_accepted: true)
+}
+
+test "a kind takes at most 600 seconds, and its name 80 characters" with scenarios {
+  with_server(() => {
+    auctioneer = log_in("auctioneer")
+    for (seconds, length, status) in [(600, 80, 200), (601, 80, 400), (600, 81, 400)] {
+      kind = json.object().put("name", "🌹".repeat(length)).put("seconds_per_lot", seconds).finish()
+      expect auctioneer.put("/kinds/rose", kind).status() == status
+    }
+  })
+}
+
+test "a lot has at most a million stems, and its description 200 characters" with scenarios {
+  with_server(() => {
+    ann = admit_grower(open_tuesday(), "ann")
+    for (stems, length, status) in [
+      (1_000_000, 200, 201),
+      (1_000_001, 200, 400),
+      (1_000_000, 201, 400),
+    ] {
+      lot = json.object()
+        .put("kind", "rose")
+        .put("description", "🌹".repeat(length))
+        .put("stems", stems)
+        .finish()
+      expect ann.post("/days/{tuesday}/lots", lot).status() == status
+    }
+  })
+}
+
+test "withdrawn lots count toward a grower's 500" with scenarios {
+  set_time_limit(2m)
+  with_server(() => {
+    (auctioneer, growers) = open_roses(["ann", "bo"])
+    (ann, bo) = (growers[0], growers[1])
+    _ = publish_roses(auctioneer, tuesday, List.filled(500, ann))
+    expect numbers_of(withdraw_all(ann, "ann")).size == 500
+    expect refusal_of(offer(ann, "rose")) == "409 too_many_lots"
+
+    late = offer(bo, "rose")
+    expect late.status() == 201 and late.int_at("number") == 501
+  })
 }

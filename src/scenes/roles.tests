@@ -92,6 +92,19 @@ test "the auctioneer whom the settings name dismisses a thief for good" with sce
   })
 }
 
+test "a dismissed auctioneer can become a grower, on the token that they had" with scenarios {
+  with_server(() => {
+    first = open_tuesday()
+    restart_naming("second")
+    second = log_in("second")
+    expect second.delete("/growers/auctioneer").status() == 204
+    expect refusal_of(offer(first, "rose")) == "403 not_a_grower"
+
+    expect second.put("/growers/auctioneer", "").status() == 204
+    expect offer(first, "rose").status() == 201 and publish(first).status() == 403
+  })
+}
+
 test "naming a grower in the settings lets nobody dismiss an auctioneer" with scenarios {
   with_server(() => {
     (first, growers) = open_roses(["ann"])
