@@ -33,7 +33,7 @@ pub fn Day.is_published(self) -> Bool { @published_at is not none }
 
 pub fn Day.has_begun(self, now: Moment) -> Bool { now >= @starts_at }
 
-pub fn Day.check_open(self, now: Moment) {
+pub fn Day.check_not_begun(self, now: Moment) {
   if @has_begun(now) {
     fail error.conflict("That day's sales have begun.", code: "sales_begun")
   }

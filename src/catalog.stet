@@ -88,7 +88,7 @@ pub fn compile(
   kinds: Map<Text, Kind>,
   sale_count: SaleCount,
   standings: Standings,
-  demand: Interest,
+  interest: Interest,
 ) -> List<Entry> {
   claim is_permutation(result.map(entry => entry.lot), lots)
   claim is_first_edition(result, sale_count)
@@ -97,7 +97,7 @@ pub fn compile(
   claim kinds_are_grouped(result)
   claim every entry in result { kinds.get(entry.lot.kind)?.seconds_per_lot == entry.seconds }
 
-  Plan { sale_of, group_of } = plan(lots, kinds, sale_count, demand)
+  Plan { sale_of, group_of } = plan(lots, kinds, sale_count, interest)
   ordered = rotation.order(lots, standings, group_of)
   var entries = List<Entry>()
   for i, lot in ordered {
@@ -134,10 +134,10 @@ pub spec fn kinds_are_grouped(entries: [Entry]) -> Bool {
 // A grower counts in a group while one of their first-edition lots in it isn't withdrawn. Their
 // withdrawn lots stay in this list, so that they keep the place in which they were published.
 pub spec fn lots_that_count(groups: [Entry]) -> [Lot] {
-  groups.map(entry => entry.lot).filter(lot => is_selling(groups, (lot.kind, lot.grower_id)))
+  groups.map(entry => entry.lot).filter(lot => still_counts(groups, (lot.kind, lot.grower_id)))
 }
 
-spec fn is_selling(groups: [Entry], key: (Text, Text)) -> Bool {
+spec fn still_counts(groups: [Entry], key: (Text, Text)) -> Bool {
   groups.any(entry => (entry.lot.kind, entry.lot.grower_id) == key and entry.withdrawn_in is none)
 }
 
@@ -145,16 +145,16 @@ spec fn is_selling(groups: [Entry], key: (Text, Text)) -> Bool {
 pub fn counted_lots(groups: [Entry]) -> List<Lot> {
   claim result == lots_that_count(groups)
 
-  selling = groups.filter(entry => entry.withdrawn_in is none)
-  sellers = Set.of(selling.map(entry => (entry.lot.kind, entry.lot.grower_id)))
-  prove every key: (Text, Text) { sellers.has(key) == is_selling(groups, key) }
-  groups.map(entry => entry.lot).filter(lot => sellers.has((lot.kind, lot.grower_id)))
+  unwithdrawn = groups.filter(entry => entry.withdrawn_in is none)
+  counting = Set.of(unwithdrawn.map(entry => (entry.lot.kind, entry.lot.grower_id)))
+  prove every key: (Text, Text) { counting.has(key) == still_counts(groups, key) }
+  groups.map(entry => entry.lot).filter(lot => counting.has((lot.kind, lot.grower_id)))
 }
 
 // Each kind's sale, counting from 1, and its group's rank among all of the day's.
 data Plan { sale_of: Map<Text, Int> = Map(), group_of: Map<Text, Int> = Map() }
 
-fn plan(lots: [Lot], kinds: Map<Text, Kind>, sale_count: SaleCount, demand: Interest) -> Plan {
+fn plan(lots: [Lot], kinds: Map<Text, Kind>, sale_count: SaleCount, interest: Interest) -> Plan {
   claim every _, sale in result.sale_of { 1 <= sale <= sale_count }
 
   var seconds = Map<Text, Int>()
@@ -163,7 +163,7 @@ fn plan(lots: [Lot], kinds: Map<Text, Kind>, sale_count: SaleCount, demand: Inte
   }
 
   offered = seconds.keys()
-  shared_buyers = offered.map(a => offered.map(b => demand.shared_buyers(a, b)))
+  shared_buyers = offered.map(a => offered.map(b => interest.shared_buyers(a, b)))
   var planned = Plan {}
   for sale, groups in sales.arrange(seconds.values(), shared_buyers, sale_count) {
     for group in groups {

@@ -1,4 +1,4 @@
-// The routes with which a buyer says which kinds of flower they follow.
+// The routes with which a member says which kinds of flower they follow.
 import json { Json }
 import server/http { Request, Response, SignedIn }
 import server/verbs { Verbs }

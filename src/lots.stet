@@ -116,7 +116,7 @@ fn edit_draft(
     lot = checked_lot(state, tx, id, body)
     day = error.found(state.days.get(date))
     day.check_unpublished()
-    day.check_open(tx.now)
+    day.check_not_begun(tx.now)
     access.check_visible(tx, error.found(state.drafts.get((date, id))))
     state.drafts.put((date, id), lot)
     http.json_of(200, draft_reply(lot))

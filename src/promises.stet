@@ -179,7 +179,7 @@ spec fn State.has_just_drafts(self, date: Date, lots: [Lot]) -> Bool {
 spec fn keeps_rotation(before: State, after: State) -> Bool {
   if every date: Date { before.has_published(date) == after.has_published(date) } {
     moves_no_standing(before, after) or any date: Date {
-      any kinds: Set<Text> { withdraws_in_turn(before, after, date, kinds) }
+      any kinds: Set<Text> { settles_afresh(before, after, date, kinds) }
     }
   } else {
     any date: Date { publishes_in_turn(before, after, date) }
@@ -350,7 +350,7 @@ spec fn issues_withdrawals(before: State, after: State, date: Date, now: Moment)
 
 // No entry changes but that day's late ones and those of these kinds, and what their groups add to
 // the standings replaces what they added before.
-spec fn withdraws_in_turn(before: State, after: State, date: Date, kinds: Set<Text>) -> Bool {
+spec fn settles_afresh(before: State, after: State, date: Date, kinds: Set<Text>) -> Bool {
   every key: (Date, Int) {
     identical(after.entries.row(key), before.entries.row(key))
       or (key.0 == date

@@ -26,10 +26,10 @@ data Published is Json { date: Date, published_at: Moment, lots: Int }
 fn publish(caller: Staff<Text>, request: Request, date: Date) -> Response {
   // This reads every buyer, so it's kept out of the change. It only guides the layout, and no rule
   // needs it to be up to date.
-  demand = database.read(request, state => state.demand())
+  interest = database.read(request, state => state.interest())
   database.write(request, caller, (state, tx) => {
     access.check_auctioneer(tx)
-    state.publish(date, demand, tx.now)
+    state.publish(date, interest, tx.now)
     lots = state.entries.count_under(date)
     http.json_of(201, Published { date, published_at: tx.now, lots })
   })
@@ -100,7 +100,7 @@ fn preview(_: Staff<Text>, request: Request, date: Date) -> Response {
   database.read(request, state => {
     day = error.found(state.days.get(date))
     day.check_unpublished()
-    entries = state.compile(date, day, state.demand())
+    entries = state.compile(date, day, state.interest())
     http.json_of(200, catalog_reply(date, day, entries, state.edition(date, day, 0)))
   })
 }

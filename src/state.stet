@@ -129,7 +129,7 @@ fn State.standings_for(self, lots: [Lot]) -> Standings {
   found
 }
 
-pub fn State.demand(self) -> Interest {
+pub fn State.interest(self) -> Interest {
   var counted = Interest()
   for row in @follows.all() { counted.add_buyer(row.value()) }
   counted
@@ -156,7 +156,7 @@ pub fn State.drafts_on(self, date: Date) -> List<Lot> {
 }
 
 // Returns the catalog that the day's drafts would make now.
-pub fn State.compile(self, date: Date, day: Day, demand: Interest) -> List<Entry> {
+pub fn State.compile(self, date: Date, day: Day, interest: Interest) -> List<Entry> {
   claim if @drafts_are_filed() { @has_just_drafts(date, result.map(entry => entry.lot)) }
   claim catalog.is_first_edition(result, day.sale_count)
   claim catalog.kinds_are_grouped(result)
@@ -164,11 +164,11 @@ pub fn State.compile(self, date: Date, day: Day, demand: Interest) -> List<Entry
   claim every entry in result { @kinds.row(entry.lot.kind)?.seconds_per_lot == entry.seconds }
 
   lots = @drafts_on(date)
-  catalog.compile(lots, @kinds.all().to_map(), day.sale_count, @standings_for(lots), demand)
+  catalog.compile(lots, @kinds.all().to_map(), day.sale_count, @standings_for(lots), interest)
 }
 
 // Turns the day's drafts into its catalog, and counts that catalog's early places.
-pub fn State.publish(edit self, date: Date, demand: Interest, now: Moment) {
+pub fn State.publish(edit self, date: Date, interest: Interest, now: Moment) {
   claim if succeeds and (old self).is_sound() { @drafts_are_filed() }
   claim if succeeds and (old self).is_sound() { @entries_are_filed() }
   claim if succeeds and (old self).is_sound() { @lists_no_lot_twice() }
@@ -182,10 +182,10 @@ pub fn State.publish(edit self, date: Date, demand: Interest, now: Moment) {
 
   day = error.found(@days.get(date))
   day.check_unpublished()
-  day.check_open(now)
+  day.check_not_begun(now)
   day.check_near(now)
 
-  entries = @compile(date, day, demand)
+  entries = @compile(date, day, interest)
   for entry in entries { @drafts.remove((date, entry.lot.id)) }
   add_entries(edit @entries, date, entries)
 
@@ -236,7 +236,7 @@ pub fn State.accept(edit self, date: Date, lot: Lot, now: Moment) -> Entry? {
   }
 
   day = error.found(@days.get(date))
-  if day.is_published() { day.check_not_over(now) } else { day.check_open(now) }
+  if day.is_published() { day.check_not_over(now) } else { day.check_not_begun(now) }
   @check_room(date, lot.grower_id)
   if day.is_published() { return @add_late(date, day, lot, now) }
   @drafts.insert((date, lot.id), lot)
@@ -389,7 +389,7 @@ pub fn State.may_be_sold(self, date: Date, entry: Entry, now: Moment) -> Bool {
 pub fn State.withdraw(edit self, date: Date, lot_number: Int, now: Moment) {
   claim if succeeds and (old self).is_sound() {
     moves_no_standing(old self, self)
-      or any kinds: Set<Text> { withdraws_in_turn(old self, self, date, kinds) }
+      or any kinds: Set<Text> { settles_afresh(old self, self, date, kinds) }
   }
 
   claim every key: (Date, Int) {
@@ -405,7 +405,7 @@ pub fn State.withdraw(edit self, date: Date, lot_number: Int, now: Moment) {
   earlier = group.map(other => if other.number == lot_number { entry } else { other })
   resettle(edit @standings, catalog.counted_lots(earlier), catalog.counted_lots(group))
 
-  // `withdraws_in_turn` asks for the group as it was. `first_groups` has claimed the one as it is.
+  // `settles_afresh` asks for the group as it was. `first_groups` has claimed the one as it is.
   prove if (old self).is_sound() { (old self).are_first_groups(date, kinds, earlier) }
 }
 
@@ -425,7 +425,7 @@ pub fn State.withdraw_all(edit self, date: Date, grower_id: Str, now: Moment) ->
 
   claim if succeeds and (old self).is_sound() {
     moves_no_standing(old self, self)
-      or any kinds: Set<Text> { withdraws_in_turn(old self, self, date, kinds) }
+      or any kinds: Set<Text> { settles_afresh(old self, self, date, kinds) }
   }
 
   // The proofs of `State.rules` know this function only by its claims, and also need these.
@@ -457,8 +457,8 @@ pub fn State.withdraw_all(edit self, date: Date, grower_id: Str, now: Moment) ->
     earlier.is_empty() and groups.is_empty()
   }
 
-  // This names the kinds that `withdraws_in_turn` asks for.
-  prove if (old self).is_sound() { withdraws_in_turn(old self, self, date, kinds) }
+  // This names the kinds that `settles_afresh` asks for.
+  prove if (old self).is_sound() { settles_afresh(old self, self, date, kinds) }
   withdrawn
 }
 
@@ -580,7 +580,7 @@ fn add_owed(edit stored: StandingTable, owed: Map<(Text, Text), Places>, sign: I
 }
 
 // This is for the rules, so it doesn't share `Day.has_begun` with the routes.
-fn State.is_open(self, date: Date, now: Moment) -> Bool {
+fn State.is_before_start(self, date: Date, now: Moment) -> Bool {
   @days.get(date) is some(day) and now < day.starts_at
 }
 
@@ -633,7 +633,8 @@ pub State is saved_state.Stored {
     )
 
     follows_are_own = follows.all_changes(before.follows, (member, _, _) => member == tx.user_id)
-    kept_follows_are_own = tx.keeps_rule("only a buyer changes what they follow", follows_are_own)
+    kept_follows_are_own =
+      tx.keeps_rule("nobody changes what another member follows", follows_are_own)
     proved require kept_follows_are_own
 
     days_are_kept = days.all_changes(before.days, (_, _, day) => by_auctioneer and day is not none)
@@ -792,13 +793,13 @@ pub State is saved_state.Stored {
 
     // A draft may still be withdrawn, since it's in no catalog.
     is_in_time = drafts.all_changes(before.drafts, ((date, _), _, now) => {
-      now is none or before.is_open(date, tx.now)
+      now is none or before.is_before_start(date, tx.now)
     })
       and entries.all_changes(before.entries, ((date, _), _, _) => {
-        before.days.get(date)?.is_published() == true or before.is_open(date, tx.now)
+        before.days.get(date)?.is_published() == true or before.is_before_start(date, tx.now)
       })
       and days.all_changes(before.days, (date, _, day) => {
-        day?.is_published() != true or before.is_open(date, tx.now)
+        day?.is_published() != true or before.is_before_start(date, tx.now)
       })
 
     kept_is_in_time = tx.keeps_rule("an unpublished day closes at its start", is_in_time)

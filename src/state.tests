@@ -619,10 +619,10 @@ test "text that an earlier release saved is published and withdrawn as it is" {
   })
 }
 
-test "only a buyer changes what they follow" {
+test "nobody changes what another member follows" {
   expect broken_rule(with_roses(), "ann", state => state.follows.put("ann", ["rose"])) == ""
   expect broken_rule(with_roses(), "bo", state => state.follows.put("ann", ["rose"]))
-    == "only a buyer changes what they follow"
+    == "nobody changes what another member follows"
 }
 
 type Grower = ann | bo | cy | dee | eli | fay
