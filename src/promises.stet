@@ -66,48 +66,46 @@ spec fn late_lots_go_last(before: State, after: State) -> Bool {
   }
 }
 
-// Whether this entry's place is at or above its sale's last call, as of that supplement.
-spec fn has_passed(supplement: Supplement?, entry: Entry) -> Bool {
-  supplement?.paces.get(entry.sale)?.last_call is some(call)
+// Whether this entry's place is at or above its sale's last call.
+spec fn spec_has_passed(paces: Paces, entry: Entry) -> Bool {
+  paces.get(entry.sale)?.last_call is some(call)
     and (entry.group, entry.number) <= (call.group, call.number)
 }
 
-// No lot is added or withdrawn in a place that the latest edition has passed, and each new edition
+// No lot is added or withdrawn in a place that the current edition has passed, and each new edition
 // has passed that place too.
 spec fn keeps_reached(before: State, after: State) -> Bool {
   every key: (Date, Int) {
-    every latest: Int {
-      if before.has_published(key.0)
-          and latest == before.supplements.count_in(:under(key.0))
-          and after.entries.row(key) is some(entry)
-          and has_passed(before.supplements.row((key.0, latest)), entry) {
-        identical(before.entries.row(key), some(entry)) and every edition: Int {
-          before.supplements.row((key.0, edition)) is not none
-            or after.supplements.row((key.0, edition)) is none
-            or has_passed(after.supplements.row((key.0, edition)), entry)
+    if before.has_published(key.0)
+        and after.entries.row(key) is some(entry)
+        and spec_has_passed(before.spec_current_paces(key.0), entry) {
+      identical(before.entries.row(key), some(entry)) and every edition: Int {
+        if before.supplements.row((key.0, edition)) is none
+            and after.supplements.row((key.0, edition)) is some(issued) {
+          spec_has_passed(issued.paces, entry)
         }
       }
     }
   }
 }
 
-// Each new call passes over only lots that the latest edition had due within five minutes.
+// Each new call passes over only lots that the current edition had due within five minutes.
 spec fn calls_stay_near(before: State, after: State, now: Moment) -> Bool {
   every key: (Date, Int) {
     if before.supplements.row(key) is none
         and after.supplements.row(key) is some(issued)
         and issued.change is :call {
       before.entries.row((key.0, issued.lot_number)) is some(called)
-        and before.latest(key.0) is some(latest)
-        and before.is_within_reach(key.0, latest, called, now)
+        and before.spec_current_edition(key.0) is some(current)
+        and before.is_within_reach(key.0, current, called, now)
     }
   }
 }
 
-spec fn State.latest(self, date: Date) -> Edition? {
-  (day, number) = (try @days.row(date), @last_edition(date))
+spec fn State.spec_current_edition(self, date: Date) -> Edition? {
+  (day, number) = (try @days.row(date), @spec_current_edition_number(date))
   if not 0 <= number <= Int.max_value() { return none }
-  Edition { number, starts_at: day.starts_at, paces: @last_paces(date) }
+  Edition { number, starts_at: day.starts_at, paces: @spec_current_paces(date) }
 }
 
 // The limit is written out, so that this doesn't share a mistake with the routes.
@@ -257,19 +255,19 @@ spec fn settles_just(before: State, after: State, date: Date, lots: [Lot]) -> Bo
     }
 }
 
-spec fn State.last_edition(self, date: Date) -> Int { @supplements.count_in(:under(date)) }
+spec fn State.spec_current_edition_number(self, date: Date) -> Int {
+  @supplements.count_in(:under(date))
+}
 
-spec fn State.last_paces(self, date: Date) -> Paces {
-  edition = @last_edition(date)
+spec fn State.spec_current_paces(self, date: Date) -> Paces {
+  edition = @spec_current_edition_number(date)
   if not 0 <= edition <= Int.max_value() { return Map() }
   @supplements.row((date, edition))?.paces else Map()
 }
 
 // Whether this entry is neither withdrawn nor reached.
-spec fn State.is_to_come(self, date: Date, entry: Entry) -> Bool {
-  entry.withdrawn_in is none
-    and not (@last_paces(date).get(entry.sale)?.last_call is some(call)
-      and (entry.group, entry.number) <= (call.group, call.number))
+spec fn State.spec_is_to_come(self, date: Date, entry: Entry) -> Bool {
+  entry.withdrawn_in is none and not spec_has_passed(@spec_current_paces(date), entry)
 }
 
 // The only entries that change are this grower's, on this day.
@@ -298,7 +296,7 @@ spec fn moves_only_behind(before: State, after: State) -> Bool {
 spec fn State.has_none_to_come(self, date: Date, grower_id: Str) -> Bool {
   every number: Int {
     if @entries.row((date, number)) is some(entry) and entry.lot.grower_id == grower_id {
-      not @is_to_come(date, entry)
+      not @spec_is_to_come(date, entry)
     }
   }
 }
@@ -324,7 +322,9 @@ spec fn announces_each(before: State, after: State, date: Date) -> Bool {
         and after.entries.row(key) is some(entry)
         and before.entries.row(key) == Entry { ..entry, withdrawn_in: none }
         and entry.withdrawn_in is some(edition)
-        and before.last_edition(date) < edition <= after.last_edition(date)
+        and before.spec_current_edition_number(date)
+          < edition
+          <= after.spec_current_edition_number(date)
         and after.supplements.row((date, edition))?.lot_number == key.1)
   }
 }
@@ -333,14 +333,17 @@ spec fn announces_each(before: State, after: State, date: Date) -> Bool {
 // that was still to come, and keeps every pace.
 spec fn issues_withdrawals(before: State, after: State, date: Date, now: Moment) -> Bool {
   every key: (Date, Int) {
-    if key.0 == date and before.last_edition(date) < key.1 <= after.last_edition(date) {
+    if key.0 == date
+        and before.spec_current_edition_number(date)
+          < key.1
+          <= after.spec_current_edition_number(date) {
       before.supplements.row(key) is none
         and after.supplements.row(key) is some(issued)
         and issued.change is :withdrawal
         and issued.issued_at == now
-        and identical(issued.paces, before.last_paces(date))
+        and identical(issued.paces, before.spec_current_paces(date))
         and before.entries.row((date, issued.lot_number)) is some(was)
-        and before.is_to_come(date, was)
+        and before.spec_is_to_come(date, was)
         and after.entries.row((date, issued.lot_number))?.withdrawn_in == key.1
     } else {
       identical(after.supplements.row(key), before.supplements.row(key))

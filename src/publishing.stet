@@ -109,7 +109,7 @@ data Wanted is http.Query { edition: Size? }
 
 fn show(_: Anyone, request: Request, date: Date, wanted: Wanted) -> Response {
   database.read(request, state => {
-    (day, latest) = (state.published_day(date), state.latest_edition(date))
+    (day, latest) = (state.published_day(date), state.current_edition_number(date))
     number = wanted.edition else latest
     if number > latest { fail error.not_found("There's no such edition yet.") }
     edition = state.edition(date, day, number)

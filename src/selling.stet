@@ -35,7 +35,7 @@ fn hold(caller: Staff<Text>, request: Request, date: Date, body: HoldBody) -> Re
 }
 
 fn issued(state: State, date: Date) -> Response {
-  http.json_of(201, publishing.supplement_reply(state, date, state.latest_edition(date)))
+  http.json_of(201, publishing.supplement_reply(state, date, state.current_edition_number(date)))
 }
 
 // This counts and times just the group's lots that are still to come.
@@ -73,6 +73,6 @@ fn board_reply(entries: [Entry], sale_count: Size, edition: Edition) -> BoardRep
 fn show_board(_: Anyone, request: Request, date: Date) -> BoardReply {
   database.read(request, state => {
     day = state.published_day(date)
-    board_reply(state.entries_on(date), day.sale_count, state.current(date, day))
+    board_reply(state.entries_on(date), day.sale_count, state.current_edition(date, day))
   })
 }

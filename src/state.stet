@@ -84,9 +84,9 @@ pub fn State.entry_for(self, date: Date, lot_id: Str) -> Entry? {
   entry
 }
 
-pub fn State.latest_edition(self, date: Date) -> Int {
+pub fn State.current_edition_number(self, date: Date) -> Int {
   // The rules and the code both call this, so they wouldn't notice a mistake in it.
-  claim result == @supplements.count_in(:under(date))
+  claim result == @spec_current_edition_number(date)
 
   @supplements.count_under(date)
 }
@@ -96,8 +96,8 @@ pub fn State.edition(self, date: Date, day: Day, number: Int) -> Edition {
   Edition { number, starts_at: day.starts_at, paces }
 }
 
-pub fn State.current(self, date: Date, day: Day) -> Edition {
-  @edition(date, day, @latest_edition(date))
+pub fn State.current_edition(self, date: Date, day: Day) -> Edition {
+  @edition(date, day, @current_edition_number(date))
 }
 
 // Saves the supplement that follows `current`, with that edition's paces.
@@ -284,7 +284,7 @@ fn State.check_room(self, date: Date, grower_id: Str) {
 
 fn State.add_late(edit self, date: Date, day: Day, lot: Lot, now: Moment) -> Entry {
   kind = @kinds.get(lot.kind) else panic("the lot's kind has been checked")
-  current = @current(date, day)
+  current = @current_edition(date, day)
 
   // The unique index would refuse the lot too, but a proof can't see an index that's on disk.
   listed = @entries_on(date)
@@ -335,7 +335,7 @@ pub fn State.call(edit self, date: Date, lot_number: Int, now: Moment) {
     fail error.conflict("That day's sales haven't begun.", code: "too_early")
   }
 
-  var current = @current(date, day)
+  var current = @current_edition(date, day)
   check_to_come(current, entry)
   @check_within_reach(date, current, entry, now)
   current.paces[entry.sale] = Pace {
@@ -358,7 +358,7 @@ pub fn State.hold(edit self, date: Date, sale: Int, until: Moment, now: Moment) 
   )
 
   // The lots run back to back, so they all move if the first one does.
-  var current = @current(date, day)
+  var current = @current_edition(date, day)
   pace = current.pace(sale)
   to_come = @entries_on(date).filter(
     entry => entry.sale == sale and entry.withdrawn_in is none and not pace.has_passed(entry)
@@ -376,7 +376,7 @@ pub fn State.hold(edit self, date: Date, sale: Int, until: Moment, now: Moment) 
 // Whether a lot's estimated time has come, though no call has reached it.
 pub fn State.may_be_sold(self, date: Date, entry: Entry, now: Moment) -> Bool {
   day = @published_day(date)
-  current = @current(date, day)
+  current = @current_edition(date, day)
 
   // No lot's time is before the start, so until then this needn't read the whole day.
   day.has_begun(now)
@@ -420,7 +420,7 @@ pub fn State.withdraw_all(edit self, date: Date, grower_id: Str, now: Moment) ->
   claim if succeeds { announces_each(old self, self, date) }
   claim if succeeds { issues_withdrawals(old self, self, date, now) }
   claim if succeeds {
-    @last_edition(date) == (old self).last_edition(date) + result.size
+    @spec_current_edition_number(date) == (old self).spec_current_edition_number(date) + result.size
   }
 
   claim if succeeds and (old self).is_sound() {
@@ -471,12 +471,12 @@ fn State.still_to_come(self, date: Date, day: Day, grower_id: Str) -> List<Entry
   claim every number: Int {
     if @entries.row((date, number)) is some(entry)
         and entry.lot.grower_id == grower_id
-        and @is_to_come(date, entry) {
+        and @spec_is_to_come(date, entry) {
       result.has(entry)
     }
   }
 
-  current = @current(date, day)
+  current = @current_edition(date, day)
   own = @entries_on(date).filter(entry => {
     entry.lot.grower_id == grower_id
       and entry.withdrawn_in is none
@@ -497,16 +497,19 @@ fn State.strike_each(edit self, date: Date, day: Day, listed: [Entry], now: Mome
   claim if succeeds { announces_each(old self, self, date) }
   claim if succeeds { issues_withdrawals(old self, self, date, now) }
   claim if succeeds {
-    @last_edition(date) == (old self).last_edition(date) + result.size
+    @spec_current_edition_number(date) == (old self).spec_current_edition_number(date) + result.size
   }
 
-  claim if succeeds { identical(@last_paces(date), (old self).last_paces(date)) }
+  claim if succeeds {
+    identical(@spec_current_paces(date), (old self).spec_current_paces(date))
+  }
 
   var struck = List<Entry>()
   for done, entry in listed {
     invariant strikes_just(old self, self, date, listed[..done])
-    invariant @last_edition(date) == (old self).last_edition(date) + done
-    invariant identical(@last_paces(date), (old self).last_paces(date))
+    invariant @spec_current_edition_number(date)
+      == (old self).spec_current_edition_number(date) + done
+    invariant identical(@spec_current_paces(date), (old self).spec_current_paces(date))
     invariant announces_each(old self, self, date)
     invariant issues_withdrawals(old self, self, date, now)
 
@@ -518,11 +521,16 @@ fn State.strike_each(edit self, date: Date, day: Day, listed: [Entry], now: Mome
 
 // Marks a lot as withdrawn by the next supplement, and leaves the standings to the caller.
 fn State.strike(edit self, date: Date, day: Day, lot_number: Int, now: Moment) -> Entry {
-  claim if succeeds { @last_edition(date) == (old self).last_edition(date) + 1 }
-  claim if succeeds { identical(@last_paces(date), (old self).last_paces(date)) }
+  claim if succeeds {
+    @spec_current_edition_number(date) == (old self).spec_current_edition_number(date) + 1
+  }
+
+  claim if succeeds {
+    identical(@spec_current_paces(date), (old self).spec_current_paces(date))
+  }
 
   entry = error.found(@entries.get((date, lot_number)))
-  current = @current(date, day)
+  current = @current_edition(date, day)
   check_to_come(current, entry)
   struck = Entry { ..entry, withdrawn_in: current.number + 1 }
   @entries.put((date, lot_number), struck)
@@ -678,7 +686,7 @@ pub State is saved_state.Stored {
       edition = entry.withdrawn_in else entry.added_in
       supplement = supplements.get((date, edition)) else return false
       change: Change = if was is none { :addition } else { :withdrawal }
-      edition > before.latest_edition(date)
+      edition > before.current_edition_number(date)
         and supplement.lot_number == number
         and supplement.change == change
         and (entry.withdrawn_in is none) == (was is none)
@@ -693,7 +701,7 @@ pub State is saved_state.Stored {
       was = before.entries.get((date, lot_number))
       is_listed = was == entry and entry.withdrawn_in is none
       before.days.get(date)?.is_published() == true
-        and before.latest_edition(date) < edition <= after.latest_edition(date)
+        and before.current_edition_number(date) < edition <= after.current_edition_number(date)
         and match change {
           :addition => was is none and entry.added_in == edition
           :withdrawal =>

@@ -399,7 +399,7 @@ test "a reached lot isn't withdrawn" {
   (number, before) = (each(1, 2, 3), with_call())
   broken = broken_after(0s, before, state => {
     _ = state.entries.update((date, number), entry => { entry.withdrawn_in = 2 })
-    state.issue(date, before.current(date, day), :withdrawal, number, day.starts_at)
+    state.issue(date, before.current_edition(date, day), :withdrawal, number, day.starts_at)
   })
 
   expect broken == if number == 3 { "" } else { "a supplement's lot is below its sale's last call" }
@@ -452,7 +452,7 @@ fn broken_by_holding(pace: Pace) -> Text {
 }
 
 test "a hold keeps the last call, moves a lot, and ends in time" {
-  called = with_call().current(date, day).pace(1)
+  called = with_call().current_edition(date, day).pace(1)
   expect broken_by_holding(Pace { last_call: none, next_at: day.starts_at + 1h })
     == "a supplement moves just the pace that it's about"
   expect broken_by_holding(called)
