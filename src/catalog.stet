@@ -18,17 +18,25 @@ pub data Entry {
   withdrawn_in: Int? = none,
 }
 
+// Where a lot runs in its sale. One that's less runs earlier.
+pub data PlaceInSale { group: Int, number: Int }
+pub PlaceInSale is Ordered
+
+pub fn Entry.place(self) -> PlaceInSale { PlaceInSale { group: @group, number: @number } }
+
 pub type Change = addition | withdrawal | call | hold
 
 // The lot that's on a sale's clock, by its place in the running order, and when it was called.
 pub data Call { group: Int, number: Int, at: Moment }
+
+fn Call.place(self) -> PlaceInSale { PlaceInSale { group: @group, number: @number } }
 
 // How far a sale has got. Its lots that are still to come run back to back from `next_at`.
 pub data Pace { last_call: Call?, next_at: Moment }
 
 // Whether this entry's place is the called lot's, or above it. The entry has to be of this sale.
 pub fn Pace.has_passed(self, entry: Entry) -> Bool {
-  @last_call is some(call) and (entry.group, entry.number) <= (call.group, call.number)
+  @last_call is some(call) and entry.place() <= call.place()
 }
 
 // By sale. One that isn't here still runs from the day's start.
@@ -63,11 +71,7 @@ pub fn Edition.end_of(self, entries: [Entry], sale: Int) -> Moment {
 
 // When a lot in this entry's place would begin, unless its sale has passed that place.
 pub fn Edition.time_of(self, entries: [Entry], entry: Entry) -> Moment {
-  @time_after(
-    entries,
-    entry.sale,
-    other => (other.group, other.number) < (entry.group, entry.number),
-  )
+  @time_after(entries, entry.sale, other => other.place() < entry.place())
 }
 
 fn Edition.time_after(self, entries: [Entry], sale: Int, is_above: fn(Entry) -> Bool) -> Moment {
@@ -205,7 +209,7 @@ pub fn timetable(entries: [Entry], edition: Edition) -> List<Line> {
 
   ordered = entries
     .filter(entry => entry.added_in <= edition.number)
-    .sorted_by(entry => (entry.sale, entry.group, entry.number))
+    .sorted_by(entry => (entry.sale, entry.place()))
   var lines = List<Line>()
   for at, entry in ordered {
     invariant lines.map(line => line.entry) == ordered[..at]

@@ -100,6 +100,16 @@ pub fn State.current_edition(self, date: Date, day: Day) -> Edition {
   @edition(date, day, @current_edition_number(date))
 }
 
+// No saved data fails these tests, which are here for the proofs. A rule is proved from any rows at
+// all, even an entry that's under another's number or that names an edition which isn't out yet. So
+// code that picks an entry from `entries_on`, and then changes it or names it, calls this first.
+fn State.assert_filed(self, date: Date, current: Edition, entry: Entry) {
+  if @entries.get((date, entry.number)) != entry { panic("each entry is under its own number") }
+  if entry.added_in > current.number or (entry.withdrawn_in else 0) > current.number {
+    panic("an entry only names editions that are out")
+  }
+}
+
 // Saves the supplement that follows `current`, with that edition's paces.
 fn State.issue(
   edit self,
@@ -315,7 +325,7 @@ fn State.check_within_reach(self, date: Date, current: Edition, called: Entry, n
   // The first lot that's too far off to be passed over can still be called itself.
   furthest = catalog.timetable(sale, current).first_where(line => {
     line.is_to_come()
-      and (line.entry.group, line.entry.number) < (called.group, called.number)
+      and line.entry.place() < called.place()
       and line.estimated_at is some(at)
       and at > now + auction.max_time_passed_over
   }) else return
@@ -360,15 +370,13 @@ pub fn State.hold(edit self, date: Date, sale: Int, until: Moment, now: Moment) 
   // The lots run back to back, so they all move if the first one does.
   var current = @current_edition(date, day)
   pace = current.pace(sale)
-  to_come = @entries_on(date).filter(
-    entry => entry.sale == sale and entry.withdrawn_in is none and not pace.has_passed(entry)
-  )
+  to_come = @entries_on(date).filter(entry => entry.sale == sale and current.is_to_come(entry))
   if to_come.is_empty() or until == pace.next_at {
     fail error.conflict("That hold would move no lot.", code: "no_change")
   }
 
-  first = to_come.min_by(entry => (entry.group, entry.number)) else panic("it isn't empty")
-  if @entries.get((date, first.number)) != first { panic("each entry is under its own number") }
+  first = to_come.min_by(entry => entry.place()) else panic("it isn't empty")
+  @assert_filed(date, current, first)
   current.paces[sale] = Pace { ..pace, next_at: until }
   @issue(date, current, :hold, first.number, now)
 }
@@ -477,17 +485,9 @@ fn State.still_to_come(self, date: Date, day: Day, grower_id: Str) -> List<Entry
   }
 
   current = @current_edition(date, day)
-  own = @entries_on(date).filter(entry => {
-    entry.lot.grower_id == grower_id
-      and entry.withdrawn_in is none
-      and not current.pace(entry.sale).has_passed(entry)
-  })
-
-  if own.any(entry => @entries.get((date, entry.number)) != entry) {
-    panic("each entry is under its own number")
-  }
-
-  own
+  own = @entries_on(date).filter(entry => entry.lot.grower_id == grower_id)
+  for entry in own { @assert_filed(date, current, entry) }
+  own.filter(entry => current.is_to_come(entry))
 }
 
 fn State.strike_each(edit self, date: Date, day: Day, listed: [Entry], now: Moment) -> List<Entry> {
