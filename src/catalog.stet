@@ -145,13 +145,26 @@ spec fn still_counts(groups: [Entry], key: (Text, Text)) -> Bool {
   groups.any(entry => (entry.lot.kind, entry.lot.grower_id) == key and entry.withdrawn_in is none)
 }
 
-// `groups` has some kinds' first-edition entries, in their published order.
-pub fn counted_lots(groups: [Entry]) -> List<Lot> {
-  claim result == lots_that_count(groups)
+// The groups as they were before the lots with these numbers were withdrawn.
+pub spec fn before_withdrawing(groups: [Entry], numbers: Set<Int>) -> [Entry] {
+  groups.map(entry => if numbers.has(entry.number) {
+    Entry { ..entry, withdrawn_in: none }
+  } else {
+    entry
+  })
+}
 
-  unwithdrawn = groups.filter(entry => entry.withdrawn_in is none)
-  counting = Set.of(unwithdrawn.map(entry => (entry.lot.kind, entry.lot.grower_id)))
-  prove every key: (Text, Text) { counting.has(key) == still_counts(groups, key) }
+// `groups` has some kinds' first-edition entries, in their published order. The lots whose numbers
+// are in `counted_anyway` count even if they're withdrawn.
+pub fn counted_lots(groups: [Entry], counted_anyway: Set<Int> = Set()) -> List<Lot> {
+  claim result == lots_that_count(before_withdrawing(groups, counted_anyway))
+
+  kept = groups.filter(entry => entry.withdrawn_in is none or counted_anyway.has(entry.number))
+  counting = Set.of(kept.map(entry => (entry.lot.kind, entry.lot.grower_id)))
+  prove every key: (Text, Text) {
+    counting.has(key) == still_counts(before_withdrawing(groups, counted_anyway), key)
+  }
+
   groups.map(entry => entry.lot).filter(lot => counting.has((lot.kind, lot.grower_id)))
 }
 

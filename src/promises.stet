@@ -302,7 +302,7 @@ spec fn State.has_none_to_come(self, date: Date, grower_id: Str) -> Bool {
 }
 
 // The entries under these lots' numbers are newly withdrawn, and no other changes.
-spec fn strikes_just(before: State, after: State, date: Date, listed: [Entry]) -> Bool {
+spec fn marks_just(before: State, after: State, date: Date, listed: [Entry]) -> Bool {
   every entry in listed {
     before.entries.row((date, entry.number)) is some(was)
       and was.withdrawn_in is none

@@ -406,15 +406,12 @@ pub fn State.withdraw(edit self, date: Date, lot_number: Int, now: Moment) {
 
   day = @published_day(date)
   day.check_not_over(now)
-  entry = Entry { ..@strike(date, day, lot_number, now), withdrawn_in: none }
-  if entry.added_in != 0 or @still_counts(date, entry.lot) { return }
-  kinds = Set.of([entry.lot.kind])
-  group = @first_groups(date, kinds)
-  earlier = group.map(other => if other.number == lot_number { entry } else { other })
-  resettle(edit @standings, catalog.counted_lots(earlier), catalog.counted_lots(group))
+  withdrawn = @mark_withdrawn(date, day, lot_number, now)
 
-  // `settles_afresh` asks for the group as it was. `first_groups` has claimed the one as it is.
-  prove if (old self).is_sound() { (old self).are_first_groups(date, kinds, earlier) }
+  // Otherwise no standing would move, so this spares a read of the whole day.
+  if withdrawn.added_in == 0 and not @still_counts(date, withdrawn.lot) {
+    @settle_afresh(date, [withdrawn])
+  }
 }
 
 // Withdraws each of a grower's lots that's still to come from a published catalog, by a supplement
@@ -450,23 +447,8 @@ pub fn State.withdraw_all(edit self, date: Date, grower_id: Str, now: Moment) ->
   if @entries.count_by(it => it.grower, (date, grower_id)) == 0 { return [] }
 
   own = @still_to_come(date, day, grower_id)
-  kinds = Set.of(own.filter(entry => entry.added_in == 0).map(entry => entry.lot.kind))
-  earlier = @first_groups(date, kinds)
-  withdrawn = @strike_each(date, day, own, now)
-  groups = @first_groups(date, kinds)
-  resettle(edit @standings, catalog.counted_lots(earlier), catalog.counted_lots(groups))
-
-  // This names the entry that `moves_only_behind` asks for.
-  spec first = own.first_where(entry => entry.added_in == 0)
-  prove if first is some(entry) {
-    (old self).entries.row((date, entry.number))?.added_in == 0
-      and @entries.row((date, entry.number)) != (old self).entries.row((date, entry.number))
-  } else {
-    earlier.is_empty() and groups.is_empty()
-  }
-
-  // This names the kinds that `settles_afresh` asks for.
-  prove if (old self).is_sound() { settles_afresh(old self, self, date, kinds) }
+  withdrawn = @mark_each_withdrawn(date, day, own, now)
+  @settle_afresh(date, own)
   withdrawn
 }
 
@@ -490,10 +472,16 @@ fn State.still_to_come(self, date: Date, day: Day, grower_id: Str) -> List<Entry
   own.filter(entry => current.is_to_come(entry))
 }
 
-fn State.strike_each(edit self, date: Date, day: Day, listed: [Entry], now: Moment) -> List<Entry> {
+fn State.mark_each_withdrawn(
+  edit self,
+  date: Date,
+  day: Day,
+  listed: [Entry],
+  now: Moment,
+) -> List<Entry> {
   claim if succeeds { result.size == listed.size }
   claim @entries.has_same_origin((old self).entries)
-  claim if succeeds { strikes_just(old self, self, date, listed) }
+  claim if succeeds { marks_just(old self, self, date, listed) }
   claim if succeeds { announces_each(old self, self, date) }
   claim if succeeds { issues_withdrawals(old self, self, date, now) }
   claim if succeeds {
@@ -504,23 +492,23 @@ fn State.strike_each(edit self, date: Date, day: Day, listed: [Entry], now: Mome
     identical(@spec_current_paces(date), (old self).spec_current_paces(date))
   }
 
-  var struck = List<Entry>()
+  var marked = List<Entry>()
   for done, entry in listed {
-    invariant strikes_just(old self, self, date, listed[..done])
+    invariant marks_just(old self, self, date, listed[..done])
     invariant @spec_current_edition_number(date)
       == (old self).spec_current_edition_number(date) + done
     invariant identical(@spec_current_paces(date), (old self).spec_current_paces(date))
     invariant announces_each(old self, self, date)
     invariant issues_withdrawals(old self, self, date, now)
 
-    struck.push(@strike(date, day, entry.number, now))
+    marked.push(@mark_withdrawn(date, day, entry.number, now))
   }
 
-  struck
+  marked
 }
 
 // Marks a lot as withdrawn by the next supplement, and leaves the standings to the caller.
-fn State.strike(edit self, date: Date, day: Day, lot_number: Int, now: Moment) -> Entry {
+fn State.mark_withdrawn(edit self, date: Date, day: Day, lot_number: Int, now: Moment) -> Entry {
   claim if succeeds {
     @spec_current_edition_number(date) == (old self).spec_current_edition_number(date) + 1
   }
@@ -532,14 +520,14 @@ fn State.strike(edit self, date: Date, day: Day, lot_number: Int, now: Moment) -
   entry = error.found(@entries.get((date, lot_number)))
   current = @current_edition(date, day)
   check_to_come(current, entry)
-  struck = Entry { ..entry, withdrawn_in: current.number + 1 }
-  @entries.put((date, lot_number), struck)
+  marked = Entry { ..entry, withdrawn_in: current.number + 1 }
+  @entries.put((date, lot_number), marked)
   @issue(date, current, :withdrawal, lot_number, now)
-  struck
+  marked
 }
 
-// This only saves reading the whole day. A proof can't see an index that's on disk, so it looks up
-// the entry that it finds.
+// Whether this lot's grower still counts in its group. A proof can't see an index that's on disk,
+// so this looks up the entry that it finds.
 fn State.still_counts(self, date: Date, lot: Lot) -> Bool {
   claim if result { @counts_in_group(date, lot) }
 
@@ -548,6 +536,20 @@ fn State.still_counts(self, date: Date, lot: Lot) -> Bool {
     entry => entry.lot.kind == lot.kind and entry.added_in == 0 and entry.withdrawn_in is none
   ) else return false
   @entries.get((date, found.number)) == found and found.lot.grower_id == lot.grower_id
+}
+
+// Settles afresh the groups of some lots that have just been marked as withdrawn. It takes back
+// what each added to the standings while those lots counted, and adds what it does without them.
+fn State.settle_afresh(edit self, date: Date, withdrawn: [Entry]) {
+  kinds = Set.of(withdrawn.filter(entry => entry.added_in == 0).map(entry => entry.lot.kind))
+  if kinds.is_empty() { return }
+  groups = @first_groups(date, kinds)
+  numbers = Set.of(withdrawn.map(entry => entry.number))
+  resettle(
+    edit @standings,
+    catalog.counted_lots(groups, counted_anyway: numbers),
+    catalog.counted_lots(groups),
+  )
 }
 
 // Returns these kinds' entries in the day's first edition, in their published order.
@@ -560,12 +562,12 @@ fn State.first_groups(self, date: Date, kinds: Set<Text>) -> List<Entry> {
     .sorted_by(entry => entry.number)
 }
 
-// Takes back what some groups added to the standings as `was`, and adds what they do as `now`.
-fn resettle(edit stored: StandingTable, was: [Lot], now: [Lot]) {
-  claim resettles_just(old stored, stored, was, now)
+// Takes back what the `earlier` lots added to the standings, and adds what the `later` ones do.
+fn resettle(edit stored: StandingTable, earlier: [Lot], later: [Lot]) {
+  claim resettles_just(old stored, stored, earlier, later)
 
-  add_owed(edit stored, rotation.owed_by(was), -1)
-  add_owed(edit stored, rotation.owed_by(now), 1)
+  add_owed(edit stored, rotation.owed_by(earlier), -1)
+  add_owed(edit stored, rotation.owed_by(later), 1)
 }
 
 fn add_owed(edit stored: StandingTable, owed: Map<(Text, Text), Places>, sign: Int) {
