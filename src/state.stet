@@ -1,5 +1,5 @@
 // The stored data, and the rules that every change to it has to pass.
-part promises
+part promises, state/entering, state/publishing, state/selling
 
 import error
 import time { Date }
@@ -123,28 +123,6 @@ fn State.issue(
   @supplements.insert((date, current.number + 1), supplement)
 }
 
-// Returns the standings of these lots' growers, in these lots' kinds.
-fn State.standings_for(self, lots: [Lot]) -> Standings {
-  claim every lot in lots {
-    identical(result.get((lot.kind, lot.grower_id)), @standing_for(lot))
-  }
-
-  var found = Standings()
-  for lot in lots {
-    if @standings.get((lot.kind, lot.grower_id)) is some(standing) {
-      found[(lot.kind, lot.grower_id)] = standing
-    }
-  }
-
-  found
-}
-
-pub fn State.interest(self) -> Interest {
-  var counted = Interest()
-  for row in @follows.all() { counted.add_buyer(row.value()) }
-  counted
-}
-
 // Returns the day's drafts, in the order of their entry.
 pub fn State.drafts_on(self, date: Date) -> List<Lot> {
   claim every id: Text {
@@ -165,65 +143,6 @@ pub fn State.drafts_on(self, date: Date) -> List<Lot> {
   rows.map(row => row.1)
 }
 
-// Returns the catalog that the day's drafts would make now.
-pub fn State.compile(self, date: Date, day: Day, interest: Interest) -> List<Entry> {
-  claim if @drafts_are_filed() { @has_just_drafts(date, result.map(entry => entry.lot)) }
-  claim catalog.is_first_edition(result, day.sale_count)
-  claim catalog.kinds_are_grouped(result)
-  claim @is_in_turn(result.map(entry => entry.lot))
-  claim every entry in result { @kinds.row(entry.lot.kind)?.seconds_per_lot == entry.seconds }
-
-  lots = @drafts_on(date)
-  catalog.compile(lots, @kinds.all().to_map(), day.sale_count, @standings_for(lots), interest)
-}
-
-// Turns the day's drafts into its catalog, and counts that catalog's early places.
-pub fn State.publish(edit self, date: Date, interest: Interest, now: Moment) {
-  claim if succeeds and (old self).is_sound() { @drafts_are_filed() }
-  claim if succeeds and (old self).is_sound() { @entries_are_filed() }
-  claim if succeeds and (old self).is_sound() { @lists_no_lot_twice() }
-  claim if succeeds and (old self).is_sound() { @keeps_kinds_together() }
-  claim if succeeds and (old self).is_sound() { loses_no_draft(old self, self) }
-  claim if succeeds and (old self).is_sound() { adds_only_drafts(old self, self) }
-  claim if succeeds { publishes_in_turn(old self, self, date) }
-  claim every key: (Date, Text) {
-    @drafts.row(key) is none or identical(@drafts.row(key), (old self).drafts.row(key))
-  }
-
-  day = error.found(@days.get(date))
-  day.check_unpublished()
-  day.check_not_begun(now)
-  day.check_near(now)
-
-  entries = @compile(date, day, interest)
-  for entry in entries { @drafts.remove((date, entry.lot.id)) }
-  add_entries(edit @entries, date, entries)
-
-  ordered = entries.map(entry => entry.lot)
-  put_standings(edit @standings, rotation.settle(@standings_for(ordered), date, ordered))
-
-  @days.put(date, Day { ..day, published_at: now })
-
-  // These name the number that each draft gets, and the list that `publishes_in_turn` asks for.
-  prove every entry in entries { @entries.row((date, entry.number))?.lot == entry.lot }
-  prove gains_just((old self).entries, @entries, date, entries)
-}
-
-fn put_standings(edit stored: StandingTable, settled: Standings) {
-  claim every key: (Text, Text) {
-    identical(stored.row(key), settled.get(key) else (old stored).row(key))
-  }
-
-  for key, standing in settled { stored.put(key, standing) }
-}
-
-fn add_entries(edit stored: EntryTable, date: Date, entries: [Entry]) {
-  proved require every i, entry in entries { entry.number == i + 1 }
-  claim gains_just(old stored, stored, date, entries)
-
-  for entry in entries { stored.insert((date, entry.number), entry) }
-}
-
 // These entries are new, under numbers from 1 up, and every other row is as it was.
 spec fn gains_just(before: EntryTable, after: EntryTable, date: Date, entries: [Entry]) -> Bool {
   every key: (Date, Int) {
@@ -233,24 +152,6 @@ spec fn gains_just(before: EntryTable, after: EntryTable, date: Date, entries: [
       identical(after.row(key), before.row(key))
     }
   }
-}
-
-// Takes a lot as a draft, or by a supplement once the catalog is out. Returns its entry, if any.
-pub fn State.accept(edit self, date: Date, lot: Lot, now: Moment) -> Entry? {
-  claim if succeeds {
-    if result is some(entry) {
-      entry.lot == lot and @entries.row((date, entry.number)) == entry
-    } else {
-      @drafts.row((date, lot.id)) == lot
-    }
-  }
-
-  day = error.found(@days.get(date))
-  if day.is_published() { day.check_not_over(now) } else { day.check_not_begun(now) }
-  @check_room(date, lot.grower_id)
-  if day.is_published() { return @add_late(date, day, lot, now) }
-  @drafts.insert((date, lot.id), lot)
-  none
 }
 
 // Removes a grower's drafts for one day, and returns them in the order of their entry.
@@ -279,32 +180,6 @@ pub fn State.remove_drafts(edit self, date: Date, grower_id: Str) -> List<Lot> {
   lots
 }
 
-// A lot that's withdrawn from a catalog still counts, since it keeps its line there.
-fn State.check_room(self, date: Date, grower_id: Str) {
-  if @drafts.count_under(date) + @entries.count_under(date) >= auction.max_lots_per_day {
-    fail error.conflict("That day is full.", code: "day_full")
-  }
-
-  own_lots = @drafts.count_by(it => it.grower, (date, grower_id))
-    + @entries.count_by(it => it.grower, (date, grower_id))
-  if own_lots >= auction.max_lots_per_grower {
-    fail error.conflict("You have too many lots on that day.", code: "too_many_lots")
-  }
-}
-
-fn State.add_late(edit self, date: Date, day: Day, lot: Lot, now: Moment) -> Entry {
-  kind = @kinds.get(lot.kind) else panic("the lot's kind has been checked")
-  current = @current_edition(date, day)
-
-  // The unique index would refuse the lot too, but a proof can't see an index that's on disk.
-  listed = @entries_on(date)
-  if listed.any(entry => entry.lot.id == lot.id) { panic("a late lot has a new id") }
-  entry = catalog.late_entry(listed, lot, kind.seconds_per_lot, day.sale_count, current, now)
-  @entries.insert((date, entry.number), entry)
-  @issue(date, current, :addition, entry.number, now)
-  entry
-}
-
 // A lot can be called or withdrawn until it's reached or withdrawn.
 fn check_to_come(current: Edition, entry: Entry) {
   if entry.withdrawn_in is not none {
@@ -314,71 +189,6 @@ fn check_to_come(current: Edition, entry: Entry) {
   if current.pace(entry.sale).has_passed(entry) {
     fail auction.too_late("Its sale has reached that lot.")
   }
-}
-
-// A call can't be taken back, so this keeps a mistyped number from reaching far down its sale.
-fn State.check_within_reach(self, date: Date, current: Edition, called: Entry, now: Moment) {
-  claim if succeeds { @is_within_reach(date, current, called, now) }
-
-  sale = @entries_on(date).filter(entry => entry.sale == called.sale)
-
-  // The first lot that's too far off to be passed over can still be called itself.
-  furthest = catalog.timetable(sale, current).first_where(line => {
-    line.is_to_come()
-      and line.entry.place() < called.place()
-      and line.estimated_at is some(at)
-      and at > now + auction.max_time_passed_over
-  }) else return
-
-  fail error.conflict(
-    "That's too far ahead. The furthest that can be called now is lot {furthest.entry.number}.",
-    code: "too_far",
-  )
-}
-
-// Puts a lot on its sale's clock, by a supplement.
-pub fn State.call(edit self, date: Date, lot_number: Int, now: Moment) {
-  day = @published_day(date)
-  entry = error.found(@entries.get((date, lot_number)))
-  day.check_not_over(now)
-  if not day.has_begun(now) {
-    fail error.conflict("That day's sales haven't begun.", code: "too_early")
-  }
-
-  var current = @current_edition(date, day)
-  check_to_come(current, entry)
-  @check_within_reach(date, current, entry, now)
-  current.paces[entry.sale] = Pace {
-    last_call: Call { group: entry.group, number: lot_number, at: now },
-    next_at: now + Duration.from_seconds(entry.seconds),
-  }
-
-  @issue(date, current, :call, lot_number, now)
-}
-
-// Has a sale's lots that are still to come run from `until`, by a supplement.
-pub fn State.hold(edit self, date: Date, sale: Int, until: Moment, now: Moment) {
-  day = @published_day(date)
-  if sale < 1 or sale > day.sale_count { fail error.not_found("There's no such sale.") }
-  day.check_not_over(now)
-  error.check(
-    now < until and day.has_begun(until) and not day.is_over(until),
-    "A hold has to end in the future, in the 24 hours from the day's start.",
-    code: "bad_until",
-  )
-
-  // The lots run back to back, so they all move if the first one does.
-  var current = @current_edition(date, day)
-  pace = current.pace(sale)
-  to_come = @entries_on(date).filter(entry => entry.sale == sale and current.is_to_come(entry))
-  if to_come.is_empty() or until == pace.next_at {
-    fail error.conflict("That hold would move no lot.", code: "no_change")
-  }
-
-  first = to_come.min_by(entry => entry.place()) else panic("it isn't empty")
-  @assert_filed(date, current, first)
-  current.paces[sale] = Pace { ..pace, next_at: until }
-  @issue(date, current, :hold, first.number, now)
 }
 
 // Whether a lot's estimated time has come, though no call has reached it.
