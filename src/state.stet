@@ -1,5 +1,6 @@
 // The stored data, and the lookups that its parts share. Each kind of change has a part of its own.
-part promises, state/entering, state/publishing, state/rules, state/selling, state/withdrawing
+part state/entering, state/publishing, state/selling, state/withdrawing
+part state/rules, state/promises
 
 import error
 import time { Date }
@@ -143,15 +144,15 @@ pub fn State.drafts_on(self, date: Date) -> List<Lot> {
   rows.map(row => row.1)
 }
 
-// These entries are new, under numbers from 1 up, and every other row is as it was.
-spec fn gains_just(before: EntryTable, after: EntryTable, date: Date, entries: [Entry]) -> Bool {
-  every key: (Date, Int) {
-    if key.0 == date and 1 <= key.1 <= entries.size {
-      before.row(key) is none and identical(after.row(key), some(entries[key.1 - 1]))
-    } else {
-      identical(after.row(key), before.row(key))
+// `lots` has each of the day's drafts once, and nothing else.
+spec fn State.has_just_drafts(self, date: Date, lots: [Lot]) -> Bool {
+  every lot in lots { identical(@drafts.row((date, lot.id)), some(lot)) }
+    and every id: Text {
+      if @drafts.row((date, id)) is some(lot) { lots.has(lot) }
     }
-  }
+    and every i in 0..lots.size {
+      every j in 0..i { lots[i].id != lots[j].id }
+    }
 }
 
 // A lot can be called or withdrawn until it's reached or withdrawn.

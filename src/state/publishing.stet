@@ -33,6 +33,17 @@ pub fn State.publish(edit self, date: Date, interest: Interest, now: Moment) {
   prove gains_just((old self).entries, @entries, date, entries)
 }
 
+// Each new entry was a draft, and is in edition 0.
+spec fn adds_only_drafts(before: State, after: State) -> Bool {
+  every key: (Date, Int) {
+    if before.entries.row(key) is none and after.entries.row(key) is some(entry) {
+      before.drafts.row((key.0, entry.lot.id)) == entry.lot
+        and entry.added_in == 0
+        and entry.withdrawn_in is none
+    }
+  }
+}
+
 // Returns the catalog that the day's drafts would make now.
 pub fn State.compile(self, date: Date, day: Day, interest: Interest) -> List<Entry> {
   claim if @drafts_are_filed() { @has_just_drafts(date, result.map(entry => entry.lot)) }

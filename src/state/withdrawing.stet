@@ -99,6 +99,74 @@ pub fn State.withdraw_all(edit self, date: Date, grower_id: Str, now: Moment) ->
   withdrawn
 }
 
+// The only entries that change are this grower's, on this day.
+spec fn withdraws_only_own(before: State, after: State, date: Date, grower_id: Str) -> Bool {
+  every key: (Date, Int) {
+    identical(after.entries.row(key), before.entries.row(key))
+      or (key.0 == date and before.entries.row(key)?.lot.grower_id == grower_id)
+  }
+}
+
+// Each of the grower's lots on that day is withdrawn or reached.
+spec fn State.has_none_to_come(self, date: Date, grower_id: Str) -> Bool {
+  every number: Int {
+    if @entries.row((date, number)) is some(entry) and entry.lot.grower_id == grower_id {
+      not @spec_is_to_come(date, entry)
+    }
+  }
+}
+
+// Each entry that changes is just withdrawn, by one of the day's new supplements.
+spec fn announces_each(before: State, after: State, date: Date) -> Bool {
+  every key: (Date, Int) {
+    identical(after.entries.row(key), before.entries.row(key))
+      or (key.0 == date
+        and after.entries.row(key) is some(entry)
+        and before.entries.row(key) == Entry { ..entry, withdrawn_in: none }
+        and entry.withdrawn_in is some(edition)
+        and before.spec_current_edition_number(date)
+          < edition
+          <= after.spec_current_edition_number(date)
+        and after.supplements.row((date, edition))?.lot_number == key.1)
+  }
+}
+
+// The new supplements take the day's next editions, and are issued together. Each withdraws a lot
+// that was still to come, and keeps every pace.
+spec fn issues_withdrawals(before: State, after: State, date: Date, now: Moment) -> Bool {
+  every key: (Date, Int) {
+    if key.0 == date
+        and before.spec_current_edition_number(date)
+          < key.1
+          <= after.spec_current_edition_number(date) {
+      before.supplements.row(key) is none
+        and after.supplements.row(key) is some(issued)
+        and issued.change is :withdrawal
+        and issued.issued_at == now
+        and identical(issued.paces, before.spec_current_paces(date))
+        and before.entries.row((date, issued.lot_number)) is some(was)
+        and before.spec_is_to_come(date, was)
+        and after.entries.row((date, issued.lot_number))?.withdrawn_in == key.1
+    } else {
+      identical(after.supplements.row(key), before.supplements.row(key))
+    }
+  }
+}
+
+// Only `behind` moves in the standings, and only if a first-edition entry changes.
+spec fn moves_only_behind(before: State, after: State) -> Bool {
+  every key: (Text, Text) {
+    identical(after.standings.row(key), before.standings.row(key))
+      or (before.standings.row(key) is some(was)
+        and after.standings.row(key) is some(new)
+        and new.last_led == was.last_led
+        and any changed: (Date, Int) {
+          before.entries.row(changed)?.added_in == 0
+            and after.entries.row(changed) != before.entries.row(changed)
+        })
+  }
+}
+
 // Returns a grower's entries that are neither withdrawn nor reached, in the order of their numbers.
 fn State.still_to_come(self, date: Date, day: Day, grower_id: Str) -> List<Entry> {
   claim every entry in result {
@@ -117,6 +185,11 @@ fn State.still_to_come(self, date: Date, day: Day, grower_id: Str) -> List<Entry
   own = @entries_on(date).filter(entry => entry.lot.grower_id == grower_id)
   for entry in own { @assert_filed(date, current, entry) }
   own.filter(entry => current.is_to_come(entry))
+}
+
+// Whether this entry is neither withdrawn nor reached.
+spec fn State.spec_is_to_come(self, date: Date, entry: Entry) -> Bool {
+  entry.withdrawn_in is none and not spec_has_passed(@spec_current_paces(date), entry)
 }
 
 fn State.mark_each_withdrawn(
@@ -152,6 +225,19 @@ fn State.mark_each_withdrawn(
   }
 
   marked
+}
+
+// The entries under these lots' numbers are newly withdrawn, and no other changes.
+spec fn marks_just(before: State, after: State, date: Date, listed: [Entry]) -> Bool {
+  every entry in listed {
+    before.entries.row((date, entry.number)) is some(was)
+      and was.withdrawn_in is none
+      and after.entries.row((date, entry.number))?.withdrawn_in is not none
+  }
+    and every key: (Date, Int) {
+      identical(after.entries.row(key), before.entries.row(key))
+        or (key.0 == date and any entry in listed { entry.number == key.1 })
+    }
 }
 
 // Marks a lot as withdrawn by the next supplement, and leaves the standings to the caller.

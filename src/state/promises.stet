@@ -1,5 +1,6 @@
 // What `State.rules` has proved of every route, beyond the rules that it checks as the server runs.
-// Nothing here is ever run, so it can speak of every row, and costs a change no time.
+// Nothing here is ever run, so it can speak of every row, and costs a change no time. A spec
+// function that only serves one function's claims is beside that function.
 part of state
 
 // True of a new server, and kept true by every change.
@@ -51,6 +52,41 @@ spec fn State.keeps_kinds_together(self) -> Bool {
   }
 }
 
+spec fn State.has_published(self, date: Date) -> Bool { @days.row(date)?.published_at is not none }
+
+// A name that begins with `spec_` is the proofs' own version of the running code that has the rest
+// of that name. The two are kept apart, so that one mistake can't be in both.
+spec fn State.spec_current_edition_number(self, date: Date) -> Int {
+  @supplements.count_in(:under(date))
+}
+
+spec fn State.spec_current_edition(self, date: Date) -> Edition? {
+  (day, number) = (try @days.row(date), @spec_current_edition_number(date))
+  if not 0 <= number <= Int.max_value() { return none }
+  Edition { number, starts_at: day.starts_at, paces: @spec_current_paces(date) }
+}
+
+spec fn State.spec_current_paces(self, date: Date) -> Paces {
+  edition = @spec_current_edition_number(date)
+  if not 0 <= edition <= Int.max_value() { return Map() }
+  @supplements.row((date, edition))?.paces else Map()
+}
+
+// Whether this entry's place is at or above its sale's last call.
+spec fn spec_has_passed(paces: Paces, entry: Entry) -> Bool {
+  paces.get(entry.sale)?.last_call is some(call)
+    and (entry.group, entry.number) <= (call.group, call.number)
+}
+
+// When a day is published, each of its drafts gets an entry.
+spec fn loses_no_draft(before: State, after: State) -> Bool {
+  every key: (Date, Text) {
+    if before.drafts.row(key) is some(lot) and after.days.row(key.0)?.published_at is not none {
+      any number: Int { after.entries.row((key.0, number))?.lot == lot }
+    }
+  }
+}
+
 // A new entry has a higher number than the day's others, and runs after all those of its kind.
 spec fn late_lots_go_last(before: State, after: State) -> Bool {
   every new: (Date, Int) {
@@ -64,12 +100,6 @@ spec fn late_lots_go_last(before: State, after: State) -> Bool {
       }
     }
   }
-}
-
-// Whether this entry's place is at or above its sale's last call.
-spec fn spec_has_passed(paces: Paces, entry: Entry) -> Bool {
-  paces.get(entry.sale)?.last_call is some(call)
-    and (entry.group, entry.number) <= (call.group, call.number)
 }
 
 // No lot is added or withdrawn in a place that the current edition has passed, and each new edition
@@ -100,12 +130,6 @@ spec fn calls_stay_near(before: State, after: State, now: Moment) -> Bool {
         and before.is_within_reach(key.0, current, called, now)
     }
   }
-}
-
-spec fn State.spec_current_edition(self, date: Date) -> Edition? {
-  (day, number) = (try @days.row(date), @spec_current_edition_number(date))
-  if not 0 <= number <= Int.max_value() { return none }
-  Edition { number, starts_at: day.starts_at, paces: @spec_current_paces(date) }
 }
 
 // The limit is written out, so that this doesn't share a mistake with the routes.
@@ -139,37 +163,6 @@ spec fn State.shows_whole_sale(
       lines.map(line => line.entry).has(entry)
     }
   }
-}
-
-// When a day is published, each of its drafts gets an entry.
-spec fn loses_no_draft(before: State, after: State) -> Bool {
-  every key: (Date, Text) {
-    if before.drafts.row(key) is some(lot) and after.days.row(key.0)?.published_at is not none {
-      any number: Int { after.entries.row((key.0, number))?.lot == lot }
-    }
-  }
-}
-
-// Each new entry was a draft, and is in edition 0.
-spec fn adds_only_drafts(before: State, after: State) -> Bool {
-  every key: (Date, Int) {
-    if before.entries.row(key) is none and after.entries.row(key) is some(entry) {
-      before.drafts.row((key.0, entry.lot.id)) == entry.lot
-        and entry.added_in == 0
-        and entry.withdrawn_in is none
-    }
-  }
-}
-
-// `lots` has each of the day's drafts once, and nothing else.
-spec fn State.has_just_drafts(self, date: Date, lots: [Lot]) -> Bool {
-  every lot in lots { identical(@drafts.row((date, lot.id)), some(lot)) }
-    and every id: Text {
-      if @drafts.row((date, id)) is some(lot) { lots.has(lot) }
-    }
-    and every i in 0..lots.size {
-      every j in 0..i { lots[i].id != lots[j].id }
-    }
 }
 
 // A change publishes one day in turn, or settles some of a day's groups afresh, or moves no
@@ -208,8 +201,6 @@ spec fn State.counts_in_group(self, date: Date, lot: Lot) -> Bool {
   }
 }
 
-spec fn State.has_published(self, date: Date) -> Bool { @days.row(date)?.published_at is not none }
-
 // The catalog that's saved follows the saved standings, and they then move by just what it owes.
 spec fn publishes_in_turn(before: State, after: State, date: Date) -> Bool {
   not before.has_published(date)
@@ -222,6 +213,17 @@ spec fn publishes_in_turn(before: State, after: State, date: Date) -> Bool {
         and before.is_in_turn(listed.map(entry => entry.lot))
         and settles_just(before, after, date, listed.map(entry => entry.lot))
     }
+}
+
+// These entries are new, under numbers from 1 up, and every other row is as it was.
+spec fn gains_just(before: EntryTable, after: EntryTable, date: Date, entries: [Entry]) -> Bool {
+  every key: (Date, Int) {
+    if key.0 == date and 1 <= key.1 <= entries.size {
+      before.row(key) is none and identical(after.row(key), some(entries[key.1 - 1]))
+    } else {
+      identical(after.row(key), before.row(key))
+    }
+  }
 }
 
 spec fn State.standing_for(self, lot: Lot) -> Standing? {
@@ -245,110 +247,14 @@ spec fn State.is_in_turn(self, lots: [Lot]) -> Bool {
 spec fn settles_just(before: State, after: State, date: Date, lots: [Lot]) -> Bool {
   every at, lot in lots {
     if rotation.is_first(lots, at) {
-      after.standing_for(lot) is some(now)
-        and rotation.is_settled(before.standing_for(lot), now, date, lots, at)
+      after.standing_for(lot) is some(new)
+        and rotation.is_settled(before.standing_for(lot), new, date, lots, at)
     }
   }
     and every key: (Text, Text) {
       identical(after.standings.row(key), before.standings.row(key))
         or any lot in lots { (lot.kind, lot.grower_id) == key }
     }
-}
-
-spec fn State.spec_current_edition_number(self, date: Date) -> Int {
-  @supplements.count_in(:under(date))
-}
-
-spec fn State.spec_current_paces(self, date: Date) -> Paces {
-  edition = @spec_current_edition_number(date)
-  if not 0 <= edition <= Int.max_value() { return Map() }
-  @supplements.row((date, edition))?.paces else Map()
-}
-
-// Whether this entry is neither withdrawn nor reached.
-spec fn State.spec_is_to_come(self, date: Date, entry: Entry) -> Bool {
-  entry.withdrawn_in is none and not spec_has_passed(@spec_current_paces(date), entry)
-}
-
-// The only entries that change are this grower's, on this day.
-spec fn withdraws_only_own(before: State, after: State, date: Date, grower_id: Str) -> Bool {
-  every key: (Date, Int) {
-    identical(after.entries.row(key), before.entries.row(key))
-      or (key.0 == date and before.entries.row(key)?.lot.grower_id == grower_id)
-  }
-}
-
-// Only `behind` moves in the standings, and only if a first-edition entry changes.
-spec fn moves_only_behind(before: State, after: State) -> Bool {
-  every key: (Text, Text) {
-    identical(after.standings.row(key), before.standings.row(key))
-      or (before.standings.row(key) is some(was)
-        and after.standings.row(key) is some(now)
-        and now.last_led == was.last_led
-        and any changed: (Date, Int) {
-          before.entries.row(changed)?.added_in == 0
-            and after.entries.row(changed) != before.entries.row(changed)
-        })
-  }
-}
-
-// Each of the grower's lots on that day is withdrawn or reached.
-spec fn State.has_none_to_come(self, date: Date, grower_id: Str) -> Bool {
-  every number: Int {
-    if @entries.row((date, number)) is some(entry) and entry.lot.grower_id == grower_id {
-      not @spec_is_to_come(date, entry)
-    }
-  }
-}
-
-// The entries under these lots' numbers are newly withdrawn, and no other changes.
-spec fn marks_just(before: State, after: State, date: Date, listed: [Entry]) -> Bool {
-  every entry in listed {
-    before.entries.row((date, entry.number)) is some(was)
-      and was.withdrawn_in is none
-      and after.entries.row((date, entry.number))?.withdrawn_in is not none
-  }
-    and every key: (Date, Int) {
-      identical(after.entries.row(key), before.entries.row(key))
-        or (key.0 == date and any entry in listed { entry.number == key.1 })
-    }
-}
-
-// Each entry that changes is just withdrawn, by one of the day's new supplements.
-spec fn announces_each(before: State, after: State, date: Date) -> Bool {
-  every key: (Date, Int) {
-    identical(after.entries.row(key), before.entries.row(key))
-      or (key.0 == date
-        and after.entries.row(key) is some(entry)
-        and before.entries.row(key) == Entry { ..entry, withdrawn_in: none }
-        and entry.withdrawn_in is some(edition)
-        and before.spec_current_edition_number(date)
-          < edition
-          <= after.spec_current_edition_number(date)
-        and after.supplements.row((date, edition))?.lot_number == key.1)
-  }
-}
-
-// The new supplements take the day's next editions, and are issued together. Each withdraws a lot
-// that was still to come, and keeps every pace.
-spec fn issues_withdrawals(before: State, after: State, date: Date, now: Moment) -> Bool {
-  every key: (Date, Int) {
-    if key.0 == date
-        and before.spec_current_edition_number(date)
-          < key.1
-          <= after.spec_current_edition_number(date) {
-      before.supplements.row(key) is none
-        and after.supplements.row(key) is some(issued)
-        and issued.change is :withdrawal
-        and issued.issued_at == now
-        and identical(issued.paces, before.spec_current_paces(date))
-        and before.entries.row((date, issued.lot_number)) is some(was)
-        and before.spec_is_to_come(date, was)
-        and after.entries.row((date, issued.lot_number))?.withdrawn_in == key.1
-    } else {
-      identical(after.supplements.row(key), before.supplements.row(key))
-    }
-  }
 }
 
 // No entry changes but that day's late ones and those of these kinds, and what their groups add to
@@ -361,14 +267,14 @@ spec fn settles_afresh(before: State, after: State, date: Date, kinds: Set<Text>
         and (entry.added_in != 0 or kinds.has(entry.lot.kind)))
   }
     and any was: List<Entry> {
-      any now: List<Entry> {
+      any new: List<Entry> {
         before.are_first_groups(date, kinds, was)
-          and after.are_first_groups(date, kinds, now)
+          and after.are_first_groups(date, kinds, new)
           and resettles_just(
             before.standings,
             after.standings,
             catalog.lots_that_count(was),
-            catalog.lots_that_count(now),
+            catalog.lots_that_count(new),
           )
       }
     }
@@ -397,20 +303,20 @@ spec fn resettles_just(
   before: StandingTable,
   after: StandingTable,
   was: [Lot],
-  now: [Lot],
+  new: [Lot],
 ) -> Bool {
   every key: (Text, Text) {
     falls_behind(
       before.row(key),
       after.row(key),
-      rotation.added_by(now, key) - rotation.added_by(was, key),
+      rotation.added_by(new, key) - rotation.added_by(was, key),
     )
   }
 }
 
 // The line neither comes nor goes, and keeps its `last_led`. `by` is in millionths of a place.
-spec fn falls_behind(was: Standing?, now: Standing?, by: Int) -> Bool {
-  match (was, now) {
+spec fn falls_behind(was: Standing?, new: Standing?, by: Int) -> Bool {
+  match (was, new) {
     (some(earlier), some(later)) =>
       later.last_led == earlier.last_led and later.behind.units == earlier.behind.units + by
     (none, none) => by == 0
