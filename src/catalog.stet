@@ -157,14 +157,13 @@ pub spec fn before_withdrawing(groups: [Entry], numbers: Set<Int>) -> [Entry] {
 // `groups` has some kinds' first-edition entries, in their published order. The lots whose numbers
 // are in `counted_anyway` count even if they're withdrawn.
 pub fn counted_lots(groups: [Entry], counted_anyway: Set<Int> = Set()) -> List<Lot> {
-  claim result == lots_that_count(before_withdrawing(groups, counted_anyway))
+  spec unmarked = before_withdrawing(groups, counted_anyway)
+  claim result == lots_that_count(unmarked)
 
   kept = groups.filter(entry => entry.withdrawn_in is none or counted_anyway.has(entry.number))
   counting = Set.of(kept.map(entry => (entry.lot.kind, entry.lot.grower_id)))
-  prove every key: (Text, Text) {
-    counting.has(key) == still_counts(before_withdrawing(groups, counted_anyway), key)
-  }
-
+  prove every key: (Text, Text) { counting.has(key) == still_counts(unmarked, key) }
+  prove groups.map(entry => entry.lot) == unmarked.map(entry => entry.lot)
   groups.map(entry => entry.lot).filter(lot => counting.has((lot.kind, lot.grower_id)))
 }
 

@@ -105,6 +105,9 @@ pub fn State.current_edition(self, date: Date, day: Day) -> Edition {
 // all, even an entry that's under another's number or that names an edition which isn't out yet. So
 // code that picks an entry from `entries_on`, and then changes it or names it, calls this first.
 fn State.assert_filed(self, date: Date, current: Edition, entry: Entry) {
+  claim @entries.row((date, entry.number)) == entry
+  claim entry.added_in <= current.number and (entry.withdrawn_in else 0) <= current.number
+
   if @entries.get((date, entry.number)) != entry { panic("each entry is under its own number") }
   if entry.added_in > current.number or (entry.withdrawn_in else 0) > current.number {
     panic("an entry only names editions that are out")

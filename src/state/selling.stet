@@ -62,6 +62,7 @@ pub fn State.hold(edit self, date: Date, sale: Int, until: Moment, now: Moment) 
 
   first = to_come.min_by(entry => entry.place()) else panic("it isn't empty")
   @assert_filed(date, current, first)
+  prove first.withdrawn_in is none  // The rules ask this of a hold's lot.
   current.paces[sale] = Pace { ..pace, next_at: until }
   @issue(date, current, :hold, first.number, now)
 }

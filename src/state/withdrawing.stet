@@ -183,7 +183,14 @@ fn State.still_to_come(self, date: Date, day: Day, grower_id: Str) -> List<Entry
 
   current = @current_edition(date, day)
   own = @entries_on(date).filter(entry => entry.lot.grower_id == grower_id)
-  for entry in own { @assert_filed(date, current, entry) }
+  for done, entry in own {
+    invariant every seen in own[..done] {
+      @entries.row((date, seen.number)) == seen and seen.added_in <= current.number
+    }
+
+    @assert_filed(date, current, entry)
+  }
+
   own.filter(entry => current.is_to_come(entry))
 }
 
@@ -274,6 +281,17 @@ fn State.still_counts(self, date: Date, lot: Lot) -> Bool {
 // Settles afresh the groups of some lots that have just been marked as withdrawn. It takes back
 // what each added to the standings while those lots counted, and adds what it does without them.
 fn State.settle_afresh(edit self, date: Date, withdrawn: [Entry]) {
+  claim every before: State {
+    if before.entries_are_filed() and differs_by_marks(before, old self, date, withdrawn) {
+      moves_no_standing(before, self)
+        or any kinds: Set<Text> { settles_afresh(before, self, date, kinds) }
+    }
+  }
+
+  claim every before: State {
+    if differs_by_marks(before, old self, date, withdrawn) { moves_only_behind(before, self) }
+  }
+
   kinds = Set.of(withdrawn.filter(entry => entry.added_in == 0).map(entry => entry.lot.kind))
   if kinds.is_empty() { return }
   groups = @first_groups(date, kinds)
@@ -283,6 +301,46 @@ fn State.settle_afresh(edit self, date: Date, withdrawn: [Entry]) {
     catalog.counted_lots(groups, counted_anyway: numbers),
     catalog.counted_lots(groups),
   )
+
+  // These name the lists and the kinds that `settles_afresh` asks for.
+  spec earlier = catalog.before_withdrawing(groups, numbers)
+  prove catalog.before_withdrawing(groups, Set()) == groups
+  prove resettles_just(
+    (old self).standings,
+    @standings,
+    catalog.lots_that_count(earlier),
+    catalog.lots_that_count(groups),
+  )
+  prove every before: State {
+    if before.entries_are_filed() and differs_by_marks(before, old self, date, withdrawn) {
+      @are_first_groups(date, kinds, groups)
+        and every i, entry in groups { before.entries.row((date, entry.number)) == earlier[i] }
+    }
+  }
+
+  prove every before: State {
+    if before.entries_are_filed() and differs_by_marks(before, old self, date, withdrawn) {
+      before.are_first_groups(date, kinds, earlier)
+    }
+  }
+
+  prove every before: State {
+    if before.entries_are_filed() and differs_by_marks(before, old self, date, withdrawn) {
+      settles_afresh(before, self, date, kinds)
+    }
+  }
+}
+
+// These lots are newly marked as withdrawn, and no day, standing or other entry has changed.
+spec fn differs_by_marks(before: State, after: State, date: Date, lots: [Entry]) -> Bool {
+  identical(after.days, before.days)
+    and identical(after.standings, before.standings)
+    and marks_just(before, after, date, lots)
+    and every entry in lots {
+      before.entries.row((date, entry.number)) == Entry { ..entry, withdrawn_in: none }
+        and after.entries.row((date, entry.number)) is some(marked)
+        and before.entries.row((date, entry.number)) == Entry { ..marked, withdrawn_in: none }
+    }
 }
 
 // Returns these kinds' entries in the day's first edition, in their published order.
