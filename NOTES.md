@@ -9,7 +9,8 @@ The catalog
 1. Every lot that was accepted, and not withdrawn as a draft, is in the catalog exactly once, in one
    of its day's sales.
 2. No supplement, even a call or a hold, changes a published lot's number or the order of the lots
-   that are already published. A number means the same lot all day, even after that lot is withdrawn.
+   that are already published. A number means the same lot all day, even after that lot is
+   withdrawn.
 3. Nothing in a published catalog changes without a supplement that says so, and each supplement
    stands for a change. Time passing changes nothing, and every earlier edition and supplement reads
    just as it did.
@@ -20,8 +21,8 @@ The rotation
 5. Within a flower group, the grower furthest behind on early places goes first.
 6. The standings are just what the published groups add up to, each among the growers who count in
    it. A grower counts while one of their first-edition lots in it isn't withdrawn. So calls, holds
-   and late lots move no standing, and if I withdraw all my lots of a kind, at once or one at a time,
-   that day leaves everyone just as far behind as if I had never entered them.
+   and late lots move no standing, and if I withdraw all my lots of a kind, at once or one at a
+   time, that day leaves everyone just as far behind as if I had never entered them.
 
 The sales
 
@@ -32,8 +33,8 @@ The sales
 Requests and members
 
 10. Only I can change my lots, and only I or the auctioneer can withdraw them or see my drafts.
-11. Withdrawing all of my lots on a day withdraws nobody else's, and none on another day. Nobody ever
-    sees it half done, even after a crash.
+11. Withdrawing all of my lots on a day withdraws nobody else's, and none on another day. Nobody
+    ever sees it half done, even after a crash.
 12. A refused request changes no catalog, standing or password.
 13. Once I've changed my password, nobody gets in with the old one or an earlier token.
 14. Only the auctioneer whom the settings name can dismiss an auctioneer, and never themselves.
@@ -82,8 +83,8 @@ Requests and members
 
 - A late lot takes the day's next number, so numbers stop being in running order. It goes at the end
   of its flower group, even if its grower is furthest behind.
-- A late lot of a kind that's new to the day goes at the end of the sale that ends first, among those
-  whose `ends_at` is in the future, whoever follows it. A tie goes to the lowest-numbered.
+- A late lot of a kind that's new to the day goes at the end of the sale that ends first, among
+  those whose `ends_at` is in the future, whoever follows it. A tie goes to the lowest-numbered.
 - A late lot gets 409 `too_late` if its place is above a reached lot, if its time would be now or
   past, or if its kind is new to the day and no sale's `ends_at` is in the future.
 
@@ -109,7 +110,8 @@ Requests and members
 - Each call or hold is the next supplement, and touches no other sale. Its lot is the one called, or
   the first that the hold moves. A lot that loses its time isn't among the `new_times`.
 - A called lot's time becomes the call's `issued_at`, and those above it have no time, even one that
-  was called earlier. The rest of its sale follows it back to back. A withdrawn lot is never reached.
+  was called earlier. The rest of its sale follows it back to back. A withdrawn lot is never
+  reached.
 - A call gets 409 `too_early` before the day's start, and otherwise `withdrawn` for a withdrawn lot
   and `too_late` for a reached one. `too_far` comes after every other refusal.
 - After a hold, a sale's unreached lots run back to back from `until`, whatever is added or
