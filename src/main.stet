@@ -1,5 +1,5 @@
 // The Morning Flower Catalog publishes a flower auction's running order. NOTES.md lists the rules
-// that must always hold, and README.md says what checks each of them.
+// that must always hold, and README.md says what's proved and what's only tested.
 
 import cores
 import settings

@@ -1,6 +1,6 @@
-// The rules that every change to the tables has to pass. They don't share the routes' tests or
-// limits, so that one mistake can't be in both. `was` is a row before the change and `new` is that
-// row after it, and each is none if there's no such row.
+// The rules that every change to the tables has to pass. They write out their own comparisons and
+// time limits, so that they don't share a mistake with the routes. `was` is a row before the change
+// and `new` is that row after it, and each is none if there's no such row.
 //
 // Every rule is checked on every change. One that uses `keeps_rule` is also proved of every route,
 // from any rows at all, by the `proved require` below it. Prefer that. `guard_rule` is for a rule
